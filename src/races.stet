@@ -1,0 +1,51 @@
+// The calendar of races, which the starter keeps.
+import calls { Edit }
+import server/backend { Tx, User }
+import ./access
+import ./state { Race, State }
+
+pub type Details = state.Details
+
+pub data Listing { key id: Text, details: Details, is_called_off: Bool }
+
+// Gives the earliest race first.
+export query list(_: User, db: State) -> List<Listing> {
+  db.races.all()
+    .to_list()
+    .map(((id, race)) => Listing { id, details: race.details, is_called_off: race.is_called_off })
+    .sorted_by(it => it.details.starts_at)
+}
+
+export query one(_: User, db: State, id: Text) -> Listing {
+  race = access.race(db, id)
+  Listing { id, details: race.details, is_called_off: race.is_called_off }
+}
+
+export mutation schedule(edit db: State, edit tx: Tx, details: Details) -> Text {
+  access.check_starter(tx, "schedule a race")
+  check_is_ahead(details.starts_at, tx.now)
+  id = tx.new_id()
+  db.races.insert(id, Race { details })
+  id
+}
+
+export mutation change(edit db: State, edit tx: Tx, id: Text, details: Edit<Details>) -> Details {
+  access.check_starter(tx, "change a race")
+  race = access.race(db, id)
+  changed = details.over(race.details)
+  if changed.starts_at != race.details.starts_at { check_is_ahead(changed.starts_at, tx.now) }
+  db.races.put(id, Race { ..race, details: changed })
+  changed
+}
+
+export mutation set_called_off(edit db: State, edit tx: Tx, id: Text, is_called_off: Bool) {
+  access.check_starter(tx, "call off a race, or put it back on")
+  race = access.race(db, id)
+  db.races.put(id, Race { ..race, is_called_off })
+}
+
+fn check_is_ahead(starts_at: Moment, now: Moment) {
+  if starts_at < now {
+    fail calls.invalid("That time has already passed.", field: "starts_at")
+  }
+}

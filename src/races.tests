@@ -1,0 +1,89 @@
+import calls { CallError }
+import test_tabs { css, open_tab }
+import time
+import server/scenarios { TestClient, anonymous, kill, start }
+import ./account { join_by_form, joined, signed_in }
+import ./main { play }
+
+with scenarios
+
+// A scene starts on March 1, 2027. This race is at 10:00 on a later day of that month.
+pub fn details(name: Str, day: Int) -> Details {
+  starts_at = time.parse("2027-03-{day.zero_pad(2)}T10:00:00Z") else panic("no such day")
+  Details { name, starts_at, notes: "" }
+}
+
+pub fn scheduled(starter: TestClient, name: Str = "Spring Pursuit", day: Int = 6) -> Text {
+  starter.send(Server.races.schedule(details(name, day)))
+}
+
+test "a race is scheduled once, even if the call is sent again after a crash" {
+  play(() => {
+    starter = signed_in("admin")
+    same_call = starter.with_header("idempotency-key", "k1")
+    _ = scheduled(same_call)
+    kill()
+    start([])
+    _ = scheduled(same_call)
+    expect starter.send(Server.races.list()).size == 1
+  })
+}
+
+test "a resident can't schedule, change or call off a race, and a visitor can't see one" {
+  play(() => {
+    (id, ann) = (scheduled(signed_in("admin")), joined("Ann"))
+    expect scheduled(ann) fails e and e.message == "Only the starter can schedule a race."
+    renaming = Edit.of(details("Spring Pursuit", 6), details("Ann's race", 6))
+    expect ann.send(Server.races.change(id, renaming)) fails e and e.kind is :forbidden
+    expect ann.send(Server.races.set_called_off(id, true)) fails e and e.kind is :forbidden
+    expect anonymous().send(Server.races.list()) fails e and e.kind is :signed_out
+    expect anonymous().send(Server.races.one(id)) fails e and e.kind is :signed_out
+  })
+}
+
+test "the starter schedules a race, but not in the past" with test_tabs {
+  play(() => {
+    tab = signed_in("admin").open_tab("/")
+    tab.click("Schedule a race")
+    tab.type("Name", "Full Moon Pursuit")
+    tab.type("First boat leaves", "2027-02-27T18:30")
+    tab.click("Open sign-ups")
+    expect tab.is_visible("That time has already passed.")
+    tab.type("First boat leaves", "2027-03-06T18:30")
+    tab.click("Open sign-ups")
+    expect tab.texts(css("h1")) == ["Full Moon Pursuit"]
+    expect tab.has_text(css("hgroup"), "Saturday, March 6, 2027 · 6:30")
+  })
+}
+
+test "the starter edits a race, calls it off and puts it back on" with test_tabs {
+  play(() => {
+    starter = signed_in("admin")
+    tab = starter.open_tab("/races/{scheduled(starter)}")
+    tab.click("Manage this race")
+    tab.click("Edit details")
+    tab.type("Notes for paddlers", "Meet at Gate 6.")
+    tab.click("Save changes")
+    expect tab.is_visible("Meet at Gate 6.")
+
+    tab.click("Manage this race")
+    tab.click("Call off the race")
+    tab.click("Call it off")
+    expect tab.is_visible("This race has been called off.")
+    tab.click("Manage this race")
+    tab.click("Put it back on")
+    expect not tab.is_visible("This race has been called off.")
+  })
+}
+
+test "a newcomer sees the races but can't schedule one, and a sign-out clears every tab"
+    with test_tabs {
+  play(() => {
+    _ = scheduled(signed_in("admin"))
+    tab = open_tab("/")
+    join_by_form(tab, "ann")
+    expect tab.is_visible("Spring Pursuit") and not tab.is_visible("Schedule a race")
+    open_tab("/").click("Sign out")
+    expect tab.is_visible("Sign in") and not tab.is_visible("Spring Pursuit")
+  })
+}
