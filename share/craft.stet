@@ -1,0 +1,5 @@
+pub table Craft | label: Str {
+  kayak         | "Kayak"
+  paddleboard   | "Paddleboard"
+  rowboat       | "Rowboat"
+}
