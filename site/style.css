@@ -13,3 +13,20 @@ fieldset[name=code] { display: contents }
 
 .me { display: flex; align-items: center; gap: .5rem; color: inherit; text-decoration: none }
 .notes { max-width: 60ch; white-space: pre-line; overflow-wrap: anywhere }
+
+/* Each craft keeps its color in every drawing and chart. */
+.kayak { --craft: light-dark(#dc5a1e, #ff9558) }
+.paddleboard { --craft: light-dark(#0b8f83, #3fd6c5) }
+.rowboat { --craft: light-dark(#6a55c9, #ac9cff) }
+.boat { flex: none; width: 2.75rem; height: auto; fill: currentColor }
+.boat .hull { fill: var(--craft) }
+.boat .limbs { fill: none; stroke: currentColor; stroke-width: 1.8; stroke-linecap: round; stroke-linejoin: round }
+.craft-label { display: inline-flex; align-items: center; gap: .5em }
+.craft-label .boat { width: 2.2em }
+
+input.time { width: 6.5rem; font-variant-numeric: tabular-nums }
+.figure { font-size: 2.5rem; font-weight: 700; line-height: 1.1; font-variant-numeric: tabular-nums }
+
+.standings { display: grid; grid-template-columns: repeat(auto-fit, minmax(17rem, 1fr)); gap: 1rem }
+.standing { border-top: 4px solid var(--craft) }
+.standing form { margin-top: auto }

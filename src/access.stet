@@ -14,3 +14,7 @@ pub fn check_starter(tx: Tx, task: Str) {
 pub fn race(db: State, id: Str) -> Race {
   db.races.get(id) else fail calls.not_found("There's no such race.")
 }
+
+pub fn paddler_name(db: State, id: Str) -> Text {
+  db.names.get(id) else fail calls.not_found("There's no such paddler.")
+}

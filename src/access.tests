@@ -12,7 +12,9 @@ test "each route keeps users apart" with scenarios {
   access_test.run(play, set_up_users, [
     :shared("/_calls/account/join"),
     :shared("/_calls/reset/*"),
-    :shared("/_calls/races/*"),
+    :shared("/_calls/races/list /_calls/races/one"),
+    :shared("/_calls/paddlers/*"),
+    :shared("/_calls/estimates/waiting"),
   ])
 }
 
@@ -32,6 +34,11 @@ test "only staff can tell what a member's email address is" with scenarios {
   })
 }
 
+const only_for_starters = """
+  /_calls/people/* /_calls/races/schedule /_calls/races/change /_calls/races/set_called_off
+  /_calls/estimates/approve /_calls/estimates/decline
+  """
+
 // List what a lower role may use after `except`, so that a route that's added later is refused too.
 const only_for_admins = """
   /_calls/people/* except /_calls/people/list /_calls/people/invite /_calls/people/withdraw
@@ -48,7 +55,7 @@ fn set_up_users(name: Str) -> Customer {
   Customer {
     people: [user],
     staff: [copy admin, copy clerk],  // They may see every user's data.
-    staff_only: ["/_calls/people/*"],
+    staff_only: [only_for_starters],
     refused: [(signed_out, "/_calls/account/me"), (clerk, only_for_admins)],
     leavers: [(leaver, admin.new_call(Server.people.set_disabled(leaver_id, true)))],
   }

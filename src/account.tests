@@ -34,6 +34,8 @@ pub fn signed_in(name: Str) -> TestClient {
   as_user(name).with_login(anonymous().post_call(signing_in))
 }
 
+pub fn id_of(client: TestClient) -> Text { client.send(Server.account.me()).id }
+
 pub fn join_by_form(tab: BrowserTab, name: Str) {
   if not anyone_may_join {
     _ = invited(name)

@@ -3,6 +3,7 @@
 import server/members
 import server/saved_state
 import server/store
+import ../share/timing { Seconds }
 import ./roles
 import ./roles { Role }
 
@@ -18,10 +19,16 @@ pub type Notes = Text where it.char_count() <= 1_000, "Keep the notes to 1,000 c
 pub data Details { name: RaceName, starts_at: Moment, notes: Notes }
 pub data Race { details: Details, is_called_off: Bool = false }
 
+pub data Approval { seconds: Seconds, starter_id: Text }
+
 // Every resident may see all of these rows, so none is private. Email addresses aren't kept here.
 pub type State {
   pub names: store.Table<Text, UserName> = store.Table(),  // by paddler
   pub races: store.Table<Text, Race> = store.Table(),      // by id
+
+  // Estimates, by paddler and the craft's name. Only an approved one is ever used for a start.
+  pub suggestions: store.Table<(Text, Text), Seconds> = store.Table(),
+  pub approvals: store.Table<(Text, Text), Approval> = store.Table(),
 }
 
 pub State is store.Tables
@@ -46,7 +53,7 @@ pub State is saved_state.Stored {
   // This runs after every change, whichever mutation made it. If a rule is broken, nothing is
   // saved. `proved require` also has `stet prove` show that no mutation can break it.
   fn rules(before: State, after: State, edit tx: saved_state.Tx) {
-    State { names, races } = after
+    State { names, races, suggestions, approvals } = after
     is_starter = roles.is_starter(tx.role)
 
     only_own_name = names.all_changes(before.names, (id, _, _) => id == tx.user_id)
@@ -55,5 +62,16 @@ pub State is saved_state.Stored {
     same_races = races.all_changes(before.races, (_, _, _) => false)
     kept_races = tx.keeps_rule("only the starter can change a race", is_starter or same_races)
     proved require kept_races
+
+    own_suggestions =
+      suggestions.all_changes(before.suggestions, (key, _, _) => key.0 == tx.user_id)
+    kept_suggestions =
+      tx.keeps_rule("a resident only suggests their own estimates", is_starter or own_suggestions)
+    proved require kept_suggestions
+
+    same_approvals = approvals.all_changes(before.approvals, (_, _, _) => false)
+    kept_approvals =
+      tx.keeps_rule("only the starter can approve an estimate", is_starter or same_approvals)
+    proved require kept_approvals
   }
 }

@@ -35,3 +35,13 @@ test "only the starter can schedule or change a race" {
     is_called_off: true,
   }))
 }
+
+test "a resident only suggests their own estimates" {
+  expect is_allowed("ann", db => db.suggestions.put(("ann", "kayak"), 900))
+  expect is_only_for_starter(db => db.suggestions.put(("bo", "kayak"), 900))
+}
+
+test "only the starter can approve an estimate" {
+  approval = Approval { seconds: 900, starter_id: "sam" }
+  expect is_only_for_starter(db => db.approvals.put(("ann", "kayak"), approval))
+}

@@ -3,6 +3,7 @@ import calls { CallError }
 import site
 import ./layout { Layout }
 import ./account_screen
+import ./paddler_screen
 import ./people_screen
 import ./race_screen
 import ./races_screen

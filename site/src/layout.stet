@@ -24,7 +24,8 @@ pub view Layout(children: view()) {
 // Goes around the screens that need an account.
 pub view Shell(children: view()) in Layout {
   live me = await Server.account.me()
-  live section = router.segments().first() else "races"
+  live path = router.segments()
+  live section = if @path.has(@me.id) { "me" } else { @path.first() else "races" }
 
   task live { await Server.follow_changes() }
 
@@ -34,6 +35,9 @@ pub view Shell(children: view()) in Layout {
       <nav>
         <a href="/" aria-current={if @section == "races" { "page" }}>
           <Icon name={icons.flag}/>"Races"
+        </a>
+        <a href="/paddlers/{@me.id}" aria-current={if @section == "me" { "page" }}>
+          <Icon name={icons.timer}/>"My times"
         </a>
         if @me.is_starter {
           <a href="/people" aria-current={if @section == "people" { "page" }}>

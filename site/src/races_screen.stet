@@ -1,7 +1,9 @@
 // The first screen, which lists the races.
 import icons { Icon }
 import ../../src/account
+import ../../src/estimates
 import ../../src/races
+import ./estimate_forms { RequestList }
 import ./layout { Shell }
 import ./race_form { ScheduleDialog }
 import ./words
@@ -9,6 +11,7 @@ import ./words
 view RacesScreen() at "/" in Shell {
   live me = await Server.account.me()
   live all = await Server.races.list()
+  live requests = await Server.estimates.waiting()
   var is_scheduling = false
 
   <main class="flow">
@@ -31,6 +34,9 @@ view RacesScreen() at "/" in Shell {
         </li>
       }
     </ul>
+    if @me.is_starter and not @requests.is_empty() {
+      <section><h2>"Estimates to approve"</h2><RequestList requests={@requests}/></section>
+    }
     if @is_scheduling { <ScheduleDialog on.close={@is_scheduling = false}/> }
   </main>
 }
