@@ -30,3 +30,22 @@ input.time { width: 6.5rem; font-variant-numeric: tabular-nums }
 .standings { display: grid; grid-template-columns: repeat(auto-fit, minmax(17rem, 1fr)); gap: 1rem }
 .standing { border-top: 4px solid var(--craft) }
 .standing form { margin-top: auto }
+
+.paddler { color: inherit; font-weight: 600; text-decoration: none }
+.paddler:hover { text-decoration: underline }
+.you { margin-inline-start: .5rem }
+tr:has(.you) { --row-background: color-mix(in oklab, var(--primary) 7%, var(--background)) }
+
+.my-entry { display: flex; flex-flow: row wrap; align-items: center; gap: 1rem 1.25rem }
+.my-entry > .boat { width: 4.5rem }
+.my-entry .words { flex: 1 1 14rem }
+.my-entry .words p { margin-top: .25rem; color: var(--muted-foreground) }
+.my-entry form { flex: 1; max-width: none }
+.my-entry fieldset { display: contents }
+
+.craft-choices { display: grid; grid-template-columns: repeat(auto-fit, minmax(13rem, 1fr)); gap: .75rem }
+.craft-choice { display: flex; align-items: center; gap: .75rem; padding: .75rem 1rem; border: 2px solid var(--border); border-radius: var(--radius); cursor: pointer }
+.craft-choice:has(:checked) { border-color: var(--craft); background: color-mix(in oklab, var(--craft) 8%, transparent) }
+.craft-choice .boat { width: 3.5rem }
+.craft-choice span { font-weight: 600 }
+.craft-choice small { display: block; font-weight: 400; color: var(--muted-foreground) }

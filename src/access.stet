@@ -11,8 +11,18 @@ pub fn check_starter(tx: Tx, task: Str) {
   if not roles.is_starter(tx.role) { fail calls.forbidden("Only the starter can {task}.") }
 }
 
+pub fn check_self_or_starter(tx: Tx, paddler_id: Str, task: Str) {
+  if paddler_id != tx.user_id { check_starter(tx, task) }
+}
+
 pub fn race(db: State, id: Str) -> Race {
   db.races.get(id) else fail calls.not_found("There's no such race.")
+}
+
+pub fn race_that_is_on(db: State, id: Str) -> Race {
+  found = race(db, id)
+  if found.is_called_off { fail calls.invalid("This race has been called off.") }
+  found
 }
 
 pub fn paddler_name(db: State, id: Str) -> Text {

@@ -2,8 +2,11 @@ import server/access_test { Customer }
 import server/scenarios { anonymous }
 import server/two_worlds
 import ./account { joined, signed_in }
+import ./entries
+import ./estimates { course_time }
 import ./main { play }
 import ./people { invited }
+import ./races { scheduled }
 
 // This fails if a user can see or change what's another's, or use what's only for staff. It finds
 // each export by itself, and what's meant for every resident is listed here.
@@ -12,8 +15,9 @@ test "each route keeps users apart" with scenarios {
   access_test.run(play, set_up_users, [
     :shared("/_calls/account/join"),
     :shared("/_calls/reset/*"),
-    :shared("/_calls/races/list /_calls/races/one"),
+    :shared("/_calls/races/list /_calls/sheets/one"),
     :shared("/_calls/paddlers/*"),
+    :shared_input("/_calls/entries/*", "race_id"),
     :shared("/_calls/estimates/waiting"),
   ])
 }
@@ -52,6 +56,11 @@ fn set_up_users(name: Str) -> Customer {
   expect signed_out.post("/_calls/sign_out", "").status() == 204
   ((clerk, _), (leaver, leaver_id)) =
     (invited("clerk-{name}", :starter), invited("left-{name}", :starter))
+  race = scheduled(admin, "{name} race")
+  for paddler in [copy user, copy leaver] {
+    paddler.send(Server.entries.sign_up(race, :kayak, course_time("18:00")))
+  }
+
   Customer {
     people: [user],
     staff: [copy admin, copy clerk],  // They may see every user's data.

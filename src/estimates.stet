@@ -21,13 +21,16 @@ pub fn estimate_of(db: State, paddler_id: Str, craft: Craft) -> Estimate {
   }
 }
 
+pub fn request(db: State, paddler_id: Str, craft: Craft) -> Request {
+  Request { paddler: account.name_of(db, paddler_id), estimate: estimate_of(db, paddler_id, craft) }
+}
+
 // The suggestions that the starter hasn't answered, in order of name.
 export query waiting(_: User, db: State) -> List<Request> {
   var requests = List<Request>()
   for (paddler_id, craft_name) in db.suggestions.all().keys() {
     craft = Craft.from_name(craft_name) else panic("a suggestion is saved under a craft's name")
-    estimate = estimate_of(db, paddler_id, craft)
-    requests.push(Request { paddler: account.name_of(db, paddler_id), estimate })
+    requests.push(request(db, paddler_id, craft))
   }
 
   requests.sorted_by(it => it.paddler[..])

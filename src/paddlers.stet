@@ -19,6 +19,10 @@ export query profile(_: User, db: State, id: Text) -> Profile {
   }
 }
 
+export query my_standings(user: User, db: State) -> List<Standing> {
+  Craft.all.map(craft => standing(db, user.id, craft))
+}
+
 fn standing(db: State, paddler_id: Str, craft: Craft) -> Standing {
   approval = db.approvals.get((paddler_id, craft.name))
   Standing {

@@ -16,11 +16,6 @@ export query list(_: User, db: State) -> List<Listing> {
     .sorted_by(it => it.details.starts_at)
 }
 
-export query one(_: User, db: State, id: Text) -> Listing {
-  race = access.race(db, id)
-  Listing { id, details: race.details, is_called_off: race.is_called_off }
-}
-
 export mutation schedule(edit db: State, edit tx: Tx, details: Details) -> Text {
   access.check_starter(tx, "schedule a race")
   check_is_ahead(details.starts_at, tx.now)

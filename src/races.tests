@@ -4,6 +4,7 @@ import time
 import server/scenarios { TestClient, anonymous, kill, start }
 import ./account { join_by_form, joined, signed_in }
 import ./main { play }
+import ./sheets
 
 with scenarios
 
@@ -37,7 +38,7 @@ test "a resident can't schedule, change or call off a race, and a visitor can't 
     expect ann.send(Server.races.change(id, renaming)) fails e and e.kind is :forbidden
     expect ann.send(Server.races.set_called_off(id, true)) fails e and e.kind is :forbidden
     expect anonymous().send(Server.races.list()) fails e and e.kind is :signed_out
-    expect anonymous().send(Server.races.one(id)) fails e and e.kind is :signed_out
+    expect anonymous().send(Server.sheets.one(id)) fails e and e.kind is :signed_out
   })
 }
 

@@ -3,6 +3,7 @@
 import server/members
 import server/saved_state
 import server/store
+import ../share/craft { Craft }
 import ../share/timing { Seconds }
 import ./roles
 import ./roles { Role }
@@ -29,6 +30,8 @@ pub type State {
   // Estimates, by paddler and the craft's name. Only an approved one is ever used for a start.
   pub suggestions: store.Table<(Text, Text), Seconds> = store.Table(),
   pub approvals: store.Table<(Text, Text), Approval> = store.Table(),
+
+  pub entries: store.Table<(Text, Text), Craft> = store.Table(),  // by race and paddler
 }
 
 pub State is store.Tables
@@ -53,7 +56,7 @@ pub State is saved_state.Stored {
   // This runs after every change, whichever mutation made it. If a rule is broken, nothing is
   // saved. `proved require` also has `stet prove` show that no mutation can break it.
   fn rules(before: State, after: State, edit tx: saved_state.Tx) {
-    State { names, races, suggestions, approvals } = after
+    State { names, races, suggestions, approvals, entries } = after
     is_starter = roles.is_starter(tx.role)
 
     only_own_name = names.all_changes(before.names, (id, _, _) => id == tx.user_id)
@@ -73,5 +76,10 @@ pub State is saved_state.Stored {
     kept_approvals =
       tx.keeps_rule("only the starter can approve an estimate", is_starter or same_approvals)
     proved require kept_approvals
+
+    own_entries = entries.all_changes(before.entries, (key, _, _) => key.1 == tx.user_id)
+    kept_entries =
+      tx.keeps_rule("a resident only changes their own entry", is_starter or own_entries)
+    proved require kept_entries
   }
 }

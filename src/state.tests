@@ -45,3 +45,8 @@ test "only the starter can approve an estimate" {
   approval = Approval { seconds: 900, starter_id: "sam" }
   expect is_only_for_starter(db => db.approvals.put(("ann", "kayak"), approval))
 }
+
+test "a resident only changes their own entry" {
+  expect is_allowed("ann", db => db.entries.put(("open", "ann"), :kayak))
+  expect is_only_for_starter(db => db.entries.put(("open", "bo"), :kayak))
+}

@@ -1,0 +1,107 @@
+// The reader's own part in a race: signing up, their start, and withdrawing.
+import ../../share/craft { Craft }
+import ../../share/timing { clock }
+import ../../src/entries
+import ../../src/paddlers { Standing }
+import ../../src/sheets { Line, Sheet }
+import ./boats { Boat }
+import ./estimate_forms { TimeInput }
+
+pub view MyEntry(sheet: Sheet, my_id: Text, standings: List<Standing>) {
+  live line = sheet.lines.first_where(it => it.paddler_id == my_id)
+  live unrated = sheet.unrated.first_where(it => it.estimate.paddler_id == my_id)?.estimate
+  live craft: Craft? = if @line is some(line) { line.craft } else { @unrated?.craft }
+  var is_changing = false
+
+  <section class="card my-entry" aria-label="Your entry">
+    if @craft is some(craft) and not @is_changing {
+      <Boat craft={craft}/>
+      <div class="words">
+        if @line is some(line) {
+          <h2>"You're in, leaving at {clock(line.leaves_at)} for now"</h2>
+          <p>"That can change until the starter publishes the list."</p>
+        } else {
+          <h2>"You're in"</h2>
+          if @unrated?.suggested is some(seconds) {
+            <p>
+              "You'll have a start once the starter approves your estimate of {clock(seconds)}."
+            </p>
+          } else {
+            <p>
+              "The starter declined your estimate. "
+              <a href="/paddlers/{my_id}">"Suggest another"</a>
+            </p>
+          }
+        }
+      </div>
+      <div class="row">
+        <button on.click={@is_changing = true}>"Change craft"</button>
+        <button class="ghost" on.click={await Server.entries.withdraw(sheet.id, my_id)}>
+          "Withdraw"
+        </button>
+      </div>
+    } else {
+      <SignUpForm
+        race_id={sheet.id}
+        current={@craft}
+        standings={standings}
+        on.close={@is_changing = false}
+      />
+    }
+  </section>
+}
+
+view SignUpForm(race_id: Text, current: Craft?, standings: List<Standing>, on.close) {
+  var chosen =
+    current else standings.first_where(it => it.expected is not none)?.craft else Craft.kayak
+  live needs_estimate = standings.any(
+    it => it.craft == @chosen and it.expected is none and it.estimate.suggested is none
+  )
+
+  <form
+    on.submit={
+      await Server.entries.sign_up(race_id, @chosen, form)
+      on.close()
+    }
+  >
+    <h2>"What will you race?"</h2>
+    <div class="craft-choices" role="radiogroup" aria-label="Craft">
+      for standing in standings key standing.craft {
+        <label class="craft-choice {standing.craft.name}">
+          <input
+            type="radio"
+            name="choice"
+            aria-label={standing.craft.label}
+            checked={@chosen == standing.craft}
+            on.change={@chosen = standing.craft}
+          />
+          <Boat craft={standing.craft}/>
+          <span>{standing.craft.label}<small>{describe(standing)}</small></span>
+        </label>
+      }
+    </div>
+    <fieldset name="estimate">
+      if @needs_estimate {
+        <label>
+          "How long do you think you'll take?"
+          <TimeInput name="estimate" aria-label="Your estimate" required/>
+          <small>"A guess is fine. The starter checks it, and three races replace it."</small>
+        </label>
+      }
+    </fieldset>
+    <div class="row">
+      <button class="primary">
+        if current is none { "Sign me up" } else { "Save craft" }
+      </button>
+      if current is not none {
+        <button type="button" on.click={on.close()}>"Cancel"</button>
+      }
+    </div>
+  </form>
+}
+
+fn describe(standing: Standing) -> Text {
+  if standing.expected is some(seconds) { return "Expected {clock(seconds)}" }
+  if standing.estimate.suggested is some(seconds) { return "Suggested {clock(seconds)}" }
+  "New to you"
+}

@@ -1,0 +1,59 @@
+// The start list, with the reason for each start.
+import fields
+import extra/data_table
+import ../../share/craft { Craft }
+import ../../share/timing { clock }
+import ../../src/handicap { Basis }
+import ../../src/sheets { Line }
+import ./boats { CraftLabel }
+import ./names { PaddlerLink }
+
+data Row { id: Text, paddler: Text, leaves_at: Int, craft: Craft, expected: Int, basis: Text }
+
+Row is fields.Fields
+
+fn Row.new(line: Line) -> Row {
+  Line { paddler_id, paddler, leaves_at, craft, expected, basis } = line
+  Row { id: paddler_id, paddler, leaves_at, craft, expected, basis: explain(basis) }
+}
+
+fn explain(basis: Basis) -> Text {
+  match basis {
+    :times(a, b, c) => "Middle of {clock(a)}, {clock(b)}, {clock(c)}"
+    :estimate(_) => "Estimate"
+  }
+}
+
+pub view StartTable(lines: List<Line>, my_id: Text) {
+  live columns = [
+    data_table.column("paddler", "Paddler"),
+    data_table.column("leaves_at", "Leaves at", cell_class: "card-top"),
+    data_table.column("craft", "Craft"),
+    data_table.column("expected", "Expected time"),
+    data_table.column("basis", "From", sortable: false),
+  ]
+  live table = data_table.table(
+    lines.map(it => Row(it)),
+    row => row.id,
+    @columns,
+    default_sort: "leaves_at",
+    is_paged: false,
+  )
+
+  <data_table.Table
+    table={@table}
+    label="Start list"
+    class="start-list"
+    empty="No boat has a start yet."
+  >
+    view cell(row, field) {
+      match field {
+        "paddler" => <PaddlerLink id={row.id} name={row.paddler} my_id={my_id}/>
+        "leaves_at" => <strong class="leaves-at">{clock(row.leaves_at)}</strong>
+        "craft" => <CraftLabel craft={row.craft}/>
+        "expected" => <span class="expected">{clock(row.expected)}</span>
+        else => <span class="muted basis">{row.basis}</span>
+      }
+    }
+  </data_table.Table>
+}

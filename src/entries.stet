@@ -1,0 +1,38 @@
+// Signing up for a race, and withdrawing from one.
+import calls
+import server/backend { Tx }
+import ../share/craft { Craft }
+import ../share/timing { CourseTime }
+import ./access
+import ./history
+import ./state { State }
+
+// Signing up again changes the craft. Someone who is new to a craft sends an `estimate` too.
+export mutation sign_up(
+  edit db: State,
+  edit tx: Tx,
+  race_id: Text,
+  craft: Craft,
+  estimate: CourseTime?,
+) {
+  race = access.race_that_is_on(db, race_id)
+  if race.details.starts_at <= tx.now {
+    fail calls.invalid(
+      "Sign-ups closed when the race was due to start. Ask the starter to add you."
+    )
+  }
+
+  key = (tx.user_id, craft.name)
+  if estimate is some(time) { db.suggestions.put(key, time.seconds) }
+  if history.basis(db, tx.user_id, craft) is none and not db.suggestions.has(key) {
+    fail calls.invalid("Say how long you think you'll take.", field: "estimate")
+  }
+
+  db.entries.put((race_id, tx.user_id), craft)
+}
+
+export mutation withdraw(edit db: State, edit tx: Tx, race_id: Text, paddler_id: Text) {
+  access.check_self_or_starter(tx, paddler_id, "withdraw someone else")
+  _ = access.race_that_is_on(db, race_id)
+  db.entries.remove((race_id, paddler_id))
+}

@@ -1,0 +1,84 @@
+// A race's sheet has all that its screen shows.
+import server/backend { User }
+import ../share/craft { Craft }
+import ../share/timing { Seconds }
+import ./access
+import ./account
+import ./estimates
+import ./estimates { Request }
+import ./handicap { Basis }
+import ./history
+import ./start_list
+import ./start_list { Boat, Offset, StartList }
+import ./state { Details, State }
+
+pub type Stage = signing_up | called_off
+
+pub data Line {
+  key paddler_id: Text,
+  paddler: Text,
+  craft: Craft,
+  basis: Basis,
+  expected: Seconds,
+  leaves_at: Offset,
+}
+
+// `lines` are in starting order. `unrated` are signed up, but have no expected time yet.
+pub data Sheet {
+  key id: Text,
+  details: Details,
+  stage: Stage,
+  finish_at: Seconds?,
+  lines: List<Line>,
+  unrated: List<Request>,
+}
+
+export query one(_: User, db: State, id: Text) -> Sheet { sheet(db, id) }
+
+pub fn sheet(db: State, id: Str) -> Sheet {
+  race = access.race(db, id)
+  list = proposed_list(db, id)
+  Sheet {
+    id,
+    details: race.details,
+    stage: if race.is_called_off { :called_off } else { :signing_up },
+    finish_at: list?.finish_at,
+    lines: list.map(it => lines_of(db, it)) else [],
+    unrated: unrated(db, id),
+  }
+}
+
+// The list that today's sign-ups and times would give.
+pub fn proposed_list(db: State, race_id: Str) -> StartList? {
+  var boats = List<Boat>()
+  for ((_, paddler_id), craft) in db.entries.all().under(race_id).to_list() {
+    basis = history.basis(db, paddler_id, craft) else continue
+    boats.push(Boat { paddler_id, craft, basis })
+  }
+
+  start_list.stagger(boats)
+}
+
+fn unrated(db: State, race_id: Str) -> List<Request> {
+  var requests = List<Request>()
+  for ((_, paddler_id), craft) in db.entries.all().under(race_id).to_list() {
+    if history.basis(db, paddler_id, craft) is none {
+      requests.push(estimates.request(db, paddler_id, craft))
+    }
+  }
+
+  requests.sorted_by(it => it.paddler[..])
+}
+
+fn lines_of(db: State, list: StartList) -> List<Line> {
+  lines = list.starts.map(start => Line {
+    paddler_id: start.boat.paddler_id,
+    paddler: account.name_of(db, start.boat.paddler_id),
+    craft: start.boat.craft,
+    basis: start.boat.basis,
+    expected: start.boat.basis.expected(),
+    leaves_at: start.leaves_at,
+  })
+
+  lines.sorted_by(it => (it.leaves_at, it.paddler[..]))
+}
