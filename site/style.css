@@ -49,3 +49,6 @@ tr:has(.you) { --row-background: color-mix(in oklab, var(--primary) 7%, var(--ba
 .craft-choice .boat { width: 3.5rem }
 .craft-choice span { font-weight: 600 }
 .craft-choice small { display: block; font-weight: 400; color: var(--muted-foreground) }
+
+.withdrawn { margin-inline-start: .5rem }
+tr:has(.withdrawn) :is(.paddler, .leaves-at, .expected, .craft-label) { color: var(--muted-foreground); text-decoration: line-through }

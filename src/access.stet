@@ -4,6 +4,7 @@
 import calls
 import server/backend { Tx }
 import ./roles
+import ./start_list { Start }
 import ./state { Race, State }
 
 // `task` finishes the refusal, as in "Only the starter can enter a finish."
@@ -23,6 +24,13 @@ pub fn race_that_is_on(db: State, id: Str) -> Race {
   found = race(db, id)
   if found.is_called_off { fail calls.invalid("This race has been called off.") }
   found
+}
+
+// A boat's published start, in a race that's on.
+pub fn start(db: State, race_id: Str, paddler_id: Str) -> Start {
+  _ = race_that_is_on(db, race_id)
+  list = db.start_lists.get(race_id) else fail calls.invalid("The start list isn't published yet.")
+  list.start_of(paddler_id) else fail calls.not_found("That boat isn't on the start list.")
 }
 
 pub fn paddler_name(db: State, id: Str) -> Text {

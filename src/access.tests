@@ -1,11 +1,12 @@
 import server/access_test { Customer }
 import server/scenarios { anonymous }
 import server/two_worlds
-import ./account { joined, signed_in }
+import ./account { id_of, joined, signed_in }
 import ./entries
-import ./estimates { course_time }
+import ./estimates { approve_time, course_time }
 import ./main { play }
 import ./people { invited }
+import ./publishing { publish_list }
 import ./races { scheduled }
 
 // This fails if a user can see or change what's another's, or use what's only for staff. It finds
@@ -40,7 +41,7 @@ test "only staff can tell what a member's email address is" with scenarios {
 
 const only_for_starters = """
   /_calls/people/* /_calls/races/schedule /_calls/races/change /_calls/races/set_called_off
-  /_calls/estimates/approve /_calls/estimates/decline
+  /_calls/estimates/approve /_calls/estimates/decline /_calls/publishing/*
   """
 
 // List what a lower role may use after `except`, so that a route that's added later is refused too.
@@ -56,10 +57,15 @@ fn set_up_users(name: Str) -> Customer {
   expect signed_out.post("/_calls/sign_out", "").status() == 204
   ((clerk, _), (leaver, leaver_id)) =
     (invited("clerk-{name}", :starter), invited("left-{name}", :starter))
-  race = scheduled(admin, "{name} race")
+  (open, published) = (scheduled(admin, "{name} open"), scheduled(admin, "{name} published"))
   for paddler in [copy user, copy leaver] {
-    paddler.send(Server.entries.sign_up(race, :kayak, course_time("18:00")))
+    paddler.send(Server.entries.sign_up(open, :rowboat, course_time("25:00")))
+    approve_time(admin, id_of(paddler), "18:00")
+    paddler.send(Server.entries.sign_up(published, :kayak, none))
   }
+
+  publish_list(admin, published)
+  user.send(Server.entries.rejoin(published, id_of(user)))
 
   Customer {
     people: [user],

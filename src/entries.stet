@@ -16,6 +16,10 @@ export mutation sign_up(
   estimate: CourseTime?,
 ) {
   race = access.race_that_is_on(db, race_id)
+  if db.start_lists.has(race_id) {
+    fail calls.invalid("The start list is already published. Ask the starter about a late entry.")
+  }
+
   if race.details.starts_at <= tx.now {
     fail calls.invalid(
       "Sign-ups closed when the race was due to start. Ask the starter to add you."
@@ -31,8 +35,20 @@ export mutation sign_up(
   db.entries.put((race_id, tx.user_id), craft)
 }
 
+// A boat that withdraws from a published list keeps its place on it, so that nobody's start shifts.
 export mutation withdraw(edit db: State, edit tx: Tx, race_id: Text, paddler_id: Text) {
   access.check_self_or_starter(tx, paddler_id, "withdraw someone else")
   _ = access.race_that_is_on(db, race_id)
-  db.entries.remove((race_id, paddler_id))
+  if db.start_lists.has(race_id) {
+    _ = access.start(db, race_id, paddler_id)
+    db.outcomes.put((race_id, paddler_id), :withdrawn)
+  } else {
+    db.entries.remove((race_id, paddler_id))
+  }
+}
+
+export mutation rejoin(edit db: State, edit tx: Tx, race_id: Text, paddler_id: Text) {
+  access.check_self_or_starter(tx, paddler_id, "bring someone else back")
+  _ = access.start(db, race_id, paddler_id)
+  db.outcomes.remove((race_id, paddler_id))
 }

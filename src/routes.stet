@@ -7,6 +7,7 @@ import ./entries
 import ./estimates
 import ./paddlers
 import ./people
+import ./publishing
 import ./races
 import ./reset
 import ./sheets
@@ -26,6 +27,7 @@ pub fn add(edit router: backend.Router) {
   estimates.add_routes(edit router)
   paddlers.add_routes(edit router)
   people.add_routes(edit router)
+  publishing.add_routes(edit router)
   races.add_routes(edit router)
   reset.add_routes(edit router)
   sheets.add_routes(edit router)

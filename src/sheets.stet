@@ -10,9 +10,9 @@ import ./handicap { Basis }
 import ./history
 import ./start_list
 import ./start_list { Boat, Offset, StartList }
-import ./state { Details, State }
+import ./state { Details, Outcome, Race, State }
 
-pub type Stage = signing_up | called_off
+pub type Stage = signing_up | published | called_off
 
 pub data Line {
   key paddler_id: Text,
@@ -21,6 +21,7 @@ pub data Line {
   basis: Basis,
   expected: Seconds,
   leaves_at: Offset,
+  outcome: Outcome?,
 }
 
 // `lines` are in starting order. `unrated` are signed up, but have no expected time yet.
@@ -37,15 +38,21 @@ export query one(_: User, db: State, id: Text) -> Sheet { sheet(db, id) }
 
 pub fn sheet(db: State, id: Str) -> Sheet {
   race = access.race(db, id)
-  list = proposed_list(db, id)
+  is_published = db.start_lists.has(id)
+  list = if is_published { db.start_lists.get(id) } else { proposed_list(db, id) }
   Sheet {
     id,
     details: race.details,
-    stage: if race.is_called_off { :called_off } else { :signing_up },
+    stage: stage(db, id, race),
     finish_at: list?.finish_at,
-    lines: list.map(it => lines_of(db, it)) else [],
-    unrated: unrated(db, id),
+    lines: list.map(it => lines_of(db, id, it)) else [],
+    unrated: if is_published { [] } else { unrated(db, id) },
   }
+}
+
+fn stage(db: State, id: Str, race: Race) -> Stage {
+  if race.is_called_off { return :called_off }
+  if db.start_lists.has(id) { :published } else { :signing_up }
 }
 
 // The list that today's sign-ups and times would give.
@@ -70,7 +77,7 @@ fn unrated(db: State, race_id: Str) -> List<Request> {
   requests.sorted_by(it => it.paddler[..])
 }
 
-fn lines_of(db: State, list: StartList) -> List<Line> {
+fn lines_of(db: State, race_id: Str, list: StartList) -> List<Line> {
   lines = list.starts.map(start => Line {
     paddler_id: start.boat.paddler_id,
     paddler: account.name_of(db, start.boat.paddler_id),
@@ -78,6 +85,7 @@ fn lines_of(db: State, list: StartList) -> List<Line> {
     basis: start.boat.basis,
     expected: start.boat.basis.expected(),
     leaves_at: start.leaves_at,
+    outcome: db.outcomes.get((race_id, start.boat.paddler_id)),
   })
 
   lines.sorted_by(it => (it.leaves_at, it.paddler[..]))

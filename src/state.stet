@@ -7,6 +7,7 @@ import ../share/craft { Craft }
 import ../share/timing { Seconds }
 import ./roles
 import ./roles { Role }
+import ./start_list { StartList }
 
 // A form shows the message that follows each `where`.
 pub type UserName = Text
@@ -22,6 +23,9 @@ pub data Race { details: Details, is_called_off: Bool = false }
 
 pub data Approval { seconds: Seconds, starter_id: Text }
 
+// What became of a boat on a published start list.
+pub type Outcome = | withdrawn
+
 // Every resident may see all of these rows, so none is private. Email addresses aren't kept here.
 pub type State {
   pub names: store.Table<Text, UserName> = store.Table(),  // by paddler
@@ -31,7 +35,10 @@ pub type State {
   pub suggestions: store.Table<(Text, Text), Seconds> = store.Table(),
   pub approvals: store.Table<(Text, Text), Approval> = store.Table(),
 
-  pub entries: store.Table<(Text, Text), Craft> = store.Table(),  // by race and paddler
+  // Sign-ups, by race and paddler. Once a race has a start list, only that says who is in it.
+  pub entries: store.Table<(Text, Text), Craft> = store.Table(),
+  pub start_lists: store.Table<Text, StartList> = store.Table(),     // by race, once published
+  pub outcomes: store.Table<(Text, Text), Outcome> = store.Table(),  // by race and paddler
 }
 
 pub State is store.Tables
@@ -56,7 +63,7 @@ pub State is saved_state.Stored {
   // This runs after every change, whichever mutation made it. If a rule is broken, nothing is
   // saved. `proved require` also has `stet prove` show that no mutation can break it.
   fn rules(before: State, after: State, edit tx: saved_state.Tx) {
-    State { names, races, suggestions, approvals, entries } = after
+    State { names, races, suggestions, approvals, entries, start_lists, outcomes } = after
     is_starter = roles.is_starter(tx.role)
 
     only_own_name = names.all_changes(before.names, (id, _, _) => id == tx.user_id)
@@ -81,5 +88,22 @@ pub State is saved_state.Stored {
     kept_entries =
       tx.keeps_rule("a resident only changes their own entry", is_starter or own_entries)
     proved require kept_entries
+
+    same_lists = start_lists.all_changes(before.start_lists, (_, _, _) => false)
+    kept_lists = tx.keeps_rule("only the starter can publish a start", is_starter or same_lists)
+    proved require kept_lists
+
+    starts_stay = start_lists.all_changes(before.start_lists, (_, old_list, new_list) => {
+      was = old_list else return true
+      new_list is some(now) and now.starts.starts_with(was.starts)
+    })
+
+    kept_starts = tx.keeps_rule("a published start never shifts", starts_stay)
+    proved require kept_starts
+
+    own_outcomes = outcomes.all_changes(before.outcomes, (key, _, _) => key.1 == tx.user_id)
+    kept_outcomes =
+      tx.keeps_rule("a resident only withdraws themselves", is_starter or own_outcomes)
+    proved require kept_outcomes
   }
 }

@@ -1,14 +1,21 @@
 // These tests break each rule in `State.rules` on purpose. The mutations never do, so nothing else
 // would notice if a rule were weakened or removed.
 
+import ./start_list
+import ./start_list { kayak }
+
 const race = Race { details: Details { name: "Spring", starts_at: Moment.epoch(), notes: "" } }
 
 fn sample() -> State {
   var db = State {}
   db.names.insert("ann", "Ann")
   db.races.insert("open", race)
+  db.races.insert("published", race)
+  db.start_lists.insert("published", list([kayak("ann", 900), kayak("bo", 1_200)]))
   db
 }
+
+fn list(boats: [start_list.Boat]) -> StartList { start_list.stagger(boats) else panic("no boats") }
 
 // Returns whether the rules let `user_id` make this edit to the sample. Sam is the starter.
 fn is_allowed(user_id: Str, make_edit: fn(edit State)) -> Bool {
@@ -49,4 +56,22 @@ test "only the starter can approve an estimate" {
 test "a resident only changes their own entry" {
   expect is_allowed("ann", db => db.entries.put(("open", "ann"), :kayak))
   expect is_only_for_starter(db => db.entries.put(("open", "bo"), :kayak))
+}
+
+test "only the starter can publish a start list" {
+  expect is_only_for_starter(db => db.start_lists.put("open", list([kayak("ann", 900)])))
+}
+
+test "not even the starter can shift or remove a published start" {
+  expect not is_allowed("sam", db => db.start_lists.remove("published"))
+  expect not is_allowed("sam", db => db.start_lists.put("published", list([kayak("ann", 900)])))
+  corrected = list([kayak("ann", 901), kayak("bo", 1_200)])
+  expect not is_allowed("sam", db => db.start_lists.put("published", corrected))
+  with_slower_boat = list([kayak("ann", 900), kayak("bo", 1_200), kayak("cy", 1_300)])
+  expect not is_allowed("sam", db => db.start_lists.put("published", with_slower_boat))
+}
+
+test "a resident only withdraws themselves" {
+  expect is_allowed("ann", db => db.outcomes.put(("published", "ann"), :withdrawn))
+  expect is_only_for_starter(db => db.outcomes.put(("published", "bo"), :withdrawn))
 }

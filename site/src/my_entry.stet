@@ -7,6 +7,7 @@ import ../../src/sheets { Line, Sheet }
 import ./boats { Boat }
 import ./estimate_forms { TimeInput }
 
+// While sign-ups are open.
 pub view MyEntry(sheet: Sheet, my_id: Text, standings: List<Standing>) {
   live line = sheet.lines.first_where(it => it.paddler_id == my_id)
   live unrated = sheet.unrated.first_where(it => it.estimate.paddler_id == my_id)?.estimate
@@ -47,6 +48,40 @@ pub view MyEntry(sheet: Sheet, my_id: Text, standings: List<Standing>) {
         standings={standings}
         on.close={@is_changing = false}
       />
+    }
+  </section>
+}
+
+// Once the list is published.
+pub view MyStart(sheet: Sheet, line: Line) {
+  live ahead =
+    sheet.lines.last_where(it => it.leaves_at < line.leaves_at and it.outcome != :withdrawn)
+
+  <section class="card my-entry" aria-label="Your start">
+    <Boat craft={line.craft}/>
+    if line.outcome == :withdrawn {
+      <div class="words">
+        <h2>"You've withdrawn"</h2>
+        <p>"Your start at {clock(line.leaves_at)} is still yours if you change your mind."</p>
+      </div>
+      <button on.click={await Server.entries.rejoin(sheet.id, line.paddler_id)}>
+        "Race after all"
+      </button>
+    } else {
+      <div class="words">
+        <h2>"You leave at {clock(line.leaves_at)}"</h2>
+        <p>
+          if @ahead is some(boat) {
+            "That's {clock(line.leaves_at - boat.leaves_at)} after {boat.paddler}. "
+          } else {
+            "Nobody leaves before you. "
+          }
+          "Go around in under {clock(line.expected)} to beat the clock."
+        </p>
+      </div>
+      <button on.click={await Server.entries.withdraw(sheet.id, line.paddler_id)}>
+        "Withdraw"
+      </button>
     }
   </section>
 }

@@ -8,13 +8,29 @@ import ../../src/sheets { Line }
 import ./boats { CraftLabel }
 import ./names { PaddlerLink }
 
-data Row { id: Text, paddler: Text, leaves_at: Int, craft: Craft, expected: Int, basis: Text }
+data Row {
+  id: Text,
+  paddler: Text,
+  leaves_at: Int,
+  craft: Craft,
+  expected: Int,
+  basis: Text,
+  is_withdrawn: Bool,
+}
 
 Row is fields.Fields
 
 fn Row.new(line: Line) -> Row {
-  Line { paddler_id, paddler, leaves_at, craft, expected, basis } = line
-  Row { id: paddler_id, paddler, leaves_at, craft, expected, basis: explain(basis) }
+  Line { paddler_id, paddler, leaves_at, craft, expected, basis, outcome } = line
+  Row {
+    id: paddler_id,
+    paddler,
+    leaves_at,
+    craft,
+    expected,
+    basis: explain(basis),
+    is_withdrawn: outcome == :withdrawn,
+  }
 }
 
 fn explain(basis: Basis) -> Text {
@@ -48,7 +64,10 @@ pub view StartTable(lines: List<Line>, my_id: Text) {
   >
     view cell(row, field) {
       match field {
-        "paddler" => <PaddlerLink id={row.id} name={row.paddler} my_id={my_id}/>
+        "paddler" => {
+          <PaddlerLink id={row.id} name={row.paddler} my_id={my_id}/>
+          if row.is_withdrawn { <span class="badge withdrawn">"Withdrawn"</span> }
+        }
         "leaves_at" => <strong class="leaves-at">{clock(row.leaves_at)}</strong>
         "craft" => <CraftLabel craft={row.craft}/>
         "expected" => <span class="expected">{clock(row.expected)}</span>

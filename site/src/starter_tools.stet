@@ -1,0 +1,65 @@
+// The starter's buttons at the top of a race's screen.
+import calls
+import icons { Icon }
+import widgets/dialog
+import widgets/menus
+import ../../src/publishing
+import ../../src/races
+import ../../src/sheets { Sheet }
+import ./race_form { ChangeDialog }
+
+pub view StarterTools(sheet: Sheet) {
+  <div class="row tools">
+    if sheet.stage is :signing_up { <PublishButton sheet={sheet}/> }
+    <RaceMenu sheet={sheet}/>
+  </div>
+}
+
+view PublishButton(sheet: Sheet) {
+  live decision = calls.deciding_on(sheet.lines)
+
+  <button
+    class="primary"
+    disabled={sheet.lines.is_empty() and sheet.unrated.is_empty()}
+    on.click={
+      detail = "Sign-ups will close, and these starts can never be changed."
+      if await dialog.confirm("Publish the start list?", detail: detail, accept: "Publish") {
+        await Server.publishing.publish(sheet.id, @decision.seen)
+      }
+    }
+  >
+    "Publish start list"
+  </button>
+}
+
+view RaceMenu(sheet: Sheet) {
+  var is_editing = false
+
+  action call_off() {
+    skip if running
+
+    if await dialog.confirm(
+      "Call off {sheet.details.name}?",
+      detail: "You can put it back on later, with the same boats.",
+      accept: "Call it off",
+      is_destructive: true,
+    ) {
+      await Server.races.set_called_off(sheet.id, true)
+    }
+  }
+
+  <menus.Menu class="icon" aria-label="Manage this race">
+    view label() { <Icon name={icons.ellipsis}/> }
+    <menus.MenuItem on.click={@is_editing = true}>"Edit details"</menus.MenuItem>
+    if sheet.stage is :called_off {
+      <menus.MenuItem on.click={Server.races.set_called_off(sheet.id, false)}>
+        "Put it back on"
+      </menus.MenuItem>
+    } else {
+      <menus.MenuItem on.click={call_off()}>"Call off the race"</menus.MenuItem>
+    }
+  </menus.Menu>
+  if @is_editing {
+    <ChangeDialog id={sheet.id} details={sheet.details} on.close={@is_editing = false}/>
+  }
+}

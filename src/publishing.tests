@@ -1,0 +1,135 @@
+import tasks
+import test_tabs { css }
+import server/scenarios { TestClient, becomes_true, kill, start, wait }
+import ./account { id_of, joined, signed_in }
+import ./entries { entrant, starts }
+import ./estimates { approve_time, course_time }
+import ./main { play }
+import ./races { scheduled }
+
+with scenarios
+
+pub fn publish_list(starter: TestClient, race_id: Str) {
+  lines = starter.send(Server.sheets.one(race_id)).lines
+  starter.send(Server.publishing.publish(race_id, Seen.of(lines)))
+}
+
+// Bo's rowboat leaves at 0:00, Cy at 3:30 and Ann at 7:00, and all are expected at 25:00.
+pub data Fleet { race: Text, starter: TestClient, ann: TestClient, bo: TestClient, cy: TestClient }
+
+pub fn signed_up_fleet() -> Fleet {
+  starter = signed_in("admin")
+  race = scheduled(starter)
+  ann = entrant(starter, race, "Ann", "18:00")
+  bo = entrant(starter, race, "Bo", "25:00", :rowboat)
+  cy = entrant(starter, race, "Cy", "21:30")
+  Fleet { race, starter, ann, bo, cy }
+}
+
+pub fn published_fleet() -> Fleet {
+  fleet = signed_up_fleet()
+  publish_list(fleet.starter, fleet.race)
+  fleet
+}
+
+test "the starter publishes the list once, even if the reply is lost" with test_tabs {
+  play(() => {
+    Fleet { race, starter, ann, .. } = signed_up_fleet()
+    (desk, tab) = (starter.open_tab("/races/{race}"), ann.open_tab("/races/{race}"))
+    expect not tab.is_visible("Publish start list")
+    desk.click("Publish start list")
+    desk.set_network(:lost_reply(1))
+    desk.click("Publish")
+    wait(20s)
+    expect not desk.is_visible("Publish start list") and not desk.has_text(css("body"), "already")
+    expect tab.is_visible("You leave at 7:00") and not tab.is_visible("Change craft")
+    expect tab.is_visible("Every boat is expected at the line at 25:00 on the race clock.")
+  })
+}
+
+test "the starts stay when the slowest boat withdraws, and it can come back" with test_tabs {
+  play(() => {
+    Fleet { race, bo, .. } = published_fleet()
+    tab = bo.open_tab("/races/{race}")
+    tab.click("Withdraw")
+    expect tab.is_visible("You've withdrawn")
+    expect tab.texts(css(".leaves-at")) == ["0:00", "3:30", "7:00"]
+    expect tab.texts(css("tr:has(.withdrawn) .paddler")) == ["Bo"]
+    tab.click("Race after all")
+    expect tab.is_visible("You leave at 0:00") and tab.count(css(".withdrawn")) == 0
+  })
+}
+
+test "the starts stay through a new estimate, a postponement and a restart" {
+  play(() => {
+    Fleet { race, starter, ann, .. } = published_fleet()
+    approve_time(starter, id_of(ann), "40:00")
+    starter.send(Server.races.set_called_off(race, true))
+    starter.send(Server.races.set_called_off(race, false))
+    kill()
+    start([])
+    expect publish_list(starter, race) fails e
+      and e.message == "This start list is already published."
+    expect starts(ann, race) == ["Bo 0", "Cy 210", "Ann 420"]
+  })
+}
+
+test "once the list is out, nobody signs up, changes craft or brings a neighbor back" {
+  play(() => {
+    Fleet { race, ann, bo, .. } = published_fleet()
+    di = joined("Di")
+    for resident in [copy ann, copy di] {
+      expect resident.send(Server.entries.sign_up(race, :rowboat, course_time("30"))) fails e
+        and e.message.starts_with("The start list is already published")
+    }
+
+    expect di.send(Server.entries.withdraw(race, id_of(di))) fails e and e.kind is :not_found
+    bo.send(Server.entries.withdraw(race, id_of(bo)))
+    expect ann.send(Server.entries.rejoin(race, id_of(bo))) fails e and e.kind is :forbidden
+  })
+}
+
+test "a list isn't published by a resident, or empty, or with an estimate unapproved" {
+  play(() => {
+    (starter, ann) = (signed_in("admin"), joined("Ann"))
+    race = scheduled(starter)
+    expect publish_list(starter, race) fails e and e.message == "Nobody has signed up yet."
+    _ = entrant(starter, race, "Bo", "25:00")
+    expect publish_list(ann, race) fails e
+      and e.message == "Only the starter can publish a start list."
+    ann.send(Server.entries.sign_up(race, :kayak, course_time("18")))
+    expect publish_list(starter, race) fails e
+      and e.message.starts_with("Ann has no approved estimate")
+  })
+}
+
+test "a list that has changed since the starter saw it isn't published" {
+  play(() => {
+    Fleet { race, starter, bo, .. } = signed_up_fleet()
+    seen = Seen.of(starter.send(Server.sheets.one(race)).lines)
+    bo.send(Server.entries.withdraw(race, id_of(bo)))
+    expect starter.send(Server.publishing.publish(race, seen)) fails e
+      and e.message.starts_with("The start list has just changed")
+  })
+}
+
+test "if a sign-up and the publishing come at once, just one of them goes through" {
+  play(() => {
+    simulate(only: [], () => {
+      (starter, di) = (signed_in("admin"), joined("Di"))
+      race = scheduled(starter)
+      _ = entrant(starter, race, "Bo", "25:00")
+      approve_time(starter, id_of(di), "30:00")
+      seen = Seen.of(starter.send(Server.sheets.one(race)).lines)
+      replies = tasks.map_index(2, i => if i == 0 {
+        starter.post_call(Server.publishing.publish(race, seen))
+      } else {
+        di.post_call(Server.entries.sign_up(race, :kayak, none))
+      })
+
+      (is_published, is_signed_up) = (replies[0].status() == 200, replies[1].status() == 200)
+      expect is_published != is_signed_up
+      expect starts(di, race).join(", ") == if is_published { "Bo 0" } else { "Di 0, Bo 300" }
+    })
+  })
+}
