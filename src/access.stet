@@ -3,6 +3,8 @@
 // forgets.
 import calls
 import server/backend { Tx }
+import ../share/craft { Craft }
+import ./history
 import ./roles
 import ./start_list { Start }
 import ./state { Race, State }
@@ -31,6 +33,12 @@ pub fn start(db: State, race_id: Str, paddler_id: Str) -> Start {
   _ = race_that_is_on(db, race_id)
   list = db.start_lists.get(race_id) else fail calls.invalid("The start list isn't published yet.")
   list.start_of(paddler_id) else fail calls.not_found("That boat isn't on the start list.")
+}
+
+pub fn check_estimate_is_needed(db: State, paddler_id: Str, craft: Craft) {
+  if history.has_outgrown_estimate(db, paddler_id, craft) {
+    fail calls.invalid("There are three times in that craft now, so an estimate wouldn't be used.")
+  }
 }
 
 pub fn paddler_name(db: State, id: Str) -> Text {

@@ -5,6 +5,7 @@ import ../share/craft { Craft }
 import ../share/timing { CourseTime }
 import ./access
 import ./history
+import ./progress
 import ./state { State }
 
 // Signing up again changes the craft. Someone who is new to a craft sends an `estimate` too.
@@ -27,7 +28,11 @@ export mutation sign_up(
   }
 
   key = (tx.user_id, craft.name)
-  if estimate is some(time) { db.suggestions.put(key, time.seconds) }
+  if estimate is some(time) {
+    access.check_estimate_is_needed(db, tx.user_id, craft)
+    db.suggestions.put(key, time.seconds)
+  }
+
   if history.basis(db, tx.user_id, craft) is none and not db.suggestions.has(key) {
     fail calls.invalid("Say how long you think you'll take.", field: "estimate")
   }
@@ -40,7 +45,7 @@ export mutation withdraw(edit db: State, edit tx: Tx, race_id: Text, paddler_id:
   access.check_self_or_starter(tx, paddler_id, "withdraw someone else")
   _ = access.race_that_is_on(db, race_id)
   if db.start_lists.has(race_id) {
-    _ = access.start(db, race_id, paddler_id)
+    check_is_yet_to_race(db, race_id, paddler_id)
     db.outcomes.put((race_id, paddler_id), :withdrawn)
   } else {
     db.entries.remove((race_id, paddler_id))
@@ -49,6 +54,15 @@ export mutation withdraw(edit db: State, edit tx: Tx, race_id: Text, paddler_id:
 
 export mutation rejoin(edit db: State, edit tx: Tx, race_id: Text, paddler_id: Text) {
   access.check_self_or_starter(tx, paddler_id, "bring someone else back")
-  _ = access.start(db, race_id, paddler_id)
+  check_is_yet_to_race(db, race_id, paddler_id)
   db.outcomes.remove((race_id, paddler_id))
+}
+
+// Otherwise a paddler could dodge a fast time, by withdrawing before the starter had entered it.
+fn check_is_yet_to_race(db: State, race_id: Str, paddler_id: Str) {
+  _ = access.start(db, race_id, paddler_id)
+  has_result = db.outcomes.get((race_id, paddler_id)) is some(:finished(_) | :did_not_finish)
+  if has_result or progress.stage(db, race_id, access.race(db, race_id)).has_begun() {
+    fail calls.invalid("The race has begun, so that's now for the starter to record.")
+  }
 }

@@ -5,6 +5,7 @@ import ../share/craft { Craft }
 import ../share/timing { CourseTime, Seconds }
 import ./access
 import ./account
+import ./history
 import ./state { Approval, State }
 
 // What the starter decides on. An approved estimate stands while a new suggestion waits.
@@ -30,6 +31,7 @@ export query waiting(_: User, db: State) -> List<Request> {
   var requests = List<Request>()
   for (paddler_id, craft_name) in db.suggestions.all().keys() {
     craft = Craft.from_name(craft_name) else panic("a suggestion is saved under a craft's name")
+    if history.has_outgrown_estimate(db, paddler_id, craft) { continue }
     requests.push(request(db, paddler_id, craft))
   }
 
@@ -37,6 +39,7 @@ export query waiting(_: User, db: State) -> List<Request> {
 }
 
 export mutation suggest(edit db: State, edit tx: Tx, craft: Craft, time: CourseTime) {
+  access.check_estimate_is_needed(db, tx.user_id, craft)
   db.suggestions.put((tx.user_id, craft.name), time.seconds)
 }
 
@@ -46,6 +49,7 @@ export mutation approve(edit db: State, edit tx: Tx, seen: Seen<Estimate>, time:
   access.check_starter(tx, "approve an estimate")
   Estimate { paddler_id, craft, .. } = seen.value
   _ = access.paddler_name(db, paddler_id)
+  access.check_estimate_is_needed(db, paddler_id, craft)
   seen.check_unchanged(estimate_of(db, paddler_id, craft))
   db.approvals.put((paddler_id, craft.name), Approval {
     seconds: time.seconds,

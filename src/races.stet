@@ -2,6 +2,7 @@
 import calls { Edit }
 import server/backend { Tx, User }
 import ./access
+import ./progress
 import ./state { Race, State }
 
 pub type Details = state.Details
@@ -28,7 +29,13 @@ export mutation change(edit db: State, edit tx: Tx, id: Text, details: Edit<Deta
   access.check_starter(tx, "change a race")
   race = access.race(db, id)
   changed = details.over(race.details)
-  if changed.starts_at != race.details.starts_at { check_is_ahead(changed.starts_at, tx.now) }
+
+  // Once a race has been run, its date is a record that may need correcting.
+  is_moved = changed.starts_at != race.details.starts_at
+  if is_moved and not progress.stage(db, id, race).has_begun() {
+    check_is_ahead(changed.starts_at, tx.now)
+  }
+
   db.races.put(id, Race { ..race, details: changed })
   changed
 }
@@ -36,6 +43,10 @@ export mutation change(edit db: State, edit tx: Tx, id: Text, details: Edit<Deta
 export mutation set_called_off(edit db: State, edit tx: Tx, id: Text, is_called_off: Bool) {
   access.check_starter(tx, "call off a race, or put it back on")
   race = access.race(db, id)
+  if is_called_off and progress.has_results(db, id) {
+    fail calls.invalid("This race has results. Clear those before you call it off.")
+  }
+
   db.races.put(id, Race { ..race, is_called_off })
 }
 

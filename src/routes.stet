@@ -5,6 +5,7 @@ import ./account
 import ./account_mail
 import ./entries
 import ./estimates
+import ./finishes
 import ./paddlers
 import ./people
 import ./publishing
@@ -25,6 +26,7 @@ pub fn add(edit router: backend.Router) {
   account.add_routes(edit router)
   entries.add_routes(edit router)
   estimates.add_routes(edit router)
+  finishes.add_routes(edit router)
   paddlers.add_routes(edit router)
   people.add_routes(edit router)
   publishing.add_routes(edit router)

@@ -8,11 +8,11 @@ import ./estimates
 import ./estimates { Request }
 import ./handicap { Basis }
 import ./history
+import ./progress
+import ./progress { Stage }
 import ./start_list
 import ./start_list { Boat, Offset, StartList }
-import ./state { Details, Outcome, Race, State }
-
-pub type Stage = signing_up | published | called_off
+import ./state { Details, Outcome, State }
 
 pub data Line {
   key paddler_id: Text,
@@ -43,16 +43,11 @@ pub fn sheet(db: State, id: Str) -> Sheet {
   Sheet {
     id,
     details: race.details,
-    stage: stage(db, id, race),
+    stage: progress.stage(db, id, race),
     finish_at: list?.finish_at,
     lines: list.map(it => lines_of(db, id, it)) else [],
     unrated: if is_published { [] } else { unrated(db, id) },
   }
-}
-
-fn stage(db: State, id: Str, race: Race) -> Stage {
-  if race.is_called_off { return :called_off }
-  if db.start_lists.has(id) { :published } else { :signing_up }
 }
 
 // The list that today's sign-ups and times would give.

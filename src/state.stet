@@ -4,10 +4,10 @@ import server/members
 import server/saved_state
 import server/store
 import ../share/craft { Craft }
-import ../share/timing { Seconds }
+import ../share/timing { Seconds, Tenths }
 import ./roles
 import ./roles { Role }
-import ./start_list { StartList }
+import ./start_list { Start, StartList }
 
 // A form shows the message that follows each `where`.
 pub type UserName = Text
@@ -24,7 +24,17 @@ pub data Race { details: Details, is_called_off: Bool = false }
 pub data Approval { seconds: Seconds, starter_id: Text }
 
 // What became of a boat on a published start list.
-pub type Outcome = | withdrawn
+pub type Outcome = finished(Tenths) | did_not_finish | withdrawn
+
+pub fn Outcome.finish(self) -> Tenths? {
+  if self is :finished(tenths) { tenths } else { none }
+}
+
+pub data OutcomeIndexes { paddler: store.Index<Text> }
+
+pub OutcomeIndexes is store.Indexes<(Text, Text), Outcome> {
+  fn add_keys(edit self, key: (Text, Text), _outcome: Outcome) { @paddler.add(key.1) }
+}
 
 // Every resident may see all of these rows, so none is private. Email addresses aren't kept here.
 pub type State {
@@ -37,11 +47,17 @@ pub type State {
 
   // Sign-ups, by race and paddler. Once a race has a start list, only that says who is in it.
   pub entries: store.Table<(Text, Text), Craft> = store.Table(),
-  pub start_lists: store.Table<Text, StartList> = store.Table(),     // by race, once published
-  pub outcomes: store.Table<(Text, Text), Outcome> = store.Table(),  // by race and paddler
+  pub start_lists: store.Table<Text, StartList> = store.Table(),  // by race, once published
+
+  // By race and paddler. A boat with no row hasn't left yet, or is still on the water.
+  pub outcomes: store.Table<(Text, Text), Outcome, store.InMemory, OutcomeIndexes> = store.Table(),
 }
 
 pub State is store.Tables
+
+pub fn State.start_of(self, race_id: Str, paddler_id: Str) -> Start? {
+  @start_lists.get(race_id)?.start_of(paddler_id)
+}
 
 pub const database = saved_state.Database<State>.new()
 
@@ -105,5 +121,33 @@ pub State is saved_state.Stored {
     kept_outcomes =
       tx.keeps_rule("a resident only withdraws themselves", is_starter or own_outcomes)
     proved require kept_outcomes
+
+    only_withdrawals = outcomes.all_changes(before.outcomes, (_, was, now) => {
+      (was is none | some(:withdrawn)) and (now is none | some(:withdrawn))
+    })
+
+    kept_finishes = tx.keeps_rule(
+      "only the starter can enter, correct or remove a finish",
+      is_starter or only_withdrawals,
+    )
+    proved require kept_finishes
+  }
+
+  // These are also tested on all the saved rows when a new release starts.
+  fn invariants(before: State, after: State, edit checks: saved_state.Checks) {
+    follows_start = after.outcomes.all_changes(before.outcomes, (key, _, now) => {
+      outcome = now else return true
+      start = after.start_of(key.0, key.1) else return false
+      if outcome is :finished(finish) { finish >= 10 * (start.leaves_at + 1) } else { true }
+    })
+
+    checks.guard_rule("a finish belongs to a start, and comes after it", follows_start)
+
+    one_each = after.start_lists.all_changes(before.start_lists, (_, _, now) => {
+      list = now else return true
+      Set.of(list.starts.map(it => it.boat.paddler_id)).size == list.starts.size
+    })
+
+    checks.guard_rule("nobody has two starts in one race", one_each)
   }
 }

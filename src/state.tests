@@ -11,11 +11,16 @@ fn sample() -> State {
   db.names.insert("ann", "Ann")
   db.races.insert("open", race)
   db.races.insert("published", race)
-  db.start_lists.insert("published", list([kayak("ann", 900), kayak("bo", 1_200)]))
+  db.start_lists.insert("published", list(boats()))
+  db.outcomes.insert(("published", "di"), :finished(12_000))
   db
 }
 
-fn list(boats: [start_list.Boat]) -> StartList { start_list.stagger(boats) else panic("no boats") }
+fn boats() -> List<start_list.Boat> { [kayak("ann", 900), kayak("bo", 1_200), kayak("di", 600)] }
+
+fn list(entered: [start_list.Boat]) -> StartList {
+  start_list.stagger(entered) else panic("no boats")
+}
 
 // Returns whether the rules let `user_id` make this edit to the sample. Sam is the starter.
 fn is_allowed(user_id: Str, make_edit: fn(edit State)) -> Bool {
@@ -65,13 +70,44 @@ test "only the starter can publish a start list" {
 test "not even the starter can shift or remove a published start" {
   expect not is_allowed("sam", db => db.start_lists.remove("published"))
   expect not is_allowed("sam", db => db.start_lists.put("published", list([kayak("ann", 900)])))
-  corrected = list([kayak("ann", 901), kayak("bo", 1_200)])
+  corrected = list([kayak("ann", 901), kayak("bo", 1_200), kayak("di", 600)])
   expect not is_allowed("sam", db => db.start_lists.put("published", corrected))
-  with_slower_boat = list([kayak("ann", 900), kayak("bo", 1_200), kayak("cy", 1_300)])
+  with_slower_boat = list(boats() + [kayak("cy", 1_300)])
   expect not is_allowed("sam", db => db.start_lists.put("published", with_slower_boat))
 }
 
 test "a resident only withdraws themselves" {
   expect is_allowed("ann", db => db.outcomes.put(("published", "ann"), :withdrawn))
   expect is_only_for_starter(db => db.outcomes.put(("published", "bo"), :withdrawn))
+}
+
+test "only the starter can enter, correct or remove a finish" {
+  expect is_only_for_starter(
+    db => db.outcomes.put(("published", "ann"), each(:finished(9_000), :did_not_finish))
+  )
+  expect not is_allowed(
+    "di",
+    db => db.outcomes.put(("published", "di"), each(:finished(9_000), :withdrawn)),
+  )
+  expect not is_allowed("di", db => db.outcomes.remove(("published", "di")))
+}
+
+test "a finish belongs to a start, and comes after it" {
+  expect is_allowed("sam", db => db.outcomes.put(("published", "ann"), :finished(3_010)))
+  expect not is_allowed("sam", db => db.outcomes.put(("published", "ann"), :finished(3_009)))
+  expect not is_allowed(
+    "sam",
+    db => db.outcomes.put((each("open", "published"), "cy"), :finished(9_000)),
+  )
+}
+
+test "nobody has two starts in one race" {
+  expect is_allowed(
+    "sam",
+    db => db.start_lists.put("published", list(boats() + [kayak("cy", 700)])),
+  )
+  expect not is_allowed(
+    "sam",
+    db => db.start_lists.put("published", list(boats() + [kayak("ann", 700)])),
+  )
 }

@@ -33,6 +33,7 @@ view RaceScreen(id: Text) at "/races/{id}" in Shell {
         if not @sheet.unrated.is_empty() { <Unrated sheet={@sheet} is_starter={@me.is_starter}/> }
         <StartList sheet={@sheet} my_id={@me.id}/>
       }
+      :racing | :finished => <StartList sheet={@sheet} my_id={@me.id}/>
       :published => {
         if @sheet.lines.first_where(it => it.paddler_id == @me.id) is some(line) {
           <MyStart sheet={@sheet} line={line}/>

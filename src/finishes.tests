@@ -1,0 +1,173 @@
+import tasks
+import server/scenarios { TestClient }
+import ./account { id_of, signed_in }
+import ./entries { entrant, starts }
+import ./estimates { approve_time, course_time }
+import ./main { play }
+import ./publishing { Fleet, publish_list, published_fleet }
+import ./races { details, scheduled }
+import ./sheets { Line }
+
+with scenarios
+
+fn line_of(reader: TestClient, race_id: Str, name: Str) -> Line {
+  lines = reader.send(Server.sheets.one(race_id)).lines
+  lines.first_where(it => it.paddler == name) else panic("not on the list")
+}
+
+pub fn enter_finish(starter: TestClient, race_id: Str, name: Str, time: Str) {
+  line = line_of(starter, race_id, name)
+  change =
+    Edit.of(line.outcome?.finish().map(tenths => FinishTime { tenths }), FinishTime.read(time))
+  _ = starter.send(Server.finishes.enter(race_id, line.paddler_id, change))
+}
+
+pub fn mark_boat(starter: TestClient, race_id: Str, name: Str, outcome: Outcome?) {
+  line = line_of(starter, race_id, name)
+  starter.send(Server.finishes.mark(race_id, line.paddler_id, Seen.of(line.outcome), outcome))
+}
+
+// A published race on this day of March, between Ann's kayak and Bo's rowboat.
+fn rematch(fleet: Fleet, day: Int) -> Text {
+  race = scheduled(fleet.starter, "March {day}", day)
+  fleet.ann.send(Server.entries.sign_up(race, :kayak, none))
+  fleet.bo.send(Server.entries.sign_up(race, :rowboat, none))
+  publish_list(fleet.starter, race)
+  race
+}
+
+// Ann leaves at 7:00 in the races of March 6, 7 and 8, and takes 20:00, 17:00 and 17:30.
+pub fn three_races(fleet: Fleet) -> List<Text> {
+  ids: List<Text> = [copy fleet.race, rematch(fleet, 7), rematch(fleet, 8)]
+  for i, finish in ["27:00", "24:00", "24:30"] {
+    enter_finish(fleet.starter, ids[i], "Ann", finish)
+  }
+
+  ids
+}
+
+test "an estimate stands for two races, and then the middle of three times takes over" {
+  play(() => {
+    fleet = published_fleet()
+    enter_finish(fleet.starter, fleet.race, "Ann", "27:00")
+    enter_finish(fleet.starter, rematch(fleet, 7), "Ann", "24:00")
+    third = rematch(fleet, 8)
+    expect starts(fleet.ann, third) == ["Bo 0", "Ann 420"]
+    enter_finish(fleet.starter, third, "Ann", "24:30")
+    expect starts(fleet.ann, rematch(fleet, 9)) == ["Bo 0", "Ann 450"]
+  })
+}
+
+test "the last three go by the races' dates, whenever their finishes were entered" {
+  play(() => {
+    fleet = published_fleet()
+    _ = three_races(fleet)
+    (earliest, latest) = (rematch(fleet, 2), rematch(fleet, 9))
+    enter_finish(fleet.starter, latest, "Ann", "23:30")
+    enter_finish(fleet.starter, earliest, "Ann", "40:00")
+    expect line_of(fleet.ann, rematch(fleet, 10), "Ann").basis == :times(960, 1_050, 1_020)
+  })
+}
+
+test "a time in another craft isn't counted, and nor is a race that wasn't finished" {
+  play(() => {
+    fleet = published_fleet()
+    _ = three_races(fleet)
+    mark_boat(fleet.starter, rematch(fleet, 9), "Ann", :did_not_finish)
+    by_board = scheduled(fleet.starter, "Boards", 10)
+    approve_time(fleet.starter, id_of(fleet.ann), "28:00", :paddleboard)
+    fleet.ann.send(Server.entries.sign_up(by_board, :paddleboard, none))
+    publish_list(fleet.starter, by_board)
+    expect line_of(fleet.ann, by_board, "Ann").expected == 1_680
+    enter_finish(fleet.starter, by_board, "Ann", "29:00")
+    expect line_of(fleet.ann, rematch(fleet, 11), "Ann").basis == :times(1_050, 1_020, 1_200)
+  })
+}
+
+test "correcting an old time leaves a published list alone, and changes the next one" {
+  play(() => {
+    fleet = published_fleet()
+    ids = three_races(fleet)
+    published = rematch(fleet, 9)
+    enter_finish(fleet.starter, ids[2], "Ann", "26:00")
+    expect starts(fleet.ann, published) == ["Bo 0", "Ann 450"]
+    expect starts(fleet.ann, rematch(fleet, 10)) == ["Bo 0", "Ann 360"]
+  })
+}
+
+test "after three times there's no estimate to suggest or approve" {
+  play(() => {
+    fleet = published_fleet()
+    fleet.ann.send(Server.estimates.suggest(:kayak, course_time("30")))
+    _ = three_races(fleet)
+    expect fleet.starter.send(Server.estimates.waiting()).is_empty()
+    expect fleet.ann.send(Server.estimates.suggest(:kayak, course_time("31"))) fails e
+      and e.message.contains("three times")
+    expect approve_time(fleet.starter, id_of(fleet.ann), "30") fails e
+      and e.message.contains("three times")
+  })
+}
+
+test "a resident can't enter a finish, or be rid of their own" {
+  play(() => {
+    Fleet { race, starter, ann, bo, .. } = published_fleet()
+    expect enter_finish(ann, race, "Ann", "20:00") fails e
+      and e.message == "Only the starter can enter a finish."
+    enter_finish(starter, race, "Ann", "20:00")
+    expect mark_boat(ann, race, "Ann", none) fails e and e.kind is :forbidden
+    for resident in [copy ann, copy bo] {
+      expect resident.send(Server.entries.withdraw(race, id_of(resident))) fails e
+        and e.message.starts_with("The race has begun")
+      expect resident.send(Server.entries.rejoin(race, id_of(resident))) fails e
+        and e.message.starts_with("The race has begun")
+    }
+  })
+}
+
+test "a finish needs a published start, and comes after it" {
+  play(() => {
+    Fleet { race, starter, ann, .. } = published_fleet()
+    expect enter_finish(starter, race, "Ann", "7:00") fails e
+      and e.message.starts_with("This boat left at 7:00")
+    finish = Edit.of(none, FinishTime.read("20:00"))
+    expect starter.send(Server.finishes.enter(race, id_of(starter), finish)) fails e
+      and e.message == "That boat isn't on the start list."
+    expect starter.send(Server.finishes.enter(scheduled(starter), id_of(ann), finish)) fails e
+      and e.message == "The start list isn't published yet."
+  })
+}
+
+test "a race with a result can't be called off, but its date can be put right" {
+  play(() => {
+    Fleet { race, starter, .. } = published_fleet()
+    was = details("Spring Pursuit", 6)
+    backdating = Server.races.change(race, Edit.of(was, state.Details {
+      ..was,
+      starts_at: was.starts_at - 240h,
+    }))
+
+    expect starter.send(backdating) fails e and e.message == "That time has already passed."
+    enter_finish(starter, race, "Ann", "24:00")
+    _ = starter.send(backdating)
+    expect starter.send(Server.races.set_called_off(race, true)) fails e
+      and e.message.starts_with("This race has results")
+  })
+}
+
+test "when several finishes for one boat come at once, one is saved and the rest are refused" {
+  play(() => {
+    simulate(only: [], () => {
+      Fleet { race, starter, ann, .. } = published_fleet()
+      ann_id = id_of(ann)
+      replies = tasks.map_index(3, i => {
+        starter.post_call(
+          Server.finishes.enter(race, ann_id, Edit.of(none, FinishTime.read("24:0{i}")))
+        )
+      })
+
+      expect replies.count(it => it.status() == 200) == 1
+      saved = replies.find_where(it => it.status() == 200) else never
+      expect line_of(ann, race, "Ann").outcome?.finish() == 14_400 + 10 * saved
+    })
+  })
+}
