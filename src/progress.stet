@@ -1,6 +1,5 @@
 // How far along a race is. That follows from what's been saved, so the starter has nothing to keep
 // in step.
-import ../share/timing { Tenths }
 import ./state { Race, State }
 
 pub type Stage = signing_up | published | racing | finished | called_off
@@ -16,8 +15,4 @@ pub fn Stage.has_begun(self) -> Bool { self is :racing | :finished }
 
 pub fn has_results(db: State, id: Str) -> Bool {
   db.outcomes.all().under(id).values().any(it => it != :withdrawn)
-}
-
-pub fn finishes(db: State, id: Str) -> List<Tenths> {
-  db.outcomes.all().under(id).values().filter_map(it => it.finish())
 }

@@ -10,6 +10,8 @@ import ./handicap { Basis }
 import ./history
 import ./progress
 import ./progress { Stage }
+import ./results
+import ./results { Results }
 import ./start_list
 import ./start_list { Boat, Offset, StartList }
 import ./state { Details, Outcome, State }
@@ -32,6 +34,7 @@ pub data Sheet {
   finish_at: Seconds?,
   lines: List<Line>,
   unrated: List<Request>,
+  results: Results,
 }
 
 export query one(_: User, db: State, id: Text) -> Sheet { sheet(db, id) }
@@ -40,12 +43,14 @@ pub fn sheet(db: State, id: Str) -> Sheet {
   race = access.race(db, id)
   is_published = db.start_lists.has(id)
   list = if is_published { db.start_lists.get(id) } else { proposed_list(db, id) }
+  lines = list.map(it => lines_of(db, id, it)) else []
   Sheet {
     id,
     details: race.details,
     stage: progress.stage(db, id, race),
     finish_at: list?.finish_at,
-    lines: list.map(it => lines_of(db, id, it)) else [],
+    results: results.of(lines),
+    lines,
     unrated: if is_published { [] } else { unrated(db, id) },
   }
 }

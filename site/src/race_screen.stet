@@ -7,6 +7,7 @@ import ../../src/sheets { Sheet }
 import ./estimate_forms { RequestList }
 import ./layout { Shell }
 import ./my_entry { MyEntry, MyStart }
+import ./results { RaceResults }
 import ./start_table { StartTable }
 import ./starter_tools { StarterTools }
 import ./words
@@ -33,7 +34,10 @@ view RaceScreen(id: Text) at "/races/{id}" in Shell {
         if not @sheet.unrated.is_empty() { <Unrated sheet={@sheet} is_starter={@me.is_starter}/> }
         <StartList sheet={@sheet} my_id={@me.id}/>
       }
-      :racing | :finished => <StartList sheet={@sheet} my_id={@me.id}/>
+      :racing | :finished => {
+        <RaceResults sheet={@sheet} my_id={@me.id}/>
+        <StartList sheet={@sheet} my_id={@me.id}/>
+      }
       :published => {
         if @sheet.lines.first_where(it => it.paddler_id == @me.id) is some(line) {
           <MyStart sheet={@sheet} line={line}/>
@@ -62,7 +66,9 @@ view StartList(sheet: Sheet, my_id: Text) {
         if sheet.stage is :signing_up { "Start list so far" } else { "Start list" }
       </h2>
       if sheet.finish_at is some(seconds) {
-        <p>"Every boat is expected at the line at {clock(seconds)} on the race clock."</p>
+        <p>
+          "Every boat {if sheet.stage is :finished { "was" } else { "is" }} expected at the line at {clock(seconds)} on the race clock."
+        </p>
       }
     </hgroup>
     <StartTable lines={sheet.lines} my_id={my_id}/>

@@ -16,6 +16,7 @@ data Row {
   expected: Int,
   basis: Text,
   is_withdrawn: Bool,
+  has_retired: Bool,
 }
 
 Row is fields.Fields
@@ -30,6 +31,7 @@ fn Row.new(line: Line) -> Row {
     expected,
     basis: explain(basis),
     is_withdrawn: outcome == :withdrawn,
+    has_retired: outcome == :did_not_finish,
   }
 }
 
@@ -66,7 +68,8 @@ pub view StartTable(lines: List<Line>, my_id: Text) {
       match field {
         "paddler" => {
           <PaddlerLink id={row.id} name={row.paddler} my_id={my_id}/>
-          if row.is_withdrawn { <span class="badge withdrawn">"Withdrawn"</span> }
+          if row.is_withdrawn { <span class="badge outcome withdrawn">"Withdrawn"</span> }
+          if row.has_retired { <span class="badge outcome">"Didn't finish"</span> }
         }
         "leaves_at" => <strong class="leaves-at">{clock(row.leaves_at)}</strong>
         "craft" => <CraftLabel craft={row.craft}/>
