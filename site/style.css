@@ -29,6 +29,10 @@ input.time { width: 6.5rem; font-variant-numeric: tabular-nums }
 
 .standings { display: grid; grid-template-columns: repeat(auto-fit, minmax(17rem, 1fr)); gap: 1rem }
 .standing { border-top: 4px solid var(--craft) }
+.recent { display: grid; grid-template-columns: repeat(3, 1fr); gap: .5rem; margin: 0; padding: 0; list-style: none }
+.recent li { margin: 0; padding: .35rem; border: 1px solid var(--border); border-radius: var(--radius); text-align: center; font-variant-numeric: tabular-nums }
+.recent .middle { border-color: var(--craft); background: color-mix(in oklab, var(--craft) 14%, transparent); font-weight: 700 }
+.recent .to-come { border-style: dashed; color: var(--muted-foreground) }
 .standing form { margin-top: auto }
 
 .paddler { color: inherit; font-weight: 600; text-decoration: none }

@@ -31,6 +31,10 @@ pub fn basis(db: State, paddler_id: Str, craft: Craft) -> Basis? {
   handicap.basis(times(db, paddler_id, craft), db.approvals.get((paddler_id, craft.name))?.seconds)
 }
 
+pub fn expected(db: State, paddler_id: Str, craft: Craft) -> Seconds? {
+  basis(db, paddler_id, craft)?.expected()
+}
+
 pub fn has_outgrown_estimate(db: State, paddler_id: Str, craft: Craft) -> Bool {
   basis(db, paddler_id, craft) is some(:times(_, _, _))
 }

@@ -4,6 +4,7 @@ import site
 import ./layout { Layout }
 import ./account_screen
 import ./paddler_screen
+import ./paddlers_screen
 import ./people_screen
 import ./race_screen
 import ./races_screen

@@ -36,6 +36,9 @@ pub view Shell(children: view()) in Layout {
         <a href="/" aria-current={if @section == "races" { "page" }}>
           <Icon name={icons.flag}/>"Races"
         </a>
+        <a href="/paddlers" aria-current={if @section == "paddlers" { "page" }}>
+          <Icon name={icons.users}/>"Paddlers"
+        </a>
         <a href="/paddlers/{@me.id}" aria-current={if @section == "me" { "page" }}>
           <Icon name={icons.timer}/>"My times"
         </a>

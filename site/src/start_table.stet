@@ -46,9 +46,9 @@ pub view StartTable(lines: List<Line>, my_id: Text) {
   live columns = [
     data_table.column("paddler", "Paddler"),
     data_table.column("leaves_at", "Leaves at", cell_class: "card-top"),
-    data_table.column("craft", "Craft"),
+    data_table.column("craft", "Craft", cell_class: "wide-only"),
     data_table.column("expected", "Expected time"),
-    data_table.column("basis", "From", sortable: false),
+    data_table.column("basis", "From", sortable: false, width: 290),
   ]
   live table = data_table.table(
     lines.map(it => Row(it)),
