@@ -105,3 +105,16 @@ tr:has(.withdrawn) :is(.paddler, .leaves-at, .expected, .craft-label) { color: v
 .headline dd { margin: 0; font-size: 1.5rem; font-weight: 700; font-variant-numeric: tabular-nums }
 .winner { display: flex; align-items: center; gap: 1rem }
 .winner > svg { flex: none; width: 2.75rem; height: 2.75rem; color: #ffcf5c }
+
+.finish-sheet { margin-bottom: 0; padding: 0; list-style: none }
+.finish-row { display: grid; grid-template: "boat who verdict form menu" / auto 1fr auto auto auto; align-items: center; gap: .5rem 1rem; margin: 0; padding: .625rem 0; border-bottom: 1px solid var(--border) }
+.finish-row .who { grid-area: who; display: grid; min-width: 0; overflow-wrap: anywhere }
+.finish-row .verdict { grid-area: verdict }
+.finish-row form { grid-area: form; max-width: 18rem }
+.finish-row form > div { flex: none }
+.finish-row > button { grid-area: menu }
+@media (max-width: 40rem) {
+  .finish-row { grid-template: "boat who verdict" "boat form menu" / auto 1fr auto; column-gap: .75rem }
+  .finish-row > .boat { grid-area: boat }
+  .finish-row :is(.verdict, .icon) { justify-self: end }
+}

@@ -1,5 +1,6 @@
 import tasks
-import server/scenarios { TestClient }
+import test_tabs { css }
+import server/scenarios { TestClient, becomes_true, wait }
 import ./account { id_of, signed_in }
 import ./entries { entrant, starts }
 import ./estimates { approve_time, course_time }
@@ -169,5 +170,62 @@ test "when several finishes for one boat come at once, one is saved and the rest
       saved = replies.find_where(it => it.status() == 200) else never
       expect line_of(ann, race, "Ann").outcome?.finish() == 14_400 + 10 * saved
     })
+  })
+}
+
+// ## Through the page
+
+test "the starter types in the finishes, is told of a slip, and corrects one" with test_tabs {
+  play(() => {
+    Fleet { race, starter, .. } = published_fleet()
+    desk = starter.open_tab("/races/{race}")
+    desk.click("Starter's desk")
+    expect desk.is_visible("3 boats to finish")
+    desk.type("Ann's finish", "2:45")
+    desk.click("Save Ann's finish")
+    expect desk.is_visible("This boat left at 7:00, so its finish has to be later than that.")
+    for (name, finish) in [("Ann", "24:50"), ("Bo", "25:03.5")] {
+      desk.type("{name}'s finish", finish)
+      desk.press_in("{name}'s finish", "enter")
+    }
+
+    desk.click("More for Cy")
+    desk.click("Started but didn't finish")
+    expect desk.texts(css(".verdict .badge")) == ["2nd", "Didn't finish", "1st"]
+    desk.click("See the results")
+    expect desk.is_visible("Ann wins")
+
+    desk.click("Correct a finish")
+    expect desk.value("Ann's finish") == "24:50.0"
+    desk.type("Ann's finish", "25:50")
+    desk.click("Save Ann's finish")
+    desk.click("More for Cy")
+    desk.click("Still racing")
+    expect desk.texts(css(".verdict .badge")) == ["1st", "2nd"]
+      and desk.is_visible("1 boat to finish")
+    desk.type("Bo's finish", "")
+    desk.click("Save Bo's finish")
+    expect line_of(starter, race, "Bo").outcome is none
+  })
+}
+
+test "a finish that's being typed doesn't overwrite another starter's unasked" with test_tabs {
+  play(() => {
+    Fleet { race, starter, .. } = published_fleet()
+    desk = starter.open_tab("/races/{race}/desk")
+    desk.type("Ann's finish", "24:50")
+    enter_finish(starter, race, "Ann", "24:41")
+    wait(2s)
+    desk.click("Save Ann's finish")
+    expect desk.has_text(css("body"), "while you were editing")
+    expect line_of(starter, race, "Ann").outcome == :finished(14_810)
+  })
+}
+
+test "a resident who finds the starter's desk has nothing to press" with test_tabs {
+  play(() => {
+    Fleet { race, ann, .. } = published_fleet()
+    tab = ann.open_tab("/races/{race}/desk")
+    expect tab.is_visible("Only the starter can enter finishes.") and tab.count(css("form")) == 0
   })
 }

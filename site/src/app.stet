@@ -3,6 +3,7 @@ import calls { CallError }
 import site
 import ./layout { Layout }
 import ./account_screen
+import ./desk_screen
 import ./paddler_screen
 import ./paddlers_screen
 import ./people_screen

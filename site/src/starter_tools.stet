@@ -10,7 +10,14 @@ import ./race_form { ChangeDialog }
 
 pub view StarterTools(sheet: Sheet) {
   <div class="row tools">
-    if sheet.stage is :signing_up { <PublishButton sheet={sheet}/> }
+    match sheet.stage {
+      :signing_up => <PublishButton sheet={sheet}/>
+      :published | :racing => <a class="button primary" href="/races/{sheet.id}/desk">
+        <Icon name={icons.timer}/>"Starter's desk"
+      </a>
+      :finished => <a class="button" href="/races/{sheet.id}/desk">"Correct a finish"</a>
+      :called_off => {}
+    }
     <RaceMenu sheet={sheet}/>
   </div>
 }

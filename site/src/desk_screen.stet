@@ -1,0 +1,57 @@
+// The starter's desk, where a race is run and its finishes are entered.
+import ../../src/account
+import ../../src/sheets { Sheet }
+import ./finish_row { FinishRow }
+import ./layout { Shell }
+
+view DeskScreen(id: Text) at "/races/{id}/desk" in Shell {
+  live me = await Server.account.me()
+  live sheet = await Server.sheets.one(id)
+
+  <title>"Starter's desk: {@sheet.details.name}"</title>
+  <main class="flow">
+    <header>
+      <hgroup><h1>"Starter's desk"</h1><p>{@sheet.details.name}</p></hgroup>
+      <a class="button" class.primary={@sheet.stage is :finished} href="/races/{id}">
+        if @sheet.stage is :finished { "See the results" } else { "Back to the race" }
+      </a>
+    </header>
+    if not @me.is_starter {
+      <p class="empty">"Only the starter can enter finishes."</p>
+    } else {
+      match @sheet.stage {
+        :signing_up => <p class="empty">"Publish the start list first."</p>
+        :called_off => <p class="empty">"This race has been called off."</p>
+        :published | :racing | :finished => <Desk sheet={@sheet}/>
+      }
+    }
+  </main>
+}
+
+view Desk(sheet: Sheet) {
+  live open = sheet.lines.count(it => it.outcome is none)
+
+  <section>
+    <hgroup>
+      <h2>
+        if @open == 0 {
+          "Every boat is accounted for"
+        } else {
+          "{@open.with_noun("boat", "boats")} to finish"
+        }
+      </h2>
+      <p>
+        "A finish is the race clock's reading as the bow crosses the line. Don't take off the boat's start."
+      </p>
+    </hgroup>
+    <ul class="finish-sheet">
+      for line in sheet.lines {
+        <FinishRow
+          race_id={sheet.id}
+          line={line}
+          place={sheet.results.finishers.first_where(it => it.paddler_id == line.paddler_id)?.place}
+        />
+      }
+    </ul>
+  </section>
+}

@@ -1,0 +1,73 @@
+// One boat on the starter's desk.
+import calls
+import editing { Draft }
+import icons { Icon }
+import widgets/menus
+import ../../share/timing { FinishTime, clock }
+import ../../src/finishes
+import ../../src/sheets { Line }
+import ./boats { Boat }
+import ./estimate_forms { TimeInput }
+import ./words
+
+pub view FinishRow(race_id: Text, line: Line, place: Int?) {
+  <li class="finish-row" class.settled={line.outcome is not none}>
+    <Boat craft={line.craft}/>
+    <div class="who">
+      <strong>{line.paddler}</strong>
+      <small class="muted">"Leaves at {clock(line.leaves_at)}"</small>
+    </div>
+    <div class="verdict">
+      if place is some(number) { <span class="badge success">{words.ordinal(number)}</span> }
+      if line.outcome == :withdrawn { <span class="badge">"Withdrawn"</span> }
+      if line.outcome == :did_not_finish { <span class="badge">"Didn't finish"</span> }
+    </div>
+    <FinishForm race_id={race_id} line={line}/>
+    <OutcomeMenu race_id={race_id} line={line}/>
+  </li>
+}
+
+view FinishForm(race_id: Text, line: Line) {
+  live saved = if line.outcome is some(:finished(tenths)) {
+    some(FinishTime { tenths })
+  } else {
+    none
+  }
+
+  var draft = Draft.of(@saved)
+
+  <form
+    class="row"
+    edits={edit @draft}
+    key={line.paddler_id}
+    on.submit={await Server.finishes.enter(race_id, line.paddler_id, form)}
+  >
+    <div><TimeInput aria-label="{line.paddler}'s finish" value={edit @draft}/></div>
+    <button aria-label="Save {line.paddler}'s finish">"Save"</button>
+  </form>
+}
+
+view OutcomeMenu(race_id: Text, line: Line) {
+  live decision = calls.deciding_on(line.outcome)
+
+  <menus.Menu class="icon ghost" aria-label="More for {line.paddler}">
+    view label() { <Icon name={icons.ellipsis}/> }
+    <menus.MenuItem
+      on.click={Server.finishes.mark(race_id, line.paddler_id, @decision.seen, :withdrawn)}
+    >
+      "Didn't start"
+    </menus.MenuItem>
+    <menus.MenuItem
+      on.click={Server.finishes.mark(race_id, line.paddler_id, @decision.seen, :did_not_finish)}
+    >
+      "Started but didn't finish"
+    </menus.MenuItem>
+    if line.outcome is not none {
+      <menus.MenuItem
+        on.click={Server.finishes.mark(race_id, line.paddler_id, @decision.seen, none)}
+      >
+        "Still racing"
+      </menus.MenuItem>
+    }
+  </menus.Menu>
+}
