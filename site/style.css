@@ -118,3 +118,19 @@ tr:has(.withdrawn) :is(.paddler, .leaves-at, .expected, .craft-label) { color: v
   .finish-row > .boat { grid-area: boat }
   .finish-row :is(.verdict, .icon) { justify-self: end }
 }
+
+.headline > hgroup { flex: 1 1 20rem }
+.start-clock { height: auto; padding: .875rem 1.5rem; border: 0; background: #ffcf5c; color: #2b1f00; font-size: 1.125rem; font-weight: 700 }
+
+/* Its height is fixed, so that the buttons under it stay still as its words change. */
+.clock-face { flex-wrap: nowrap; gap: 1rem; height: 8.5rem; padding-block: 0; overflow: hidden; font-variant-numeric: tabular-nums }
+.reading { font-size: clamp(2.75rem, 9vw, 4.5rem); font-weight: 700; line-height: 1 }
+.next-up { min-width: 0; text-align: end }
+.next-up h2 { font-size: clamp(1.125rem, 4vw, 2rem) }
+.next-up p { font-size: clamp(1rem, 3vw, 1.375rem) }
+.next-up .go { color: #ffcf5c }
+
+.taps { display: grid; grid-template-columns: repeat(auto-fill, minmax(9.5rem, 1fr)); gap: .625rem }
+.tap { display: grid; justify-items: center; gap: .125rem; height: auto; padding: .625rem .5rem; border: 2px solid var(--craft); border-radius: var(--radius); background: color-mix(in oklab, var(--craft) 10%, var(--background)); font-variant-numeric: tabular-nums; touch-action: manipulation }
+.tap strong { max-width: 100%; overflow: hidden; font-size: 1.125rem; text-overflow: ellipsis; white-space: nowrap }
+.tap:disabled { border-color: var(--border); background: none; color: var(--muted-foreground); opacity: 1 }

@@ -42,6 +42,7 @@ test "only staff can tell what a member's email address is" with scenarios {
 const only_for_starters = """
   /_calls/people/* /_calls/races/schedule /_calls/races/change /_calls/races/set_called_off
   /_calls/estimates/approve /_calls/estimates/decline /_calls/publishing/* /_calls/finishes/*
+  /_calls/race_clock/start /_calls/race_clock/reset /_calls/race_clock/tap
   """
 
 // List what a lower role may use after `except`, so that a route that's added later is refused too.

@@ -20,7 +20,7 @@ export mutation enter(
   saved = db.outcomes.get((race_id, paddler_id))?.finish().map(tenths => FinishTime { tenths })
   typed = time.over(saved)
   if typed != saved {
-    save(edit db, race_id, paddler_id, start, typed.map(it => Outcome.finished(it.tenths)))
+    save(edit db, race_id, start, typed.map(it => Outcome.finished(it.tenths)))
   }
 
   typed
@@ -38,10 +38,10 @@ export mutation mark(
   access.check_starter(tx, "enter a finish")
   start = access.start(db, race_id, paddler_id)
   seen.check_unchanged(db.outcomes.get((race_id, paddler_id)))
-  save(edit db, race_id, paddler_id, start, outcome)
+  save(edit db, race_id, start, outcome)
 }
 
-fn save(edit db: State, race_id: Str, paddler_id: Str, start: Start, outcome: Outcome?) {
+pub fn save(edit db: State, race_id: Str, start: Start, outcome: Outcome?) {
   if outcome is some(:finished(finish)) and placing.time_on_water(start.leaves_at, finish) is none {
     fail calls.invalid(
       "This boat left at {clock(start.leaves_at)}, so its finish has to be later than that."
@@ -49,7 +49,7 @@ fn save(edit db: State, race_id: Str, paddler_id: Str, start: Start, outcome: Ou
   }
 
   match outcome {
-    some(known) => db.outcomes.put((race_id, paddler_id), known)
-    none => db.outcomes.remove((race_id, paddler_id))
+    some(known) => db.outcomes.put((race_id, start.boat.paddler_id), known)
+    none => db.outcomes.remove((race_id, start.boat.paddler_id))
   }
 }

@@ -11,7 +11,7 @@ import ./sheets { Line }
 
 with scenarios
 
-fn line_of(reader: TestClient, race_id: Str, name: Str) -> Line {
+pub fn line_of(reader: TestClient, race_id: Str, name: Str) -> Line {
   lines = reader.send(Server.sheets.one(race_id)).lines
   lines.first_where(it => it.paddler == name) else panic("not on the list")
 }

@@ -7,7 +7,7 @@ pub type Stage = signing_up | published | racing | finished | called_off
 pub fn stage(db: State, id: Str, race: Race) -> Stage {
   if race.is_called_off { return :called_off }
   list = db.start_lists.get(id) else return :signing_up
-  if not has_results(db, id) { return :published }
+  if race.clock_zero is none and not has_results(db, id) { return :published }
   if db.outcomes.count_under(id) < list.starts.size { :racing } else { :finished }
 }
 

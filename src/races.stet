@@ -47,7 +47,8 @@ export mutation set_called_off(edit db: State, edit tx: Tx, id: Text, is_called_
     fail calls.invalid("This race has results. Clear those before you call it off.")
   }
 
-  db.races.put(id, Race { ..race, is_called_off })
+  clock_zero = if is_called_off { none } else { race.clock_zero }
+  db.races.put(id, Race { ..race, is_called_off, clock_zero })
 }
 
 fn check_is_ahead(starts_at: Moment, now: Moment) {

@@ -9,6 +9,7 @@ import ./finishes
 import ./paddlers
 import ./people
 import ./publishing
+import ./race_clock
 import ./races
 import ./reset
 import ./sheets
@@ -30,6 +31,7 @@ pub fn add(edit router: backend.Router) {
   paddlers.add_routes(edit router)
   people.add_routes(edit router)
   publishing.add_routes(edit router)
+  race_clock.add_routes(edit router)
   races.add_routes(edit router)
   reset.add_routes(edit router)
   sheets.add_routes(edit router)

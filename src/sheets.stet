@@ -31,6 +31,7 @@ pub data Sheet {
   key id: Text,
   details: Details,
   stage: Stage,
+  clock_zero: Moment?,
   finish_at: Seconds?,
   lines: List<Line>,
   unrated: List<Request>,
@@ -48,6 +49,7 @@ pub fn sheet(db: State, id: Str) -> Sheet {
     id,
     details: race.details,
     stage: progress.stage(db, id, race),
+    clock_zero: race.clock_zero,
     finish_at: list?.finish_at,
     results: results.of(lines),
     lines,

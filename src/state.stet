@@ -19,7 +19,9 @@ pub type RaceName = Text
 pub type Notes = Text where it.char_count() <= 1_000, "Keep the notes to 1,000 characters."
 
 pub data Details { name: RaceName, starts_at: Moment, notes: Notes }
-pub data Race { details: Details, is_called_off: Bool = false }
+
+// `clock_zero` is when the first boat leaves, once the starter has started the race clock.
+pub data Race { details: Details, is_called_off: Bool = false, clock_zero: Moment? = none }
 
 pub data Approval { seconds: Seconds, starter_id: Text }
 

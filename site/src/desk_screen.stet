@@ -3,6 +3,7 @@ import ../../src/account
 import ../../src/sheets { Sheet }
 import ./finish_row { FinishRow }
 import ./layout { Shell }
+import ./timing_panel { StartPanel, TimingPanel }
 
 view DeskScreen(id: Text) at "/races/{id}/desk" in Shell {
   live me = await Server.account.me()
@@ -31,6 +32,10 @@ view DeskScreen(id: Text) at "/races/{id}/desk" in Shell {
 view Desk(sheet: Sheet) {
   live open = sheet.lines.count(it => it.outcome is none)
 
+  if sheet.stage is :published { <StartPanel race_id={sheet.id}/> }
+  if sheet.stage is :racing and sheet.clock_zero is some(zero) {
+    <TimingPanel sheet={sheet} zero={zero}/>
+  }
   <section>
     <hgroup>
       <h2>

@@ -1,0 +1,53 @@
+// Reads the race clock on this device.
+import ../../share/timing { Tenths }
+import ../../src/race_clock
+
+// `zero` is when the first boat leaves, by the server's clock.
+pub helper stopwatch(zero: Moment) {
+  var now = Clock.now()
+  var skew: Duration? = none
+
+  // The tenths of a second on the race clock, which are negative in the countdown. It's none until
+  // the server has told the time.
+  pub live tenths: Int? = @skew.map(ahead => tenths_since(zero, @now + ahead))
+
+  // The reading at this very moment, for a finish.
+  pub fn read() -> Tenths? { Tenths.of(tenths_since(zero, Clock.now() + try @skew)) }
+
+  task tick {
+    loop {
+      await sleep(100ms)
+      @now = Clock.now()
+    }
+  }
+
+  task keep_in_step {
+    loop {
+      asked_at = Clock.now()
+      answer = await Server.race_clock.server_time() catch _ {
+        await sleep(2s)
+        continue
+      }
+
+      @skew = corrected(@skew else 0s, asked_at, answer, Clock.now())
+      await sleep(20s)
+    }
+  }
+}
+
+fn tenths_since(zero: Moment, now: Moment) -> Int { (now - zero).ms().floor_div(100) }
+
+// `skew` is how far the server's clock is ahead of this one. The server read its own at some point
+// between the question and the reply, so the skew only moves as far as that requires. A slow reply
+// then can't jolt the clock between two finishes.
+fn corrected(skew: Duration, asked_at: Moment, answer: Moment, heard_at: Moment) -> Duration {
+  min(max(skew, answer - heard_at), answer - asked_at)
+}
+
+test "a right clock is left alone, and a wrong one is brought within the round trip" {
+  (asked_at, heard_at) = (Moment.epoch(), Moment.epoch() + 4s)
+  expect corrected(0s, asked_at, asked_at + 3s, heard_at) == 0s
+  expect corrected(0s, asked_at, asked_at + 63s, heard_at) == 59s
+  expect corrected(0s, asked_at, asked_at - 57s, heard_at) == -57s
+  expect corrected(60s, asked_at, asked_at + 63s, heard_at) == 60s
+}

@@ -1,0 +1,104 @@
+// The starter's clock, with a button to tap as each boat crosses the line.
+import icons { Icon }
+import widgets/dialog
+import widgets/toasts
+import ../../share/timing { FinishTime, clock, clock_in_tenths }
+import ../../src/race_clock
+import ../../src/sheets { Line, Sheet }
+import ./boats { Boat }
+import ./clock_face { ClockFace }
+import ./stopwatch { stopwatch }
+
+pub view StartPanel(race_id: Text) {
+  <div class="headline">
+    <hgroup>
+      <h2>"Ready when you are"</h2>
+      <p>
+        "The clock counts down ten seconds, and then calls each boat. With your own stopwatch, just type in the finishes below."
+      </p>
+    </hgroup>
+    <button class="start-clock" on.click={await Server.race_clock.start(race_id)}>
+      <Icon name={icons.play}/>"Start the clock"
+    </button>
+  </div>
+}
+
+pub view TimingPanel(sheet: Sheet, zero: Moment) {
+  live watch = stopwatch(zero)
+
+  <ClockFace lines={sheet.lines} tenths={@watch.tenths}/>
+
+  // Every boat keeps its place here, so that no button moves under the starter's thumb.
+  <div class="taps" role="group" aria-label="Tap each boat as it finishes">
+    for line in sheet.lines {
+      <TapButton
+        line={line}
+        has_left={(@watch.tenths else 0) >= 10 * (line.leaves_at + 1)}
+        on.tap={
+          if @watch.read() is some(tenths) { record(sheet.id, zero, line, FinishTime { tenths }) }
+        }
+      />
+    }
+  </div>
+  if sheet.lines.all(it => it.outcome is none | some(:withdrawn)) {
+    <div>
+      <button
+        class="ghost"
+        on.click={
+          if await dialog.confirm(
+            "Reset the clock?",
+            detail: "That's for a false start. The time on it will be lost.",
+            accept: "Reset",
+            is_destructive: true,
+          ) {
+            await Server.race_clock.reset(sheet.id, zero)
+          }
+        }
+      >
+        <Icon name={icons.rotate_ccw}/>"Reset the clock"
+      </button>
+    </div>
+  }
+}
+
+// A finish can't be timed again, so if it isn't saved, its reading stays on the screen.
+action record(race_id: Text, zero: Moment, line: Line, time: FinishTime) {
+  overlap if running
+
+  await Server.race_clock.tap(line.paddler_id, race_id, zero, time) catch refusal {
+    toasts.show(
+      "You tapped {line.paddler} at {time}. {refusal.message}",
+      kind: :error,
+      duration: 0s,
+    )
+  }
+}
+
+view TapButton(line: Line, has_left: Bool, on.tap) {
+  live sending = Server.race_clock.tap.pending_for(line.paddler_id)?.time
+  live is_open = has_left and line.outcome is none and @sending is none
+
+  <button
+    class="plain tap {line.craft.name}"
+    aria-label="Finish {line.paddler}"
+    disabled={not @is_open}
+    on.click={on.tap()}
+  >
+    <Boat craft={line.craft}/>
+    <strong>{line.paddler}</strong>
+    <small>
+      match line.outcome {
+        some(:finished(tenths)) => "{clock_in_tenths(tenths)}"
+        some(:did_not_finish) => "Didn't finish"
+        some(:withdrawn) => "Withdrawn"
+        none => if @sending is some(time) {
+          "Saving {time}"
+        } else if has_left {
+          "Tap at the line"
+        } else {
+          "Leaves at {clock(line.leaves_at)}"
+        }
+      }
+    </small>
+  </button>
+}

@@ -1,0 +1,147 @@
+import test_tabs { BrowserTab, css }
+import server/scenarios
+import server/scenarios { TestClient, kill, wait }
+import ./account { id_of, signed_in }
+import ./entries { entrant }
+import ./finishes { line_of }
+import ./main { play }
+import ./publishing { Fleet, publish_list }
+import ./races { scheduled }
+import ./sheets
+
+with scenarios
+
+// A short race, since a page ticks all through one. Bo leaves at 0:00, and Ann and Cy at 0:20.
+pub fn sprint() -> Fleet {
+  starter = signed_in("admin")
+  race = scheduled(starter)
+  ann = entrant(starter, race, "Ann", "0:20")
+  bo = entrant(starter, race, "Bo", "0:40", :rowboat)
+  cy = entrant(starter, race, "Cy", "0:20")
+  publish_list(starter, race)
+  Fleet { race, starter, ann, bo, cy }
+}
+
+// Starts the clock, and returns the moment at which it will read zero.
+pub fn started(starter: TestClient, race_id: Str) -> Moment {
+  starter.send(Server.race_clock.start(race_id))
+  zero_of(starter, race_id)
+}
+
+fn zero_of(reader: TestClient, race_id: Str) -> Moment {
+  reader.send(Server.sheets.one(race_id)).clock_zero else panic("the clock isn't running")
+}
+
+pub fn wait_until(moment: Moment) { wait(moment - Clock.now()) }
+
+fn face(tab: BrowserTab) -> List<Text> { tab.texts(css(".reading, .next-up > *")) }
+
+test "the clock counts down, calls each boat, and times the finishes" with test_tabs {
+  play(() => {
+    Fleet { race, starter, .. } = sprint()
+    desk = starter.open_tab("/races/{race}/desk")
+    desk.click("Start the clock")
+    zero = zero_of(starter, race)
+    wait_until(zero - 4500ms)
+    expect face(desk) == ["−0:05", "Next: Bo", "in 0:05"] and desk.is_disabled("Finish Bo")
+    wait_until(zero + 1500ms)
+    expect face(desk) == ["0:01", "Go, Bo!", "then Ann and Cy in 0:19"]
+    expect desk.is_enabled("Finish Bo") and desk.is_disabled("Finish Ann")
+
+    wait_until(zero + 38_250ms)
+    expect face(desk) == ["0:38", "All boats away", "3 still to finish"]
+    desk.click("Finish Cy")
+    wait_until(zero + 38_650ms)
+    desk.click("Finish Bo")
+    wait_until(zero + 41_050ms)
+    desk.click("Finish Ann")
+    desk.click("See the results")
+    expect desk.is_visible("Cy wins")
+      and desk.texts(css(".crossed")) == ["0:38.2", "0:38.6", "0:41.0"]
+  })
+}
+
+test "a finish is timed at the tap, however slow the connection is" with test_tabs {
+  play(() => {
+    Fleet { race, starter, .. } = sprint()
+    zero = started(starter, race)
+    desk = starter.open_tab("/races/{race}/desk")
+    wait_until(zero + 25_050ms)
+    desk.set_network(each(:late_request(5s), :lost_request(1), :lost_reply(1)))
+    desk.click("Finish Bo")
+    wait_until(zero + 25_350ms)
+    desk.click("Finish Ann")
+    wait(25s)
+    expect line_of(starter, race, "Bo").outcome == :finished(250)
+    expect line_of(starter, race, "Ann").outcome == :finished(253)
+  })
+}
+
+test "a tap that can't be saved keeps its reading on the screen" with test_tabs {
+  play(() => {
+    Fleet { race, starter, .. } = sprint()
+    zero = started(starter, race)
+    desk = starter.open_tab("/races/{race}/desk")
+    wait_until(zero + 5_050ms)
+    desk.set_network(:offline)
+    desk.click("Finish Bo")
+    wait(45s)
+    expect desk.has_text(css(".toast"), "You tapped Bo at 0:05.0.")
+  })
+}
+
+test "after a false start the clock is reset, and a tap from the first run is refused"
+    with test_tabs {
+  play(() => {
+    Fleet { race, starter, bo, .. } = sprint()
+    first_zero = started(starter, race)
+    desk = starter.open_tab("/races/{race}/desk")
+    desk.click("Reset the clock")
+    desk.click("Reset")
+    wait(1s)
+    desk.click("Start the clock")
+    stale = Server.race_clock.tap(id_of(bo), race, first_zero, FinishTime { tenths: 400 })
+    expect starter.send(stale) fails e and e.message == "The clock has been reset meanwhile."
+    expect starter.send(Server.race_clock.reset(race, first_zero)) fails e and e.kind is :invalid
+  })
+}
+
+test "a running clock outlasts a restart and a second press, and a second tap changes nothing" {
+  play(() => {
+    Fleet { race, starter, bo, .. } = sprint()
+    zero = started(starter, race)
+    kill()
+    scenarios.start([])
+    expect started(starter, race) fails e and e.message == "This race has already begun."
+    starter.send(Server.race_clock.tap(id_of(bo), race, zero, FinishTime { tenths: 400 }))
+    again = Server.race_clock.tap(id_of(bo), race, zero, FinishTime { tenths: 410 })
+    expect starter.send(again) fails e and e.message == "That boat already has a result."
+    expect starter.send(Server.race_clock.reset(race, zero)) fails e
+      and e.message.starts_with("This race has results")
+  })
+}
+
+test "a resident can't work the clock, or withdraw while it runs" {
+  play(() => {
+    Fleet { race, starter, ann, .. } = sprint()
+    expect started(ann, race) fails e and e.kind is :forbidden
+    zero = started(starter, race)
+    expect ann.send(Server.race_clock.reset(race, zero)) fails e and e.kind is :forbidden
+    expect ann.send(Server.race_clock.tap(id_of(ann), race, zero, FinishTime {
+      tenths: 300,
+    })) fails e and e.message == "Only the starter can enter a finish."
+
+    expect ann.send(Server.entries.withdraw(race, id_of(ann))) fails e and e.kind is :invalid
+  })
+}
+
+test "the clock needs a published list, and calling off the race stops it" {
+  play(() => {
+    Fleet { race, starter, .. } = sprint()
+    expect started(starter, scheduled(starter)) fails e and e.kind is :invalid
+    _ = started(starter, race)
+    starter.send(Server.races.set_called_off(race, true))
+    starter.send(Server.races.set_called_off(race, false))
+    expect starter.send(Server.sheets.one(race)).stage is :published
+  })
+}
