@@ -134,3 +134,8 @@ tr:has(.withdrawn) :is(.paddler, .leaves-at, .expected, .craft-label) { color: v
 .tap { display: grid; justify-items: center; gap: .125rem; height: auto; padding: .625rem .5rem; border: 2px solid var(--craft); border-radius: var(--radius); background: color-mix(in oklab, var(--craft) 10%, var(--background)); font-variant-numeric: tabular-nums; touch-action: manipulation }
 .tap strong { max-width: 100%; overflow: hidden; font-size: 1.125rem; text-overflow: ellipsis; white-space: nowrap }
 .tap:disabled { border-color: var(--border); background: none; color: var(--muted-foreground); opacity: 1 }
+
+.scrubber { display: flex; flex-wrap: wrap; align-items: center; gap: .25rem 1rem; font-weight: 400; color: inherit }
+.scrubber span { min-width: 15em }
+.scrubber b { color: var(--foreground) }
+.scrubber input { flex: 1 1 12rem; width: auto }

@@ -1,5 +1,5 @@
 import tasks
-import test_tabs { css }
+import test_tabs { BrowserTab, css }
 import server/scenarios { TestClient, becomes_true, kill, start, wait }
 import ./account { id_of, joined, signed_in }
 import ./entries { entrant, starts }
@@ -131,5 +131,30 @@ test "if a sign-up and the publishing come at once, just one of them goes throug
       expect is_published != is_signed_up
       expect starts(di, race).join(", ") == if is_published { "Bo 0" } else { "Di 0, Bo 300" }
     })
+  })
+}
+
+// How far along the course each boat is drawn, in whole percent.
+pub fn progress_shown(tab: BrowserTab) -> List<Int> {
+  List.filled_by(tab.count(css(".chase .lane")), i => {
+    style = tab.attribute(css(".chase .lane:nth-child({i + 1}) .bow"), "style") else ""
+    style.replace("left: ", "").replace("%;", "").to_float()?.round().to_int()
+      else panic("no position")
+  })
+}
+
+test "the preview shows the head starts, and then every boat at the line together" with test_tabs {
+  play(() => {
+    Fleet { race, ann, cy, .. } = published_fleet()
+    tab = ann.open_tab("/races/{race}")
+    expect tab.is_visible("That's 3:30 after Cy. Go around in under 18:00 to beat the clock.")
+    expect tab.texts(css(".chase .name")) == ["Bo", "Cy", "Ann"]
+    expect progress_shown(tab) == [28, 16, 0]
+    tab.type("Race clock", "1500")
+    expect progress_shown(tab) == [100, 100, 100]
+
+    cy.send(Server.entries.withdraw(race, id_of(cy)))
+    expect becomes_true(2s, () => tab.texts(css(".chase .name")) == ["Bo", "Ann"])
+    expect tab.has_text(css(".my-entry"), "That's 7:00 after Bo.")
   })
 }

@@ -5,7 +5,7 @@ import ./account { id_of, signed_in }
 import ./entries { entrant }
 import ./finishes { line_of }
 import ./main { play }
-import ./publishing { Fleet, publish_list }
+import ./publishing { Fleet, progress_shown, publish_list }
 import ./races { scheduled }
 import ./sheets
 
@@ -58,6 +58,20 @@ test "the clock counts down, calls each boat, and times the finishes" with test_
     desk.click("See the results")
     expect desk.is_visible("Cy wins")
       and desk.texts(css(".crossed")) == ["0:38.2", "0:38.6", "0:41.0"]
+  })
+}
+
+test "a resident who opens the race midway sees the same clock, and the chase" with test_tabs {
+  play(() => {
+    Fleet { race, starter, ann, cy, .. } = sprint()
+    zero = started(starter, race)
+    wait_until(zero + 29s)
+    starter.send(Server.race_clock.tap(id_of(cy), race, zero, FinishTime { tenths: 289 }))
+    tab = ann.open_tab("/races/{race}")
+    wait_until(zero + 30_150ms)
+    expect face(tab) == ["0:30", "All boats away", "2 still to finish"]
+    expect progress_shown(tab) is [75, 50 | 51, 100]
+    expect tab.texts(css(".chase .note")) == ["Off at 0:00", "Off at 0:20", "In at 0:28.9"]
   })
 }
 

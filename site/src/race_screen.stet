@@ -4,6 +4,7 @@ import ../../src/account
 import ../../share/timing { clock }
 import ../../src/paddlers
 import ../../src/sheets { Sheet }
+import ./chase { ChasePreview, LiveChase }
 import ./estimate_forms { RequestList }
 import ./layout { Shell }
 import ./my_entry { MyEntry, MyStart }
@@ -35,6 +36,9 @@ view RaceScreen(id: Text) at "/races/{id}" in Shell {
         <StartList sheet={@sheet} my_id={@me.id}/>
       }
       :racing | :finished => {
+        if @sheet.stage is :racing and @sheet.clock_zero is some(zero) {
+          <LiveChase lines={@sheet.lines} zero={zero} my_id={@me.id}/>
+        }
         <RaceResults sheet={@sheet} my_id={@me.id}/>
         <StartList sheet={@sheet} my_id={@me.id}/>
       }
@@ -71,6 +75,9 @@ view StartList(sheet: Sheet, my_id: Text) {
         </p>
       }
     </hgroup>
+    if sheet.stage is :signing_up | :published and sheet.finish_at is some(seconds) {
+      <ChasePreview lines={sheet.lines} finish_at={seconds} my_id={my_id}/>
+    }
     <StartTable lines={sheet.lines} my_id={my_id}/>
   </section>
 }
