@@ -1,12 +1,14 @@
 import server/access_test { Customer }
-import server/scenarios { anonymous }
+import server/scenarios { TestClient, anonymous }
 import server/two_worlds
 import ./account { id_of, joined, signed_in }
 import ./entries
 import ./estimates { approve_time, course_time }
+import ./finishes { enter_finish, mark_boat }
 import ./main { play }
 import ./people { invited }
 import ./publishing { publish_list }
+import ./race_clock { started }
 import ./races { scheduled }
 
 // This fails if a user can see or change what's another's, or use what's only for staff. It finds
@@ -42,7 +44,7 @@ test "only staff can tell what a member's email address is" with scenarios {
 const only_for_starters = """
   /_calls/people/* /_calls/races/schedule /_calls/races/change /_calls/races/set_called_off
   /_calls/estimates/approve /_calls/estimates/decline /_calls/publishing/* /_calls/finishes/*
-  /_calls/race_clock/start /_calls/race_clock/reset /_calls/race_clock/tap
+  /_calls/race_clock/start /_calls/race_clock/reset /_calls/race_clock/tap /_calls/walk_ups/*
   """
 
 // List what a lower role may use after `except`, so that a route that's added later is refused too.
@@ -58,16 +60,7 @@ fn set_up_users(name: Str) -> Customer {
   expect signed_out.post("/_calls/sign_out", "").status() == 204
   ((clerk, _), (leaver, leaver_id)) =
     (invited("clerk-{name}", :starter), invited("left-{name}", :starter))
-  (open, published) = (scheduled(admin, "{name} open"), scheduled(admin, "{name} published"))
-  for paddler in [copy user, copy leaver] {
-    paddler.send(Server.entries.sign_up(open, :rowboat, course_time("25:00")))
-    approve_time(admin, id_of(paddler), "18:00")
-    paddler.send(Server.entries.sign_up(published, :kayak, none))
-  }
-
-  publish_list(admin, published)
-  user.send(Server.entries.rejoin(published, id_of(user)))
-
+  set_up_races(name, admin, [copy user, copy leaver])
   Customer {
     people: [user],
     staff: [copy admin, copy clerk],  // They may see every user's data.
@@ -75,4 +68,24 @@ fn set_up_users(name: Str) -> Customer {
     refused: [(signed_out, "/_calls/account/me"), (clerk, only_for_admins)],
     leavers: [(leaver, admin.new_call(Server.people.set_disabled(leaver_id, true)))],
   }
+}
+
+// Leaves a race at each stage, so that the test has something to try each route on.
+fn set_up_races(name: Str, starter: TestClient, paddlers: [TestClient]) {
+  [open, published, running] =
+    ["open", "published", "running"].map(it => scheduled(starter, "{name} {it}")) else never
+  for paddler in paddlers {
+    paddler.send(Server.entries.sign_up(open, :rowboat, course_time("25:00")))
+    approve_time(starter, id_of(paddler), "18:00")
+    for race in [copy published, copy running] {
+      paddler.send(Server.entries.sign_up(race, :kayak, none))
+    }
+  }
+
+  publish_list(starter, published)
+  publish_list(starter, running)
+  paddlers[0].send(Server.entries.rejoin(published, id_of(paddlers[0])))
+  _ = started(starter, running)
+  enter_finish(starter, running, name, "18:30")
+  mark_boat(starter, running, name, none)
 }

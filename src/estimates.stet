@@ -51,11 +51,11 @@ export mutation approve(edit db: State, edit tx: Tx, seen: Seen<Estimate>, time:
   _ = access.paddler_name(db, paddler_id)
   access.check_estimate_is_needed(db, paddler_id, craft)
   seen.check_unchanged(estimate_of(db, paddler_id, craft))
-  db.approvals.put((paddler_id, craft.name), Approval {
-    seconds: time.seconds,
-    starter_id: tx.user_id,
-  })
+  save_approval(edit db, tx, paddler_id, craft, time.seconds)
+}
 
+pub fn save_approval(edit db: State, tx: Tx, paddler_id: Str, craft: Craft, seconds: Seconds) {
+  db.approvals.put((paddler_id, craft.name), Approval { seconds, starter_id: tx.user_id })
   db.suggestions.remove((paddler_id, craft.name))
 }
 

@@ -27,6 +27,18 @@ pub fn stagger(boats: [Boat]) -> StartList? {
   StartList { finish_at, starts }
 }
 
+// Adds a late entry. It's none if that boat would have to leave before zero.
+pub fn StartList.joined_by(self, boat: Boat) -> StartList? {
+  claim never panics
+  claim (result is none) == (boat.basis.expected() > @finish_at)
+  claim if result is some(list) {
+    list.starts == @starts + [Start { boat, leaves_at: @finish_at - boat.basis.expected() }]
+  }
+
+  leaves_at = try Offset.of(@finish_at - boat.basis.expected())
+  StartList { finish_at: @finish_at, starts: @starts + [Start { boat, leaves_at }] }
+}
+
 pub fn StartList.start_of(self, paddler_id: Str) -> Start? {
   @starts.first_where(it => it.boat.paddler_id == paddler_id)
 }

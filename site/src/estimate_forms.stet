@@ -54,7 +54,7 @@ pub view ApproveForm(paddler: Str, estimate: Estimate) {
   </form>
 }
 
-pub view RequestList(requests: List<Request>) {
+pub view RequestList(requests: List<Request>, buttons: view(Request)) {
   <ul class="list requests">
     for request in requests key (request.estimate.paddler_id, request.estimate.craft) {
       estimate = request.estimate
@@ -68,6 +68,7 @@ pub view RequestList(requests: List<Request>) {
           </small>
         </div>
         <ApproveForm paddler={request.paddler} estimate={estimate}/>
+        buttons(request)
       </li>
     }
   </ul>

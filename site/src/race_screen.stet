@@ -1,6 +1,6 @@
 // One race, from its sign-ups to its results.
 import locale
-import ../../src/account
+import ../../src/account { Me }
 import ../../share/timing { clock }
 import ../../src/paddlers
 import ../../src/sheets { Sheet }
@@ -10,7 +10,7 @@ import ./layout { Shell }
 import ./my_entry { MyEntry, MyStart }
 import ./results { RaceResults }
 import ./start_table { StartTable }
-import ./starter_tools { StarterTools }
+import ./starter_tools { StarterTools, WithdrawButton }
 import ./words
 
 view RaceScreen(id: Text) at "/races/{id}" in Shell {
@@ -33,20 +33,20 @@ view RaceScreen(id: Text) at "/races/{id}" in Shell {
       :signing_up => {
         <MyEntry sheet={@sheet} my_id={@me.id} standings={@standings}/>
         if not @sheet.unrated.is_empty() { <Unrated sheet={@sheet} is_starter={@me.is_starter}/> }
-        <StartList sheet={@sheet} my_id={@me.id}/>
+        <StartList sheet={@sheet} me={@me}/>
       }
       :racing | :finished => {
         if @sheet.stage is :racing and @sheet.clock_zero is some(zero) {
           <LiveChase lines={@sheet.lines} zero={zero} my_id={@me.id}/>
         }
         <RaceResults sheet={@sheet} my_id={@me.id}/>
-        <StartList sheet={@sheet} my_id={@me.id}/>
+        <StartList sheet={@sheet} me={@me}/>
       }
       :published => {
         if @sheet.lines.first_where(it => it.paddler_id == @me.id) is some(line) {
           <MyStart sheet={@sheet} line={line}/>
         }
-        <StartList sheet={@sheet} my_id={@me.id}/>
+        <StartList sheet={@sheet} me={@me}/>
       }
     }
   </main>
@@ -56,14 +56,22 @@ view Unrated(sheet: Sheet, is_starter: Bool) {
   <section>
     <h2>"Waiting for an approved estimate"</h2>
     if is_starter {
-      <RequestList requests={sheet.unrated}/>
+      <RequestList requests={sheet.unrated}>
+        view buttons(request) {
+          <WithdrawButton
+            race_id={sheet.id}
+            paddler_id={request.estimate.paddler_id}
+            name={request.paddler}
+          />
+        }
+      </RequestList>
     } else {
       <p>{locale.list(sheet.unrated.map(it => it.paddler))}</p>
     }
   </section>
 }
 
-view StartList(sheet: Sheet, my_id: Text) {
+view StartList(sheet: Sheet, me: Me) {
   <section>
     <hgroup>
       <h2>
@@ -76,8 +84,8 @@ view StartList(sheet: Sheet, my_id: Text) {
       }
     </hgroup>
     if sheet.stage is :signing_up | :published and sheet.finish_at is some(seconds) {
-      <ChasePreview lines={sheet.lines} finish_at={seconds} my_id={my_id}/>
+      <ChasePreview lines={sheet.lines} finish_at={seconds} my_id={me.id}/>
     }
-    <StartTable lines={sheet.lines} my_id={my_id}/>
+    <StartTable sheet={sheet} me={me}/>
   </section>
 }

@@ -3,10 +3,12 @@ import fields
 import extra/data_table
 import ../../share/craft { Craft }
 import ../../share/timing { clock }
+import ../../src/account { Me }
 import ../../src/handicap { Basis }
-import ../../src/sheets { Line }
+import ../../src/sheets { Line, Sheet }
 import ./boats { CraftLabel }
 import ./names { PaddlerLink }
+import ./starter_tools { WithdrawButton }
 
 data Row {
   id: Text,
@@ -42,16 +44,10 @@ fn explain(basis: Basis) -> Text {
   }
 }
 
-pub view StartTable(lines: List<Line>, my_id: Text) {
-  live columns = [
-    data_table.column("paddler", "Paddler"),
-    data_table.column("leaves_at", "Leaves at", cell_class: "card-top"),
-    data_table.column("craft", "Craft", cell_class: "wide-only"),
-    data_table.column("expected", "Expected time"),
-    data_table.column("basis", "From", sortable: false, width: 290),
-  ]
+pub view StartTable(sheet: Sheet, me: Me) {
+  live columns = make_columns(can_withdraw: me.is_starter and sheet.stage is :signing_up)
   live table = data_table.table(
-    lines.map(it => Row(it)),
+    sheet.lines.map(it => Row(it)),
     row => row.id,
     @columns,
     default_sort: "leaves_at",
@@ -67,15 +63,29 @@ pub view StartTable(lines: List<Line>, my_id: Text) {
     view cell(row, field) {
       match field {
         "paddler" => {
-          <PaddlerLink id={row.id} name={row.paddler} my_id={my_id}/>
+          <PaddlerLink id={row.id} name={row.paddler} my_id={me.id}/>
           if row.is_withdrawn { <span class="badge outcome withdrawn">"Withdrawn"</span> }
           if row.has_retired { <span class="badge outcome">"Didn't finish"</span> }
         }
         "leaves_at" => <strong class="leaves-at">{clock(row.leaves_at)}</strong>
         "craft" => <CraftLabel craft={row.craft}/>
         "expected" => <span class="expected">{clock(row.expected)}</span>
-        else => <span class="muted basis">{row.basis}</span>
+        "basis" => <span class="muted basis">{row.basis}</span>
+        else => <WithdrawButton race_id={sheet.id} paddler_id={row.id} name={row.paddler}/>
       }
     }
   </data_table.Table>
+}
+
+fn make_columns(can_withdraw: Bool) -> List<data_table.Column> {
+  var columns: List<data_table.Column> = [
+    data_table.column("paddler", "Paddler"),
+    data_table.column("leaves_at", "Leaves at", cell_class: "card-top"),
+    data_table.column("craft", "Craft", width: 190, cell_class: "wide-only"),
+    data_table.column("expected", "Expected time"),
+    data_table.column("basis", "From", sortable: false, width: 290),
+  ]
+
+  if can_withdraw { columns.push(data_table.actions_column("Withdraw")) }
+  columns
 }

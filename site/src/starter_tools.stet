@@ -3,13 +3,20 @@ import calls
 import icons { Icon }
 import widgets/dialog
 import widgets/menus
+import ../../src/entries
 import ../../src/publishing
 import ../../src/races
 import ../../src/sheets { Sheet }
+import ./add_boat_form { AddBoatDialog }
 import ./race_form { ChangeDialog }
 
 pub view StarterTools(sheet: Sheet) {
+  var is_adding = false
+
   <div class="row tools">
+    if sheet.stage is :signing_up | :published | :racing {
+      <button on.click={@is_adding = true}>"Add a boat"</button>
+    }
     match sheet.stage {
       :signing_up => <PublishButton sheet={sheet}/>
       :published | :racing => <a class="button primary" href="/races/{sheet.id}/desk">
@@ -20,6 +27,24 @@ pub view StarterTools(sheet: Sheet) {
     }
     <RaceMenu sheet={sheet}/>
   </div>
+  if @is_adding {
+    <AddBoatDialog sheet={sheet} on.close={@is_adding = false}/>
+  }
+}
+
+pub view WithdrawButton(race_id: Text, paddler_id: Text, name: Text) {
+  <button
+    class="icon ghost small"
+    aria-label="Withdraw {name}"
+    title="Withdraw"
+    on.click={
+      if await dialog.confirm("Withdraw {name} from this race?", accept: "Withdraw them") {
+        await Server.entries.withdraw(race_id, paddler_id)
+      }
+    }
+  >
+    <Icon name={icons.x}/>
+  </button>
 }
 
 view PublishButton(sheet: Sheet) {

@@ -1,0 +1,77 @@
+// The starter adds a boat for someone else: a neighbor who asks on the dock, or a guest with no
+// account. That can be after the list is published, as long as no other start has to move.
+import calls
+import unicode
+import server/backend { Tx }
+import ../share/craft { Craft }
+import ../share/timing { CourseTime, clock }
+import ./access
+import ./account { UserName }
+import ./estimates
+import ./history
+import ./progress
+import ./start_list { Boat, StartList }
+import ./state { State }
+
+// `estimate` is for a paddler with no expected time in this craft, and counts as approved.
+export mutation add(
+  edit db: State,
+  edit tx: Tx,
+  race_id: Text,
+  paddler_id: Text,
+  craft: Craft,
+  estimate: CourseTime?,
+) {
+  access.check_starter(tx, "add someone else's boat")
+  name = access.paddler_name(db, paddler_id)
+  if estimate is some(time) {
+    if history.basis(db, paddler_id, craft) is not none {
+      fail calls.invalid("{name} has just been given an expected time. Check it, and try again.")
+    }
+
+    estimates.save_approval(edit db, tx, paddler_id, craft, time.seconds)
+  }
+
+  add_boat(edit db, race_id, paddler_id, craft)
+}
+
+export mutation add_guest(
+  edit db: State,
+  edit tx: Tx,
+  race_id: Text,
+  name: UserName,
+  craft: Craft,
+  estimate: CourseTime,
+) {
+  access.check_starter(tx, "add a guest")
+  if db.names.all().values().any(it => unicode.name_key(it) == unicode.name_key(name)) {
+    fail calls.invalid("There's already a paddler with that name.", field: "name")
+  }
+
+  paddler_id = tx.new_id()
+  db.names.insert(paddler_id, name)
+  estimates.save_approval(edit db, tx, paddler_id, craft, estimate.seconds)
+  add_boat(edit db, race_id, paddler_id, craft)
+}
+
+fn add_boat(edit db: State, race_id: Str, paddler_id: Str, craft: Craft) {
+  race = access.race_that_is_on(db, race_id)
+  if progress.stage(db, race_id, race) is :finished { fail calls.invalid("This race is over.") }
+  basis = history.basis(db, paddler_id, craft)
+    else fail calls.invalid("Say how long they'll take.", field: "estimate")
+  match db.start_lists.get(race_id) {
+    some(list) =>
+      db.start_lists.put(race_id, with_late_entry(list, Boat { paddler_id, craft, basis }))
+    none => db.entries.put((race_id, paddler_id), craft)
+  }
+}
+
+fn with_late_entry(list: StartList, boat: Boat) -> StartList {
+  if list.start_of(boat.paddler_id) is not none {
+    fail calls.invalid("They already have a start in this race.")
+  }
+
+  list.joined_by(boat) else fail calls.invalid(
+    "They'd have to leave before zero. A late entry has to be expected in {clock(list.finish_at)} or less."
+  )
+}

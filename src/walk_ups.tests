@@ -1,0 +1,85 @@
+import test_tabs { css }
+import server/scenarios { wait }
+import ./account { id_of, joined }
+import ./entries { starts }
+import ./estimates { approve_time, course_time }
+import ./finishes { enter_finish }
+import ./main { play }
+import ./publishing { Fleet, published_fleet, signed_up_fleet }
+
+with scenarios
+
+test "the starter adds a slow guest, and withdraws two others, before publishing" with test_tabs {
+  play(() => {
+    Fleet { race, starter, .. } = signed_up_fleet()
+    joined("Di").send(Server.entries.sign_up(race, :kayak, course_time("20")))
+    tab = starter.open_tab("/races/{race}")
+    tab.click("Add a boat")
+    tab.click("New guest")
+    tab.type("Guest's name", " ann")
+    tab.type("Craft", "Paddleboard")
+    tab.type("Estimate", "30")
+    tab.click("Add this boat")
+    expect tab.is_visible("There's already a paddler with that name.")
+    tab.type("Guest's name", "Gus")
+    tab.click("Add this boat")
+    for name in ["Cy", "Di"] {
+      wait(1s)
+      tab.click("Withdraw {name}")
+      tab.click("Withdraw them")
+    }
+
+    expect starts(starter, race) == ["Gus 0", "Bo 300", "Ann 720"]
+    expect not tab.is_visible("Waiting for an approved estimate")
+  })
+}
+
+test "a late entry is slotted in, and nobody else moves" with test_tabs {
+  play(() => {
+    Fleet { race, starter, .. } = published_fleet()
+    approve_time(starter, id_of(joined("Di")), "23:00")
+    tab = starter.open_tab("/races/{race}")
+    tab.click("Add a boat")
+    tab.type("Paddler", "d")
+    expect tab.texts(css("[role=option]")) == ["Admin", "Di"]
+    tab.click(css("[role=option]", text: "Di"))
+    expect tab.is_visible("Expected to take 23:00.")
+    tab.click("Add this boat")
+    expect starts(starter, race) == ["Bo 0", "Di 120", "Cy 210", "Ann 420"]
+  })
+}
+
+test "a late entry that's slower than the slowest boat is refused, and leaves nothing behind" {
+  play(() => {
+    Fleet { race, starter, .. } = published_fleet()
+    expect starter.send(
+      Server.walk_ups.add_guest(race, "Gus", :kayak, course_time("25:01"))
+    ) fails e and e.message.ends_with("expected in 25:00 or less.")
+    starter.send(Server.walk_ups.add_guest(race, "Gus", :kayak, course_time("25:00")))
+    expect starts(starter, race) == ["Bo 0", "Gus 0", "Cy 210", "Ann 420"]
+  })
+}
+
+test "nobody gets a second start, a start with no time, or one after the race" {
+  play(() => {
+    Fleet { race, starter, ann, .. } = published_fleet()
+    di = id_of(joined("Di"))
+    expect starter.send(Server.walk_ups.add(race, id_of(ann), :rowboat, course_time("20"))) fails e
+      and e.message == "They already have a start in this race."
+    expect starter.send(Server.walk_ups.add(race, di, :kayak, none)) fails e
+      and e.field == "estimate"
+    for name in ["Ann", "Bo", "Cy"] { enter_finish(starter, race, name, "25:00") }
+    expect starter.send(Server.walk_ups.add(race, di, :kayak, course_time("20"))) fails e
+      and e.message == "This race is over."
+  })
+}
+
+test "a resident can't add a boat, which would approve their own estimate" {
+  play(() => {
+    (fleet, di) = (published_fleet(), joined("Di"))
+    expect di.send(Server.walk_ups.add(fleet.race, id_of(di), :kayak, course_time("24"))) fails e
+      and e.kind is :forbidden
+    expect di.send(Server.walk_ups.add_guest(fleet.race, "Gus", :kayak, course_time("24"))) fails e
+      and e.kind is :forbidden
+  })
+}
