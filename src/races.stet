@@ -3,18 +3,51 @@ import calls { Edit }
 import server/backend { Tx, User }
 import ./access
 import ./progress
+import ./progress { Stage }
+import ./sheets
+import ./sheets { Sheet }
 import ./state { Race, State }
 
 pub type Details = state.Details
 
-pub data Listing { key id: Text, details: Details, is_called_off: Bool }
+// A start is only given here once it's published.
+pub type Part = not_entered | signed_up | leaving_at(Int) | withdrawn
+
+// `boats` leaves out those that withdrew. There are no `winners` or `spread` until the race is
+// over.
+pub data Listing {
+  key id: Text,
+  details: Details,
+  stage: Stage,
+  boats: Int,
+  my_part: Part,
+  winners: List<Text>,
+  spread: Int?,
+}
 
 // Gives the earliest race first.
-export query list(_: User, db: State) -> List<Listing> {
-  db.races.all()
-    .to_list()
-    .map(((id, race)) => Listing { id, details: race.details, is_called_off: race.is_called_off })
-    .sorted_by(it => it.details.starts_at)
+export query list(user: User, db: State) -> List<Listing> {
+  listings = db.races.all().keys().map(id => listing(sheets.sheet(db, id), part(db, id, user.id)))
+  listings.sorted_by(it => it.details.starts_at)
+}
+
+fn listing(sheet: Sheet, my_part: Part) -> Listing {
+  is_over = sheet.stage is :finished
+  Listing {
+    id: sheet.id,
+    details: sheet.details,
+    stage: sheet.stage,
+    boats: sheet.lines.count(it => it.outcome != :withdrawn) + sheet.unrated.size,
+    my_part,
+    winners: if is_over { sheet.results.winners } else { [] },
+    spread: if is_over { sheet.results.closeness?.spread } else { none },
+  }
+}
+
+fn part(db: State, race_id: Str, paddler_id: Str) -> Part {
+  if db.outcomes.get((race_id, paddler_id)) == :withdrawn { return :withdrawn }
+  if db.start_of(race_id, paddler_id) is some(start) { return :leaving_at(start.leaves_at) }
+  if db.entries.has((race_id, paddler_id)) { :signed_up } else { :not_entered }
 }
 
 export mutation schedule(edit db: State, edit tx: Tx, details: Details) -> Text {

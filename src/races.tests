@@ -1,9 +1,12 @@
 import calls { CallError }
 import test_tabs { css, open_tab }
 import time
-import server/scenarios { TestClient, anonymous, kill, start }
-import ./account { join_by_form, joined, signed_in }
+import server/scenarios { TestClient, anonymous, kill, start, wait }
+import ./account { id_of, join_by_form, joined, signed_in }
+import ./entries
+import ./finishes { enter_finish, three_races }
 import ./main { play }
+import ./publishing { published_fleet }
 import ./sheets
 
 with scenarios
@@ -86,5 +89,37 @@ test "a newcomer sees the races but can't schedule one, and a sign-out clears ev
     expect tab.is_visible("Spring Pursuit") and not tab.is_visible("Schedule a race")
     open_tab("/").click("Sign out")
     expect tab.is_visible("Sign in") and not tab.is_visible("Spring Pursuit")
+  })
+}
+
+test "the first screen leads with the soonest race that's on, and my part in each" with test_tabs {
+  play(() => {
+    fleet = published_fleet()
+    (starter, ann) = (copy fleet.starter, copy fleet.ann)
+    ann.send(Server.entries.sign_up(scheduled(starter, "Equinox", 20), :kayak, none))
+    starter.send(Server.races.set_called_off(scheduled(starter, "Stormy", 3), true))
+    fleet.cy.send(Server.entries.withdraw(fleet.race, id_of(fleet.cy)))
+    tab = ann.open_tab("/")
+    expect tab.texts(css(".harbor h2, .my-part")) == ["Spring Pursuit", "You leave at 7:00"]
+    expect tab.texts(css(".eyebrow")).join("").lower_ascii() == "start list out · 2 boats"
+    expect tab.texts(css(".later a")) == ["Stormy", "Equinox"]
+    expect tab.texts(css(".later .badge")) == ["Called off", "You're in", "Sign-ups open"]
+    expect fleet.cy.open_tab("/").is_visible("You've withdrawn")
+  })
+}
+
+test "past races show their winners, and one that was never finished says so" with test_tabs {
+  play(() => {
+    fleet = published_fleet()
+    ids = three_races(fleet)
+    enter_finish(fleet.starter, ids[1], "Bo", "24:12.5")
+    enter_finish(fleet.starter, ids[2], "Bo", "23:00")
+    wait(144h)
+    tab = signed_in("Ann").open_tab("/")
+    expect tab.is_visible("No race is coming up yet")
+    expect tab.texts(css(".past .row-link")) == ["March 8", "March 7", "Spring Pursuit"]
+    expect tab.texts(css(".result")) == ["Bo", "Ann", "Finishes still to be entered"]
+    expect tab.texts(css(".boats")) == ["2", "2", "3"]
+    expect tab.texts(css(".spread")) == ["1:30.0", "12.5 s", "–"]
   })
 }

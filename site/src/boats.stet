@@ -26,3 +26,13 @@ pub view Boat(craft: Craft) {
 pub view CraftLabel(craft: Craft) {
   <span class="craft-label"><Boat craft={craft}/>{craft.label}</span>
 }
+
+// A banner, with a pursuit going by under its words.
+pub view Harbor(children: view()) {
+  <div class="harbor">
+    <div class="words">children()</div>
+    <div class="flotilla">
+      for craft in Craft.all { <Boat craft={craft}/> }
+    </div>
+  </div>
+}

@@ -1,10 +1,14 @@
-// The first screen, which lists the races.
+// The first screen: the next race, the rest of the calendar, and past winners.
 import icons { Icon }
+import ../../share/timing { clock }
 import ../../src/account
 import ../../src/estimates
-import ../../src/races
+import ../../src/races { Listing }
+import ./boats { Harbor }
+import ./calendar { Calendar }
 import ./estimate_forms { RequestList }
 import ./layout { Shell }
+import ./past_races { PastRaces }
 import ./race_form { ScheduleDialog }
 import ./words
 
@@ -12,31 +16,82 @@ view RacesScreen() at "/" in Shell {
   live me = await Server.account.me()
   live all = await Server.races.list()
   live requests = await Server.estimates.waiting()
+  var opened_at = Clock.now()
+  live shown = Calendar(@all, @opened_at)
   var is_scheduling = false
 
   <main class="flow">
     <header>
       <h1>"Races"</h1>
       if @me.is_starter {
-        <button class="primary" on.click={@is_scheduling = true}>
+        <button class.primary={@shown.next is none} on.click={@is_scheduling = true}>
           <Icon name={icons.plus}/>"Schedule a race"
         </button>
       }
     </header>
-    if @all.is_empty() { <p class="empty">"No race is on the calendar yet."</p> }
-    <ul class="list">
-      for race in @all {
-        <li>
-          <div>
-            <a href="/races/{race.id}">{race.details.name}</a>
-            <small>{words.when(race.details.starts_at)}</small>
-          </div>
-        </li>
-      }
-    </ul>
+    if @shown.next is some(race) {
+      <NextRace race={race}/>
+    } else {
+      <Harbor>
+        <h2>"No race is coming up yet"</h2>
+        <p>"Sign-ups open here as soon as the starter schedules one."</p>
+      </Harbor>
+    }
     if @me.is_starter and not @requests.is_empty() {
       <section><h2>"Estimates to approve"</h2><RequestList requests={@requests}/></section>
     }
+    if not @shown.later.is_empty() {
+      <section>
+        <h2>"Also on the calendar"</h2>
+        <ul class="list later">
+          for race in @shown.later { <LaterRace race={race}/> }
+        </ul>
+      </section>
+    }
+    if not @shown.past.is_empty() {
+      <section><h2>"Past races"</h2><PastRaces races={@shown.past}/></section>
+    }
     if @is_scheduling { <ScheduleDialog on.close={@is_scheduling = false}/> }
   </main>
+}
+
+view NextRace(race: Listing) {
+  <Harbor>
+    <p class="eyebrow">"{words.stage(race.stage)} · {race.boats.with_noun("boat", "boats")}"</p>
+    <h2>{race.details.name}</h2>
+    <p>{words.when(race.details.starts_at)}</p>
+    <div class="row">
+      <a class="button sunny" href="/races/{race.id}">{invitation(race)}</a>
+      if my_part(race) is some(part) { <strong class="my-part">{part}</strong> }
+    </div>
+  </Harbor>
+}
+
+view LaterRace(race: Listing) {
+  <li>
+    <div>
+      <a href="/races/{race.id}">{race.details.name}</a>
+      <small>{words.when(race.details.starts_at)}</small>
+    </div>
+    if my_part(race) is some(part) { <span class="badge primary">{part}</span> }
+    <span class="badge" class.warning={race.stage is :called_off}>{words.stage(race.stage)}</span>
+  </li>
+}
+
+fn invitation(race: Listing) -> Text {
+  match race.stage {
+    :signing_up if race.my_part is :not_entered => "Sign up"
+    :racing => "Follow the race"
+    else => "See the start list"
+  }
+}
+
+fn my_part(race: Listing) -> Text? {
+  if race.stage is :called_off { return none }
+  match race.my_part {
+    :not_entered => none
+    :signed_up => "You're in"
+    :leaving_at(seconds) => "You leave at {clock(seconds)}"
+    :withdrawn => "You've withdrawn"
+  }
 }

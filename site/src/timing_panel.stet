@@ -17,7 +17,7 @@ pub view StartPanel(race_id: Text) {
         "The clock counts down ten seconds, and then calls each boat. With your own stopwatch, just type in the finishes below."
       </p>
     </hgroup>
-    <button class="start-clock" on.click={await Server.race_clock.start(race_id)}>
+    <button class="sunny" on.click={await Server.race_clock.start(race_id)}>
       <Icon name={icons.play}/>"Start the clock"
     </button>
   </div>

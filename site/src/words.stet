@@ -1,9 +1,18 @@
 // Phrases that several screens use.
 import locale
 import ../../share/timing { clock_in_tenths }
+import ../../src/progress { Stage }
 
 // As in "Saturday, March 6, 2027 · 10:00 AM", in the reader's time zone.
 pub fn when(at: Moment) -> Text { "{locale.moment_date(at, :full)} · {locale.moment_time(at)}" }
+
+pub table stage(reached: Stage) -> Str {
+  :signing_up => "Sign-ups open"
+  :published  => "Start list out"
+  :racing     => "Under way"
+  :finished   => "Finished"
+  :called_off => "Called off"
+}
 
 // A gap of under a minute reads best as "7.5 s", and a longer one as "1:10.0".
 pub fn gap(tenths: Int) -> Text {
