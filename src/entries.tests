@@ -89,7 +89,7 @@ test "a resident can't withdraw a neighbor, but the starter can" {
   })
 }
 
-test "nobody signs up for a race that's called off or overdue" {
+test "nobody signs up for a race that's called off or overdue" with test_tabs {
   play(() => {
     (starter, ann) = (signed_in("admin"), joined("Ann"))
     (today, later) = (scheduled(starter, day: 1), scheduled(starter))
@@ -99,5 +99,19 @@ test "nobody signs up for a race that's called off or overdue" {
     wait(1h)
     expect ann.send(Server.entries.sign_up(today, :kayak, course_time("18"))) fails e
       and e.message.starts_with("Sign-ups closed")
+    expect ann.open_tab("/races/{today}")
+      .is_visible("Sign-ups have closed, but the starter can still add you.")
+  })
+}
+
+test "the starter can race too, once their estimate is approved like anyone's" with test_tabs {
+  play(() => {
+    starter = signed_in("admin")
+    tab = starter.open_tab("/races/{scheduled(starter)}")
+    tab.click("Race it yourself")
+    tab.type("Your estimate", "19")
+    tab.click("Sign me up")
+    tab.click("Approve Admin's kayak estimate")
+    expect tab.is_visible("You're in, leaving at 0:00 for now")
   })
 }

@@ -56,7 +56,7 @@ test "the starter schedules a race, but not in the past" with test_tabs {
     tab.type("First boat leaves", "2027-03-06T18:30")
     tab.click("Open sign-ups")
     expect tab.texts(css("h1")) == ["Full Moon Pursuit"]
-    expect tab.has_text(css("hgroup"), "Saturday, March 6, 2027 · 6:30")
+    expect tab.has_text(css("hgroup"), "Sat, Mar 6, 2027 · 6:30")
   })
 }
 

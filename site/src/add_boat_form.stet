@@ -58,6 +58,7 @@ view NeighborForm(sheet: Sheet, on.close) {
       "Paddler"
       <combobox.SelectField
         value={edit @who}
+        placeholder="Start typing a name"
         required
         options={@everyone.map(it => options(it, sheet, @search))}
         on.search={@search = value}

@@ -6,8 +6,8 @@ pub view Boat(craft: Craft) {
     match craft {
       :kayak => {
         <path class="hull" d="M1 21Q24 18 47 21Q38 27 24 27T1 21Z"/>
-        <circle cx="23" cy="8" r="3"/>
-        <path class="limbs" d="M22 19l1-6 6 2M22 4l12 21"/>
+        <circle cx="20" cy="8" r="3"/>
+        <path class="limbs" d="M19 19l1-6 9 1M25 4l9 21"/>
       }
       :paddleboard => {
         <path class="hull" d="M4 24H40Q44 24 46 22Q45 27 38 27H7Q4 27 4 24Z"/>

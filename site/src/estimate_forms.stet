@@ -16,7 +16,7 @@ pub view SuggestForm(craft: Craft) {
     }
   >
     <div><TimeInput name="time" aria-label="Your {craft.name} estimate" required/></div>
-    <button aria-label="Suggest your {craft.name} estimate">"Suggest"</button>
+    <button aria-label="Suggest your {craft.name} estimate">"Suggest estimate"</button>
   </form>
 }
 
@@ -40,7 +40,9 @@ pub view ApproveForm(paddler: Str, estimate: Estimate) {
         required
       />
     </div>
-    <button aria-label="Approve {@subject}">"Approve"</button>
+    <button aria-label="Approve {@subject}">
+      if estimate.suggested is none { "Set estimate" } else { "Approve" }
+    </button>
     if estimate.suggested is not none {
       <button
         type="button"

@@ -8,11 +8,13 @@ import ./boats { Boat }
 import ./estimate_forms { TimeInput }
 
 // While sign-ups are open.
-pub view MyEntry(sheet: Sheet, my_id: Text, standings: List<Standing>) {
+pub view MyEntry(sheet: Sheet, my_id: Text, is_starter: Bool, standings: List<Standing>) {
   live line = sheet.lines.first_where(it => it.paddler_id == my_id)
   live unrated = sheet.unrated.first_where(it => it.estimate.paddler_id == my_id)?.estimate
   live craft: Craft? = if @line is some(line) { line.craft } else { @unrated?.craft }
   var is_changing = false
+  var opened_at = Clock.now()
+  live is_open = @opened_at < sheet.details.starts_at
 
   <section class="card my-entry" aria-label="Your entry">
     if @craft is some(craft) and not @is_changing {
@@ -36,11 +38,19 @@ pub view MyEntry(sheet: Sheet, my_id: Text, standings: List<Standing>) {
         }
       </div>
       <div class="row">
-        <button on.click={@is_changing = true}>"Change craft"</button>
+        if @is_open {
+          <button on.click={@is_changing = true}>"Change craft"</button>
+        }
         <button class="ghost" on.click={await Server.entries.withdraw(sheet.id, my_id)}>
           "Withdraw"
         </button>
       </div>
+    } else if not @is_open {
+      <p>"Sign-ups have closed, but the starter can still add you."</p>
+    } else if is_starter and not @is_changing {
+      // A starter comes here to run the race, so their own form stays out of the way.
+      <div class="words"><p>"You aren't signed up for this one."</p></div>
+      <button on.click={@is_changing = true}>"Race it yourself"</button>
     } else {
       <SignUpForm
         race_id={sheet.id}

@@ -23,7 +23,10 @@ view RaceScreen(id: Text) at "/races/{id}" in Shell {
     <header>
       <hgroup>
         <h1>{@sheet.details.name}</h1>
-        <p>{words.when(@sheet.details.starts_at)}</p>
+        <p>
+          "{words.when(@sheet.details.starts_at)} "
+          <span class="badge primary">{words.stage(@sheet.stage)}</span>
+        </p>
       </hgroup>
       if @me.is_starter { <StarterTools sheet={@sheet}/> }
     </header>
@@ -31,7 +34,7 @@ view RaceScreen(id: Text) at "/races/{id}" in Shell {
     match @sheet.stage {
       :called_off => <p class="alert warning">"This race has been called off."</p>
       :signing_up => {
-        <MyEntry sheet={@sheet} my_id={@me.id} standings={@standings}/>
+        <MyEntry sheet={@sheet} my_id={@me.id} is_starter={@me.is_starter} standings={@standings}/>
         if not @sheet.unrated.is_empty() { <Unrated sheet={@sheet} is_starter={@me.is_starter}/> }
         <StartList sheet={@sheet} me={@me}/>
       }
@@ -45,6 +48,8 @@ view RaceScreen(id: Text) at "/races/{id}" in Shell {
       :published => {
         if @sheet.lines.first_where(it => it.paddler_id == @me.id) is some(line) {
           <MyStart sheet={@sheet} line={line}/>
+        } else if not @me.is_starter {
+          <p class="alert">"Sign-ups have closed. Ask the starter about a late entry."</p>
         }
         <StartList sheet={@sheet} me={@me}/>
       }

@@ -80,7 +80,7 @@ view ResultsTable(finishers: List<Finisher>, my_id: Text) {
     data_table.column("finish", "Crossed the line"),
     data_table.column("seconds", "Time on the water"),
     data_table.column("expected", "Expected time"),
-    data_table.column("craft", "Craft", width: 190, cell_class: "wide-only"),
+    data_table.column("craft", "Craft", width: 215, cell_class: "wide-only"),
   ]
   live table = data_table.table(
     finishers.map(it => Row(it)),

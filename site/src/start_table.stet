@@ -81,9 +81,9 @@ fn make_columns(can_withdraw: Bool) -> List<data_table.Column> {
   var columns: List<data_table.Column> = [
     data_table.column("paddler", "Paddler"),
     data_table.column("leaves_at", "Leaves at", cell_class: "card-top"),
-    data_table.column("craft", "Craft", width: 190, cell_class: "wide-only"),
+    data_table.column("craft", "Craft", width: 215, cell_class: "wide-only"),
     data_table.column("expected", "Expected time"),
-    data_table.column("basis", "From", sortable: false, width: 290),
+    data_table.column("basis", "Based on", sortable: false, width: 290),
   ]
 
   if can_withdraw { columns.push(data_table.actions_column("Withdraw")) }

@@ -83,11 +83,12 @@ view RaceMenu(sheet: Sheet) {
   <menus.Menu class="icon" aria-label="Manage this race">
     view label() { <Icon name={icons.ellipsis}/> }
     <menus.MenuItem on.click={@is_editing = true}>"Edit details"</menus.MenuItem>
+    <menus.MenuItem on.click={Window.print()}>"Print for the notice board"</menus.MenuItem>
     if sheet.stage is :called_off {
       <menus.MenuItem on.click={Server.races.set_called_off(sheet.id, false)}>
         "Put it back on"
       </menus.MenuItem>
-    } else {
+    } else if sheet.stage is not :finished {
       <menus.MenuItem on.click={call_off()}>"Call off the race"</menus.MenuItem>
     }
   </menus.Menu>

@@ -4,7 +4,9 @@ import ../../share/timing { clock_in_tenths }
 import ../../src/progress { Stage }
 
 // As in "Saturday, March 6, 2027 · 10:00 AM", in the reader's time zone.
-pub fn when(at: Moment) -> Text { "{locale.moment_date(at, :full)} · {locale.moment_time(at)}" }
+pub fn when(at: Moment) -> Text {
+  "{locale.moment_date(at, :short_weekday)}, {locale.moment_date(at)} · {locale.moment_time(at)}"
+}
 
 pub table stage(reached: Stage) -> Str {
   :signing_up => "Sign-ups open"
