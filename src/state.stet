@@ -7,7 +7,7 @@ import ../share/craft { Craft }
 import ../share/timing { Seconds, Tenths }
 import ./roles
 import ./roles { Role }
-import ./start_list { Start, StartList }
+import ./start_list { Boat, Start, StartList }
 
 // A form shows the message that follows each `where`.
 pub type UserName = Text
@@ -59,6 +59,11 @@ pub State is store.Tables
 
 pub fn State.start_of(self, race_id: Str, paddler_id: Str) -> Start? {
   @start_lists.get(race_id)?.start_of(paddler_id)
+}
+
+fn State.allows_basis(self, boat: Boat) -> Bool {
+  :estimate(seconds) = boat.basis else return true
+  @approvals.get((boat.paddler_id, boat.craft.name))?.seconds == seconds
 }
 
 pub const database = saved_state.Database<State>.new()
@@ -119,6 +124,15 @@ pub State is saved_state.Stored {
     kept_starts = tx.keeps_rule("a published start never shifts", starts_stay)
     proved require kept_starts
 
+    all_approved = start_lists.all_changes(before.start_lists, (_, old_list, new_list) => {
+      list = new_list else return true
+      list.starts.all(
+        start => old_list?.starts.has(start) == true or after.allows_basis(start.boat)
+      )
+    })
+
+    tx.guard_rule("no start comes from an estimate that isn't approved", all_approved)
+
     own_outcomes = outcomes.all_changes(before.outcomes, (key, _, _) => key.1 == tx.user_id)
     kept_outcomes =
       tx.keeps_rule("a resident only withdraws themselves", is_starter or own_outcomes)
@@ -143,7 +157,8 @@ pub State is saved_state.Stored {
       if outcome is :finished(finish) { finish >= 10 * (start.leaves_at + 1) } else { true }
     })
 
-    checks.guard_rule("a finish belongs to a start, and comes after it", follows_start)
+    kept_order = checks.keeps_rule("a finish belongs to a start, and comes after it", follows_start)
+    proved require kept_order
 
     one_each = after.start_lists.all_changes(before.start_lists, (_, _, now) => {
       list = now else return true

@@ -9,6 +9,10 @@ const race = Race { details: Details { name: "Spring", starts_at: Moment.epoch()
 fn sample() -> State {
   var db = State {}
   db.names.insert("ann", "Ann")
+  for (id, seconds) in [("ann", 900), ("cy", 700), ("ed", 1_300)] {
+    db.approvals.insert((id, "kayak"), Approval { seconds: Seconds(seconds), starter_id: "sam" })
+  }
+
   db.races.insert("open", race)
   db.races.insert("published", race)
   db.start_lists.insert("published", list(boats()))
@@ -16,11 +20,9 @@ fn sample() -> State {
   db
 }
 
-fn boats() -> List<start_list.Boat> { [kayak("ann", 900), kayak("bo", 1_200), kayak("di", 600)] }
+fn boats() -> List<Boat> { [kayak("ann", 900), kayak("bo", 1_200), kayak("di", 600)] }
 
-fn list(entered: [start_list.Boat]) -> StartList {
-  start_list.stagger(entered) else panic("no boats")
-}
+fn list(entered: [Boat]) -> StartList { start_list.stagger(entered) else panic("no boats") }
 
 // Returns whether the rules let `user_id` make this edit to the sample. Sam is the starter.
 fn is_allowed(user_id: Str, make_edit: fn(edit State)) -> Bool {
@@ -54,7 +56,7 @@ test "a resident only suggests their own estimates" {
 }
 
 test "only the starter can approve an estimate" {
-  approval = Approval { seconds: 900, starter_id: "sam" }
+  approval = Approval { seconds: 950, starter_id: "sam" }
   expect is_only_for_starter(db => db.approvals.put(("ann", "kayak"), approval))
 }
 
@@ -70,9 +72,10 @@ test "only the starter can publish a start list" {
 test "not even the starter can shift or remove a published start" {
   expect not is_allowed("sam", db => db.start_lists.remove("published"))
   expect not is_allowed("sam", db => db.start_lists.put("published", list([kayak("ann", 900)])))
-  corrected = list([kayak("ann", 901), kayak("bo", 1_200), kayak("di", 600)])
+  by_times = Boat { paddler_id: "ann", craft: :kayak, basis: :times(901, 901, 901) }
+  corrected = list([by_times, kayak("bo", 1_200), kayak("di", 600)])
   expect not is_allowed("sam", db => db.start_lists.put("published", corrected))
-  with_slower_boat = list(boats() + [kayak("cy", 1_300)])
+  with_slower_boat = list(boats() + [kayak("ed", 1_300)])
   expect not is_allowed("sam", db => db.start_lists.put("published", with_slower_boat))
 }
 
@@ -108,6 +111,16 @@ test "nobody has two starts in one race" {
   )
   expect not is_allowed(
     "sam",
-    db => db.start_lists.put("published", list(boats() + [kayak("ann", 700)])),
+    db => db.start_lists.put("published", list(boats() + [kayak("ann", 900)])),
   )
+}
+
+test "no start comes from an estimate that isn't approved" {
+  for boat in [
+    kayak("ann", 901),
+    kayak("flo", 900),
+    Boat { ..kayak("ann", 900), craft: :rowboat },
+  ] {
+    expect not is_allowed("sam", db => db.start_lists.put("open", list([copy boat])))
+  }
 }

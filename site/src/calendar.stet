@@ -11,7 +11,7 @@ pub data Calendar { next: Listing?, later: List<Listing>, past: List<Listing> }
 // `races` are earliest first.
 pub fn Calendar.new(races: [Listing], now: Moment) -> Calendar {
   ahead = races.filter(it => not is_past(it, now))
-  next = ahead
+  next = copy ahead
     .filter(it => it.stage is not :called_off)
     .min_by(it => (it.stage is not :racing, it.details.starts_at))
   Calendar {

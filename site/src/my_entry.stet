@@ -103,6 +103,7 @@ view SignUpForm(race_id: Text, current: Craft?, standings: List<Standing>, on.cl
     it => it.craft == @chosen and it.expected is none and it.estimate.suggested is none
   )
 
+  // allow(unchecked-edit): only the paddler's own choice of craft is replaced, and they can see it.
   <form
     on.submit={
       await Server.entries.sign_up(race_id, @chosen, form)
