@@ -5,7 +5,9 @@ import ../share/timing { FinishTime, clock }
 import ./access
 import ./placing
 import ./start_list { Start }
-import ./state { Outcome, State }
+import ./state { State }
+
+pub type Outcome = state.Outcome
 
 // Enters or corrects a reading of the race clock. A blank takes the finish away.
 export mutation enter(

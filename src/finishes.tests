@@ -125,6 +125,15 @@ test "a resident can't enter a finish, or be rid of their own" {
   })
 }
 
+test "a boat that withdrew and then raced can still be given its finish" {
+  play(() => {
+    Fleet { race, starter, ann, .. } = published_fleet()
+    ann.send(Server.entries.withdraw(race, id_of(ann)))
+    enter_finish(starter, race, "Ann", "22:00")
+    expect line_of(ann, race, "Ann").outcome == :finished(13_200)
+  })
+}
+
 test "a finish needs a published start, and comes after it" {
   play(() => {
     Fleet { race, starter, ann, .. } = published_fleet()
@@ -219,6 +228,22 @@ test "a finish that's being typed doesn't overwrite another starter's unasked" w
     desk.click("Save Ann's finish")
     expect desk.has_text(css("body"), "while you were editing")
     expect line_of(starter, race, "Ann").outcome == :finished(14_810)
+  })
+}
+
+test "the starter is asked before a finish is thrown away" with test_tabs {
+  play(() => {
+    Fleet { race, starter, .. } = published_fleet()
+    enter_finish(starter, race, "Ann", "24:41")
+    desk = starter.open_tab("/races/{race}/desk")
+    for answer in ["Cancel", "Remove it"] {
+      desk.click("More for Ann")
+      desk.click("Didn't start")
+      expect desk.is_visible("Remove Ann's finish at 24:41.0?")
+      desk.click(answer)
+    }
+
+    expect line_of(starter, race, "Ann").outcome == :withdrawn and desk.value("Ann's finish") == ""
   })
 }
 

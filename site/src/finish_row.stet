@@ -2,9 +2,10 @@
 import calls
 import editing { Draft }
 import icons { Icon }
+import widgets/dialog
 import widgets/menus
-import ../../share/timing { FinishTime, clock }
-import ../../src/finishes
+import ../../share/timing { FinishTime, clock, clock_in_tenths }
+import ../../src/finishes { Outcome }
 import ../../src/sheets { Line }
 import ./boats { Boat }
 import ./estimate_forms { TimeInput }
@@ -50,24 +51,24 @@ view FinishForm(race_id: Text, line: Line) {
 view OutcomeMenu(race_id: Text, line: Line) {
   live decision = calls.deciding_on(line.outcome)
 
+  action mark(outcome: Outcome?) {
+    skip if running
+
+    // A finish can't be timed again, so a slip of the thumb mustn't lose one.
+    if line.outcome is some(:finished(tenths)) {
+      question = "Remove {line.paddler}'s finish at {clock_in_tenths(tenths)}?"
+      if not await dialog.confirm(question, accept: "Remove it", is_destructive: true) { return }
+    }
+
+    await Server.finishes.mark(race_id, line.paddler_id, @decision.seen, outcome)
+  }
+
   <menus.Menu class="icon ghost" aria-label="More for {line.paddler}">
     view label() { <Icon name={icons.ellipsis}/> }
-    <menus.MenuItem
-      on.click={Server.finishes.mark(race_id, line.paddler_id, @decision.seen, :withdrawn)}
-    >
-      "Didn't start"
-    </menus.MenuItem>
-    <menus.MenuItem
-      on.click={Server.finishes.mark(race_id, line.paddler_id, @decision.seen, :did_not_finish)}
-    >
-      "Started but didn't finish"
-    </menus.MenuItem>
+    <menus.MenuItem on.click={mark(:withdrawn)}>"Didn't start"</menus.MenuItem>
+    <menus.MenuItem on.click={mark(:did_not_finish)}>"Started but didn't finish"</menus.MenuItem>
     if line.outcome is not none {
-      <menus.MenuItem
-        on.click={Server.finishes.mark(race_id, line.paddler_id, @decision.seen, none)}
-      >
-        "Still racing"
-      </menus.MenuItem>
+      <menus.MenuItem on.click={mark(none)}>"Still racing"</menus.MenuItem>
     }
   </menus.Menu>
 }

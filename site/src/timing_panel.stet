@@ -96,7 +96,7 @@ view TapButton(line: Line, has_left: Bool, on.tap) {
         } else if has_left {
           "Tap at the line"
         } else {
-          "Leaves at {clock(line.leaves_at)}"
+          "Off at {clock(line.leaves_at)}"
         }
       }
     </small>

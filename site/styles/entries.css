@@ -21,6 +21,7 @@ dialog input[role=combobox] { width: 100% }
 tr:has(.you) { --row-background: color-mix(in oklab, var(--primary) 7%, var(--background)) }
 
 .my-entry { display: flex; flex-flow: row wrap; align-items: center; gap: 1rem 1.25rem }
+.my-entry > * { margin-block: 0 }
 .my-entry > .boat { width: 4.5rem }
 .my-entry .words { flex: 1 1 14rem }
 .my-entry .words p { margin: .25rem 0 0; color: var(--muted-foreground) }
