@@ -7,7 +7,7 @@ import ../share/craft { Craft }
 import ./history
 import ./roles
 import ./start_list { Start }
-import ./state { Race, State }
+import ./state { Race, State, UserName }
 
 // `task` finishes the refusal, as in "Only the starter can enter a finish."
 pub fn check_starter(tx: Tx, task: Str) {
@@ -41,6 +41,6 @@ pub fn check_estimate_is_needed(db: State, paddler_id: Str, craft: Craft) {
   }
 }
 
-pub fn paddler_name(db: State, id: Str) -> Text {
+pub fn paddler_name(db: State, id: Str) -> UserName {
   db.names.get(id) else fail calls.not_found("There's no such paddler.")
 }

@@ -2,6 +2,7 @@
 import calls { Edit }
 import server/backend { Password, Session, Tx, User }
 import ../share/joining { anyone_may_join }
+import ./access
 import ./account_mail
 import ./roles
 import ./roles { Role }
@@ -22,9 +23,11 @@ export query me(user: User, db: State) -> Me {
   }
 }
 
-export mutation rename(edit db: State, edit tx: Tx, name: Edit<UserName>) -> UserName {
-  changed = name.over(db.names.get(tx.user_id) else panic("every account is given a name"))
-  db.names.put(tx.user_id, changed)
+// The starter can put anyone's name right, since a guest has no way to.
+export mutation rename(edit db: State, edit tx: Tx, id: Text, name: Edit<UserName>) -> UserName {
+  access.check_self_or_starter(tx, id, "change someone else's name")
+  changed = name.over(access.paddler_name(db, id))
+  db.names.put(id, changed)
   changed
 }
 

@@ -4,6 +4,7 @@ import ../share/craft { Craft }
 import ../share/timing { Seconds }
 import ./access
 import ./account
+import ./account { UserName }
 import ./estimates
 import ./estimates { Estimate }
 import ./history
@@ -29,7 +30,7 @@ pub data Outing {
   lateness: Int,
 }
 
-pub data Profile { name: Text, standings: List<Standing>, outings: List<Outing> }
+pub data Profile { name: UserName, standings: List<Standing>, outings: List<Outing> }
 
 export query profile(_: User, db: State, id: Text) -> Profile {
   Profile {

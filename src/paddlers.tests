@@ -1,6 +1,8 @@
+import calls { Edit }
 import test_tabs { css }
 import server/scenarios
 import ./account { id_of }
+import ./entries { starts }
 import ./estimates { approve_time }
 import ./finishes { enter_finish, three_races }
 import ./main { play }
@@ -39,5 +41,19 @@ test "the list of paddlers counts a win only once its race is over" {
     expect tab.texts(css(".paddler")) == ["Admin", "Ann", "Bo", "Cy"]
     expect tab.texts(css(".expected")).join(" ") == "– – – 17:30 – – – – 25:00 21:30 28:00 –"
     expect tab.texts(css(".count")).join(" ") == "0 0 3 1 1 0 0 0"
+  })
+}
+
+test "the starter can put a name right, and a neighbor can't" {
+  play(() => {
+    fleet = published_fleet()
+    ann = id_of(fleet.ann)
+    expect fleet.bo.send(Server.account.rename(ann, Edit.of("Ann", "Slowpoke"))) fails e
+      and e.kind is :forbidden
+    tab = fleet.starter.open_tab("/paddlers/{ann}")
+    tab.click("Rename")
+    tab.type("Name", "Anne")
+    tab.click("Change name")
+    expect starts(fleet.bo, fleet.race) == ["Bo 0", "Cy 210", "Anne 420"]
   })
 }

@@ -5,6 +5,7 @@ import ./entries { starts }
 import ./estimates { approve_time, course_time }
 import ./finishes { enter_finish }
 import ./main { play }
+import ./people
 import ./publishing { Fleet, published_fleet, signed_up_fleet }
 
 with scenarios
@@ -81,5 +82,16 @@ test "a resident can't add a boat, which would approve their own estimate" {
       and e.kind is :forbidden
     expect di.send(Server.walk_ups.add_guest(fleet.race, "Gus", :kayak, course_time("24"))) fails e
       and e.kind is :forbidden
+  })
+}
+
+test "an invitee who has raced keeps their name when the invitation is withdrawn" {
+  play(() => {
+    Fleet { race, starter, .. } = published_fleet()
+    starter.send(Server.people.invite("Di", "di@example.com", :resident))
+    di = copy (starter.send(Server.people.list()).first_where(it => it.name == "Di") else never).id
+    starter.send(Server.walk_ups.add(race, di, :kayak, course_time("23")))
+    starter.send(Server.people.withdraw(di))
+    expect starts(starter, race).has("Di 120")
   })
 }

@@ -1,8 +1,8 @@
 // A user's own account.
-import editing { Draft }
 import widgets/toasts
-import ../../src/account { UserName }
+import ../../src/account
 import ./layout { Field, Shell }
+import ./names { NameForm }
 
 view AccountScreen() at "/account" in Shell {
   live me = await Server.account.me()
@@ -10,26 +10,16 @@ view AccountScreen() at "/account" in Shell {
   <title>"Your account"</title>
   <main class="flow narrow">
     <h1>"Your account"</h1>
-    <NameForm name={@me.name}/>
+    <div class="card">
+      <NameForm
+        id={@me.id}
+        name={@me.name}
+        label="Your name"
+        on.save={toasts.show("Your name has been changed.", kind: :success)}
+      />
+    </div>
     <PasswordForm/>
   </main>
-}
-
-view NameForm(name: UserName) {
-  var draft = Draft.of(name)
-
-  <form
-    class="card"
-    edits={edit @draft}
-    key={1}
-    on.submit={
-      await Server.account.rename(form)
-      toasts.show("Your name has been changed.", kind: :success)
-    }
-  >
-    <Field label="Your name" value={edit @draft} required autocomplete="name"/>
-    <button>"Change name"</button>
-  </form>
 }
 
 view PasswordForm() {

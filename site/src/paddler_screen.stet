@@ -2,6 +2,7 @@
 import fields
 import locale
 import extra/data_table
+import widgets/dialog
 import ../../share/craft { Craft }
 import ../../share/timing { clock }
 import ../../src/account
@@ -9,11 +10,13 @@ import ../../src/paddlers { Outing, Standing }
 import ./boats { CraftLabel }
 import ./estimate_forms { ApproveForm, SuggestForm }
 import ./layout { Shell }
+import ./names { NameForm }
 import ./words
 
 view PaddlerScreen(id: Text) at "/paddlers/{id}" in Shell {
   live me = await Server.account.me()
   live profile = await Server.paddlers.profile(id)
+  var is_renaming = false
 
   <title>{@profile.name}</title>
   <main class="flow">
@@ -24,7 +27,15 @@ view PaddlerScreen(id: Text) at "/paddlers/{id}" in Shell {
           "An expected time is the middle of the last three in that craft. Until there are three, it's an estimate."
         </p>
       </hgroup>
+      if @me.is_starter {
+        <button class="ghost" on.click={@is_renaming = true}>"Rename"</button>
+      }
     </header>
+    if @is_renaming {
+      <dialog.Dialog aria-label="Rename this paddler" on.close={@is_renaming = false}>
+        <NameForm id={id} name={@profile.name} label="Name" on.save={@is_renaming = false}/>
+      </dialog.Dialog>
+    }
     <div class="standings">
       for standing in @profile.standings key standing.craft {
         <article class="card stack standing {standing.craft.name}">
