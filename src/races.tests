@@ -123,3 +123,13 @@ test "past races show their winners, and one that was never finished says so" wi
     expect tab.texts(css(".spread")) == ["1:30.0", "12.5 s", "–"]
   })
 }
+
+test "a slip in the year doesn't break anyone's screen" with test_tabs {
+  play(() => {
+    starter = signed_in("admin")
+    starts_at = details("Someday", 6).starts_at + 24h * 365 * 18_250
+    id = starter.send(Server.races.schedule(Details { name: "Someday", starts_at, notes: "" }))
+    expect starter.open_tab("/").is_visible("Someday")
+    expect starter.open_tab("/races/{id}").is_visible("Manage this race")
+  })
+}

@@ -15,7 +15,12 @@ pub fn with_rank(rank: Int) -> Role {
   Role.all.filter(role => role.rank() <= rank).max_by(role => role.rank()) else :resident
 }
 
-pub fn is_starter(rank: Int) -> Bool { rank >= Role.starter.rank() }
+// The mutations and the rules that check them both call this, so it has a claim of its own.
+pub fn is_starter(rank: Int) -> Bool {
+  claim result == (rank > Role.resident.rank())
+
+  rank >= Role.starter.rank()
+}
 
 pub fn check_at_least(rank: Int, least: Role) {
   if rank < least.rank() { fail calls.forbidden("You aren't allowed to do that.") }
