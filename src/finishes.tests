@@ -231,6 +231,15 @@ test "a finish that's being typed doesn't overwrite another starter's unasked" w
   })
 }
 
+test "a start list says what each start was worked out from" with test_tabs {
+  play(() => {
+    fleet = published_fleet()
+    _ = three_races(fleet)
+    tab = fleet.bo.open_tab("/races/{rematch(fleet, 9)}")
+    expect tab.texts(css(".basis")) == ["Estimate", "Middle of 17:30, 17:00, 20:00"]
+  })
+}
+
 test "the starter is asked before a finish is thrown away" with test_tabs {
   play(() => {
     Fleet { race, starter, .. } = published_fleet()

@@ -1,6 +1,6 @@
 import calls { Edit }
 import test_tabs { css }
-import server/scenarios
+import server/scenarios { becomes_true }
 import ./account { id_of }
 import ./entries { starts }
 import ./estimates { approve_time }
@@ -23,6 +23,9 @@ test "a paddler's screen shows their last three times, with the middle one marke
     expect tab.texts(css(".on-water")) == ["17:30", "17:00", "20:00"]
     expect tab.texts(css(".lateness")) == ["30.0 s early", "1:00.0 early", "2:00.0 late"]
     expect tab.texts(css(".place")) == ["1st", "1st", "2nd"]
+
+    enter_finish(fleet.starter, ids[2], "Ann", "23:00")
+    expect becomes_true(2s, () => tab.texts(css(".middle")) == ["17:00"])
 
     tab.visit("/paddlers/{id_of(fleet.bo)}")
     expect tab.texts(css(".figure")) == ["–:––", "–:––", "25:00"]

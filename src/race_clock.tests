@@ -75,6 +75,17 @@ test "a resident who opens the race midway sees the same clock, and the chase" w
   })
 }
 
+test "a boat that has withdrawn isn't called" with test_tabs {
+  play(() => {
+    Fleet { race, starter, ann, .. } = sprint()
+    ann.send(Server.entries.withdraw(race, id_of(ann)))
+    zero = started(starter, race)
+    desk = starter.open_tab("/races/{race}/desk")
+    wait_until(zero + 8_500ms)
+    expect face(desk) == ["0:08", "Next: Cy", "in 0:12"]
+  })
+}
+
 test "a finish is timed at the tap, however slow the connection is" with test_tabs {
   play(() => {
     Fleet { race, starter, .. } = sprint()

@@ -4,6 +4,7 @@ import time
 import server/scenarios { TestClient, anonymous, kill, start, wait }
 import ./account { id_of, join_by_form, joined, signed_in }
 import ./entries
+import ./estimates { course_time }
 import ./finishes { enter_finish, three_races }
 import ./main { play }
 import ./publishing { published_fleet }
@@ -131,5 +132,17 @@ test "a slip in the year doesn't break anyone's screen" with test_tabs {
     id = starter.send(Server.races.schedule(Details { name: "Someday", starts_at, notes: "" }))
     expect starter.open_tab("/").is_visible("Someday")
     expect starter.open_tab("/races/{id}").is_visible("Manage this race")
+  })
+}
+
+test "a race that's under way comes first, and a boat counts before its estimate is approved"
+    with test_tabs {
+  play(() => {
+    fleet = published_fleet()
+    sooner = scheduled(fleet.starter, "Sooner", 3)
+    fleet.ann.send(Server.entries.sign_up(sooner, :rowboat, course_time("30")))
+    expect fleet.bo.open_tab("/").texts(css(".eyebrow")).join("").ends_with("· 1 boat")
+    enter_finish(fleet.starter, fleet.race, "Ann", "25:00")
+    expect fleet.bo.open_tab("/").texts(css(".harbor h2")) == ["Spring Pursuit"]
   })
 }

@@ -22,6 +22,7 @@ test "first across the line wins, though another boat was faster" {
     expect tab.texts(css(".place")) == ["1st", "2nd", "3rd"]
     expect tab.texts(css(".crossed")) == ["24:45.0", "24:52.5", "25:22.5"]
     expect tab.texts(css(".on-water")) == ["24:45", "21:23", "18:23"]
+    expect tab.texts(css(".results .expected")) == ["25:00", "21:30", "18:00"]
   })
 }
 
@@ -39,6 +40,12 @@ test "the chart puts each boat where it finished" {
     bows = [1, 2, 3].map(n => tab.attribute(css(".lane:nth-child({n}) .bow"), "style") else "")
     expect bows == ["left: 100%;", "left: 75%;", "left: 0%;"]
     expect tab.attribute(css(".tick.line"), "style") == "left: 75%;"
+
+    enter_finish(starter, race, "Bo", "25:37.5")
+    expect becomes_true(
+      2s,
+      () => tab.attribute(css(".pack"), "style") == "left: 12.5%; width: 87.5%;",
+    )
   })
 }
 

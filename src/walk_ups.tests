@@ -95,3 +95,11 @@ test "an invitee who has raced keeps their name when the invitation is withdrawn
     expect starts(starter, race).has("Di 120")
   })
 }
+
+test "adding a boat from a stale screen doesn't replace an estimate that's been approved since" {
+  play(() => {
+    Fleet { race, starter, ann, .. } = signed_up_fleet()
+    expect starter.send(Server.walk_ups.add(race, id_of(ann), :kayak, course_time("20"))) fails e
+      and e.message.starts_with("Ann has just been given")
+  })
+}

@@ -97,7 +97,7 @@ view ResultsTable(finishers: List<Finisher>, my_id: Text) {
         "place" => <strong class="place">{words.ordinal(row.place)}</strong>
         "finish" => <span class="crossed">{clock_in_tenths(row.finish)}</span>
         "seconds" => <span class="on-water">{clock(row.seconds)}</span>
-        "expected" => <span class="muted">{clock(row.expected)}</span>
+        "expected" => <span class="muted expected">{clock(row.expected)}</span>
         else => <CraftLabel craft={row.craft}/>
       }
     }
