@@ -6,6 +6,7 @@
 - **Is the course always the same?** We assume so, since times from different races are compared as they are.
 - **Is there just one starter?** We let there be several, and an admin is a starter too. A starter may race, and may approve their own estimate, since a small community may have nobody else to ask. Everyone can see who approved an estimate.
 - **Who is a resident?** Anyone who can reach the site and confirm an email address. A starter can disable an account, and share/joining.stet can make the site invitation-only.
+- **Should a guest's times follow them if they get an account?** For now they don't. The starter can set the newcomer's estimate from them.
 
 ## Rules that must always hold
 
@@ -13,7 +14,7 @@ Who may see and do what:
 
 - A **visitor** who isn't signed in sees nothing about races or people.
 - A **resident** sees every race, start list, result and paddler's times. They sign themselves up, withdraw themselves, and suggest their own estimates. They can't do any of that for someone else, and they never see anyone's email address.
-- A **starter** also schedules races, signs up or withdraws anyone, approves estimates, publishes start lists, runs the race clock, enters and corrects finishes, and invites or disables residents.
+- A **starter** also schedules races, signs up or withdraws anyone, approves estimates, publishes start lists, runs the race clock, enters and corrects finishes, corrects names, and invites or disables residents.
 - An **admin** is a starter who also gives out roles.
 
 The race:
@@ -27,3 +28,21 @@ The race:
 - Nobody has two starts in one race.
 - A finish belongs to a boat on the start list, and comes after that boat's start.
 - First across the line wins.
+
+## Other rules
+
+- Estimates and starts are in whole seconds, and finishes in tenths. Nothing may be over ten hours. An estimate that's typed as a bare number is minutes.
+- A paddler's time is their finish less their own start, to the nearest second. It counts as soon as it's entered. A boat that withdrew or didn't finish gets none.
+- "Last three" goes by the races' dates, and not by when the finishes were entered.
+- An approved estimate stands while a new suggestion waits. Once there are three times in a craft, no estimate is taken for it.
+- A race can't be scheduled or moved into the past, but once it has begun its date can be corrected to any time.
+- Residents can sign up or change craft until the list is published or the race is due, whichever is first. The starter can add a boat until the race is over.
+- A list can't be published while it's empty, or while anyone who has signed up has no expected time.
+- A late entry joins a published list only if it's no slower than the slowest boat on it, since nobody else's start may move.
+- If the slowest boat withdraws from a published list, nobody leaves at zero. A boat that withdrew can come back, to the same start.
+- A race has begun once its clock is started, or a boat has a result. From then on, only the starter records who withdrew.
+- A race is over, and has a winner, when every boat has finished, failed to finish or withdrawn. Boats that finish in the same tenth share a place.
+- The race clock counts down from ten seconds. A finish is timed at the tap, and a second tap doesn't replace it.
+- A race can't be called off, or its clock reset, while it has results. Calling it off stops the clock, and keeps its boats and starts.
+- A guest can't be added under a name that's in use.
+- A race that isn't over moves to "Past races" twelve hours after it was due.
