@@ -40,16 +40,20 @@ pub view AddBoatDialog(sheet: Sheet, on.close) {
 view NeighborForm(sheet: Sheet, on.close) {
   var search = ""
   var who = Draft<Text?>.blank()
-  var craft = Craft.kayak
+  var chosen_craft = Craft.kayak
   live everyone = Server.paddlers.everyone()
   live chosen = (@everyone else []).first_where(it => @who.value() == it.id)
-  live expected = if @chosen is some(paddler) { expected_time(paddler, @craft) } else { none }
+  live expected = if @chosen is some(paddler) {
+    expected_time(paddler, @chosen_craft)
+  } else {
+    none
+  }
 
-  action add(paddler_id: Text?, estimate: CourseTime?) {
+  action add(paddler_id: Text?, craft: Craft, estimate: CourseTime?) {
     skip if running
 
     id = paddler_id else fail calls.invalid("Choose a paddler.")
-    await Server.walk_ups.add(sheet.id, id, @craft, estimate)
+    await Server.walk_ups.add(sheet.id, id, craft, estimate)
     await on.close()
   }
 
@@ -64,7 +68,7 @@ view NeighborForm(sheet: Sheet, on.close) {
         on.search={@search = value}
       />
     </label>
-    <CraftSelect craft={edit @craft}/>
+    <CraftSelect craft={edit @chosen_craft}/>
     if @expected is some(seconds) {
       <p class="muted">"Expected to take {clock(seconds)}."</p>
     } else {
