@@ -23,10 +23,12 @@ main.welcome .harbor { padding-block: min(4rem, 7vw) min(12rem, 26vw) }
 .sign-in-again::backdrop { background: var(--background) }
 fieldset[name=code] { display: contents }
 
+main.narrow > .card { max-width: 32rem }
 .me { display: flex; align-items: center; gap: .5rem; color: inherit; text-decoration: none }
 .notes { max-width: 60ch; white-space: pre-line; overflow-wrap: anywhere }
 
 @media print {
   .tools, .my-entry, .chase, .you, .shell > header { display: none !important }
+  main tr:has(.you) { --row-background: transparent }
   .headline, .water { print-color-adjust: exact }
 }

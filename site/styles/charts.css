@@ -34,6 +34,7 @@
   .lane { grid-template: 1.5rem 1.9rem / 1fr auto; height: auto }
   .lane .track { grid-area: 2 / 1 / 3 / 3; margin-right: var(--notes) }
   .lane :is(.name, .note) { justify-self: start; max-width: 100%; padding-inline: .2rem; font-size: .8125rem; background: var(--water); border-radius: 4px }
+  .pack { display: none }
   .lane .boat { width: 2.4rem }
   .chase .lane .note { margin-right: 1rem }
   .tick span { font-size: .75rem }
