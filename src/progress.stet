@@ -14,5 +14,12 @@ pub fn stage(db: State, id: Str, race: Race) -> Stage {
 pub fn Stage.has_begun(self) -> Bool { self is :racing | :finished }
 
 pub fn has_results(db: State, id: Str) -> Bool {
-  db.outcomes.all().under(id).values().any(it => it != :withdrawn)
+  // The mutations and the rules that check them both call this, so it has a claim of its own.
+  claim result == any paddler_id: Text {
+    db.outcomes.row((id, paddler_id)) is some(:finished(_) | :did_not_finish)
+  }
+
+  rows = db.outcomes.all().under(id).to_list()
+  prove every (key, outcome) in rows { db.outcomes.row((id, key.1)) == outcome }
+  rows.any(((_, outcome)) => outcome != :withdrawn)
 }

@@ -5,6 +5,7 @@ import server/saved_state
 import server/store
 import ../share/craft { Craft }
 import ../share/timing { Seconds, Tenths }
+import ./progress
 import ./roles
 import ./roles { Role }
 import ./start_list { Boat, Start, StartList }
@@ -61,6 +62,10 @@ pub fn State.start_of(self, race_id: Str, paddler_id: Str) -> Start? {
   @start_lists.get(race_id)?.start_of(paddler_id)
 }
 
+fn State.has_begun(self, race_id: Str) -> Bool {
+  @races.get(race_id)?.clock_zero is not none or progress.has_results(self, race_id)
+}
+
 fn State.allows_basis(self, boat: Boat) -> Bool {
   :estimate(seconds) = boat.basis else return true
   @approvals.get((boat.paddler_id, boat.craft.name))?.seconds == seconds
@@ -112,6 +117,17 @@ pub State is saved_state.Stored {
       tx.keeps_rule("a resident only changes their own entry", is_starter or own_entries)
     proved require kept_entries
 
+    entries_are_open = entries.all_changes(before.entries, (key, _, craft) => {
+      is_in_time = before.races.get(key.0) is some(race) and tx.now < race.details.starts_at
+      not before.start_lists.has(key.0) and (is_starter or craft is none or is_in_time)
+    })
+
+    kept_deadline = tx.keeps_rule(
+      "sign-ups close when the list is published, and for a resident when the race is due",
+      entries_are_open,
+    )
+    proved require kept_deadline
+
     same_lists = start_lists.all_changes(before.start_lists, (_, _, _) => false)
     kept_lists = tx.keeps_rule("only the starter can publish a start", is_starter or same_lists)
     proved require kept_lists
@@ -137,6 +153,12 @@ pub State is saved_state.Stored {
     kept_outcomes =
       tx.keeps_rule("a resident only withdraws themselves", is_starter or own_outcomes)
     proved require kept_outcomes
+
+    before_the_race = is_starter
+      or outcomes.all_changes(before.outcomes, (key, _, _) => not before.has_begun(key.0))
+    kept_withdrawals =
+      tx.keeps_rule("once a race has begun, only the starter records who withdrew", before_the_race)
+    proved require kept_withdrawals
 
     only_withdrawals = outcomes.all_changes(before.outcomes, (_, was, now) => {
       (was is none | some(:withdrawn)) and (now is none | some(:withdrawn))

@@ -4,7 +4,10 @@
 import ./start_list
 import ./start_list { kayak }
 
-const race = Race { details: Details { name: "Spring", starts_at: Moment.epoch(), notes: "" } }
+// Each edit is made at the epoch.
+fn race_in(delay: Duration) -> Race {
+  Race { details: Details { name: "Spring", starts_at: Moment.epoch() + delay, notes: "" } }
+}
 
 fn sample() -> State {
   var db = State {}
@@ -13,10 +16,21 @@ fn sample() -> State {
     db.approvals.insert((id, "kayak"), Approval { seconds: Seconds(seconds), starter_id: "sam" })
   }
 
-  db.races.insert("open", race)
-  db.races.insert("published", race)
-  db.start_lists.insert("published", list(boats()))
-  db.outcomes.insert(("published", "di"), :finished(12_000))
+  db.races.insert("open", race_in(1ms))
+  db.races.insert("due", race_in(0s))
+  for id in ["published", "timed", "swamped", "finishing"] {
+    db.races.insert(id, Race {
+      ..race_in(1h),
+      clock_zero: if id == "timed" { Moment.epoch() } else { none },
+    })
+
+    db.start_lists.insert(id, list(boats()))
+    db.outcomes.insert((id, "bo"), :withdrawn)
+  }
+
+  db.outcomes.insert(("swamped", "di"), :did_not_finish)
+  db.outcomes.insert(("finishing", "di"), :finished(12_000))
+  for id in ["open", "due", "published"] { db.entries.insert((id, "ann"), :kayak) }
   db
 }
 
@@ -45,7 +59,7 @@ test "only the starter can set someone else's name" {
 
 test "only the starter can schedule or change a race" {
   expect is_only_for_starter(db => db.races.put(each("open", "new"), Race {
-    ..race,
+    ..race_in(1h),
     is_called_off: true,
   }))
 }
@@ -61,8 +75,20 @@ test "only the starter can approve an estimate" {
 }
 
 test "a resident only changes their own entry" {
-  expect is_allowed("ann", db => db.entries.put(("open", "ann"), :kayak))
+  expect is_allowed("ann", db => db.entries.put(("open", "ann"), :rowboat))
   expect is_only_for_starter(db => db.entries.put(("open", "bo"), :kayak))
+}
+
+test "once a race is due, a resident can still withdraw, but only the starter signs anyone up" {
+  expect is_allowed("ann", db => db.entries.remove(("due", "ann")))
+  expect is_only_for_starter(db => db.entries.put(("due", "ann"), :rowboat))
+  expect not is_allowed("bo", db => db.entries.put(("due", "bo"), :kayak))
+}
+
+test "the sign-ups are closed to everyone once the list is published" {
+  user_id = each("ann", "sam")
+  expect not is_allowed(user_id, db => db.entries.put(("published", "ann"), :rowboat))
+  expect not is_allowed(user_id, db => db.entries.remove(("published", "ann")))
 }
 
 test "only the starter can publish a start list" {
@@ -81,7 +107,16 @@ test "not even the starter can shift or remove a published start" {
 
 test "a resident only withdraws themselves" {
   expect is_allowed("ann", db => db.outcomes.put(("published", "ann"), :withdrawn))
-  expect is_only_for_starter(db => db.outcomes.put(("published", "bo"), :withdrawn))
+  expect is_allowed("bo", db => db.outcomes.remove(("published", "bo")))
+  expect is_only_for_starter(db => db.outcomes.put(("published", "di"), :withdrawn))
+  expect is_only_for_starter(db => db.outcomes.remove(("published", "bo")))
+}
+
+test "once the clock is started or a boat has a result, only the starter records who withdrew" {
+  id = each("timed", "swamped", "finishing")
+  expect is_only_for_starter(db => db.outcomes.put((id, "ann"), :withdrawn))
+  expect is_allowed("sam", db => db.outcomes.remove((id, "bo")))
+  expect not is_allowed("bo", db => db.outcomes.remove((id, "bo")))
 }
 
 test "only the starter can enter, correct or remove a finish" {
@@ -90,9 +125,9 @@ test "only the starter can enter, correct or remove a finish" {
   )
   expect not is_allowed(
     "di",
-    db => db.outcomes.put(("published", "di"), each(:finished(9_000), :withdrawn)),
+    db => db.outcomes.put(("finishing", "di"), each(:finished(9_000), :withdrawn)),
   )
-  expect not is_allowed("di", db => db.outcomes.remove(("published", "di")))
+  expect not is_allowed("di", db => db.outcomes.remove(("finishing", "di")))
 }
 
 test "a finish belongs to a start, and comes after it" {
