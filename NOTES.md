@@ -33,7 +33,7 @@ The race:
 
 - Estimates and starts are in whole seconds, and finishes in tenths. Nothing may be over ten hours. An estimate that's typed as a bare number is minutes.
 - A paddler's time is their finish less their own start, to the nearest second. It counts as soon as it's entered. A boat that withdrew or didn't finish gets none.
-- "Last three" goes by the races' dates, and not by when the finishes were entered.
+- "Last three" goes by the races' dates, and not by when the finishes were entered. Of two races at the same time, the one that was scheduled later counts as newer.
 - An approved estimate stands while a new suggestion waits. Once there are three times in a craft, no estimate is taken for it.
 - A race can't be scheduled or moved into the past, but once it has begun its date can be corrected to any time.
 - Residents can sign up or change craft until the list is published or the race is due, whichever is first. The starter can add a boat until the race is over.

@@ -70,6 +70,17 @@ test "the last three go by the races' dates, whenever their finishes were entere
   })
 }
 
+test "of two races at the same time, the one that was scheduled later is the newer" {
+  play(() => {
+    fleet = published_fleet()
+    _ = three_races(fleet)
+    (first, second) = (rematch(fleet, 9), rematch(fleet, 9))
+    enter_finish(fleet.starter, second, "Ann", "23:30")
+    enter_finish(fleet.starter, first, "Ann", "24:10")
+    expect line_of(fleet.ann, rematch(fleet, 10), "Ann").basis == :times(960, 1_000, 1_050)
+  })
+}
+
 test "a time in another craft isn't counted, and nor is a race that wasn't finished" {
   play(() => {
     fleet = published_fleet()

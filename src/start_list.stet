@@ -40,6 +40,10 @@ pub fn StartList.joined_by(self, boat: Boat) -> StartList? {
 }
 
 pub fn StartList.start_of(self, paddler_id: Str) -> Start? {
+  // Other claims call this, so it has its own.
+  claim (result is none) == every start in @starts { start.boat.paddler_id != paddler_id }
+  claim if result is some(start) { @starts.has(start) and start.boat.paddler_id == paddler_id }
+
   @starts.first_where(it => it.boat.paddler_id == paddler_id)
 }
 
