@@ -59,8 +59,16 @@ pub fn sheet(db: State, id: Str) -> Sheet {
 
 // The list that today's sign-ups and times would give.
 pub fn proposed_list(db: State, race_id: Str) -> StartList? {
+  claim if result is some(list) {
+    every start in list.starts {
+      history.basis(db, start.boat.paddler_id, start.boat.craft) == start.boat.basis
+    }
+  }
+
   var boats = List<Boat>()
   for ((_, paddler_id), craft) in db.entries.all().under(race_id).to_list() {
+    invariant every boat in boats { history.basis(db, boat.paddler_id, boat.craft) == boat.basis }
+
     basis = history.basis(db, paddler_id, craft) else continue
     boats.push(Boat { paddler_id, craft, basis })
   }

@@ -5,6 +5,7 @@ import server/saved_state
 import server/store
 import ../share/craft { Craft }
 import ../share/timing { Seconds, Tenths }
+import ./history
 import ./progress
 import ./roles
 import ./roles { Role }
@@ -66,9 +67,12 @@ fn State.has_begun(self, race_id: Str) -> Bool {
   @races.get(race_id)?.clock_zero is not none or progress.has_results(self, race_id)
 }
 
-fn State.allows_basis(self, boat: Boat) -> Bool {
-  :estimate(seconds) = boat.basis else return true
-  @approvals.get((boat.paddler_id, boat.craft.name))?.seconds == seconds
+// Whether every start that a change added to a published list, or published, passes `rule`.
+fn all_new_boats(before: State, after: State, rule: fn(Boat) -> Bool) -> Bool {
+  after.start_lists.all_changes(before.start_lists, (_, old_list, new_list) => {
+    list = new_list else return true
+    list.starts.all(start => old_list?.starts.has(start) == true or rule(start.boat))
+  })
 }
 
 pub const database = saved_state.Database<State>.new()
@@ -140,14 +144,27 @@ pub State is saved_state.Stored {
     kept_starts = tx.keeps_rule("a published start never shifts", starts_stay)
     proved require kept_starts
 
-    all_approved = start_lists.all_changes(before.start_lists, (_, old_list, new_list) => {
-      list = new_list else return true
-      list.starts.all(
-        start => old_list?.starts.has(start) == true or after.allows_basis(start.boat)
-      )
+    all_approved = all_new_boats(before, after, boat => {
+      :estimate(seconds) = boat.basis else return true
+      approvals.get((boat.paddler_id, boat.craft.name))?.seconds == seconds
     })
 
-    tx.guard_rule("no start comes from an estimate that isn't approved", all_approved)
+    kept_approved =
+      tx.keeps_rule("no start comes from an estimate that isn't approved", all_approved)
+    proved require kept_approved
+
+    all_on_record = all_new_boats(before, after, boat => {
+      match history.basis(before, boat.paddler_id, boat.craft) {
+        some(:times(last, second, third)) => boat.basis == :times(last, second, third)
+        else => boat.basis is :estimate(_)
+      }
+    })
+
+    kept_record = tx.keeps_rule(
+      "a start comes from the paddler's last three times, if they have three",
+      all_on_record,
+    )
+    proved require kept_record
 
     own_outcomes = outcomes.all_changes(before.outcomes, (key, _, _) => key.1 == tx.user_id)
     kept_outcomes =

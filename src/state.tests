@@ -12,7 +12,7 @@ fn race_in(delay: Duration) -> Race {
 fn sample() -> State {
   var db = State {}
   db.names.insert("ann", "Ann")
-  for (id, seconds) in [("ann", 900), ("cy", 700), ("ed", 1_300)] {
+  for (id, seconds) in [("ann", 900), ("cy", 700), ("ed", 1_300), ("vi", 800)] {
     db.approvals.insert((id, "kayak"), Approval { seconds: Seconds(seconds), starter_id: "sam" })
   }
 
@@ -31,21 +31,47 @@ fn sample() -> State {
   db.outcomes.insert(("swamped", "di"), :did_not_finish)
   db.outcomes.insert(("finishing", "di"), :finished(12_000))
   for id in ["open", "due", "published"] { db.entries.insert((id, "ann"), :kayak) }
+  add_record(edit db)
   db
+}
+
+// By date, Vi's kayak times are 940, 930, 920 and then 910. Her latest race was in a rowboat.
+fn add_record(edit db: State) {
+  record: [(Str, Duration, Craft, Tenths)] = [
+    ("a", 2h, :kayak, 9_100),
+    ("b", 5h, :kayak, 9_400),
+    ("c", 1h, :rowboat, 9_500),
+    ("d", 3h, :kayak, 9_200),
+    ("e", 4h, :kayak, 9_300),
+  ]
+
+  for (id, age, craft, finish) in record {
+    db.races.insert(id, race_in(0s - age))
+    db.start_lists.insert(id, list([Boat { ..kayak("vi", 800), craft }]))
+    db.outcomes.insert((id, "vi"), :finished(finish))
+  }
 }
 
 fn boats() -> List<Boat> { [kayak("ann", 900), kayak("bo", 1_200), kayak("di", 600)] }
 
 fn list(entered: [Boat]) -> StartList { start_list.stagger(entered) else panic("no boats") }
 
-// Returns whether the rules let `user_id` make this edit to the sample. Sam is the starter.
-fn is_allowed(user_id: Str, make_edit: fn(edit State)) -> Bool {
+// Returns the first rule that `user_id` would break by this edit to the sample. Sam is the starter.
+fn broken_rule(user_id: Str, make_edit: fn(edit State)) -> Text? {
   role: Role = if user_id == "sam" { :starter } else { :resident }
   before = sample()
   var after = copy before, tx = saved_state.fake_tx(user_id, Moment.epoch(), role.rank())
   make_edit(edit after)
   saved_state.run_rules(before, after, edit tx)
-  tx.broken_rule is none
+  tx.broken_rule.map(it => Text(it.text()))
+}
+
+fn is_allowed(user_id: Str, make_edit: fn(edit State)) -> Bool {
+  broken_rule(user_id, make_edit) is none
+}
+
+fn broken_by_late_entry(boat: Boat) -> Text? {
+  broken_rule("sam", db => db.start_lists.put("published", list(boats() + [copy boat])))
 }
 
 fn is_only_for_starter(make_edit: fn(edit State)) -> Bool {
@@ -96,13 +122,16 @@ test "only the starter can publish a start list" {
 }
 
 test "not even the starter can shift or remove a published start" {
-  expect not is_allowed("sam", db => db.start_lists.remove("published"))
-  expect not is_allowed("sam", db => db.start_lists.put("published", list([kayak("ann", 900)])))
+  rule = "a published start never shifts"
+  expect broken_rule("sam", db => db.start_lists.remove("published")) == rule
   by_times = Boat { paddler_id: "ann", craft: :kayak, basis: :times(901, 901, 901) }
-  corrected = list([by_times, kayak("bo", 1_200), kayak("di", 600)])
-  expect not is_allowed("sam", db => db.start_lists.put("published", corrected))
-  with_slower_boat = list(boats() + [kayak("ed", 1_300)])
-  expect not is_allowed("sam", db => db.start_lists.put("published", with_slower_boat))
+  for changed in [
+    list([kayak("ann", 900)]),
+    list([by_times, kayak("bo", 1_200), kayak("di", 600)]),
+    list(boats() + [kayak("ed", 1_300)]),
+  ] {
+    expect broken_rule("sam", db => db.start_lists.put("published", changed)) == rule
+  }
 }
 
 test "a resident only withdraws themselves" {
@@ -151,11 +180,25 @@ test "nobody has two starts in one race" {
 }
 
 test "no start comes from an estimate that isn't approved" {
+  rule = "no start comes from an estimate that isn't approved"
+  for boat in [kayak("cy", 701), kayak("flo", 700), Boat { ..kayak("cy", 700), craft: :rowboat }] {
+    expect broken_rule("sam", db => db.start_lists.put("open", list([copy boat]))) == rule
+    expect broken_by_late_entry(boat) == rule
+  }
+}
+
+test "a start comes from the paddler's last three times in that craft, and no others" {
+  rule = "a start comes from the paddler's last three times, if they have three"
+  fair = Boat { paddler_id: "vi", craft: :kayak, basis: :times(910, 920, 930) }
+  expect broken_by_late_entry(fair) is none
   for boat in [
-    kayak("ann", 901),
-    kayak("flo", 900),
-    Boat { ..kayak("ann", 900), craft: :rowboat },
+    Boat { ..fair, basis: :times(920, 930, 940) },  // leaves out the latest
+    Boat { ..fair, basis: :times(910, 920, 940) },  // skips one
+    Boat { ..fair, basis: :times(950, 910, 920) },  // counts the rowboat's
+    Boat { ..fair, basis: :estimate(800) },         // approved, but outgrown
+    Boat { ..fair, craft: :rowboat },
+    Boat { ..fair, paddler_id: "cy" },
   ] {
-    expect not is_allowed("sam", db => db.start_lists.put("open", list([copy boat])))
+    expect broken_by_late_entry(boat) == rule
   }
 }
