@@ -60,31 +60,40 @@ pub fn sheet(db: State, id: Str) -> Sheet {
 // The list that today's sign-ups and times would give.
 pub fn proposed_list(db: State, race_id: Str) -> StartList? {
   claim if result is some(list) {
-    every start in list.starts {
-      history.basis(db, start.boat.paddler_id, start.boat.craft) == start.boat.basis
+    list.starts.all_distinct(it => it.boat.paddler_id)
+      and every start in list.starts { is_entered(db, race_id, start.boat) }
+  }
+
+  claim every paddler_id: Text {
+    if db.entries.row((race_id, paddler_id)) is some(craft)
+        and history.basis(db, paddler_id, craft) is not none {
+      result?.start_of(paddler_id) is not none
     }
   }
 
-  var boats = List<Boat>()
-  for ((_, paddler_id), craft) in db.entries.all().under(race_id).to_list() {
-    invariant every boat in boats { history.basis(db, boat.paddler_id, boat.craft) == boat.basis }
-
-    basis = history.basis(db, paddler_id, craft) else continue
-    boats.push(Boat { paddler_id, craft, basis })
-  }
+  boats = db.sign_ups(race_id).filter_map(((paddler_id, craft)) => {
+    Boat { paddler_id, craft, basis: try history.basis(db, paddler_id, craft) }
+  })
 
   start_list.stagger(boats)
 }
 
+spec fn is_entered(db: State, race_id: Str, boat: Boat) -> Bool {
+  db.entries.row((race_id, boat.paddler_id)) == boat.craft
+    and history.basis(db, boat.paddler_id, boat.craft) == boat.basis
+}
+
 fn unrated(db: State, race_id: Str) -> List<Request> {
-  var requests = List<Request>()
-  for ((_, paddler_id), craft) in db.entries.all().under(race_id).to_list() {
-    if history.basis(db, paddler_id, craft) is none {
-      requests.push(estimates.request(db, paddler_id, craft))
+  claim result.is_empty() == every paddler_id: Text {
+    if db.entries.row((race_id, paddler_id)) is some(craft) {
+      history.basis(db, paddler_id, craft) is not none
     }
   }
 
-  requests.sorted_by(it => it.paddler[..])
+  db.sign_ups(race_id)
+    .filter(((paddler_id, craft)) => history.basis(db, paddler_id, craft) is none)
+    .map(((paddler_id, craft)) => estimates.request(db, paddler_id, craft))
+    .sorted_by(it => it.paddler[..])
 }
 
 fn lines_of(db: State, race_id: Str, list: StartList) -> List<Line> {

@@ -47,6 +47,12 @@ pub fn StartList.start_of(self, paddler_id: Str) -> Start? {
   @starts.first_where(it => it.boat.paddler_id == paddler_id)
 }
 
+pub fn StartList.has_one_start_each(self) -> Bool {
+  claim result == @starts.all_distinct(it => it.boat.paddler_id)
+
+  Set.of(@starts.map(it => it.boat.paddler_id)).size == @starts.size
+}
+
 // In any list, a faster boat never leaves ahead of a slower one, equals leave together, and the
 // slowest doesn't wait.
 pub proof fn nobody_is_cheated(list: StartList) {

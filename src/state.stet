@@ -63,6 +63,18 @@ pub fn State.start_of(self, race_id: Str, paddler_id: Str) -> Start? {
   @start_lists.get(race_id)?.start_of(paddler_id)
 }
 
+// Each paddler who has signed up for the race, with their craft.
+pub fn State.sign_ups(self, race_id: Str) -> List<(Text, Craft)> {
+  claim every (paddler_id, craft) in result { @entries.row((race_id, paddler_id)) == craft }
+  claim every paddler_id: Text {
+    if @entries.row((race_id, paddler_id)) is some(craft) { result.has((paddler_id, craft)) }
+  }
+
+  claim result.all_distinct(it => it.0)
+
+  @entries.all().under(race_id).to_list().map(((key, craft)) => (copy key.1, craft))
+}
+
 fn State.has_begun(self, race_id: Str) -> Bool {
   @races.get(race_id)?.clock_zero is not none or progress.has_results(self, race_id)
 }
@@ -166,6 +178,20 @@ pub State is saved_state.Stored {
     )
     proved require kept_record
 
+    all_signed_up = start_lists.all_changes(before.start_lists, (race_id, was, now) => {
+      (none, some(list)) = (was, now) else return true
+      before.sign_ups(race_id).all(((paddler_id, _)) => list.start_of(paddler_id) is not none)
+        and list.starts.all(
+          it => before.entries.get((race_id, it.boat.paddler_id)) == it.boat.craft
+        )
+    })
+
+    kept_sign_ups = tx.keeps_rule(
+      "a list is published with just those who signed up, in the craft that they chose",
+      all_signed_up,
+    )
+    proved require kept_sign_ups
+
     own_outcomes = outcomes.all_changes(before.outcomes, (key, _, _) => key.1 == tx.user_id)
     kept_outcomes =
       tx.keeps_rule("a resident only withdraws themselves", is_starter or own_outcomes)
@@ -199,11 +225,12 @@ pub State is saved_state.Stored {
     kept_order = checks.keeps_rule("a finish belongs to a start, and comes after it", follows_start)
     proved require kept_order
 
-    one_each = after.start_lists.all_changes(before.start_lists, (_, _, now) => {
-      list = now else return true
-      Set.of(list.starts.map(it => it.boat.paddler_id)).size == list.starts.size
+    // When a release starts there's no earlier list, so every saved one is tested.
+    one_each = after.start_lists.all_changes(before.start_lists, (_, was, now) => {
+      now?.has_one_start_each() != false or was?.has_one_start_each() == false
     })
 
-    checks.guard_rule("nobody has two starts in one race", one_each)
+    kept_one_each = checks.keeps_rule("nobody has two starts in one race", one_each)
+    proved require kept_one_each
   }
 }

@@ -16,7 +16,9 @@ fn sample() -> State {
     db.approvals.insert((id, "kayak"), Approval { seconds: Seconds(seconds), starter_id: "sam" })
   }
 
+  db.approvals.insert(("ann", "rowboat"), Approval { seconds: 1_100, starter_id: "sam" })
   db.races.insert("open", race_in(1ms))
+  db.races.insert("pair", race_in(1h))
   db.races.insert("due", race_in(0s))
   for id in ["published", "timed", "swamped", "finishing"] {
     db.races.insert(id, Race {
@@ -30,7 +32,8 @@ fn sample() -> State {
 
   db.outcomes.insert(("swamped", "di"), :did_not_finish)
   db.outcomes.insert(("finishing", "di"), :finished(12_000))
-  for id in ["open", "due", "published"] { db.entries.insert((id, "ann"), :kayak) }
+  for id in ["open", "pair", "due", "published"] { db.entries.insert((id, "ann"), :kayak) }
+  db.entries.insert(("pair", "cy"), :kayak)
   add_record(edit db)
   db
 }
@@ -121,6 +124,20 @@ test "only the starter can publish a start list" {
   expect is_only_for_starter(db => db.start_lists.put("open", list([kayak("ann", 900)])))
 }
 
+test "a list is published with just those who signed up, in the craft that they chose" {
+  rule = "a list is published with just those who signed up, in the craft that they chose"
+  (ann, cy) = (kayak("ann", 900), kayak("cy", 700))
+  ann_rowing = Boat { paddler_id: "ann", craft: :rowboat, basis: :estimate(1_100) }
+  expect broken_rule("sam", db => db.start_lists.put("pair", list([copy ann, copy cy]))) is none
+  for wrong in [
+    list([copy ann]),
+    list([copy ann, copy cy, kayak("ed", 1_300)]),
+    list([ann_rowing, copy cy]),
+  ] {
+    expect broken_rule("sam", db => db.start_lists.put("pair", wrong)) == rule
+  }
+}
+
 test "not even the starter can shift or remove a published start" {
   rule = "a published start never shifts"
   expect broken_rule("sam", db => db.start_lists.remove("published")) == rule
@@ -169,14 +186,10 @@ test "a finish belongs to a start, and comes after it" {
 }
 
 test "nobody has two starts in one race" {
-  expect is_allowed(
-    "sam",
-    db => db.start_lists.put("published", list(boats() + [kayak("cy", 700)])),
-  )
-  expect not is_allowed(
-    "sam",
-    db => db.start_lists.put("published", list(boats() + [kayak("ann", 900)])),
-  )
+  (rule, ann) = ("nobody has two starts in one race", kayak("ann", 900))
+  expect broken_by_late_entry(kayak("cy", 700)) is none
+  expect broken_by_late_entry(ann) == rule
+  expect broken_rule("sam", db => db.start_lists.put("open", list([copy ann, copy ann]))) == rule
 }
 
 test "no start comes from an estimate that isn't approved" {
