@@ -5,10 +5,22 @@ import ./state { Race, State }
 pub type Stage = signing_up | published | racing | finished | called_off
 
 pub fn stage(db: State, id: Str, race: Race) -> Stage {
+  claim (result is :called_off) == race.is_called_off
+  claim (result is :signing_up) == (not race.is_called_off and db.start_lists.row(id) is none)
+  claim (result is :finished) == is_over(db, id, race)
+
   if race.is_called_off { return :called_off }
   list = db.start_lists.get(id) else return :signing_up
   if race.clock_zero is none and not has_results(db, id) { return :published }
-  if db.outcomes.count_under(id) < list.starts.size { :racing } else { :finished }
+  if list.starts.all(it => db.outcomes.has((id, it.boat.paddler_id))) { :finished } else { :racing }
+}
+
+// The race has begun, and every boat on its list has finished, failed to finish or withdrawn.
+pub spec fn is_over(db: State, id: Str, race: Race) -> Bool {
+  list = db.start_lists.row(id) else return false
+  not race.is_called_off
+    and (race.clock_zero is not none or has_results(db, id))
+    and every start in list.starts { db.outcomes.row((id, start.boat.paddler_id)) is not none }
 }
 
 pub fn Stage.has_begun(self) -> Bool { self is :racing | :finished }

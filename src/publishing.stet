@@ -9,6 +9,12 @@ import ./state { State }
 // `seen` is the list that the starter was looking at. If a sign-up or a time has changed it since,
 // they're asked to look again, since publishing can't be undone.
 export mutation publish(edit db: State, edit tx: Tx, race_id: Text, seen: Seen<List<Line>>) {
+  // The starter never finds that they've published other starts than the ones that they saw.
+  claim if succeeds {
+    db.start_lists.row(race_id) is some(saved)
+      and sheets.are_lines_of(old db, race_id, saved, seen.value)
+  }
+
   access.check_starter(tx, "publish a start list")
   _ = access.race_that_is_on(db, race_id)
   if db.start_lists.has(race_id) { fail calls.invalid("This start list is already published.") }

@@ -27,6 +27,10 @@ pub data Listing {
 
 // Gives the earliest race first.
 export query list(user: User, db: State) -> List<Listing> {
+  claim succeeds and result.size == db.races.size() and result.all_distinct(it => it.id)
+  claim succeeds
+    and every it in result { has_its_winners(db, it) and has_own_start(db, user.id, it) }
+
   listings = db.races.all().keys().map(id => listing(sheets.sheet(db, id), part(db, id, user.id)))
   listings.sorted_by(it => it.details.starts_at)
 }
@@ -87,5 +91,24 @@ export mutation set_called_off(edit db: State, edit tx: Tx, id: Text, is_called_
 fn check_is_ahead(starts_at: Moment, now: Moment) {
   if starts_at < now {
     fail calls.invalid("That time has already passed.", field: "starts_at")
+  }
+}
+
+// ## What the claims mean by listing what's saved
+
+// A listing names nobody until the race is over, and then those whom the race's own screen does.
+spec fn has_its_winners(db: State, listing: Listing) -> Bool {
+  race = db.races.row(listing.id) else return false
+  if not progress.is_over(db, listing.id, race) { return listing.winners.is_empty() }
+  any sheet: Sheet {
+    sheets.is_sheet_of(db, listing.id, sheet) and listing.winners == sheet.results.winners
+  }
+}
+
+spec fn has_own_start(db: State, reader_id: Str, listing: Listing) -> Bool {
+  if db.outcomes.row((listing.id, reader_id)) == :withdrawn { return listing.my_part is :withdrawn }
+  match db.start_lists.row(listing.id)?.start_of(reader_id) {
+    some(start) => listing.my_part == :leaving_at(start.leaves_at)
+    none => listing.my_part is :signed_up | :not_entered
   }
 }

@@ -30,15 +30,31 @@ pub data Results {
 }
 
 pub fn of(lines: [Line]) -> Results {
+  claim are_results_of(lines, result)
+
   finishes = lines.filter_map(it => it.outcome?.finish())
-  finishers = lines.filter_map(it => finisher(it, finishes)).sorted_by(it => it.place)
+  prove every finish: Tenths {
+    placing.place(finish, finishes) == place_among(lines, finish)
+  }
+
+  prove every line in lines {
+    is_first(line, lines)
+      == (line.outcome is some(:finished(finish)) and placing.place(finish, finishes) == 1)
+  }
+
+  unsorted = lines.filter_map(it => finisher(it, finishes))
+  prove unsorted.size == lines.count(it => it.outcome is some(:finished(_)))
+  finishers = unsorted.sorted_by(it => it.place)
+  winners = lines.filter(
+    it => it.outcome is some(:finished(finish)) and placing.place(finish, finishes) == 1
+  )
   closeness = Closeness {
     spread: range(finishers.map(it => Int(it.finish))),
     level_spread: range(finishers.map(it => it.lateness + 10 * it.expected)),
   }
 
   Results {
-    winners: finishers.filter(it => it.place == 1).map(it => it.paddler),
+    winners: winners.map(it => it.paddler),
     margin: finishers.first_where(it => it.place > 1).map(it => it.finish - finishers[0].finish),
     closeness: if finishers.size >= 2 { closeness } else { none },
     finishers,
@@ -60,3 +76,42 @@ fn finisher(line: Line, finishes: [Tenths]) -> Finisher? {
 }
 
 fn range(times: [Int]) -> Int { (times.max() else 0) - (times.min() else 0) }
+
+// ## What the claims mean by a race's results
+
+pub spec fn are_results_of(lines: [Line], results: Results) -> Bool {
+  results.winners == lines.filter(it => is_first(it, lines)).map(it => it.paddler)
+    and are_finishers_of(lines, results.finishers)
+}
+
+// Each boat that finished is there once, in order of place, and no other is.
+spec fn are_finishers_of(lines: [Line], finishers: [Finisher]) -> Bool {
+  finished = lines.filter(it => it.outcome is some(:finished(_)))
+  finishers.size == finished.size
+    and finishers.all(finisher => lines.any(line => is_result_of(line, lines, finisher)))
+    and finished.all(line => finishers.any(finisher => is_result_of(line, lines, finisher)))
+    and every i in 1..finishers.size { finishers[i - 1].place <= finishers[i].place }
+}
+
+// This boat finished, and no boat finished before it.
+spec fn is_first(line: Line, lines: [Line]) -> Bool {
+  some(:finished(finish)) = line.outcome else return false
+  every other in lines {
+    if other.outcome is some(:finished(theirs)) { finish <= theirs }
+  }
+}
+
+spec fn place_among(lines: [Line], finish: Tenths) -> Int {
+  1 + lines.count(it => it.outcome is some(:finished(theirs)) and theirs < finish)
+}
+
+spec fn is_result_of(line: Line, lines: [Line], finisher: Finisher) -> Bool {
+  finisher.paddler_id == line.paddler_id
+    and finisher.paddler == line.paddler
+    and finisher.craft == line.craft
+    and line.outcome == :finished(finisher.finish)
+    and finisher.place == place_among(lines, finisher.finish)
+    and finisher.seconds == (finisher.finish + 5) / 10 - line.leaves_at
+    and finisher.expected == line.expected
+    and finisher.lateness == finisher.finish - 10 * (line.leaves_at + line.expected)
+}

@@ -13,7 +13,7 @@ import ./progress { Stage }
 import ./results
 import ./results { Results }
 import ./start_list
-import ./start_list { Boat, Offset, StartList }
+import ./start_list { Boat, Offset, Start, StartList }
 import ./state { Details, Outcome, State }
 
 pub data Line {
@@ -38,9 +38,17 @@ pub data Sheet {
   results: Results,
 }
 
-export query one(_: User, db: State, id: Text) -> Sheet { sheet(db, id) }
+export query one(_: User, db: State, id: Text) -> Sheet {
+  claim succeeds == db.races.has(id)
+  claim if succeeds { is_sheet_of(db, id, result) }
+
+  sheet(db, id)
+}
 
 pub fn sheet(db: State, id: Str) -> Sheet {
+  claim succeeds == db.races.has(id)
+  claim if succeeds { is_sheet_of(db, id, result) }
+
   race = access.race(db, id)
   is_published = db.start_lists.has(id)
   list = if is_published { db.start_lists.get(id) } else { proposed_list(db, id) }
@@ -97,6 +105,8 @@ fn unrated(db: State, race_id: Str) -> List<Request> {
 }
 
 fn lines_of(db: State, race_id: Str, list: StartList) -> List<Line> {
+  claim are_lines_of(db, race_id, list, result)
+
   lines = list.starts.map(start => Line {
     paddler_id: start.boat.paddler_id,
     paddler: account.name_of(db, start.boat.paddler_id),
@@ -108,4 +118,35 @@ fn lines_of(db: State, race_id: Str, list: StartList) -> List<Line> {
   })
 
   lines.sorted_by(it => (it.leaves_at, it.paddler[..]))
+}
+
+// ## What the claims mean by showing what's saved
+
+pub spec fn is_sheet_of(db: State, id: Str, sheet: Sheet) -> Bool {
+  race = db.races.row(id) else return false
+  sheet.id == id
+    and sheet.details == race.details
+    and sheet.clock_zero == race.clock_zero
+    and (sheet.stage is :finished) == progress.is_over(db, id, race)
+    and results.are_results_of(sheet.lines, sheet.results)
+    and if db.start_lists.row(id) is some(list) {
+      sheet.finish_at == list.finish_at and are_lines_of(db, id, list, sheet.lines)
+    }
+}
+
+spec fn line_for(db: State, race_id: Str, start: Start) -> Line {
+  Line {
+    paddler_id: start.boat.paddler_id,
+    paddler: db.names.row(start.boat.paddler_id) else "",
+    craft: start.boat.craft,
+    basis: start.boat.basis,
+    expected: start.boat.basis.expected(),
+    leaves_at: start.leaves_at,
+    outcome: db.outcomes.row((race_id, start.boat.paddler_id)),
+  }
+}
+
+pub spec fn are_lines_of(db: State, race_id: Str, list: StartList, lines: [Line]) -> Bool {
+  is_permutation(lines, list.starts.map(it => line_for(db, race_id, it)))
+    and every i in 1..lines.size { lines[i - 1].leaves_at <= lines[i].leaves_at }
 }
