@@ -79,7 +79,7 @@ fn State.has_begun(self, race_id: Str) -> Bool {
   @races.get(race_id)?.clock_zero is not none or progress.has_results(self, race_id)
 }
 
-// Whether every start that a change added to a published list, or published, passes `rule`.
+// Whether `rule` is true of each boat that the change gave a start to.
 fn all_new_boats(before: State, after: State, rule: fn(Boat) -> Bool) -> Bool {
   after.start_lists.all_changes(before.start_lists, (_, old_list, new_list) => {
     list = new_list else return true
@@ -111,11 +111,35 @@ pub State is saved_state.Stored {
     is_starter = roles.is_starter(tx.role)
 
     only_own_name = names.all_changes(before.names, (id, _, _) => id == tx.user_id)
-    tx.guard_rule("only the starter can set someone else's name", is_starter or only_own_name)
+    kept_names =
+      tx.keeps_rule("only the starter can set someone else's name", is_starter or only_own_name)
+    proved require kept_names
+
+    // ## Races
 
     same_races = races.all_changes(before.races, (_, _, _) => false)
     kept_races = tx.keeps_rule("only the starter can change a race", is_starter or same_races)
     proved require kept_races
+
+    // Everyone's times are worked out from the races that they were in.
+    races_stay = races.all_changes(before.races, (_, _, race) => race is not none)
+    kept_races_stay = tx.keeps_rule("a race is never removed", races_stay)
+    proved require kept_races_stay
+
+    results_stand = races.all_changes(before.races, (id, was, now) => {
+      (some(old_race), some(race)) = (was, now) else return true
+      is_stopped = (race.is_called_off and not old_race.is_called_off)
+        or race.clock_zero != old_race.clock_zero
+      not (is_stopped and progress.has_results(before, id))
+    })
+
+    kept_results = tx.keeps_rule(
+      "a race that has results isn't called off, and its clock isn't changed",
+      results_stand,
+    )
+    proved require kept_results
+
+    // ## Estimates
 
     own_suggestions =
       suggestions.all_changes(before.suggestions, (key, _, _) => key.0 == tx.user_id)
@@ -127,6 +151,15 @@ pub State is saved_state.Stored {
     kept_approvals =
       tx.keeps_rule("only the starter can approve an estimate", is_starter or same_approvals)
     proved require kept_approvals
+
+    are_signed = approvals.all_changes(
+      before.approvals,
+      (_, _, now) => now is none or now?.starter_id == tx.user_id,
+    )
+    kept_signed = tx.keeps_rule("an approval names the starter who gave it", are_signed)
+    proved require kept_signed
+
+    // ## Sign-ups
 
     own_entries = entries.all_changes(before.entries, (key, _, _) => key.1 == tx.user_id)
     kept_entries =
@@ -143,6 +176,8 @@ pub State is saved_state.Stored {
       entries_are_open,
     )
     proved require kept_deadline
+
+    // ## Starts
 
     same_lists = start_lists.all_changes(before.start_lists, (_, _, _) => false)
     kept_lists = tx.keeps_rule("only the starter can publish a start", is_starter or same_lists)
@@ -192,6 +227,8 @@ pub State is saved_state.Stored {
     )
     proved require kept_sign_ups
 
+    // ## Withdrawals and finishes
+
     own_outcomes = outcomes.all_changes(before.outcomes, (key, _, _) => key.1 == tx.user_id)
     kept_outcomes =
       tx.keeps_rule("a resident only withdraws themselves", is_starter or own_outcomes)
@@ -202,6 +239,11 @@ pub State is saved_state.Stored {
     kept_withdrawals =
       tx.keeps_rule("once a race has begun, only the starter records who withdrew", before_the_race)
     proved require kept_withdrawals
+
+    race_is_on =
+      outcomes.all_changes(before.outcomes, (key, _, _) => races.get(key.0)?.is_called_off == false)
+    kept_race_is_on = tx.keeps_rule("nothing is recorded for a race that's called off", race_is_on)
+    proved require kept_race_is_on
 
     only_withdrawals = outcomes.all_changes(before.outcomes, (_, was, now) => {
       (was is none | some(:withdrawn)) and (now is none | some(:withdrawn))

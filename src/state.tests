@@ -30,6 +30,8 @@ fn sample() -> State {
     db.outcomes.insert((id, "bo"), :withdrawn)
   }
 
+  db.races.insert("stormy", Race { ..race_in(1h), is_called_off: true })
+  db.start_lists.insert("stormy", list(boats()))
   db.outcomes.insert(("swamped", "di"), :did_not_finish)
   db.outcomes.insert(("finishing", "di"), :finished(12_000))
   for id in ["open", "pair", "due", "published"] { db.entries.insert((id, "ann"), :kayak) }
@@ -93,6 +95,27 @@ test "only the starter can schedule or change a race" {
   }))
 }
 
+test "not even the starter can remove a race" {
+  expect not is_allowed("sam", db => db.races.remove(each("open", "finishing")))
+}
+
+test "a race that has results isn't called off, and its clock isn't changed" {
+  for stopped in [
+    Race { ..race_in(1h), is_called_off: true },
+    Race { ..race_in(1h), clock_zero: Moment.epoch() + 1s },
+  ] {
+    expect is_allowed("sam", db => db.races.put("timed", stopped))
+    expect not is_allowed("sam", db => db.races.put(each("swamped", "finishing"), stopped))
+  }
+
+  expect is_allowed("sam", db => db.races.put("finishing", race_in(2h)))
+}
+
+test "nothing is recorded for a race that's called off" {
+  outcome: Outcome = each(:finished(9_000), :withdrawn)
+  expect not is_allowed("sam", db => db.outcomes.put(("stormy", "ann"), outcome))
+}
+
 test "a resident only suggests their own estimates" {
   expect is_allowed("ann", db => db.suggestions.put(("ann", "kayak"), 900))
   expect is_only_for_starter(db => db.suggestions.put(("bo", "kayak"), 900))
@@ -101,6 +124,13 @@ test "a resident only suggests their own estimates" {
 test "only the starter can approve an estimate" {
   approval = Approval { seconds: 950, starter_id: "sam" }
   expect is_only_for_starter(db => db.approvals.put(("ann", "kayak"), approval))
+  by_ann = Approval { ..approval, starter_id: "ann" }
+  expect not is_allowed("ann", db => db.approvals.put(("ann", "kayak"), by_ann))
+}
+
+test "an approval names the starter who gave it" {
+  approval = Approval { seconds: 950, starter_id: "ann" }
+  expect not is_allowed("sam", db => db.approvals.put(("ann", "kayak"), approval))
 }
 
 test "a resident only changes their own entry" {
