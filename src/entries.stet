@@ -16,6 +16,8 @@ export mutation sign_up(
   craft: Craft,
   estimate: CourseTime?,
 ) {
+  claim if succeeds { db.entries.row((race_id, tx.user_id)) == craft }
+
   race = access.race_that_is_on(db, race_id)
   if db.start_lists.has(race_id) {
     fail calls.invalid("The start list is already published. Ask the starter about a late entry.")

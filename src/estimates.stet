@@ -46,6 +46,10 @@ export mutation suggest(edit db: State, edit tx: Tx, craft: Craft, time: CourseT
 // The starter may approve a different time from the one that was suggested, or one that wasn't
 // asked for.
 export mutation approve(edit db: State, edit tx: Tx, seen: Seen<Estimate>, time: CourseTime) {
+  claim if succeeds {
+    db.approvals.row((seen.value.paddler_id, seen.value.craft.name))?.seconds == time.seconds
+  }
+
   access.check_starter(tx, "approve an estimate")
   Estimate { paddler_id, craft, .. } = seen.value
   _ = access.paddler_name(db, paddler_id)

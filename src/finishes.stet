@@ -17,6 +17,13 @@ export mutation enter(
   paddler_id: Text,
   time: Edit<FinishTime?>,
 ) -> FinishTime? {
+  // The finish that the starter is shown as saved is that boat's, and no other boat's changes.
+  claim if succeeds {
+    db.outcomes.row((race_id, paddler_id))?.finish() == result?.tenths
+  }
+
+  claim db.outcomes.differs_only_at(old db.outcomes, (race_id, paddler_id))
+
   access.check_starter(tx, "enter a finish")
   start = access.start(db, race_id, paddler_id)
   saved = db.outcomes.get((race_id, paddler_id))?.finish().map(tenths => FinishTime { tenths })

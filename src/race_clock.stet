@@ -44,6 +44,13 @@ export mutation tap(
   zero: Moment,
   time: FinishTime,
 ) {
+  claim if succeeds {
+    (old db).outcomes.row((race_id, paddler_id)) is none
+      and db.outcomes.row((race_id, paddler_id)) == :finished(time.tenths)
+  }
+
+  claim db.outcomes.differs_only_at(old db.outcomes, (race_id, paddler_id))
+
   access.check_starter(tx, "enter a finish")
   _ = running_race(db, race_id, zero)
   boat_start = access.start(db, race_id, paddler_id)
