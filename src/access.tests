@@ -1,15 +1,21 @@
+import calls { Edit, Seen }
 import server/access_test { Customer }
 import server/scenarios { TestClient, anonymous }
 import server/two_worlds
+import ../share/craft { Craft }
+import ../share/timing { FinishTime }
 import ./account { id_of, joined, signed_in }
 import ./entries
 import ./estimates { approve_time, course_time }
 import ./finishes { enter_finish, mark_boat }
 import ./main { play }
+import ./paddlers
 import ./people { invited }
 import ./publishing { publish_list }
 import ./race_clock { started }
 import ./races { scheduled }
+import ./sheets
+import ./walk_ups
 
 // This fails if a user can see or change what's another's, or use what's only for staff. It finds
 // each export by itself, and what's meant for every resident is listed here.
@@ -25,20 +31,64 @@ test "each route keeps users apart" with scenarios {
   ])
 }
 
-// The test above lets a `:shared` route send anything. This one plays a scene twice, changing only
-// a secret, and fails if any route then sends an outsider something different.
-test "only staff can tell what a member's email address is" with scenarios {
+// The test above lets a `:shared` route send anything. These play a scene twice, changing only a
+// secret, and fail if any route then sends an outsider something different.
+test "only staff can tell what a paddler's email address is" with scenarios {
   set_time_limit(5m)
   two_worlds.run(play, worlds => {
-    (admin, (bo, _)) = (signed_in("admin"), invited("bo"))
+    (admin, (bo, bo_id)) = (signed_in("admin"), invited("bo"))
     _ = worlds.secretly_either(
       owner: admin,
-      outsiders: [bo, anonymous()],
-      () => admin.post_call(Server.people.invite("Ann", "ann@example.com", :resident)),
-      () => admin.post_call(Server.people.invite("Ann", "amy@example.com", :resident)),
+      outsiders: [copy bo, anonymous()],
+      () => admin.post_call(Server.people.invite("Ann", "ann@example.com", :starter)),
+      () => admin.post_call(Server.people.invite("Ann", "amy@example.com", :starter)),
     )
+
+    // Ann is in a race at each stage, and wins one.
+    ann_id = id_named(admin, "Ann")
+    for id in [copy ann_id, copy bo_id] { approve_time(admin, id, "18:00") }
+    [open, published, running, over] =
+      ["open", "published", "running", "over"].map(it => scheduled(admin, it)) else never
+    for race in [copy open, copy published, copy running, copy over] {
+      admin.send(Server.walk_ups.add(race, ann_id, :kayak, none))
+      bo.send(Server.entries.sign_up(race, :kayak, none))
+      if race != open { publish_list(admin, race) }
+    }
+
+    enter_finish(admin, over, "Ann", "17:50")
+    enter_finish(admin, over, "bo", "18:10")
+    zero = started(admin, running)
+
+    // The test can't make up these calls, so each outsider tries them here, on Ann's boat.
+    lines = admin.send(Server.sheets.one(open)).lines
+    for outsider in [copy bo, anonymous()] {
+      _ = outsider.post_call(Server.entries.rejoin(published, ann_id))
+      _ = outsider.post_call(Server.entries.rejoin(published, bo_id))
+      _ = outsider.post_call(Server.publishing.publish(open, Seen.of(lines)))
+      _ = outsider.post_call(Server.finishes.mark(running, ann_id, Seen.of(none), :withdrawn))
+      _ = outsider.post_call(Server.race_clock.start(published))
+      _ = outsider.post_call(Server.race_clock.reset(running, zero))
+      _ = outsider.post_call(Server.race_clock.tap(ann_id, running, zero, FinishTime {
+        tenths: 9_000,
+      }))
+
+      _ = outsider.post_call(Server.finishes.enter(running, ann_id, Edit.of(none, FinishTime {
+        tenths: 9_000,
+      })))
+    }
   })
 }
+
+fn id_named(reader: TestClient, name: Str) -> Text {
+  everyone = reader.send(Server.paddlers.everyone())
+  copy (everyone.first_where(it => it.name == name) else panic("no such paddler")).id
+}
+
+// A route that's added later has to refuse a visitor too, unless it's listed here.
+const only_for_residents = """
+  /_calls/* except /_calls/account/join /_calls/account/sign_in /_calls/reset/* /_calls/session
+  /_calls/sign_out
+  """
 
 const only_for_starters = """
   /_calls/people/* /_calls/races/schedule /_calls/races/change /_calls/races/set_called_off
@@ -64,27 +114,35 @@ fn set_up_users(name: Str) -> Customer {
     people: [user],
     staff: [copy admin, copy clerk],  // They may see every user's data.
     staff_only: [only_for_starters],
-    refused: [(signed_out, "/_calls/account/me"), (clerk, only_for_admins)],
+    refused: [(signed_out, only_for_residents), (clerk, only_for_admins)],
     leavers: [(leaver, admin.new_call(Server.people.set_disabled(leaver_id, true)))],
   }
 }
 
-// Leaves a race at each stage, so that the test has something to try each route on.
+// Leaves a race at each stage, so that the test has something to try each route on. It can't try a
+// request that only works once, such as publishing, if a later one is about `paddlers`. So they
+// come first, and a guest does the racing.
 fn set_up_races(name: Str, starter: TestClient, paddlers: [TestClient]) {
   [open, published, running] =
     ["open", "published", "running"].map(it => scheduled(starter, "{name} {it}")) else never
   for paddler in paddlers {
     paddler.send(Server.entries.sign_up(open, :rowboat, course_time("25:00")))
-    approve_time(starter, id_of(paddler), "18:00")
-    for race in [copy published, copy running] {
-      paddler.send(Server.entries.sign_up(race, :kayak, none))
-    }
   }
 
+  guest: Text = "{name} guest"
+  starter.send(Server.walk_ups.add_guest(running, guest, :kayak, course_time("18:00")))
+  guest_id = id_named(starter, guest)
+  starter.send(Server.walk_ups.add(published, guest_id, :kayak, none))
   publish_list(starter, published)
+  starter.send(Server.entries.rejoin(published, guest_id))
+  approve_time(starter, guest_id, "19:00")
+  for craft in [Craft.paddleboard, :rowboat] {
+    starter.send(Server.walk_ups.add(open, guest_id, craft, course_time("24:00")))
+  }
+
   publish_list(starter, running)
-  paddlers[0].send(Server.entries.rejoin(published, id_of(paddlers[0])))
-  _ = started(starter, running)
-  enter_finish(starter, running, name, "18:30")
-  mark_boat(starter, running, name, none)
+  zero = started(starter, running)
+  starter.send(Server.race_clock.tap(guest_id, running, zero, FinishTime { tenths: 9_000 }))
+  enter_finish(starter, running, guest, "18:30")
+  mark_boat(starter, running, guest, none)
 }
