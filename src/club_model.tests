@@ -1,0 +1,170 @@
+// A plain model of the races, written from SPEC.md and NOTES.md. It calls none of the server's code,
+// so that one slip can't be in both. Races and paddlers go by their number.
+import ../share/craft { Craft }
+import ./state { Outcome }
+
+// The paddler sends `sign_up`, `withdraw` and `rejoin`, and a starter sends the rest. Day 0 is later
+// today.
+pub type Step =
+  | schedule(day: Int)
+  | move(race: Int, day: Int)
+  | call_off(race: Int, is_called_off: Bool)
+  | approve(paddler: Int, craft: Craft, seconds: Int)
+  | sign_up(race: Int, paddler: Int, craft: Craft)
+  | add(race: Int, paddler: Int, craft: Craft)
+  | publish(race: Int)
+  | withdraw(race: Int, paddler: Int)
+  | rejoin(race: Int, paddler: Int)
+  | start_clock(race: Int)
+  | record(race: Int, paddler: Int, outcome: Outcome?)
+  | restart
+
+// `basis` is three times, newest first, or one estimate.
+pub data ModelBoat {
+  paddler: Int,
+  craft: Craft,
+  basis: List<Int>,
+  leaves_at: Int,
+  outcome: Outcome? = none,
+}
+
+// There are no `boats` until the list is published.
+pub data ModelRace {
+  day: Int,
+  is_called_off: Bool = false,
+  is_timed: Bool = false,
+  sign_ups: Map<Int, Craft> = Map(),
+  boats: List<ModelBoat> = [],
+}
+
+pub data Club { races: List<ModelRace> = [], estimates: Map<(Int, Craft), Int> = Map() }
+
+pub fn middle(basis: [Int]) -> Int { basis.sorted()[basis.size / 2] }
+
+pub fn ModelBoat.finish(self) -> Int? {
+  if @outcome is some(:finished(tenths)) { Int(tenths) } else { none }
+}
+
+pub fn ModelRace.is_published(self) -> Bool { not @boats.is_empty() }
+
+fn ModelRace.has_results(self) -> Bool {
+  @boats.any(it => it.outcome is some(:finished(_) | :did_not_finish))
+}
+
+fn ModelRace.has_begun(self) -> Bool { @is_timed or @has_results() }
+
+pub fn ModelRace.is_over(self) -> Bool {
+  @has_begun() and @boats.all(it => it.outcome is not none)
+}
+
+pub fn ModelRace.winners(self) -> List<Int> {
+  first = @boats.filter_map(it => it.finish()).min() else return []
+  if @is_over() { @boats.filter(it => it.finish() == first).map(it => it.paddler) } else { [] }
+}
+
+// This is empty for someone who has no expected time.
+pub fn Club.basis(self, paddler: Int, craft: Craft) -> List<Int> {
+  var times = List<Int>()
+  for race in reverse @races.sorted_by(it => it.day) {
+    for boat in race.boats {
+      finish = boat.finish() else continue
+      if boat.paddler == paddler and boat.craft == craft and times.size < 3 {
+        times.push((finish - 10 * boat.leaves_at + 5) / 10)
+      }
+    }
+  }
+
+  if times.size == 3 { return times }
+  [@estimates.get((paddler, craft)) else return []]
+}
+
+// The published list, or else the one that the sign-ups would give now.
+pub fn Club.start_list(self, race: Int) -> List<ModelBoat> {
+  if @races[race].is_published() { return copy @races[race].boats }
+  var boats = List<ModelBoat>()
+  for paddler, craft in @races[race].sign_ups {
+    basis = @basis(paddler, craft)
+    if not basis.is_empty() { boats.push(ModelBoat { paddler, craft, basis, leaves_at: 0 }) }
+  }
+
+  slowest = boats.map(it => middle(it.basis)).max() else 0
+  for edit boat in boats { boat.leaves_at = slowest - middle(boat.basis) }
+  boats
+}
+
+// Returns false if the step should be refused, and then changes nothing.
+pub fn Club.take_step(edit self, step: Step) -> Bool {
+  match step {
+    :schedule(day) => {
+      if day < 0 { return false }
+      @races.push(ModelRace { day })
+    }
+    :move(race, day) => {
+      if day < 0 and day != @races[race].day and not @races[race].has_begun() { return false }
+      @races[race].day = day
+    }
+    :call_off(race, is_called_off) => {
+      if is_called_off and @races[race].has_results() { return false }
+      @races[race].is_called_off = is_called_off
+      if is_called_off { @races[race].is_timed = false }
+    }
+    :approve(paddler, craft, seconds) => {
+      if @basis(paddler, craft).size == 3 { return false }
+      @estimates[(paddler, craft)] = seconds
+    }
+    :sign_up(number, paddler, craft) => {
+      edit race = @races[number]
+      if race.is_called_off or race.is_published() or race.day < 0 { return false }
+      race.sign_ups[paddler] = craft
+    }
+    :add(race, paddler, craft) => {
+      basis = @basis(paddler, craft)
+      return not basis.is_empty() and @races[race].add(paddler, craft, basis)
+    }
+    :publish(number) => {
+      boats = @start_list(number)
+      edit race = @races[number]
+      if race.is_called_off or race.is_published() { return false }
+      if boats.is_empty() or boats.size < race.sign_ups.size { return false }
+      race.boats = boats
+    }
+    :withdraw(number, paddler) => {
+      edit race = @races[number]
+      if race.is_published() { return not race.has_begun() and race.record(paddler, :withdrawn) }
+      if race.is_called_off { return false }
+      _ = race.sign_ups.swap_remove(paddler)
+    }
+    :rejoin(race, paddler) =>
+      return not @races[race].has_begun() and @races[race].record(paddler, none)
+    :start_clock(number) => {
+      edit race = @races[number]
+      if race.is_called_off or not race.is_published() or race.has_begun() { return false }
+      race.is_timed = true
+    }
+    :record(race, paddler, outcome) => return @races[race].record(paddler, outcome)
+    :restart => {}
+  }
+
+  true
+}
+
+fn ModelRace.add(edit self, paddler: Int, craft: Craft, basis: [Int]) -> Bool {
+  if @is_called_off or @is_over() or @boats.any(it => it.paddler == paddler) { return false }
+  if not @is_published() {
+    @sign_ups[paddler] = craft
+    return true
+  }
+
+  leaves_at = @boats[0].leaves_at + middle(@boats[0].basis) - middle(basis)
+  if leaves_at < 0 { return false }
+  @boats.push(ModelBoat { paddler, craft, basis, leaves_at })
+  true
+}
+
+fn ModelRace.record(edit self, paddler: Int, outcome: Outcome?) -> Bool {
+  at = @boats.find_where(it => it.paddler == paddler) else return false
+  is_too_soon = outcome is some(:finished(tenths)) and tenths < 10 * @boats[at].leaves_at + 10
+  if @is_called_off or is_too_soon { return false }
+  @boats[at].outcome = outcome
+  true
+}

@@ -1,0 +1,319 @@
+// Plays untidy seasons on the server and on the model in club_model.tests. They have to accept and
+// refuse the same steps, and show the same starts, winners and expected times.
+import calls { CallError, Edit, Seen }
+import random
+import time
+import server/scenarios { TestClient, kill, start }
+import ../share/craft { Craft }
+import ../share/timing { CourseTime, FinishTime, Seconds, Tenths }
+import ./account { id_of, joined, signed_in }
+import ./club_model { Club, Step, middle }
+import ./entries
+import ./estimates { estimate }
+import ./finishes
+import ./handicap { Basis }
+import ./main { play }
+import ./paddlers
+import ./publishing { publish_list }
+import ./race_clock
+import ./races
+import ./sheets
+import ./state { Details, Outcome }
+import ./walk_ups
+
+const names: [Str] = ["Ann", "Bo", "Cy", "Di"]
+
+// ## Making up a season
+
+data Season { rng: random.Rng, club: Club = Club {}, steps: List<Step> = [] }
+
+// Steps that are drawn blindly would seldom give anyone three times. So each race goes through its
+// stages in order, with some surprises after each.
+fn season(seed: u64) -> List<Step> {
+  var season = Season { rng: random.new(seed) }
+  for race in 0..12 {
+    season.take_step(:schedule(race))
+    for paddler in 0..names.size {
+      if season.rng.below(5) > 0 {
+        season.take_step(:sign_up(race, paddler, season.any_craft()))
+      }
+    }
+
+    season.add_surprises()
+    for paddler, craft in copy season.club.races[race].sign_ups {
+      if season.club.basis(paddler, craft).is_empty() {
+        season.take_step(:approve(paddler, craft, season.any_estimate()))
+      }
+    }
+
+    season.take_step(:publish(race))
+    if season.rng.below(3) == 0 { season.take_step(:start_clock(race)) }
+    for paddler in 0..names.size { season.change_mind(race, paddler) }
+    season.add_surprises()
+    for boat in copy season.club.races[race].boats {
+      if boat.outcome is none {
+        season.take_step(:record(race, boat.paddler, season.any_finish(race)))
+      }
+    }
+
+    season.add_surprises()
+  }
+
+  season.steps
+}
+
+fn Season.take_step(edit self, step: Step) {
+  _ = @club.take_step(step)
+  @steps.push(step)
+}
+
+// Someone who isn't on the list asks for a late entry, and someone who is may drop out.
+fn Season.change_mind(edit self, race: Int, paddler: Int) {
+  if not @club.races[race].sign_ups.has(paddler) {
+    @take_step(:add(race, paddler, @any_craft()))
+  } else if @rng.below(8) == 0 {
+    @take_step(:withdraw(race, paddler))
+    if @rng.below(2) == 0 { @take_step(:rejoin(race, paddler)) }
+  }
+}
+
+// Half are about the latest race, and the others may be about any.
+fn Season.add_surprises(edit self) {
+  for _ in 0..3 {
+    race = if @rng.below(2) == 0 { @club.races.size - 1 } else { @rng.below(@club.races.size) }
+    (paddler, craft) = (@rng.below(names.size), @any_craft())
+    step: Step = match @rng.below(20) {
+      0..=2 => :move(race, @rng.below(16) - 3)
+      3 => :call_off(race, @rng.below(2) == 0)
+      4 => :approve(paddler, craft, @any_estimate())
+      5 => :sign_up(race, paddler, craft)
+      6..=8 => :add(race, paddler, craft)
+      9 => :publish(race)
+      10..=11 => :withdraw(race, paddler)
+      12 => :rejoin(race, paddler)
+      13 => :start_clock(race)
+      14..=16 => :record(race, paddler, @any_finish(race))
+      17..=18 => :record(
+        race,
+        paddler,
+        [
+          none,
+          some(Outcome.withdrawn),
+          some(Outcome.did_not_finish),
+          some(Outcome.finished(15)),
+        ][@rng.below(4)],
+      )
+      else => :restart
+    }
+
+    @take_step(step)
+  }
+}
+
+fn Season.any_craft(edit self) -> Craft {
+  [
+    Craft.kayak,
+    :kayak,
+    :kayak,
+    :kayak,
+    :paddleboard,
+    :paddleboard,
+    :paddleboard,
+    :rowboat,
+  ][@rng.below(8)]
+}
+
+fn Season.any_estimate(edit self) -> Int { 900 + 60 * @rng.below(6) }
+
+// There are few of these, so that some races end in a dead heat.
+fn Season.any_finish(edit self, race: Int) -> Outcome {
+  expected = @club.races[race].boats.map(it => middle(it.basis)).max() else 1_200
+  :finished(Tenths(10 * expected + [-406, -95, 0, 1, 234, 555][@rng.below(6)]))
+}
+
+// ## Playing it on the server
+
+data Dock {
+  starter: TestClient,
+  clients: List<TestClient>,
+  ids: List<Text>,
+  races: List<Text> = [],
+}
+
+fn details_on(day: Int) -> Details {
+  Details {
+    name: "Pursuit",
+    starts_at: (time.parse("2027-03-01T18:00:00Z") else never) + 24h * day,
+    notes: "",
+  }
+}
+
+// `club` is as it was before the step, and stands for what's on the sender's screen.
+fn Dock.send(edit self, club: Club, step: Step) {
+  match step {
+    :schedule(day) => @races.push(@starter.send(Server.races.schedule(details_on(day))))
+    :move(race, day) => {
+      change = Edit.of(details_on(club.races[race].day), details_on(day))
+      _ = @starter.send(Server.races.change(@races[race], change))
+    }
+    :call_off(race, is_called_off) =>
+      @starter.send(Server.races.set_called_off(@races[race], is_called_off))
+    :approve(paddler, craft, seconds) => {
+      seen = Seen.of(estimate(@starter, @ids[paddler], craft))
+      @starter.send(Server.estimates.approve(seen, CourseTime { seconds: Seconds(seconds) }))
+    }
+    :sign_up(race, paddler, craft) => {
+      // This is never approved, so it mustn't turn up in a start.
+      guess = if club.basis(paddler, craft).size < 3 { CourseTime { seconds: 3_000 } } else { none }
+      @clients[paddler].send(Server.entries.sign_up(@races[race], craft, guess))
+    }
+    :add(race, paddler, craft) =>
+      @starter.send(Server.walk_ups.add(@races[race], @ids[paddler], craft, none))
+    :publish(race) => publish_list(@starter, @races[race])
+    :withdraw(race, paddler) =>
+      @clients[paddler].send(Server.entries.withdraw(@races[race], @ids[paddler]))
+    :rejoin(race, paddler) =>
+      @clients[paddler].send(Server.entries.rejoin(@races[race], @ids[paddler]))
+    :start_clock(race) => @starter.send(Server.race_clock.start(@races[race]))
+    :record(race, paddler, outcome) => {
+      was = club.races[race].boats.first_where(it => it.paddler == paddler)?.outcome
+      if outcome is some(:finished(tenths)) {
+        change = Edit.of(was?.finish().map(it => FinishTime { tenths: it }), FinishTime { tenths })
+        _ = @starter.send(Server.finishes.enter(@races[race], @ids[paddler], change))
+      } else {
+        @starter.send(Server.finishes.mark(@races[race], @ids[paddler], Seen.of(was), outcome))
+      }
+    }
+    :restart => {
+      kill()
+      start([])
+    }
+  }
+}
+
+fn Dock.accepts(edit self, club: Club, step: Step) -> Bool {
+  @send(club, step) catch CallError(refusal) {
+    expect refusal.kind is :invalid | :not_found
+    return false
+  }
+
+  true
+}
+
+fn as_basis(times: [Int]) -> Basis {
+  match times.map(it => Seconds(it))[..] {
+    [last, second, third] => :times(last, second, third)
+    [seconds] => :estimate(seconds)
+    else => panic("a boat has three times or an estimate")
+  }
+}
+
+fn Dock.compare_race(self, club: Club, race: Int) {
+  sheet = @clients[0].send(Server.sheets.one(@races[race]))
+  boats = club.start_list(race).sorted_by(it => (it.leaves_at, it.paddler))
+  expect sheet.lines.map(it => (copy it.paddler, it.craft, it.basis, Int(it.leaves_at), it.outcome))
+    == boats.map(
+      it => (Text(names[it.paddler]), it.craft, as_basis(it.basis), it.leaves_at, it.outcome)
+    )
+  expect (sheet.stage is :finished) == club.races[race].is_over()
+}
+
+fn Dock.compare_everything(self, club: Club) {
+  listings = @clients[0].send(Server.races.list())
+  for number, race in club.races {
+    @compare_race(club, number)
+    listing = listings.first_where(it => it.id == @races[number]) else panic("it isn't listed")
+    expect listing.winners.sorted() == race.winners().sorted().map(it => Text(names[it]))
+  }
+
+  everyone = @clients[0].send(Server.paddlers.everyone())
+  for paddler, id in @ids {
+    row = everyone.first_where(it => it.id == id) else panic("they aren't listed")
+    expect row.wins == club.races.count(it => it.winners().has(paddler))
+    for craft in Craft.all {
+      basis = club.basis(paddler, craft)
+      expected = [row.kayak, row.paddleboard, row.rowboat][Int(craft)]
+      expect expected.map(it => Int(it)) == if basis.is_empty() { none } else { middle(basis) }
+    }
+  }
+}
+
+test "the server agrees with a plain model all through an untidy season" (seed: u64)
+    with scenarios {
+  set_time_limit(5m)
+  play(() => {
+    clients = names.map(it => joined(it))
+    var dock = Dock { starter: signed_in("admin"), ids: clients.map(it => id_of(it)), clients }
+    var club = Club {}
+    for at, step in season(seed) {
+      is_accepted = dock.accepts(club, step)
+      expect (at, step, is_accepted) == (at, step, club.take_step(step))
+      if step is :schedule(_) { dock.compare_everything(club) }
+      dock.compare_race(club, club.races.size - 1)
+    }
+
+    dock.compare_everything(club)
+  })
+}
+
+// ## What the seasons have in them
+
+type Event =
+  | start_from_three_times
+  | three_times_in_two_crafts
+  | correction_that_matters
+  | new_date_that_matters
+  | late_entry
+  | late_entry_under_way
+  | late_entry_refused
+  | withdrawal_from_a_list
+  | comeback
+  | withdrawal_refused
+  | dead_heat
+
+fn Club.bases(self) -> List<List<Int>> {
+  List.filled_by(
+    names.size * Craft.all.size,
+    i => @basis(i % names.size, Craft.all[i / names.size]),
+  )
+}
+
+fn has_happened(event: Event, before: Club, step: Step, after: Club) -> Bool {
+  match (event, step) {
+    (:start_from_three_times, :publish(race)) =>
+      after.races[race].boats.any(it => it.basis.size == 3)
+    (:three_times_in_two_crafts, :sign_up(_, paddler, _)) =>
+      Craft.all.count(it => after.basis(paddler, it).size == 3) >= 2
+    (:correction_that_matters, :record(race, _, _)) =>
+      before.races[race].is_over() and before.bases() != after.bases()
+    (:new_date_that_matters, :move(_, _)) => before.bases() != after.bases()
+    (:late_entry, :add(race, _, _)) => after.races[race].boats.size > before.races[race].boats.size
+    (:late_entry_under_way, :add(race, _, _)) => before.races[race].is_timed and before != after
+    (:late_entry_refused, :add(race, _, _)) => before.races[race].is_published() and before == after
+    (:withdrawal_from_a_list, :withdraw(race, _)) =>
+      before.races[race].boats != after.races[race].boats
+    (:comeback, :rejoin(_, _)) => before != after
+    (:withdrawal_refused, :withdraw(race, _)) => before.races[race].is_over()
+    (:dead_heat, :record(race, _, _)) => after.races[race].winners().size > 1
+    else => false
+  }
+}
+
+// Otherwise the comparison could pass by never reaching the hard cases.
+test "each hard case comes up in at least a third of the seasons" {
+  event = each(Event.all)
+  var seasons_with_it = 0
+  for seed in 0..30 {
+    var club = Club {}
+    for step in season(u64(seed)) {
+      before = copy club
+      _ = club.take_step(step)
+      if has_happened(event, before, step, club) {
+        seasons_with_it += 1
+        break
+      }
+    }
+  }
+
+  expect seasons_with_it >= 10
+}
