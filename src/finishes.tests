@@ -193,6 +193,28 @@ test "when several finishes for one boat come at once, one is saved and the rest
   })
 }
 
+test "when a withdrawal and a finish for one boat come at once, just one of them is saved" {
+  play(() => {
+    starter = signed_in("admin")
+    race = scheduled(starter)
+    ann = entrant(starter, race, "Ann", "0:20")
+    ann_id = id_of(ann)
+    publish_list(starter, race)
+    simulate(only: [], () => {
+      replies = tasks.map_index(2, i => if i == 0 {
+        ann.post_call(Server.entries.withdraw(race, ann_id))
+      } else {
+        starter.post_call(Server.finishes.mark(race, ann_id, Seen.of(none), :finished(190)))
+      })
+
+      (is_withdrawn, is_finished) = (replies[0].status() == 200, replies[1].status() == 200)
+      expect is_withdrawn != is_finished
+      expect line_of(ann, race, "Ann").outcome
+        == if is_withdrawn { Outcome.withdrawn } else { :finished(190) }
+    })
+  })
+}
+
 // ## Through the page
 
 test "the starter types in the finishes, is told of a slip, and corrects one" with test_tabs {
