@@ -31,7 +31,12 @@ pub fn has_results(db: State, id: Str) -> Bool {
     db.outcomes.row((id, paddler_id)) is some(:finished(_) | :did_not_finish)
   }
 
-  rows = db.outcomes.all().under(id).to_list()
-  prove every (key, outcome) in rows { db.outcomes.row((id, key.1)) == outcome }
-  rows.any(((_, outcome)) => outcome != :withdrawn)
+  for row in db.outcomes.all().under(id) {
+    if row.value() != :withdrawn {
+      prove db.outcomes.row((id, row.key().1)) == row.value()
+      return true
+    }
+  }
+
+  false
 }
