@@ -1,10 +1,10 @@
-// A plain model of the races, written from SPEC.md and NOTES.md. It calls none of the server's code,
-// so that one slip can't be in both. Races and paddlers go by their number.
+// A plain model of the races, written from SPEC.md and NOTES.md. It calls none of the server's
+// code, so that one slip can't be in both. Races and paddlers go by their number.
 import ../share/craft { Craft }
 import ./state { Outcome }
 
-// The paddler sends `sign_up`, `withdraw` and `rejoin`, and a starter sends the rest. Day 0 is later
-// today.
+// The paddler sends `sign_up`, `withdraw` and `rejoin`, and a starter sends the rest. Day 0 is
+// later today.
 pub type Step =
   | schedule(day: Int)
   | move(race: Int, day: Int)
@@ -53,13 +53,15 @@ fn ModelRace.has_results(self) -> Bool {
 
 fn ModelRace.has_begun(self) -> Bool { @is_timed or @has_results() }
 
-pub fn ModelRace.is_over(self) -> Bool {
-  @has_begun() and @boats.all(it => it.outcome is not none)
-}
+pub fn ModelRace.is_over(self) -> Bool { @has_begun() and @boats.all(it => it.outcome is not none) }
 
 pub fn ModelRace.winners(self) -> List<Int> {
   first = @boats.filter_map(it => it.finish()).min() else return []
-  if @is_over() { @boats.filter(it => it.finish() == first).map(it => it.paddler) } else { [] }
+  if @is_over() {
+    @boats.filter(it => it.finish() == first).map(it => it.paddler)
+  } else {
+    []
+  }
 }
 
 // This is empty for someone who has no expected time.
@@ -84,7 +86,9 @@ pub fn Club.start_list(self, race: Int) -> List<ModelBoat> {
   var boats = List<ModelBoat>()
   for paddler, craft in @races[race].sign_ups {
     basis = @basis(paddler, craft)
-    if not basis.is_empty() { boats.push(ModelBoat { paddler, craft, basis, leaves_at: 0 }) }
+    if not basis.is_empty() {
+      boats.push(ModelBoat { paddler, craft, basis, leaves_at: 0 })
+    }
   }
 
   slowest = boats.map(it => middle(it.basis)).max() else 0
@@ -130,7 +134,10 @@ pub fn Club.take_step(edit self, step: Step) -> Bool {
     }
     :withdraw(number, paddler) => {
       edit race = @races[number]
-      if race.is_published() { return not race.has_begun() and race.record(paddler, :withdrawn) }
+      if race.is_published() {
+        return not race.has_begun() and race.record(paddler, :withdrawn)
+      }
+
       if race.is_called_off { return false }
       _ = race.sign_ups.swap_remove(paddler)
     }

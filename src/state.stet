@@ -31,6 +31,8 @@ pub data Approval { seconds: Seconds, starter_id: Text }
 pub type Outcome = finished(Tenths) | did_not_finish | withdrawn
 
 pub fn Outcome.finish(self) -> Tenths? {
+  claim every tenths: Tenths { (result == tenths) == (self == :finished(tenths)) }
+
   if self is :finished(tenths) { tenths } else { none }
 }
 
