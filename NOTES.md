@@ -22,11 +22,14 @@ The race:
 - Only a starter can approve an estimate.
 - Only a starter can enter, correct or remove a finish.
 - My expected time is the middle of my last three times in that craft, or else my approved estimate. Nobody is given a start from an estimate that wasn't approved.
+- A list is published with one start for everyone who signed up, in the craft that they chose.
 - The slowest expected boat starts at zero.
 - Every boat's start plus its expected time comes to the same finish.
 - A published start never shifts or disappears, even if someone withdraws or an old time is corrected.
 - Nobody has two starts in one race.
 - A finish belongs to a boat on the start list, and comes after that boat's start.
+- Once a race has begun, only the starter records who withdrew.
+- A race is never removed, since everyone's times rest on it.
 - First across the line wins.
 
 ## Other rules
@@ -40,7 +43,7 @@ The race:
 - A list can't be published while it's empty, or while anyone who has signed up has no expected time.
 - A late entry joins a published list only if it's no slower than the slowest boat on it, since nobody else's start may move.
 - If the slowest boat withdraws from a published list, nobody leaves at zero. A boat that withdrew can come back, to the same start.
-- A race has begun once its clock is started, or a boat has a result. From then on, only the starter records who withdrew.
+- A race has begun once its clock is started, or a boat has a result.
 - A race is over, and has a winner, when every boat has finished, failed to finish or withdrawn. Boats that finish in the same tenth share a place.
 - The race clock counts down from ten seconds. A finish is timed at the tap, and a second tap doesn't replace it.
 - A race can't be called off, or its clock reset, while it has results. Calling it off stops the clock, and keeps its boats and starts.

@@ -15,22 +15,38 @@ Open http://127.0.0.1:8081 and sign in with those. The admin can run races, and 
 
 ## What's proved, and what's tested
 
-Proved for every mutation, including any that's added later (src/state.stet):
+**Proved for every mutation,** including any that's added later (src/state.stet). These are checked on every save as well.
 
-- Only a starter can approve an estimate, change a race, publish a start, or enter, correct or remove a finish.
-- A resident changes nobody's sign-up, suggested estimate or withdrawal but their own.
+- Only a starter can approve an estimate, change a race, publish a start, or enter, correct or remove a finish. An approval names the starter who gave it.
+- A resident changes nobody's name, sign-up, suggested estimate or withdrawal but their own.
+- A resident can't sign up once a race is due, or withdraw or come back once it has begun. Nobody changes the sign-ups once the list is published.
+- A list is published with one start for each person who signed up, in the craft of their sign-up, and with no others. Nobody has two starts in a race, even by a late entry.
+- Each start, whether published or added late, comes from that paddler's last three times in that craft if they have three, and otherwise from the estimate that's approved for them in that craft.
 - A published start is never changed or removed.
 - A finish belongs to a boat on the start list, and is at least a second after its start.
+- A race is never removed. One that has results isn't called off and keeps its clock, and nothing is recorded for one that's called off.
 
-Proved for the arithmetic (src/handicap.stet, src/start_list.stet and src/placing.stet):
+**Proved for the times and starts** (src/history.stet, src/handicap.stet and src/start_list.stet):
 
-- An expected time is the middle of the first three times that it's given, or else the estimate. One odd time can't pull it outside the other two. Finding a paddler's latest times in that craft is only tested.
-- In every start list the slowest boat leaves at zero, all the expected finishes coincide, and a faster boat never leaves ahead of a slower one. Every boat that's passed in gets a start. Gathering the boats from the sign-ups is only tested.
-- Just the earliest finishes get first place, and an earlier finish always places better than a later one. Putting names to the places is only tested.
+- The three times are the paddler's own saved finishes in that craft, less their starts, to the nearest second. They're the latest three by the races' dates.
+- The expected time is the middle one. One odd time can't pull it outside the other two.
+- In every start list the slowest boat leaves at zero, all the expected finishes coincide, and a faster boat never leaves ahead of a slower one.
 
-Checked on every save, but not proved: no start comes from an estimate that isn't approved, nobody has two starts in a race, and only a starter sets someone else's name.
+**Proved for what's sent to a screen** (src/sheets.stet, src/results.stet and src/races.stet):
 
-The rest is only tested, including who may read what, the race clock, and all that the page shows. The tests use the real page and server as several people, with stale screens, simultaneous calls, lost replies and restarts. One plays a season, and compares each start list with a plain model's. The clock hasn't been tried on real phones.
+- Once a list is published, the race's screen is sent just the saved starts, in starting order, each with its paddler's name, craft and outcome. The list before that is only tested.
+- The winners that it's sent are just the boats with the earliest saved finish, and it's told that the race is over just when it has begun and every boat is accounted for. Each finisher's place, time on the water and distance from the expected finish are right. The winning margin and the two spreads are only tested.
+- The calendar lists each race once, with the reader's saved start. It names no winners until a race is over, and then the same ones.
+
+**Proved for single requests:** publishing saves the starts that the starter was looking at. A sign-up's craft, an approved estimate and a typed or tapped finish are saved as they were sent, and a finish changes no other boat's. A tap never replaces an outcome. Adding someone else's boat, and marking one as withdrawn or unfinished, are only tested for this.
+
+**Where the proofs stop.** They take the word of Stet's libraries for how rows are stored, and for who is calling and in what role. They cover calls that return, so they don't rule out a panic. The rules would also hold of a server that refused every change, so that fair requests are accepted is only tested. Rows that an earlier release saved are checked at start-up for just two things: a finish follows its start, and nobody has two starts.
+
+**Only tested:** who may read what, the race clock, a paddler's own screen and count of wins, accounts, and all that the page draws.
+
+- The scenes use the real page and server as several people, with stale screens, simultaneous calls, lost replies and restarts. The clock hasn't been tried on real phones.
+- src/season.tests plays random seasons against a plain model, with changes of craft, corrections, moved dates, withdrawals, late entries and called-off races. The two have to accept the same steps, and give the same starts, winners and expected times.
+- src/access.tests tries every route as someone who is signed out, as a resident and as a starter. It also changes the email address of a paddler who has a race at each stage, and checks that no reply to a resident or a visitor differs. Besides that, package.stet lets only the code for accounts look up a member's record.
 
 ## Finding your way
 
