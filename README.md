@@ -24,7 +24,7 @@ Open http://127.0.0.1:8081 and sign in with those. The admin can run races, and 
 - Each start, whether published or added late, comes from that paddler's last three times in that craft if they have three, and otherwise from the estimate that's approved for them in that craft.
 - A published start is never changed or removed.
 - A finish belongs to a boat on the start list, and is at least a second after its start.
-- A race is never removed. One that has results isn't called off and keeps its clock, and nothing is recorded for one that's called off.
+- A race is never removed. One that has results isn't called off and keeps its clock, and no boat's outcome changes in one that's called off.
 
 **Proved for the times and starts** (src/history.stet, src/handicap.stet and src/start_list.stet):
 
@@ -40,7 +40,7 @@ Open http://127.0.0.1:8081 and sign in with those. The admin can run races, and 
 
 **Proved for single requests:** publishing saves the starts that the starter was looking at. A sign-up's craft, an approved estimate and a typed or tapped finish are saved as they were sent, and a finish changes no other boat's. A tap never replaces an outcome. Adding someone else's boat, and marking one as withdrawn or unfinished, are only tested for this.
 
-**Where the proofs stop.** They take the word of Stet's libraries for how rows are stored, and for who is calling and in what role. They cover calls that return, so they don't rule out a panic. The rules would also hold of a server that refused every change, so that fair requests are accepted is only tested. Rows that an earlier release saved are checked at start-up for just two things: a finish follows its start, and nobody has two starts.
+**Where the proofs stop.** They take the word of Stet's libraries for how rows are stored, and for who is calling and in what role. They cover calls that return, so they don't rule out a panic. The rules would also hold of a server that refused every change, so that fair requests are accepted is only tested. Rows that an earlier release saved are checked at start-up against their types, and for two of the rules: a finish follows its start, and nobody has two starts.
 
 **Only tested:** who may read what, the race clock, a paddler's own screen and count of wins, accounts, and all that the page draws.
 
