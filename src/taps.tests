@@ -1,6 +1,6 @@
 // Tapping boats across the line on the starter's desk. A finish can't be timed again, so each tap
 // has to count, and in the order that it was made.
-import test_tabs { BrowserTab }
+import test_tabs { BrowserTab, css }
 import server/scenarios { wait }
 import ./main { play }
 import ./publishing { Fleet }
@@ -24,6 +24,12 @@ fn places(fleet: Fleet) -> List<Text> {
   results.finishers.map(it => "{it.place} {it.paddler}")
 }
 
+// Each saved finish without its tenths, as in "Bo 25", earliest first.
+fn whole_seconds(fleet: Fleet) -> List<Text> {
+  results = fleet.starter.send(Server.sheets.one(fleet.race)).results
+  results.finishers.map(it => "{it.paddler} {it.finish / 10}")
+}
+
 // ## Fingers
 
 fn touch(desk: BrowserTab, name: Str, finger: Int) {
@@ -42,5 +48,48 @@ test "two boats that are tapped with two thumbs both get their finish" {
     wait(1s)
     desk.tap("Finish Ann")
     expect places(fleet) == ["1 Cy", "2 Bo", "3 Ann"]
+  })
+}
+
+type Grip = one_after_another | overlapping | first_lifts_last | other_thumb_resting | held_long
+
+// Presses Cy's button, and Bo's a second later.
+fn press_cy_then_bo(desk: BrowserTab, grip: Grip) {
+  if grip is :other_thumb_resting { desk.finger_down(css(".reading"), 5.0, 5.0, 3) }
+  touch(desk, "Cy", 1)
+  if grip is :one_after_another | :other_thumb_resting { desk.finger_up(1) }
+  wait(1s)
+  touch(desk, "Bo", 2)
+  if grip is :held_long { wait(2s) }
+  if grip is :overlapping | :held_long { desk.finger_up(1) }
+  desk.finger_up(2)
+  wait(1s)
+  if grip is :first_lifts_last { desk.finger_up(1) }
+  if grip is :other_thumb_resting { desk.finger_up(3) }
+}
+
+test "however the phone is held, each boat is timed as its button is touched" {
+  set_time_limit(3m)
+  grip = each(Grip.all)
+  play(() => {
+    fleet = sprint()
+    desk = desk_at_the_finish(fleet)
+    press_cy_then_bo(desk, grip)
+    wait(1s)
+    expect whole_seconds(fleet) == ["Cy 25", "Bo 26"]
+  })
+}
+
+test "a touch that the browser takes for scrolling isn't a finish" {
+  play(() => {
+    fleet = sprint()
+    desk = desk_at_the_finish(fleet)
+    touch(desk, "Bo", 1)
+    desk.cancel_touch()
+    wait(1s)
+    expect places(fleet).is_empty()
+
+    desk.tap("Finish Bo")
+    expect whole_seconds(fleet) == ["Bo 26"]
   })
 }
