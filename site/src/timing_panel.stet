@@ -2,7 +2,7 @@
 import icons { Icon }
 import widgets/dialog
 import widgets/toasts
-import ../../share/timing { FinishTime, clock, clock_in_tenths }
+import ../../share/timing { FinishTime, Tenths, clock, clock_in_tenths }
 import ../../src/race_clock
 import ../../src/sheets { Line, Sheet }
 import ./boats { Boat }
@@ -31,13 +31,7 @@ pub view TimingPanel(sheet: Sheet, zero: Moment) {
   // Every boat keeps its place here, so that no button moves under the starter's thumb.
   <div class="taps" role="group" aria-label="Tap each boat as it finishes">
     for line in sheet.lines {
-      <TapButton
-        line={line}
-        has_left={(@watch.tenths else 0) >= 10 * (line.leaves_at + 1)}
-        on.tap={
-          if @watch.read() is some(tenths) { record(sheet.id, zero, line, FinishTime { tenths }) }
-        }
-      />
+      <TapButton line={line} watch={@watch} on.tap={record(sheet.id, zero, line, value)}/>
     }
   </div>
   if sheet.lines.all(it => it.outcome is none | some(:withdrawn)) {
@@ -74,15 +68,27 @@ action record(race_id: Text, zero: Moment, line: Line, time: FinishTime) {
   }
 }
 
-view TapButton(line: Line, has_left: Bool, on.tap) {
+// Boats finish together, and a browser sends no click while two fingers are down. So a finger is
+// timed as it lands, and counts when it lifts, unless it has scrolled the page instead.
+view TapButton(line: Line, watch: stopwatch, on.tap: FinishTime) {
   live sending = Server.race_clock.tap.pending_for(line.paddler_id)?.time
-  live is_open = has_left and line.outcome is none and @sending is none
+  live has_left = (watch.tenths else 0) >= 10 * (line.leaves_at + 1)
+  live is_open = @has_left and line.outcome is none and @sending is none
+  var touched_at: Tenths? = none
+
+  // A lone finger also sends a click, which finds the button closed.
+  fn tap_at(reading: Tenths?) {
+    if @is_open and reading is some(tenths) { on.tap(FinishTime { tenths }) }
+  }
 
   <button
     class="plain tap {line.craft.name}"
     aria-label="Finish {line.paddler}"
     disabled={not @is_open}
-    on.click={on.tap()}
+    on.pointerdown={@touched_at = if event.touch and @is_open { watch.read() } else { none }}
+    on.pointercancel={@touched_at = none}
+    on.pointerup={tap_at(@touched_at.take())}
+    on.click={tap_at(watch.read())}
   >
     <Boat craft={line.craft}/>
     <strong>{line.paddler}</strong>
@@ -93,7 +99,7 @@ view TapButton(line: Line, has_left: Bool, on.tap) {
         some(:withdrawn) => "Withdrawn"
         none => if @sending is some(time) {
           "Saving {time}"
-        } else if has_left {
+        } else if @has_left {
           "Tap at the line"
         } else {
           "Off at {clock(line.leaves_at)}"

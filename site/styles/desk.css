@@ -21,7 +21,8 @@
 .next-up .go { color: #ffcf5c }
 
 .taps { display: grid; grid-template-columns: repeat(auto-fill, minmax(min(9.5rem, 30%), 1fr)); gap: .5rem }
-.tap { display: grid; justify-items: center; gap: .125rem; height: auto; padding: .625rem .25rem; border: 2px solid var(--craft); border-radius: var(--radius); background: color-mix(in oklab, var(--craft) 10%, var(--background)); font-variant-numeric: tabular-nums; touch-action: manipulation }
+/* Two thumbs are two taps, and never a pinch. */
+.tap { display: grid; justify-items: center; gap: .125rem; height: auto; padding: .625rem .25rem; border: 2px solid var(--craft); border-radius: var(--radius); background: color-mix(in oklab, var(--craft) 10%, var(--background)); font-variant-numeric: tabular-nums; touch-action: pan-y }
 .tap strong { max-width: 100%; overflow: hidden; font-size: 1.125rem; text-overflow: ellipsis; white-space: nowrap }
 .tap small { font-size: .8125rem; white-space: nowrap }
 .tap:disabled { border-color: var(--border); background: none; color: var(--muted-foreground); opacity: 1 }
