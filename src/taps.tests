@@ -1,7 +1,7 @@
 // Tapping boats across the line on the starter's desk. A finish can't be timed again, so each tap
 // has to count, and in the order that it was made.
 import test_tabs { BrowserTab, css }
-import server/scenarios { wait }
+import server/scenarios { move_clock, wait }
 import ./main { play }
 import ./publishing { Fleet }
 import ./race_clock { sprint, started, wait_until }
@@ -91,5 +91,19 @@ test "a touch that the browser takes for scrolling isn't a finish" {
 
     desk.tap("Finish Bo")
     expect whole_seconds(fleet) == ["Bo 26"]
+  })
+}
+
+// ## The phone's clock
+
+test "the boat that's tapped first wins, though the phone's clock is put back before the next" {
+  play(() => {
+    fleet = sprint()
+    desk = desk_at_the_finish(fleet)
+    desk.click("Finish Bo")
+    move_clock(-3s)
+    wait(1s)
+    desk.click("Finish Cy")
+    expect places(fleet) == ["1 Bo", "2 Cy"]
   })
 }
