@@ -107,3 +107,19 @@ test "the boat that's tapped first wins, though the phone's clock is put back be
     expect places(fleet) == ["1 Bo", "2 Cy"]
   })
 }
+
+// The longer gap takes in a correction from the server.
+test "no change of the clock reorders two taps, or shortens the gap between them" {
+  (change, gap) = (each(-1h, -3s, -500ms, 0s, 3s), each(1s, 21s))
+  play(() => {
+    fleet = sprint()
+    desk = desk_at_the_finish(fleet)
+    desk.click("Finish Bo")
+    move_clock(change)
+    wait(gap)
+    desk.click("Finish Cy")
+    results = fleet.starter.send(Server.sheets.one(fleet.race)).results
+    expect results.winners == ["Bo"]
+    expect results.margin == (gap + max(change, 0s)).ms() / 100
+  })
+}
