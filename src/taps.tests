@@ -114,9 +114,10 @@ test "no change of the clock reorders two taps, or shortens the gap between them
   play(() => {
     fleet = sprint()
     desk = desk_at_the_finish(fleet)
+    first_tap = Clock.monotonic()
     desk.click("Finish Bo")
     move_clock(change)
-    wait(gap)
+    wait(gap - (Clock.monotonic() - first_tap))
     desk.click("Finish Cy")
     results = fleet.starter.send(Server.sheets.one(fleet.race)).results
     expect results.winners == ["Bo"]

@@ -2,22 +2,38 @@
 import ../../share/timing { Tenths }
 import ../../src/race_clock
 
+// The server's time, and this device's steady clock at the same moment.
+data Reading { at: Moment, steady: MonotonicTime }
+
 // `zero` is when the first boat leaves, by the server's clock.
 pub helper stopwatch(zero: Moment) {
-  var now = Clock.now()
   var skew: Duration? = none
+  var last_finish: Reading? = none
+  var now: Moment? = none
 
   // The tenths of a second on the race clock, which are negative in the countdown. It's none until
   // the server has told the time.
-  pub live tenths: Int? = @skew.map(ahead => tenths_since(zero, @now + ahead))
+  pub live tenths: Int? = @now.map(it => tenths_since(zero, it))
 
   // The reading at this very moment, for a finish.
-  pub fn read() -> Tenths? { Tenths.of(tenths_since(zero, Clock.now() + try @skew)) }
+  pub fn read() -> Tenths? {
+    at = try server_now()
+    @last_finish = Reading { at, steady: Clock.monotonic() }
+    Tenths.of(tenths_since(zero, at))
+  }
+
+  // The device's date can step back, and so can the skew, which would put a later boat ahead. The
+  // steady clock can't, but it may stop while the device sleeps, so it only sets a floor.
+  fn server_now() -> Moment? {
+    by_date = Clock.now() + try @skew
+    last = @last_finish else return by_date
+    max(by_date, last.at + (Clock.monotonic() - last.steady))
+  }
 
   task tick {
     loop {
       await sleep(100ms)
-      @now = Clock.now()
+      @now = server_now()
     }
   }
 
@@ -30,6 +46,7 @@ pub helper stopwatch(zero: Moment) {
       }
 
       @skew = corrected(@skew else 0s, asked_at, answer, Clock.now())
+      @now = server_now()
       await sleep(20s)
     }
   }
