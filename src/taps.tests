@@ -1,7 +1,9 @@
 // Tapping boats across the line on the starter's desk. A finish can't be timed again, so each tap
 // has to count, and in the order that it was made.
+import calls { Edit }
 import test_tabs { BrowserTab, css }
-import server/scenarios { move_clock, wait }
+import server/scenarios { TestClient, move_clock, wait }
+import ./account { UserName, id_of }
 import ./main { play }
 import ./publishing { Fleet }
 import ./race_clock { sprint, started, wait_until }
@@ -122,5 +124,21 @@ test "no change of the clock reorders two taps, or shortens the gap between them
     results = fleet.starter.send(Server.sheets.one(fleet.race)).results
     expect results.winners == ["Bo"]
     expect results.margin == (gap + max(change, 0s)).ms() / 100
+  })
+}
+
+// ## Buttons that stay still
+
+fn rename(paddler: TestClient, was: UserName, name: UserName) {
+  _ = paddler.send(Server.account.rename(id_of(paddler), Edit.of(was, name)))
+}
+
+test "a paddler who changes their name doesn't swap buttons with a rival" {
+  play(() => {
+    fleet = sprint()
+    desk = desk_at_the_finish(fleet)
+    rename(fleet.ann, "Ann", "Zoe")
+    wait(1s)
+    expect desk.texts(css(".tap strong")) == ["Bo", "Zoe", "Cy"]
   })
 }
