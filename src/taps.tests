@@ -1,13 +1,16 @@
 // Tapping boats across the line on the starter's desk. A finish can't be timed again, so each tap
 // has to count, and in the order that it was made.
 import calls { Edit }
-import test_tabs { BrowserTab, css }
+import test_tabs { BoundingBox, BrowserTab, css }
 import server/scenarios { TestClient, move_clock, wait }
 import ./account { UserName, id_of }
+import ./estimates { course_time }
+import ./finishes { enter_finish, mark_boat }
 import ./main { play }
 import ./publishing { Fleet }
 import ./race_clock { sprint, started, wait_until }
 import ./sheets
+import ./walk_ups
 
 with scenarios, test_tabs
 
@@ -140,5 +143,30 @@ test "a paddler who changes their name doesn't swap buttons with a rival" {
     rename(fleet.ann, "Ann", "Zoe")
     wait(1s)
     expect desk.texts(css(".tap strong")) == ["Bo", "Zoe", "Cy"]
+  })
+}
+
+fn spots(desk: BrowserTab, names: [Str]) -> List<BoundingBox> {
+  names.map(it => desk.bounding_box("Finish {it}"))
+}
+
+test "whatever happens during a race, each boat's button stays where it is on a phone" {
+  play(() => {
+    fleet = sprint()
+    Fleet { race, starter, .. } = copy fleet
+    desk = desk_at_the_finish(fleet)
+    desk.resize(390, 740)
+    first_spots = spots(desk, ["Bo", "Ann", "Cy"])
+    starter.send(Server.walk_ups.add_guest(race, "Gus", :kayak, course_time("0:30")))
+    wait(1s)
+    expect spots(desk, ["Bo", "Ann", "Cy"]) == first_spots
+
+    later_spots = spots(desk, ["Bo", "Ann", "Cy", "Gus"])
+    starter.send(Server.walk_ups.add_guest(race, "Al", :kayak, course_time("0:40")))
+    rename(fleet.ann, "Ann", "Zoe")
+    mark_boat(starter, race, "Bo", :withdrawn)
+    enter_finish(starter, race, "Cy", "0:26")
+    wait(1s)
+    expect spots(desk, ["Bo", "Zoe", "Cy", "Gus"]) == later_spots and desk.is_enabled("Finish Al")
   })
 }
