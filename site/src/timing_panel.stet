@@ -28,12 +28,7 @@ pub view TimingPanel(sheet: Sheet, zero: Moment) {
 
   <ClockFace lines={sheet.lines} tenths={@watch.tenths}/>
 
-  // Every boat keeps its place here, so that no button moves under the starter's thumb.
-  <div class="taps" role="group" aria-label="Tap each boat as it finishes">
-    for line in sheet.lines {
-      <TapButton line={line} watch={@watch} on.tap={record(sheet.id, zero, line, value)}/>
-    }
-  </div>
+  <TapButtons race_id={sheet.id} lines={sheet.lines} zero={zero} watch={@watch}/>
   if sheet.lines.all(it => it.outcome is none | some(:withdrawn)) {
     <div>
       <button
@@ -53,6 +48,26 @@ pub view TimingPanel(sheet: Sheet, zero: Moment) {
       </button>
     </div>
   }
+}
+
+// No button may move under the starter's thumb. So the boats stay in the order that they were first
+// drawn in, though a new name or a late entry reorders the list.
+view TapButtons(race_id: Text, lines: List<Line>, zero: Moment, watch: stopwatch) {
+  live listed = lines.map(it => copy it.paddler_id)
+  var drawn = @listed
+
+  task add_late_entries {
+    restart on @listed
+
+    @drawn += @listed.filter(id => not @drawn.has(id))
+  }
+
+  <div class="taps" role="group" aria-label="Tap each boat as it finishes">
+    for id in @drawn {
+      line = lines.first_where(it => it.paddler_id == id) else panic("a start is never removed")
+      <TapButton line={line} watch={watch} on.tap={record(race_id, zero, line, value)}/>
+    }
+  </div>
 }
 
 // A finish can't be timed again, so if it isn't saved, its reading stays on the screen.
