@@ -2,7 +2,7 @@
 // has to count, and in the order that it was made.
 import calls { Edit }
 import test_tabs { BoundingBox, BrowserTab, css }
-import server/scenarios { TestClient, move_clock, wait }
+import server/scenarios { TestClient, becomes_true, move_clock, wait }
 import ./account { UserName, id_of }
 import ./estimates { course_time }
 import ./finishes { enter_finish, mark_boat }
@@ -168,5 +168,19 @@ test "whatever happens during a race, each boat's button stays where it is on a 
     enter_finish(starter, race, "Cy", "0:26")
     wait(1s)
     expect spots(desk, ["Bo", "Zoe", "Cy", "Gus"]) == later_spots and desk.is_enabled("Finish Al")
+  })
+}
+
+// ## Taps that don't get through
+
+test "a tap that wasn't saved is still on the desk after a reload" {
+  play(() => {
+    desk = desk_at_the_finish(sprint())
+    desk.set_network(:offline)
+    desk.click("Finish Bo")
+    wait(3s)
+    desk.reload()
+    desk.set_network(:ok)
+    expect becomes_true(20s, () => desk.screen().contains("You tapped Bo at 0:25.0."))
   })
 }
