@@ -1,11 +1,12 @@
 // Tapping boats across the line on the starter's desk. A finish can't be timed again, so each tap
 // has to count, and in the order that it was made.
 import calls { Edit }
+import test_server { NetworkMode, every_time }
 import test_tabs { BoundingBox, BrowserTab, css }
 import server/scenarios { TestClient, becomes_true, move_clock, wait }
 import ./account { UserName, id_of }
 import ./estimates { course_time }
-import ./finishes { enter_finish, mark_boat }
+import ./finishes { enter_finish, line_of, mark_boat }
 import ./main { play }
 import ./publishing { Fleet }
 import ./race_clock { sprint, started, wait_until }
@@ -182,5 +183,57 @@ test "a tap that wasn't saved is still on the desk after a reload" {
     desk.reload()
     desk.set_network(:ok)
     expect becomes_true(20s, () => desk.screen().contains("You tapped Bo at 0:25.0."))
+  })
+}
+
+type Exit = stay | reload | close | look_elsewhere
+
+// The network is back by the time that this returns the desk.
+fn leave_and_return(fleet: Fleet, desk: BrowserTab, exit: Exit) -> BrowserTab {
+  if exit is :reload { desk.reload() }
+  if exit is :close { desk.close() }
+  if exit is :look_elsewhere { desk.visit("/account") }
+  if exit is :stay | :reload {
+    desk.set_network(:ok)
+    return desk
+  }
+
+  tab = fleet.starter.open_tab("/account")
+  tab.set_network(:ok)
+  tab.visit("/races/{fleet.race}/desk")
+  tab
+}
+
+test "whatever is lost and wherever the starter goes, a tap is either saved or on the desk" {
+  set_time_limit(3m)
+  outage: NetworkMode = each(:offline, :lost_request(every_time), :lost_reply(every_time))
+  (patience, exit) = (each(3s, 45s), each(Exit.all))
+  play(() => {
+    fleet = sprint()
+    first_desk = desk_at_the_finish(fleet)
+    first_desk.set_network(outage)
+    first_desk.click("Finish Bo")
+    wait(patience)
+    desk = leave_and_return(fleet, first_desk, exit)
+    wait(15s)
+    is_saved = line_of(fleet.starter, fleet.race, "Bo").outcome == :finished(250)
+    expect desk.screen().contains("You tapped Bo at 0:25.0.") != is_saved
+
+    // Tapping again would give the boat a later finish than it had.
+    expect desk.is_disabled("Finish Bo")
+  })
+}
+
+test "in a long outage on a phone, no toast covers a boat that's still to be tapped" {
+  play(() => {
+    fleet = sprint()
+    desk = desk_at_the_finish(fleet)
+    desk.resize(390, 600)
+    desk.set_network(:offline)
+    for name in ["Bo", "Ann"] { desk.click("Finish {name}") }
+    wait(40s)
+    button = desk.bounding_box("Finish Cy")
+    expect desk.screen().contains("You tapped Ann") and desk.is_enabled("Finish Cy")
+    expect not desk.bounding_boxes(css(".toast")).any(it => it.overlaps(button))
   })
 }
