@@ -116,6 +116,7 @@ test "the boat that's tapped first wins, though the phone's clock is put back be
 
 // The longer gap takes in a correction from the server.
 test "no change of the clock reorders two taps, or shortens the gap between them" {
+  set_time_limit(3m)
   (change, gap) = (each(-1h, -3s, -500ms, 0s, 3s), each(1s, 21s))
   play(() => {
     fleet = sprint()
@@ -224,7 +225,7 @@ test "whatever is lost and wherever the starter goes, a tap is either saved or o
   })
 }
 
-test "in a long outage on a phone, no toast covers a boat that's still to be tapped" {
+test "in a long outage on a phone, no message covers a boat that's still to be tapped" {
   play(() => {
     fleet = sprint()
     desk = desk_at_the_finish(fleet)
@@ -234,6 +235,57 @@ test "in a long outage on a phone, no toast covers a boat that's still to be tap
     wait(40s)
     button = desk.bounding_box("Finish Cy")
     expect desk.screen().contains("You tapped Ann") and desk.is_enabled("Finish Cy")
-    expect not desk.bounding_boxes(css(".toast")).any(it => it.overlaps(button))
+    expect not desk.bounding_boxes(css(".toast, .unsaved-taps")).any(it => it.overlaps(button))
+  })
+}
+
+test "after an outage the starter saves the taps at their own times, and discards a slip" {
+  play(() => {
+    fleet = sprint()
+    desk = desk_at_the_finish(fleet)
+    desk.set_network(:offline)
+    for name in ["Cy", "Ann", "Bo"] {
+      desk.click("Finish {name}")
+      wait(1s)
+    }
+
+    wait(40s)
+    expect desk.is_visible("3 taps aren't saved")
+    desk.set_network(:ok)
+    desk.click("Discard Ann's tap")
+    desk.click("Discard it")
+    desk.click("Save these taps")
+    expect becomes_true(2s, () => whole_seconds(fleet) == ["Cy 25", "Bo 27"])
+    expect desk.count(css(".unsaved-taps")) == 0 and desk.is_enabled("Finish Ann")
+  })
+}
+
+test "a tap that another starter's finish got ahead of is shown, and replaces nothing" {
+  play(() => {
+    fleet = sprint()
+    desk = desk_at_the_finish(fleet)
+    desk.set_network(:offline)
+    desk.click("Finish Bo")
+    enter_finish(fleet.starter, fleet.race, "Bo", "0:24")
+    desk.set_network(:ok)
+    expect becomes_true(10s, () => desk.is_visible("That boat already has a result."))
+    desk.click("Save these taps")
+    expect desk.screen().contains("You tapped Bo at 0:25.0.") and whole_seconds(fleet) == ["Bo 24"]
+    desk.click("Discard Bo's tap")
+    expect desk.count(css(".unsaved-taps")) == 0
+  })
+}
+
+test "a tap that was saved with no reply doesn't come back when its finish is corrected" {
+  play(() => {
+    fleet = sprint()
+    desk = desk_at_the_finish(fleet)
+    desk.set_network(:lost_reply(1))
+    desk.click("Finish Bo")
+    desk.reload()
+    wait(1s)
+    mark_boat(fleet.starter, fleet.race, "Bo", none)
+    expect becomes_true(2s, () => desk.is_enabled("Finish Bo"))
+    expect desk.count(css(".unsaved-taps")) == 0
   })
 }

@@ -4,6 +4,7 @@ import ../../src/sheets { Sheet }
 import ./finish_row { FinishRow }
 import ./layout { Shell }
 import ./timing_panel { StartPanel, TimingPanel }
+import ./unsaved_taps { UnsavedTaps }
 
 view DeskScreen(id: Text) at "/races/{id}/desk" in Shell {
   live me = await Server.account.me()
@@ -36,6 +37,7 @@ view Desk(sheet: Sheet) {
   if sheet.stage is :racing and sheet.clock_zero is some(zero) {
     <TimingPanel sheet={sheet} zero={zero}/>
   }
+  <UnsavedTaps sheet={sheet}/>
   <section>
     <hgroup>
       <h2>

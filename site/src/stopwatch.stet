@@ -8,7 +8,7 @@ data Reading { at: Moment, steady: MonotonicTime }
 // `zero` is when the first boat leaves, by the server's clock.
 pub helper stopwatch(zero: Moment) {
   var skew: Duration? = none
-  var last_finish: Reading? = none
+  var last_read: Reading? = none
   var now: Moment? = none
 
   // The tenths of a second on the race clock, which are negative in the countdown. It's none until
@@ -18,7 +18,7 @@ pub helper stopwatch(zero: Moment) {
   // The reading at this very moment, for a finish.
   pub fn read() -> Tenths? {
     at = try server_now()
-    @last_finish = Reading { at, steady: Clock.monotonic() }
+    @last_read = Reading { at, steady: Clock.monotonic() }
     Tenths.of(tenths_since(zero, at))
   }
 
@@ -26,7 +26,7 @@ pub helper stopwatch(zero: Moment) {
   // steady clock can't, but it may stop while the device sleeps, so it only sets a floor.
   fn server_now() -> Moment? {
     by_date = Clock.now() + try @skew
-    last = @last_finish else return by_date
+    last = @last_read else return by_date
     max(by_date, last.at + (Clock.monotonic() - last.steady))
   }
 

@@ -1,13 +1,13 @@
 // The starter's clock, with a button to tap as each boat crosses the line.
 import icons { Icon }
 import widgets/dialog
-import widgets/toasts
-import ../../share/timing { FinishTime, Tenths, clock, clock_in_tenths }
+import ../../share/timing { Tenths, clock, clock_in_tenths }
 import ../../src/race_clock
 import ../../src/sheets { Line, Sheet }
 import ./boats { Boat }
 import ./clock_face { ClockFace }
 import ./stopwatch { stopwatch }
+import ./unsaved_taps { Tap, record, unsaved_tap }
 
 pub view StartPanel(race_id: Text) {
   <div class="headline">
@@ -65,35 +65,24 @@ view TapButtons(race_id: Text, lines: List<Line>, zero: Moment, watch: stopwatch
   <div class="taps" role="group" aria-label="Tap each boat as it finishes">
     for id in @drawn {
       line = lines.first_where(it => it.paddler_id == id) else panic("a start is never removed")
-      <TapButton line={line} watch={watch} on.tap={record(race_id, zero, line, value)}/>
+      <TapButton race_id={race_id} line={line} zero={zero} watch={watch}/>
     }
   </div>
 }
 
-// A finish can't be timed again, so if it isn't saved, its reading stays on the screen.
-action record(race_id: Text, zero: Moment, line: Line, time: FinishTime) {
-  overlap if running
-
-  await Server.race_clock.tap(line.paddler_id, race_id, zero, time) catch refusal {
-    toasts.show(
-      "You tapped {line.paddler} at {time}. {refusal.message}",
-      kind: :error,
-      duration: 0s,
-    )
-  }
-}
-
 // Boats finish together, and a browser sends no click while two fingers are down. So a finger is
 // timed as it lands, and counts when it lifts, unless it has scrolled the page instead.
-view TapButton(line: Line, watch: stopwatch, on.tap: FinishTime) {
-  live sending = Server.race_clock.tap.pending_for(line.paddler_id)?.time
+view TapButton(race_id: Text, line: Line, zero: Moment, watch: stopwatch) {
+  live unsaved = unsaved_tap(race_id, zero, line.paddler_id)
   live has_left = (watch.tenths else 0) >= 10 * (line.leaves_at + 1)
-  live is_open = @has_left and line.outcome is none and @sending is none
+  live is_open = @has_left and line.outcome is none and @unsaved is none
   var touched_at: Tenths? = none
 
   // A lone finger also sends a click, which finds the button closed.
   fn tap_at(reading: Tenths?) {
-    if @is_open and reading is some(tenths) { on.tap(FinishTime { tenths }) }
+    if @is_open and reading is some(tenths) {
+      record(Tap { race_id, zero, paddler_id: line.paddler_id, tenths })
+    }
   }
 
   <button
@@ -112,8 +101,8 @@ view TapButton(line: Line, watch: stopwatch, on.tap: FinishTime) {
         some(:finished(tenths)) => "{clock_in_tenths(tenths)}"
         some(:did_not_finish) => "Didn't finish"
         some(:withdrawn) => "Withdrawn"
-        none => if @sending is some(time) {
-          "Saving {time}"
+        none => if @unsaved is some(tap) {
+          "{if tap.is_on_its_way() { "Saving" } else { "Unsaved" }} {clock_in_tenths(tap.tenths)}"
         } else if @has_left {
           "Tap at the line"
         } else {

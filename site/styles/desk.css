@@ -26,3 +26,5 @@
 .tap strong { max-width: 100%; overflow: hidden; font-size: 1.125rem; text-overflow: ellipsis; white-space: nowrap }
 .tap small { font-size: .8125rem; white-space: nowrap }
 .tap:disabled { border-color: var(--border); background: none; color: var(--muted-foreground); opacity: 1 }
+
+.unsaved-taps li small { white-space: normal }
