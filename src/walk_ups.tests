@@ -7,6 +7,7 @@ import ./finishes { enter_finish }
 import ./main { play }
 import ./people
 import ./publishing { Fleet, published_fleet, signed_up_fleet }
+import ./sheets
 
 with scenarios
 
@@ -101,5 +102,28 @@ test "adding a boat from a stale screen doesn't replace an estimate that's been 
     Fleet { race, starter, ann, .. } = signed_up_fleet()
     expect starter.send(Server.walk_ups.add(race, id_of(ann), :kayak, course_time("20"))) fails e
       and e.message.starts_with("Ann has just been given")
+  })
+}
+
+test "adding a neighbor who has just signed up doesn't change the craft that they chose" {
+  play(() => {
+    Fleet { race, starter, .. } = signed_up_fleet()
+    di = joined("Di")
+    di.send(Server.entries.sign_up(race, :rowboat, course_time("30")))
+    expect starter.send(Server.walk_ups.add(race, id_of(di), :kayak, course_time("30"))) fails e
+      and e.message == "They've already signed up for this race."
+    expect starter.send(Server.sheets.one(race)).unrated.map(it => it.estimate.craft) == [:rowboat]
+  })
+}
+
+test "the dialog doesn't offer someone who is signed up and waiting for an estimate"
+    with test_tabs {
+  play(() => {
+    Fleet { race, starter, .. } = signed_up_fleet()
+    joined("Di").send(Server.entries.sign_up(race, :rowboat, course_time("30")))
+    tab = starter.open_tab("/races/{race}")
+    tab.click("Add a boat")
+    tab.type("Paddler", "d")
+    expect tab.texts(css("[role=option]")) == ["Admin"]
   })
 }
