@@ -158,6 +158,7 @@ pub fn Club.take_step(edit self, step: Step) -> Bool {
 fn ModelRace.add(edit self, paddler: Int, craft: Craft, basis: [Int]) -> Bool {
   if @is_called_off or @is_over() or @boats.any(it => it.paddler == paddler) { return false }
   if not @is_published() {
+    if @sign_ups.has(paddler) { return false }
     @sign_ups[paddler] = craft
     return true
   }

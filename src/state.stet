@@ -168,6 +168,13 @@ pub State is saved_state.Stored {
       tx.keeps_rule("a resident only changes their own entry", is_starter or own_entries)
     proved require kept_entries
 
+    own_craft = entries.all_changes(
+      before.entries,
+      (key, was, now) => key.1 == tx.user_id or was is none or now is none,
+    )
+    kept_craft = tx.keeps_rule("only the paddler changes the craft of their sign-up", own_craft)
+    proved require kept_craft
+
     entries_are_open = entries.all_changes(before.entries, (key, _, craft) => {
       is_in_time = before.races.get(key.0) is some(race) and tx.now < race.details.starts_at
       not before.start_lists.has(key.0) and (is_starter or craft is none or is_in_time)

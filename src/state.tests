@@ -138,9 +138,16 @@ test "a resident only changes their own entry" {
   expect is_only_for_starter(db => db.entries.put(("open", "bo"), :kayak))
 }
 
+test "not even the starter changes the craft of someone else's sign-up" {
+  expect broken_rule("sam", db => db.entries.put(("open", "ann"), :rowboat))
+    == "only the paddler changes the craft of their sign-up"
+  expect is_allowed("sam", db => db.entries.remove(("open", "ann")))
+}
+
 test "once a race is due, a resident can still withdraw, but only the starter signs anyone up" {
   expect is_allowed("ann", db => db.entries.remove(("due", "ann")))
-  expect is_only_for_starter(db => db.entries.put(("due", "ann"), :rowboat))
+  expect not is_allowed("ann", db => db.entries.put(("due", "ann"), :rowboat))
+  expect is_allowed("sam", db => db.entries.put(("due", "bo"), :kayak))
   expect not is_allowed("bo", db => db.entries.put(("due", "bo"), :kayak))
 }
 
