@@ -137,6 +137,7 @@ fn set_up_races(name: Str, starter: TestClient, paddlers: [TestClient]) {
   starter.send(Server.entries.rejoin(published, guest_id))
   approve_time(starter, guest_id, "19:00")
   for craft in [Craft.paddleboard, :rowboat] {
+    starter.send(Server.entries.withdraw(open, guest_id))
     starter.send(Server.walk_ups.add(open, guest_id, craft, course_time("24:00")))
   }
 

@@ -62,7 +62,9 @@ fn add_boat(edit db: State, race_id: Str, paddler_id: Str, craft: Craft) {
   match db.start_lists.get(race_id) {
     some(list) =>
       db.start_lists.put(race_id, with_late_entry(list, Boat { paddler_id, craft, basis }))
-    none => db.entries.put((race_id, paddler_id), craft)
+    none if db.entries.has((race_id, paddler_id)) =>
+      fail calls.invalid("They've already signed up for this race.")
+    none => db.entries.insert((race_id, paddler_id), craft)
   }
 }
 

@@ -114,6 +114,7 @@ fn options(everyone: [Paddler], sheet: Sheet, search: Str) -> List<combobox.Opti
   var found = everyone.filter(
     paddler => text_search.contains(paddler.name, search)
       and not sheet.lines.any(it => it.paddler_id == paddler.id)
+      and not sheet.unrated.any(it => it.estimate.paddler_id == paddler.id)
   )
   locale.sort_by(edit found, it => it.name)
   found.map(it => combobox.Option { value: it.id, label: it.name })
