@@ -170,3 +170,17 @@ test "the clock needs a published list, and calling off the race stops it" {
     expect starter.send(Server.sheets.one(race)).stage is :published
   })
 }
+
+test "a race isn't called off by a starter who hasn't seen that its clock has started"
+    with test_tabs {
+  play(() => {
+    Fleet { race, starter, .. } = sprint()
+    tab = starter.open_tab("/races/{race}")
+    tab.click("Manage this race")
+    tab.click("Call off the race")
+    zero = started(starter, race)
+    wait(2s)
+    tab.click("Call it off")
+    expect starter.send(Server.sheets.one(race)).clock_zero == zero
+  })
+}
