@@ -184,3 +184,32 @@ test "a race isn't called off by a starter who hasn't seen that its clock has st
     expect starter.send(Server.sheets.one(race)).clock_zero == zero
   })
 }
+
+type Stop = reset | call_off
+
+test "however a running clock is stopped, the starter was warned, and had seen that very run"
+    with test_tabs {
+  set_time_limit(3m)
+  (stop, is_restarted) = (each(Stop.all), each(true, false))
+  play(() => {
+    Fleet { race, starter, .. } = sprint()
+    first_zero = started(starter, race)
+    tab = starter.open_tab(if stop is :reset { "/races/{race}/desk" } else { "/races/{race}" })
+    if stop is :call_off { tab.click("Manage this race") }
+    tab.click(if stop is :reset { "Reset the clock" } else { "Call off the race" })
+    is_warned = tab.has_text(css("dialog"), "will be lost")
+
+    tab.set_network(:offline)
+    if is_restarted {
+      starter.send(Server.race_clock.reset(race, first_zero))
+      wait(1s)
+      _ = started(starter, race)
+    }
+
+    tab.click(if stop is :reset { "Reset" } else { "Call it off" })
+    tab.set_network(:ok)
+    wait(5s)
+    expect (starter.send(Server.sheets.one(race)).clock_zero is not none) == is_restarted
+    expect is_warned
+  })
+}
