@@ -91,9 +91,10 @@ const only_for_residents = """
   """
 
 const only_for_starters = """
-  /_calls/people/* /_calls/races/schedule /_calls/races/change /_calls/races/set_called_off
-  /_calls/estimates/approve /_calls/estimates/decline /_calls/publishing/* /_calls/finishes/*
-  /_calls/race_clock/start /_calls/race_clock/reset /_calls/race_clock/tap /_calls/walk_ups/*
+  /_calls/people/* /_calls/races/schedule /_calls/races/change /_calls/races/call_off
+  /_calls/races/put_back_on /_calls/estimates/approve /_calls/estimates/decline
+  /_calls/publishing/* /_calls/finishes/* /_calls/race_clock/start /_calls/race_clock/reset
+  /_calls/race_clock/tap /_calls/walk_ups/*
   """
 
 // List what a lower role may use after `except`, so that a route that's added later is refused too.

@@ -3,7 +3,7 @@ import server/scenarios { TestClient, becomes_true, wait }
 import ./account { id_of, joined, signed_in }
 import ./estimates { approve_time, course_time }
 import ./main { play }
-import ./races { scheduled }
+import ./races { call_off_race, scheduled }
 import ./sheets
 
 with scenarios
@@ -93,7 +93,7 @@ test "nobody signs up for a race that's called off or overdue" with test_tabs {
   play(() => {
     (starter, ann) = (signed_in("admin"), joined("Ann"))
     (today, later) = (scheduled(starter, day: 1), scheduled(starter))
-    starter.send(Server.races.set_called_off(later, true))
+    call_off_race(starter, later)
     expect ann.send(Server.entries.sign_up(later, :kayak, course_time("18"))) fails e
       and e.message == "This race has been called off."
     wait(1h)

@@ -6,7 +6,7 @@ import ./entries { entrant, starts }
 import ./estimates { approve_time, course_time }
 import ./main { play }
 import ./publishing { Fleet, publish_list, published_fleet }
-import ./races { details, scheduled }
+import ./races { call_off_race, details, scheduled }
 import ./sheets { Line }
 
 with scenarios
@@ -170,8 +170,7 @@ test "a race with a result can't be called off, but its date can be put right" {
     expect starter.send(backdating) fails e and e.message == "That time has already passed."
     enter_finish(starter, race, "Ann", "24:00")
     _ = starter.send(backdating)
-    expect starter.send(Server.races.set_called_off(race, true)) fails e
-      and e.message.starts_with("This race has results")
+    expect call_off_race(starter, race) fails e and e.message.starts_with("This race has results")
   })
 }
 

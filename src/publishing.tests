@@ -5,7 +5,7 @@ import ./account { id_of, joined, signed_in }
 import ./entries { entrant, starts }
 import ./estimates { approve_time, course_time }
 import ./main { play }
-import ./races { scheduled }
+import ./races { call_off_race, scheduled }
 
 with scenarios
 
@@ -64,8 +64,8 @@ test "the starts stay through a new estimate, a postponement and a restart" {
   play(() => {
     Fleet { race, starter, ann, .. } = published_fleet()
     approve_time(starter, id_of(ann), "40:00")
-    starter.send(Server.races.set_called_off(race, true))
-    starter.send(Server.races.set_called_off(race, false))
+    call_off_race(starter, race)
+    starter.send(Server.races.put_back_on(race))
     kill()
     start([])
     expect publish_list(starter, race) fails e

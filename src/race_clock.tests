@@ -6,7 +6,7 @@ import ./entries { entrant }
 import ./finishes { line_of }
 import ./main { play }
 import ./publishing { Fleet, progress_shown, publish_list }
-import ./races { scheduled }
+import ./races { call_off_race, scheduled }
 import ./sheets
 
 with scenarios
@@ -165,8 +165,8 @@ test "the clock needs a published list, and calling off the race stops it" {
     Fleet { race, starter, .. } = sprint()
     expect started(starter, scheduled(starter)) fails e and e.kind is :invalid
     _ = started(starter, race)
-    starter.send(Server.races.set_called_off(race, true))
-    starter.send(Server.races.set_called_off(race, false))
+    call_off_race(starter, race)
+    starter.send(Server.races.put_back_on(race))
     expect starter.send(Server.sheets.one(race)).stage is :published
   })
 }

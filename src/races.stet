@@ -1,5 +1,5 @@
 // The calendar of races, which the starter keeps.
-import calls { Edit }
+import calls { Edit, Seen }
 import server/backend { Tx, User }
 import ./access
 import ./progress
@@ -77,15 +77,23 @@ export mutation change(edit db: State, edit tx: Tx, id: Text, details: Edit<Deta
   changed
 }
 
-export mutation set_called_off(edit db: State, edit tx: Tx, id: Text, is_called_off: Bool) {
-  access.check_starter(tx, "call off a race, or put it back on")
+// This stops the clock for good, so `zero` says which run of it the starter saw, if any.
+export mutation call_off(edit db: State, edit tx: Tx, id: Text, zero: Seen<Moment?>) {
+  claim if succeeds { (old db).races.row(id)?.clock_zero == zero.value }
+
+  access.check_starter(tx, "call off a race")
   race = access.race(db, id)
-  if is_called_off and progress.has_results(db, id) {
+  if progress.has_results(db, id) {
     fail calls.invalid("This race has results. Clear those before you call it off.")
   }
 
-  clock_zero = if is_called_off { none } else { race.clock_zero }
-  db.races.put(id, Race { ..race, is_called_off, clock_zero })
+  zero.check_unchanged(race.clock_zero, message: "The race clock has just been started or reset.")
+  db.races.put(id, Race { ..race, is_called_off: true, clock_zero: none })
+}
+
+export mutation put_back_on(edit db: State, edit tx: Tx, id: Text) {
+  access.check_starter(tx, "put a race back on")
+  db.races.put(id, Race { ..access.race(db, id), is_called_off: false })
 }
 
 fn check_is_ahead(starts_at: Moment, now: Moment) {

@@ -22,6 +22,11 @@ pub fn scheduled(starter: TestClient, name: Str = "Spring Pursuit", day: Int = 6
   starter.send(Server.races.schedule(details(name, day)))
 }
 
+pub fn call_off_race(starter: TestClient, id: Str) {
+  zero = starter.send(Server.sheets.one(id)).clock_zero
+  starter.send(Server.races.call_off(id, Seen.of(zero)))
+}
+
 test "a race is scheduled once, even if the call is sent again after a crash" {
   play(() => {
     starter = signed_in("admin")
@@ -40,7 +45,8 @@ test "a resident can't schedule, change or call off a race, and a visitor can't 
     expect scheduled(ann) fails e and e.message == "Only the starter can schedule a race."
     renaming = Edit.of(details("Spring Pursuit", 6), details("Ann's race", 6))
     expect ann.send(Server.races.change(id, renaming)) fails e and e.kind is :forbidden
-    expect ann.send(Server.races.set_called_off(id, true)) fails e and e.kind is :forbidden
+    expect call_off_race(ann, id) fails e and e.kind is :forbidden
+    expect ann.send(Server.races.put_back_on(id)) fails e and e.kind is :forbidden
     expect anonymous().send(Server.races.list()) fails e and e.kind is :signed_out
     expect anonymous().send(Server.sheets.one(id)) fails e and e.kind is :signed_out
   })
@@ -98,7 +104,7 @@ test "the first screen leads with the soonest race that's on, and my part in eac
     fleet = published_fleet()
     (starter, ann) = (copy fleet.starter, copy fleet.ann)
     ann.send(Server.entries.sign_up(scheduled(starter, "Equinox", 20), :kayak, none))
-    starter.send(Server.races.set_called_off(scheduled(starter, "Stormy", 3), true))
+    call_off_race(starter, scheduled(starter, "Stormy", 3))
     fleet.cy.send(Server.entries.withdraw(fleet.race, id_of(fleet.cy)))
     tab = ann.open_tab("/")
     expect tab.texts(css(".harbor h2, .my-part")) == ["Spring Pursuit", "You leave at 7:00"]

@@ -16,7 +16,7 @@ import ./main { play }
 import ./paddlers
 import ./publishing { publish_list }
 import ./race_clock
-import ./races
+import ./races { call_off_race }
 import ./sheets
 import ./state { Details, Outcome }
 import ./walk_ups
@@ -156,8 +156,8 @@ fn Dock.send(edit self, club: Club, step: Step) {
       change = Edit.of(details_on(club.races[race].day), details_on(day))
       _ = @starter.send(Server.races.change(@races[race], change))
     }
-    :call_off(race, is_called_off) =>
-      @starter.send(Server.races.set_called_off(@races[race], is_called_off))
+    :call_off(race, true) => call_off_race(@starter, @races[race])
+    :call_off(race, false) => @starter.send(Server.races.put_back_on(@races[race]))
     :approve(paddler, craft, seconds) => {
       seen = Seen.of(estimate(@starter, @ids[paddler], craft))
       @starter.send(Server.estimates.approve(seen, CourseTime { seconds: Seconds(seconds) }))

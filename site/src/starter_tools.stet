@@ -65,18 +65,25 @@ view PublishButton(sheet: Sheet) {
 }
 
 view RaceMenu(sheet: Sheet) {
+  live decision = calls.deciding_on(sheet.clock_zero)
   var is_editing = false
 
   action call_off() {
     skip if running
 
+    warning = if sheet.clock_zero is none {
+      ""
+    } else {
+      "The time on the race clock will be lost. "
+    }
+
     if await dialog.confirm(
       "Call off {sheet.details.name}?",
-      detail: "You can put it back on later, with the same boats.",
+      detail: "{warning}You can put it back on later, with the same boats.",
       accept: "Call it off",
       is_destructive: true,
     ) {
-      await Server.races.set_called_off(sheet.id, true)
+      await Server.races.call_off(sheet.id, @decision.seen)
     }
   }
 
@@ -85,7 +92,7 @@ view RaceMenu(sheet: Sheet) {
     <menus.MenuItem on.click={@is_editing = true}>"Edit details"</menus.MenuItem>
     <menus.MenuItem on.click={Window.print()}>"Print for the notice board"</menus.MenuItem>
     if sheet.stage is :called_off {
-      <menus.MenuItem on.click={Server.races.set_called_off(sheet.id, false)}>
+      <menus.MenuItem on.click={Server.races.put_back_on(sheet.id)}>
         "Put it back on"
       </menus.MenuItem>
     } else if sheet.stage is not :finished {
