@@ -152,3 +152,12 @@ test "a race that's under way comes first, and a boat counts before its estimate
     expect fleet.bo.open_tab("/").texts(css(".harbor h2")) == ["Spring Pursuit"]
   })
 }
+
+test "the first screen doesn't invite sign-ups for a race that's overdue" with test_tabs {
+  play(() => {
+    _ = scheduled(signed_in("admin"), day: 1)
+    wait(2h)
+    tab = joined("Ann").open_tab("/")
+    expect tab.is_visible("Spring Pursuit") and not tab.is_visible("Sign up")
+  })
+}
