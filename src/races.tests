@@ -161,3 +161,19 @@ test "the first screen doesn't invite sign-ups for a race that's overdue" with t
     expect tab.is_visible("Spring Pursuit") and not tab.is_visible("Sign up")
   })
 }
+
+test "every screen says that sign-ups are open just when the server takes one" with test_tabs {
+  delay = each(55m, 65m)
+  play(() => {
+    (starter, ann) = (signed_in("admin"), joined("Ann"))
+    (race, _) = (scheduled(starter, "First", 1), scheduled(starter, "Second", 1))
+    wait(delay)
+    (home, own) = (ann.open_tab("/"), ann.open_tab("/races/{race}"))
+    labels = home.texts(css(".eyebrow, .later .badge")) + own.texts(css("hgroup .badge"))
+    offers = [home.is_visible("Sign up"), own.is_visible("Sign me up")]
+    is_open = ann.post_call(Server.entries.sign_up(race, :kayak, course_time("18"))).status() == 200
+    expect is_open == (delay < 1h) and offers == [is_open, is_open]
+    expect labels.map(it => it.lower_ascii().starts_with("sign-ups open"))
+      == [is_open, is_open, is_open]
+  })
+}
