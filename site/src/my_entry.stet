@@ -1,20 +1,19 @@
 // The reader's own part in a race: signing up, their start, and withdrawing.
 import ../../share/craft { Craft }
 import ../../share/timing { clock }
+import ../../src/account { Me }
 import ../../src/entries
 import ../../src/paddlers { Standing }
 import ../../src/sheets { Line, Sheet }
 import ./boats { Boat }
 import ./estimate_forms { TimeInput }
 
-// While sign-ups are open.
-pub view MyEntry(sheet: Sheet, my_id: Text, is_starter: Bool, standings: List<Standing>) {
-  live line = sheet.lines.first_where(it => it.paddler_id == my_id)
-  live unrated = sheet.unrated.first_where(it => it.estimate.paddler_id == my_id)?.estimate
+// Until the list is published.
+pub view MyEntry(sheet: Sheet, me: Me, standings: List<Standing>, is_open: Bool) {
+  live line = sheet.lines.first_where(it => it.paddler_id == me.id)
+  live unrated = sheet.unrated.first_where(it => it.estimate.paddler_id == me.id)?.estimate
   live craft: Craft? = if @line is some(line) { line.craft } else { @unrated?.craft }
   var is_changing = false
-  var opened_at = Clock.now()
-  live is_open = @opened_at < sheet.details.starts_at
 
   <section class="card my-entry" aria-label="Your entry">
     if @craft is some(craft) and not @is_changing {
@@ -32,22 +31,22 @@ pub view MyEntry(sheet: Sheet, my_id: Text, is_starter: Bool, standings: List<St
           } else {
             <p>
               "The starter declined your estimate. "
-              <a href="/paddlers/{my_id}">"Suggest another"</a>
+              <a href="/paddlers/{me.id}">"Suggest another"</a>
             </p>
           }
         }
       </div>
       <div class="row">
-        if @is_open {
+        if is_open {
           <button on.click={@is_changing = true}>"Change craft"</button>
         }
-        <button class="ghost" on.click={await Server.entries.withdraw(sheet.id, my_id)}>
+        <button class="ghost" on.click={await Server.entries.withdraw(sheet.id, me.id)}>
           "Withdraw"
         </button>
       </div>
-    } else if not @is_open {
+    } else if not is_open {
       <p>"Sign-ups have closed, but the starter can still add you."</p>
-    } else if is_starter and not @is_changing {
+    } else if me.is_starter and not @is_changing {
       // A starter comes here to run the race, so their own form stays out of the way.
       <div class="words"><p>"You aren't signed up for this one."</p></div>
       <button on.click={@is_changing = true}>"Race it yourself"</button>

@@ -17,6 +17,8 @@ view RaceScreen(id: Text) at "/races/{id}" in Shell {
   live me = await Server.account.me()
   live standings = await Server.paddlers.my_standings()
   live sheet = await Server.sheets.one(id)
+  var opened_at = Clock.now()
+  live is_due = @sheet.details.starts_at <= @opened_at
 
   <title>{@sheet.details.name}</title>
   <main class="flow">
@@ -25,7 +27,7 @@ view RaceScreen(id: Text) at "/races/{id}" in Shell {
         <h1>{@sheet.details.name}</h1>
         <p>
           "{words.when(@sheet.details.starts_at)} "
-          <span class="badge primary">{words.stage(@sheet.stage)}</span>
+          <span class="badge primary">{words.stage(@sheet.stage, @is_due)}</span>
         </p>
       </hgroup>
       if @me.is_starter { <StarterTools sheet={@sheet}/> }
@@ -34,7 +36,7 @@ view RaceScreen(id: Text) at "/races/{id}" in Shell {
     match @sheet.stage {
       :called_off => <p class="alert warning">"This race has been called off."</p>
       :signing_up => {
-        <MyEntry sheet={@sheet} my_id={@me.id} is_starter={@me.is_starter} standings={@standings}/>
+        <MyEntry sheet={@sheet} me={@me} standings={@standings} is_open={not @is_due}/>
         if not @sheet.unrated.is_empty() { <Unrated sheet={@sheet} is_starter={@me.is_starter}/> }
         <StartList sheet={@sheet} me={@me}/>
       }

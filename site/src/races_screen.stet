@@ -30,7 +30,7 @@ view RacesScreen() at "/" in Shell {
       }
     </header>
     if @shown.next is some(race) {
-      <NextRace race={race}/>
+      <NextRace race={race} is_due={race.details.starts_at <= @opened_at}/>
     } else {
       <Harbor>
         <h2>"No race is coming up yet"</h2>
@@ -44,7 +44,9 @@ view RacesScreen() at "/" in Shell {
       <section>
         <h2>"Also on the calendar"</h2>
         <ul class="list later">
-          for race in @shown.later { <LaterRace race={race}/> }
+          for race in @shown.later {
+            <LaterRace race={race} is_due={race.details.starts_at <= @opened_at}/>
+          }
         </ul>
       </section>
     }
@@ -55,32 +57,36 @@ view RacesScreen() at "/" in Shell {
   </main>
 }
 
-view NextRace(race: Listing) {
+view NextRace(race: Listing, is_due: Bool) {
   <Harbor>
-    <p class="eyebrow">"{words.stage(race.stage)} · {race.boats.with_noun("boat", "boats")}"</p>
+    <p class="eyebrow">
+      "{words.stage(race.stage, is_due)} · {race.boats.with_noun("boat", "boats")}"
+    </p>
     <h2>{race.details.name}</h2>
     <p>{words.when(race.details.starts_at)}</p>
     <div class="row">
-      <a class="button sunny" href="/races/{race.id}">{invitation(race)}</a>
+      <a class="button sunny" href="/races/{race.id}">{invitation(race, is_due)}</a>
       if my_part(race) is some(part) { <strong class="my-part">{part}</strong> }
     </div>
   </Harbor>
 }
 
-view LaterRace(race: Listing) {
+view LaterRace(race: Listing, is_due: Bool) {
   <li>
     <div>
       <a href="/races/{race.id}">{race.details.name}</a>
       <small>{words.when(race.details.starts_at)}</small>
     </div>
     if my_part(race) is some(part) { <span class="badge primary">{part}</span> }
-    <span class="badge" class.warning={race.stage is :called_off}>{words.stage(race.stage)}</span>
+    <span class="badge" class.warning={race.stage is :called_off}>
+      {words.stage(race.stage, is_due)}
+    </span>
   </li>
 }
 
-fn invitation(race: Listing) -> Text {
+fn invitation(race: Listing, is_due: Bool) -> Text {
   match race.stage {
-    :signing_up if race.my_part is :not_entered => "Sign up"
+    :signing_up if race.my_part is :not_entered and not is_due => "Sign up"
     :racing => "Follow the race"
     else => "See the start list"
   }

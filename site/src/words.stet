@@ -8,12 +8,13 @@ pub fn when(at: Moment) -> Text {
   "{locale.moment_date(at, :short_weekday)}, {locale.moment_date(at)} · {locale.moment_time(at)}"
 }
 
-pub table stage(reached: Stage) -> Str {
-  :signing_up => "Sign-ups open"
-  :published  => "Start list out"
-  :racing     => "Under way"
-  :finished   => "Finished"
-  :called_off => "Called off"
+pub table stage(reached: Stage, is_due: Bool) -> Str {
+  :signing_up | false => "Sign-ups open"
+  :signing_up | true  => "Sign-ups closed"
+  :published  | _     => "Start list out"
+  :racing     | _     => "Under way"
+  :finished   | _     => "Finished"
+  :called_off | _     => "Called off"
 }
 
 // A gap of under a minute reads best as "7.5 s", and a longer one as "1:10.0".
