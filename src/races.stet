@@ -21,8 +21,8 @@ pub data Listing {
   stage: Stage,
   boats: Int,
   my_part: Part,
-  winners: List<Text>,
-  spread: Int?,
+  winners: List<Text> = [],
+  spread: Int? = none,
 }
 
 // Gives the earliest race first.
@@ -31,17 +31,32 @@ export query list(user: User, db: State) -> List<Listing> {
   claim succeeds
     and every it in result { has_its_winners(db, it) and has_own_start(db, user.id, it) }
 
-  listings = db.races.all().keys().map(id => listing(sheets.sheet(db, id), part(db, id, user.id)))
+  listings = db.races.all().keys().map(id => listing(db, id, user.id))
   listings.sorted_by(it => it.details.starts_at)
 }
 
-fn listing(sheet: Sheet, my_part: Part) -> Listing {
-  is_over = sheet.stage is :finished
+// Every open calendar runs this again after each save. So it has no sheet for an unpublished race,
+// which would go through each entrant's whole record.
+fn listing(db: State, id: Str, reader_id: Str) -> Listing {
+  claim succeeds == db.races.has(id)
+  claim if succeeds {
+    result.id == id and has_its_winners(db, result) and has_own_start(db, reader_id, result)
+  }
+
+  race = access.race(db, id)
+  stage = progress.stage(db, id, race)
+  my_part = part(db, id, reader_id)
+  if not db.start_lists.has(id) {
+    return Listing { id, details: race.details, stage, boats: db.sign_ups(id).size, my_part }
+  }
+
+  sheet = sheets.sheet(db, id)
+  is_over = stage is :finished
   Listing {
-    id: sheet.id,
-    details: sheet.details,
-    stage: sheet.stage,
-    boats: sheet.lines.count(it => it.outcome != :withdrawn) + sheet.unrated.size,
+    id,
+    details: race.details,
+    stage,
+    boats: sheet.lines.count(it => it.outcome != :withdrawn),
     my_part,
     winners: if is_over { sheet.results.winners } else { [] },
     spread: if is_over { sheet.results.closeness?.spread } else { none },
