@@ -44,6 +44,8 @@ export mutation sign_up(
 
 // A boat that withdraws from a published list keeps its place on it, so that nobody's start shifts.
 export mutation withdraw(edit db: State, edit tx: Tx, race_id: Text, paddler_id: Text) {
+  claim loses_no_result(old db, db)
+
   access.check_self_or_starter(tx, paddler_id, "withdraw someone else")
   _ = access.race_that_is_on(db, race_id)
   if db.start_lists.has(race_id) {
@@ -55,6 +57,8 @@ export mutation withdraw(edit db: State, edit tx: Tx, race_id: Text, paddler_id:
 }
 
 export mutation rejoin(edit db: State, edit tx: Tx, race_id: Text, paddler_id: Text) {
+  claim loses_no_result(old db, db)
+
   access.check_self_or_starter(tx, paddler_id, "bring someone else back")
   check_is_yet_to_race(db, race_id, paddler_id)
   db.outcomes.remove((race_id, paddler_id))
@@ -66,5 +70,15 @@ fn check_is_yet_to_race(db: State, race_id: Str, paddler_id: Str) {
   has_result = db.outcomes.get((race_id, paddler_id)) is some(:finished(_) | :did_not_finish)
   if has_result or progress.stage(db, race_id, access.race(db, race_id)).has_begun() {
     fail calls.invalid("The race has begun, so that's now for the starter to record.")
+  }
+}
+
+// `State.rules` lets a starter change any result, but one who presses a stale button doesn't mean
+// to.
+spec fn loses_no_result(before: State, after: State) -> Bool {
+  every key: (Text, Text) {
+    if before.outcomes.row(key) is some(:finished(_) | :did_not_finish) {
+      after.outcomes.row(key) == before.outcomes.row(key)
+    }
   }
 }

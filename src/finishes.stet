@@ -24,6 +24,12 @@ export mutation enter(
 
   claim db.outcomes.differs_only_at(old db.outcomes, (race_id, paddler_id))
 
+  // It's also the one that they typed.
+  claim if succeeds {
+    was = (old db).outcomes.row((race_id, paddler_id))?.finish()
+    result == time.over(was.map(tenths => FinishTime { tenths }))
+  }
+
   access.check_starter(tx, "enter a finish")
   start = access.start(db, race_id, paddler_id)
   saved = db.outcomes.get((race_id, paddler_id))?.finish().map(tenths => FinishTime { tenths })
@@ -44,6 +50,13 @@ export mutation mark(
   seen: Seen<Outcome?>,
   outcome: Outcome?,
 ) {
+  claim if succeeds {
+    (old db).outcomes.row((race_id, paddler_id)) == seen.value
+      and db.outcomes.row((race_id, paddler_id)) == outcome
+  }
+
+  claim db.outcomes.differs_only_at(old db.outcomes, (race_id, paddler_id))
+
   access.check_starter(tx, "enter a finish")
   start = access.start(db, race_id, paddler_id)
   seen.check_unchanged(db.outcomes.get((race_id, paddler_id)))

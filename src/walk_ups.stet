@@ -22,6 +22,14 @@ export mutation add(
   craft: Craft,
   estimate: CourseTime?,
 ) {
+  claim if succeeds {
+    match db.start_lists.row(race_id) {
+      some(list) =>
+        list.starts.any(it => it.boat.paddler_id == paddler_id and it.boat.craft == craft)
+      none => db.entries.row((race_id, paddler_id)) == craft
+    }
+  }
+
   access.check_starter(tx, "add someone else's boat")
   name = access.paddler_name(db, paddler_id)
   if estimate is some(time) {
