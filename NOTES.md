@@ -2,6 +2,11 @@
 
 ## Open questions about the spec
 
+- **When has a race begun, if the starter uses a stopwatch?** The app only knows once a result is entered. Until then a resident can withdraw, even after crossing the line. The desk shows them as withdrawn and the starter can still type in their finish, but otherwise the time is dropped and someone else may win. We could end a resident's withdrawals when the race is due.
+- **May a late entry be given a start that the clock has already passed?** It is, so that the starter can record a boat that left on time but wasn't listed. If the boat really leaves late, the delay counts in its time and can slow its later handicap. We could refuse such an entry.
+- **What if a race is run on another day than it's dated?** The date decides the "last three" until the starter corrects it. So a time from a race that's dated next year stays among them until then. We could date a race by when it begins.
+- **May two paddlers have the same name?** Only a new guest is refused one that's in use. A resident can join under one, or change to one at any time, and then nothing on the start list or the desk but their craft and start tells the two apart. We could refuse that too.
+- **Should hundredths decide a close finish?** They're dropped, so 24:31.51 and 24:31.59 share the win, though one was first across the line. We could keep them.
 - **What is someone's expected time after only one or two races?** The brief gives "the middle of the last three times, or a first estimate". We take that at its word: the estimate stands until there are three times in that craft. The starter sees the times so far beside it, and can revise it.
 - **Is the course always the same?** We assume so, since times from different races are compared as they are.
 - **Is there just one starter?** We let there be several, and an admin is a starter too. A starter may race, and may approve their own estimate, since a small community may have nobody else to ask. Everyone can see who approved an estimate.
@@ -22,7 +27,7 @@ The race:
 - Only a starter can approve an estimate.
 - Only a starter can enter, correct or remove a finish.
 - My expected time is the middle of my last three times in that craft, or else my approved estimate. Nobody is given a start from an estimate that wasn't approved.
-- A list is published with one start for everyone who signed up, in the craft that they chose.
+- A list is published with one start for everyone who signed up, in the craft that they chose. Only they can change that craft.
 - The slowest expected boat starts at zero.
 - Every boat's start plus its expected time comes to the same finish.
 - A published start never shifts or disappears, even if someone withdraws or an old time is corrected.
@@ -30,7 +35,8 @@ The race:
 - A finish belongs to a boat on the start list, and comes after that boat's start.
 - Once a race has begun, only the starter records who withdrew.
 - A race is never removed, since everyone's times rest on it.
-- First across the line wins.
+- First across the line wins. On one open desk, a boat that's tapped later never gets an earlier finish.
+- A tap stays on the starter's device until it's saved or they discard it.
 
 ## Other rules
 
@@ -39,13 +45,15 @@ The race:
 - "Last three" goes by the races' dates, and not by when the finishes were entered. Of two races at the same time, the one that was scheduled later counts as newer.
 - An approved estimate stands while a new suggestion waits. Once there are three times in a craft, no estimate is taken for it.
 - A race can't be scheduled or moved into the past, but once it has begun its date can be corrected to any time.
-- Residents can sign up or change craft until the list is published or the race is due, whichever is first. The starter can add a boat until the race is over.
+- Residents can sign up or change craft until the list is published or the race is due, whichever is first. The starter can add a boat until the race is over, but not for someone who is already signed up.
 - A list can't be published while it's empty, or while anyone who has signed up has no expected time.
 - A late entry joins a published list only if it's no slower than the slowest boat on it, since nobody else's start may move.
 - If the slowest boat withdraws from a published list, nobody leaves at zero. A boat that withdrew can come back, to the same start.
 - A race has begun once its clock is started, or a boat has a result.
 - A race is over, and has a winner, when every boat has finished, failed to finish or withdrawn. Boats that finish in the same tenth share a place.
-- The race clock counts down from ten seconds. A finish is timed at the tap, and a second tap doesn't replace it.
-- A race can't be called off, or its clock reset, while it has results. Calling it off stops the clock, and keeps its boats and starts.
+- The race clock counts down from ten seconds. A finish is timed at the tap, and a second tap doesn't replace it. A finger is timed as it lands, and several may be down at once.
+- The boats' buttons keep their places while the desk is open, and a late entry's goes last.
+- A tap that didn't get through is listed on the desk, and is only sent again when the starter asks. Its boat can't be tapped again meanwhile.
+- A race can't be called off, or its clock reset, while it has results. Calling it off stops the clock, and keeps its boats and starts. A starter who hasn't seen that the clock was started or reset is asked to look again.
 - A guest can't be added under a name that's in use.
 - A race that isn't over moves to "Past races" twelve hours after it was due.

@@ -12,14 +12,15 @@ Open http://127.0.0.1:8081 and sign in with those. The admin can run races, and 
 
     stet prove --thorough
     stet test --thorough --scripts
+    stet build && slow/calendar_cost.py  # needs Python, and isn't in the gate
 
 ## What's proved, and what's tested
 
 **Proved for every mutation,** including any that's added later (src/state.stet). These are checked on every save as well.
 
 - Only a starter can approve an estimate, change a race, publish a start, or enter, correct or remove a finish. An approval names the starter who gave it.
-- A resident changes nobody's name, sign-up, suggested estimate or withdrawal but their own.
-- A resident can't sign up once a race is due, or withdraw or come back once it has begun. Nobody changes the sign-ups once the list is published.
+- A resident changes nobody's name, sign-up, suggested estimate or withdrawal but their own. Not even a starter changes the craft of someone else's sign-up, though they can withdraw it and add another.
+- A resident can't sign up once a race is due, or withdraw or come back once its clock is started or a boat has a result. Nobody changes the sign-ups once the list is published.
 - A list is published with one start for each person who signed up, in the craft of their sign-up, and with no others. Nobody has two starts in a race, even by a late entry.
 - Each start, whether published or added late, comes from that paddler's last three times in that craft if they have three, and otherwise from the estimate that's approved for them in that craft.
 - A published start is never changed or removed.
@@ -38,13 +39,14 @@ Open http://127.0.0.1:8081 and sign in with those. The admin can run races, and 
 - The winners that it's sent are just the boats with the earliest saved finish, and it's told that the race is over just when it has begun and every boat is accounted for. Each finisher's place, time on the water and distance from the expected finish are right. The winning margin and the two spreads are only tested.
 - The calendar lists each race once, with the reader's saved start. It names no winners until a race is over, and then the same ones.
 
-**Proved for single requests:** publishing saves the starts that the starter was looking at. A sign-up's craft, an approved estimate and a typed or tapped finish are saved as they were sent, and a finish changes no other boat's. A tap never replaces an outcome. Adding someone else's boat, and marking one as withdrawn or unfinished, are only tested for this.
+**Proved for single requests:** publishing saves the starts that the starter was looking at. The craft of a sign-up or of a neighbor's added boat, an approved estimate, a typed or tapped finish, and the starter's mark that a boat withdrew or didn't finish are saved as they were sent. A finish or a mark changes no other boat's. A tap never replaces an outcome, and withdrawing or coming back never changes a result. A race is only called off with the clock that the starter saw. Adding a guest, and the estimate that comes with an added boat, are only tested for this.
 
 **Where the proofs stop.** They take the word of Stet's libraries for how rows are stored, and for who is calling and in what role. They cover calls that return, so they don't rule out a panic. The rules would also hold of a server that refused every change, so that fair requests are accepted is only tested. Rows that an earlier release saved are checked at start-up against their types, and for two of the rules: a finish follows its start, and nobody has two starts.
 
 **Only tested:** who may read what, the race clock, a paddler's own screen and count of wins, accounts, and all that the page draws.
 
-- The scenes use the real page and server as several people, with stale screens, simultaneous calls, lost replies and restarts. The clock hasn't been tried on real phones.
+- The scenes use the real page and server as several people, with stale screens, simultaneous calls, lost replies and restarts.
+- src/taps.tests tries the desk with several fingers, a clock that steps back, and outages with a reload or a closed tab. That's in Chromium and a simulated browser, and the clock hasn't been tried on real phones. Two phones' clocks, or one's before and after a reload, may differ by the time that a call to the server takes, so have one phone tap a close finish.
 - src/season.tests plays random seasons against a plain model, with changes of craft, corrections, moved dates, withdrawals, late entries and called-off races. The two have to accept the same steps, and give the same starts, winners and expected times.
 - src/access.tests tries every route as someone who is signed out, as a resident and as a starter. It also changes the email address of a paddler who has a race at each stage, and checks that no reply to a resident or a visitor differs. Besides that, package.stet lets only the code for accounts look up a member's record.
 
