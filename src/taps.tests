@@ -289,3 +289,18 @@ test "a tap that was saved with no reply doesn't come back when its finish is co
     expect desk.count(css(".unsaved-taps")) == 0
   })
 }
+
+test "a phone whose storage is full still shows a tap that wasn't saved, and can save it" {
+  play(() => {
+    fleet = sprint()
+    desk = desk_at_the_finish(fleet)
+    desk.set_storage_full(true)
+    desk.set_network(:offline)
+    desk.press_in("Finish Bo", "enter")
+    wait(40s)
+    expect desk.screen().contains("You tapped Bo at 0:25.0.")
+    desk.set_network(:ok)
+    desk.click("Save these taps")
+    expect becomes_true(2s, () => whole_seconds(fleet) == ["Bo 25"])
+  })
+}
