@@ -32,6 +32,18 @@ pub fn published_fleet() -> Fleet {
   fleet
 }
 
+// This race is due at 10:00, an hour into the scene. Bo leaves at 0:00 and Ann at 7:00, and both
+// are expected at 25:00.
+pub data Pair { race: Text, due: Moment, starter: TestClient, ann: TestClient, bo: TestClient }
+
+pub fn published_pair() -> Pair {
+  starter = signed_in("admin")
+  race = scheduled(starter, day: 1)
+  (ann, bo) = (entrant(starter, race, "Ann", "18:00"), entrant(starter, race, "Bo", "25:00"))
+  publish_list(starter, race)
+  Pair { due: starter.send(Server.sheets.one(race)).details.starts_at, race, starter, ann, bo }
+}
+
 test "the starter publishes the list once, even if the reply is lost" with test_tabs {
   play(() => {
     Fleet { race, starter, ann, .. } = signed_up_fleet()
