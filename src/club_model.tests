@@ -3,8 +3,8 @@
 import ../share/craft { Craft }
 import ./state { Outcome }
 
-// The paddler sends `sign_up`, `withdraw` and `rejoin`, and a starter sends the rest. Day 0 is
-// later today.
+// The paddler sends `sign_up`, `withdraw` and `rejoin`, and a starter sends the rest. Each step
+// takes a second.
 pub type Step =
   | schedule(day: Int)
   | move(race: Int, day: Int)
@@ -17,7 +17,11 @@ pub type Step =
   | rejoin(race: Int, paddler: Int)
   | start_clock(race: Int)
   | record(race: Int, paddler: Int, outcome: Outcome?)
+  | wait(seconds: Int)
   | restart
+
+// Times are in seconds from the midnight that begins day 0. Races are at six in the evening.
+pub fn due_on(day: Int) -> Int { (24 * day + 18) * 3_600 }
 
 // `basis` is three times, newest first, or one estimate.
 pub data ModelBoat {
@@ -37,7 +41,11 @@ pub data ModelRace {
   boats: List<ModelBoat> = [],
 }
 
-pub data Club { races: List<ModelRace> = [], estimates: Map<(Int, Craft), Int> = Map() }
+pub data Club {
+  now: Int = 10 * 3_600,
+  races: List<ModelRace> = [],
+  estimates: Map<(Int, Craft), Int> = Map(),
+}
 
 pub fn middle(basis: [Int]) -> Int { basis.sorted()[basis.size / 2] }
 
@@ -51,7 +59,13 @@ fn ModelRace.has_results(self) -> Bool {
   @boats.any(it => it.outcome is some(:finished(_) | :did_not_finish))
 }
 
-fn ModelRace.has_begun(self) -> Bool { @is_timed or @has_results() }
+pub fn ModelRace.has_begun(self) -> Bool { @is_timed or @has_results() }
+
+pub fn Club.is_due(self, day: Int) -> Bool { due_on(day) <= @now }
+
+fn Club.is_up_to_the_starter(self, race: Int) -> Bool {
+  @races[race].is_published() and (@is_due(@races[race].day) or @races[race].has_begun())
+}
 
 pub fn ModelRace.is_over(self) -> Bool { @has_begun() and @boats.all(it => it.outcome is not none) }
 
@@ -96,15 +110,16 @@ pub fn Club.start_list(self, race: Int) -> List<ModelBoat> {
   boats
 }
 
-// Returns false if the step should be refused, and then changes nothing.
+// Returns false if the step should be refused, and then changes nothing but the time.
 pub fn Club.take_step(edit self, step: Step) -> Bool {
+  @now += 1
   match step {
     :schedule(day) => {
-      if day < 0 { return false }
+      if @is_due(day) { return false }
       @races.push(ModelRace { day })
     }
     :move(race, day) => {
-      if day < 0 and day != @races[race].day and not @races[race].has_begun() { return false }
+      if @is_due(day) and day != @races[race].day and not @races[race].has_begun() { return false }
       @races[race].day = day
     }
     :call_off(race, is_called_off) => {
@@ -117,8 +132,9 @@ pub fn Club.take_step(edit self, step: Step) -> Bool {
       @estimates[(paddler, craft)] = seconds
     }
     :sign_up(number, paddler, craft) => {
+      if @is_due(@races[number].day) { return false }
       edit race = @races[number]
-      if race.is_called_off or race.is_published() or race.day < 0 { return false }
+      if race.is_called_off or race.is_published() { return false }
       race.sign_ups[paddler] = craft
     }
     :add(race, paddler, craft) => {
@@ -133,22 +149,21 @@ pub fn Club.take_step(edit self, step: Step) -> Bool {
       race.boats = boats
     }
     :withdraw(number, paddler) => {
+      if @is_up_to_the_starter(number) { return false }
       edit race = @races[number]
-      if race.is_published() {
-        return not race.has_begun() and race.record(paddler, :withdrawn)
-      }
-
+      if race.is_published() { return race.record(paddler, :withdrawn) }
       if race.is_called_off { return false }
       _ = race.sign_ups.swap_remove(paddler)
     }
     :rejoin(race, paddler) =>
-      return not @races[race].has_begun() and @races[race].record(paddler, none)
+      return not @is_up_to_the_starter(race) and @races[race].record(paddler, none)
     :start_clock(number) => {
       edit race = @races[number]
       if race.is_called_off or not race.is_published() or race.has_begun() { return false }
       race.is_timed = true
     }
     :record(race, paddler, outcome) => return @races[race].record(paddler, outcome)
+    :wait(seconds) => @now += seconds
     :restart => {}
   }
 

@@ -7,7 +7,7 @@ import server/scenarios { TestClient, kill, start }
 import ../share/craft { Craft }
 import ../share/timing { CourseTime, FinishTime, Seconds, Tenths }
 import ./account { id_of, joined, signed_in }
-import ./club_model { Club, Step, middle }
+import ./club_model { Club, Step, due_on, middle }
 import ./entries
 import ./estimates { estimate }
 import ./finishes
@@ -15,7 +15,7 @@ import ./handicap { Basis }
 import ./main { play }
 import ./paddlers
 import ./publishing { publish_list }
-import ./race_clock
+import ./race_clock { wait_until }
 import ./races { call_off_race }
 import ./sheets
 import ./state { Details, Outcome }
@@ -47,6 +47,9 @@ fn season(seed: u64) -> List<Step> {
     }
 
     season.take_step(:publish(race))
+
+    // The race falls due while the paddlers are changing their minds.
+    if season.rng.below(2) == 0 { season.take_step(:wait(due_on(race) - season.club.now - 3)) }
     if season.rng.below(3) == 0 { season.take_step(:start_clock(race)) }
     for paddler in 0..names.size { season.change_mind(race, paddler) }
     season.add_surprises()
@@ -140,16 +143,17 @@ data Dock {
   races: List<Text> = [],
 }
 
+fn moment(seconds: Int) -> Moment {
+  (time.parse("2027-03-01T00:00:00Z") else never) + 1s * seconds
+}
+
 fn details_on(day: Int) -> Details {
-  Details {
-    name: "Pursuit",
-    starts_at: (time.parse("2027-03-01T18:00:00Z") else never) + 24h * day,
-    notes: "",
-  }
+  Details { name: "Pursuit", starts_at: moment(due_on(day)), notes: "" }
 }
 
 // `club` is as it was before the step, and stands for what's on the sender's screen.
 fn Dock.send(edit self, club: Club, step: Step) {
+  wait_until(moment(club.now + 1))
   match step {
     :schedule(day) => @races.push(@starter.send(Server.races.schedule(details_on(day))))
     :move(race, day) => {
@@ -184,6 +188,7 @@ fn Dock.send(edit self, club: Club, step: Step) {
         @starter.send(Server.finishes.mark(@races[race], @ids[paddler], Seen.of(was), outcome))
       }
     }
+    :wait(_) => {}
     :restart => {
       kill()
       start([])
@@ -269,6 +274,7 @@ type Event =
   | withdrawal_from_a_list
   | comeback
   | withdrawal_refused
+  | withdrawal_when_due
   | dead_heat
 
 fn Club.bases(self) -> List<List<Int>> {
@@ -288,12 +294,20 @@ fn has_happened(event: Event, before: Club, step: Step, after: Club) -> Bool {
       before.races[race].is_over() and before.bases() != after.bases()
     (:new_date_that_matters, :move(_, _)) => before.bases() != after.bases()
     (:late_entry, :add(race, _, _)) => after.races[race].boats.size > before.races[race].boats.size
-    (:late_entry_under_way, :add(race, _, _)) => before.races[race].is_timed and before != after
-    (:late_entry_refused, :add(race, _, _)) => before.races[race].is_published() and before == after
+    (:late_entry_under_way, :add(race, _, _)) =>
+      before.races[race].is_timed and before.races != after.races
+    (:late_entry_refused, :add(race, _, _)) =>
+      before.races[race].is_published() and before.races == after.races
     (:withdrawal_from_a_list, :withdraw(race, _)) =>
       before.races[race].boats != after.races[race].boats
-    (:comeback, :rejoin(_, _)) => before != after
+    (:comeback, :rejoin(_, _)) => before.races != after.races
     (:withdrawal_refused, :withdraw(race, _)) => before.races[race].is_over()
+    (:withdrawal_when_due, :withdraw(number, paddler)) => {
+      race = before.races[number]
+      after.is_due(race.day)
+        and not race.has_begun()
+        and race.boats.any(it => it.paddler == paddler)
+    }
     (:dead_heat, :record(race, _, _)) => after.races[race].winners().size > 1
     else => false
   }

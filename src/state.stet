@@ -243,10 +243,15 @@ pub State is saved_state.Stored {
       tx.keeps_rule("a resident only withdraws themselves", is_starter or own_outcomes)
     proved require kept_outcomes
 
-    before_the_race = is_starter
-      or outcomes.all_changes(before.outcomes, (key, _, _) => not before.has_begun(key.0))
-    kept_withdrawals =
-      tx.keeps_rule("once a race has begun, only the starter records who withdrew", before_the_race)
+    before_the_race = is_starter or outcomes.all_changes(before.outcomes, (key, _, _) => {
+      race = before.races.get(key.0) else return false
+      tx.now < race.details.starts_at and not before.has_begun(key.0)
+    })
+
+    kept_withdrawals = tx.keeps_rule(
+      "once a race is due or has begun, only the starter records who withdrew",
+      before_the_race,
+    )
     proved require kept_withdrawals
 
     race_is_on =

@@ -20,9 +20,13 @@ fn sample() -> State {
   db.races.insert("open", race_in(1ms))
   db.races.insert("pair", race_in(1h))
   db.races.insert("due", race_in(0s))
-  for id in ["published", "timed", "swamped", "finishing"] {
+  for id in ["published", "nearly_off", "off", "timed", "swamped", "finishing"] {
     db.races.insert(id, Race {
-      ..race_in(1h),
+      ..race_in(match id {
+        "nearly_off" => 1ms
+        "off" => 0s
+        else => 1h
+      }),
       clock_zero: if id == "timed" { Moment.epoch() } else { none },
     })
 
@@ -144,7 +148,7 @@ test "not even the starter changes the craft of someone else's sign-up" {
   expect is_allowed("sam", db => db.entries.remove(("open", "ann")))
 }
 
-test "once a race is due, a resident can still withdraw, but only the starter signs anyone up" {
+test "once an unpublished race is due, a resident can leave, but only the starter signs anyone up" {
   expect is_allowed("ann", db => db.entries.remove(("due", "ann")))
   expect not is_allowed("ann", db => db.entries.put(("due", "ann"), :rowboat))
   expect is_allowed("sam", db => db.entries.put(("due", "bo"), :kayak))
@@ -195,8 +199,13 @@ test "a resident only withdraws themselves" {
   expect is_only_for_starter(db => db.outcomes.remove(("published", "bo")))
 }
 
-test "once the clock is started or a boat has a result, only the starter records who withdrew" {
-  id = each("timed", "swamped", "finishing")
+test "a resident may withdraw or come back until the last moment before the race is due" {
+  expect is_allowed("ann", db => db.outcomes.put(("nearly_off", "ann"), :withdrawn))
+  expect is_allowed("bo", db => db.outcomes.remove(("nearly_off", "bo")))
+}
+
+test "once a race is due, on the clock or has a result, only the starter records who withdrew" {
+  id = each("off", "timed", "swamped", "finishing")
   expect is_only_for_starter(db => db.outcomes.put((id, "ann"), :withdrawn))
   expect is_allowed("sam", db => db.outcomes.remove((id, "bo")))
   expect not is_allowed("bo", db => db.outcomes.remove((id, "bo")))
