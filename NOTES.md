@@ -2,7 +2,6 @@
 
 ## Open questions about the spec
 
-- **When has a race begun, if the starter uses a stopwatch?** The app only knows once a result is entered. Until then a resident can withdraw, even after crossing the line. The desk shows them as withdrawn and the starter can still type in their finish, but otherwise the time is dropped and someone else may win. We could end a resident's withdrawals when the race is due.
 - **May a late entry be given a start that the clock has already passed?** It is, so that the starter can record a boat that left on time but wasn't listed. If the boat really leaves late, the delay counts in its time and can slow its later handicap. We could refuse such an entry.
 - **What if a race is run on another day than it's dated?** The date decides the "last three" until the starter corrects it. So a time from a race that's dated next year stays among them until then. We could date a race by when it begins.
 - **May two paddlers have the same name?** Only a new guest is refused one that's in use. A resident can join under one, or change to one at any time, and then nothing on the start list or the desk but their craft and start tells the two apart. We could refuse that too.
@@ -33,7 +32,7 @@ The race:
 - A published start never shifts or disappears, even if someone withdraws or an old time is corrected.
 - Nobody has two starts in one race.
 - A finish belongs to a boat on the start list, and comes after that boat's start.
-- Once a race has begun, only the starter records who withdrew.
+- Once a race with a published list is due or has begun, only a starter changes who withdrew from it.
 - A race is never removed, since everyone's times rest on it.
 - First across the line wins. On one open desk, a boat that's tapped later never gets an earlier finish.
 - A tap stays on the starter's device until it's saved or they discard it.
@@ -49,6 +48,7 @@ The race:
 - A list can't be published while it's empty, or while anyone who has signed up has no expected time.
 - A late entry joins a published list only if it's no slower than the slowest boat on it, since nobody else's start may move.
 - If the slowest boat withdraws from a published list, nobody leaves at zero. A boat that withdrew can come back, to the same start.
+- A resident may withdraw from a published list, or come back, until the race is due or has begun, and again if it's moved later before it begins. From then until they have a result or the race is over, their screen says to tell the starter. They can leave an unpublished race at any time.
 - A race has begun once its clock is started, or a boat has a result.
 - A race is over, and has a winner, when every boat has finished, failed to finish or withdrawn. Boats that finish in the same tenth share a place.
 - The race clock counts down from ten seconds. A finish is timed at the tap, and a second tap doesn't replace it. A finger is timed as it lands, and several may be down at once.

@@ -4,6 +4,8 @@ A web app for a floating home community's paddling race. Slower boats leave firs
 
 Residents sign up in a kayak, on a paddleboard or in a rowboat. Each is expected to take the middle of their last three times in that craft, or else an estimate that the starter has approved. The starter publishes the start list, and then taps each boat across the line on the race clock, or types in the finishes from a stopwatch. A chart shows how close it was. NOTES.md has the rules, and the open questions.
 
+A resident can't withdraw from a published list once the race is due or has begun, so nobody can dodge a fast time after crossing the line. **A stopwatch race that's run early isn't covered,** since until it's due or a result is typed, the app can't tell that it has begun.
+
 ## Starting it
 
     ADMIN_EMAIL=you@example.com ADMIN_PASSWORD=a-long-password stet run --watch
@@ -20,7 +22,7 @@ Open http://127.0.0.1:8081 and sign in with those. The admin can run races, and 
 
 - Only a starter can approve an estimate, change a race, publish a start, or enter, correct or remove a finish. An approval names the starter who gave it.
 - A resident changes nobody's name, sign-up, suggested estimate or withdrawal but their own. Not even a starter changes the craft of someone else's sign-up, though they can withdraw it and add another.
-- A resident can't sign up once a race is due, or withdraw or come back once its clock is started or a boat has a result. Nobody changes the sign-ups once the list is published.
+- A resident can't sign up once a race is due, or withdraw from its published list or come back once it's due, its clock is started or a boat has a result. Nobody changes the sign-ups once the list is published.
 - A list is published with one start for each person who signed up, in the craft of their sign-up, and with no others. Nobody has two starts in a race, even by a late entry.
 - Each start, whether published or added late, comes from that paddler's last three times in that craft if they have three, and otherwise from the estimate that's approved for them in that craft.
 - A published start is never changed or removed.

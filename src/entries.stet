@@ -6,6 +6,7 @@ import ../share/timing { CourseTime }
 import ./access
 import ./history
 import ./progress
+import ./roles
 import ./state { State }
 
 // Signing up again changes the craft. Someone who is new to a craft sends an `estimate` too.
@@ -49,7 +50,7 @@ export mutation withdraw(edit db: State, edit tx: Tx, race_id: Text, paddler_id:
   access.check_self_or_starter(tx, paddler_id, "withdraw someone else")
   _ = access.race_that_is_on(db, race_id)
   if db.start_lists.has(race_id) {
-    check_is_yet_to_race(db, race_id, paddler_id)
+    check_is_yet_to_race(db, tx, race_id, paddler_id)
     db.outcomes.put((race_id, paddler_id), :withdrawn)
   } else {
     db.entries.remove((race_id, paddler_id))
@@ -60,16 +61,22 @@ export mutation rejoin(edit db: State, edit tx: Tx, race_id: Text, paddler_id: T
   claim loses_no_result(old db, db)
 
   access.check_self_or_starter(tx, paddler_id, "bring someone else back")
-  check_is_yet_to_race(db, race_id, paddler_id)
+  check_is_yet_to_race(db, tx, race_id, paddler_id)
   db.outcomes.remove((race_id, paddler_id))
 }
 
 // Otherwise a paddler could dodge a fast time, by withdrawing before the starter had entered it.
-fn check_is_yet_to_race(db: State, race_id: Str, paddler_id: Str) {
+// A stopwatch race may be under way from when it's due, and only the starter knows.
+fn check_is_yet_to_race(db: State, tx: Tx, race_id: Str, paddler_id: Str) {
   _ = access.start(db, race_id, paddler_id)
+  race = access.race(db, race_id)
   has_result = db.outcomes.get((race_id, paddler_id)) is some(:finished(_) | :did_not_finish)
-  if has_result or progress.stage(db, race_id, access.race(db, race_id)).has_begun() {
+  if has_result or progress.stage(db, race_id, race).has_begun() {
     fail calls.invalid("The race has begun, so that's now for the starter to record.")
+  }
+
+  if race.details.starts_at <= tx.now and not roles.is_starter(tx.role) {
+    fail calls.invalid("The race is due, so tell the starter instead.")
   }
 }
 

@@ -2,16 +2,18 @@
 // until a finish is typed, so all that it can go by is when the race was due.
 import calls { Edit }
 import test_tabs { BrowserTab, css }
-import server/scenarios { TestClient, wait }
+import server/scenarios { TestClient, move_clock, wait }
 import ./account { id_of }
 import ./entries
-import ./finishes { enter_finish, mark_boat }
+import ./estimates { course_time }
+import ./finishes { enter_finish }
 import ./main { play }
 import ./publishing { Pair, published_pair }
-import ./race_clock { wait_until }
+import ./race_clock { started, wait_until }
 import ./races { scheduled }
 import ./sheets
 import ./state { Details }
+import ./walk_ups
 
 with scenarios, test_tabs
 
@@ -81,5 +83,50 @@ test "a paddler can leave an unpublished race after it's due" {
     wait_until(due + 6m)
     ann.open_tab("/races/{race}").click("Withdraw")
     expect starter.send(Server.sheets.one(race)).lines.is_empty()
+  })
+}
+
+type Beginning = by_the_clock | by_a_finish
+
+test "in a race that has begun early, a resident's screen says to tell the starter" {
+  beginning = each(Beginning.all)
+  play(() => {
+    Pair { race, starter, ann, bo, .. } = published_pair()
+    starter.send(Server.walk_ups.add_guest(race, "Cy", :kayak, course_time("20")))
+    withdraw(bo, race)
+    (anns, bos) = (ann.open_tab("/races/{race}"), bo.open_tab("/races/{race}"))
+    match beginning {
+      :by_the_clock => _ = started(starter, race)
+      :by_a_finish => enter_finish(starter, race, "Cy", "24:40")
+    }
+
+    wait(1s)
+    expect offers(anns).is_empty() and anns.is_visible("To withdraw now, tell the starter.")
+    expect offers(bos).is_empty() and bos.is_visible("To race after all, tell the starter.")
+  })
+}
+
+test "a starter who is racing can still withdraw and come back once the race is due" {
+  play(() => {
+    Pair { race, due, starter, .. } = published_pair()
+    starter.send(Server.walk_ups.add(race, id_of(starter), :kayak, course_time("20")))
+    wait_until(due + 1m)
+    tab = starter.open_tab("/races/{race}")
+    tab.click("Withdraw")
+    wait(1s)
+    tab.click("Race after all")
+    expect tab.is_visible("You leave at 5:00") and not says_to_tell_the_starter(tab)
+  })
+}
+
+// The date moves on while the page's timers stand still.
+test "a phone that was asleep when the race fell due stops offering a withdrawal" {
+  play(() => {
+    Pair { race, ann, .. } = published_pair()
+    tab = ann.open_tab("/races/{race}")
+    expect offers(tab) == ["Withdraw"]
+    move_clock(1h)
+    wait(1s)
+    expect offers(tab).is_empty()
   })
 }

@@ -7,6 +7,7 @@ import ../../src/paddlers { Standing }
 import ../../src/sheets { Line, Sheet }
 import ./boats { Boat }
 import ./estimate_forms { TimeInput }
+import ./stopwatch { deadline }
 
 // Until the list is published.
 pub view MyEntry(sheet: Sheet, me: Me, standings: List<Standing>, is_open: Bool) {
@@ -62,7 +63,9 @@ pub view MyEntry(sheet: Sheet, me: Me, standings: List<Standing>, is_open: Bool)
 }
 
 // Once the list is published.
-pub view MyStart(sheet: Sheet, line: Line) {
+pub view MyStart(sheet: Sheet, line: Line, is_starter: Bool) {
+  live due = deadline(sheet.details.starts_at)
+  live may_change = is_starter or not @due.has_passed
   live ahead =
     sheet.lines.last_where(it => it.leaves_at < line.leaves_at and it.outcome != :withdrawn)
 
@@ -73,9 +76,6 @@ pub view MyStart(sheet: Sheet, line: Line) {
         <h2>"You've withdrawn"</h2>
         <p>"Your start at {clock(line.leaves_at)} is still yours if you change your mind."</p>
       </div>
-      <button on.click={await Server.entries.rejoin(sheet.id, line.paddler_id)}>
-        "Race after all"
-      </button>
     } else {
       <div class="words">
         <h2>"You leave at {clock(line.leaves_at)}"</h2>
@@ -88,11 +88,25 @@ pub view MyStart(sheet: Sheet, line: Line) {
           "Go around in under {clock(line.expected)} to beat the clock."
         </p>
       </div>
+    }
+    if not @may_change {
+      <TellTheStarter line={line}/>
+    } else if line.outcome == :withdrawn {
+      <button on.click={await Server.entries.rejoin(sheet.id, line.paddler_id)}>
+        "Race after all"
+      </button>
+    } else {
       <button on.click={await Server.entries.withdraw(sheet.id, line.paddler_id)}>
         "Withdraw"
       </button>
     }
   </section>
+}
+
+// Takes the place of a resident's buttons once the race is due or has begun.
+pub view TellTheStarter(line: Line) {
+  if line.outcome is none { <p>"To withdraw now, tell the starter."</p> }
+  if line.outcome == :withdrawn { <p>"To race after all, tell the starter."</p> }
 }
 
 view SignUpForm(race_id: Text, current: Craft?, standings: List<Standing>, on.close) {

@@ -7,7 +7,7 @@ import ../../src/sheets { Sheet }
 import ./chase { ChasePreview, LiveChase }
 import ./estimate_forms { RequestList }
 import ./layout { Shell }
-import ./my_entry { MyEntry, MyStart }
+import ./my_entry { MyEntry, MyStart, TellTheStarter }
 import ./results { RaceResults }
 import ./start_table { StartTable }
 import ./starter_tools { StarterTools, WithdrawButton }
@@ -19,6 +19,7 @@ view RaceScreen(id: Text) at "/races/{id}" in Shell {
   live sheet = await Server.sheets.one(id)
   var opened_at = Clock.now()
   live is_due = @sheet.details.starts_at <= @opened_at
+  live my_line = @sheet.lines.first_where(it => it.paddler_id == @me.id)
 
   <title>{@sheet.details.name}</title>
   <main class="flow">
@@ -44,12 +45,15 @@ view RaceScreen(id: Text) at "/races/{id}" in Shell {
         if @sheet.stage is :racing and @sheet.clock_zero is some(zero) {
           <LiveChase lines={@sheet.lines} zero={zero} my_id={@me.id}/>
         }
+        if @sheet.stage is :racing and not @me.is_starter and @my_line is some(line) {
+          <TellTheStarter line={line}/>
+        }
         <RaceResults sheet={@sheet} my_id={@me.id}/>
         <StartList sheet={@sheet} me={@me}/>
       }
       :published => {
-        if @sheet.lines.first_where(it => it.paddler_id == @me.id) is some(line) {
-          <MyStart sheet={@sheet} line={line}/>
+        if @my_line is some(line) {
+          <MyStart sheet={@sheet} line={line} is_starter={@me.is_starter}/>
         } else if not @me.is_starter {
           <p class="alert">"Sign-ups have closed. Ask the starter about a late entry."</p>
         }

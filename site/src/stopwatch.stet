@@ -1,4 +1,4 @@
-// Reads the race clock on this device.
+// Reads the race clock on this device, and watches for a race to fall due.
 import ../../share/timing { Tenths }
 import ../../src/race_clock
 
@@ -48,6 +48,33 @@ pub helper stopwatch(zero: Moment) {
       @skew = corrected(@skew else 0s, asked_at, answer, Clock.now())
       @now = server_now()
       await sleep(20s)
+    }
+  }
+}
+
+// `at` is by the server's clock, as a stopwatch's zero is.
+pub helper deadline(at: Moment) {
+  var skew = 0s
+  var now = Clock.now()
+
+  pub live has_passed = at <= @now + @skew
+
+  task set_clock {
+    asked_at = Clock.now()
+
+    // With no answer, the device's own clock has to do.
+    answer = await Server.race_clock.server_time() catch _ { return }
+    @skew = corrected(0s, asked_at, answer, Clock.now())
+  }
+
+  // One long sleep wouldn't count the time that a phone spends asleep itself.
+  task tick {
+    restart on at, @skew
+
+    loop {
+      @now = Clock.now()
+      if @has_passed { return }
+      await sleep(min(at - (@now + @skew), 1s))
     }
   }
 }
