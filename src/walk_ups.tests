@@ -2,11 +2,13 @@ import test_tabs { css }
 import server/scenarios { wait }
 import ./account { id_of, joined }
 import ./entries { starts }
-import ./estimates { approve_time, course_time }
+import ./estimates { approve_time, course_time, estimate }
 import ./finishes { enter_finish }
 import ./main { play }
+import ./paddlers
 import ./people
-import ./publishing { Fleet, published_fleet, signed_up_fleet }
+import ./publishing { Fleet, Pair, published_fleet, published_pair, signed_up_fleet }
+import ./race_clock { started, wait_until }
 import ./sheets
 
 with scenarios
@@ -59,6 +61,43 @@ test "a late entry that's slower than the slowest boat is refused, and leaves no
     ) fails e and e.message.ends_with("expected in 25:00 or less.")
     starter.send(Server.walk_ups.add_guest(race, "Gus", :kayak, course_time("25:00")))
     expect starts(starter, race) == ["Bo 0", "Gus 0", "Cy 210", "Ann 420"]
+  })
+}
+
+test "a late entry whose start the clock has reached is refused, and leaves nothing behind" {
+  play(() => {
+    Pair { race, starter, .. } = published_pair()
+    eve = id_of(joined("Eve"))
+    wait_until(started(starter, race) + 3m)
+    for (time, start) in [("23:00", "2:00"), ("22:00", "3:00")] {
+      expect starter.send(Server.walk_ups.add_guest(race, "Dee", :kayak, course_time(time))) fails e
+        and e.message.contains("would have been {start}")
+    }
+
+    expect not starter.send(Server.paddlers.everyone()).any(it => it.name == "Dee")
+    starter.send(Server.walk_ups.add_guest(race, "Dee", :kayak, course_time("21:00")))
+    expect starter.send(Server.walk_ups.add(race, eve, :kayak, course_time("23:00"))) fails e
+      and e.message.contains("would have been 2:00")
+    expect estimate(starter, eve, :kayak).approved is none
+    expect starts(starter, race) == ["Bo 0", "Dee 240", "Ann 420"]
+  })
+}
+
+test "a late entry can leave at zero until the countdown ends" {
+  play(() => {
+    Pair { race, starter, .. } = published_pair()
+    wait_until(started(starter, race) - 100ms)
+    starter.send(Server.walk_ups.add_guest(race, "Dee", :kayak, course_time("25:00")))
+    expect starts(starter, race) == ["Bo 0", "Dee 0", "Ann 420"]
+  })
+}
+
+test "with no clock, a late entry is taken however long ago the race was due" {
+  play(() => {
+    Pair { race, due, starter, .. } = published_pair()
+    wait_until(due + 5m)
+    starter.send(Server.walk_ups.add_guest(race, "Dee", :kayak, course_time("23:00")))
+    expect starts(starter, race) == ["Bo 0", "Dee 120", "Ann 420"]
   })
 }
 
