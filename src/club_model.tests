@@ -32,11 +32,11 @@ pub data ModelBoat {
   outcome: Outcome? = none,
 }
 
-// There are no `boats` until the list is published.
+// There are no `boats` until the list is published. `zero` is when its running clock reads 0:00.
 pub data ModelRace {
   day: Int,
   is_called_off: Bool = false,
-  is_timed: Bool = false,
+  zero: Int? = none,
   sign_ups: Map<Int, Craft> = Map(),
   boats: List<ModelBoat> = [],
 }
@@ -59,7 +59,7 @@ fn ModelRace.has_results(self) -> Bool {
   @boats.any(it => it.outcome is some(:finished(_) | :did_not_finish))
 }
 
-pub fn ModelRace.has_begun(self) -> Bool { @is_timed or @has_results() }
+pub fn ModelRace.has_begun(self) -> Bool { @zero is not none or @has_results() }
 
 pub fn Club.is_due(self, day: Int) -> Bool { due_on(day) <= @now }
 
@@ -125,7 +125,7 @@ pub fn Club.take_step(edit self, step: Step) -> Bool {
     :call_off(race, is_called_off) => {
       if is_called_off and @races[race].has_results() { return false }
       @races[race].is_called_off = is_called_off
-      if is_called_off { @races[race].is_timed = false }
+      if is_called_off { @races[race].zero = none }
     }
     :approve(paddler, craft, seconds) => {
       if @basis(paddler, craft).size == 3 { return false }
@@ -139,7 +139,7 @@ pub fn Club.take_step(edit self, step: Step) -> Bool {
     }
     :add(race, paddler, craft) => {
       basis = @basis(paddler, craft)
-      return not basis.is_empty() and @races[race].add(paddler, craft, basis)
+      return not basis.is_empty() and @races[race].add(paddler, craft, basis, @now)
     }
     :publish(number) => {
       boats = @start_list(number)
@@ -160,7 +160,7 @@ pub fn Club.take_step(edit self, step: Step) -> Bool {
     :start_clock(number) => {
       edit race = @races[number]
       if race.is_called_off or not race.is_published() or race.has_begun() { return false }
-      race.is_timed = true
+      race.zero = @now + 10
     }
     :record(race, paddler, outcome) => return @races[race].record(paddler, outcome)
     :wait(seconds) => @now += seconds
@@ -170,7 +170,7 @@ pub fn Club.take_step(edit self, step: Step) -> Bool {
   true
 }
 
-fn ModelRace.add(edit self, paddler: Int, craft: Craft, basis: [Int]) -> Bool {
+fn ModelRace.add(edit self, paddler: Int, craft: Craft, basis: [Int], now: Int) -> Bool {
   if @is_called_off or @is_over() or @boats.any(it => it.paddler == paddler) { return false }
   if not @is_published() {
     if @sign_ups.has(paddler) { return false }
@@ -179,7 +179,7 @@ fn ModelRace.add(edit self, paddler: Int, craft: Craft, basis: [Int]) -> Bool {
   }
 
   leaves_at = @boats[0].leaves_at + middle(@boats[0].basis) - middle(basis)
-  if leaves_at < 0 { return false }
+  if leaves_at < 0 or (@zero is some(zero) and now - zero >= leaves_at) { return false }
   @boats.push(ModelBoat { paddler, craft, basis, leaves_at })
   true
 }

@@ -50,7 +50,13 @@ fn season(seed: u64) -> List<Step> {
 
     // The race falls due while the paddlers are changing their minds.
     if season.rng.below(2) == 0 { season.take_step(:wait(due_on(race) - season.club.now - 3)) }
-    if season.rng.below(3) == 0 { season.take_step(:start_clock(race)) }
+    if season.rng.below(3) == 0 {
+      season.take_step(:start_clock(race))
+
+      // The clock then passes a whole minute, when a start from an estimate is likely to be.
+      season.take_step(:wait(60 * season.rng.below(4) + 6))
+    }
+
     for paddler in 0..names.size { season.change_mind(race, paddler) }
     season.add_surprises()
     for boat in copy season.club.races[race].boats {
@@ -153,7 +159,8 @@ fn details_on(day: Int) -> Details {
 
 // `club` is as it was before the step, and stands for what's on the sender's screen.
 fn Dock.send(edit self, club: Club, step: Step) {
-  wait_until(moment(club.now + 1))
+  // A clock is started on the second and read on the half, so a call's own delay never matters.
+  wait_until(moment(club.now + 1) + if step is :start_clock(_) { 0s } else { 500ms })
   match step {
     :schedule(day) => @races.push(@starter.send(Server.races.schedule(details_on(day))))
     :move(race, day) => {
@@ -271,6 +278,7 @@ type Event =
   | late_entry
   | late_entry_under_way
   | late_entry_refused
+  | late_entry_behind_the_clock
   | withdrawal_from_a_list
   | comeback
   | withdrawal_refused
@@ -295,9 +303,14 @@ fn has_happened(event: Event, before: Club, step: Step, after: Club) -> Bool {
     (:new_date_that_matters, :move(_, _)) => before.bases() != after.bases()
     (:late_entry, :add(race, _, _)) => after.races[race].boats.size > before.races[race].boats.size
     (:late_entry_under_way, :add(race, _, _)) =>
-      before.races[race].is_timed and before.races != after.races
+      before.races[race].zero is not none and before.races != after.races
     (:late_entry_refused, :add(race, _, _)) =>
       before.races[race].is_published() and before.races == after.races
+    (:late_entry_behind_the_clock, :add(race, _, _)) => {
+      var untimed = copy before
+      untimed.races[race].zero = none
+      before.races == after.races and not before.races[race].is_over() and untimed.take_step(step)
+    }
     (:withdrawal_from_a_list, :withdraw(race, _)) =>
       before.races[race].boats != after.races[race].boats
     (:comeback, :rejoin(_, _)) => before.races != after.races

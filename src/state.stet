@@ -200,6 +200,30 @@ pub State is saved_state.Stored {
     kept_starts = tx.keeps_rule("a published start never shifts", starts_stay)
     proved require kept_starts
 
+    late_starts_are_ahead = start_lists.all_changes(before.start_lists, (race_id, was, now) => {
+      (some(old_list), some(list)) = (was, now) else return true
+      zero = races.get(race_id)?.clock_zero else return true
+      list.starts.all(it => old_list.starts.has(it) or tx.now < zero + 1s * it.leaves_at)
+    })
+
+    kept_late_starts = tx.keeps_rule(
+      "no late entry gets a start that the running clock has reached",
+      late_starts_are_ahead,
+    )
+    proved require kept_late_starts
+
+    // So the starts that are published together are all ahead of it too.
+    clock_counts_down = races.all_changes(before.races, (id, was, now) => {
+      zero = now?.clock_zero else return true
+      was?.clock_zero == zero or (before.start_lists.has(id) and tx.now < zero)
+    })
+
+    kept_countdown = tx.keeps_rule(
+      "a clock is only started once the list is published, and from before zero",
+      clock_counts_down,
+    )
+    proved require kept_countdown
+
     all_approved = all_new_boats(before, after, boat => {
       :estimate(seconds) = boat.basis else return true
       approvals.get((boat.paddler_id, boat.craft.name))?.seconds == seconds

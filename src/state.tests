@@ -34,6 +34,8 @@ fn sample() -> State {
     db.outcomes.insert((id, "bo"), :withdrawn)
   }
 
+  db.races.insert("running", Race { ..race_in(1h), clock_zero: Moment.epoch() - 400s })
+  db.start_lists.insert("running", list(boats()))
   db.races.insert("stormy", Race { ..race_in(1h), is_called_off: true })
   db.start_lists.insert("stormy", list(boats()))
   db.outcomes.insert(("swamped", "di"), :did_not_finish)
@@ -190,6 +192,27 @@ test "not even the starter can shift or remove a published start" {
   ] {
     expect broken_rule("sam", db => db.start_lists.put("published", changed)) == rule
   }
+}
+
+// The clock reads 6:40, which is the start of a boat that's expected in 13:20.
+test "no late entry gets a start that the running clock has reached" {
+  for seconds in [799, 800, 801] {
+    broken = broken_rule("sam", db => {
+      db.approvals.put(("cy", "kayak"), Approval { seconds: Seconds(seconds), starter_id: "sam" })
+      db.start_lists.put("running", list(boats() + [kayak("cy", Seconds(seconds))]))
+    })
+
+    rule = "no late entry gets a start that the running clock has reached"
+    expect if seconds < 800 { broken is none } else { broken == rule }
+  }
+}
+
+test "a clock is only started once the list is published, and from before zero" {
+  counting_down = Race { ..race_in(1h), clock_zero: Moment.epoch() + 1ms }
+  at_zero = Race { ..race_in(1h), clock_zero: Moment.epoch() }
+  expect is_allowed("sam", db => db.races.put("published", counting_down))
+  expect not is_allowed("sam", db => db.races.put(each("open", "new"), counting_down))
+  expect not is_allowed("sam", db => db.races.put(each("published", "running"), at_zero))
 }
 
 test "a resident only withdraws themselves" {
