@@ -2,7 +2,6 @@
 
 ## Open questions about the spec
 
-- **May a late entry be given a start that the clock has already passed?** It is, so that the starter can record a boat that left on time but wasn't listed. If the boat really leaves late, the delay counts in its time and can slow its later handicap. We could refuse such an entry.
 - **What if a race is run on another day than it's dated?** The date decides the "last three" until the starter corrects it. So a time from a race that's dated next year stays among them until then. We could date a race by when it begins.
 - **May two paddlers have the same name?** Only a new guest is refused one that's in use. A resident can join under one, or change to one at any time, and then nothing on the start list or the desk but their craft and start tells the two apart. We could refuse that too.
 - **Should hundredths decide a close finish?** They're dropped, so 24:31.51 and 24:31.59 share the win, though one was first across the line. We could keep them.
@@ -31,6 +30,7 @@ The race:
 - Every boat's start plus its expected time comes to the same finish.
 - A published start never shifts or disappears, even if someone withdraws or an old time is corrected.
 - Nobody has two starts in one race.
+- Nobody is given a start that the running clock has reached.
 - A finish belongs to a boat on the start list, and comes after that boat's start.
 - Once a race with a published list is due or has begun, only a starter changes who withdrew from it.
 - A race is never removed, since everyone's times rest on it.
@@ -46,7 +46,7 @@ The race:
 - A race can't be scheduled or moved into the past, but once it has begun its date can be corrected to any time.
 - Residents can sign up or change craft until the list is published or the race is due, whichever is first. The starter can add a boat until the race is over, but not for someone who is already signed up.
 - A list can't be published while it's empty, or while anyone who has signed up has no expected time.
-- A late entry joins a published list only if it's no slower than the slowest boat on it, since nobody else's start may move.
+- A late entry joins a published list only if it's no slower than the slowest boat on it, since nobody else's start may move. If the clock has reached its start, the refusal says what that would have been, and nothing is saved. A clock runs until it's reset or the race is called off. With no clock, it doesn't matter when the race was due.
 - If the slowest boat withdraws from a published list, nobody leaves at zero. A boat that withdrew can come back, to the same start.
 - A resident may withdraw from a published list, or come back, until the race is due or has begun, and again if it's moved later before it begins. From then until they have a result or the race is over, their screen says to tell the starter. They can leave an unpublished race at any time.
 - A race has begun once its clock is started, or a boat has a result.

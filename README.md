@@ -26,6 +26,7 @@ Open http://127.0.0.1:8081 and sign in with those. The admin can run races, and 
 - A list is published with one start for each person who signed up, in the craft of their sign-up, and with no others. Nobody has two starts in a race, even by a late entry.
 - Each start, whether published or added late, comes from that paddler's last three times in that craft if they have three, and otherwise from the estimate that's approved for them in that craft.
 - A published start is never changed or removed.
+- A late entry never gets a start that the running clock has reached. A clock is only started once the list is published, and from before zero.
 - A finish belongs to a boat on the start list, and is at least a second after its start.
 - A race is never removed. One that has results isn't called off and keeps its clock, and no boat's outcome changes in one that's called off.
 

@@ -156,7 +156,8 @@ test "whatever happens during a race, each boat's button stays where it is on a 
   play(() => {
     fleet = sprint()
     Fleet { race, starter, .. } = copy fleet
-    desk = desk_at_the_finish(fleet)
+    zero = started(starter, race)
+    desk = starter.open_tab("/races/{race}/desk")
     desk.resize(390, 740)
     first_spots = spots(desk, ["Bo", "Ann", "Cy"])
     starter.send(Server.walk_ups.add_guest(race, "Gus", :kayak, course_time("0:30")))
@@ -165,6 +166,7 @@ test "whatever happens during a race, each boat's button stays where it is on a 
 
     later_spots = spots(desk, ["Bo", "Ann", "Cy", "Gus"])
     starter.send(Server.walk_ups.add_guest(race, "Al", :kayak, course_time("0:40")))
+    wait_until(zero + 25s)
     rename(fleet.ann, "Ann", "Zoe")
     mark_boat(starter, race, "Bo", :withdrawn)
     enter_finish(starter, race, "Cy", "0:26")

@@ -1,5 +1,6 @@
 // The starter adds a boat for someone else: a neighbor who asks on the dock, or a guest with no
-// account. That can be after the list is published, as long as no other start has to move.
+// account. That can be after the list is published, as long as no other start has to move, and the
+// clock hasn't reached this one.
 import calls
 import unicode
 import server/backend { Tx }
@@ -40,7 +41,7 @@ export mutation add(
     estimates.save_approval(edit db, tx, paddler_id, craft, time.seconds)
   }
 
-  add_boat(edit db, race_id, paddler_id, craft)
+  add_boat(edit db, tx, race_id, paddler_id, craft)
 }
 
 export mutation add_guest(
@@ -59,29 +60,41 @@ export mutation add_guest(
   paddler_id = tx.new_id()
   db.names.insert(paddler_id, name)
   estimates.save_approval(edit db, tx, paddler_id, craft, estimate.seconds)
-  add_boat(edit db, race_id, paddler_id, craft)
+  add_boat(edit db, tx, race_id, paddler_id, craft)
 }
 
-fn add_boat(edit db: State, race_id: Str, paddler_id: Str, craft: Craft) {
+fn add_boat(edit db: State, tx: Tx, race_id: Str, paddler_id: Str, craft: Craft) {
   race = access.race_that_is_on(db, race_id)
   if progress.stage(db, race_id, race) is :finished { fail calls.invalid("This race is over.") }
   basis = history.basis(db, paddler_id, craft)
     else fail calls.invalid("Say how long they'll take.", field: "estimate")
   match db.start_lists.get(race_id) {
-    some(list) =>
-      db.start_lists.put(race_id, with_late_entry(list, Boat { paddler_id, craft, basis }))
+    some(list) => {
+      boat = Boat { paddler_id, craft, basis }
+      db.start_lists.put(race_id, with_late_entry(list, boat, race.clock_zero, tx.now))
+    }
     none if db.entries.has((race_id, paddler_id)) =>
       fail calls.invalid("They've already signed up for this race.")
     none => db.entries.insert((race_id, paddler_id), craft)
   }
 }
 
-fn with_late_entry(list: StartList, boat: Boat) -> StartList {
+fn with_late_entry(list: StartList, boat: Boat, clock_zero: Moment?, now: Moment) -> StartList {
   if list.start_of(boat.paddler_id) is not none {
     fail calls.invalid("They already have a start in this race.")
   }
 
-  list.joined_by(boat) else fail calls.invalid(
+  joined = list.joined_by(boat) else fail calls.invalid(
     "They'd have to leave before zero. A late entry has to be expected in {clock(list.finish_at)} or less."
   )
+
+  // Otherwise their wait on the dock would count in their time.
+  leaves_at = list.finish_at - boat.basis.expected()
+  if clock_zero is some(zero) and zero + 1s * leaves_at <= now {
+    fail calls.invalid(
+      "Their start would have been {clock(leaves_at)}, which the race clock has already reached."
+    )
+  }
+
+  joined
 }
