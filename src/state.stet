@@ -1,5 +1,6 @@
 // What the server saves, and the rules that it follows. Rows are held in memory, and each change is
 // synced to a log on disk before the reply is sent.
+import unicode
 import server/members
 import server/saved_state
 import server/store
@@ -77,6 +78,22 @@ pub fn State.sign_ups(self, race_id: Str) -> List<(Text, Craft)> {
   @entries.all().under(race_id).to_list().map(((key, craft)) => (copy key.1, craft))
 }
 
+// Names are the same if they differ only in case, in the spaces around them, or in how an accent
+// was typed.
+pub fn State.has_name(self, paddler_id: Str, name: Str) -> Bool {
+  // The mutations and the rule that checks them both call these two, so each has a claim.
+  claim result
+    == (@names.row(paddler_id) is some(own) and unicode.name_key(own) == unicode.name_key(name))
+
+  @names.get(paddler_id) is some(own) and unicode.name_key(own) == unicode.name_key(name)
+}
+
+pub fn State.another_has_name(self, paddler_id: Str, name: Str) -> Bool {
+  claim result == any other_id: Text { other_id != paddler_id and @has_name(other_id, name) }
+
+  @names.all().keys().any(id => id != paddler_id and @has_name(id, name))
+}
+
 fn State.has_begun(self, race_id: Str) -> Bool {
   @races.get(race_id)?.clock_zero is not none or progress.has_results(self, race_id)
 }
@@ -116,6 +133,19 @@ pub State is saved_state.Stored {
     kept_names =
       tx.keeps_rule("only the starter can set someone else's name", is_starter or only_own_name)
     proved require kept_names
+
+    // This isn't an invariant, since older data may have duplicates.
+    names_are_free = names.all_changes(before.names, (id, was, now) => {
+      name = now else return true
+
+      // Only the settings add someone who is an admin from the start, and in their own name.
+      is_from_settings = was is none and id == tx.user_id and tx.role == Role.admin.rank()
+      is_from_settings or before.has_name(id, name) or not after.another_has_name(id, name)
+    })
+
+    kept_names_free =
+      tx.keeps_rule("no request gives a paddler a name that another has", names_are_free)
+    proved require kept_names_free
 
     // ## Races
 

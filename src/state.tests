@@ -11,7 +11,10 @@ fn race_in(delay: Duration) -> Race {
 
 fn sample() -> State {
   var db = State {}
-  db.names.insert("ann", "Ann")
+  for (id, name) in [("ann", "Ann"), ("old_ann", "Ann"), ("zoe", "Zoé"), ("al", "Al")] {
+    db.names.insert(id, UserName(name))
+  }
+
   for (id, seconds) in [("ann", 900), ("cy", 700), ("ed", 1_300), ("vi", 800)] {
     db.approvals.insert((id, "kayak"), Approval { seconds: Seconds(seconds), starter_id: "sam" })
   }
@@ -67,9 +70,15 @@ fn boats() -> List<Boat> { [kayak("ann", 900), kayak("bo", 1_200), kayak("di", 6
 
 fn list(entered: [Boat]) -> StartList { start_list.stagger(entered) else panic("no boats") }
 
-// Returns the first rule that `user_id` would break by this edit to the sample. Sam is the starter.
+// Returns the first rule that `user_id` would break by this edit to the sample. Sam is the starter,
+// and Al and Ada are admins.
 fn broken_rule(user_id: Str, make_edit: fn(edit State)) -> Text? {
-  role: Role = if user_id == "sam" { :starter } else { :resident }
+  role: Role = match user_id {
+    "sam" => :starter
+    "al" | "ada" => :admin
+    else => :resident
+  }
+
   before = sample()
   var after = copy before, tx = saved_state.fake_tx(user_id, Moment.epoch(), role.rank())
   make_edit(edit after)
@@ -92,6 +101,25 @@ fn is_only_for_starter(make_edit: fn(edit State)) -> Bool {
 test "only the starter can set someone else's name" {
   expect is_allowed("ann", db => db.names.put("ann", "Annie"))
   expect is_only_for_starter(db => db.names.put("bo", "Bob"))
+}
+
+test "no request gives a paddler a name that another has" {
+  rule = "no request gives a paddler a name that another has"
+  name: UserName = each("Zoé", " ZOÉ ", "Zoe\u{301}")
+  for (sender, id) in [("ann", "ann"), ("bo", "bo"), ("sam", "sam"), ("al", "al"), ("al", "bo")] {
+    expect broken_rule(sender, db => db.names.put(id, name)) == rule
+  }
+
+  expect is_allowed("zoe", db => db.names.put("zoe", name))
+  expect is_allowed("ann", db => db.names.put("ann", "Zoe"))
+  expect broken_rule("sam", db => {
+    for id in ["bo", "cy"] { db.names.put(id, "Flo") }
+  }) == rule
+}
+
+test "a name that's already shared can be kept, and the settings' admin can have any" {
+  expect is_allowed("ann", db => db.names.put("ann", each("Ann", "ANN", "Ann B")))
+  expect is_allowed("ada", db => db.names.put("ada", "Ann"))
 }
 
 test "only the starter can schedule or change a race" {
