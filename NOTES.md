@@ -3,7 +3,6 @@
 ## Open questions about the spec
 
 - **What if a race is run on another day than it's dated?** The date decides the "last three" until the starter corrects it. So a time from a race that's dated next year stays among them until then. We could date a race by when it begins.
-- **May two paddlers have the same name?** Only a new guest is refused one that's in use. A resident can join under one, or change to one at any time, and then nothing on the start list or the desk but their craft and start tells the two apart. We could refuse that too.
 - **Should hundredths decide a close finish?** They're dropped, so 24:31.51 and 24:31.59 share the win, though one was first across the line. We could keep them.
 - **What is someone's expected time after only one or two races?** The brief gives "the middle of the last three times, or a first estimate". We take that at its word: the estimate stands until there are three times in that craft. The starter sees the times so far beside it, and can revise it.
 - **Is the course always the same?** We assume so, since times from different races are compared as they are.
@@ -19,6 +18,7 @@ Who may see and do what:
 - A **resident** sees every race, start list, result and paddler's times. They sign themselves up, withdraw themselves, and suggest their own estimates. They can't do any of that for someone else, and they never see anyone's email address.
 - A **starter** also schedules races, signs up or withdraws anyone, approves estimates, publishes start lists, runs the race clock, enters and corrects finishes, corrects names, and invites or disables residents.
 - An **admin** is a starter who also gives out roles.
+- No request gives a paddler a name that another already has.
 
 The race:
 
@@ -55,5 +55,8 @@ The race:
 - The boats' buttons keep their places while the desk is open, and a late entry's goes last.
 - A tap that didn't get through is listed on the desk, and is only sent again when the starter asks. Its boat can't be tapped again meanwhile.
 - A race can't be called off, or its clock reset, while it has results. Calling it off stops the clock, and keeps its boats and starts. A starter who hasn't seen that the clock was started or reset is asked to look again.
-- A guest can't be added under a name that's in use.
+- Names are the same if they differ only in case, in the spaces around them, or in how an accent was typed. One that's in use is refused on joining, inviting, renaming and adding a guest, with a suggestion to add an initial. Someone who is joining is only told once their code is right, and can use that code again.
+- A name stays in use while its paddler is invited or disabled. Deleting an invitation frees it, unless they have an approved estimate.
+- Anyone can keep or recapitalize their own name, even one that they already share, and an invitation can be sent again. Someone who gives up a shared name can't go back to it.
+- An admin who's added by the settings is called "Admin", even if someone else is.
 - A race that isn't over moves to "Past races" twelve hours after it was due.

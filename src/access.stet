@@ -2,6 +2,7 @@
 // a `User`. A mutation asks here before it changes anything, and `State.rules` stops one that
 // forgets.
 import calls
+import error
 import server/backend { Tx }
 import ../share/craft { Craft }
 import ./history
@@ -43,4 +44,13 @@ pub fn check_estimate_is_needed(db: State, paddler_id: Str, craft: Craft) {
 
 pub fn paddler_name(db: State, id: Str) -> UserName {
   db.names.get(id) else fail calls.not_found("There's no such paddler.")
+}
+
+// Someone may keep a name that they already share, as they may in older data. The failure is an
+// `error.Error`, since that's all that the change which adds a member can fail with.
+pub fn check_name_is_free(db: State, paddler_id: Str, name: Str) {
+  if not db.has_name(paddler_id, name) and db.another_has_name(paddler_id, name) {
+    refusal = error.bad_request("There's already a paddler with that name. Try adding an initial.")
+    fail error.with_field(refusal, "name")
+  }
 }

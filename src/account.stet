@@ -27,6 +27,7 @@ export query me(user: User, db: State) -> Me {
 export mutation rename(edit db: State, edit tx: Tx, id: Text, name: Edit<UserName>) -> UserName {
   access.check_self_or_starter(tx, id, "change someone else's name")
   changed = name.over(access.paddler_name(db, id))
+  access.check_name_is_free(db, id, changed)
   db.names.put(id, changed)
   changed
 }
@@ -47,6 +48,8 @@ export mutation join(
   if not anyone_may_join { fail calls.forbidden("You need an invitation to join.") }
   account_mail.check_can_send()
   backend.sign_up_with_code(edit session, email, password, code, database, (draft, user) => {
+    // This only runs with a right code, so a stranger can't use it to look for people.
+    access.check_name_is_free(draft.state, user.id, name)
     draft.state.names.insert(user.id, name)
   })
 }

@@ -7,6 +7,7 @@
 import server/backend { After, Staff, Tx }
 import server/members
 import server/password_reset
+import ./access
 import ./account
 import ./account { UserName }
 import ./account_mail
@@ -22,7 +23,12 @@ pub fn add_first_admin() {
     "ADMIN_PASSWORD",
     database,
     Role.admin.rank(),
-    (draft, admin) => { draft.state.names.insert(admin.id, "Admin") },
+    (draft, admin) => {
+      // A name that's in use mustn't lock the club out, so `State.rules` lets this change have one.
+      is_own_change = draft.tx.user_id == admin.id and draft.tx.role == Role.admin.rank()
+      if not is_own_change { panic("the change that adds an admin is made as that admin") }
+      draft.state.names.insert(admin.id, "Admin")
+    },
   )
 }
 
@@ -64,6 +70,7 @@ Invitation is backend.Change {
     if @role is not :resident { roles.check_at_least(staff.role, :admin) }
     member = password_reset.invite(edit tx, @email, members.as_staff(staff), database)
     members.set_role(edit tx, member.id, @role.rank(), members.as_staff(staff), database)
+    access.check_name_is_free(db, member.id, @name)
     db.names.put(member.id, @name)
   }
 }

@@ -2,7 +2,6 @@
 // account. That can be after the list is published, as long as no other start has to move, and the
 // clock hasn't reached this one.
 import calls
-import unicode
 import server/backend { Tx }
 import ../share/craft { Craft }
 import ../share/timing { CourseTime, clock }
@@ -53,11 +52,8 @@ export mutation add_guest(
   estimate: CourseTime,
 ) {
   access.check_starter(tx, "add a guest")
-  if db.names.all().values().any(it => unicode.name_key(it) == unicode.name_key(name)) {
-    fail calls.invalid("There's already a paddler with that name.", field: "name")
-  }
-
   paddler_id = tx.new_id()
+  access.check_name_is_free(db, paddler_id, name)
   db.names.insert(paddler_id, name)
   estimates.save_approval(edit db, tx, paddler_id, craft, estimate.seconds)
   add_boat(edit db, tx, race_id, paddler_id, craft)

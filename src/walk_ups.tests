@@ -24,7 +24,7 @@ test "the starter adds a slow guest, and withdraws two others, before publishing
     tab.type("Craft", "Paddleboard")
     tab.type("Estimate", "30")
     tab.click("Add this boat")
-    expect tab.is_visible("There's already a paddler with that name.")
+    expect tab.is_visible("There's already a paddler with that name. Try adding an initial.")
     tab.type("Guest's name", "Gus")
     tab.click("Add this boat")
     for name in ["Cy", "Di"] {
