@@ -1,0 +1,117 @@
+// What the starter can read on the desk. A page's text is all there even when it's cut off, so
+// these go by where it's drawn.
+import calls { Edit }
+import test_tabs { BoundingBox, BrowserTab, css }
+import server/scenarios { TestClient, move_clock, wait }
+import ../share/timing { CourseTime, Seconds }
+import ./account { UserName, signed_in }
+import ./finishes { line_of }
+import ./main { play }
+import ./publishing { publish_list }
+import ./race_clock { started }
+import ./races { scheduled }
+import ./walk_ups
+
+with scenarios, test_tabs
+
+data Desk { starter: TestClient, race: Text, zero: Moment, tab: BrowserTab }
+
+// Each boat is a name and the seconds that it's expected in. The clock is counting down.
+fn open_desk(boats: [(Text, Int)], width: Int) -> Desk {
+  starter = signed_in("admin")
+  race = scheduled(starter)
+  for (name, seconds) in boats {
+    time = CourseTime { seconds: Seconds(seconds) }
+    starter.send(Server.walk_ups.add_guest(race, UserName(name), :kayak, time))
+  }
+
+  publish_list(starter, race)
+  zero = started(starter, race)
+  tab = starter.open_tab("/races/{race}/desk")
+  tab.resize(width, 844)
+  Desk { starter, race, zero, tab }
+}
+
+fn Desk.skip_to(self, seconds: Int) {
+  move_clock(@zero + 1s * seconds - Clock.now())
+  wait(300ms)
+}
+
+fn Desk.spots(self) -> List<BoundingBox> { @tab.bounding_boxes(css(".tap")) }
+
+// Whether all that's in the element is drawn inside it.
+fn Desk.shows_whole(self, selector: Str) -> Bool {
+  frame = @tab.bounding_box(css(selector))
+  not @tab.overflows_horizontally(css(selector))
+    and @tab.bounding_boxes(css("{selector}, {selector} *"))
+      .all(it => it.y >= frame.y - 0.5 and it.y + it.height <= frame.y + frame.height + 0.5)
+}
+
+fn Desk.shows_name(self, name: Str) -> Bool {
+  button: Text = "[aria-label='Finish {name}']"
+  @tab.texts(css("{button} strong")) == [Text(name)]
+    and @shows_whole(button)
+    and @shows_whole("{button} strong")
+}
+
+// The two lines beside the clock.
+fn Desk.calls(self) -> List<Text> {
+  for selector in [".clock-face", ".next-up h2", ".next-up p"] { expect @shows_whole(selector) }
+  @tab.texts(css(".next-up > *"))
+}
+
+fn Desk.marked(self, mark: Str) -> List<Text> {
+  @tab.texts(css(".tap strong")).filter(name => @tab.has_text("Finish {name}", mark)).sorted()
+}
+
+// How many of these boats a call names, plus the number that it counts.
+fn boats_in(call: Str, names: [Text]) -> Int {
+  counted = call.words().list().filter_map(it => it.to_int()).sum()
+  names.count(it => call.contains(it)) + counted
+}
+
+const six: List<Text> = [
+  "Carmen Alvarez",
+  "Daniel Rosenberg",
+  "Margaret Okafor",
+  "Margaret Olsen",
+  "Priya Natarajan",
+  "Thomas Whitfield",
+]
+
+fn crowded_desk(width: Int) -> Desk {
+  open_desk([(Text("Bo Lindqvist"), 21 * 60)] + six.map(it => (copy it, 20 * 60)), width)
+}
+
+test "on a phone, each of seven names shows whole on its button" {
+  play(() => {
+    desk = crowded_desk(390)
+    for name in six + [Text("Bo Lindqvist")] { expect desk.shows_name(name) }
+  })
+}
+
+test "on a phone, six boats that share a start are called whole, and marked where they are" {
+  play(() => {
+    desk = crowded_desk(390)
+    desk.skip_to(1)
+    spots = desk.spots()
+    expect desk.calls()[0] == "Go, Bo Lindqvist!" and desk.calls()[1].ends_with(" in 0:59")
+    expect desk.marked("Go!") == ["Bo Lindqvist"] and desk.marked("Next") == six
+
+    desk.skip_to(31)
+    expect desk.calls()[1] == "in 0:29" and desk.spots() == spots
+    expect desk.marked("Go!").is_empty() and desk.marked("Next") == six
+
+    desk.skip_to(61)
+    call = copy desk.calls()[0]
+    expect call.starts_with("Go, ") and call.ends_with(" others!") and boats_in(call, six) == 6
+    expect desk.marked("Go!") == six and desk.marked("Next").is_empty() and desk.spots() == spots
+
+    id = line_of(desk.starter, desk.race, six[0]).paddler_id
+    long_name = UserName("Carmencita".repeat(10))
+    _ = desk.starter.send(Server.account.rename(id, Edit.of(UserName(six[0]), long_name)))
+    wait(1s)
+    expect desk.tab.texts(css(".tap strong")).has(long_name) and desk.spots() == spots
+    expect boats_in(desk.calls()[0], six) == 6
+  })
+}
