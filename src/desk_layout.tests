@@ -1,6 +1,7 @@
 // What the starter can read on the desk. A page's text is all there even when it's cut off, so
 // these go by where it's drawn.
 import calls { Edit }
+import random
 import test_tabs { BoundingBox, BrowserTab, css }
 import server/scenarios { TestClient, move_clock, wait }
 import ../share/timing { CourseTime, Seconds }
@@ -113,5 +114,71 @@ test "on a phone, six boats that share a start are called whole, and marked wher
     wait(1s)
     expect desk.tab.texts(css(".tap strong")).has(long_name) and desk.spots() == spots
     expect boats_in(desk.calls()[0], six) == 6
+  })
+}
+
+// ## Any fleet
+
+// Each boat has an initial of its own, so no name is part of another.
+const initials = "ABCDEFGHIJKLMNOPQRSTUVXYZ"
+
+// Most are a first and a last name of up to ten letters, often the widest ones.
+fn any_name(edit rng: random.Rng, boat: Int) -> Text {
+  initial = initials[boat..boat + 1]
+  letter = ["W", "m", "e", "i"][rng.below(4)]
+  if rng.below(6) == 0 { return "{initial}{letter.repeat(99)}" }
+  (first, last) = (min(rng.below(14), 9), min(rng.below(14), 9))
+  "{initial}{letter.repeat(first)} {initial}{letter.repeat(last)}"
+}
+
+data Wave { leaves_at: Int, names: List<Text> }
+
+// The second wave is called before the first's call is over, and the last leaves after an hour.
+fn any_waves(edit rng: random.Rng) -> List<Wave> {
+  var waves = List<Wave>()
+  for i, leaves_at in [0, 2, 3_900] {
+    var names = List<Text>()
+    for boat in 0..=rng.below(8) { names.push(any_name(edit rng, 8 * i + boat)) }
+    waves.push(Wave { leaves_at, names })
+  }
+
+  waves
+}
+
+test "whoever races, the desk shows their names, every call and countdown, and whose turn it is" (
+  seed: u64,
+) {
+  set_time_limit(5m)
+  var rng = random.new(seed)
+  (waves, width) = (any_waves(edit rng), [390, 390, 390, 320, 660, 1_200][rng.below(6)])
+  play(() => {
+    boats = waves.flat_map(wave => wave.names.map(it => (copy it, 4_000 - wave.leaves_at)))
+    desk = open_desk(boats, width)
+    spots = desk.spots()
+    for (name, _) in boats { expect name.size > 21 or desk.shows_name(name) }
+    expect not desk.tab.overflows_horizontally(css("html"))
+
+    // Each reading, with the waves that are called and next, and the countdown.
+    readings: [(Int, Int?, Int?, Str)] = [
+      (-3, none, 0, "in 0:03"),
+      (0, 0, 1, "in 0:02"),
+      (2, 1, 2, "in 1:04:58"),
+      (5, none, 2, "in 1:04:55"),
+      (3_902, 2, none, "still to finish"),
+    ]
+
+    for (seconds, called, next, countdown) in readings {
+      desk.skip_to(seconds)
+      going = called.map(it => copy waves[it].names) else []
+      waiting = next.map(it => copy waves[it].names) else []
+      [first, second] = desk.calls() else panic("the clock has two lines")
+      expect first.starts_with(if called is none { "Next: " } else { "Go, " })
+      headlined = if called is none { waiting } else { going }
+      expect boats_in(first, headlined) == headlined.size
+      expect called is none or next is none or boats_in(second, waiting) == waiting.size
+      expect second.ends_with(countdown)
+      expect desk.marked("Go!") == going and desk.marked("Next") == waiting
+      expect desk.spots() == spots
+    }
   })
 }
