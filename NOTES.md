@@ -52,6 +52,9 @@ The race:
 - A race has begun once its clock is started, or a boat has a result.
 - A race is over, and has a winner, when every boat has finished, failed to finish or withdrawn. Boats that finish in the same tenth share a place.
 - The race clock counts down from ten seconds. A finish is timed at the tap, and a second tap doesn't replace it. A finger is timed as it lands, and several may be down at once.
+- On a desk 390 pixels wide, a first and a last name of up to ten letters each show whole on a boat's button. A longer name is cut off after two lines.
+- The clock's "Go" call and its countdown always show whole. It names as many boats as fit, choosing the shortest names, and counts the rest, as in "and 4 others". If no name fits, it gives just the count, as in "Go, 1 boat!".
+- A call stays up for three seconds, unless the next is due sooner. Each boat that's called, or next, says so on its button.
 - The boats' buttons keep their places while the desk is open, and a late entry's goes last.
 - A tap that didn't get through is listed on the desk, and is only sent again when the starter asks. Its boat can't be tapped again meanwhile.
 - A race can't be called off, or its clock reset, while it has results. Calling it off stops the clock, and keeps its boats and starts. A starter who hasn't seen that the clock was started or reset is asked to look again.

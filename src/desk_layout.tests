@@ -114,6 +114,25 @@ test "on a phone, six boats that share a start are called whole, and marked wher
     wait(1s)
     expect desk.tab.texts(css(".tap strong")).has(long_name) and desk.spots() == spots
     expect boats_in(desk.calls()[0], six) == 6
+
+    // No button has room for that name, so this shows that the tests can tell.
+    expect not desk.shows_name(long_name)
+  })
+}
+
+test "the clock names more boats when it has more room, and a long name crowds none out" {
+  play(() => {
+    desk = open_desk((six + ["Aa".repeat(50)]).map(it => (copy it, 20 * 60)), 390)
+    var named = List<Int>()
+    for width in [390, 1_200, 390] {
+      desk.tab.resize(width, 844)
+      wait(300ms)
+      call = copy desk.calls()[0]
+      expect boats_in(call, six) == 7
+      named.push(six.count(it => call.contains(it)))
+    }
+
+    expect 2 <= named[0] < named[1] and named[2] == named[0]
   })
 }
 
@@ -178,7 +197,7 @@ test "whoever races, the desk shows their names, every call and countdown, and w
       expect called is none or next is none or boats_in(second, waiting) == waiting.size
       expect second.ends_with(countdown)
       expect desk.marked("Go!") == going and desk.marked("Next") == waiting
-      expect desk.spots() == spots
+      expect desk.spots() == spots and not desk.tab.overflows_horizontally(css(".tap"))
     }
   })
 }

@@ -1,13 +1,14 @@
 // The running clock, and who leaves next.
-import locale
+import browser
 import ../../share/timing { clock, max_seconds }
 import ../../src/sheets { Line }
+import ./roll_call { RollCall }
 
 pub view ClockFace(lines: List<Line>, tenths: Int?) {
   <div class="headline clock-face">
     if tenths is some(reading) and reading <= 10 * max_seconds {
       seconds = reading.floor_div(10)
-      <div>
+      <div class="time">
         <p>
           if seconds < 0 { "Get ready" } else { "Race clock" }
         </p>
@@ -31,30 +32,51 @@ pub view ClockFace(lines: List<Line>, tenths: Int?) {
 // A boat's call stays up for this many seconds, unless the next one is due sooner.
 const call_seconds = 3
 
-view NextUp(lines: List<Line>, seconds: Int) {
-  live called = lines.last_where(it => 0 <= seconds - it.leaves_at < call_seconds)?.leaves_at
-  live next = lines.first_where(it => it.leaves_at > seconds)?.leaves_at
+// The start that's being called, and the one that comes next.
+pub data Turn { called: Int? = none, next: Int? = none }
 
-  <div class="next-up">
-    if @called is some(at) {
-      <h2 class="go">"Go, {leaving_at(lines, at)}!"</h2>
-    }
-    if @next is some(at) {
-      if @called is none { <h2>"Next: {leaving_at(lines, at)}"</h2> }
-      <p>
-        if @called is none {
-          "in {clock(at - seconds)}"
+// `lines` are in starting order.
+pub fn Turn.new(lines: [Line], seconds: Int) -> Turn {
+  starts = lines.filter(it => it.outcome is none).map(it => Int(it.leaves_at))
+  Turn {
+    called: starts.last_where(it => 0 <= seconds - it < call_seconds),
+    next: starts.first_where(it => it > seconds),
+  }
+}
+
+view NextUp(lines: List<Line>, seconds: Int) {
+  live turn = Turn(lines, seconds)
+  var room = (0, 0)
+
+  fn watch_size(panel: HTMLElement) {
+    ResizeObserver(_ => @room = (panel.client_width, panel.client_height)).observe(panel)
+  }
+
+  <div class="next-up" on.mount={watch_size(element)}>
+    <h2 class.go={@turn.called is not none}>
+      if @turn.called is some(at) {
+        <RollCall before="Go, " names={leaving_at(lines, at)} after="!" room={@room}/>
+      } else if @turn.next is some(at) {
+        <RollCall before="Next: " names={leaving_at(lines, at)} after="" room={@room}/>
+      } else {
+        "All boats away"
+      }
+    </h2>
+    <p>
+      if @turn.next is some(at) {
+        countdown = "in {clock(at - seconds)}"
+        if @turn.called is none {
+          {countdown}
         } else {
-          "then {leaving_at(lines, at)} in {clock(at - seconds)}"
+          <RollCall before="then " names={leaving_at(lines, at)} after=" {countdown}" room={@room}/>
         }
-      </p>
-    } else {
-      if @called is none { <h2>"All boats away"</h2> }
-      <p>"{lines.size} still to finish"</p>
-    }
+      } else {
+        "{lines.size} still to finish"
+      }
+    </p>
   </div>
 }
 
-fn leaving_at(lines: [Line], offset: Int) -> Text {
-  locale.list(lines.filter(it => it.leaves_at == offset).map(it => it.paddler))
+fn leaving_at(lines: [Line], offset: Int) -> List<Text> {
+  lines.filter(it => it.leaves_at == offset).map(it => copy it.paddler)
 }

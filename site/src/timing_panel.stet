@@ -5,7 +5,7 @@ import ../../share/timing { Tenths, clock, clock_in_tenths }
 import ../../src/race_clock
 import ../../src/sheets { Line, Sheet }
 import ./boats { Boat }
-import ./clock_face { ClockFace }
+import ./clock_face { ClockFace, Turn }
 import ./stopwatch { stopwatch }
 import ./unsaved_taps { Tap, record, unsaved_tap }
 
@@ -54,6 +54,7 @@ pub view TimingPanel(sheet: Sheet, zero: Moment) {
 // drawn in, though a new name or a late entry reorders the list.
 view TapButtons(race_id: Text, lines: List<Line>, zero: Moment, watch: stopwatch) {
   live listed = lines.map(it => copy it.paddler_id)
+  live turn = watch.tenths.map(it => Turn(lines, it.floor_div(10))) else Turn {}
   var drawn = @listed
 
   task add_late_entries {
@@ -65,17 +66,19 @@ view TapButtons(race_id: Text, lines: List<Line>, zero: Moment, watch: stopwatch
   <div class="taps" role="group" aria-label="Tap each boat as it finishes">
     for id in @drawn {
       line = lines.first_where(it => it.paddler_id == id) else panic("a start is never removed")
-      <TapButton race_id={race_id} line={line} zero={zero} watch={watch}/>
+      <TapButton race_id={race_id} line={line} zero={zero} watch={watch} turn={@turn}/>
     }
   </div>
 }
 
 // Boats finish together, and a browser sends no click while two fingers are down. So a finger is
 // timed as it lands, and counts when it lifts, unless it has scrolled the page instead.
-view TapButton(race_id: Text, line: Line, zero: Moment, watch: stopwatch) {
+view TapButton(race_id: Text, line: Line, zero: Moment, watch: stopwatch, turn: Turn) {
   live unsaved = unsaved_tap(race_id, zero, line.paddler_id)
   live has_left = (watch.tenths else 0) >= 10 * (line.leaves_at + 1)
   live is_open = @has_left and line.outcome is none and @unsaved is none
+  live is_called = line.outcome is none and turn.called == line.leaves_at
+  live is_next = line.outcome is none and turn.next == line.leaves_at
   var touched_at: Tenths? = none
 
   // A lone finger also sends a click, which finds the button closed.
@@ -87,6 +90,8 @@ view TapButton(race_id: Text, line: Line, zero: Moment, watch: stopwatch) {
 
   <button
     class="plain tap {line.craft.name}"
+    class.called={@is_called}
+    class.next={@is_next}
     aria-label="Finish {line.paddler}"
     disabled={not @is_open}
     on.pointerdown={@touched_at = if event.touch and @is_open { watch.read() } else { none }}
@@ -94,8 +99,8 @@ view TapButton(race_id: Text, line: Line, zero: Moment, watch: stopwatch) {
     on.pointerup={tap_at(@touched_at.take())}
     on.click={tap_at(watch.read())}
   >
+    <strong><span>{line.paddler}</span></strong>
     <Boat craft={line.craft}/>
-    <strong>{line.paddler}</strong>
     <small>
       match line.outcome {
         some(:finished(tenths)) => "{clock_in_tenths(tenths)}"
@@ -103,6 +108,10 @@ view TapButton(race_id: Text, line: Line, zero: Moment, watch: stopwatch) {
         some(:withdrawn) => "Withdrawn"
         none => if @unsaved is some(tap) {
           "{if tap.is_on_its_way() { "Saving" } else { "Unsaved" }} {clock_in_tenths(tap.tenths)}"
+        } else if @is_called {
+          "Go!"
+        } else if @is_next {
+          "Next, at {clock(line.leaves_at)}"
         } else if @has_left {
           "Tap at the line"
         } else {

@@ -15,16 +15,30 @@
 .clock-face { flex-wrap: nowrap; gap: 1rem; height: 8.5rem; padding-block: 0; overflow: hidden; font-variant-numeric: tabular-nums }
 .clock-face :is(p, h2) { margin: 0 }
 .reading { font-size: clamp(2.75rem, 9vw, 4.5rem); font-weight: 700; line-height: 1 }
-.next-up { min-width: 0; text-align: end }
-.next-up h2 { font-family: var(--font-sans); font-size: clamp(1.125rem, 4vw, 2rem) }
-.next-up p { font-size: clamp(1rem, 3vw, 1.375rem) }
+.next-up { display: grid; flex: 1; align-content: center; align-self: stretch; min-width: 0; min-height: 0; line-height: 1.2; text-align: end }
+/* A roll call names the boats that fit these heights, of two lines and one, with some to spare. */
+.next-up h2 { max-height: 2.6em; font-family: var(--font-sans); font-size: clamp(1.125rem, 4vw, 2rem); line-height: inherit }
+.next-up p { max-height: 1.4em; font-size: clamp(1rem, 3vw, 1.375rem); line-height: inherit; overflow-wrap: anywhere }
 .next-up .go { color: #ffcf5c }
+.roll-call { display: block }
+@media (max-width: 40rem) {
+  .clock-face { flex-direction: column; align-items: stretch; justify-content: center; gap: 0; padding: .5rem 1rem }
+  .clock-face .time { display: flex; align-items: baseline; justify-content: space-between }
+  .reading { font-size: 2.75rem }
+  .next-up { text-align: start }
+  .next-up h2 { font-size: 1.125rem }
+}
 
-.taps { display: grid; grid-template-columns: repeat(auto-fill, minmax(min(9.5rem, 30%), 1fr)); gap: .5rem }
-/* Two thumbs are two taps, and never a pinch. */
-.tap { display: grid; justify-items: center; gap: .125rem; height: auto; padding: .625rem .25rem; border: 2px solid var(--craft); border-radius: var(--radius); background: color-mix(in oklab, var(--craft) 10%, var(--background)); font-variant-numeric: tabular-nums; touch-action: pan-y }
-.tap strong { max-width: 100%; overflow: hidden; font-size: 1.125rem; text-overflow: ellipsis; white-space: nowrap }
-.tap small { font-size: .8125rem; white-space: nowrap }
+.taps { display: grid; grid-template-columns: repeat(auto-fill, minmax(min(11rem, 45%), 1fr)); gap: .5rem }
+/* Its rows are fixed, so that no name can move a button. Two thumbs are two taps, and never a pinch. */
+.tap { container-type: inline-size; display: grid; grid-template: 2.75rem 1.25rem / auto auto; place-content: center; place-items: center; gap: .125rem .375rem; height: auto; padding: .25rem .25rem .5rem; border: 2px solid var(--craft); border-radius: var(--radius); background: color-mix(in oklab, var(--craft) 10%, var(--background)); font-variant-numeric: tabular-nums; touch-action: pan-y }
+/* It has two lines, and ten of the widest letters fit on each. */
+.tap strong { grid-column: span 2; display: -webkit-box; width: 100cqi; overflow: hidden; font-size: min(1.125rem, 9.5cqi); line-height: 1.2; text-align: center; white-space: normal; overflow-wrap: anywhere; -webkit-box-orient: vertical; -webkit-line-clamp: 2 }
+.tap .boat { justify-self: end; width: clamp(1rem, 100cqi - 7.5rem, 2rem) }
+.tap small { justify-self: start; font-size: .8125rem; white-space: nowrap }
 .tap:disabled { border-color: var(--border); background: none; color: var(--muted-foreground); opacity: 1 }
+.tap.next { border-style: dashed; border-color: var(--foreground); color: var(--foreground) }
+.tap.called { border-color: #2b1f00; background: #ffcf5c; color: #2b1f00 }
+.tap:is(.next, .called) small { font-weight: 700; color: inherit }
 
 .unsaved-taps li small { white-space: normal }
