@@ -2,13 +2,7 @@
 
 ## Open questions about the spec
 
-- **What if a race is run on another day than it's dated?** The date decides the "last three" until the starter corrects it. So a time from a race that's dated next year stays among them until then. We could date a race by when it begins.
-- **Should hundredths decide a close finish?** They're dropped, so 24:31.51 and 24:31.59 share the win, though one was first across the line. We could keep them.
-- **What is someone's expected time after only one or two races?** The brief gives "the middle of the last three times, or a first estimate". We take that at its word: the estimate stands until there are three times in that craft. The starter sees the times so far beside it, and can revise it.
-- **Is the course always the same?** We assume so, since times from different races are compared as they are.
-- **Is there just one starter?** We let there be several, and an admin is a starter too. A starter may race, and may approve their own estimate, since a small community may have nobody else to ask. Everyone can see who approved an estimate.
-- **Who is a resident?** Anyone who can reach the site and confirm an email address. A starter can disable an account, and share/joining.stet can make the site invitation-only.
-- **Should a guest's times follow them if they get an account?** For now they don't. The starter can set the newcomer's estimate from them.
+There are none.
 
 ## Rules that must always hold
 
@@ -39,10 +33,14 @@ The race:
 
 ## Other rules
 
-- Estimates and starts are in whole seconds, and finishes in tenths. Nothing may be over ten hours. An estimate that's typed as a bare number is minutes.
+- Estimates and starts are in whole seconds, and finishes in tenths, so a stopwatch's hundredths are dropped. Nothing may be over ten hours. An estimate that's typed as a bare number is minutes.
 - A paddler's time is their finish less their own start, to the nearest second. It counts as soon as it's entered. A boat that withdrew or didn't finish gets none.
-- "Last three" goes by the races' dates, and not by when the finishes were entered. Of two races at the same time, the one that was scheduled later counts as newer.
-- An approved estimate stands while a new suggestion waits. Once there are three times in a craft, no estimate is taken for it.
+- "Last three" goes by the races' dates, and not by when the finishes were entered. Of two races at the same time, the one that was scheduled later counts as newer. A wrong date decides them too, until the starter corrects it.
+- There is one course, so times from different races are compared as they are.
+- An approved estimate stands until there are three times in that craft, and while a new suggestion waits. The starter sees the times so far beside it, and can revise it. Once there are three, no estimate is taken for that craft.
+- There may be several starters. A starter may race, and approve their own estimate. Everyone can see who approved one.
+- Anyone who confirms an email address may join, unless the site is set to require an invitation.
+- A guest's times don't follow them to an account. The starter can set the newcomer's estimate from them, and rename the guest to free the name.
 - A race can't be scheduled or moved into the past, but once it has begun its date can be corrected to any time.
 - Residents can sign up or change craft until the list is published or the race is due, whichever is first. The starter can add a boat until the race is over, but not for someone who is already signed up.
 - A list can't be published while it's empty, or while anyone who has signed up has no expected time.

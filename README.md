@@ -2,7 +2,7 @@
 
 A web app for a floating home community's paddling race. Slower boats leave first, timed so that everyone should reach the finish together, and first across the line wins.
 
-Residents sign up in a kayak, on a paddleboard or in a rowboat. Each is expected to take the middle of their last three times in that craft, or else an estimate that the starter has approved. The starter publishes the start list, and then taps each boat across the line on the race clock, or types in the finishes from a stopwatch. A chart shows how close it was. NOTES.md has the rules, and the open questions.
+Residents sign up in a kayak, on a paddleboard or in a rowboat. Each is expected to take the middle of their last three times in that craft, or else an estimate that the starter has approved. The starter publishes the start list, and then taps each boat across the line on the race clock, or types in the finishes from a stopwatch. A chart shows how close it was. NOTES.md has the rules.
 
 A resident can't withdraw from a published list once the race is due or has begun, so nobody can dodge a fast time after crossing the line. **A stopwatch race that's run early isn't covered,** since until it's due or a result is typed, the app can't tell that it has begun.
 
@@ -45,13 +45,16 @@ Open http://127.0.0.1:8081 and sign in with those. The admin can run races, and 
 
 **Proved for single requests:** publishing saves the starts that the starter was looking at. The craft of a sign-up or of a neighbor's added boat, an approved estimate, a typed or tapped finish, and the starter's mark that a boat withdrew or didn't finish are saved as they were sent. A finish or a mark changes no other boat's. A tap never replaces an outcome, and withdrawing or coming back never changes a result. A race is only called off with the clock that the starter saw. Adding a guest, and the estimate that comes with an added boat, are only tested for this.
 
-**Where the proofs stop.** They take the word of Stet's libraries for how rows are stored, and for who is calling and in what role. They cover calls that return, so they don't rule out a panic. The rules would also hold of a server that refused every change, so that fair requests are accepted is only tested. Rows that an earlier release saved are checked at start-up against their types, and for two of the rules: a finish follows its start, and nobody has two starts.
+**Where the proofs stop.** They take the word of Stet's libraries for how rows are stored, for who is calling and in what role, for the time, and for which names are alike. They cover calls that return, so they don't rule out a panic. The rules would also hold of a server that refused every change, so that fair requests are accepted is only tested. Rows that an earlier release saved are checked at start-up against their types, and for two of the rules: a finish follows its start, and nobody has two starts.
 
-**Only tested:** who may read what, the race clock, a paddler's own screen and count of wins, accounts, and all that the page draws.
+**Only tested:** who may read what, what the race clock shows, a paddler's own screen and count of wins, accounts, and all that the page draws.
 
 - The scenes use the real page and server as several people, with stale screens, simultaneous calls, lost replies and restarts.
 - src/taps.tests tries the desk with several fingers, a clock that steps back, and outages with a reload or a closed tab. That's in Chromium and a simulated browser, and the clock hasn't been tried on real phones. Two phones' clocks, or one's before and after a reload, may differ by the time that a call to the server takes, so have one phone tap a close finish.
-- src/season.tests plays random seasons against a plain model, with changes of craft, corrections, moved dates, withdrawals, late entries and called-off races. The two have to accept the same steps, and give the same starts, winners and expected times.
+- src/desk_layout.tests draws random fleets in Chromium, from 320 to 1,200 pixels wide, and checks that names, calls and countdowns aren't cut off and that no button moves.
+- A resident's screen goes by the server's clock to tell that a race is due. A scene's phone and server share a clock, so one that's wrong isn't tested.
+- src/names.tests checks that someone who is joining can't tell that a name is in use without the right code.
+- src/season.tests plays random seasons against a plain model, with changes of craft, corrections, moved dates, withdrawals and late entries as a race falls due or its clock runs, and called-off races. The two have to accept the same steps, and give the same starts, winners and expected times.
 - src/access.tests tries every route as someone who is signed out, as a resident and as a starter. It also changes the email address of a paddler who has a race at each stage, and checks that no reply to a resident or a visitor differs. Besides that, package.stet lets only the code for accounts look up a member's record.
 
 ## Finding your way
@@ -64,6 +67,8 @@ Open http://127.0.0.1:8081 and sign in with those. The admin can run races, and 
 
 ## Putting it online
 Stet's pages are experimental, and `stet doc KNOWN.pages` lists their known bugs.
+
+**Anyone who can reach the site and confirm an email address may join,** and then sees every race and paddler. To require an invitation, set `anyone_may_join` to false in share/joining.stet before you build it. A starter then invites each resident under Accounts, where they can also disable an account.
 
 For a hosting service, run `stet release --verify --target x86_64-linux-gnu` and then `stet deploy docker`, which adds a Dockerfile and out/backup. Ship everything in out/, and give it these settings. `stet doc DEPLOY BACKUPS` has the rest.
 - HOST=0.0.0.0 serves other machines, and PORT is 8080 by default. HOSTS lists the names that people call it by, separated by commas, such as notes.example.com or a router's nas.lan or nas.fritz.box. The server refuses any other, apart from an address or a local name such as localhost.
