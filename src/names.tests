@@ -91,9 +91,10 @@ test "without the right code, someone who is joining can't tell that a name is i
 }
 
 test "a newcomer is refused a guest's name, and joins with an initial" with test_tabs {
-  if not anyone_may_join { return }
   play(() => {
     (pair, since, tab) = (neighbors(), checkpoint(), open_tab("/"))
+    expect tab.is_visible("Create an account") == anyone_may_join
+    if not anyone_may_join { return }
     tab.click("Create an account")
     tab.type("Email", "new@example.com")
     tab.type("Name", "Cy")
