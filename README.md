@@ -22,7 +22,7 @@ Open http://127.0.0.1:8081 and sign in with those. The admin can run races, and 
 
 - Only a starter can approve an estimate, change a race, publish a start, or enter, correct or remove a finish. An approval names the starter who gave it.
 - A resident changes nobody's name, sign-up, suggested estimate or withdrawal but their own. Not even a starter changes the craft of someone else's sign-up, though they can withdraw it and add another.
-- Nobody is given a name that another paddler has, whatever its case or the spaces around it. The one exception is the name that an admin starts with, when the settings add them. Two who already share a name may keep it.
+- Nobody is given a name that another paddler has, whatever its case or the spaces around it. The one exception is an admin who has no name yet and sets their own, which is how the settings add one. Two who already share a name may keep it.
 - A resident can't sign up once a race is due, or withdraw from its published list or come back once it's due, its clock is started or a boat has a result. Nobody changes the sign-ups once the list is published.
 - A list is published with one start for each person who signed up, in the craft of their sign-up, and with no others. Nobody has two starts in a race, even by a late entry.
 - Each start, whether published or added late, comes from that paddler's last three times in that craft if they have three, and otherwise from the estimate that's approved for them in that craft.
