@@ -10,7 +10,7 @@ Who may see and do what:
 
 - A **visitor** who isn't signed in sees nothing about races or people.
 - A **resident** sees every race, start list, result and paddler's times. They sign themselves up, withdraw themselves, and suggest their own estimates. They can't do any of that for someone else, and they never see anyone's email address.
-- A **starter** also schedules races, signs up or withdraws anyone, approves estimates, publishes start lists, runs the race clock, enters and corrects finishes, corrects names, and invites or disables residents.
+- A **starter** also schedules races, signs up or withdraws anyone, approves estimates, publishes start lists, runs the race clock, enters and corrects finishes, records, names and discards crossings, corrects names, and invites or disables residents.
 - An **admin** is a starter who also gives out roles.
 - No request gives a paddler a name that another already has.
 
@@ -18,6 +18,9 @@ The race:
 
 - Only a starter can approve an estimate.
 - Only a starter can enter, correct or remove a finish.
+- Only a starter can record, name or discard a crossing, which is a race clock reading with no name yet.
+- A saved crossing is never lost, changed or used twice. It waits until a starter discards it, or gives it to one boat at exactly its reading.
+- No race is over, or has a winner, while a crossing waits.
 - My expected time is the middle of my last three times in that craft, or else my approved estimate. Nobody is given a start from an estimate that wasn't approved.
 - A list is published with one start for everyone who signed up, in the craft that they chose. Only they can change that craft.
 - The slowest expected boat starts at zero.
@@ -29,7 +32,7 @@ The race:
 - Once a race with a published list is due or has begun, only a starter changes who withdrew from it.
 - A race is never removed, since everyone's times rest on it.
 - First across the line wins. On one open desk, a boat that's tapped later never gets an earlier finish.
-- A tap stays on the starter's device until it's saved or they discard it.
+- A tap, or a press of "Boat across", stays on the starter's device until it's saved or they discard it.
 
 ## Other rules
 
@@ -47,14 +50,22 @@ The race:
 - A late entry joins a published list only if it's no slower than the slowest boat on it, since nobody else's start may move. If the clock has reached its start, the refusal says what that would have been, and nothing is saved. A clock runs until it's reset or the race is called off. With no clock, it doesn't matter when the race was due.
 - If the slowest boat withdraws from a published list, nobody leaves at zero. A boat that withdrew can come back, to the same start.
 - A resident may withdraw from a published list, or come back, until the race is due or has begun, and again if it's moved later before it begins. From then until they have a result or the race is over, their screen says to tell the starter. They can leave an unpublished race at any time.
-- A race has begun once its clock is started, or a boat has a result.
-- A race is over, and has a winner, when every boat has finished, failed to finish or withdrawn. Boats that finish in the same tenth share a place.
+- A race has begun once its clock is started, or it has a result. A waiting crossing counts as one.
+- A race is over, and has a winner, when every boat has finished, failed to finish or withdrawn, and no crossing waits. One that's saved late reopens the race.
+- A finisher's place is one more than the number of earlier finishes and earlier waiting crossings, so those in the same tenth share a place.
 - The race clock counts down from ten seconds. A finish is timed at the tap, and a second tap doesn't replace it. A finger is timed as it lands, and several may be down at once.
 - On a desk 390 pixels wide, a first and a last name of up to ten letters each show whole on a boat's button. A longer name is cut off after two lines.
 - The clock's "Go" call and its countdown always show whole. It names as many boats as fit, choosing the shortest names, and counts the rest, as in "and 4 others". If no name fits, it gives just the count, as in "Go, 1 boat!".
 - A call stays up for three seconds, unless the next is due sooner. Each boat that's called, or next, says so on its button.
 - The boats' buttons keep their places while the desk is open, and a late entry's goes last.
 - A tap that didn't get through is listed on the desk, and is only sent again when the starter asks. Its boat can't be tapped again meanwhile.
+- Each press of "Boat across" is a crossing, timed as a tap is. Two in one tenth are two crossings, but one that's sent again never counts twice, even after it was named or discarded.
+- A starter can also type a crossing, with or without the clock. One before 0:01 is refused, and so is one in a race that's unpublished or called off.
+- While a race is on the clock, "Boat across" stays in view and in one place, and a press moves no button.
+- A crossing can be given to any boat that has no outcome, and left at least a second earlier. Only those are offered. Of two starters who use the same crossing or boat at once, one is refused and told why.
+- Naming takes one tap a boat, earliest crossing first. A starter only ever names the crossing that they were shown.
+- During a race or after it, a starter can discard a crossing after confirming, take the name off any finish so that it waits as a crossing, or swap two finishes unless either would be less than a second after its start. Each is refused if what they saw has changed. Correcting or removing a finish makes no crossing.
+- A waiting crossing is nobody's time. The results list it as "Not yet named", with its reading and the place that it holds. The chart, the margin and the spreads leave it out.
 - A race can't be called off, or its clock reset, while it has results. Calling it off stops the clock, and keeps its boats and starts. A starter who hasn't seen that the clock was started or reset is asked to look again.
 - Names are the same if they differ only in case, in the spaces around them, or in how an accent was typed. One that's in use is refused on joining, inviting, renaming and adding a guest, with a suggestion to add an initial. Someone who is joining is only told once their code is right, and can use that code again.
 - A name stays in use while its paddler is invited or disabled. Deleting an invitation frees it, unless they have an approved estimate.
