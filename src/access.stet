@@ -7,7 +7,7 @@ import server/backend { Tx }
 import ../share/craft { Craft }
 import ./history
 import ./roles
-import ./start_list { Start }
+import ./start_list { Start, StartList }
 import ./state { Race, State, UserName }
 
 // `task` finishes the refusal, as in "Only the starter can enter a finish."
@@ -29,10 +29,15 @@ pub fn race_that_is_on(db: State, id: Str) -> Race {
   found
 }
 
+// The published list of a race that's on.
+pub fn published_list(db: State, race_id: Str) -> StartList {
+  _ = race_that_is_on(db, race_id)
+  db.start_lists.get(race_id) else fail calls.invalid("The start list isn't published yet.")
+}
+
 // A boat's published start, in a race that's on.
 pub fn start(db: State, race_id: Str, paddler_id: Str) -> Start {
-  _ = race_that_is_on(db, race_id)
-  list = db.start_lists.get(race_id) else fail calls.invalid("The start list isn't published yet.")
+  list = published_list(db, race_id)
   list.start_of(paddler_id) else fail calls.not_found("That boat isn't on the start list.")
 }
 

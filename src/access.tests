@@ -5,6 +5,7 @@ import server/two_worlds
 import ../share/craft { Craft }
 import ../share/timing { FinishTime }
 import ./account { id_of, joined, signed_in }
+import ./crossings { press_id, record_crossing }
 import ./entries
 import ./estimates { approve_time, course_time }
 import ./finishes { enter_finish, mark_boat }
@@ -61,12 +62,15 @@ test "only staff can tell what a paddler's email address is" with scenarios {
 
     // The test can't make up these calls, so each outsider tries them here, on Ann's boat.
     lines = admin.send(Server.sheets.one(open)).lines
+    time = FinishTime { tenths: 9_000 }
     for outsider in [copy bo, anonymous()] {
       _ = outsider.post_call(Server.entries.rejoin(published, ann_id))
       _ = outsider.post_call(Server.entries.rejoin(published, bo_id))
       _ = outsider.post_call(Server.publishing.publish(open, Seen.of(lines)))
       _ = outsider.post_call(Server.finishes.mark(running, ann_id, Seen.of(none), :withdrawn))
       _ = outsider.post_call(Server.race_clock.start(published))
+      _ = outsider.post_call(Server.crossings.enter(running, time))
+      _ = outsider.post_call(Server.crossings.press(press_id(1), running, zero, time))
       _ = outsider.post_call(Server.race_clock.reset(running, zero))
       _ = outsider.post_call(Server.race_clock.tap(ann_id, running, zero, FinishTime {
         tenths: 9_000,
@@ -94,7 +98,7 @@ const only_for_starters = """
   /_calls/people/* /_calls/races/schedule /_calls/races/change /_calls/races/call_off
   /_calls/races/put_back_on /_calls/estimates/approve /_calls/estimates/decline
   /_calls/publishing/* /_calls/finishes/* /_calls/race_clock/start /_calls/race_clock/reset
-  /_calls/race_clock/tap /_calls/walk_ups/*
+  /_calls/race_clock/tap /_calls/walk_ups/* /_calls/crossings/*
   """
 
 // List what a lower role may use after `except`, so that a route that's added later is refused too.
@@ -147,4 +151,6 @@ fn set_up_races(name: Str, starter: TestClient, paddlers: [TestClient]) {
   starter.send(Server.race_clock.tap(guest_id, running, zero, FinishTime { tenths: 9_000 }))
   enter_finish(starter, running, guest, "18:30")
   mark_boat(starter, running, guest, none)
+  starter.send(Server.crossings.press(press_id(1), running, zero, FinishTime { tenths: 9_000 }))
+  _ = record_crossing(starter, running, "18:40")
 }

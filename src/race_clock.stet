@@ -61,7 +61,7 @@ export mutation tap(
   finishes.save(edit db, race_id, boat_start, :finished(time.tenths))
 }
 
-fn running_race(db: State, race_id: Str, zero: Moment) -> Race {
+pub fn running_race(db: State, race_id: Str, zero: Moment) -> Race {
   race = access.race_that_is_on(db, race_id)
   if race.clock_zero != zero { fail calls.invalid("The clock has been reset meanwhile.") }
   race

@@ -3,6 +3,7 @@ import server/backend
 import server/http
 import ./account
 import ./account_mail
+import ./crossings
 import ./entries
 import ./estimates
 import ./finishes
@@ -26,6 +27,7 @@ pub fn config() -> http.Config {
 // A file's add_routes serves its queries and mutations.
 pub fn add(edit router: backend.Router) {
   account.add_routes(edit router)
+  crossings.add_routes(edit router)
   entries.add_routes(edit router)
   estimates.add_routes(edit router)
   finishes.add_routes(edit router)

@@ -37,6 +37,13 @@ pub fn Outcome.finish(self) -> Tenths? {
   if self is :finished(tenths) { tenths } else { none }
 }
 
+// What became of a crossing. `given_to` is the paddler whose finish it became, though that finish
+// may have been corrected since.
+pub type Fate = waiting | given_to(Text) | discarded
+
+// A reading of the race clock that was saved with no name.
+pub data Crossing { tenths: Tenths, fate: Fate }
+
 pub data OutcomeIndexes { paddler: store.Index<Text> }
 
 pub OutcomeIndexes is store.Indexes<(Text, Text), Outcome> {
@@ -58,6 +65,9 @@ pub type State {
 
   // By race and paddler. A boat with no row hasn't left yet, or is still on the water.
   pub outcomes: store.Table<(Text, Text), Outcome, store.InMemory, OutcomeIndexes> = store.Table(),
+
+  // By race and id. A row stays once it's named or discarded, so that its press can't count again.
+  pub crossings: store.Table<(Text, Text), Crossing> = store.Table(),
 }
 
 pub State is store.Tables
@@ -126,7 +136,8 @@ pub State is saved_state.Stored {
   // This runs after every change, whichever mutation made it. If a rule is broken, nothing is
   // saved. `proved require` also has `stet prove` show that no mutation can break it.
   fn rules(before: State, after: State, edit tx: saved_state.Tx) {
-    State { names, races, suggestions, approvals, entries, start_lists, outcomes } = after
+    State { names, races, suggestions, approvals, entries, start_lists, outcomes, crossings } =
+      after
     is_starter = roles.is_starter(tx.role)
 
     only_own_name = names.all_changes(before.names, (id, _, _) => id == tx.user_id)
@@ -322,6 +333,38 @@ pub State is saved_state.Stored {
       is_starter or only_withdrawals,
     )
     proved require kept_finishes
+
+    // ## Crossings
+
+    same_crossings = crossings.all_changes(before.crossings, (_, _, _) => false)
+    kept_crossings = tx.keeps_rule(
+      "only the starter can record, name or discard a crossing",
+      is_starter or same_crossings,
+    )
+    proved require kept_crossings
+
+    crossings_fit = crossings.all_changes(before.crossings, (key, was, now) => {
+      (none, some(crossing)) = (was, now) else return true
+      crossing.fate is :waiting
+        and crossing.tenths >= 10
+        and start_lists.has(key.0)
+        and races.get(key.0)?.is_called_off == false
+    })
+
+    kept_crossings_fit = tx.keeps_rule(
+      "a new crossing waits, at 0:01 or later, in a published race that's on",
+      crossings_fit,
+    )
+    proved require kept_crossings_fit
+
+    crossings_stay = crossings.all_changes(before.crossings, (_, was, now) => {
+      saved = was else return true
+      saved.fate is :waiting and now?.tenths == saved.tenths
+    })
+
+    kept_crossings_stay =
+      tx.keeps_rule("a saved crossing is never lost, changed or used twice", crossings_stay)
+    proved require kept_crossings_stay
   }
 
   // These are also tested on all the saved rows when a new release starts.

@@ -23,7 +23,7 @@ fn sample() -> State {
   db.races.insert("open", race_in(1ms))
   db.races.insert("pair", race_in(1h))
   db.races.insert("due", race_in(0s))
-  for id in ["published", "nearly_off", "off", "timed", "swamped", "finishing"] {
+  for id in ["published", "nearly_off", "off", "timed", "swamped", "finishing", "bunched"] {
     db.races.insert(id, Race {
       ..race_in(match id {
         "nearly_off" => 1ms
@@ -45,9 +45,14 @@ fn sample() -> State {
   db.outcomes.insert(("finishing", "di"), :finished(12_000))
   for id in ["open", "pair", "due", "published"] { db.entries.insert((id, "ann"), :kayak) }
   db.entries.insert(("pair", "cy"), :kayak)
+  db.crossings.insert(("bunched", "waiting"), crossing(:waiting))
+  db.crossings.insert(("finishing", "named"), crossing(:given_to("di")))
+  db.crossings.insert(("published", "stray"), crossing(:discarded))
   add_record(edit db)
   db
 }
+
+fn crossing(fate: Fate, tenths: Tenths = 12_000) -> Crossing { Crossing { tenths, fate } }
 
 // By date, Vi's kayak times are 940, 930, 920 and then 910. Her latest race was in a rowboat.
 fn add_record(edit db: State) {
@@ -139,7 +144,11 @@ test "a race that has results isn't called off, and its clock isn't changed" {
     Race { ..race_in(1h), clock_zero: Moment.epoch() + 1s },
   ] {
     expect is_allowed("sam", db => db.races.put("timed", stopped))
-    expect not is_allowed("sam", db => db.races.put(each("swamped", "finishing"), stopped))
+    expect is_allowed("sam", db => db.races.put("published", stopped))
+    expect not is_allowed(
+      "sam",
+      db => db.races.put(each("swamped", "finishing", "bunched"), stopped),
+    )
   }
 
   expect is_allowed("sam", db => db.races.put("finishing", race_in(2h)))
@@ -256,7 +265,7 @@ test "a resident may withdraw or come back until the last moment before the race
 }
 
 test "once a race is due, on the clock or has a result, only the starter records who withdrew" {
-  id = each("off", "timed", "swamped", "finishing")
+  id = each("off", "timed", "swamped", "finishing", "bunched")
   expect is_only_for_starter(db => db.outcomes.put((id, "ann"), :withdrawn))
   expect is_allowed("sam", db => db.outcomes.remove((id, "bo")))
   expect not is_allowed("bo", db => db.outcomes.remove((id, "bo")))
@@ -310,5 +319,35 @@ test "a start comes from the paddler's last three times in that craft, and no ot
     Boat { ..fair, paddler_id: "cy" },
   ] {
     expect broken_by_late_entry(boat) == rule
+  }
+}
+
+test "only the starter can record or discard a crossing" {
+  expect is_only_for_starter(db => db.crossings.put(("published", "new"), crossing(:waiting)))
+  expect is_only_for_starter(db => db.crossings.put(("bunched", "waiting"), crossing(:discarded)))
+}
+
+test "a new crossing waits, at 0:01 or later, in a published race that's on" {
+  expect is_allowed("sam", db => db.crossings.put(("published", "new"), crossing(:waiting, 10)))
+  (race_id, wrong) = each(
+    ("published", crossing(:waiting, 9)),
+    ("published", crossing(:discarded)),
+    ("open", crossing(:waiting)),
+    ("stormy", crossing(:waiting)),
+  )
+  expect broken_rule("sam", db => db.crossings.put((race_id, "new"), wrong))
+    == "a new crossing waits, at 0:01 or later, in a published race that's on"
+}
+
+test "a saved crossing is never lost, changed or used twice" {
+  rule = "a saved crossing is never lost, changed or used twice"
+  for key in [("bunched", "waiting"), ("finishing", "named"), ("published", "stray")] {
+    expect broken_rule("sam", db => db.crossings.remove(key)) == rule
+    expect broken_rule("sam", db => db.crossings.put(key, crossing(:waiting, 12_001))) == rule
+  }
+
+  for key in [("finishing", "named"), ("published", "stray")] {
+    fate: Fate = each(:waiting, :given_to("ann"))
+    expect broken_rule("sam", db => db.crossings.put(key, crossing(fate))) == rule
   }
 }

@@ -1,0 +1,59 @@
+// A crossing is a reading of the race clock with no name yet. Boats are meant to arrive together,
+// so the starter catches the times first, and says whose they were afterwards.
+import calls
+import uuid { Uuid }
+import server/backend { Tx }
+import ../share/timing { FinishTime, Tenths }
+import ./access
+import ./race_clock
+import ./state { Crossing, State }
+
+// A press of "Boat across", on the run of the clock that `zero` names. The device picks the `id`,
+// so a press that it sends again is known, whatever has become of the crossing since.
+export mutation press(
+  edit db: State,
+  edit tx: Tx,
+  id: Uuid,
+  race_id: Text,
+  zero: Moment,
+  time: FinishTime,
+) {
+  spec key = (race_id, "{id}")
+  claim if succeeds { db.crossings.row(key)?.tenths == time.tenths }
+  claim db.crossings.differs_only_at(old db.crossings, key)
+  claim if (old db).crossings.row(key) is some(saved) { db.crossings.row(key) == saved }
+
+  access.check_starter(tx, "record a crossing")
+  if db.crossings.get((race_id, "{id}")) is some(saved) {
+    if saved.tenths == time.tenths { return }
+    fail calls.invalid("That press was saved with another reading.")
+  }
+
+  _ = race_clock.running_race(db, race_id, zero)
+  add(edit db, race_id, "{id}", time.tenths)
+}
+
+// Saves a reading that was typed, and returns the crossing's id.
+export mutation enter(edit db: State, edit tx: Tx, race_id: Text, time: FinishTime) -> Text {
+  claim if succeeds { adds_one(old db, db, (race_id, result), time.tenths) }
+
+  access.check_starter(tx, "record a crossing")
+  id = tx.new_id()
+  add(edit db, race_id, id, time.tenths)
+  id
+}
+
+fn add(edit db: State, race_id: Str, id: Str, tenths: Tenths) {
+  _ = access.published_list(db, race_id)
+  if tenths < 10 { fail calls.invalid("A crossing can't be before 0:01.") }
+  db.crossings.insert((race_id, id), Crossing { tenths, fate: :waiting })
+}
+
+// ## What the claims mean
+
+// A new crossing waits at this reading, and no other has changed.
+spec fn adds_one(before: State, after: State, key: (Text, Text), tenths: Tenths) -> Bool {
+  before.crossings.row(key) is none
+    and after.crossings.row(key) == Crossing { tenths, fate: :waiting }
+    and after.crossings.differs_only_at(before.crossings, key)
+}
