@@ -17,29 +17,37 @@ pub data Finisher {
   lateness: Int,
 }
 
+// A crossing that waits for a name. It holds a place, but it's nobody's time.
+pub data Unnamed { key id: Text, finish: Tenths, place: Int }
+
 // These are tenths of a second. `spread` is from the first boat to the last, and `level_spread` is
 // what that would have been with no head starts.
 pub data Closeness { spread: Int, level_spread: Int }
 
 // `margin` is from the winners to the next boat, if there was one. It takes two boats to be close.
+// There are no `winners` while anything is `unnamed`.
 pub data Results {
   finishers: List<Finisher>,
+  unnamed: List<Unnamed>,
   winners: List<Text>,
   margin: Int?,
   closeness: Closeness?,
 }
 
-pub fn of(lines: [Line]) -> Results {
-  claim are_results_of(lines, result)
+// `crossings` has the id and the reading of each one that waits.
+pub fn of(lines: [Line], crossings: [(Text, Tenths)]) -> Results {
+  claim are_results_of(lines, crossings, result)
 
-  finishes = lines.filter_map(it => it.outcome?.finish())
+  finishes = lines.filter_map(it => it.outcome?.finish()) + crossings.map(it => it.1)
   prove every finish: Tenths {
-    placing.place(finish, finishes) == place_among(lines, finish)
+    placing.place(finish, finishes) == place_among(lines, crossings, finish)
   }
 
-  prove every line in lines {
-    is_first(line, lines)
-      == (line.outcome is some(:finished(finish)) and placing.place(finish, finishes) == 1)
+  prove if crossings.is_empty() {
+    every line in lines {
+      is_first(line, lines)
+        == (line.outcome is some(:finished(finish)) and placing.place(finish, finishes) == 1)
+    }
   }
 
   unsorted = lines.filter_map(it => finisher(it, finishes))
@@ -54,8 +62,13 @@ pub fn of(lines: [Line]) -> Results {
   }
 
   Results {
-    winners: winners.map(it => it.paddler),
-    margin: finishers.first_where(it => it.place > 1).map(it => it.finish - finishers[0].finish),
+    unnamed: crossings.map(((id, finish)) => Unnamed {
+      id,
+      finish,
+      place: placing.place(finish, finishes),
+    }),
+    winners: if crossings.is_empty() { winners.map(it => it.paddler) } else { [] },
+    margin: finishers.map(it => it.finish - finishers[0].finish).first_where(it => it > 0),
     closeness: if finishers.size >= 2 { closeness } else { none },
     finishers,
   }
@@ -79,17 +92,26 @@ fn range(times: [Int]) -> Int { (times.max() else 0) - (times.min() else 0) }
 
 // ## What the claims mean by a race's results
 
-pub spec fn are_results_of(lines: [Line], results: Results) -> Bool {
-  results.winners == lines.filter(it => is_first(it, lines)).map(it => it.paddler)
-    and are_finishers_of(lines, results.finishers)
+pub spec fn are_results_of(lines: [Line], crossings: [(Text, Tenths)], results: Results) -> Bool {
+  leaders = lines.filter(it => is_first(it, lines)).map(it => it.paddler)
+  (if crossings.is_empty() { results.winners == leaders } else { results.winners.is_empty() })
+    and are_finishers_of(lines, crossings, results.finishers)
+    and results.unnamed.map(it => (it.id, it.finish)) == crossings
+    and results.unnamed.all(it => it.place == place_among(lines, crossings, it.finish))
 }
 
 // Each boat that finished is there once, in order of place, and no other is.
-spec fn are_finishers_of(lines: [Line], finishers: [Finisher]) -> Bool {
+spec fn are_finishers_of(
+  lines: [Line],
+  crossings: [(Text, Tenths)],
+  finishers: [Finisher],
+) -> Bool {
   finished = lines.filter(it => it.outcome is some(:finished(_)))
   finishers.size == finished.size
-    and finishers.all(finisher => lines.any(line => is_result_of(line, lines, finisher)))
-    and finished.all(line => finishers.any(finisher => is_result_of(line, lines, finisher)))
+    and finishers.all(finisher => lines.any(line => is_result_of(line, lines, crossings, finisher)))
+    and finished.all(
+      line => finishers.any(finisher => is_result_of(line, lines, crossings, finisher))
+    )
     and every i in 1..finishers.size { finishers[i - 1].place <= finishers[i].place }
 }
 
@@ -101,16 +123,23 @@ spec fn is_first(line: Line, lines: [Line]) -> Bool {
   }
 }
 
-spec fn place_among(lines: [Line], finish: Tenths) -> Int {
-  1 + lines.count(it => it.outcome is some(:finished(theirs)) and theirs < finish)
+spec fn place_among(lines: [Line], crossings: [(Text, Tenths)], finish: Tenths) -> Int {
+  1
+    + lines.count(it => it.outcome is some(:finished(theirs)) and theirs < finish)
+    + crossings.count(it => it.1 < finish)
 }
 
-spec fn is_result_of(line: Line, lines: [Line], finisher: Finisher) -> Bool {
+spec fn is_result_of(
+  line: Line,
+  lines: [Line],
+  crossings: [(Text, Tenths)],
+  finisher: Finisher,
+) -> Bool {
   finisher.paddler_id == line.paddler_id
     and finisher.paddler == line.paddler
     and finisher.craft == line.craft
     and line.outcome == :finished(finisher.finish)
-    and finisher.place == place_among(lines, finisher.finish)
+    and finisher.place == place_among(lines, crossings, finisher.finish)
     and finisher.seconds == (finisher.finish + 5) / 10 - line.leaves_at
     and finisher.expected == line.expected
     and finisher.lateness == finisher.finish - 10 * (line.leaves_at + line.expected)

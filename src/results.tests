@@ -1,5 +1,6 @@
 import test_tabs { css }
 import server/scenarios { becomes_true }
+import ./crossings { bunch, record_crossing }
 import ./finishes { enter_finish, mark_boat }
 import ./main { play }
 import ./publishing { Fleet, published_fleet }
@@ -78,5 +79,37 @@ test "boats that didn't start or finish have no place, and a race may have no wi
 
     mark_boat(starter, race, "Ann", :did_not_finish)
     expect becomes_true(2s, () => tab.is_visible("Nobody finished this race."))
+  })
+}
+
+test "a resident sees each waiting crossing among the results, holding its place" {
+  play(() => {
+    Fleet { race, starter, ann, .. } = bunch()
+    for time in ["24:43.2", "24:40.0", "24:40.6"] { _ = record_crossing(starter, race, time) }
+    tab = ann.open_tab("/races/{race}")
+    expect tab.texts(css(".results .paddler")) == List.filled(3, Text("Not yet named"))
+    expect tab.texts(css(".crossed")) == ["24:40.0", "24:40.6", "24:43.2"]
+    expect tab.texts(css(".on-water")) == ["–", "–", "–"] and tab.count(css(".finish-chart")) == 0
+
+    // Bo is level with the second, and Cy is behind all three.
+    enter_finish(starter, race, "Bo", "24:40.6")
+    enter_finish(starter, race, "Cy", "24:50")
+    expect becomes_true(2s, () => tab.texts(css(".lane .name")) == ["2 Bo", "5 Cy"])
+    expect tab.texts(css(".place")) == ["1st", "2nd", "2nd", "4th", "5th"]
+    expect tab.texts(css(".on-water")) == ["–", "24:41", "–", "–", "19:50"]
+  })
+}
+
+test "while a crossing waits nobody wins, and the margin and the spreads leave it out" {
+  play(() => {
+    Fleet { race, starter, ann, .. } = bunch()
+    _ = record_crossing(starter, race, each("12:00", "24:51", "30:00"))
+    enter_finish(starter, race, "Bo", "24:50")
+    enter_finish(starter, race, "Ann", "24:52")
+    mark_boat(starter, race, "Cy", :did_not_finish)
+    results = ann.send(Server.sheets.one(race)).results
+    expect results.winners.is_empty() and results.margin == 20
+    expect results.closeness == Closeness { spread: 20, level_spread: 4_180 }
+    expect ann.open_tab("/races/{race}").count(css(".winner")) == 0
   })
 }

@@ -1,7 +1,7 @@
 // A race's sheet has all that its screen shows.
 import server/backend { User }
 import ../share/craft { Craft }
-import ../share/timing { Seconds }
+import ../share/timing { Seconds, Tenths }
 import ./access
 import ./account
 import ./estimates
@@ -14,7 +14,7 @@ import ./results
 import ./results { Results }
 import ./start_list
 import ./start_list { Boat, Offset, Start, StartList }
-import ./state { Details, Outcome, State }
+import ./state { Crossing, Details, Outcome, State }
 
 pub data Line {
   key paddler_id: Text,
@@ -59,7 +59,7 @@ pub fn sheet(db: State, id: Str) -> Sheet {
     stage: progress.stage(db, id, race),
     clock_zero: race.clock_zero,
     finish_at: list?.finish_at,
-    results: results.of(lines),
+    results: results.of(lines, waiting_crossings(db, id)),
     lines,
     unrated: if is_published { [] } else { unrated(db, id) },
   }
@@ -120,18 +120,43 @@ fn lines_of(db: State, race_id: Str, list: StartList) -> List<Line> {
   lines.sorted_by(it => (it.leaves_at, it.paddler[..]))
 }
 
+fn waiting_crossings(db: State, race_id: Str) -> List<(Text, Tenths)> {
+  claim are_waiting_in(db, race_id, result)
+
+  db.crossings.all().under(race_id).to_list()
+    .filter(((_, crossing)) => crossing.fate is :waiting)
+    .map(((key, crossing)) => (copy key.1, crossing.tenths))
+    .sorted_by(it => it.1)
+}
+
 // ## What the claims mean by showing what's saved
 
 pub spec fn is_sheet_of(db: State, id: Str, sheet: Sheet) -> Bool {
   race = db.races.row(id) else return false
+  crossings = sheet.results.unnamed.map(it => (it.id, it.finish))
   sheet.id == id
     and sheet.details == race.details
     and sheet.clock_zero == race.clock_zero
     and (sheet.stage is :finished) == progress.is_over(db, id, race)
-    and results.are_results_of(sheet.lines, sheet.results)
+    and are_waiting_in(db, id, crossings)
+    and results.are_results_of(sheet.lines, crossings, sheet.results)
     and if db.start_lists.row(id) is some(list) {
       sheet.finish_at == list.finish_at and are_lines_of(db, id, list, sheet.lines)
     }
+}
+
+// Each crossing that waits is there once with its reading, earliest first, and no other is.
+spec fn are_waiting_in(db: State, race_id: Str, crossings: [(Text, Tenths)]) -> Bool {
+  (every (id, tenths) in crossings {
+    db.crossings.row((race_id, id)) == Crossing { tenths, fate: :waiting }
+  })
+    and (every id: Text {
+      if db.crossings.row((race_id, id)) is some(saved) and saved.fate is :waiting {
+        crossings.has((id, saved.tenths))
+      }
+    })
+    and crossings.all_distinct(it => it.0)
+    and every i in 1..crossings.size { crossings[i - 1].1 <= crossings[i].1 }
 }
 
 spec fn line_for(db: State, race_id: Str, start: Start) -> Line {

@@ -5,7 +5,7 @@ import locale
 import extra/data_table
 import ../../share/craft { Craft }
 import ../../share/timing { clock, clock_in_tenths }
-import ../../src/results { Finisher, Results }
+import ../../src/results { Finisher, Results, Unnamed }
 import ../../src/sheets { Sheet }
 import ./boats { CraftLabel }
 import ./finish_chart { FinishChart }
@@ -27,9 +27,11 @@ pub view RaceResults(sheet: Sheet, my_id: Text) {
         my_id={my_id}
       />
     </section>
+  }
+  if not sheet.results.finishers.is_empty() or not sheet.results.unnamed.is_empty() {
     <section>
       <h2>"Results"</h2>
-      <ResultsTable finishers={sheet.results.finishers} my_id={my_id}/>
+      <ResultsTable results={sheet.results} my_id={my_id}/>
     </section>
   }
 }
@@ -56,14 +58,15 @@ view Headline(results: Results) {
   </div>
 }
 
+// A crossing that waits has only a place and a reading.
 data Row {
   id: Text,
   place: Int,
   paddler: Text,
-  craft: Craft,
   finish: Int,
-  seconds: Int,
-  expected: Int,
+  craft: Craft? = none,
+  seconds: Int? = none,
+  expected: Int? = none,
 }
 
 Row is fields.Fields
@@ -73,7 +76,11 @@ fn Row.new(finisher: Finisher) -> Row {
   Row { id: paddler_id, place, paddler, craft, finish, seconds, expected }
 }
 
-view ResultsTable(finishers: List<Finisher>, my_id: Text) {
+fn unnamed_row(crossing: Unnamed) -> Row {
+  Row { id: crossing.id, place: crossing.place, paddler: "Not yet named", finish: crossing.finish }
+}
+
+view ResultsTable(results: Results, my_id: Text) {
   live columns = [
     data_table.column("paddler", "Paddler"),
     data_table.column("place", "Place", cell_class: "card-top"),
@@ -83,7 +90,7 @@ view ResultsTable(finishers: List<Finisher>, my_id: Text) {
     data_table.column("craft", "Craft", width: 215, cell_class: "wide-only"),
   ]
   live table = data_table.table(
-    finishers.map(it => Row(it)),
+    results.finishers.map(it => Row(it)) + results.unnamed.map(it => unnamed_row(it)),
     row => row.id,
     @columns,
     default_sort: "place",
@@ -93,12 +100,13 @@ view ResultsTable(finishers: List<Finisher>, my_id: Text) {
   <data_table.Table table={@table} label="Results" class="results">
     view cell(row, field) {
       match field {
+        "paddler" if row.craft is none => <span class="paddler unnamed">{row.paddler}</span>
         "paddler" => <PaddlerLink id={row.id} name={row.paddler} my_id={my_id}/>
         "place" => <strong class="place">{words.ordinal(row.place)}</strong>
         "finish" => <span class="crossed">{clock_in_tenths(row.finish)}</span>
-        "seconds" => <span class="on-water">{clock(row.seconds)}</span>
-        "expected" => <span class="muted expected">{clock(row.expected)}</span>
-        else => <CraftLabel craft={row.craft}/>
+        "seconds" => <span class="on-water">{row.seconds.map(it => clock(it)) else "–"}</span>
+        "expected" => <span class="muted expected">{row.expected.map(it => clock(it)) else "–"}</span>
+        else => if row.craft is some(craft) { <CraftLabel craft={craft}/> }
       }
     }
   </data_table.Table>

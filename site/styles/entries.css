@@ -16,7 +16,8 @@ dialog input[role=combobox] { width: 100% }
 .standing form { margin-top: auto }
 
 .paddler { color: inherit; font-weight: 600; text-decoration: none }
-.paddler:hover { text-decoration: underline }
+a.paddler:hover { text-decoration: underline }
+.paddler.unnamed { font-style: italic; font-weight: 400; color: var(--muted-foreground) }
 .you { margin-inline-start: .5rem }
 tr:has(.you) { --row-background: color-mix(in oklab, var(--primary) 7%, var(--background)) }
 
