@@ -59,6 +59,7 @@ test "only staff can tell what a paddler's email address is" with scenarios {
     enter_finish(admin, over, "Ann", "17:50")
     enter_finish(admin, over, "bo", "18:10")
     zero = started(admin, running)
+    crossing = record_crossing(admin, running, "18:00")
 
     // The test can't make up these calls, so each outsider tries them here, on Ann's boat.
     lines = admin.send(Server.sheets.one(open)).lines
@@ -71,6 +72,8 @@ test "only staff can tell what a paddler's email address is" with scenarios {
       _ = outsider.post_call(Server.race_clock.start(published))
       _ = outsider.post_call(Server.crossings.enter(running, time))
       _ = outsider.post_call(Server.crossings.press(press_id(1), running, zero, time))
+      _ = outsider.post_call(Server.crossings.give(crossing, running, ann_id))
+      _ = outsider.post_call(Server.crossings.discard(crossing, running))
       _ = outsider.post_call(Server.race_clock.reset(running, zero))
       _ = outsider.post_call(Server.race_clock.tap(ann_id, running, zero, FinishTime {
         tenths: 9_000,
@@ -152,5 +155,7 @@ fn set_up_races(name: Str, starter: TestClient, paddlers: [TestClient]) {
   enter_finish(starter, running, guest, "18:30")
   mark_boat(starter, running, guest, none)
   starter.send(Server.crossings.press(press_id(1), running, zero, FinishTime { tenths: 9_000 }))
-  _ = record_crossing(starter, running, "18:40")
+  [named, stray] = ["18:40", "18:50"].map(it => record_crossing(starter, running, it)) else never
+  starter.send(Server.crossings.give(named, running, guest_id))
+  starter.send(Server.crossings.discard(stray, running))
 }

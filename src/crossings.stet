@@ -5,8 +5,10 @@ import uuid { Uuid }
 import server/backend { Tx }
 import ../share/timing { FinishTime, Tenths }
 import ./access
+import ./account
+import ./finishes
 import ./race_clock
-import ./state { Crossing, State }
+import ./state { Crossing, Fate, State }
 
 // A press of "Boat across", on the run of the clock that `zero` names. The device picks the `id`,
 // so a press that it sends again is known, whatever has become of the crossing since.
@@ -43,6 +45,48 @@ export mutation enter(edit db: State, edit tx: Tx, race_id: Text, time: FinishTi
   id
 }
 
+// Makes the crossing that boat's finish. A reading never changes, so here and below the id says all
+// that the starter saw of it.
+export mutation give(edit db: State, edit tx: Tx, id: Text, race_id: Text, paddler_id: Text) {
+  claim if succeeds {
+    settles_one(old db, db, (race_id, id), :given_to(paddler_id))
+      and (old db).outcomes.row((race_id, paddler_id)) is none
+      and db.outcomes.row((race_id, paddler_id))?.finish()
+        == db.crossings.row((race_id, id))?.tenths
+  }
+
+  claim db.outcomes.differs_only_at(old db.outcomes, (race_id, paddler_id))
+
+  access.check_starter(tx, "name a crossing")
+  start = access.start(db, race_id, paddler_id)
+  tenths = waiting_reading(db, race_id, id)
+  if db.outcomes.has((race_id, paddler_id)) {
+    fail calls.invalid("That boat already has a result.")
+  }
+
+  finishes.save(edit db, race_id, start, :finished(tenths))
+  db.crossings.put((race_id, id), Crossing { tenths, fate: :given_to(paddler_id) })
+}
+
+export mutation discard(edit db: State, edit tx: Tx, id: Text, race_id: Text) {
+  claim if succeeds { settles_one(old db, db, (race_id, id), :discarded) }
+  claim identical(db.outcomes, old db.outcomes)
+
+  access.check_starter(tx, "discard a crossing")
+  tenths = waiting_reading(db, race_id, id)
+  db.crossings.put((race_id, id), Crossing { tenths, fate: :discarded })
+}
+
+fn waiting_reading(db: State, race_id: Str, id: Str) -> Tenths {
+  crossing = db.crossings.get((race_id, id)) else fail calls.not_found("There's no such crossing.")
+  match crossing.fate {
+    :waiting => crossing.tenths
+    :given_to(paddler_id) =>
+      fail calls.invalid("That crossing was already given to {account.name_of(db, paddler_id)}.")
+    :discarded => fail calls.invalid("That crossing was already discarded.")
+  }
+}
+
 fn add(edit db: State, race_id: Str, id: Str, tenths: Tenths) {
   _ = access.published_list(db, race_id)
   if tenths < 10 { fail calls.invalid("A crossing can't be before 0:01.") }
@@ -55,5 +99,13 @@ fn add(edit db: State, race_id: Str, id: Str, tenths: Tenths) {
 spec fn adds_one(before: State, after: State, key: (Text, Text), tenths: Tenths) -> Bool {
   before.crossings.row(key) is none
     and after.crossings.row(key) == Crossing { tenths, fate: :waiting }
+    and after.crossings.differs_only_at(before.crossings, key)
+}
+
+// A crossing that waited has met this fate at the same reading, and no other has changed.
+spec fn settles_one(before: State, after: State, key: (Text, Text), fate: Fate) -> Bool {
+  was = before.crossings.row(key) else return false
+  was.fate is :waiting
+    and after.crossings.row(key) == Crossing { tenths: was.tenths, fate }
     and after.crossings.differs_only_at(before.crossings, key)
 }

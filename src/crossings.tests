@@ -1,8 +1,11 @@
+import tasks
 import server/scenarios { TestClient, kill, start }
+import ../share/timing { Seconds, clock, clock_in_tenths }
 import ./account { id_of, signed_in }
 import ./entries { entrant }
-import ./finishes { enter_finish }
+import ./finishes { enter_finish, line_of, mark_boat }
 import ./main { play }
+import ./people { invited }
 import ./progress { Stage }
 import ./publishing { Fleet, publish_list }
 import ./race_clock { started }
@@ -32,6 +35,46 @@ pub fn record_crossing(starter: TestClient, race_id: Str, time: Str) -> Text {
 }
 
 fn stage(fleet: Fleet) -> Stage { fleet.ann.send(Server.sheets.one(fleet.race)).stage }
+
+// The readings that wait, earliest first.
+pub fn waiting(fleet: Fleet) -> List<Text> {
+  results = fleet.starter.send(Server.sheets.one(fleet.race)).results
+  results.unnamed.map(it => clock_in_tenths(it.finish))
+}
+
+// Each finisher's place, name, finish and time, as in "1 Ann 24:40.0 17:40".
+pub fn finishers(fleet: Fleet) -> List<Text> {
+  results = fleet.starter.send(Server.sheets.one(fleet.race)).results
+  results.finishers.map(
+    it => "{it.place} {it.paddler} {clock_in_tenths(it.finish)} {clock(it.seconds)}"
+  )
+}
+
+fn waiting_id(fleet: Fleet, time: Str) -> Text {
+  unnamed = fleet.starter.send(Server.sheets.one(fleet.race)).results.unnamed
+  copy (unnamed.first_where(it => it.finish == reading(time).tenths) else panic("none waits")).id
+}
+
+pub fn give_crossing(fleet: Fleet, time: Str, name: Str) {
+  paddler_id = line_of(fleet.starter, fleet.race, name).paddler_id
+  fleet.starter.send(Server.crossings.give(waiting_id(fleet, time), fleet.race, paddler_id))
+}
+
+pub fn discard_crossing(fleet: Fleet, time: Str) {
+  fleet.starter.send(Server.crossings.discard(waiting_id(fleet, time), fleet.race))
+}
+
+// Starts the clock, and saves a press at each of these readings.
+pub fn press_at(fleet: Fleet, times: [Str]) {
+  zero = started(fleet.starter, fleet.race)
+  for i, time in times {
+    fleet.starter.send(Server.crossings.press(press_id(u64(i)), fleet.race, zero, reading(time)))
+  }
+}
+
+fn times_of(paddler: TestClient) -> List<Seconds> {
+  paddler.send(Server.paddlers.my_standings()).flat_map(it => it.recent)
+}
 
 // ## Recording
 
@@ -94,5 +137,128 @@ test "a crossing that's saved late reopens a race that was over, and takes away 
     starter.send(Server.crossings.press(press_id(1), race, zero, reading(each("24:39", "24:50"))))
     expect stage(fleet) is :racing and ann.send(Server.races.list())[0].winners.is_empty()
     expect ann.send(Server.paddlers.everyone()).all(it => it.wins == 0)
+  })
+}
+
+test "a press that's sent again counts once, whatever has become of it" {
+  play(() => {
+    fleet = bunch()
+    Fleet { race, starter, .. } = copy fleet
+    zero = started(starter, race)
+    first = Server.crossings.press(press_id(1), race, zero, reading("24:40"))
+    for _ in 0..2 { starter.send(first) }
+    expect waiting(fleet) == ["24:40.0"]
+    other = Server.crossings.press(press_id(1), race, zero, reading("24:41"))
+    expect starter.send(other) fails e and e.message == "That press was saved with another reading."
+
+    if each(true, false) {
+      give_crossing(fleet, "24:40", "Ann")
+    } else {
+      discard_crossing(fleet, "24:40")
+      starter.send(Server.race_clock.reset(race, zero))
+    }
+
+    kill()
+    start([])
+    starter.send(first)
+    expect waiting(fleet).is_empty()
+  })
+}
+
+// ## Naming
+
+test "a crossing is nobody's time until it's named, and then counts like any other finish" {
+  play(() => {
+    fleet = bunch()
+    Fleet { race, ann, bo, cy, .. } = copy fleet
+    press_at(fleet, ["24:40.0", "24:40.6", "24:43.2"])
+    expect [copy ann, copy bo, copy cy].all(it => times_of(it).is_empty())
+
+    give_crossing(fleet, "24:40.6", "Bo")
+    expect finishers(fleet) == ["2 Bo 24:40.6 24:41"] and times_of(bo) == [1_481]
+    expect waiting(fleet) == ["24:40.0", "24:43.2"]
+
+    give_crossing(fleet, "24:40.0", "Ann")
+    give_crossing(fleet, "24:43.2", "Cy")
+    expect finishers(fleet) == ["1 Ann 24:40.0 17:40", "2 Bo 24:40.6 24:41", "3 Cy 24:43.2 19:43"]
+    results = ann.send(Server.sheets.one(race)).results
+    expect stage(fleet) is :finished and results.winners == ["Ann"] and results.margin == 6
+  })
+}
+
+test "a stray crossing fits no boat that has an outcome, and holds up the win until it's discarded" {
+  play(() => {
+    fleet = bunch()
+    Fleet { race, starter, ann, bo, .. } = copy fleet
+    zero = started(starter, race)
+    stray = record_crossing(starter, race, "12:00")
+    starter.send(Server.race_clock.tap(id_of(bo), race, zero, reading("24:50")))
+    starter.send(Server.race_clock.tap(id_of(ann), race, zero, reading("24:52")))
+    mark_boat(starter, race, "Cy", each(:did_not_finish, :withdrawn))
+    expect finishers(fleet) == ["2 Bo 24:50.0 24:50", "3 Ann 24:52.0 17:52"]
+    expect stage(fleet) is :racing and ann.send(Server.races.list())[0].winners.is_empty()
+    for name in ["Ann", "Bo", "Cy"] {
+      expect give_crossing(fleet, "12:00", name) fails e
+        and e.message == "That boat already has a result."
+    }
+
+    discard_crossing(fleet, "12:00")
+    expect ann.send(Server.races.list())[0].winners == ["Bo"]
+    expect ann.send(Server.sheets.one(race)).results.margin == 20
+    expect starter.send(Server.crossings.discard(stray, race)) fails e
+      and e.message == "That crossing was already discarded."
+  })
+}
+
+test "a crossing only goes to a boat in its own race that left at least a second earlier" {
+  play(() => {
+    fleet = bunch()
+    Fleet { race, starter, bo, .. } = copy fleet
+    id = record_crossing(starter, race, "7:00.9")
+    expect give_crossing(fleet, "7:00.9", "Ann") fails e
+      and e.message == "This boat left at 7:00, so its finish has to be later than that."
+    expect starter.send(Server.crossings.give(id, race, id_of(starter))) fails e
+      and e.message == "That boat isn't on the start list."
+    other_race = scheduled(starter)
+    bo.send(Server.entries.sign_up(other_race, :kayak, none))
+    publish_list(starter, other_race)
+    expect starter.send(Server.crossings.give(id, other_race, id_of(bo))) fails e
+      and e.message == "There's no such crossing."
+
+    give_crossing(fleet, "7:00.9", "Bo")
+    _ = record_crossing(starter, race, "7:01.0")
+    give_crossing(fleet, "7:01.0", "Ann")
+    expect finishers(fleet) == ["1 Bo 7:00.9 7:01", "2 Ann 7:01.0 0:01"]
+  })
+}
+
+test "of two starters who use the same crossing or boat at once, one succeeds and one is told why" {
+  play(() => {
+    fleet = bunch()
+    race = copy fleet.race
+    starters = [copy fleet.starter, invited("sam", :starter).0]
+    (rivals, cy_id) = ([id_of(fleet.ann), id_of(fleet.bo)], id_of(fleet.cy))
+    press_at(fleet, ["24:40.0", "24:40.0", "24:45.0"])
+    ids = fleet.ann.send(Server.sheets.one(race)).results.unnamed.map(it => copy it.id)
+    simulate(only: [], () => {
+      same_crossing = tasks.map_index(
+        2,
+        i => starters[i].post_call(Server.crossings.give(ids[0], race, rivals[i])),
+      )
+      won = same_crossing.find_where(it => it.status() == 200) else panic("both were refused")
+      name = ["Ann", "Bo"][won]
+      expect same_crossing[1 - won].body.contains("That crossing was already given to {name}.")
+      expect finishers(fleet) == [Text(["1 Ann 24:40.0 17:40", "1 Bo 24:40.0 24:40"][won])]
+      expect waiting(fleet) == ["24:40.0", "24:45.0"]
+
+      same_boat = tasks.map_index(
+        2,
+        i => starters[i].post_call(Server.crossings.give(ids[1 + i], race, cy_id)),
+      )
+      first = same_boat.find_where(it => it.status() == 200) else panic("both were refused")
+      expect same_boat[1 - first].body.contains("That boat already has a result.")
+      expect line_of(fleet.cy, race, "Cy").outcome?.finish() == [14_800, 14_850][first]
+      expect waiting(fleet) == [Text(["24:45.0", "24:40.0"][first])]
+    })
   })
 }

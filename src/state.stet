@@ -365,6 +365,19 @@ pub State is saved_state.Stored {
     kept_crossings_stay =
       tx.keeps_rule("a saved crossing is never lost, changed or used twice", crossings_stay)
     proved require kept_crossings_stay
+
+    become_finishes = crossings.all_changes(before.crossings, (key, _, now) => {
+      crossing = now else return true
+      :given_to(paddler_id) = crossing.fate else return true
+      not before.outcomes.has((key.0, paddler_id))
+        and outcomes.get((key.0, paddler_id)) == :finished(crossing.tenths)
+    })
+
+    kept_readings = tx.keeps_rule(
+      "a named crossing becomes the finish of a boat that had no outcome, at exactly its reading",
+      become_finishes,
+    )
+    proved require kept_readings
   }
 
   // These are also tested on all the saved rows when a new release starts.
