@@ -5,7 +5,7 @@ import server/two_worlds
 import ../share/craft { Craft }
 import ../share/timing { FinishTime }
 import ./account { id_of, joined, signed_in }
-import ./crossings { press_id, record_crossing }
+import ./crossings { press_id, record_crossing, swap_finishes, unname_finish }
 import ./entries
 import ./estimates { approve_time, course_time }
 import ./finishes { enter_finish, mark_boat }
@@ -16,6 +16,7 @@ import ./publishing { publish_list }
 import ./race_clock { started }
 import ./races { scheduled }
 import ./sheets
+import ./state { Outcome }
 import ./walk_ups
 
 // This fails if a user can see or change what's another's, or use what's only for staff. It finds
@@ -64,6 +65,7 @@ test "only staff can tell what a paddler's email address is" with scenarios {
     // The test can't make up these calls, so each outsider tries them here, on Ann's boat.
     lines = admin.send(Server.sheets.one(open)).lines
     time = FinishTime { tenths: 9_000 }
+    both: (Outcome?, Outcome?) = (:finished(10_700), :finished(10_900))
     for outsider in [copy bo, anonymous()] {
       _ = outsider.post_call(Server.entries.rejoin(published, ann_id))
       _ = outsider.post_call(Server.entries.rejoin(published, bo_id))
@@ -74,6 +76,8 @@ test "only staff can tell what a paddler's email address is" with scenarios {
       _ = outsider.post_call(Server.crossings.press(press_id(1), running, zero, time))
       _ = outsider.post_call(Server.crossings.give(crossing, running, ann_id))
       _ = outsider.post_call(Server.crossings.discard(crossing, running))
+      _ = outsider.post_call(Server.crossings.take_name_off(over, ann_id, Seen.of(both.0)))
+      _ = outsider.post_call(Server.finishes.swap(over, ann_id, bo_id, Seen.of(both)))
       _ = outsider.post_call(Server.race_clock.reset(running, zero))
       _ = outsider.post_call(Server.race_clock.tap(ann_id, running, zero, FinishTime {
         tenths: 9_000,
@@ -129,7 +133,7 @@ fn set_up_users(name: Str) -> Customer {
 
 // Leaves a race at each stage, so that the test has something to try each route on. It can't try a
 // request that only works once, such as publishing, if a later one is about `paddlers`. So they
-// come first, and a guest does the racing.
+// come first, and guests do the racing.
 fn set_up_races(name: Str, starter: TestClient, paddlers: [TestClient]) {
   [open, published, running] =
     ["open", "published", "running"].map(it => scheduled(starter, "{name} {it}")) else never
@@ -140,6 +144,8 @@ fn set_up_races(name: Str, starter: TestClient, paddlers: [TestClient]) {
   guest: Text = "{name} guest"
   starter.send(Server.walk_ups.add_guest(running, guest, :kayak, course_time("18:00")))
   guest_id = id_named(starter, guest)
+  rival: Text = "{name} rival"
+  starter.send(Server.walk_ups.add_guest(running, rival, :kayak, course_time("18:00")))
   starter.send(Server.walk_ups.add(published, guest_id, :kayak, none))
   publish_list(starter, published)
   starter.send(Server.entries.rejoin(published, guest_id))
@@ -158,4 +164,7 @@ fn set_up_races(name: Str, starter: TestClient, paddlers: [TestClient]) {
   [named, stray] = ["18:40", "18:50"].map(it => record_crossing(starter, running, it)) else never
   starter.send(Server.crossings.give(named, running, guest_id))
   starter.send(Server.crossings.discard(stray, running))
+  enter_finish(starter, running, rival, "19:00")
+  swap_finishes(starter, running, guest, rival)
+  unname_finish(starter, running, rival)
 }

@@ -1,6 +1,6 @@
 // A crossing is a reading of the race clock with no name yet. Boats are meant to arrive together,
 // so the starter catches the times first, and says whose they were afterwards.
-import calls
+import calls { Seen }
 import uuid { Uuid }
 import server/backend { Tx }
 import ../share/timing { FinishTime, Tenths }
@@ -8,7 +8,7 @@ import ./access
 import ./account
 import ./finishes
 import ./race_clock
-import ./state { Crossing, Fate, State }
+import ./state { Crossing, Fate, Outcome, State }
 
 // A press of "Boat across", on the run of the clock that `zero` names. The device picks the `id`,
 // so a press that it sends again is known, whatever has become of the crossing since.
@@ -75,6 +75,34 @@ export mutation discard(edit db: State, edit tx: Tx, id: Text, race_id: Text) {
   access.check_starter(tx, "discard a crossing")
   tenths = waiting_reading(db, race_id, id)
   db.crossings.put((race_id, id), Crossing { tenths, fate: :discarded })
+}
+
+// Turns a boat's finish into a crossing, and returns that one's id. It's always a new one, so a
+// starter whose screen still shows an earlier crossing can't name it by mistake.
+export mutation take_name_off(
+  edit db: State,
+  edit tx: Tx,
+  race_id: Text,
+  paddler_id: Text,
+  seen: Seen<Outcome?>,
+) -> Text {
+  claim if succeeds {
+    (old db).outcomes.row((race_id, paddler_id)) == seen.value
+      and db.outcomes.row((race_id, paddler_id)) is none
+      and seen.value is some(:finished(tenths))
+      and adds_one(old db, db, (race_id, result), tenths)
+  }
+
+  claim db.outcomes.differs_only_at(old db.outcomes, (race_id, paddler_id))
+
+  access.check_starter(tx, "take the name off a finish")
+  start = access.start(db, race_id, paddler_id)
+  seen.check_unchanged(db.outcomes.get((race_id, paddler_id)))
+  tenths = seen.value?.finish() else fail calls.invalid("That boat has no finish.")
+  id = tx.new_id()
+  add(edit db, race_id, id, tenths)
+  finishes.save(edit db, race_id, start, none)
+  id
 }
 
 fn waiting_reading(db: State, race_id: Str, id: Str) -> Tenths {

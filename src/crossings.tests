@@ -1,8 +1,8 @@
 import tasks
-import server/scenarios { TestClient, kill, start }
+import server/scenarios { TestClient, anonymous, kill, start }
 import ../share/timing { Seconds, clock, clock_in_tenths }
 import ./account { id_of, signed_in }
-import ./entries { entrant }
+import ./entries { entrant, starts }
 import ./finishes { enter_finish, line_of, mark_boat }
 import ./main { play }
 import ./people { invited }
@@ -62,6 +62,17 @@ pub fn give_crossing(fleet: Fleet, time: Str, name: Str) {
 
 pub fn discard_crossing(fleet: Fleet, time: Str) {
   fleet.starter.send(Server.crossings.discard(waiting_id(fleet, time), fleet.race))
+}
+
+pub fn unname_finish(starter: TestClient, race_id: Str, name: Str) {
+  line = line_of(starter, race_id, name)
+  _ = starter.send(Server.crossings.take_name_off(race_id, line.paddler_id, Seen.of(line.outcome)))
+}
+
+pub fn swap_finishes(starter: TestClient, race_id: Str, first_name: Str, second_name: Str) {
+  (first, second) = (line_of(starter, race_id, first_name), line_of(starter, race_id, second_name))
+  seen = Seen.of((first.outcome, second.outcome))
+  starter.send(Server.finishes.swap(race_id, first.paddler_id, second.paddler_id, seen))
 }
 
 // Starts the clock, and saves a press at each of these readings.
@@ -260,5 +271,128 @@ test "of two starters who use the same crossing or boat at once, one succeeds an
       expect line_of(fleet.cy, race, "Cy").outcome?.finish() == [14_800, 14_850][first]
       expect waiting(fleet) == [Text(["24:45.0", "24:40.0"][first])]
     })
+  })
+}
+
+// ## Putting it right
+
+// Ann has won at 24:40.0, with Bo at 24:40.6 and Cy at 24:43.2.
+pub fn named_bunch() -> Fleet {
+  fleet = bunch()
+  press_at(fleet, ["24:40.0", "24:40.6", "24:43.2"])
+  for (time, name) in [("24:40.6", "Bo"), ("24:40.0", "Ann"), ("24:43.2", "Cy")] {
+    give_crossing(fleet, time, name)
+  }
+
+  fleet
+}
+
+fn wins(fleet: Fleet) -> List<Text> {
+  fleet.ann.send(Server.paddlers.everyone()).filter(it => it.wins > 0).map(it => copy it.name)
+}
+
+test "a swap changes the winner, taking a name off leaves none, and no published start moves" {
+  play(() => {
+    fleet = named_bunch()
+    Fleet { race, starter, ann, bo, .. } = copy fleet
+    later = scheduled(starter, "Later", 7)
+    for paddler in [copy ann, copy bo] { paddler.send(Server.entries.sign_up(later, :kayak, none)) }
+    publish_list(starter, later)
+
+    swap_finishes(starter, race, "Ann", "Bo")
+    expect finishers(fleet) == ["1 Bo 24:40.0 24:40", "2 Ann 24:40.6 17:41", "3 Cy 24:43.2 19:43"]
+    expect wins(fleet) == ["Bo"] and waiting(fleet).is_empty()
+
+    unname_finish(starter, race, "Bo")
+    expect finishers(fleet) == ["2 Ann 24:40.6 17:41", "3 Cy 24:43.2 19:43"]
+    expect waiting(fleet) == ["24:40.0"] and line_of(bo, race, "Bo").outcome is none
+    expect times_of(bo).is_empty() and wins(fleet).is_empty()
+    expect ann.send(Server.paddlers.profile(id_of(ann))).outings.map(it => it.place) == [2]
+    expect starts(ann, later) == ["Bo 0", "Ann 420"]
+  })
+}
+
+test "the name comes off a finish however it was entered, but removing one makes no crossing" {
+  play(() => {
+    fleet = bunch()
+    Fleet { race, starter, ann, .. } = copy fleet
+    press_at(fleet, ["24:42"])
+    zero = ann.send(Server.sheets.one(race)).clock_zero else never
+    starter.send(Server.race_clock.tap(id_of(ann), race, zero, reading("24:40")))
+    enter_finish(starter, race, "Bo", "24:41")
+    give_crossing(fleet, "24:42", "Cy")
+    enter_finish(starter, race, "Cy", "24:43")
+    expect waiting(fleet).is_empty()
+    for name in ["Ann", "Bo", "Cy"] { unname_finish(starter, race, name) }
+    expect waiting(fleet) == ["24:40.0", "24:41.0", "24:43.0"] and finishers(fleet).is_empty()
+
+    give_crossing(fleet, "24:40", "Cy")
+    mark_boat(starter, race, "Cy", :did_not_finish)
+    expect unname_finish(starter, race, "Cy") fails e and e.message == "That boat has no finish."
+    expect waiting(fleet) == ["24:41.0", "24:43.0"]
+  })
+}
+
+test "a swap that would finish a boat within a second of its start changes neither" {
+  play(() => {
+    fleet = bunch()
+    Fleet { race, starter, .. } = copy fleet
+    press_at(fleet, ["7:00.9", "7:01.0"])
+    give_crossing(fleet, "7:00.9", "Bo")
+    give_crossing(fleet, "7:01.0", "Ann")
+    for (first, second, reason) in [
+      ("Ann", "Bo", "Ann left at 7:00, so can't have finished at 7:00.9."),
+      ("Bo", "Ann", "Ann left at 7:00, so can't have finished at 7:00.9."),
+      ("Cy", "Ann", "Both boats need a finish to swap."),
+      ("Bo", "Bo", "Choose another boat to swap with."),
+    ] {
+      expect swap_finishes(starter, race, first, second) fails e and e.message == reason
+      expect finishers(fleet) == ["1 Bo 7:00.9 7:01", "2 Ann 7:01.0 0:01"]
+    }
+  })
+}
+
+test "of several starters who put the same finish right at once, just one changes anything" {
+  play(() => {
+    fleet = named_bunch()
+    Fleet { race, starter, ann, bo, .. } = copy fleet
+    (ann_id, bo_id) = (id_of(ann), id_of(bo))
+    seen: (Outcome?, Outcome?) = (:finished(14_800), :finished(14_806))
+    simulate(only: [], () => {
+      replies = tasks.map_index(4, i => if i < 2 {
+        starter.post_call(Server.finishes.swap(race, ann_id, bo_id, Seen.of(seen)))
+      } else {
+        starter.post_call(Server.crossings.take_name_off(race, bo_id, Seen.of(seen.1)))
+      })
+
+      expect replies.count(it => it.status() == 200) == 1
+      if replies[..2].any(it => it.status() == 200) {
+        expect waiting(fleet).is_empty() and finishers(fleet)[0] == "1 Bo 24:40.0 24:40"
+      } else {
+        expect waiting(fleet) == ["24:40.6"] and finishers(fleet)[0] == "1 Ann 24:40.0 17:40"
+      }
+    })
+  })
+}
+
+test "a resident can't record, name or put right anything, and a visitor sees none of it" {
+  play(() => {
+    fleet = bunch()
+    Fleet { race, starter, ann, .. } = copy fleet
+    id = record_crossing(starter, race, "24:40")
+    enter_finish(starter, race, "Bo", "24:41")
+    enter_finish(starter, race, "Cy", "24:42")
+    kill()
+    start([])
+    press = Server.crossings.press(press_id(1), race, Clock.now(), reading("24:39"))
+    expect ann.send(press) fails e and e.kind is :forbidden
+    expect record_crossing(ann, race, "24:39") fails e and e.kind is :forbidden
+    expect ann.send(Server.crossings.give(id, race, id_of(ann))) fails e and e.kind is :forbidden
+    expect ann.send(Server.crossings.discard(id, race)) fails e and e.kind is :forbidden
+    expect unname_finish(ann, race, "Bo") fails e and e.kind is :forbidden
+    expect swap_finishes(ann, race, "Bo", "Cy") fails e and e.kind is :forbidden
+    expect anonymous().send(Server.sheets.one(race)) fails e and e.kind is :signed_out
+    expect waiting(fleet) == ["24:40.0"]
+    expect finishers(fleet) == ["2 Bo 24:41.0 24:41", "3 Cy 24:42.0 19:42"]
   })
 }

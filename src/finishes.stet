@@ -1,8 +1,9 @@
 // The starter's record of what became of each boat. Any of it can be corrected later.
 import calls { Edit, Seen }
 import server/backend { Tx }
-import ../share/timing { FinishTime, clock }
+import ../share/timing { FinishTime, clock, clock_in_tenths }
 import ./access
+import ./account
 import ./placing
 import ./start_list { Start }
 import ./state { State }
@@ -60,6 +61,48 @@ export mutation mark(
   access.check_starter(tx, "enter a finish")
   start = access.start(db, race_id, paddler_id)
   seen.check_unchanged(db.outcomes.get((race_id, paddler_id)))
+  save(edit db, race_id, start, outcome)
+}
+
+// Gives each of two boats the other's finish. `seen` has their outcomes, in the same order.
+export mutation swap(
+  edit db: State,
+  edit tx: Tx,
+  race_id: Text,
+  first_id: Text,
+  second_id: Text,
+  seen: Seen<(Outcome?, Outcome?)>,
+) {
+  spec first_key = (race_id, first_id)
+  spec second_key = (race_id, second_id)
+  claim if succeeds {
+    seen.value is (some(:finished(_)), some(:finished(_)))
+      and ((old db).outcomes.row(first_key), (old db).outcomes.row(second_key)) == seen.value
+      and (db.outcomes.row(second_key), db.outcomes.row(first_key)) == seen.value
+  }
+
+  claim every key: (Text, Text) {
+    key == first_key or key == second_key or db.outcomes.row(key) == (old db).outcomes.row(key)
+  }
+
+  access.check_starter(tx, "swap two finishes")
+  (first, second) = (access.start(db, race_id, first_id), access.start(db, race_id, second_id))
+  seen.check_unchanged((db.outcomes.get((race_id, first_id)), db.outcomes.get((race_id, second_id))))
+  if first_id == second_id { fail calls.invalid("Choose another boat to swap with.") }
+  swap_in(edit db, race_id, first, seen.value.1)
+  swap_in(edit db, race_id, second, seen.value.0)
+}
+
+// A swap is about two boats, so its refusal says which one left too late.
+fn swap_in(edit db: State, race_id: Str, start: Start, outcome: Outcome?) {
+  finish = outcome?.finish() else fail calls.invalid("Both boats need a finish to swap.")
+  if placing.time_on_water(start.leaves_at, finish) is none {
+    name = account.name_of(db, start.boat.paddler_id)
+    fail calls.invalid(
+      "{name} left at {clock(start.leaves_at)}, so can't have finished at {clock_in_tenths(finish)}."
+    )
+  }
+
   save(edit db, race_id, start, outcome)
 }
 
