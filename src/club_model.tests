@@ -1,10 +1,11 @@
 // A plain model of the races, written from SPEC.md and NOTES.md. It calls none of the server's
 // code, so that one slip can't be in both. Races and paddlers go by their number.
 import ../share/craft { Craft }
+import ../share/timing { Tenths }
 import ./state { Outcome }
 
 // The paddler sends `sign_up`, `withdraw` and `rejoin`, and a starter sends the rest. Each step
-// takes a second.
+// takes a second. A crossing goes by its reading.
 pub type Step =
   | schedule(day: Int)
   | move(race: Int, day: Int)
@@ -17,6 +18,11 @@ pub type Step =
   | rejoin(race: Int, paddler: Int)
   | start_clock(race: Int)
   | record(race: Int, paddler: Int, outcome: Outcome?)
+  | cross(race: Int, reading: Tenths)
+  | give(race: Int, reading: Tenths, paddler: Int)
+  | discard(race: Int, reading: Tenths)
+  | take_name_off(race: Int, paddler: Int)
+  | swap(race: Int, first: Int, second: Int)
   | wait(seconds: Int)
   | restart
 
@@ -39,6 +45,7 @@ pub data ModelRace {
   zero: Int? = none,
   sign_ups: Map<Int, Craft> = Map(),
   boats: List<ModelBoat> = [],
+  waiting: List<Tenths> = [],
 }
 
 pub data Club {
@@ -56,7 +63,7 @@ pub fn ModelBoat.finish(self) -> Int? {
 pub fn ModelRace.is_published(self) -> Bool { not @boats.is_empty() }
 
 fn ModelRace.has_results(self) -> Bool {
-  @boats.any(it => it.outcome is some(:finished(_) | :did_not_finish))
+  not @waiting.is_empty() or @boats.any(it => it.outcome is some(:finished(_) | :did_not_finish))
 }
 
 pub fn ModelRace.has_begun(self) -> Bool { @zero is not none or @has_results() }
@@ -67,7 +74,18 @@ fn Club.is_up_to_the_starter(self, race: Int) -> Bool {
   @races[race].is_published() and (@is_due(@races[race].day) or @races[race].has_begun())
 }
 
-pub fn ModelRace.is_over(self) -> Bool { @has_begun() and @boats.all(it => it.outcome is not none) }
+pub fn ModelRace.is_over(self) -> Bool {
+  @has_begun() and @waiting.is_empty() and @boats.all(it => it.outcome is not none)
+}
+
+pub fn ModelRace.place(self, finish: Int) -> Int {
+  earlier = @boats.count(it => it.finish() is some(theirs) and theirs < finish)
+  1 + earlier + @waiting.count(it => it < finish)
+}
+
+pub fn ModelRace.outcome_of(self, paddler: Int) -> Outcome? {
+  @boats.first_where(it => it.paddler == paddler)?.outcome
+}
 
 pub fn ModelRace.winners(self) -> List<Int> {
   first = @boats.filter_map(it => it.finish()).min() else return []
@@ -163,6 +181,35 @@ pub fn Club.take_step(edit self, step: Step) -> Bool {
       race.zero = @now + 10
     }
     :record(race, paddler, outcome) => return @races[race].record(paddler, outcome)
+    :cross(number, reading) => {
+      edit race = @races[number]
+      if race.is_called_off or not race.is_published() or reading < 10 { return false }
+      race.waiting.push(reading)
+    }
+    :give(number, reading, paddler) => {
+      edit race = @races[number]
+      at = race.waiting.find(reading) else return false
+      if race.outcome_of(paddler) is not none { return false }
+      if not race.record(paddler, :finished(reading)) { return false }
+      _ = race.waiting.remove(at)
+    }
+    :discard(number, reading) => {
+      edit race = @races[number]
+      _ = race.waiting.remove(race.waiting.find(reading) else return false)
+    }
+    :take_name_off(number, paddler) => {
+      edit race = @races[number]
+      some(:finished(reading)) = race.outcome_of(paddler) else return false
+      race.waiting.push(reading)
+      return race.record(paddler, none)
+    }
+    :swap(number, first, second) => {
+      var race = copy @races[number]
+      (one, other) = (race.outcome_of(first), race.outcome_of(second))
+      if first == second or (one, other) is not (some(:finished(_)), some(:finished(_))) { return false }
+      if not (race.record(first, other) and race.record(second, one)) { return false }
+      @races[number] = race
+    }
     :wait(seconds) => @now += seconds
     :restart => {}
   }

@@ -1,5 +1,5 @@
 // Plays untidy seasons on the server and on the model in club_model.tests. They have to accept and
-// refuse the same steps, and show the same starts, winners and expected times.
+// refuse the same steps, and show the same starts, places, winners and expected times.
 import calls { CallError, Edit, Seen }
 import random
 import time
@@ -8,6 +8,7 @@ import ../share/craft { Craft }
 import ../share/timing { CourseTime, FinishTime, Seconds, Tenths }
 import ./account { id_of, joined, signed_in }
 import ./club_model { Club, Step, due_on, middle }
+import ./crossings
 import ./entries
 import ./estimates { estimate }
 import ./finishes
@@ -59,13 +60,15 @@ fn season(seed: u64) -> List<Step> {
 
     for paddler in 0..names.size { season.change_mind(race, paddler) }
     season.add_surprises()
+    if season.rng.below(2) == 0 { season.time_a_bunch(race) }
     for boat in copy season.club.races[race].boats {
       if boat.outcome is none {
-        season.take_step(:record(race, boat.paddler, season.any_finish(race)))
+        season.take_step(:record(race, boat.paddler, :finished(season.any_reading(race))))
       }
     }
 
     season.add_surprises()
+    for _ in 0..2 { season.put_right() }
   }
 
   season.steps
@@ -86,10 +89,46 @@ fn Season.change_mind(edit self, race: Int, paddler: Int) {
   }
 }
 
-// Half are about the latest race, and the others may be about any.
+// The times come first, with a stray among them, and the names in any order.
+fn Season.time_a_bunch(edit self, race: Int) {
+  @take_step(:cross(race, Tenths([9, 10, 609, 610][@rng.below(4)])))
+  for _ in 0..names.size { @take_step(:cross(race, @any_reading(race))) }
+  for _ in 0..names.size + 1 {
+    @take_step(:give(race, @any_crossing(race), @rng.below(names.size)))
+  }
+
+  for reading in copy @club.races[race].waiting {
+    if @rng.below(8) > 0 { @take_step(:discard(race, reading)) }
+  }
+}
+
+fn Season.put_right(edit self) {
+  (race, paddler) = (@any_race(), @rng.below(names.size))
+  step: Step = match @rng.below(8) {
+    0 => :cross(race, @any_reading(race))
+    1 => :give(race, @any_crossing(race), paddler)
+    2 => :discard(race, @any_crossing(race))
+    3..=4 => :take_name_off(race, paddler)
+    else => :swap(race, paddler, @rng.below(names.size))
+  }
+
+  @take_step(step)
+}
+
+// Half the time it's the latest.
+fn Season.any_race(edit self) -> Int {
+  if @rng.below(2) == 0 { @club.races.size - 1 } else { @rng.below(@club.races.size) }
+}
+
+// It's one that waits, if any does.
+fn Season.any_crossing(edit self, race: Int) -> Tenths {
+  waiting = copy @club.races[race].waiting
+  if waiting.is_empty() { @any_reading(race) } else { waiting[@rng.below(waiting.size)] }
+}
+
 fn Season.add_surprises(edit self) {
   for _ in 0..3 {
-    race = if @rng.below(2) == 0 { @club.races.size - 1 } else { @rng.below(@club.races.size) }
+    race = @any_race()
     (paddler, craft) = (@rng.below(names.size), @any_craft())
     step: Step = match @rng.below(20) {
       0..=2 => :move(race, @rng.below(16) - 3)
@@ -101,7 +140,7 @@ fn Season.add_surprises(edit self) {
       10..=11 => :withdraw(race, paddler)
       12 => :rejoin(race, paddler)
       13 => :start_clock(race)
-      14..=16 => :record(race, paddler, @any_finish(race))
+      14..=16 => :record(race, paddler, :finished(@any_reading(race)))
       17..=18 => :record(
         race,
         paddler,
@@ -135,9 +174,9 @@ fn Season.any_craft(edit self) -> Craft {
 fn Season.any_estimate(edit self) -> Int { 900 + 60 * @rng.below(6) }
 
 // There are few of these, so that some races end in a dead heat.
-fn Season.any_finish(edit self, race: Int) -> Outcome {
+fn Season.any_reading(edit self, race: Int) -> Tenths {
   expected = @club.races[race].boats.map(it => middle(it.basis)).max() else 1_200
-  :finished(Tenths(10 * expected + [-406, -95, 0, 1, 234, 555][@rng.below(6)]))
+  Tenths(10 * expected + [-406, -95, 0, 1, 234, 555][@rng.below(6)])
 }
 
 // ## Playing it on the server
@@ -187,7 +226,7 @@ fn Dock.send(edit self, club: Club, step: Step) {
       @clients[paddler].send(Server.entries.rejoin(@races[race], @ids[paddler]))
     :start_clock(race) => @starter.send(Server.race_clock.start(@races[race]))
     :record(race, paddler, outcome) => {
-      was = club.races[race].boats.first_where(it => it.paddler == paddler)?.outcome
+      was = club.races[race].outcome_of(paddler)
       if outcome is some(:finished(tenths)) {
         change = Edit.of(was?.finish().map(it => FinishTime { tenths: it }), FinishTime { tenths })
         _ = @starter.send(Server.finishes.enter(@races[race], @ids[paddler], change))
@@ -195,12 +234,31 @@ fn Dock.send(edit self, club: Club, step: Step) {
         @starter.send(Server.finishes.mark(@races[race], @ids[paddler], Seen.of(was), outcome))
       }
     }
+    :cross(race, tenths) =>
+      _ = @starter.send(Server.crossings.enter(@races[race], FinishTime { tenths }))
+    :give(race, reading, paddler) =>
+      @starter.send(Server.crossings.give(@crossing_id(race, reading), @races[race], @ids[paddler]))
+    :discard(race, reading) =>
+      @starter.send(Server.crossings.discard(@crossing_id(race, reading), @races[race]))
+    :take_name_off(race, paddler) => {
+      seen = Seen.of(club.races[race].outcome_of(paddler))
+      _ = @starter.send(Server.crossings.take_name_off(@races[race], @ids[paddler], seen))
+    }
+    :swap(race, first, second) => {
+      seen = Seen.of((club.races[race].outcome_of(first), club.races[race].outcome_of(second)))
+      @starter.send(Server.finishes.swap(@races[race], @ids[first], @ids[second], seen))
+    }
     :wait(_) => {}
     :restart => {
       kill()
       start([])
     }
   }
+}
+
+fn Dock.crossing_id(self, race: Int, reading: Tenths) -> Text {
+  unnamed = @starter.send(Server.sheets.one(@races[race])).results.unnamed
+  unnamed.first_where(it => it.finish == reading)?.id else "no such crossing"
 }
 
 fn Dock.accepts(edit self, club: Club, step: Step) -> Bool {
@@ -227,7 +285,11 @@ fn Dock.compare_race(self, club: Club, race: Int) {
     == boats.map(
       it => (Text(names[it.paddler]), it.craft, as_basis(it.basis), it.leaves_at, it.outcome)
     )
-  expect (sheet.stage is :finished) == club.races[race].is_over()
+  model = club.races[race]
+  expect (sheet.stage is :finished) == model.is_over()
+  expect sheet.results.unnamed.map(it => it.finish) == model.waiting.sorted()
+  expect sheet.results.unnamed.all(it => it.place == model.place(it.finish))
+  expect sheet.results.finishers.all(it => it.place == model.place(it.finish))
 }
 
 fn Dock.compare_everything(self, club: Club) {
@@ -284,6 +346,11 @@ type Event =
   | withdrawal_refused
   | withdrawal_when_due
   | dead_heat
+  | named_behind_a_crossing
+  | boat_left_too_late
+  | win_held_up
+  | race_reopened
+  | swap_of_the_winner
 
 fn Club.bases(self) -> List<List<Int>> {
   List.filled_by(
@@ -322,6 +389,15 @@ fn has_happened(event: Event, before: Club, step: Step, after: Club) -> Bool {
         and race.boats.any(it => it.paddler == paddler)
     }
     (:dead_heat, :record(race, _, _)) => after.races[race].winners().size > 1
+    (:named_behind_a_crossing, :give(race, reading, _)) =>
+      before.races != after.races and after.races[race].waiting.any(it => it < reading)
+    (:boat_left_too_late, :give(race, reading, paddler)) => before.races[race].waiting.has(reading)
+      and after.races[race].boats.any(it => it.paddler == paddler and it.outcome is none)
+    (:win_held_up, :record(race, _, _)) => not after.races[race].waiting.is_empty()
+      and after.races[race].boats.all(it => it.outcome is not none)
+    (:race_reopened, :cross(race, _)) => before.races[race].is_over()
+    (:swap_of_the_winner, :swap(race, _, _)) =>
+      before.races[race].winners() != after.races[race].winners()
     else => false
   }
 }
