@@ -87,7 +87,9 @@ export mutation swap(
 
   access.check_starter(tx, "swap two finishes")
   (first, second) = (access.start(db, race_id, first_id), access.start(db, race_id, second_id))
-  seen.check_unchanged((db.outcomes.get((race_id, first_id)), db.outcomes.get((race_id, second_id))))
+  seen.check_unchanged(
+    (db.outcomes.get((race_id, first_id)), db.outcomes.get((race_id, second_id)))
+  )
   if first_id == second_id { fail calls.invalid("Choose another boat to swap with.") }
   swap_in(edit db, race_id, first, seen.value.1)
   swap_in(edit db, race_id, second, seen.value.0)

@@ -1,6 +1,7 @@
 // The starter's desk, where a race is run and its finishes are entered.
 import ../../src/account
 import ../../src/sheets { Sheet }
+import ./crossings_panel { CrossingsPanel }
 import ./finish_row { FinishRow }
 import ./layout { Shell }
 import ./timing_panel { StartPanel, TimingPanel }
@@ -11,7 +12,7 @@ view DeskScreen(id: Text) at "/races/{id}/desk" in Shell {
   live sheet = await Server.sheets.one(id)
 
   <title>"Starter's desk: {@sheet.details.name}"</title>
-  <main class="flow">
+  <main class="flow" id="desk">
     <header>
       <hgroup><h1>"Starter's desk"</h1><p>{@sheet.details.name}</p></hgroup>
       <a class="button" class.primary={@sheet.stage is :finished} href="/races/{id}">
@@ -32,16 +33,28 @@ view DeskScreen(id: Text) at "/races/{id}/desk" in Shell {
 
 view Desk(sheet: Sheet) {
   live open = sheet.lines.count(it => it.outcome is none)
+  live unnamed = sheet.results.unnamed.size
 
-  if sheet.stage is :published { <StartPanel race_id={sheet.id}/> }
+  // Naming puts away all that times a boat, so that one can't be mistaken for the other.
+  var is_naming = false
+
+  fn set_naming(is_on: Bool) {
+    if is_on != @is_naming { Window.scroll_to("desk") }
+    @is_naming = is_on
+  }
+
+  if sheet.stage is :published and not @is_naming { <StartPanel race_id={sheet.id}/> }
   if sheet.stage is :racing and sheet.clock_zero is some(zero) {
-    <TimingPanel sheet={sheet} zero={zero}/>
+    <TimingPanel sheet={sheet} zero={zero} is_naming={@is_naming}/>
   }
   <UnsavedTaps sheet={sheet}/>
-  <section>
+  <CrossingsPanel sheet={sheet} is_naming={@is_naming} on.naming={set_naming(value)}/>
+  <section hidden={@is_naming}>
     <hgroup>
       <h2>
-        if @open == 0 {
+        if @open == 0 and @unnamed > 0 {
+          "{@unnamed.with_noun("crossing", "crossings")} to name or discard"
+        } else if @open == 0 {
           "Every boat is accounted for"
         } else {
           "{@open.with_noun("boat", "boats")} to finish"

@@ -23,16 +23,23 @@ pub view StartPanel(race_id: Text) {
   </div>
 }
 
-pub view TimingPanel(sheet: Sheet, zero: Moment) {
+pub view TimingPanel(sheet: Sheet, zero: Moment, is_naming: Bool) {
   live watch = stopwatch(zero)
 
-  <ClockFace lines={sheet.lines} tenths={@watch.tenths}/>
+  <div class="stack timing" hidden={is_naming}>
+    <ClockFace lines={sheet.lines} tenths={@watch.tenths}/>
+    <TapButtons race_id={sheet.id} lines={sheet.lines} zero={zero} watch={@watch}/>
+    <ResetButton sheet={sheet} zero={zero}/>
+  </div>
+}
 
-  <TapButtons race_id={sheet.id} lines={sheet.lines} zero={zero} watch={@watch}/>
+// A crossing only disables it, since taking it away would move the buttons under it.
+view ResetButton(sheet: Sheet, zero: Moment) {
   if sheet.lines.all(it => it.outcome is none | some(:withdrawn)) {
     <div>
       <button
         class="ghost"
+        disabled={not sheet.results.unnamed.is_empty()}
         on.click={
           if await dialog.confirm(
             "Reset the clock?",

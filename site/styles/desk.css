@@ -29,6 +29,7 @@
   .next-up h2 { font-size: 1.125rem }
 }
 
+.timing { --gap: 1rem }
 .taps { display: grid; grid-template-columns: repeat(auto-fill, minmax(min(11rem, 45%), 1fr)); gap: .5rem }
 /* Its rows are fixed, so that no name can move a button. Two thumbs are two taps, and never a pinch. */
 .tap { container-type: inline-size; display: grid; grid-template: 2.75rem 1.25rem / auto auto; place-content: center; place-items: center; gap: .125rem .375rem; height: auto; padding: .25rem .25rem .5rem; border: 2px solid var(--craft); border-radius: var(--radius); background: color-mix(in oklab, var(--craft) 10%, var(--background)); font-variant-numeric: tabular-nums; touch-action: pan-y }
@@ -42,3 +43,18 @@
 .tap:is(.next, .called) small { font-weight: 700; color: inherit }
 
 .unsaved-taps li small { white-space: normal }
+
+/* The list is one row however many wait, so that a new crossing moves nothing under it. */
+.crossings-head { display: flex; flex-wrap: wrap; align-items: center; gap: .25rem .5rem; font-variant-numeric: tabular-nums }
+.crossings-head h2 { flex: 1; margin: 0; font-size: 1.5rem }
+.waiting { display: flex; align-items: center; gap: .5rem; width: 100%; height: 3.75rem; margin: 0; padding: 0 .25rem; overflow-x: auto; list-style: none }
+.waiting li { flex: none; margin: 0 }
+.waiting button { height: 2.75rem; font-weight: 700 }
+.waiting [aria-current] { background: var(--primary); color: var(--primary-foreground) }
+.naming .crossings-head { position: sticky; top: 0; z-index: 1; margin-bottom: .5rem; background: var(--background) }
+.naming h2 { display: flex; align-items: center; height: 3rem; font-family: var(--font-sans); font-size: clamp(1rem, 4.6vw, 1.5rem); line-height: 1.2 }
+/* These are filled and rounded, where the buttons that time a boat are outlined. */
+.tap.choice { grid-template-columns: auto; border: 2px dashed var(--border); border-radius: 1.75rem; background: none; color: var(--muted-foreground) }
+.tap.choice strong { grid-column: auto }
+.tap.choice small { justify-self: center; color: inherit }
+button.tap.choice { border: 2px solid var(--primary); background: var(--primary); color: var(--primary-foreground) }

@@ -1,0 +1,52 @@
+// The boats that a crossing can be given to.
+import ../../share/timing { clock, clock_in_tenths }
+import ../../src/crossings
+import ../../src/results { Unnamed }
+import ../../src/sheets { Line }
+
+// Boats that were accounted for when the naming began are left out. The others keep their places
+// when they can't be chosen, so that a second tap on one spot can't name a neighbor.
+pub view NameButtons(lines: List<Line>, crossing: Unnamed?, on.choose: (Unnamed, Line)) {
+  live open = lines.filter(it => it.outcome is none).map(it => copy it.paddler_id)
+  var drawn = @open
+
+  task add_open_boats {
+    restart on @open
+
+    @drawn += @open.filter(id => not @drawn.has(id))
+  }
+
+  <div class="taps" role="group" aria-label="Tap the boat that crossed">
+    for id in @drawn {
+      line = lines.first_where(it => it.paddler_id == id) else panic("a start is never removed")
+      is_saving = Server.crossings.give.pending.any(it => it.args.paddler_id == id)
+      if crossing is some(shown) and can_take(line, shown) and not is_saving {
+        <button
+          class="plain tap choice"
+          aria-label="Give {clock_in_tenths(shown.finish)} to {line.paddler}"
+          on.click={on.choose((shown, line))}
+        >
+          <strong><span>{line.paddler}</span></strong>
+          <small>"Give it {clock_in_tenths(shown.finish)}"</small>
+        </button>
+      } else {
+        <div class="tap choice">
+          <strong><span>{line.paddler}</span></strong>
+          <small>
+            match line.outcome {
+              some(:finished(tenths)) => "In at {clock_in_tenths(tenths)}"
+              some(:did_not_finish) => "Didn't finish"
+              some(:withdrawn) => "Withdrawn"
+              none => if is_saving { "Saving" } else { "Off at {clock(line.leaves_at)}" }
+            }
+          </small>
+        </div>
+      }
+    }
+  </div>
+  if @drawn.is_empty() { <p class="empty">"Every boat is accounted for already."</p> }
+}
+
+fn can_take(line: Line, crossing: Unnamed) -> Bool {
+  line.outcome is none and crossing.finish >= 10 * (line.leaves_at + 1)
+}

@@ -1,0 +1,165 @@
+// Naming crossings on the starter's desk.
+import test_tabs { BrowserTab, css }
+import server/scenarios { becomes_true, wait }
+import ./crossings { bunch, discard_crossing, finishers, give_crossing, record_crossing, waiting }
+import ./finishes { enter_finish, mark_boat }
+import ./main { play }
+import ./publishing { Fleet }
+
+with scenarios, test_tabs
+
+fn desk_with(fleet: Fleet, times: [Str]) -> BrowserTab {
+  for time in times { _ = record_crossing(fleet.starter, fleet.race, time) }
+  fleet.starter.open_tab("/races/{fleet.race}/desk")
+}
+
+fn listed(desk: BrowserTab) -> List<Text> { desk.texts(css(".waiting button")) }
+
+fn offered(desk: BrowserTab) -> List<Text> { desk.texts(css("button.choice strong")) }
+
+test "the starter types three crossings, and names them in any order" {
+  play(() => {
+    fleet = bunch()
+    desk = desk_with(fleet, [])
+    desk.type("A crossing's reading", "0:00.9")
+    desk.click("Add this crossing")
+    expect desk.is_visible("A crossing can't be before 0:01.")
+    for time in ["24:43.2", "24:40", "24:40.6"] {
+      desk.type("A crossing's reading", time)
+      desk.click("Add this crossing")
+    }
+
+    expect listed(desk) == ["24:40.0", "24:40.6", "24:43.2"]
+    desk.click("Name the crossing at 24:40.6")
+    expect desk.is_visible("Who crossed at 24:40.6?") and not desk.is_visible("Bo's finish")
+    desk.click("Give 24:40.6 to Bo")
+    expect offered(desk) == ["Cy", "Ann"]
+    desk.click("Give 24:43.2 to Cy")
+    desk.click("Give 24:40.0 to Ann")
+    expect desk.is_visible("Nothing to name") and offered(desk).is_empty()
+    desk.click("See the results")
+    expect desk.is_visible("Ann wins") and desk.is_visible("0.6 s ahead of the next boat")
+    expect desk.texts(css(".on-water")) == ["17:40", "24:41", "19:43"]
+  })
+}
+
+test "a crossing is only offered to boats with no outcome that left a second earlier" {
+  play(() => {
+    fleet = bunch()
+    desk = desk_with(fleet, ["7:00.9", "7:01.0"])
+    desk.click("Name the crossing at 7:00.9")
+    expect offered(desk) == ["Bo", "Cy"]
+    desk.click("Name the crossing at 7:01.0")
+    expect offered(desk) == ["Bo", "Cy", "Ann"]
+    mark_boat(fleet.starter, fleet.race, "Cy", :withdrawn)
+    expect becomes_true(2s, () => offered(desk) == ["Bo", "Ann"])
+  })
+}
+
+test "the desk says that a stray crossing is left, and asks before it's discarded" {
+  play(() => {
+    fleet = bunch()
+    enter_finish(fleet.starter, fleet.race, "Bo", "24:50")
+    enter_finish(fleet.starter, fleet.race, "Ann", "24:52")
+    mark_boat(fleet.starter, fleet.race, "Cy", :did_not_finish)
+    desk = desk_with(fleet, ["12:00"])
+    expect desk.is_visible("1 crossing to name or discard")
+    expect desk.texts(css(".verdict .badge")) == ["2nd", "Didn't finish", "3rd"]
+    desk.click("Name the crossing at 12:00.0")
+    expect offered(desk).is_empty()
+    for answer in ["Cancel", "Discard it"] {
+      expect waiting(fleet) == ["12:00.0"]
+      desk.click("Discard this crossing")
+      expect desk.is_visible("Discard the crossing at 12:00.0?")
+      desk.click(answer)
+    }
+
+    desk.click("Done")
+    expect desk.is_visible("Every boat is accounted for")
+    desk.click("See the results")
+    expect desk.is_visible("Bo wins") and desk.is_visible("2.0 s ahead of the next boat")
+  })
+}
+
+test "nothing that another starter does changes which crossing a tap would name" {
+  play(() => {
+    fleet = bunch()
+    desk = desk_with(fleet, ["24:40", "24:45"])
+    desk.click("Name the crossing at 24:40.0")
+    _ = record_crossing(fleet.starter, fleet.race, "24:30")
+    expect becomes_true(2s, () => listed(desk).size == 3)
+    expect desk.is_visible("Who crossed at 24:40.0?")
+
+    if each(true, false) {
+      give_crossing(fleet, "24:40", "Ann")
+    } else {
+      discard_crossing(fleet, "24:40")
+    }
+
+    expect becomes_true(2s, () => desk.is_visible("24:40.0 was just named or discarded"))
+    expect offered(desk).is_empty()
+    desk.click("Name the crossing at 24:45.0")
+    desk.click("Give 24:45.0 to Bo")
+    expect waiting(fleet) == ["24:30.0"]
+  })
+}
+
+test "a starter whose screen is behind is told why, and names nothing else" {
+  play(() => {
+    fleet = bunch()
+    desk = desk_with(fleet, ["24:40", "24:45"])
+    desk.click("Name the crossing at 24:40.0")
+    desk.set_network(:offline)
+    (time, name, reason, left) = each(
+      ("24:40", "Ann", "That crossing was already given to Ann.", "24:45.0"),
+      ("24:45", "Bo", "That boat already has a result.", "24:40.0"),
+    )
+    give_crossing(fleet, time, name)
+    desk.click("Give 24:40.0 to Bo")
+    desk.set_network(:ok)
+    expect becomes_true(10s, () => desk.screen().contains("24:40.0 for Bo: {reason}"))
+    expect waiting(fleet) == [Text(left)] and finishers(fleet).size == 1
+  })
+}
+
+test "a discard that's confirmed after another starter has named the crossing changes nothing" {
+  play(() => {
+    fleet = bunch()
+    desk = desk_with(fleet, ["24:40", "24:45"])
+    desk.click("Name the crossing at 24:40.0")
+    desk.click("Discard this crossing")
+    give_crossing(fleet, "24:40", "Ann")
+    wait(2s)
+    desk.click("Discard it")
+    expect desk.screen().contains("That crossing was already given to Ann.")
+    expect waiting(fleet) == ["24:45.0"] and finishers(fleet) == ["1 Ann 24:40.0 17:40"]
+  })
+}
+
+test "on a slow connection, naming still takes one tap a boat" {
+  play(() => {
+    fleet = bunch()
+    desk = desk_with(fleet, ["24:40", "24:40", "24:45"])
+    desk.click(css(".waiting li:first-child button"))
+    desk.set_network(each(:late_request(5s), :lost_request(1), :lost_reply(1)))
+    desk.click("Give 24:40.0 to Cy")
+    expect offered(desk) == ["Bo", "Ann"]
+    desk.click("Give 24:40.0 to Ann")
+    desk.click("Give 24:45.0 to Bo")
+    wait(25s)
+    expect finishers(fleet) == ["1 Cy 24:40.0 19:40", "1 Ann 24:40.0 17:40", "3 Bo 24:45.0 24:45"]
+    expect desk.count(css(".toast")) == 0
+  })
+}
+
+test "one starter can name each crossing as another records it" {
+  play(() => {
+    fleet = bunch()
+    desk = desk_with(fleet, ["24:40"])
+    desk.click("Name the crossing at 24:40.0")
+    desk.click("Give 24:40.0 to Ann")
+    _ = record_crossing(fleet.starter, fleet.race, "24:45")
+    expect becomes_true(2s, () => desk.is_visible("Who crossed at 24:45.0?"))
+    expect offered(desk) == ["Bo", "Cy"]
+  })
+}
