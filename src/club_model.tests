@@ -206,7 +206,10 @@ pub fn Club.take_step(edit self, step: Step) -> Bool {
     :swap(number, first, second) => {
       var race = copy @races[number]
       (one, other) = (race.outcome_of(first), race.outcome_of(second))
-      if first == second or (one, other) is not (some(:finished(_)), some(:finished(_))) { return false }
+      if first == second or (one, other) is not (some(:finished(_)), some(:finished(_))) {
+        return false
+      }
+
       if not (race.record(first, other) and race.record(second, one)) { return false }
       @races[number] = race
     }

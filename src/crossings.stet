@@ -2,7 +2,7 @@
 // so the starter catches the times first, and says whose they were afterwards.
 import calls { Seen }
 import uuid { Uuid }
-import server/backend { Tx }
+import server/backend { Staff, Tx }
 import ../share/timing { FinishTime, Tenths }
 import ./access
 import ./account
@@ -33,6 +33,11 @@ export mutation press(
 
   _ = race_clock.running_race(db, race_id, zero)
   add(edit db, race_id, "{id}", time.tenths)
+}
+
+// Tells a device which of the presses that it had no reply to were saved.
+export query saved_ids(_: Staff, db: State, race_id: Text) -> List<Text> {
+  db.crossings.all().under(race_id).keys().map(it => copy it.1)
 }
 
 // Saves a reading that was typed, and returns the crossing's id.

@@ -123,7 +123,9 @@ fn lines_of(db: State, race_id: Str, list: StartList) -> List<Line> {
 fn waiting_crossings(db: State, race_id: Str) -> List<(Text, Tenths)> {
   claim are_waiting_in(db, race_id, result)
 
-  db.crossings.all().under(race_id).to_list()
+  db.crossings.all()
+    .under(race_id)
+    .to_list()
     .filter(((_, crossing)) => crossing.fate is :waiting)
     .map(((key, crossing)) => (copy key.1, crossing.tenths))
     .sorted_by(it => it.1)

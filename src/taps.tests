@@ -16,7 +16,7 @@ import ./walk_ups
 with scenarios, test_tabs
 
 // The desk of a sprint whose clock reads 0:25, so that all three boats are on the water.
-fn desk_at_the_finish(fleet: Fleet) -> BrowserTab {
+pub fn desk_at_the_finish(fleet: Fleet) -> BrowserTab {
   zero = started(fleet.starter, fleet.race)
   wait_until(zero + 23s)
   desk = fleet.starter.open_tab("/races/{fleet.race}/desk")
@@ -189,10 +189,10 @@ test "a tap that wasn't saved is still on the desk after a reload" {
   })
 }
 
-type Exit = stay | reload | close | look_elsewhere
+pub type Exit = stay | reload | close | look_elsewhere
 
 // The network is back by the time that this returns the desk.
-fn leave_and_return(fleet: Fleet, desk: BrowserTab, exit: Exit) -> BrowserTab {
+pub fn leave_and_return(fleet: Fleet, desk: BrowserTab, exit: Exit) -> BrowserTab {
   if exit is :reload { desk.reload() }
   if exit is :close { desk.close() }
   if exit is :look_elsewhere { desk.visit("/account") }

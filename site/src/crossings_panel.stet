@@ -44,8 +44,9 @@ pub view CrossingsPanel(sheet: Sheet, is_naming: Bool, on.naming: Bool) {
       if is_naming {
         <h2 aria-live="polite">
           match @shown {
-            some(crossing) if @current is none =>
-              "{clock_in_tenths(crossing.finish)} was just named or discarded"
+            some(crossing)
+              if @current
+                is none => "{clock_in_tenths(crossing.finish)} was just named or discarded"
             some(crossing) => "Who crossed at {clock_in_tenths(crossing.finish)}?"
             none => "Nothing to name"
           }
@@ -70,7 +71,10 @@ pub view CrossingsPanel(sheet: Sheet, is_naming: Bool, on.naming: Bool) {
             <button
               aria-label="Name the crossing at {clock_in_tenths(crossing.finish)}"
               aria-current={if @current?.id == crossing.id { "true" }}
-              on.click={@shown = crossing; on.naming(true)}
+              on.click={
+                @shown = crossing
+                on.naming(true)
+              }
             >
               {clock_in_tenths(crossing.finish)}
             </button>
@@ -83,7 +87,10 @@ pub view CrossingsPanel(sheet: Sheet, is_naming: Bool, on.naming: Bool) {
       <NameButtons
         lines={sheet.lines}
         crossing={@current}
-        on.choose={move_on_from(value.0); send_name(sheet.id, value.0, value.1)}
+        on.choose={
+          move_on_from(value.0)
+          send_name(sheet.id, value.0, value.1)
+        }
       />
     }
   </section>
@@ -107,8 +114,9 @@ fn is_being_settled(crossing: Unnamed) -> Bool {
     or Server.crossings.discard.pending_for(crossing.id) is not none
 }
 
+// With `overlap`, the page would drop a tap that came within half a second of another.
 action send_name(race_id: Text, crossing: Unnamed, line: Line) {
-  overlap if running
+  queue if running for crossing
 
   await Server.crossings.give(crossing.id, race_id, line.paddler_id) catch refusal {
     warn("{clock_in_tenths(crossing.finish)} for {line.paddler}: {refusal.message}")
@@ -116,7 +124,7 @@ action send_name(race_id: Text, crossing: Unnamed, line: Line) {
 }
 
 action send_discard(race_id: Text, crossing: Unnamed) {
-  overlap if running
+  queue if running for crossing
 
   await Server.crossings.discard(crossing.id, race_id) catch refusal {
     warn("Discarding {clock_in_tenths(crossing.finish)}: {refusal.message}")

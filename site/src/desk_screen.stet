@@ -5,6 +5,7 @@ import ./crossings_panel { CrossingsPanel }
 import ./finish_row { FinishRow }
 import ./layout { Shell }
 import ./timing_panel { StartPanel, TimingPanel }
+import ./unsaved_presses { UnsavedPresses }
 import ./unsaved_taps { UnsavedTaps }
 
 view DeskScreen(id: Text) at "/races/{id}/desk" in Shell {
@@ -34,6 +35,7 @@ view DeskScreen(id: Text) at "/races/{id}/desk" in Shell {
 view Desk(sheet: Sheet) {
   live open = sheet.lines.count(it => it.outcome is none)
   live unnamed = sheet.results.unnamed.size
+  live running_from = if sheet.stage is :racing { sheet.clock_zero } else { none }
 
   // Naming puts away all that times a boat, so that one can't be mistaken for the other.
   var is_naming = false
@@ -44,8 +46,10 @@ view Desk(sheet: Sheet) {
   }
 
   if sheet.stage is :published and not @is_naming { <StartPanel race_id={sheet.id}/> }
-  if sheet.stage is :racing and sheet.clock_zero is some(zero) {
-    <TimingPanel sheet={sheet} zero={zero} is_naming={@is_naming}/>
+  if @running_from is some(zero) {
+    <TimingPanel sheet={sheet} zero={zero} is_naming={@is_naming} on.naming={set_naming(value)}/>
+  } else {
+    <UnsavedPresses race_id={sheet.id}/>
   }
   <UnsavedTaps sheet={sheet}/>
   <CrossingsPanel sheet={sheet} is_naming={@is_naming} on.naming={set_naming(value)}/>
@@ -74,4 +78,7 @@ view Desk(sheet: Sheet) {
       }
     </ul>
   </section>
+
+  // While a press can add to these, they come last, where they move no button.
+  if @running_from is not none { <UnsavedPresses race_id={sheet.id}/> }
 }

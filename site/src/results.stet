@@ -105,7 +105,9 @@ view ResultsTable(results: Results, my_id: Text) {
         "place" => <strong class="place">{words.ordinal(row.place)}</strong>
         "finish" => <span class="crossed">{clock_in_tenths(row.finish)}</span>
         "seconds" => <span class="on-water">{row.seconds.map(it => clock(it)) else "–"}</span>
-        "expected" => <span class="muted expected">{row.expected.map(it => clock(it)) else "–"}</span>
+        "expected" => <span class="muted expected">
+          {row.expected.map(it => clock(it)) else "–"}
+        </span>
         else => if row.craft is some(craft) { <CraftLabel craft={craft}/> }
       }
     }

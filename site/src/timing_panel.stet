@@ -4,6 +4,7 @@ import widgets/dialog
 import ../../share/timing { Tenths, clock, clock_in_tenths }
 import ../../src/race_clock
 import ../../src/sheets { Line, Sheet }
+import ./across_bar { AcrossBar }
 import ./boats { Boat }
 import ./clock_face { ClockFace, Turn }
 import ./stopwatch { stopwatch }
@@ -23,7 +24,7 @@ pub view StartPanel(race_id: Text) {
   </div>
 }
 
-pub view TimingPanel(sheet: Sheet, zero: Moment, is_naming: Bool) {
+pub view TimingPanel(sheet: Sheet, zero: Moment, is_naming: Bool, on.naming: Bool) {
   live watch = stopwatch(zero)
 
   <div class="stack timing" hidden={is_naming}>
@@ -31,6 +32,13 @@ pub view TimingPanel(sheet: Sheet, zero: Moment, is_naming: Bool) {
     <TapButtons race_id={sheet.id} lines={sheet.lines} zero={zero} watch={@watch}/>
     <ResetButton sheet={sheet} zero={zero}/>
   </div>
+  <AcrossBar
+    sheet={sheet}
+    zero={zero}
+    watch={@watch}
+    is_naming={is_naming}
+    on.naming={on.naming(value)}
+  />
 }
 
 // A crossing only disables it, since taking it away would move the buttons under it.

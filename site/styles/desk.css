@@ -1,4 +1,5 @@
 /* The starter's desk. */
+#desk { --header: 3.25rem; scroll-margin-top: var(--header) }  /* The look's header stays in view. */
 .finish-sheet { margin-bottom: 0; padding: 0; list-style: none }
 .finish-row { display: grid; grid-template: "boat who verdict form menu" / auto 1fr auto auto auto; align-items: center; gap: .5rem 1rem; margin: 0; padding: .625rem 0; border-bottom: 1px solid var(--border) }
 .finish-row .who { grid-area: who; display: grid; min-width: 0; overflow-wrap: anywhere }
@@ -51,10 +52,24 @@
 .waiting li { flex: none; margin: 0 }
 .waiting button { height: 2.75rem; font-weight: 700 }
 .waiting [aria-current] { background: var(--primary); color: var(--primary-foreground) }
-.naming .crossings-head { position: sticky; top: 0; z-index: 1; margin-bottom: .5rem; background: var(--background) }
+.naming .crossings-head { position: sticky; top: var(--header); z-index: 1; margin-bottom: .5rem; background: var(--background) }
 .naming h2 { display: flex; align-items: center; height: 3rem; font-family: var(--font-sans); font-size: clamp(1rem, 4.6vw, 1.5rem); line-height: 1.2 }
+:root:has(.naming) { scroll-padding-top: 10.5rem }
 /* These are filled and rounded, where the buttons that time a boat are outlined. */
 .tap.choice { grid-template-columns: auto; border: 2px dashed var(--border); border-radius: 1.75rem; background: none; color: var(--muted-foreground) }
 .tap.choice strong { grid-column: auto }
 .tap.choice small { justify-self: center; color: inherit }
 button.tap.choice { border: 2px solid var(--primary); background: var(--primary); color: var(--primary-foreground) }
+
+/* Nothing is left under "Boat across", or drawn over it. */
+:root:has(.across) { --across-top: calc(10.5rem + env(safe-area-inset-bottom)); scroll-padding-bottom: var(--across-top) }
+main:has(.across) { padding-bottom: 8rem }
+:root:has(.across) #notices { top: .25rem; bottom: auto }
+:root:has(.across) .toasts { --toasts-inset: auto 1rem var(--across-top) auto }
+/* On a phone it sits on the nav, which is what the look's bars come to without the header. */
+main > .across { position: fixed; inset: auto 0 max(0px, var(--look-bars) - var(--header)); z-index: 2; display: grid; grid-template: 1.75rem 4.25rem / minmax(0, 34rem) 6rem; justify-content: center; gap: 0 .75rem; margin: 0; padding: 0 1rem .5rem; border-top: 1px solid var(--border); background: var(--background); font-variant-numeric: tabular-nums }
+.across p { grid-column: span 2; align-self: center; margin: 0; font-size: .875rem; white-space: nowrap; color: var(--muted-foreground) }
+.across a { font-weight: 700 }
+.across button { height: 100%; white-space: normal; scale: none; transform: none }
+.across .sunny { font-size: 1.5rem; touch-action: pan-y; user-select: none }
+@media print { main > .across { display: none } }

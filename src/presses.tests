@@ -1,0 +1,267 @@
+// "Boat across" on the starter's desk. Each press has to count once, at the reading that it had.
+import test_server { NetworkMode, every_time }
+import test_tabs { BoundingBox, BrowserTab, css }
+import server/scenarios { becomes_true, move_clock, wait }
+import ../share/timing { CourseTime }
+import ./account { UserName, signed_in }
+import ./crossings { bunch, discard_crossing, finishers, give_crossing, waiting }
+import ./finishes { enter_finish }
+import ./main { play }
+import ./publishing { Fleet, publish_list }
+import ./race_clock { sprint, started, wait_until }
+import ./races { scheduled }
+import ./taps { Exit, desk_at_the_finish, leave_and_return }
+import ./walk_ups
+
+with scenarios, test_tabs
+
+const across = "Boat across"
+
+// The readings that wait, without their tenths, since a finger takes time to land.
+fn seconds_waiting(fleet: Fleet) -> List<Text> { waiting(fleet).map(it => Text(it.cut('.').0)) }
+
+test "three presses are three crossings, which a resident sees with no names" {
+  play(() => {
+    fleet = bunch()
+    zero = started(fleet.starter, fleet.race)
+    move_clock(24m + 45s)
+    desk = fleet.starter.open_tab("/races/{fleet.race}/desk")
+    for time in [40_050ms, 40_650ms, 43_250ms] {
+      wait_until(zero + 24m + time)
+      desk.click(across)
+    }
+
+    tab = fleet.ann.open_tab("/races/{fleet.race}")
+    expect tab.texts(css(".crossed")) == ["24:40.0", "24:40.6", "24:43.2"]
+    expect tab.count(css(".results .paddler"), showing: "Not yet named") == 3
+    expect desk.is_visible("3 to name, up to 24:43.2")
+  })
+}
+
+test "the button comes with the clock, opens at 0:01, and a crossing stops a reset" {
+  play(() => {
+    fleet = sprint()
+    desk = fleet.starter.open_tab("/races/{fleet.race}/desk")
+    expect not desk.is_visible(across)
+    zero = started(fleet.starter, fleet.race)
+    wait_until(zero + 850ms)
+    expect desk.is_disabled(across) and desk.is_enabled("Reset the clock")
+    wait_until(zero + 1_250ms)
+    desk.click(across)
+    expect waiting(fleet) == ["0:01.2"] and desk.is_disabled("Reset the clock")
+  })
+}
+
+test "two presses in one tenth are two crossings, and a finger, a mouse and a key each count once" {
+  play(() => {
+    fleet = sprint()
+    desk = desk_at_the_finish(fleet)
+    desk.double_click(across)
+    expect waiting(fleet) == ["0:25.0", "0:25.0"]
+    desk.tap(across)
+    desk.tap(across)
+    desk.press_in(across, "enter")
+    desk.click(across)
+    wait(1s)
+    expect waiting(fleet).size == 6
+  })
+}
+
+test "each finger on the button is timed as it lands, and one that scrolls doesn't count" {
+  play(() => {
+    fleet = sprint()
+    desk = desk_at_the_finish(fleet)
+    desk.finger_down(across, 20.0, 20.0, 1)
+    wait(1s)
+    desk.finger_down(across, 90.0, 20.0, 2)
+    wait(1s)
+    for finger in each([1, 2], [2, 1]) { desk.finger_up(finger) }
+    desk.finger_down(across, 20.0, 20.0, 1)
+    desk.cancel_touch()
+    wait(1s)
+    expect seconds_waiting(fleet) == ["0:25", "0:26"]
+  })
+}
+
+test "a press comes after an earlier tap, though the phone's clock is put back between them" {
+  play(() => {
+    fleet = sprint()
+    desk = desk_at_the_finish(fleet)
+    desk.click("Finish Bo")
+    move_clock(-3s)
+    wait(1s)
+    desk.click(across)
+    expect finishers(fleet) == ["1 Bo 0:25.0 0:25"] and seconds_waiting(fleet) == ["0:26"]
+  })
+}
+
+// ## Presses that don't get through
+
+test "saving what's unsaved doesn't bring back a press that was named or discarded meanwhile" {
+  set_time_limit(2m)
+  is_named = each(true, false)
+  play(() => {
+    fleet = sprint()
+    desk = desk_at_the_finish(fleet)
+    desk.set_network(:lost_reply(every_time))
+    desk.click(across)
+    desk.set_network(:offline)
+    for _ in 0..2 {
+      wait(1s)
+      desk.click(across)
+    }
+
+    if is_named { give_crossing(fleet, "0:25", "Ann") } else { discard_crossing(fleet, "0:25") }
+    desk.reload()
+    desk.set_network(:ok)
+    expect becomes_true(20s, () => desk.is_visible("2 presses aren't saved"))
+    expect waiting(fleet).is_empty()
+    desk.click("2 not saved. See what to do")
+    desk.click("Save these presses")
+    expect becomes_true(2s, () => seconds_waiting(fleet) == ["0:26", "0:27"])
+    expect desk.count(css(".unsaved-taps")) == 0
+  })
+}
+
+test "whatever is lost and wherever the starter goes, a press is either saved or on the desk" {
+  set_time_limit(3m)
+  outage: NetworkMode = each(:offline, :lost_reply(every_time))
+  exit = each(Exit.all)
+  play(() => {
+    fleet = sprint()
+    first_desk = desk_at_the_finish(fleet)
+    first_desk.set_network(outage)
+    first_desk.click(across)
+    wait(3s)
+    desk = leave_and_return(fleet, first_desk, exit)
+    wait(15s)
+    expect desk.screen().contains("A boat crossed at 0:25.0.") == waiting(fleet).is_empty()
+    if waiting(fleet).is_empty() { desk.click("Save these presses") }
+    expect waiting(fleet) == ["0:25.0"]
+  })
+}
+
+test "an unsaved press is still there when the race is over, to discard or to reopen it" {
+  play(() => {
+    fleet = sprint()
+    desk = desk_at_the_finish(fleet)
+    desk.set_network(:offline)
+    desk.click(across)
+    wait(1s)
+    desk.click(across)
+    wait(40s)
+    for name in ["Ann", "Bo", "Cy"] { enter_finish(fleet.starter, fleet.race, name, "0:30") }
+    desk.set_network(:ok)
+    desk.reload()
+    expect desk.is_visible("See the results") and not desk.is_visible(across)
+    desk.click("Discard the press at 0:26.0")
+    desk.click("Discard it")
+    desk.click("Save these presses")
+    expect waiting(fleet) == ["0:25.0"] and desk.is_visible("1 crossing to name or discard")
+  })
+}
+
+// ## On a phone
+
+fn boat_name(number: Int) -> Text { "Boat {number.zero_pad(2)}" }
+
+// All thirty leave at zero, and the clock reads 0:02.
+fn thirty_boats() -> (Fleet, BrowserTab) {
+  starter = signed_in("admin")
+  race = scheduled(starter)
+  for number in 0..30 {
+    time = CourseTime { seconds: 60 }
+    starter.send(Server.walk_ups.add_guest(race, UserName(boat_name(number)), :kayak, time))
+  }
+
+  publish_list(starter, race)
+  wait_until(started(starter, race) + 2s)
+  desk = starter.open_tab("/races/{race}/desk")
+  desk.resize(390, 844)
+  wait(300ms)
+  (Fleet { race, ann: starter, bo: starter, cy: starter, starter }, desk)
+}
+
+fn shows_across_whole(desk: BrowserTab, width: F64, height: F64) -> Bool {
+  button = desk.bounding_box(across)
+  covers = desk.bounding_boxes(css(".shell nav, #notices > *, .toast"))
+  button.x >= 0.0
+    and button.x + button.width <= width
+    and button.y >= 0.0
+    and button.y + button.height <= height
+    and button.width >= 160.0
+    and button.height >= 60.0
+    and not covers.any(it => it.overlaps(button))
+}
+
+// It leaves out the waiting crossings, which are what a press adds.
+fn buttons(desk: BrowserTab) -> List<BoundingBox> {
+  desk.bounding_boxes(css("button:not(.waiting *, #notices *, .unsaved-taps *)"))
+}
+
+test "among thirty boats the button stays in one place, and each boat's own can be tapped" {
+  set_time_limit(3m)
+  play(() => {
+    (fleet, desk) = thirty_boats()
+    spot = desk.bounding_box(across)
+    for number in 0..30 {
+      expect shows_across_whole(desk, 390.0, 844.0) and desk.bounding_box(across) == spot
+      desk.tap("Finish {boat_name(number)}")
+    }
+
+    expect finishers(fleet).size == 30 and waiting(fleet).is_empty()
+  })
+}
+
+test "ten presses move no button, and ten taps name them in order, with a press in between" {
+  set_time_limit(3m)
+  play(() => {
+    (fleet, desk) = thirty_boats()
+    (spot, timing_spots) = (desk.bounding_box(across), buttons(desk))
+    for _ in 0..10 {
+      desk.tap(across)
+      wait(300ms)
+      expect buttons(desk) == timing_spots
+    }
+
+    readings = waiting(fleet)
+    desk.tap("Name them")
+    expect not desk.is_visible("Finish {boat_name(0)}")
+    order = [29, 0, 17, 3, 28, 11, 4, 22, 1, 9].map(it => boat_name(it))
+    for i, name in order {
+      expect shows_across_whole(desk, 390.0, 844.0) and desk.bounding_box(across) == spot
+      if i == 5 {
+        naming_spots = buttons(desk)
+        desk.tap(across)
+        expect buttons(desk) == naming_spots
+      }
+
+      desk.tap("Give {readings[i]} to {name}")
+    }
+
+    expect finishers(fleet).size == 10 and waiting(fleet).size == 1
+    for i, line in finishers(fleet) { expect line.starts_with("{i + 1} {order[i]} {readings[i]} ") }
+    desk.tap("Back to the clock")
+    expect buttons(desk).has(spot) and desk.is_enabled("Finish {boat_name(2)}")
+  })
+}
+
+test "in an outage, presses move no button, and no message covers the button" {
+  set_time_limit(3m)
+  (width, height) = each((390, 844), (320, 568), (660, 844), (1_200, 800))
+  play(() => {
+    fleet = sprint()
+    desk = desk_at_the_finish(fleet)
+    desk.resize(width, height)
+    desk.click(across)
+    spots = buttons(desk)
+    desk.set_network(:offline)
+    for pause in [6s, 40s, 1s] {
+      desk.click(across)
+      wait(pause)
+      expect shows_across_whole(desk, F64(width), F64(height)) and buttons(desk) == spots
+    }
+
+    expect desk.count(css("#notices > *")) > 0 and desk.count(css(".unsaved-taps")) == 1
+  })
+}
