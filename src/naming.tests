@@ -1,7 +1,9 @@
-// Naming crossings on the starter's desk.
+// Naming crossings on the starter's desk, and putting a wrong name right.
 import test_tabs { BrowserTab, css }
 import server/scenarios { becomes_true, wait }
-import ./crossings { bunch, discard_crossing, finishers, give_crossing, record_crossing, waiting }
+import ./crossings {
+  bunch, discard_crossing, finishers, give_crossing, named_bunch, record_crossing, waiting,
+}
 import ./finishes { enter_finish, mark_boat }
 import ./main { play }
 import ./publishing { Fleet }
@@ -161,5 +163,62 @@ test "one starter can name each crossing as another records it" {
     _ = record_crossing(fleet.starter, fleet.race, "24:45")
     expect becomes_true(2s, () => desk.is_visible("Who crossed at 24:45.0?"))
     expect offered(desk) == ["Bo", "Cy"]
+  })
+}
+
+// ## Putting it right
+
+test "after the race, the starter swaps two finishes and then takes the name off one" {
+  play(() => {
+    fleet = named_bunch()
+    desk = desk_with(fleet, [])
+    desk.click("More for Ann")
+    desk.click("Swap with another boat")
+    expect desk.is_visible("Swap Ann's 24:40.0 with")
+    expect desk.texts(css("dialog li small")) == ["24:40.6", "24:43.2"]
+    desk.click("Swap with Bo")
+    expect desk.texts(css(".verdict .badge")) == ["1st", "3rd", "2nd"]
+    expect desk.value("Ann's finish") == "24:40.6" and desk.value("Bo's finish") == "24:40.0"
+
+    wait(1s)
+    desk.click("More for Bo")
+    desk.click("Take the name off")
+    expect listed(desk) == ["24:40.0"] and desk.value("Bo's finish") == ""
+    expect desk.texts(css(".verdict .badge")) == ["3rd", "2nd"]
+  })
+}
+
+test "a swap that's refused says why, and keeps both finishes" {
+  play(() => {
+    fleet = bunch()
+    enter_finish(fleet.starter, fleet.race, "Bo", "7:00.9")
+    enter_finish(fleet.starter, fleet.race, "Ann", "7:01")
+    desk = desk_with(fleet, [])
+    desk.click("More for Bo")
+    desk.click("Swap with another boat")
+    desk.click("Swap with Ann")
+    expect desk.screen().contains("Ann left at 7:00, so can't have finished at 7:00.9.")
+    expect finishers(fleet) == ["1 Bo 7:00.9 7:01", "2 Ann 7:01.0 0:01"]
+  })
+}
+
+test "nothing is put right if a finish has changed since the starter looked, heard of or not" {
+  set_time_limit(2m)
+  (is_swap, corrected) = each((true, "Ann"), (true, "Bo"), (false, "Ann"))
+  is_heard = each(true, false)
+  play(() => {
+    fleet = named_bunch()
+    desk = desk_with(fleet, [])
+    desk.click("More for Ann")
+    if is_swap { desk.click("Swap with another boat") }
+    if not is_heard { desk.set_network(:offline) }
+    enter_finish(fleet.starter, fleet.race, corrected, "24:39")
+    expected = finishers(fleet)
+    wait(2s)
+    desk.click(if is_swap { "Swap with Bo" } else { "Take the name off" })
+    desk.set_network(:ok)
+    wait(5s)
+    expect finishers(fleet) == expected and waiting(fleet).is_empty()
+    expect desk.has_text(css("#notices"), "changed")
   })
 }

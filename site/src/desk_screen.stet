@@ -4,6 +4,7 @@ import ../../src/sheets { Sheet }
 import ./crossings_panel { CrossingsPanel }
 import ./finish_row { FinishRow }
 import ./layout { Shell }
+import ./swap_dialog { SwapDialog }
 import ./timing_panel { StartPanel, TimingPanel }
 import ./unsaved_presses { UnsavedPresses }
 import ./unsaved_taps { UnsavedTaps }
@@ -39,6 +40,7 @@ view Desk(sheet: Sheet) {
 
   // Naming puts away all that times a boat, so that one can't be mistaken for the other.
   var is_naming = false
+  var swapping_id: Text? = none
 
   fn set_naming(is_on: Bool) {
     if is_on != @is_naming { Window.scroll_to("desk") }
@@ -74,10 +76,14 @@ view Desk(sheet: Sheet) {
           race_id={sheet.id}
           line={line}
           place={sheet.results.finishers.first_where(it => it.paddler_id == line.paddler_id)?.place}
+          on.swap={@swapping_id = line.paddler_id}
         />
       }
     </ul>
   </section>
+  if sheet.lines.first_where(it => it.paddler_id == @swapping_id) is some(line) {
+    <SwapDialog race_id={sheet.id} line={line} lines={sheet.lines} on.close={@swapping_id = none}/>
+  }
 
   // While a press can add to these, they come last, where they move no button.
   if @running_from is not none { <UnsavedPresses race_id={sheet.id}/> }

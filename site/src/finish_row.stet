@@ -5,13 +5,14 @@ import icons { Icon }
 import widgets/dialog
 import widgets/menus
 import ../../share/timing { FinishTime, clock, clock_in_tenths }
+import ../../src/crossings
 import ../../src/finishes { Outcome }
 import ../../src/sheets { Line }
 import ./boats { Boat }
 import ./estimate_forms { TimeInput }
 import ./words
 
-pub view FinishRow(race_id: Text, line: Line, place: Int?) {
+pub view FinishRow(race_id: Text, line: Line, place: Int?, on.swap) {
   <li class="finish-row" class.settled={line.outcome is not none}>
     <Boat craft={line.craft}/>
     <div class="who">
@@ -24,7 +25,7 @@ pub view FinishRow(race_id: Text, line: Line, place: Int?) {
       if line.outcome == :did_not_finish { <span class="badge">"Didn't finish"</span> }
     </div>
     <FinishForm race_id={race_id} line={line}/>
-    <OutcomeMenu race_id={race_id} line={line}/>
+    <OutcomeMenu race_id={race_id} line={line} on.swap={on.swap()}/>
   </li>
 }
 
@@ -48,7 +49,7 @@ view FinishForm(race_id: Text, line: Line) {
   </form>
 }
 
-view OutcomeMenu(race_id: Text, line: Line) {
+view OutcomeMenu(race_id: Text, line: Line, on.swap) {
   live decision = calls.deciding_on(line.outcome)
 
   action mark(outcome: Outcome?) {
@@ -63,8 +64,18 @@ view OutcomeMenu(race_id: Text, line: Line) {
     await Server.finishes.mark(race_id, line.paddler_id, @decision.seen, outcome)
   }
 
+  action take_name_off() {
+    skip if running
+
+    _ = await Server.crossings.take_name_off(race_id, line.paddler_id, @decision.seen)
+  }
+
   <menus.Menu class="icon ghost" aria-label="More for {line.paddler}">
     view label() { <Icon name={icons.ellipsis}/> }
+    if line.outcome is some(:finished(_)) {
+      <menus.MenuItem on.click={take_name_off()}>"Take the name off"</menus.MenuItem>
+      <menus.MenuItem on.click={on.swap()}>"Swap with another boat"</menus.MenuItem>
+    }
     <menus.MenuItem on.click={mark(:withdrawn)}>"Didn't start"</menus.MenuItem>
     <menus.MenuItem on.click={mark(:did_not_finish)}>"Started but didn't finish"</menus.MenuItem>
     if line.outcome is not none {
