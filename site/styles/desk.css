@@ -71,5 +71,5 @@ main > .across { position: fixed; inset: auto 0 max(0px, var(--look-bars) - var(
 .across p { grid-column: span 2; align-self: center; margin: 0; font-size: .875rem; white-space: nowrap; color: var(--muted-foreground) }
 .across a { font-weight: 700 }
 .across button { height: 100%; white-space: normal; scale: none; transform: none }
-.across .sunny { font-size: 1.5rem; touch-action: pan-y; user-select: none }
+.across .sunny { padding: 0; font-size: 1.5rem; touch-action: pan-y; user-select: none }
 @media print { main > .across { display: none } }
