@@ -31,6 +31,12 @@ export query list(user: User, db: State) -> List<Listing> {
   claim succeeds
     and every it in result { has_its_winners(db, it) and has_own_start(db, user.id, it) }
 
+  claim succeeds and every it in result {
+    if progress.has_waiting_crossing(db, it.id) {
+      it.stage is not :finished and it.winners.is_empty()
+    }
+  }
+
   listings = db.races.all().keys().map(id => listing(db, id, user.id))
   listings.sorted_by(it => it.details.starts_at)
 }
@@ -42,6 +48,8 @@ fn listing(db: State, id: Str, reader_id: Str) -> Listing {
   claim if succeeds {
     result.id == id and has_its_winners(db, result) and has_own_start(db, reader_id, result)
   }
+
+  claim if succeeds and progress.has_waiting_crossing(db, id) { result.stage is not :finished }
 
   race = access.race(db, id)
   stage = progress.stage(db, id, race)

@@ -38,7 +38,18 @@ pub data Results {
 pub fn of(lines: [Line], crossings: [(Text, Tenths)]) -> Results {
   claim are_results_of(lines, crossings, result)
 
-  finishes = lines.filter_map(it => it.outcome?.finish()) + crossings.map(it => it.1)
+  named = lines.filter_map(it => it.outcome?.finish())
+  waiting = crossings.map(it => it.1)
+  prove every finish: Tenths {
+    named.count(it => it < finish)
+      == lines.count(it => it.outcome is some(:finished(theirs)) and theirs < finish)
+  }
+
+  prove every finish: Tenths {
+    waiting.count(it => it < finish) == crossings.count(it => it.1 < finish)
+  }
+
+  finishes = named + waiting
   prove every finish: Tenths {
     placing.place(finish, finishes) == place_among(lines, crossings, finish)
   }

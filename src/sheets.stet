@@ -42,6 +42,17 @@ export query one(_: User, db: State, id: Text) -> Sheet {
   claim succeeds == db.races.has(id)
   claim if succeeds { is_sheet_of(db, id, result) }
 
+  // Whoever a waiting crossing turns out to be, nobody has been told that they beat them.
+  claim every crossing_id: Text {
+    if succeeds
+        and db.crossings.row((id, crossing_id)) is some(crossing)
+        and crossing.fate is :waiting {
+      result.stage is not :finished
+        and result.results.winners.is_empty()
+        and every it in result.results.finishers { it.finish <= crossing.tenths or it.place > 1 }
+    }
+  }
+
   sheet(db, id)
 }
 
@@ -123,12 +134,20 @@ fn lines_of(db: State, race_id: Str, list: StartList) -> List<Line> {
 fn waiting_crossings(db: State, race_id: Str) -> List<(Text, Tenths)> {
   claim are_waiting_in(db, race_id, result)
 
-  db.crossings.all()
-    .under(race_id)
-    .to_list()
-    .filter(((_, crossing)) => crossing.fate is :waiting)
-    .map(((key, crossing)) => (copy key.1, crossing.tenths))
-    .sorted_by(it => it.1)
+  rows = db.crossings.all().under(race_id).to_list()
+  prove rows.all_distinct(it => it.0.1)
+  waiting = rows.filter_map(((key, crossing)) => {
+    if crossing.fate is :waiting { some((copy key.1, crossing.tenths)) } else { none }
+  })
+
+  prove waiting.all_distinct(it => it.0)
+  prove every id: Text {
+    if db.crossings.row((race_id, id)) is some(saved) and saved.fate is :waiting {
+      rows.has(((race_id, id), saved)) and waiting.has((id, saved.tenths))
+    }
+  }
+
+  waiting.sorted_by(it => it.1)
 }
 
 // ## What the claims mean by showing what's saved
