@@ -61,11 +61,11 @@
 .tap.choice small { justify-self: center; color: inherit }
 button.tap.choice { border: 2px solid var(--primary); background: var(--primary); color: var(--primary-foreground) }
 
-/* Nothing is left under "Boat across", or drawn over it. */
-:root:has(.across) { --across-top: calc(10.5rem + env(safe-area-inset-bottom)); scroll-padding-bottom: var(--across-top) }
+/* Nothing is left under "Boat across", or drawn over it. Without it, messages go where the look puts them. */
+:root:has(.across) { --across-top: calc(10.5rem + env(safe-area-inset-bottom)); --notices-top: .25rem; --notices-bottom: auto; --above-across: auto 1rem var(--across-top) auto; scroll-padding-bottom: var(--across-top) }
 main:has(.across) { padding-bottom: 8rem }
-:root:has(.across) #notices { top: .25rem; bottom: auto }
-:root:has(.across) .toasts { --toasts-inset: auto 1rem var(--across-top) auto }
+#notices { top: var(--notices-top, revert-layer); bottom: var(--notices-bottom, revert-layer) }
+.toasts { --toasts-inset: var(--above-across) }
 /* On a phone it sits on the nav, which is what the look's bars come to without the header. */
 main > .across { position: fixed; inset: auto 0 max(0px, var(--look-bars) - var(--header)); z-index: 2; display: grid; grid-template: 1.75rem 4.25rem / minmax(0, 34rem) 6rem; justify-content: center; gap: 0 .75rem; margin: 0; padding: 0 1rem .5rem; border-top: 1px solid var(--border); background: var(--background); font-variant-numeric: tabular-nums }
 .across p { grid-column: span 2; align-self: center; margin: 0; font-size: .875rem; white-space: nowrap; color: var(--muted-foreground) }
