@@ -61,9 +61,11 @@ The race:
 - A tap that didn't get through is listed on the desk, and is only sent again when the starter asks. Its boat can't be tapped again meanwhile.
 - Each press of "Boat across" is a crossing, timed as a tap is. Two in one tenth are two crossings, but one that's sent again never counts twice, even after it was named or discarded.
 - A starter can also type a crossing, with or without the clock. One before 0:01 is refused, and so is one in a race that's unpublished or called off.
-- While a race is on the clock, "Boat across" stays in view and in one place, and a press moves no button.
+- While a race is on the clock, "Boat across" stays in view and in one place, and a press moves no button. It can be pressed from 0:01, and goes with the clock once the race is over.
 - A crossing can be given to any boat that has no outcome, and left at least a second earlier. Only those are offered. Of two starters who use the same crossing or boat at once, one is refused and told why.
-- Naming takes one tap a boat, earliest crossing first. A starter only ever names the crossing that they were shown.
+- Naming takes one tap a boat, and the buttons that time a boat are put away until the starter leaves it. After each tap it goes on to the next crossing, and then back to any that was skipped.
+- A starter only ever names the crossing that they were shown. If someone else names or discards that one, the desk says so, and offers no boat until they choose another.
+- A press that didn't get through is only sent again when the starter asks, and is refused if the clock was reset meanwhile. A name that didn't get through isn't kept, and its crossing still waits.
 - During a race or after it, a starter can discard a crossing after confirming, take the name off any finish so that it waits as a crossing, or swap two finishes unless either would be less than a second after its start. Each is refused if what they saw has changed. Correcting or removing a finish makes no crossing.
 - A waiting crossing is nobody's time. The results list it as "Not yet named", with its reading and the place that it holds. The chart, the margin and the spreads leave it out.
 - A race can't be called off, or its clock reset, while it has results. Calling it off stops the clock, and keeps its boats and starts. A starter who hasn't seen that the clock was started or reset is asked to look again.

@@ -6,6 +6,16 @@ Residents sign up in a kayak, on a paddleboard or in a rowboat. Each is expected
 
 A resident can't withdraw from a published list once the race is due or has begun, so nobody can dodge a fast time after crossing the line. **A stopwatch race that's run early isn't covered,** since until it's due or a result is typed, the app can't tell that it has begun.
 
+## Taking a close finish
+
+Catch the times first, and name the boats afterwards.
+
+1. Press **Boat across**, at the foot of the starter's desk, as each bow crosses. Each press saves a *crossing*: a reading of the race clock with no name yet. Have someone note the order of the boats. With a stopwatch, type each reading under Crossings instead.
+2. Press **Name them**, or any reading under Crossings. The desk puts away the buttons that time a boat, and asks who crossed at that reading. Tap the boat, and it asks about the next. Boat across still works meanwhile, and a second starter can do the naming on their own phone.
+3. To be rid of a stray press, choose its reading and press the bin. If a name is wrong, open that boat's **⋯** menu in the list of finishes. **Take the name off** makes its reading wait again, and **Swap with another boat** exchanges two finishes.
+
+Residents see a waiting crossing as "Not yet named". It holds its place, and the race has no winner until every one is named or discarded. If the desk says that a press isn't saved, it's still on that phone. Save it before you name the others, so that their order is right. Saving one twice does no harm.
+
 ## Starting it
 
     ADMIN_EMAIL=you@example.com ADMIN_PASSWORD=a-long-password stet run --watch
@@ -23,13 +33,15 @@ Open http://127.0.0.1:8081 and sign in with those. The admin can run races, and 
 - Only a starter can approve an estimate, change a race, publish a start, or enter, correct or remove a finish. An approval names the starter who gave it.
 - A resident changes nobody's name, sign-up, suggested estimate or withdrawal but their own. Not even a starter changes the craft of someone else's sign-up, though they can withdraw it and add another.
 - Nobody is given a name that another paddler has, whatever its case or the spaces around it. The one exception is an admin who has no name yet and sets their own, which is how the settings add one. Two who already share a name may keep it.
-- A resident can't sign up once a race is due, or withdraw from its published list or come back once it's due, its clock is started or a boat has a result. Nobody changes the sign-ups once the list is published.
+- A resident can't sign up once a race is due, or withdraw from its published list or come back once it's due, its clock is started, a boat has a result or a crossing waits. Nobody changes the sign-ups once the list is published.
 - A list is published with one start for each person who signed up, in the craft of their sign-up, and with no others. Nobody has two starts in a race, even by a late entry.
 - Each start, whether published or added late, comes from that paddler's last three times in that craft if they have three, and otherwise from the estimate that's approved for them in that craft.
 - A published start is never changed or removed.
 - A late entry never gets a start that the running clock has reached. A clock is only started once the list is published, and from before zero.
 - A finish belongs to a boat on the start list, and is at least a second after its start.
-- A race is never removed. One that has results isn't called off and keeps its clock, and no boat's outcome changes in one that's called off.
+- Only a starter can record, name or discard a crossing. A new one waits, at 0:01 or later, in a published race that isn't called off.
+- A saved crossing is never removed, and its reading never changes. It's named or discarded at most once. When it's named, a boat that had no outcome gets exactly that reading as its finish.
+- A race is never removed. One that has results, or a waiting crossing, isn't called off and keeps its clock, and no boat's outcome changes in one that's called off.
 
 **Proved for the times and starts** (src/history.stet, src/handicap.stet and src/start_list.stet):
 
@@ -40,10 +52,13 @@ Open http://127.0.0.1:8081 and sign in with those. The admin can run races, and 
 **Proved for what's sent to a screen** (src/sheets.stet, src/results.stet and src/races.stet):
 
 - Once a list is published, the race's screen is sent just the saved starts, in starting order, each with its paddler's name, craft and outcome. The list before that is only tested.
-- The winners that it's sent are just the boats with the earliest saved finish, and it's told that the race is over just when it has begun and every boat is accounted for. Each finisher's place, time on the water and distance from the expected finish are right. The winning margin and the two spreads are only tested.
+- It's sent each waiting crossing once, earliest first, with its reading and place. While one waits it's sent no winners, and nobody who finished behind one is first.
+- Otherwise the winners that it's sent are just the boats with the earliest saved finish. It's told that the race is over just when it has begun, every boat is accounted for and no crossing waits. Each finisher's place, time on the water and distance from the expected finish are right, and a place counts earlier crossings too. The winning margin and the two spreads are only tested.
 - The calendar lists each race once, with the reader's saved start. It names no winners until a race is over, and then the same ones.
 
 **Proved for single requests:** publishing saves the starts that the starter was looking at. The craft of a sign-up or of a neighbor's added boat, an approved estimate, a typed or tapped finish, and the starter's mark that a boat withdrew or didn't finish are saved as they were sent. A finish or a mark changes no other boat's. A tap never replaces an outcome, and withdrawing or coming back never changes a result. A race is only called off with the clock that the starter saw. Adding a guest, and the estimate that comes with an added boat, are only tested for this.
+
+A pressed or typed crossing is saved at the reading that was sent, and a press that's sent again changes no crossing. Naming or discarding one touches no other crossing, and no other boat. Taking a name off leaves that boat with no outcome, and one new crossing at its finish. A swap exchanges just those two finishes. Those last two only go through on the finishes that the starter saw. That the page gives each press an id of its own, and sends the crossing that it showed, is only tested. So is that correcting or removing a finish makes no crossing.
 
 **Where the proofs stop.** They take the word of Stet's libraries for how rows are stored, for who is calling and in what role, for the time, and for which names are alike. They cover calls that return, so they don't rule out a panic. The rules would also hold of a server that refused every change, so that fair requests are accepted is only tested. Rows that an earlier release saved are checked at start-up against their types, and for two of the rules: a finish follows its start, and nobody has two starts.
 
@@ -51,10 +66,11 @@ Open http://127.0.0.1:8081 and sign in with those. The admin can run races, and 
 
 - The scenes use the real page and server as several people, with stale screens, simultaneous calls, lost replies and restarts.
 - src/taps.tests tries the desk with several fingers, a clock that steps back, and outages with a reload or a closed tab. That's in Chromium and a simulated browser, and the clock hasn't been tried on real phones. Two phones' clocks, or one's before and after a reload, may differ by the time that a call to the server takes, so have one phone tap a close finish.
+- src/presses.tests does the same for Boat across, and checks among thirty boats on a phone that it stays in view and moves no button. src/naming.tests names crossings while another starter does, and on a slow connection.
 - src/desk_layout.tests draws random fleets in Chromium, from 320 to 1,200 pixels wide, and checks that names, calls and countdowns aren't cut off and that no button moves.
 - A resident's screen goes by the server's clock to tell that a race is due. A scene's phone and server share a clock, so one that's wrong isn't tested.
 - src/names.tests checks that someone who is joining can't tell that a name is in use without the right code.
-- src/season.tests plays random seasons against a plain model, with changes of craft, corrections, moved dates, withdrawals and late entries as a race falls due or its clock runs, and called-off races. The two have to accept the same steps, and give the same starts, winners and expected times.
+- src/season.tests plays random seasons against a plain model, with changes of craft, corrections, moved dates, withdrawals and late entries as a race falls due or its clock runs, called-off races, and crossings that are named, discarded, swapped and taken back. The two have to accept the same steps, and give the same starts, places, winners and expected times.
 - src/access.tests tries every route as someone who is signed out, as a resident and as a starter. It also changes the email address of a paddler who has a race at each stage, and checks that no reply to a resident or a visitor differs. Besides that, package.stet lets only the code for accounts look up a member's record.
 
 ## Finding your way
@@ -62,7 +78,7 @@ Open http://127.0.0.1:8081 and sign in with those. The admin can run races, and 
 - src/ is the server. Start with state.stet for the data and its rules, and access.stet for who may do what. sheets.stet puts together all that a race's screen shows.
 - site/ is the page, which starts in site/src/app.stet. share/ has what both sides use.
 - Every resident may see all the race data, so no table is private. Only starters see email addresses.
-- The tables are extra/data_table's, apart from the starter's finish sheet. Each of its rows is a form that has to stay in starting order and handle a clash with another starter, so it uses neither that nor its grid. widgets/tabs is left out of "Add a boat", where two buttons do. There's no part for charts, so those are our own.
+- The tables are extra/data_table's, apart from the starter's finish sheet. Each of its rows is a form that has to stay in starting order and handle a clash with another starter, so it uses neither that nor its grid. widgets/tabs is left out of "Add a boat", where two buttons do, and out of the desk, where one button switches between timing and naming and the timing buttons have to keep their state while they're put away. The waiting crossings are a row of buttons, and not a table, since a table that grew would move the buttons under it. There's no part for charts, so those are our own.
 - After changing a saved type, run `stet accept` and commit saved/.
 
 ## Putting it online
