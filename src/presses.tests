@@ -83,6 +83,20 @@ test "each finger on the button is timed as it lands, and one that scrolls doesn
   })
 }
 
+test "presses and the boats' own taps all count, however quickly they follow each other" {
+  is_by_finger = each(true, false)
+  play(() => {
+    fleet = sprint()
+    desk = desk_at_the_finish(fleet)
+    for button in ["Finish Bo", across, "Finish Ann", across, across] {
+      if is_by_finger { desk.tap(button) } else { desk.click(button) }
+    }
+
+    wait(1s)
+    expect finishers(fleet).size == 2 and waiting(fleet).size == 3
+  })
+}
+
 test "a press comes after an earlier tap, though the phone's clock is put back between them" {
   play(() => {
     fleet = sprint()
@@ -99,7 +113,7 @@ test "a press comes after an earlier tap, though the phone's clock is put back b
 
 test "saving what's unsaved doesn't bring back a press that was named or discarded meanwhile" {
   set_time_limit(2m)
-  is_named = each(true, false)
+  (is_named, patience) = (each(true, false), each(0s, 45s))
   play(() => {
     fleet = sprint()
     desk = desk_at_the_finish(fleet)
@@ -111,6 +125,7 @@ test "saving what's unsaved doesn't bring back a press that was named or discard
       desk.click(across)
     }
 
+    wait(patience)
     if is_named { give_crossing(fleet, "0:25", "Ann") } else { discard_crossing(fleet, "0:25") }
     desk.reload()
     desk.set_network(:ok)
