@@ -2,15 +2,15 @@
 
 ## Open questions about the spec
 
-There are none.
+- **Should a race be removable once its start list is published?** The ticket "Take a mistaken race off the calendar" lets a starter remove a race, and doesn't mention published ones. But a published start never disappears, and everyone's times rest on the races that they were in. So for now that's refused, with the reason, even if the race is called off or has no results. A trial that got as far as publishing therefore stays on the calendar.
 
 ## Rules that must always hold
 
 Who may see and do what:
 
 - A **visitor** who isn't signed in sees nothing about races or people.
-- A **resident** sees every race, start list, result and paddler's times. They sign themselves up, withdraw themselves, and suggest their own estimates. They can't do any of that for someone else, and they never see anyone's email address.
-- A **starter** also schedules races, signs up or withdraws anyone, approves estimates, publishes start lists, runs the race clock, enters and corrects finishes, records, names and discards crossings, corrects names, and invites or disables residents.
+- A **resident** sees every race that's on the calendar, and every start list, result and paddler's times. They sign themselves up, withdraw themselves, and suggest their own estimates. They can't do any of that for someone else, and they never see anyone's email address.
+- A **starter** also schedules and removes races, signs up or withdraws anyone, approves estimates, publishes start lists, runs the race clock, enters and corrects finishes, records, names and discards crossings, corrects names, and invites or disables residents.
 - An **admin** is a starter who also gives out roles.
 - No request gives a paddler a name that another already has.
 
@@ -30,7 +30,9 @@ The race:
 - Nobody is given a start that the running clock has reached.
 - A finish belongs to a boat on the start list, and comes after that boat's start.
 - Once a race with a published list is due or has begun, only a starter changes who withdrew from it.
-- A race is never removed, since everyone's times rest on it.
+- Only a starter can remove a race from the calendar.
+- A race with a published list is never removed, since its starts and everyone's times rest on it.
+- A removed race never comes back to the calendar, and takes no more boats.
 - First across the line wins. On one open desk, a boat that's tapped later never gets an earlier finish.
 - A tap, or a press of "Boat across", stays on the starter's device until it's saved or they discard it.
 
@@ -74,3 +76,6 @@ The race:
 - Anyone can keep or recapitalize their own name, even one that they already share, and an invitation can be sent again. Someone who gives up a shared name can't go back to it.
 - An admin who's added by the settings is called "Admin", even if someone else is.
 - A race that isn't over moves to "Past races" twelve hours after it was due.
+- A race that isn't published can be removed whatever its date, and whether or not it's called off. The starter confirms its name, date, time and number of boats, which counts those whose estimates still wait.
+- A removal is refused if the name, date, time or boats have changed since the question was asked, even if there are as many boats as before. A change of craft counts, but new notes or an approved estimate don't.
+- A removed race's link and open screens say "This race was removed from the calendar.", and nothing about it can be changed. Removing it again does nothing. Its sign-ups go to no other race, and its guests and everyone's estimates stay.
