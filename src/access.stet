@@ -19,8 +19,26 @@ pub fn check_self_or_starter(tx: Tx, paddler_id: Str, task: Str) {
   if paddler_id != tx.user_id { check_starter(tx, task) }
 }
 
+// A race that's on the calendar. A screen that's open on any other shows the refusal instead.
 pub fn race(db: State, id: Str) -> Race {
-  db.races.get(id) else fail calls.not_found("There's no such race.")
+  found = db.races.get(id) else fail calls.not_found("There's no such race.")
+  if found.is_removed {
+    fail calls.not_found("This race was removed from the calendar.")
+  }
+
+  found
+}
+
+// Published starts never disappear, and only a published race has finishes or crossings.
+pub fn race_that_can_be_removed(db: State, id: Str) -> Race {
+  found = race(db, id)
+  if db.start_lists.has(id) {
+    fail calls.invalid(
+      "This race can't be removed, because its start list is published. Its starts and any results have to stay."
+    )
+  }
+
+  found
 }
 
 pub fn race_that_is_on(db: State, id: Str) -> Race {

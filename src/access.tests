@@ -103,7 +103,8 @@ const only_for_residents = """
 
 const only_for_starters = """
   /_calls/people/* /_calls/races/schedule /_calls/races/change /_calls/races/call_off
-  /_calls/races/put_back_on /_calls/estimates/approve /_calls/estimates/decline
+  /_calls/races/put_back_on /_calls/races/removal /_calls/races/remove
+  /_calls/estimates/approve /_calls/estimates/decline
   /_calls/publishing/* /_calls/finishes/* /_calls/race_clock/start /_calls/race_clock/reset
   /_calls/race_clock/tap /_calls/walk_ups/* /_calls/crossings/*
   """

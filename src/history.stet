@@ -36,7 +36,7 @@ fn run_in_race(db: State, race_id: Str, paddler_id: Str) -> Run? {
   }
 
   finish = try db.outcomes.get((race_id, paddler_id))?.finish()
-  race = db.races.get(race_id) else panic("no race is ever removed")
+  race = db.races.get(race_id) else panic("no race's row is ever deleted")
   start = db.start_of(race_id, paddler_id) else panic("every finish has a start")
   seconds = placing.time_on_water(start.leaves_at, finish) else panic("it finished after it left")
   Run { race_id, raced_at: race.details.starts_at, craft: start.boat.craft, seconds }

@@ -1,6 +1,7 @@
 // The calendar of races, which the starter keeps.
 import calls { Edit, Seen }
-import server/backend { Tx, User }
+import server/backend { Staff, Tx, User }
+import ../share/craft { Craft }
 import ./access
 import ./progress
 import ./progress { Stage }
@@ -27,7 +28,11 @@ pub data Listing {
 
 // Gives the earliest race first.
 export query list(user: User, db: State) -> List<Listing> {
-  claim succeeds and result.size == db.races.size() and result.all_distinct(it => it.id)
+  claim succeeds and result.all_distinct(it => it.id)
+  claim succeeds and every id: Text {
+    result.any(it => it.id == id) == (db.races.has(id) and not db.is_removed(id))
+  }
+
   claim succeeds
     and every it in result { has_its_winners(db, it) and has_own_start(db, user.id, it) }
 
@@ -37,14 +42,15 @@ export query list(user: User, db: State) -> List<Listing> {
     }
   }
 
-  listings = db.races.all().keys().map(id => listing(db, id, user.id))
+  ids = db.races.all().keys().filter(id => not db.is_removed(id))
+  listings = ids.map(id => listing(db, id, user.id))
   listings.sorted_by(it => it.details.starts_at)
 }
 
 // Every open calendar runs this again after each save. So it has no sheet for an unpublished race,
 // which would go through each entrant's whole record.
 fn listing(db: State, id: Str, reader_id: Str) -> Listing {
-  claim succeeds == db.races.has(id)
+  claim succeeds == (db.races.has(id) and not db.is_removed(id))
   claim if succeeds {
     result.id == id and has_its_winners(db, result) and has_own_start(db, reader_id, result)
   }
@@ -117,6 +123,30 @@ export mutation call_off(edit db: State, edit tx: Tx, id: Text, zero: Seen<Momen
 export mutation put_back_on(edit db: State, edit tx: Tx, id: Text) {
   access.check_starter(tx, "put a race back on")
   db.races.put(id, Race { ..access.race(db, id), is_called_off: false })
+}
+
+// What a starter confirms before removing a race. `boats` has each paddler and craft, so that one
+// boat in place of another counts as a change.
+pub data Removal { name: Text, starts_at: Moment, boats: List<(Text, Craft)> }
+
+// A race that can't be removed is refused here too, so that the starter isn't asked in vain.
+export query removal(_: Staff, db: State, id: Text) -> Removal {
+  removal_of(db, id, access.race_that_can_be_removed(db, id))
+}
+
+fn removal_of(db: State, id: Str, race: Race) -> Removal {
+  Removal { name: race.details.name, starts_at: race.details.starts_at, boats: db.sign_ups(id) }
+}
+
+export mutation remove(edit db: State, edit tx: Tx, id: Text, seen: Seen<Removal>) {
+  access.check_starter(tx, "remove a race")
+  if db.is_removed(id) { return }
+  race = access.race_that_can_be_removed(db, id)
+  seen.check_unchanged(
+    removal_of(db, id, race),
+    message: "This race or its boats have just changed, so it wasn't removed. Please look again.",
+  )
+  db.races.put(id, Race { ..race, is_removed: true })
 }
 
 fn check_is_ahead(starts_at: Moment, now: Moment) {

@@ -27,6 +27,14 @@ pub fn call_off_race(starter: TestClient, id: Str) {
   starter.send(Server.races.call_off(id, Seen.of(zero)))
 }
 
+pub fn removal_seen(starter: TestClient, id: Str) -> Seen<Removal> {
+  Seen.of(starter.send(Server.races.removal(id)))
+}
+
+pub fn remove_race(starter: TestClient, id: Str) {
+  starter.send(Server.races.remove(id, removal_seen(starter, id)))
+}
+
 test "a race is scheduled once, even if the call is sent again after a crash" {
   play(() => {
     starter = signed_in("admin")

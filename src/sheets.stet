@@ -39,7 +39,7 @@ pub data Sheet {
 }
 
 export query one(_: User, db: State, id: Text) -> Sheet {
-  claim succeeds == db.races.has(id)
+  claim succeeds == (db.races.has(id) and not db.is_removed(id))
   claim if succeeds { is_sheet_of(db, id, result) }
 
   // Whoever a waiting crossing turns out to be, nobody has been told that they beat them.
@@ -57,7 +57,7 @@ export query one(_: User, db: State, id: Text) -> Sheet {
 }
 
 pub fn sheet(db: State, id: Str) -> Sheet {
-  claim succeeds == db.races.has(id)
+  claim succeeds == (db.races.has(id) and not db.is_removed(id))
   claim if succeeds { is_sheet_of(db, id, result) }
 
   race = access.race(db, id)

@@ -23,8 +23,14 @@ pub type Notes = Text where it.char_count() <= 1_000, "Keep the notes to 1,000 c
 
 pub data Details { name: RaceName, starts_at: Moment, notes: Notes }
 
-// `clock_zero` is when the first boat leaves, once the starter has started the race clock.
-pub data Race { details: Details, is_called_off: Bool = false, clock_zero: Moment? = none }
+// `clock_zero` is when the first boat leaves, once the starter has started the race clock. A
+// race that's removed from the calendar keeps its row, so that its link can say what became of it.
+pub data Race {
+  details: Details,
+  is_called_off: Bool = false,
+  clock_zero: Moment? = none,
+  is_removed: Bool = false,
+}
 
 pub data Approval { seconds: Seconds, starter_id: Text }
 
@@ -71,6 +77,13 @@ pub type State {
 }
 
 pub State is store.Tables
+
+pub fn State.is_removed(self, race_id: Str) -> Bool {
+  // The rules and other claims call this, so it has its own.
+  claim result == (@races.row(race_id) is some(race) and race.is_removed)
+
+  @races.get(race_id)?.is_removed == true
+}
 
 pub fn State.start_of(self, race_id: Str, paddler_id: Str) -> Start? {
   @start_lists.get(race_id)?.start_of(paddler_id)
@@ -166,8 +179,21 @@ pub State is saved_state.Stored {
 
     // Everyone's times are worked out from the races that they were in.
     races_stay = races.all_changes(before.races, (_, _, race) => race is not none)
-    kept_races_stay = tx.keeps_rule("a race is never removed", races_stay)
+    kept_races_stay = tx.keeps_rule("a race's row is never deleted", races_stay)
     proved require kept_races_stay
+
+    lists_stay_in_sight = races.all_changes(
+      before.races,
+      (id, _, _) => not (after.is_removed(id) and start_lists.has(id)),
+    ) and start_lists.all_changes(before.start_lists, (id, _, _) => not after.is_removed(id))
+    kept_in_sight = tx.keeps_rule("no race is both published and removed", lists_stay_in_sight)
+    proved require kept_in_sight
+
+    stays_removed = races.all_changes(before.races, (id, _, _) => not before.is_removed(id))
+      and entries.all_changes(before.entries, (key, _, _) => not after.is_removed(key.0))
+    kept_removed =
+      tx.keeps_rule("a removed race never changes, and neither do its sign-ups", stays_removed)
+    proved require kept_removed
 
     results_stand = races.all_changes(before.races, (id, was, now) => {
       (some(old_race), some(race)) = (was, now) else return true

@@ -9,6 +9,8 @@ fn race_in(delay: Duration) -> Race {
   Race { details: Details { name: "Spring", starts_at: Moment.epoch() + delay, notes: "" } }
 }
 
+fn removed(race: Race) -> Race { Race { ..race, is_removed: true } }
+
 fn sample() -> State {
   var db = State {}
   for (id, name) in [("ann", "Ann"), ("old_ann", "Ann"), ("zoe", "Zoé"), ("al", "Al")] {
@@ -41,9 +43,10 @@ fn sample() -> State {
   db.start_lists.insert("running", list(boats()))
   db.races.insert("stormy", Race { ..race_in(1h), is_called_off: true })
   db.start_lists.insert("stormy", list(boats()))
+  db.races.insert("twin", removed(race_in(1h)))
   db.outcomes.insert(("swamped", "di"), :did_not_finish)
   db.outcomes.insert(("finishing", "di"), :finished(12_000))
-  for id in ["open", "pair", "due", "published"] { db.entries.insert((id, "ann"), :kayak) }
+  for id in ["open", "pair", "due", "published", "twin"] { db.entries.insert((id, "ann"), :kayak) }
   db.entries.insert(("pair", "cy"), :kayak)
   db.crossings.insert(("bunched", "waiting"), crossing(:waiting))
   db.crossings.insert(("finishing", "named"), crossing(:given_to("di")))
@@ -134,8 +137,31 @@ test "only the starter can schedule or change a race" {
   }))
 }
 
-test "not even the starter can remove a race" {
-  expect not is_allowed("sam", db => db.races.remove(each("open", "finishing")))
+test "not even the starter can delete a race's row" {
+  expect not is_allowed("sam", db => db.races.remove(each("open", "finishing", "twin")))
+}
+
+test "only the starter can remove a race from the calendar" {
+  expect is_only_for_starter(db => db.races.put("pair", removed(race_in(1h))))
+}
+
+test "no race is both published and removed" {
+  rule = "no race is both published and removed"
+  for id in ["published", "stormy", "timed", "finishing", "bunched"] {
+    expect broken_rule("sam", db => db.races.put(id, removed(db.races.get(id) else never))) == rule
+  }
+
+  expect broken_rule("sam", db => db.start_lists.put("twin", list([kayak("ann", 900)]))) == rule
+}
+
+test "a removed race never changes, and neither do its sign-ups" {
+  rule = "a removed race never changes, and neither do its sign-ups"
+  for race in [race_in(1h), removed(race_in(2h))] {
+    expect broken_rule("sam", db => db.races.put("twin", race)) == rule
+  }
+
+  expect broken_rule(each("bo", "sam"), db => db.entries.put(("twin", "bo"), :kayak)) == rule
+  expect broken_rule("ann", db => db.entries.remove(("twin", "ann"))) == rule
 }
 
 test "a race that has results isn't called off, and its clock isn't changed" {
