@@ -1,7 +1,8 @@
 // Taking a mistaken race off the calendar.
 import calls { CallError, Edit, Seen }
 import tasks
-import server/scenarios { TestClient, anonymous, kill, start }
+import test_tabs { BrowserTab, css }
+import server/scenarios { TestClient, anonymous, becomes_true, kill, start, wait }
 import ./account { id_of, joined, signed_in }
 import ./crossings { record_crossing }
 import ./entries { entrant, starts }
@@ -11,6 +12,7 @@ import ./main { play }
 import ./paddlers
 import ./publishing { publish_list, published_fleet, signed_up_fleet }
 import ./race_clock { started }
+import ./people { invited }
 import ./races { call_off_race, details, removal_seen, remove_race, scheduled }
 import ./sheets
 import ./walk_ups
@@ -165,5 +167,163 @@ test "of a removal, a sign-up and the publishing that come at once, just one goe
       expect replies.count(it => it.status() == 200) == 1
       expect listed(di).is_empty() == (replies[0].status() == 200)
     })
+  })
+}
+
+// ## On the page
+
+fn ask_to_remove(tab: BrowserTab) {
+  tab.click("Manage this race")
+  tab.click("Remove from the calendar")
+}
+
+fn asks(tab: BrowserTab, words: Str) -> Bool { tab.has_text(css("dialog"), words) }
+
+fn calendar_of(tab: BrowserTab) -> List<Text> {
+  tab.texts(css(".harbor h2, .my-part, .later a, .past .row-link"))
+}
+
+test "the starter removes the empty one of two twins, and an open calendar drops it"
+    with test_tabs {
+  play(() => {
+    starter = signed_in("admin")
+    (first, second) = (scheduled(starter), scheduled(starter))
+    ann = entrant(starter, first, "Ann", "18:00")
+    (tab, home) = (starter.open_tab("/races/{second}"), ann.open_tab("/"))
+    ask_to_remove(tab)
+    expect asks(tab, "Remove Spring Pursuit from the calendar?")
+    expect asks(tab, "Sat, Mar 6, 2027 · 10:00") and asks(tab, "has no boats.")
+    tab.click("Cancel")
+    wait(2s)
+    expect calendar_of(home) == ["Spring Pursuit", "You're in", "Spring Pursuit"]
+
+    ask_to_remove(tab)
+    tab.click("Remove it")
+    expect tab.address() == "/" and calendar_of(tab) == ["Spring Pursuit"]
+    expect tab.is_visible("Spring Pursuit was removed from the calendar.")
+    expect becomes_true(2s, () => calendar_of(home) == ["Spring Pursuit", "You're in"])
+    kill()
+    start([])
+    home.reload()
+    expect calendar_of(home) == ["Spring Pursuit", "You're in"] and listed(ann) == [first]
+  })
+}
+
+test "a removed race's boats go nowhere else, and its guests and estimates stay" with test_tabs {
+  play(() => {
+    (starter, bo) = (signed_in("admin"), joined("Bo"))
+    (trial, spring) = (scheduled(starter, "Trial", 2), scheduled(starter, day: 8))
+    bo.send(Server.entries.sign_up(trial, :kayak, course_time("20:00")))
+    starter.send(Server.walk_ups.add_guest(trial, "Cy", :rowboat, course_time("25:00")))
+    tab = starter.open_tab("/races/{trial}")
+    ask_to_remove(tab)
+    expect asks(tab, "Remove Trial from the calendar?") and asks(tab, "has 2 boats.")
+    tab.click("Remove it")
+    expect calendar_of(tab) == ["Spring Pursuit"]
+    expect tab.texts(css(".eyebrow")).join("").ends_with("· 0 boats")
+    expect tab.is_visible("Estimates to approve")
+    waiting = starter.send(Server.estimates.waiting())
+    expect waiting.map(it => (copy it.paddler, it.estimate.craft, it.estimate.suggested))
+      == [("Bo", :kayak, 1_200)]
+
+    everyone = starter.send(Server.paddlers.everyone())
+    cy = everyone.first_where(it => it.name == "Cy") else panic("the guest has gone")
+    starter.send(Server.walk_ups.add(spring, cy.id, :rowboat, none))
+    lines = starter.send(Server.sheets.one(spring)).lines
+    expect lines.map(it => (copy it.paddler, it.craft, it.expected)) == [("Cy", :rowboat, 1_500)]
+  })
+}
+
+test "a past race that was called off is removed, and can't be put back on" with test_tabs {
+  play(() => {
+    (_, _) = invited("Sam", :starter)
+    race = scheduled(signed_in("admin"), day: 1)
+    call_off_race(signed_in("admin"), race)
+    wait(170h)
+    (tab, stale) = (signed_in("admin").open_tab("/"), signed_in("Sam").open_tab("/races/{race}"))
+    expect tab.texts(css(".past .row-link")) == ["Spring Pursuit"]
+    stale.set_network(:offline)
+    tab.click("Spring Pursuit")
+    ask_to_remove(tab)
+    tab.click("Remove it")
+    expect tab.address() == "/" and not tab.is_visible("Past races")
+
+    stale.click("Manage this race")
+    stale.click("Put it back on")
+    stale.set_network(:ok)
+    expect becomes_true(30s, () => stale.texts(css("h1")) == [was_removed])
+    wait(30s)
+    expect listed(signed_in("Sam")).is_empty()
+  })
+}
+
+test "a sign-up while the question is open stops the removal, and the next one counts it"
+    with test_tabs {
+  has_heard = each(true, false)
+  play(() => {
+    starter = signed_in("admin")
+    race = scheduled(starter)
+    tab = starter.open_tab("/races/{race}")
+    ask_to_remove(tab)
+    expect asks(tab, "has no boats.")
+    if not has_heard { tab.set_network(:offline) }
+    ann = entrant(starter, race, "Ann", "18:00")
+    wait(2s)
+    tab.click("Remove it")
+    tab.set_network(:ok)
+    expect becomes_true(10s, () => tab.is_visible(look_again))
+    expect tab.address() == "/races/{race}" and starts(ann, race) == ["Ann 0"]
+
+    wait(1s)
+    ask_to_remove(tab)
+    expect asks(tab, "has 1 boat.")
+    tab.click("Remove it")
+    expect tab.address() == "/" and listed(ann).is_empty() and not tab.is_visible(look_again)
+  })
+}
+
+test "a removed race's open screens and its link say so, and lead to the calendar" with test_tabs {
+  play(() => {
+    (starter, bo) = (signed_in("admin"), joined("Bo"))
+    race = scheduled(starter)
+    (tab, desk) = (bo.open_tab("/races/{race}"), starter.open_tab("/races/{race}/desk"))
+    asked = starter.open_tab("/races/{race}")
+    ask_to_remove(asked)
+    expect tab.is_visible("Sign me up")
+    remove_race(starter, race)
+    for screen in [copy tab, desk, copy asked, bo.open_tab("/races/{race}")] {
+      expect becomes_true(2s, () => screen.texts(css("h1")) == [was_removed])
+      expect screen.is_visible("Go to the races")
+    }
+
+    expect not tab.is_visible("Sign me up") and not asked.is_visible("Remove it")
+    wait(1s)
+    tab.click("Go to the races")
+    expect tab.address() == "/" and tab.is_visible("No race is coming up yet")
+  })
+}
+
+test "the starter is taken to the calendar and told, even if the reply is lost" with test_tabs {
+  play(() => {
+    starter = signed_in("admin")
+    tab = starter.open_tab("/races/{scheduled(starter)}")
+    ask_to_remove(tab)
+    tab.set_network(:lost_reply(1))
+    tab.click("Remove it")
+    expect becomes_true(20s, () => tab.is_visible("Spring Pursuit was removed from the calendar."))
+    expect tab.address() == "/" and tab.is_visible("No race is coming up yet")
+  })
+}
+
+test "a resident isn't offered a removal, and a starter is told why a published race stays"
+    with test_tabs {
+  play(() => {
+    fleet = published_fleet()
+    own = fleet.ann.open_tab("/races/{scheduled(fleet.starter, "Open")}")
+    expect not own.is_visible("Manage this race") and not own.has_text(css("body"), "Remove")
+    tab = fleet.starter.open_tab("/races/{fleet.race}")
+    ask_to_remove(tab)
+    expect tab.is_visible(is_published) and not tab.is_visible("Remove it")
+    expect tab.texts(css(".leaves-at")) == ["0:00", "3:30", "7:00"]
   })
 }

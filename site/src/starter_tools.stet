@@ -5,10 +5,11 @@ import widgets/dialog
 import widgets/menus
 import ../../src/entries
 import ../../src/publishing
-import ../../src/races
+import ../../src/races { Removal }
 import ../../src/sheets { Sheet }
 import ./add_boat_form { AddBoatDialog }
 import ./race_form { ChangeDialog }
+import ./remove_dialog { RemoveDialog }
 
 pub view StarterTools(sheet: Sheet) {
   var is_adding = false
@@ -67,6 +68,7 @@ view PublishButton(sheet: Sheet) {
 view RaceMenu(sheet: Sheet) {
   live decision = calls.deciding_on(sheet.clock_zero)
   var is_editing = false
+  var removal: Removal? = none
 
   action call_off() {
     skip if running
@@ -98,7 +100,13 @@ view RaceMenu(sheet: Sheet) {
     } else if sheet.stage is not :finished {
       <menus.MenuItem on.click={call_off()}>"Call off the race"</menus.MenuItem>
     }
+    <menus.MenuItem on.click={@removal = await Server.races.removal(sheet.id)}>
+      "Remove from the calendar"
+    </menus.MenuItem>
   </menus.Menu>
+  if @removal is some(race) {
+    <RemoveDialog id={sheet.id} race={race} on.close={@removal = none}/>
+  }
   if @is_editing {
     <ChangeDialog id={sheet.id} details={sheet.details} on.close={@is_editing = false}/>
   }
