@@ -10,6 +10,7 @@ pub type Step =
   | schedule(day: Int)
   | move(race: Int, day: Int)
   | call_off(race: Int, is_called_off: Bool)
+  | remove(race: Int)
   | approve(paddler: Int, craft: Craft, seconds: Int)
   | sign_up(race: Int, paddler: Int, craft: Craft)
   | add(race: Int, paddler: Int, craft: Craft)
@@ -42,6 +43,7 @@ pub data ModelBoat {
 pub data ModelRace {
   day: Int,
   is_called_off: Bool = false,
+  is_removed: Bool = false,
   zero: Int? = none,
   sign_ups: Map<Int, Craft> = Map(),
   boats: List<ModelBoat> = [],
@@ -128,9 +130,21 @@ pub fn Club.start_list(self, race: Int) -> List<ModelBoat> {
   boats
 }
 
+// The race that a step would change.
+fn Step.race(self) -> Int? {
+  match self {
+    :schedule(_) | :approve(_, _, _) | :wait(_) | :restart => none
+    :remove(race) | :publish(race) | :start_clock(race) => race
+    :move(race, _) | :call_off(race, _) | :withdraw(race, _) | :rejoin(race, _) => race
+    :sign_up(race, _, _) | :add(race, _, _) | :record(race, _, _) | :swap(race, _, _) => race
+    :cross(race, _) | :give(race, _, _) | :discard(race, _) | :take_name_off(race, _) => race
+  }
+}
+
 // Returns false if the step should be refused, and then changes nothing but the time.
 pub fn Club.take_step(edit self, step: Step) -> Bool {
   @now += 1
+  if step.race() is some(race) and @races[race].is_removed { return step is :remove(_) }
   match step {
     :schedule(day) => {
       if @is_due(day) { return false }
@@ -144,6 +158,10 @@ pub fn Club.take_step(edit self, step: Step) -> Bool {
       if is_called_off and @races[race].has_results() { return false }
       @races[race].is_called_off = is_called_off
       if is_called_off { @races[race].zero = none }
+    }
+    :remove(race) => {
+      if @races[race].is_published() { return false }
+      @races[race].is_removed = true
     }
     :approve(paddler, craft, seconds) => {
       if @basis(paddler, craft).size == 3 { return false }

@@ -303,6 +303,17 @@ test "a removed race's open screens and its link say so, and lead to the calenda
   })
 }
 
+test "a race with a slip in its year can be removed" with test_tabs {
+  play(() => {
+    (starter, meant) = (signed_in("admin"), details("Someday", 6))
+    slip = races.Details { ..meant, starts_at: meant.starts_at + 24h * 365 * 18_250 }
+    tab = starter.open_tab("/races/{starter.send(Server.races.schedule(slip))}")
+    ask_to_remove(tab)
+    tab.click("Remove it")
+    expect tab.address() == "/" and listed(starter).is_empty()
+  })
+}
+
 test "the starter is taken to the calendar and told, even if the reply is lost" with test_tabs {
   play(() => {
     starter = signed_in("admin")

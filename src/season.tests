@@ -17,7 +17,7 @@ import ./main { play }
 import ./paddlers
 import ./publishing { publish_list }
 import ./race_clock { wait_until }
-import ./races { call_off_race }
+import ./races { Removal, call_off_race }
 import ./sheets
 import ./state { Details, Outcome }
 import ./walk_ups
@@ -130,7 +130,7 @@ fn Season.add_surprises(edit self) {
   for _ in 0..3 {
     race = @any_race()
     (paddler, craft) = (@rng.below(names.size), @any_craft())
-    step: Step = match @rng.below(20) {
+    step: Step = match @rng.below(21) {
       0..=2 => :move(race, @rng.below(16) - 3)
       3 => :call_off(race, @rng.below(2) == 0)
       4 => :approve(paddler, craft, @any_estimate())
@@ -151,6 +151,7 @@ fn Season.add_surprises(edit self) {
           some(Outcome.finished(15)),
         ][@rng.below(4)],
       )
+      19 => :remove(race)
       else => :restart
     }
 
@@ -208,6 +209,12 @@ fn Dock.send(edit self, club: Club, step: Step) {
     }
     :call_off(race, true) => call_off_race(@starter, @races[race])
     :call_off(race, false) => @starter.send(Server.races.put_back_on(@races[race]))
+    :remove(race) => {
+      Details { name, starts_at, .. } = details_on(club.races[race].day)
+      boats = club.races[race].sign_ups.map((paddler, craft) => (copy @ids[paddler], craft))
+      seen = Seen.of(Removal { name, starts_at, boats: boats.sorted_by(it => it.0[..]) })
+      @starter.send(Server.races.remove(@races[race], seen))
+    }
     :approve(paddler, craft, seconds) => {
       seen = Seen.of(estimate(@starter, @ids[paddler], craft))
       @starter.send(Server.estimates.approve(seen, CourseTime { seconds: Seconds(seconds) }))
@@ -279,6 +286,12 @@ fn as_basis(times: [Int]) -> Basis {
 }
 
 fn Dock.compare_race(self, club: Club, race: Int) {
+  if club.races[race].is_removed {
+    expect @clients[0].send(Server.sheets.one(@races[race])) fails e
+      and e.message == "This race was removed from the calendar."
+    return
+  }
+
   sheet = @clients[0].send(Server.sheets.one(@races[race]))
   boats = club.start_list(race).sorted_by(it => (it.leaves_at, it.paddler))
   expect sheet.lines.map(it => (copy it.paddler, it.craft, it.basis, Int(it.leaves_at), it.outcome))
@@ -294,8 +307,10 @@ fn Dock.compare_race(self, club: Club, race: Int) {
 
 fn Dock.compare_everything(self, club: Club) {
   listings = @clients[0].send(Server.races.list())
+  expect listings.size == club.races.count(it => not it.is_removed)
   for number, race in club.races {
     @compare_race(club, number)
+    if race.is_removed { continue }
     listing = listings.first_where(it => it.id == @races[number]) else panic("it isn't listed")
     expect listing.winners.sorted() == race.winners().sorted().map(it => Text(names[it]))
   }
@@ -351,6 +366,8 @@ type Event =
   | win_held_up
   | race_reopened
   | swap_of_the_winner
+  | removal_with_boats
+  | removal_refused
 
 fn Club.bases(self) -> List<List<Int>> {
   List.filled_by(
@@ -398,6 +415,9 @@ fn has_happened(event: Event, before: Club, step: Step, after: Club) -> Bool {
     (:race_reopened, :cross(race, _)) => before.races[race].is_over()
     (:swap_of_the_winner, :swap(race, _, _)) =>
       before.races[race].winners() != after.races[race].winners()
+    (:removal_with_boats, :remove(race)) =>
+      after.races[race].is_removed and not before.races[race].sign_ups.is_empty()
+    (:removal_refused, :remove(race)) => not after.races[race].is_removed
     else => false
   }
 }
