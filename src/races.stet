@@ -139,6 +139,17 @@ fn removal_of(db: State, id: Str, race: Race) -> Removal {
 }
 
 export mutation remove(edit db: State, edit tx: Tx, id: Text, seen: Seen<Removal>) {
+  claim if succeeds { db.is_removed(id) }
+  claim if (old db).is_removed(id) {
+    identical(db, old db)
+  } else if succeeds {
+    describes(old db, id, seen.value)
+  }
+
+  // Nobody loses a place in another race, a name, an estimate or a time.
+  claim db.races.differs_only_at(old db.races, id)
+  claim identical(db, State { ..old db, races: db.races })
+
   access.check_starter(tx, "remove a race")
   if db.is_removed(id) { return }
   race = access.race_that_can_be_removed(db, id)
@@ -172,4 +183,16 @@ spec fn has_own_start(db: State, reader_id: Str, listing: Listing) -> Bool {
     some(start) => listing.my_part == :leaving_at(start.leaves_at)
     none => listing.my_part is :signed_up | :not_entered
   }
+}
+
+// ## What the claims mean by the race that the starter confirmed
+
+spec fn describes(db: State, id: Str, shown: Removal) -> Bool {
+  race = db.races.row(id) else return false
+  shown.name == race.details.name
+    and shown.starts_at == race.details.starts_at
+    and shown.boats.all_distinct(it => it.0)
+    and every boat: (Text, Craft) {
+      shown.boats.has(boat) == (db.entries.row((id, boat.0)) == boat.1)
+    }
 }

@@ -1,6 +1,6 @@
 // Asks before a race is taken off the calendar. It isn't `dialog.confirm`, whose question would
 // stay up after another starter had removed the race.
-import calls { Seen }
+import calls
 import router
 import widgets/dialog
 import widgets/toasts
@@ -9,15 +9,19 @@ import ./words
 
 // `race` doesn't follow changes, so the server is sent just what the starter was asked about.
 pub view RemoveDialog(id: Text, race: Removal, on.close) {
-  live boats =
-    if race.boats.is_empty() { "no boats" } else { race.boats.size.with_noun("boat", "boats") }
+  live decision = calls.deciding_on(race)
+  live boats = if race.boats.is_empty() {
+    "no boats"
+  } else {
+    race.boats.size.with_noun("boat", "boats")
+  }
 
   // The question closes first, so that after a refusal the starter can look at the race again.
   action remove() {
     skip if running
 
     on.close()
-    await Server.races.remove(id, Seen.of(race))
+    await Server.races.remove(id, @decision.seen)
     router.replace("/")
     toasts.show("{race.name} was removed from the calendar.", kind: :success)
   }
