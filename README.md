@@ -6,6 +6,15 @@ Residents sign up in a kayak, on a paddleboard or in a rowboat. Each is expected
 
 A resident can't withdraw from a published list once the race is due or has begun, so nobody can dodge a fast time after crossing the line. **A stopwatch race that's run early isn't covered,** since until it's due or a result is typed, the app can't tell that it has begun.
 
+## Calling a race off, or removing it
+
+Both are in the race's **⋯** menu.
+
+- **Call off the race** when a real race won't be run. It stays on the calendar as "Called off", so that people know not to come, and it can be put back on with the same boats.
+- **Remove from the calendar** a race that shouldn't be there, such as a twin or a trial. There's no undo, and its link then says that it was removed. Those who had signed up aren't moved to another race or sent a message, but guests and estimates stay.
+
+**A race can't be removed once its start list is published,** since published starts never disappear and everyone's times rest on them. So don't publish a trial that you mean to remove.
+
 ## Taking a close finish
 
 Catch the times first, and name the boats afterwards.
@@ -41,7 +50,8 @@ Open http://127.0.0.1:8081 and sign in with those. The admin can run races, and 
 - A finish belongs to a boat on the start list, and is at least a second after its start.
 - Only a starter can record, name or discard a crossing. A new one waits, at 0:01 or later, in a published race that isn't called off.
 - A saved crossing is never removed, and its reading never changes. It's named or discarded at most once. When it's named, a boat that had no outcome gets exactly that reading as its finish.
-- A race is never removed. One that has results, or a waiting crossing, isn't called off and keeps its clock, and no boat's outcome changes in one that's called off.
+- Only a starter can remove a race from the calendar, and no race is both published and removed. A removed one never comes back or changes, and nor do its sign-ups.
+- A race that has results, or a waiting crossing, isn't called off and keeps its clock, and no boat's outcome changes in one that's called off.
 
 **Proved for the times and starts** (src/history.stet, src/handicap.stet and src/start_list.stet):
 
@@ -54,9 +64,10 @@ Open http://127.0.0.1:8081 and sign in with those. The admin can run races, and 
 - Once a list is published, the race's screen is sent just the saved starts, in starting order, each with its paddler's name, craft and outcome. The list before that is only tested.
 - It's sent each waiting crossing once, earliest first, with its reading and place. While one waits it's sent no winners, and nobody who finished behind one is first.
 - Otherwise the winners that it's sent are just the boats with the earliest saved finish. It's told that the race is over just when it has begun, every boat is accounted for and no crossing waits. Each finisher's place, time on the water and distance from the expected finish are right, and a place counts earlier crossings too. The winning margin and the two spreads are only tested.
-- The calendar lists each race once, with the reader's saved start. It names no winners until a race is over, and then the same ones.
+- A removed race's screen is sent nothing. What it says instead is only tested.
+- The calendar lists no removed race, and each other race once, with the reader's saved start. It names no winners until a race is over, and then the same ones.
 
-**Proved for single requests:** publishing saves the starts that the starter was looking at. The craft of a sign-up or of a neighbor's added boat, an approved estimate, a typed or tapped finish, and the starter's mark that a boat withdrew or didn't finish are saved as they were sent. A finish or a mark changes no other boat's. A tap never replaces an outcome, and withdrawing or coming back never changes a result. A race is only called off with the clock that the starter saw. Adding a guest, and the estimate that comes with an added boat, are only tested for this.
+**Proved for single requests:** publishing saves the starts that the starter was looking at. The craft of a sign-up or of a neighbor's added boat, an approved estimate, a typed or tapped finish, and the starter's mark that a boat withdrew or didn't finish are saved as they were sent. A finish or a mark changes no other boat's. A tap never replaces an outcome, and withdrawing or coming back never changes a result. A race is only called off with the clock that the starter saw. It's only removed with the name, date, time and boats that the starter confirmed, and that changes no other race, sign-up, name, estimate or finish. Removing it again changes nothing. That the page's question shows those details is only tested. Adding a guest, and the estimate that comes with an added boat, are only tested for this.
 
 A pressed or typed crossing is saved at the reading that was sent, and a press that's sent again changes no crossing. Naming or discarding one touches no other crossing, and no other boat. Taking a name off leaves that boat with no outcome, and one new crossing at its finish. A swap exchanges just those two finishes. Those last two only go through on the finishes that the starter saw. That the page gives each press an id of its own, and sends the crossing that it showed, is only tested. So is that correcting or removing a finish makes no crossing.
 
@@ -70,7 +81,7 @@ A pressed or typed crossing is saved at the reading that was sent, and a press t
 - src/desk_layout.tests draws random fleets in Chromium, from 320 to 1,200 pixels wide, and checks that names, calls and countdowns aren't cut off and that no button moves.
 - A resident's screen goes by the server's clock to tell that a race is due. A scene's phone and server share a clock, so one that's wrong isn't tested.
 - src/names.tests checks that someone who is joining can't tell that a name is in use without the right code.
-- src/season.tests plays random seasons against a plain model, with changes of craft, corrections, moved dates, withdrawals and late entries as a race falls due or its clock runs, called-off races, and crossings that are named, discarded, swapped and taken back. The two have to accept the same steps, and give the same starts, places, winners and expected times.
+- src/season.tests plays random seasons against a plain model, with changes of craft, corrections, moved dates, withdrawals and late entries as a race falls due or its clock runs, races that are called off or removed, and crossings that are named, discarded, swapped and taken back. The two have to accept the same steps, and give the same starts, places, winners and expected times.
 - src/access.tests tries every route as someone who is signed out, as a resident and as a starter. It also changes the email address of a paddler who has a race at each stage, and checks that no reply to a resident or a visitor differs. Besides that, package.stet lets only the code for accounts look up a member's record.
 
 ## Finding your way
