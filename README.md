@@ -37,19 +37,20 @@ Open http://127.0.0.1:8081 and sign in with those. The admin can run races, and 
 
 ## What's proved, and what's tested
 
-**Proved for every mutation,** including any that's added later (src/state.stet). These are checked on every save as well.
+**Proved for every request that changes something,** including any that's added later (src/state.stet). These are checked on every save as well.
 
 - Only a starter can approve an estimate, change a race, publish a start, or enter, correct or remove a finish. An approval names the starter who gave it.
 - A resident changes nobody's name, sign-up, suggested estimate or withdrawal but their own. Not even a starter changes the craft of someone else's sign-up, though they can withdraw it and add another.
-- Nobody is given a name that another paddler has, whatever its case or the spaces around it. The one exception is an admin who has no name yet and sets their own, which is how the settings add one. Two who already share a name may keep it.
-- A resident can't sign up once a race is due, or withdraw from its published list or come back once it's due, its clock is started, a boat has a result or a crossing waits. Nobody changes the sign-ups once the list is published.
+- Nobody is given a name that another paddler has, whatever its case or the spaces around it. The one exception is an admin who has no name yet and sets their own, which is how the settings add one. Two who already share a name may keep it. Names that only look alike, as with an extra space in the middle, count as different.
+- A resident can't sign up once a race is due. Nobody changes the sign-ups once the list is published, though a starter can still add a late entry to the list.
+- A resident can't withdraw from a published list, or come back to it, once the race is due or has begun. It has begun if its clock is started, a boat has a result or a crossing waits.
 - A list is published with one start for each person who signed up, in the craft of their sign-up, and with no others. Nobody has two starts in a race, even by a late entry.
 - Each start, whether published or added late, comes from that paddler's last three times in that craft if they have three, and otherwise from the estimate that's approved for them in that craft.
 - A published start is never changed or removed.
-- A late entry never gets a start that the running clock has reached. A clock is only started once the list is published, and from before zero.
+- A late entry never gets a start that the app's race clock has reached. With a stopwatch, it's for the starter to check that. The clock is only started once the list is published, and from before zero.
 - A finish belongs to a boat on the start list, and is at least a second after its start.
 - Only a starter can record, name or discard a crossing. A new one waits, at 0:01 or later, in a published race that isn't called off.
-- A saved crossing is never removed, and its reading never changes. It's named or discarded at most once. When it's named, a boat that had no outcome gets exactly that reading as its finish.
+- A saved crossing is never removed, and its reading never changes. It's named or discarded at most once. When it's named, a boat that had no outcome gets exactly that reading as its finish. An outcome is a finish, or a mark that the boat withdrew or didn't finish.
 - Only a starter can remove a race from the calendar, and no race is both published and removed. A removed one never comes back or changes, and nor do its sign-ups.
 - A race that has results, or a waiting crossing, isn't called off and keeps its clock, and no boat's outcome changes in one that's called off.
 
@@ -65,21 +66,29 @@ Open http://127.0.0.1:8081 and sign in with those. The admin can run races, and 
 - It's sent each waiting crossing once, earliest first, with its reading and place. While one waits it's sent no winners, and nobody who finished behind one is first.
 - Otherwise the winners that it's sent are just the boats with the earliest saved finish. It's told that the race is over just when it has begun, every boat is accounted for and no crossing waits. Each finisher's place, time on the water and distance from the expected finish are right, and a place counts earlier crossings too. The winning margin and the two spreads are only tested.
 - A removed race's screen is sent nothing. What it says instead is only tested.
-- The calendar lists no removed race, and each other race once, with the reader's saved start. It names no winners until a race is over, and then the same ones.
+- The calendar lists every race once, apart from those that were removed, with the reader's saved start. It names no winners until a race is over, and then the same ones as the race's screen. The name, date and count of boats that it gives are only tested.
 
-**Proved for single requests:** publishing saves the starts that the starter was looking at. The craft of a sign-up or of a neighbor's added boat, an approved estimate, a typed or tapped finish, and the starter's mark that a boat withdrew or didn't finish are saved as they were sent. A finish or a mark changes no other boat's. A tap never replaces an outcome, and withdrawing or coming back never changes a result. A race is only called off with the clock that the starter saw. It's only removed with the name, date, time and boats that the starter confirmed, and that changes no other race, sign-up, name, estimate or finish. Removing it again changes nothing. That the page's question shows those details is only tested. Adding a guest, and the estimate that comes with an added boat, are only tested for this.
+**Proved for single requests:**
 
-A pressed or typed crossing is saved at the reading that was sent, and a press that's sent again changes no crossing. Naming or discarding one touches no other crossing, and no other boat. Taking a name off leaves that boat with no outcome, and one new crossing at its finish. A swap exchanges just those two finishes. Those last two only go through on the finishes that the starter saw. That the page gives each press an id of its own, and sends the crossing that it showed, is only tested. So is that correcting or removing a finish makes no crossing.
+- Publishing saves the starts that the starter was looking at.
+- The craft of a sign-up or of a neighbor's added boat is saved as it was sent, and so is an estimate that's approved. Adding a guest, suggesting an estimate, and the estimate that comes with an added boat are only tested.
+- A typed or tapped finish, or the starter's mark that a boat withdrew or didn't finish, is saved as it was sent, and changes no other boat's. A tap never replaces a finish or a mark, and withdrawing or coming back never changes a result.
+- A race is only called off with the clock that the starter saw.
+- A race is only removed with the name, date, time and boats that the starter confirmed. That changes no other race, and no sign-up, name, estimate or finish. Removing it again changes nothing.
+- A pressed or typed crossing is saved at the reading that was sent, and a press that's sent again changes no crossing. Naming or discarding one touches no other crossing, and no other boat.
+- Taking a name off leaves that boat with no finish, and one new crossing at that reading. A swap exchanges just those two finishes. Both only go through on the finishes that the starter saw. That correcting or removing a finish makes no crossing is only tested.
 
-**Where the proofs stop.** They take the word of Stet's libraries for how rows are stored, for who is calling and in what role, for the time, and for which names are alike. They cover calls that return, so they don't rule out a panic. The rules would also hold of a server that refused every change, so that fair requests are accepted is only tested. Rows that an earlier release saved are checked at start-up against their types, and for two of the rules: a finish follows its start, and nobody has two starts.
+**Where the proofs stop.** They begin at what the server is sent. So it's only tested that the page sends what the starter was shown, that each press gets an id of its own, and that a time such as 24:31.5 is read and written correctly. A tap or a press is timed by the starter's phone, so nothing proves that a saved finish is when the boat really crossed.
+
+The proofs also take the word of Stet's libraries for how rows are stored, for who is calling and in what role, for the time, and for which names are alike. They cover calls that return, so they don't rule out a panic. The rules would also hold of a server that refused every change, so that fair requests are accepted is only tested. Rows that an earlier release saved are checked at start-up against their types, and for two of the rules: a finish follows its start, and nobody has two starts.
 
 **Only tested:** who may read what, what the race clock shows, a paddler's own screen and count of wins, accounts, and all that the page draws.
 
-- The scenes use the real page and server as several people, with stale screens, simultaneous calls, lost replies and restarts.
-- src/taps.tests tries the desk with several fingers, a clock that steps back, and outages with a reload or a closed tab. That's in Chromium and a simulated browser, and the clock hasn't been tried on real phones. Two phones' clocks, or one's before and after a reload, may differ by the time that a call to the server takes, so have one phone tap a close finish.
+- The scenes are tests that use the real page and server as several people, with stale screens, simultaneous calls, lost replies and restarts.
+- src/taps.tests tries the desk with several fingers, a clock that steps back, and outages with a reload or a closed tab. That's in Chromium and a simulated browser, and the clock hasn't been tried on real phones. Two phones' clocks, or one's before and after a reload, may differ by the time that a call to the server takes, so have one phone tap a close finish. **If a phone's own clock jumps forward during a race, its finishes can be late by that much until the desk is reloaded** (bug 1 in REVIEWS.md).
 - src/presses.tests does the same for Boat across, and checks among thirty boats on a phone that it stays in view and moves no button. src/naming.tests names crossings while another starter does, and on a slow connection.
 - src/desk_layout.tests draws random fleets in Chromium, from 320 to 1,200 pixels wide, and checks that names, calls and countdowns aren't cut off and that no button moves.
-- A resident's screen goes by the server's clock to tell that a race is due. A scene's phone and server share a clock, so one that's wrong isn't tested.
+- A resident's screen goes by the server's clock to tell that it's too late to withdraw. But whether it offers a sign-up goes by the phone's clock when the screen was opened, which can be wrong (bug 2 in REVIEWS.md). A scene's phone and server share a clock, so one that's wrong isn't tested.
 - src/names.tests checks that someone who is joining can't tell that a name is in use without the right code.
 - src/season.tests plays random seasons against a plain model, with changes of craft, corrections, moved dates, withdrawals and late entries as a race falls due or its clock runs, races that are called off or removed, and crossings that are named, discarded, swapped and taken back. The two have to accept the same steps, and give the same starts, places, winners and expected times.
 - src/access.tests tries every route as someone who is signed out, as a resident and as a starter. It also changes the email address of a paddler who has a race at each stage, and checks that no reply to a resident or a visitor differs. Besides that, package.stet lets only the code for accounts look up a member's record.
