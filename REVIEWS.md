@@ -34,3 +34,44 @@ README.md or NOTES.md allows each of these, but they could hurt someone.
 - **A late entry in a stopwatch race can get a start that has gone by.** A guest who was added 15 minutes after the race was due got a start at 1:00, which can't be changed. Their wait on the dock would count in their time.
 - **In a stopwatch race that's run early, a resident can withdraw after crossing the line.** The starter can still type her finish over that, if they notice.
 - **Two names can look the same.** With "Ann Lee" taken, another resident could become "Ann Lee" with two spaces, a no-break space or an invisible character. The starter could then tap the wrong boat. "Not yet named" is accepted as a name too.
+
+## 2027-01-09, a second review, of 54865d1
+
+Four more bugs, numbered on from those above, since README.md cites those by number. The code hasn't changed since then. I found none in working out the starts, the places or the chart.
+
+**What I tried.** On the built server, with Chromium's touch input: flicks and swipes on the desk, a phone held sideways, and a clock that steps back. Also there: upgrading the first release's data, inviting an address twice, disabling someone whose screen is open, sorting and searching the tables, accented names, the chart with ties and a race of over an hour, printing 60 boats, and the years 1 and 9999 in two time zones. In scenes: quick clicks and keys on the desk, odd typed times, double clicks on Approve and Decline, a suggestion that changes while the starter types, a session that ends during a race, and leaving the desk in an outage. I tried no real phone.
+
+### Bugs, worst first
+
+**4. A finger that stops the desk from scrolling gives a boat a finish, and can make it the winner.**
+
+- *Input:* Open the desk of a running race of twelve boats, on a touch screen of 390 by 664 pixels, where they don't all fit. Flick the boats upward, and 0.2 seconds later put a finger on them to stop them gliding, and lift it. Then tap each boat as it finishes, Ann first. (I sent `Input.dispatchTouchEvent` six moves of 22 pixels, 16 ms apart, and then a touch of 100 ms.)
+- *Right answer:* Ann wins. That finger was scrolling, and Chromium sent no click for it. SPEC.md says that first across the line wins, and src/taps.tests that "a touch that the browser takes for scrolling isn't a finish".
+- *What it did:* Ed, whose button was passing under the finger, was given a finish at 0:03.5. His real tap then did nothing, and **Ed won**, ahead of Ann at 0:06.8. There was no message, just the reading on his button. All six such touches on a boat saved a finish, and one on "Boat across" saved a crossing. A sideways swipe of 280 pixels also finished the boat that it began on.
+
+**5. Inviting a second person at the same address gives them the first one's races, with no warning.**
+
+- *Input:* A starter invites Ann Lee at lees@example.com, and adds her to a race, which she wins before she has used the link. The starter then invites her husband, Tom Lee, at the same address.
+- *Right answer:* Ann is still the winner. The starter is told that the address is taken, as they are once she has accepted, or is asked first. NOTES.md lets an invitation be sent again, but this one is for someone else.
+- *What it did:* The form cleared as for any invitation. Ann was gone from Accounts and Paddlers, the race's **winner was Tom Lee**, and he had her kayak estimate, her finish and her win.
+
+**6. If the starter's phone steps its clock back before the first tap, finishes are saved early, with no warning.** This is bug 1 the other way round, which README.md doesn't warn of. It says that a clock that steps back is tested.
+
+- *Input:* Open the desk of a running race on a phone that's 60 seconds fast, which then puts its clock right. Tap Ann a second later, then Bo, and Cy 23 seconds after that. I moved the phone's clock as in the first review.
+- *Right answer:* 1:10.7, 1:11.5 and 1:34.2, which is when they were tapped by the server's clock.
+- *What it did:* It saved **Ann at 0:10.7 and Bo at 0:11.5**, and Cy at 1:34.2. The order was right, but those two times are a minute too fast, and go into their next starts.
+
+**7. On a phone that's held sideways, the boats can't be seen to name a crossing.**
+
+- *Input:* While a race of twelve boats is on the clock, press "Boat across" and then "Name them", in a window of 667 by 331 pixels, or 740 by 300.
+- *Right answer:* The starter can read the boats and tap one, as README.md says under "Taking a close finish".
+- *What it did:* However it was scrolled, at most 8 pixels of the boats' 82-pixel buttons showed, between the question and "Boat across". At 750 by 342 it was 17. It works with the phone upright.
+
+### For the owner to decide
+
+README.md and NOTES.md allow these or say nothing of them, but they could hurt someone.
+
+- **Leaving the desk in an outage stops all timing until the connection is back.** The phone's tabs are 9 pixels under "Boat across". I touched one while offline, and within 40 seconds the desk gave way to "The server can't be reached", which Back didn't undo. A starter who goes Back to the desk from the race's screen while offline gets "Setting the clock…", and can't time a boat. An unsaved press was kept.
+- **Publishing doesn't mention that a paddler's new estimate is waiting.** Ann was approved at 18:00 and had since suggested 24:00. Neither the race's screen nor the question said so, and they gave her a start from 18:00, which can never be changed once it's published.
+- **Someone who is disabled stays signed up.** Bo was disabled, and then published with no mark beside him. He was the slowest, so the first boat that would really leave was at 3:30.
+- **A mistyped invitation can't be put right once that person has an approved estimate.** Deleting it keeps the name in use, so inviting them at the right address is refused with "Try adding an initial", and their times can't follow them. Delete doesn't warn of that.
