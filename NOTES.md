@@ -1,9 +1,5 @@
 # Notes
 
-## Open questions about the spec
-
-- **Should a race be removable once its start list is published?** The ticket "Take a mistaken race off the calendar" lets a starter remove a race, and doesn't mention published ones. But a published start never disappears, and everyone's times rest on the races that they were in. So for now that's refused, with the reason, even if the race is called off or has no results. A trial that got as far as publishing therefore stays on the calendar.
-
 ## Rules that must always hold
 
 Who may see and do what:
@@ -31,7 +27,7 @@ The race:
 - A finish belongs to a boat on the start list, and comes after that boat's start.
 - Once a race with a published list is due or has begun, only a starter changes who withdrew from it.
 - Only a starter can remove a race from the calendar.
-- A race with a published list is never removed, since its starts and everyone's times rest on it.
+- A race with a published list is never removed, even if it's called off or has no results, since its starts and everyone's times rest on it.
 - A removed race never comes back to the calendar, and takes no more boats.
 - First across the line wins. On one open desk, a boat that's tapped later never gets an earlier finish.
 - A tap, or a press of "Boat across", stays on the starter's device until it's saved or they discard it.
