@@ -25,6 +25,10 @@ Catch the times first, and name the boats afterwards.
 
 Residents see a waiting crossing as "Not yet named". It holds its place, and the race has no winner until every one is named or discarded. If the desk says that a press isn't saved, it's still on that phone. Save it before you name the others, so that their order is right. Saving one twice does no harm.
 
+## What the desk can't do
+
+- **A boat can't be tapped while the list moves,** since that finger may only be stopping it. A tap counts half a second after the list comes to rest, and Boat across counts meanwhile.
+
 ## Starting it
 
     ADMIN_EMAIL=you@example.com ADMIN_PASSWORD=a-long-password stet run --watch
@@ -87,6 +91,7 @@ The proofs also take the word of Stet's libraries for how rows are stored, for w
 - The scenes are tests that use the real page and server as several people, with stale screens, simultaneous calls, lost replies and restarts.
 - src/taps.tests tries the desk with several fingers, a clock that steps back, and outages with a reload or a closed tab. That's in Chromium and a simulated browser, and the clock hasn't been tried on real phones. Two phones' clocks, or one's before and after a reload, may differ by the time that a call to the server takes, so have one phone tap a close finish. **If a phone's own clock jumps forward during a race, its finishes can be late by that much until the desk is reloaded** (bug 1 in REVIEWS.md).
 - src/presses.tests does the same for Boat across, and checks among thirty boats on a phone that it stays in view and moves no button. src/naming.tests names crossings while another starter does, and on a slow connection.
+- src/scrolling.tests makes random touches on a moving or a still page, and checks that only the taps time or name a boat. test/flick.mjs stops real glides in Chromium.
 - src/desk_layout.tests draws random fleets in Chromium, from 320 to 1,200 pixels wide, and checks that names, calls and countdowns aren't cut off and that no button moves.
 - A resident's screen goes by the server's clock to tell that it's too late to withdraw. But whether it offers a sign-up goes by the phone's clock when the screen was opened, which can be wrong (bug 2 in REVIEWS.md). A scene's phone and server share a clock, so one that's wrong isn't tested.
 - src/names.tests checks that someone who is joining can't tell that a name is in use without the right code.

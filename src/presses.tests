@@ -214,6 +214,13 @@ fn buttons(desk: BrowserTab) -> List<BoundingBox> {
   desk.bounding_boxes(css("button:not(.waiting *, #notices *, .unsaved-taps *)"))
 }
 
+// A boat can't be tapped while the page moves.
+fn scroll_and_tap(desk: BrowserTab, boat: Str) {
+  desk.hover(boat)
+  wait(500ms)
+  desk.tap(boat)
+}
+
 test "among thirty boats the button stays in one place, and each boat's own can be tapped" {
   set_time_limit(3m)
   play(() => {
@@ -221,7 +228,7 @@ test "among thirty boats the button stays in one place, and each boat's own can 
     spot = desk.bounding_box(across)
     for number in 0..30 {
       expect shows_across_whole(desk, 390.0, 844.0) and desk.bounding_box(across) == spot
-      desk.tap("Finish {boat_name(number)}")
+      scroll_and_tap(desk, "Finish {boat_name(number)}")
     }
 
     expect finishers(fleet).size == 30 and waiting(fleet).is_empty()
@@ -251,7 +258,7 @@ test "ten presses move no button, and ten taps name them in order, with a press 
         expect buttons(desk) == naming_spots
       }
 
-      desk.tap("Give {readings[i]} to {name}")
+      scroll_and_tap(desk, "Give {readings[i]} to {name}")
     }
 
     expect finishers(fleet).size == 10 and waiting(fleet).size == 1

@@ -3,11 +3,13 @@ import ../../share/timing { clock, clock_in_tenths }
 import ../../src/crossings
 import ../../src/results { Unnamed }
 import ../../src/sheets { Line }
+import ./touches { touches }
 
 // Boats that were accounted for when the naming began are left out. The others keep their places
 // when they can't be chosen, so that a second tap on one spot can't name a neighbor.
 pub view NameButtons(lines: List<Line>, crossing: Unnamed?, on.choose: (Unnamed, Line)) {
   live open = lines.filter(it => it.outcome is none).map(it => copy it.paddler_id)
+  live fingers = touches()
   var drawn = @open
 
   task add_open_boats {
@@ -24,7 +26,7 @@ pub view NameButtons(lines: List<Line>, crossing: Unnamed?, on.choose: (Unnamed,
         <button
           class="plain tap choice"
           aria-label="Give {clock_in_tenths(shown.finish)} to {line.paddler}"
-          on.click={on.choose((shown, line))}
+          on.click={if not @fingers.is_from_scrolling(event) { on.choose((shown, line)) }}
         >
           <strong><span>{line.paddler}</span></strong>
           <small>"Give it {clock_in_tenths(shown.finish)}"</small>

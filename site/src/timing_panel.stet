@@ -8,6 +8,7 @@ import ./across_bar { AcrossBar }
 import ./boats { Boat }
 import ./clock_face { ClockFace, Turn }
 import ./stopwatch { stopwatch }
+import ./touches { touches }
 import ./unsaved_taps { Tap, record, unsaved_tap }
 
 pub view StartPanel(race_id: Text) {
@@ -70,6 +71,7 @@ view ResetButton(sheet: Sheet, zero: Moment) {
 view TapButtons(race_id: Text, lines: List<Line>, zero: Moment, watch: stopwatch) {
   live listed = lines.map(it => copy it.paddler_id)
   live turn = watch.tenths.map(it => Turn(lines, it.floor_div(10))) else Turn {}
+  live fingers = touches()
   var drawn = @listed
 
   task add_late_entries {
@@ -81,20 +83,20 @@ view TapButtons(race_id: Text, lines: List<Line>, zero: Moment, watch: stopwatch
   <div class="taps" role="group" aria-label="Tap each boat as it finishes">
     for id in @drawn {
       line = lines.first_where(it => it.paddler_id == id) else panic("a start is never removed")
-      <TapButton race_id={race_id} line={line} zero={zero} watch={watch} turn={@turn}/>
+      <TapButton race_id={race_id} line={line} zero={zero} watch={watch} turn={@turn} fingers={@fingers}/>
     }
   </div>
 }
 
 // Boats finish together, and a browser sends no click while two fingers are down. So a finger is
-// timed as it lands, and counts when it lifts, unless it has scrolled the page instead.
-view TapButton(race_id: Text, line: Line, zero: Moment, watch: stopwatch, turn: Turn) {
+// timed as it lands, and counts when it lifts, unless it was scrolling.
+view TapButton(race_id: Text, line: Line, zero: Moment, watch: stopwatch, turn: Turn, fingers: touches) {
   live unsaved = unsaved_tap(race_id, zero, line.paddler_id)
   live has_left = (watch.tenths else 0) >= 10 * (line.leaves_at + 1)
   live is_open = @has_left and line.outcome is none and @unsaved is none
   live is_called = line.outcome is none and turn.called == line.leaves_at
   live is_next = line.outcome is none and turn.next == line.leaves_at
-  var touched_at: Tenths? = none
+  var touched_at = Map<Int, Tenths>()
 
   // A lone finger also sends a click, which finds the button closed.
   fn tap_at(reading: Tenths?) {
@@ -109,10 +111,15 @@ view TapButton(race_id: Text, line: Line, zero: Moment, watch: stopwatch, turn: 
     class.next={@is_next}
     aria-label="Finish {line.paddler}"
     disabled={not @is_open}
-    on.pointerdown={@touched_at = if event.touch and @is_open { watch.read() } else { none }}
-    on.pointercancel={@touched_at = none}
-    on.pointerup={tap_at(@touched_at.take())}
-    on.click={tap_at(watch.read())}
+    on.pointerdown={
+      if event.touch and @is_open and watch.read() is some(tenths) { @touched_at[event.id] = tenths }
+    }
+    on.pointercancel={_ = @touched_at.swap_remove(event.id)}
+    on.pointerup={
+      reading = @touched_at.swap_remove(event.id)
+      if fingers.is_tap(event) { tap_at(reading) }
+    }
+    on.click={if not fingers.is_from_scrolling(event) { tap_at(watch.read()) }}
   >
     <strong><span>{line.paddler}</span></strong>
     <Boat craft={line.craft}/>
