@@ -7,8 +7,9 @@ import ./publishing { Fleet, publish_list }
 import ./races { scheduled }
 import ./walk_ups
 
-pub const dozen: List<Text> =
-  ["Ann", "Bo", "Cy", "Di", "Ed", "Flo", "Gus", "Hal", "Ivy", "Jo", "Kit", "Lu"]
+pub const dozen: List<Text> = [
+  "Ann", "Bo", "Cy", "Di", "Ed", "Flo", "Gus", "Hal", "Ivy", "Jo", "Kit", "Lu",
+]
 
 // Each is expected in 20:00, so all leave at 0:00.
 pub fn twelve_boats() -> Fleet {
@@ -32,7 +33,8 @@ pub fn desk_on_a_phone(fleet: Fleet) -> BrowserTab {
   desk
 }
 
-// Puts the phone to sleep for this long. Its date goes on, but its timers and its steady clock stop.
+// Puts the phone to sleep for this long. Its date goes on, but its timers and its steady clock
+// stop.
 pub fn sleep_for(desk: BrowserTab, time: Duration) {
   desk.hide()
   scenarios.move_clock(time)

@@ -83,14 +83,28 @@ view TapButtons(race_id: Text, lines: List<Line>, zero: Moment, watch: stopwatch
   <div class="taps" role="group" aria-label="Tap each boat as it finishes">
     for id in @drawn {
       line = lines.first_where(it => it.paddler_id == id) else panic("a start is never removed")
-      <TapButton race_id={race_id} line={line} zero={zero} watch={watch} turn={@turn} fingers={@fingers}/>
+      <TapButton
+        race_id={race_id}
+        line={line}
+        zero={zero}
+        watch={watch}
+        turn={@turn}
+        fingers={@fingers}
+      />
     }
   </div>
 }
 
 // Boats finish together, and a browser sends no click while two fingers are down. So a finger is
 // timed as it lands, and counts when it lifts, unless it was scrolling.
-view TapButton(race_id: Text, line: Line, zero: Moment, watch: stopwatch, turn: Turn, fingers: touches) {
+view TapButton(
+  race_id: Text,
+  line: Line,
+  zero: Moment,
+  watch: stopwatch,
+  turn: Turn,
+  fingers: touches,
+) {
   live unsaved = unsaved_tap(race_id, zero, line.paddler_id)
   live has_left = (watch.tenths else 0) >= 10 * (line.leaves_at + 1)
   live is_open = @has_left and line.outcome is none and @unsaved is none
@@ -112,7 +126,9 @@ view TapButton(race_id: Text, line: Line, zero: Moment, watch: stopwatch, turn: 
     aria-label="Finish {line.paddler}"
     disabled={not @is_open}
     on.pointerdown={
-      if event.touch and @is_open and watch.read() is some(tenths) { @touched_at[event.id] = tenths }
+      if event.touch and @is_open and watch.read() is some(tenths) {
+        @touched_at[event.id] = tenths
+      }
     }
     on.pointercancel={_ = @touched_at.swap_remove(event.id)}
     on.pointerup={
