@@ -4,6 +4,7 @@
 //
 // Nothing here sets a password or an address, since whoever can do that can sign in as anyone, and
 // read what's private to them. People choose their own passwords, by a link that's mailed to them.
+import unicode
 import server/backend { After, Staff, Tx }
 import server/members
 import server/password_reset
@@ -67,6 +68,16 @@ data Invitation { name: UserName, email: Text, role: Role }
 
 Invitation is backend.Change {
   fn save(self, staff: Staff, edit db: State, edit tx: Tx) {
+    // Races, times and estimates are kept by a paddler's id. So none changes hands if every id
+    // keeps its name, and no other table is touched.
+    claim every id: Text {
+      if (old db).names.row(id) is some(was) {
+        db.names.row(id) is some(name) and unicode.name_key(name) == unicode.name_key(was)
+      }
+    }
+
+    claim identical(db, State { ..old db, names: db.names })
+
     if @role is not :resident { roles.check_at_least(staff.role, :admin) }
     member = password_reset.invite(edit tx, @email, members.as_staff(staff), database)
     members.set_role(edit tx, member.id, @role.rank(), members.as_staff(staff), database)
