@@ -9,6 +9,7 @@ Who may see and do what:
 - A **starter** also schedules and removes races, signs up or withdraws anyone, approves estimates, publishes start lists, runs the race clock, enters and corrects finishes, records, names and discards crossings, corrects names, and invites or disables residents.
 - An **admin** is a starter who also gives out roles.
 - No request gives a paddler a name that another already has.
+- An invitation never gives one person's races, times or estimates to another.
 
 The race:
 
@@ -71,7 +72,8 @@ The race:
 - A race can't be called off, or its clock reset, while it has results. Calling it off stops the clock, and keeps its boats and starts. A starter who hasn't seen that the clock was started or reset is asked to look again.
 - Names are the same if they differ only in case, in the spaces around them, or in how an accent was typed. One that's in use is refused on joining, inviting, renaming and adding a guest, with a suggestion to add an initial. Someone who is joining is only told once their code is right, and can use that code again.
 - A name stays in use while its paddler is invited or disabled. Deleting an invitation frees it, unless they have an approved estimate.
-- Anyone can keep or recapitalize their own name, even one that they already share, and an invitation can be sent again. Someone who gives up a shared name can't go back to it.
+- Anyone can keep or recapitalize their own name, even one that they already share. Someone who gives up a shared name can't go back to it.
+- An address that's already invited can only be invited again under the name that its paddler now has, which sends a new link and takes the name as it was typed. Any other name is refused, with whose address it is, and no mail is sent. The starter can still rename someone who is invited.
 - An admin who's added by the settings is called "Admin", even if someone else is.
 - A race that isn't over moves to "Past races" twelve hours after it was due.
 - A race that isn't published can be removed whatever its date, and whether or not it's called off. The starter confirms its name, date, time and number of boats, which counts those whose estimates still wait.

@@ -74,6 +74,7 @@ Open http://127.0.0.1:8081 and sign in with those. The admin can run races, and 
 
 **Proved for single requests:**
 
+- An invitation changes no race, time or estimate, and leaves every paddler with the same name, whatever its case or the spaces around it. That a refused one names the address's owner, sends no mail and leaves their link working is only tested.
 - Publishing saves the starts that the starter was looking at.
 - The craft of a sign-up or of a neighbor's added boat is saved as it was sent, and so is an estimate that's approved. Adding a guest, suggesting an estimate, and the estimate that comes with an added boat are only tested.
 - A typed or tapped finish, or the starter's mark that a boat withdrew or didn't finish, is saved as it was sent, and changes no other boat's. A tap never replaces a finish or a mark, and withdrawing or coming back never changes a result.

@@ -74,6 +74,20 @@ test "inviting Tom at Ann's address is refused, and she keeps her win and her li
   })
 }
 
+test "once Ann's invitation is deleted, Tom can have her address, but nothing else of hers" {
+  play(() => {
+    starter = signed_in("admin")
+    invite(starter, "Ann Lee", lees)
+    ann_id = id_at(starter, lees) else panic("not listed")
+    race = give_a_win(starter, ann_id)
+    starter.send(Server.people.withdraw(ann_id))
+    invite(starter, "Tom Lee", lees)
+    tom = starter.send(Server.paddlers.profile(id_at(starter, lees) else panic("not listed")))
+    expect tom.outings.is_empty() and tom.standings.all(it => it.expected is none)
+    expect starter.send(Server.sheets.one(race)).results.winners == ["Ann Lee"]
+  })
+}
+
 test "an invitation is sent again only under the name that its paddler has now" {
   play(() => {
     (starter, first_mail) = (signed_in("admin"), checkpoint())

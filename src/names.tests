@@ -50,7 +50,7 @@ test "nobody is renamed or invited under another paddler's name" {
     expect invite(starter, "Ann", "another") fails e and e.message == refusal
     rename(ann, id_of(ann), "ANN")
     for _ in 0..2 { invite(starter, "Eve", "eve") }
-    expect invite(starter, "Bo", "eve") fails e and e.message == refusal
+    expect invite(starter, "Bo", "eve") fails e and e.message.contains("invited, for Eve.")
     expect all_names(ann) == ["ANN", "Admin", "Bo", "Cy", "Eve"]
 
     _ = mailed_code("eve", since)

@@ -4,6 +4,7 @@
 //
 // Nothing here sets a password or an address, since whoever can do that can sign in as anyone, and
 // read what's private to them. People choose their own passwords, by a link that's mailed to them.
+import calls
 import unicode
 import server/backend { After, Staff, Tx }
 import server/members
@@ -56,7 +57,9 @@ export query list(staff: Staff) -> List<Person> {
   })
 }
 
-// Adds a member, and mails them a link. Until they've used it, inviting them again sends a new one.
+// Adds a member, and mails them a link. Until they've used it, inviting them again under the same
+// name sends a new one.
+//
 // Checking the mail settings needs a port, which a transaction can't use. So this returns `After`,
 // and Invitation's `save` is the transaction.
 export mutation invite(_: Staff, name: UserName, email: Text, role: Role) -> After<Invitation, ()> {
@@ -79,10 +82,27 @@ Invitation is backend.Change {
     claim identical(db, State { ..old db, names: db.names })
 
     if @role is not :resident { roles.check_at_least(staff.role, :admin) }
+
+    // This comes first as well, since the library's own refusals don't say whose address it is.
+    if tx.members.by_name(@email) is some(holder) and holder.invited {
+      check_same_paddler(db, holder.id, @name)
+    }
+
     member = password_reset.invite(edit tx, @email, members.as_staff(staff), database)
+    check_same_paddler(db, member.id, @name)
     members.set_role(edit tx, member.id, @role.rank(), members.as_staff(staff), database)
     access.check_name_is_free(db, member.id, @name)
     db.names.put(member.id, @name)
+  }
+}
+
+// An address that's invited again keeps its id, and with it that paddler's races.
+fn check_same_paddler(db: State, id: Str, name: Str) {
+  if db.names.get(id) is some(holder) and not db.has_name(id, name) {
+    fail calls.invalid(
+      "That address was already invited, for {holder}. Each paddler needs an address of their own.",
+      field: "email",
+    )
   }
 }
 
