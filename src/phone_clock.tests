@@ -1,14 +1,18 @@
 // A phone corrects its own clock when it likes, and that mustn't change a reading on the desk.
 import net
+import random
 import tasks
 import test_tabs { BrowserTab, css }
 import server/scenarios
 import server/scenarios { becomes_true, host, main_host, move_clock, wait }
+import ../share/timing { clock }
 import ./crossings { finishers, waiting }
 import ./main
-import ./phone { desk_on_a_phone, sleep_for, twelve_boats }
-import ./publishing { Fleet }
+import ./main { scene_settings }
+import ./phone { desk_on_a_phone, dozen, sleep_for, twelve_boats }
+import ./publishing { Fleet, Pair, published_pair }
 import ./race_clock { started }
+import ./sheets
 
 with scenarios, test_tabs
 
@@ -18,12 +22,9 @@ with scenarios, test_tabs
 // relays each call to a server on another.
 fn play_apart(scene: fn()) {
   scenarios.run(main.main, autostart: false, other_programs: _ => relay(), () => {
-    settings: [Str] = [
-      "HOST=0.0.0.0 HOSTS=club PORT=8090 DATA=data STET_BEHIND_PROXY=none",
-      "ADMIN_EMAIL=admin@example.com ADMIN_PASSWORD=a-password",
-    ]
-
-    host("club").start_service(settings.join(" "))
+    address = "HOST=0.0.0.0 HOSTS=club PORT=8090 STET_BEHIND_PROXY=none"
+    settings = scene_settings().join(" ").replace("127.0.0.1", "server")
+    host("club").start_service("{address} DATA=data {settings}")
     main_host().start_service("", program: "relay")
     wait(1s)
     scene()
@@ -128,5 +129,112 @@ test "a phone that has slept offline wakes with the right reading" {
     trial.wait_until(19m + 50s)
     trial.desk.tap("Finish Ann")
     expect trial.desk.has_text("Finish Ann", "19:50.0")
+  })
+}
+
+test "once it has the server's time, the desk is right after a sleep that it couldn't measure" {
+  is_unnoticed = each(false, true)
+  play_apart(() => {
+    trial = Trial(5m, 0s)
+    wait(1s)
+    if not is_unnoticed {
+      trial.desk.hide()
+      jump_by(60s)
+    }
+
+    move_clock(14m)
+    if not is_unnoticed { trial.desk.show() }
+    trial.wait_until(19m + 2s)
+    trial.desk.tap("Finish Ann")
+    expect finishers(trial.fleet) == ["1 Ann 19:02.0 19:02"]
+  })
+}
+
+test "a resident can withdraw until the race is due, however their phone's clock jumps" {
+  jump = each(-1h, 1h)
+  play_apart(() => {
+    Pair { race, due, ann, .. } = published_pair()
+    move_clock(due - 5s - Clock.now())
+    tab = ann.open_tab("/races/{race}")
+    wait(1s)
+    tab.set_network(:offline, optional: true)
+    jump_by(jump)
+    wait(3s)
+    expect tab.is_visible("Withdraw")
+    wait(2s)
+    expect not tab.is_visible("Withdraw")
+  })
+}
+
+// ## Any day on the dock
+
+// The desk is out of view in a `sleep`, and in a `look_away`, where the phone stays awake.
+type Event =
+  | jump(Duration)
+  | pause(Duration)
+  | sleep(Duration)
+  | look_away(Duration)
+  | go_offline
+  | go_online
+
+fn any_event(edit rng: random.Rng) -> Event {
+  length = [300ms, 3s, 60s, 15m][rng.below(4)]
+  match rng.below(10) {
+    0 | 1 => :jump(length)
+    2 | 3 => :jump(-length)
+    4 | 5 => :sleep(length)
+    6 => :look_away(min(length, 3s))
+    7 => :pause(min(length, 21s))
+    8 => :go_offline
+    else => :go_online
+  }
+}
+
+fn Trial.undergo(self, event: Event) {
+  match event {
+    :jump(time) => jump_by(time)
+    :pause(time) => wait(time)
+    :sleep(time) => sleep_for(@desk, time)
+    :look_away(time) => {
+      @desk.hide()
+      wait(time)
+      @desk.show()
+    }
+    :go_offline => @desk.set_network(:offline, optional: true)
+    :go_online => @desk.set_network(:ok)
+  }
+}
+
+test "whatever the phone's clock and connection do, each reading is the server's" {
+  set_time_limit(3m)
+  var rng = random.new(u64(each(0..6)))
+  error = [0s, -3s, 60s, -1h][rng.below(4)]
+  rounds = List.filled_by(6, _ => List.filled_by(1 + rng.below(3), _ => any_event(edit rng)))
+  play_apart(() => {
+    trial = Trial(1m, error)
+    Trial { fleet, desk, .. } = copy trial
+    var taps = List<Int>(), presses = List<Int>()
+    for boat, events in rounds {
+      for event in events { trial.undergo(event) }
+      seconds = trial.reading().ms() / 1_000 + 1
+      trial.wait_until(1s * seconds + 200ms)
+      expect trial.shows(clock(seconds))
+      desk.click("Finish {dozen[boat]}")
+      taps.push(10 * seconds + 2)
+      trial.wait_until(1s * seconds + 500ms)
+      desk.click("Boat across")
+      presses.push(10 * seconds + 5)
+    }
+
+    desk.set_network(:ok)
+    desk.reload()
+    for button in ["Save these taps", "Save these presses"] {
+      wait(1s)
+      if desk.is_visible(button) { desk.click(button) }
+    }
+
+    results = fleet.starter.send(Server.sheets.one(fleet.race)).results
+    expect results.finishers.map(it => Int(it.finish)) == taps
+    expect results.unnamed.map(it => Int(it.finish)) == presses
   })
 }
