@@ -31,6 +31,7 @@ The race:
 - A race with a published list is never removed, even if it's called off or has no results, since its starts and everyone's times rest on it.
 - A removed race never comes back to the calendar, and takes no more boats.
 - First across the line wins. On one open desk, a boat that's tapped later never gets an earlier finish.
+- While the desk is in view, a jump in the phone's clock changes no finish.
 - Scrolling never gives a boat a finish.
 - A tap, or a press of "Boat across", stays on the starter's device until it's saved or they discard it.
 
@@ -54,6 +55,7 @@ The race:
 - A race is over, and has a winner, when every boat has finished, failed to finish or withdrawn, and no crossing waits. One that's saved late reopens the race.
 - A finisher's place is one more than the number of earlier finishes and earlier waiting crossings, so those in the same tenth share a place.
 - The race clock counts down from ten seconds. A finish is timed at the tap, and a second tap doesn't replace it. A finger is timed as it lands, and several may be down at once.
+- The race clock goes by the server's. A jump in the phone's own clock changes no tap, press, call or reading while the page is in view, even offline, and nor does it change when a resident is told that it's too late to withdraw. The time that the phone spends asleep counts.
 - A touch on a boat, whether to time it or to name it, records nothing if it lands while the page is moving, or ever gets more than 30 pixels from where it landed. The page counts as moving for 0.3 seconds after it last scrolled. Neither limit applies to "Boat across", since a stray crossing can be discarded.
 - On a desk 390 pixels wide, a first and a last name of up to ten letters each show whole on a boat's button. A longer name is cut off after two lines.
 - The clock's "Go" call and its countdown always show whole. It names as many boats as fit, choosing the shortest names, and counts the rest, as in "and 4 others". If no name fits, it gives just the count, as in "Go, 1 boat!".

@@ -28,6 +28,7 @@ Residents see a waiting crossing as "Not yet named". It holds its place, and the
 ## What the desk can't do
 
 - **A boat can't be tapped while the list moves,** since that finger may only be stopping it. A tap counts half a second after the list comes to rest, and Boat across counts meanwhile.
+- **A jump in the phone's clock while it sleeps can't be told from the sleep,** and nor can one while the desk is out of view. The race clock is then wrong until it next reaches the server, which it tries at once. If it was ahead when a boat or Boat across was touched, it stays ahead to keep the boats in order, so reload the desk once it's online. The same wait for the server follows a sleep that the browser doesn't report, as some laptops' don't. While the desk is in view, a jump changes nothing.
 
 ## Starting it
 
@@ -90,11 +91,12 @@ The proofs also take the word of Stet's libraries for how rows are stored, for w
 **Only tested:** who may read what, what the race clock shows, a paddler's own screen and count of wins, accounts, and all that the page draws.
 
 - The scenes are tests that use the real page and server as several people, with stale screens, simultaneous calls, lost replies and restarts.
-- src/taps.tests tries the desk with several fingers, a clock that steps back, and outages with a reload or a closed tab. That's in Chromium and a simulated browser, and the clock hasn't been tried on real phones. Two phones' clocks, or one's before and after a reload, may differ by the time that a call to the server takes, so have one phone tap a close finish. **If a phone's own clock jumps forward during a race, its finishes can be late by that much until the desk is reloaded** (bug 1 in REVIEWS.md).
+- src/taps.tests tries the desk with several fingers, a clock that steps back, and outages with a reload or a closed tab. That's in Chromium and a simulated browser, and the clock hasn't been tried on real phones. Two phones' clocks, or one's before and after a reload, may differ by the time that a call to the server takes, so have one phone tap a close finish.
 - src/presses.tests does the same for Boat across, and checks among thirty boats on a phone that it stays in view and moves no button. src/naming.tests names crossings while another starter does, and on a slow connection.
+- src/phone_clock.tests gives the phone a clock of its own, and checks each reading against the server's through random jumps, sleeps and outages.
 - src/scrolling.tests makes random touches on a moving or a still page, and checks that only the taps time or name a boat. test/flick.mjs stops real glides in Chromium.
 - src/desk_layout.tests draws random fleets in Chromium, from 320 to 1,200 pixels wide, and checks that names, calls and countdowns aren't cut off and that no button moves.
-- A resident's screen goes by the server's clock to tell that it's too late to withdraw. But whether it offers a sign-up goes by the phone's clock when the screen was opened, which can be wrong (bug 2 in REVIEWS.md). A scene's phone and server share a clock, so one that's wrong isn't tested.
+- A resident's screen goes by the server's clock to tell that it's too late to withdraw. But whether it offers a sign-up goes by the phone's clock when the screen was opened, which can be wrong (bug 2 in REVIEWS.md).
 - src/names.tests checks that someone who is joining can't tell that a name is in use without the right code.
 - src/season.tests plays random seasons against a plain model, with changes of craft, corrections, moved dates, withdrawals and late entries as a race falls due or its clock runs, races that are called off or removed, and crossings that are named, discarded, swapped and taken back. The two have to accept the same steps, and give the same starts, places, winners and expected times.
 - src/access.tests tries every route as someone who is signed out, as a resident and as a starter. It also changes the email address of a paddler who has a race at each stage, and checks that no reply to a resident or a visitor differs. Besides that, package.stet lets only the code for accounts look up a member's record.

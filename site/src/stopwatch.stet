@@ -1,12 +1,15 @@
 // Reads the race clock on this device, and watches for a race to fall due.
+import tab
 import ../../share/timing { Tenths }
 import ../../src/race_clock
+import ./own_clock { own_clock }
 
 // The server's time, and this device's steady clock at the same moment.
 data Reading { at: Moment, steady: MonotonicTime }
 
 // `zero` is when the first boat leaves, by the server's clock.
 pub helper stopwatch(zero: Moment) {
+  live own = own_clock()
   var skew: Duration? = none
   var last_read: Reading? = none
   var now: Moment? = none
@@ -22,30 +25,33 @@ pub helper stopwatch(zero: Moment) {
     Tenths.of(tenths_since(zero, at))
   }
 
-  // The device's date can step back, and so can the skew, which would put a later boat ahead. The
-  // steady clock can't, but it may stop while the device sleeps, so it only sets a floor.
+  // The skew can step back, which would put a later boat ahead, so the last reading sets a floor.
   fn server_now() -> Moment? {
-    by_date = Clock.now() + try @skew
-    last = @last_read else return by_date
-    max(by_date, last.at + (Clock.monotonic() - last.steady))
+    estimate = @own.now() + try @skew
+    last = @last_read else return estimate
+    max(estimate, last.at + (Clock.monotonic() - last.steady))
   }
 
   task tick {
     loop {
       await sleep(100ms)
+      @own.look_for_jump()
       @now = server_now()
     }
   }
 
+  // Only the server can tell a sleep from a jump of the date, so it's asked at once after either.
   task keep_in_step {
+    restart on tab.visible, @own.date_lead
+
     loop {
-      asked_at = Clock.now()
+      asked_at = @own.now()
       answer = await Server.race_clock.server_time() catch _ {
         await sleep(2s)
         continue
       }
 
-      @skew = corrected(@skew else 0s, asked_at, answer, Clock.now())
+      @skew = corrected(@skew else 0s, asked_at, answer, @own.now())
       @now = server_now()
       await sleep(20s)
     }
@@ -54,17 +60,20 @@ pub helper stopwatch(zero: Moment) {
 
 // `at` is by the server's clock, as a stopwatch's zero is.
 pub helper deadline(at: Moment) {
+  live own = own_clock()
   var skew = 0s
   var now = Clock.now()
 
   pub live has_passed = at <= @now + @skew
 
   task set_clock {
-    asked_at = Clock.now()
+    restart on tab.visible, @own.date_lead
+
+    asked_at = @own.now()
 
     // With no answer, the device's own clock has to do.
     answer = await Server.race_clock.server_time() catch _ { return }
-    @skew = corrected(0s, asked_at, answer, Clock.now())
+    @skew = corrected(@skew, asked_at, answer, @own.now())
   }
 
   // One long sleep wouldn't count the time that a phone spends asleep itself.
@@ -72,7 +81,8 @@ pub helper deadline(at: Moment) {
     restart on at, @skew
 
     loop {
-      @now = Clock.now()
+      @own.look_for_jump()
+      @now = @own.now()
       if @has_passed { return }
       await sleep(min(at - (@now + @skew), 1s))
     }
