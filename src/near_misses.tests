@@ -1,0 +1,55 @@
+// The starter watches the water while pressing "Boat across", so a near miss mustn't leave the
+// desk.
+import test_tabs { BrowserTab, css }
+import server/scenarios { becomes_true, move_clock, wait }
+import ./crossings { waiting }
+import ./main { play }
+import ./phone { desk_on_a_phone, twelve_boats }
+import ./publishing { Fleet }
+import ./race_clock { started }
+
+with scenarios, test_tabs
+
+const across = "Boat across"
+
+fn running_desk() -> (Fleet, BrowserTab) {
+  fleet = twelve_boats()
+  move_clock(started(fleet.starter, fleet.race) + 20m - Clock.now())
+  (fleet, desk_on_a_phone(fleet))
+}
+
+// Touches whatever is at this point of the window.
+fn touch_at(desk: BrowserTab, x: F64, y: F64) {
+  page = desk.bounding_box(css("body"))
+  desk.finger_down(css("body"), x - page.x, y - page.y)
+  desk.finger_up()
+}
+
+type Situation = timing | offline | naming | sideways
+
+test "touches just under the button leave the desk open, and the next press counts" {
+  set_time_limit(3m)
+  situation = each(Situation.all)
+  play(() => {
+    (fleet, desk) = running_desk()
+    desk.tap(across)
+    if situation is :offline { desk.set_network(:offline) }
+    if situation is :naming { desk.tap("Name them") }
+    if situation is :sideways { desk.resize(667, 331) }
+    width = if situation is :sideways { 667.0 } else { 390.0 }
+    button = desk.bounding_box(across)
+    for under in [12.0, 25.0, 40.0] {
+      for x in [20.0, width / 2.0, width - 20.0] {
+        touch_at(desk, x, button.y + button.height + under)
+        wait(600ms)
+        expect desk.address() == "/races/{fleet.race}/desk"
+        desk.tap(across)
+      }
+    }
+
+    desk.set_network(:ok)
+    expect becomes_true(20s, () => waiting(fleet).size == 10)
+    desk.click("Back to the race")
+    expect desk.address() == "/races/{fleet.race}" and desk.is_visible("Paddlers")
+  })
+}
