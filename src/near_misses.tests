@@ -2,7 +2,7 @@
 // desk.
 import test_tabs { BrowserTab, css }
 import server/scenarios { becomes_true, move_clock, wait }
-import ./crossings { waiting }
+import ./crossings { finishers, waiting }
 import ./main { play }
 import ./phone { desk_on_a_phone, twelve_boats }
 import ./publishing { Fleet }
@@ -51,5 +51,31 @@ test "touches just under the button leave the desk open, and the next press coun
     expect becomes_true(20s, () => waiting(fleet).size == 10)
     desk.click("Back to the race")
     expect desk.address() == "/races/{fleet.race}" and desk.is_visible("Paddlers")
+  })
+}
+
+test "in any window, no touch below or beside the button leaves the desk or finishes a boat" {
+  set_time_limit(3m)
+  (width, height) =
+    each((320, 568), (390, 664), (667, 331), (768, 1_024), (769, 331), (844, 390), (1_280, 800))
+  play(() => {
+    (fleet, desk) = running_desk()
+    desk.resize(width, height)
+    for scroll in [0.0, 150.0] {
+      desk.scroll_by(css("html"), 0.0, scroll)
+      wait(500ms)
+      button = desk.bounding_box(across)
+      var y = F64(height) - 1.0
+      while y > button.y {
+        for column in 0..5 {
+          touch_at(desk, 1.0 + F64(column * (width - 2)) / 4.0, y)
+          expect desk.address() == "/races/{fleet.race}/desk"
+        }
+
+        y -= 20.0
+      }
+    }
+
+    expect finishers(fleet).is_empty()
   })
 }
