@@ -65,6 +65,7 @@ The race:
 - Each press of "Boat across" is a crossing, timed as a tap is. Two in one tenth are two crossings, but one that's sent again never counts twice, even after it was named or discarded.
 - A starter can also type a crossing, with or without the clock. One before 0:01 is refused, and so is one in a race that's unpublished or called off.
 - While a race is on the clock, "Boat across" stays in view and in one place, and a press moves no button. It can be pressed from 0:01, and goes with the clock once the race is over.
+- No touch below or beside "Boat across" leaves the desk or reaches a boat. On a phone the desk therefore has no tabs while that button is there, and "Back to the race" leads to them.
 - A crossing can be given to any boat that has no outcome, and left at least a second earlier. Only those are offered. Of two starters who use the same crossing or boat at once, one is refused and told why.
 - Naming takes one tap a boat, and the buttons that time a boat are put away until the starter leaves it. After each tap it goes on to the next crossing, and then back to any that was skipped.
 - A starter only ever names the crossing that they were shown. If someone else names or discards that one, the desk says so, and offers no boat until they choose another.

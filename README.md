@@ -29,6 +29,7 @@ Residents see a waiting crossing as "Not yet named". It holds its place, and the
 
 - **A boat can't be tapped while the list moves,** since that finger may only be stopping it. A tap counts half a second after the list comes to rest, and Boat across counts meanwhile.
 - **A jump in the phone's clock while it sleeps can't be told from the sleep,** and nor can one while the desk is out of view. The race clock is then wrong until it next reaches the server, which it tries at once. If it was ahead when a boat or Boat across was touched, it stays ahead to keep the boats in order, so reload the desk once it's online. The same wait for the server follows a sleep that the browser doesn't report, as some laptops' don't. While the desk is in view, a jump changes nothing.
+- **Opening the desk, or returning to it, needs a connection.** So in an outage, stay on it, and don't reload. A phone's tabs are put away while a race is on the clock, so that a near miss of Boat across can't take you off it.
 
 ## Starting it
 
@@ -92,7 +93,7 @@ The proofs also take the word of Stet's libraries for how rows are stored, for w
 
 - The scenes are tests that use the real page and server as several people, with stale screens, simultaneous calls, lost replies and restarts.
 - src/taps.tests tries the desk with several fingers, a clock that steps back, and outages with a reload or a closed tab. That's in Chromium and a simulated browser, and the clock hasn't been tried on real phones. Two phones' clocks, or one's before and after a reload, may differ by the time that a call to the server takes, so have one phone tap a close finish.
-- src/presses.tests does the same for Boat across, and checks among thirty boats on a phone that it stays in view and moves no button. src/naming.tests names crossings while another starter does, and on a slow connection.
+- src/presses.tests does the same for Boat across, and checks among thirty boats on a phone that it stays in view and moves no button. src/near_misses.tests touches all round it, in windows of several sizes. src/naming.tests names crossings while another starter does, and on a slow connection.
 - src/phone_clock.tests gives the phone a clock of its own, and checks each reading against the server's through random jumps, sleeps and outages.
 - src/scrolling.tests makes random touches on a moving or a still page, and checks that only the taps time or name a boat. test/flick.mjs stops real glides in Chromium.
 - src/desk_layout.tests draws random fleets in Chromium, from 320 to 1,200 pixels wide, and checks that names, calls and countdowns aren't cut off and that no button moves.

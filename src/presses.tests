@@ -199,7 +199,7 @@ fn thirty_boats() -> (Fleet, BrowserTab) {
 
 fn shows_across_whole(desk: BrowserTab, width: F64, height: F64) -> Bool {
   button = desk.bounding_box(across)
-  covers = desk.bounding_boxes(css(".shell nav, #notices > *, .toast"))
+  covers = desk.bounding_boxes(css(".shell > header, .shell nav, #notices > *, .toast"))
   button.x >= 0.0
     and button.x + button.width <= width
     and button.y >= 0.0

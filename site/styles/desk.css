@@ -66,8 +66,10 @@ button.tap.choice { border: 2px solid var(--primary); background: var(--primary)
 main:has(.across) { padding-bottom: 8rem }
 #notices { top: var(--notices-top, revert-layer); bottom: var(--notices-bottom, revert-layer) }
 .toasts { --toasts-inset: var(--above-across) }
-/* On a phone it sits on the nav, which is what the look's bars come to without the header. */
-main > .across { position: fixed; inset: auto 0 max(0px, var(--look-bars) - var(--header)); z-index: 2; display: grid; grid-template: 1.75rem 4.25rem / minmax(0, 34rem) 6rem; justify-content: center; gap: 0 .75rem; margin: 0; padding: 0 1rem .5rem; border-top: 1px solid var(--border); background: var(--background); font-variant-numeric: tabular-nums }
+/* On a phone the tabs give way to a blank strip, where a near miss does nothing. That also keeps the button
+   away from the browser's own Back. It's as high as the look's bars without the header. */
+@media (max-width: 48rem) { .shell:has(.across) > header > nav { display: none } }
+main > .across { position: fixed; inset: auto 0 0; z-index: 2; display: grid; grid-template: 1.75rem 4.25rem / minmax(0, 34rem) 6rem; justify-content: center; gap: 0 .75rem; margin: 0; padding: 0 1rem calc(.5rem + max(0px, var(--look-bars) - var(--header))); border-top: 1px solid var(--border); background: var(--background); font-variant-numeric: tabular-nums; touch-action: pan-y }
 .across p { grid-column: span 2; align-self: center; margin: 0; font-size: .875rem; white-space: nowrap; color: var(--muted-foreground) }
 .across a { font-weight: 700 }
 .across button { height: 100%; white-space: normal; scale: none; transform: none }
