@@ -1,10 +1,12 @@
 // What can be read on the start list. A cell's text is all there even when it's cut off, so these
 // go by where it's drawn.
+import calls { Edit }
+import random
 import test_tabs { BoundingBox, BrowserTab, css }
-import server/scenarios { TestClient, wait }
-import ./account { UserName, signed_in }
+import server/scenarios { TestClient }
+import ./account { UserName, id_of, signed_in }
 import ./estimates { course_time }
-import ./finishes { mark_boat }
+import ./finishes { enter_finish, mark_boat }
 import ./main { play }
 import ./publishing { publish_list }
 import ./races { scheduled }
@@ -15,7 +17,7 @@ with scenarios, test_tabs
 fn race_of(starter: TestClient, names: [Text]) -> Text {
   race = scheduled(starter)
   for i, name in names {
-    starter.send(Server.walk_ups.add_guest(race, UserName(name), :kayak, course_time("{80 - i}")))
+    starter.send(Server.walk_ups.add_guest(race, UserName(name), :kayak, course_time("{480 - i}")))
   }
 
   race
@@ -35,7 +37,7 @@ fn shows_whole(tab: BrowserTab, table: Str, part: Str) -> Bool {
   tab.bounding_boxes(css("{table} {part}"))
       .all(box => is_inside(box, frame) and cells.any(it => is_inside(box, it)))
     and not tab.overflows_horizontally(cell)
-    and not tab.overflows_horizontally(css("html"))
+    and not tab.overflows_horizontally(css("main"))
 }
 
 test "the start list shows whose each start is, and who withdrew or didn't finish" {
@@ -65,5 +67,81 @@ test "the start list shows whose each start is, and who withdrew or didn't finis
         expect shows_whole(tab, ".start-list", part)
       }
     }
+  })
+}
+
+// ## Any names
+
+// Most are a first and a last name of up to twelve letters, often the widest ones.
+fn any_name(edit rng: random.Rng, boat: Int) -> Text {
+  (initial, letter) = ("WMOQGDHN"[boat..boat + 1], ["W", "m", "e", "i"][rng.below(4)])
+  if rng.below(6) == 0 { return "{initial}{letter.repeat(99)}" }
+  (first, last) = (min(rng.below(18), 11), min(rng.below(18), 11))
+  "{initial}{letter.repeat(first)} {initial}{letter.repeat(last)}"
+}
+
+fn charts_show_names(tab: BrowserTab) -> Bool {
+  lanes = tab.bounding_boxes(css(".lane"))
+  not tab.overflows_horizontally(css(".lane .name"))
+    and tab.bounding_boxes(css(".lane .name")).all(name => lanes.any(it => is_inside(name, it)))
+}
+
+test "whoever races, and at any width, a race's screen cuts off no name, mark or start" {
+  set_time_limit(3m)
+  var rng = random.new(u64(each(0..6)))
+  names = List.filled_by(8, boat => any_name(edit rng, boat))
+  widths = [320, 641, 769] + List.filled_by(3, _ => 320 + rng.below(1_601))
+  play(() => {
+    // The first is the reader's own boat, which has a mark of its own.
+    starter = signed_in("admin")
+    _ = starter.send(Server.account.rename(id_of(starter), Edit.of("Admin", UserName(names[0]))))
+    race = race_of(starter, names[1..])
+    starter.send(Server.walk_ups.add(race, id_of(starter), :paddleboard, course_time("10")))
+    tab = starter.open_tab("/races/{race}")
+    for width in widths {
+      tab.resize(width, 800)
+      for part in [".paddler", ".you", ".leaves-at"] {
+        expect shows_whole(tab, ".start-list", part)
+      }
+
+      expect charts_show_names(tab)
+    }
+
+    publish_list(starter, race)
+    for boat, name in names {
+      match boat % 3 {
+        0 => mark_boat(starter, race, name, :did_not_finish)
+        1 => mark_boat(starter, race, name, :withdrawn)
+        else => enter_finish(starter, race, name, "8:00:0{boat}")
+      }
+    }
+
+    tab.reload()
+    for width in widths {
+      tab.resize(width, 800)
+      for part in [".paddler", ".you", ".outcome", ".leaves-at"] {
+        expect shows_whole(tab, ".start-list", part)
+      }
+
+      for part in [".paddler", ".place"] { expect shows_whole(tab, ".results", part) }
+      expect charts_show_names(tab)
+    }
+  })
+}
+
+// The table only draws the rows that it takes to be in view.
+test "every row of a long list can be scrolled to, though they differ in height" {
+  set_time_limit(3m)
+  play(() => {
+    starter = signed_in("admin")
+    names = List.filled_by(400, boat => Text("Boat {boat} {"Long ".repeat(boat % 3 * 8)}Name"))
+    tab = starter.open_tab("/races/{race_of(starter, names)}")
+    var seen = Set<Text>()
+    for _ in 0..130 {
+      for name in tab.texts(css(".start-list .paddler")) { seen.add(name) }
+      tab.scroll_by(css("html"), 0.0, 500.0)
+    }
+
+    expect seen.size == 400 and shows_whole(tab, ".start-list", ".paddler")
   })
 }
