@@ -71,6 +71,7 @@ The race:
 - A starter only ever names the crossing that they were shown. If someone else names or discards that one, the desk says so, and offers no boat until they choose another.
 - A press that didn't get through is only sent again when the starter asks, and is refused if the clock was reset meanwhile. A name that didn't get through isn't kept, and its crossing still waits.
 - During a race or after it, a starter can discard a crossing after confirming, take the name off any finish so that it waits as a crossing, or swap two finishes unless either would be less than a second after its start. Each is refused if what they saw has changed. Correcting or removing a finish makes no crossing.
+- At every width from 320 to 1,920 pixels, a race's start list, results and charts show each name whole, on more lines if need be. So does a "Didn't finish" or "Withdrawn" beside it, and a row's start shows without scrolling sideways.
 - A waiting crossing is nobody's time. The results list it as "Not yet named", with its reading and the place that it holds. The chart, the margin and the spreads leave it out.
 - A race can't be called off, or its clock reset, while it has results. Calling it off stops the clock, and keeps its boats and starts. A starter who hasn't seen that the clock was started or reset is asked to look again.
 - Names are the same if they differ only in case, in the spaces around them, or in how an accent was typed. One that's in use is refused on joining, inviting, renaming and adding a guest, with a suggestion to add an initial. Someone who is joining is only told once their code is right, and can use that code again.

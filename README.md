@@ -96,7 +96,7 @@ The proofs also take the word of Stet's libraries for how rows are stored, for w
 - src/presses.tests does the same for Boat across, and checks among thirty boats on a phone that it stays in view and moves no button. src/near_misses.tests touches all round it, in windows of several sizes. src/naming.tests names crossings while another starter does, and on a slow connection.
 - src/phone_clock.tests gives the phone a clock of its own, and checks each reading against the server's through random jumps, sleeps and outages.
 - src/scrolling.tests makes random touches on a moving or a still page, and checks that only the taps time or name a boat. test/flick.mjs stops real glides in Chromium.
-- src/desk_layout.tests draws random fleets in Chromium, from 320 to 1,200 pixels wide, and checks that names, calls and countdowns aren't cut off and that no button moves.
+- src/desk_layout.tests draws random fleets in Chromium, from 320 to 1,200 pixels wide, and checks that names, calls and countdowns aren't cut off and that no button moves. src/start_table.tests checks the names and marks on a race's screen, up to 1,920 pixels.
 - A resident's screen goes by the server's clock to tell that it's too late to withdraw. But whether it offers a sign-up goes by the phone's clock when the screen was opened, which can be wrong (bug 2 in REVIEWS.md).
 - src/names.tests checks that someone who is joining can't tell that a name is in use without the right code.
 - src/season.tests plays random seasons against a plain model, with changes of craft, corrections, moved dates, withdrawals and late entries as a race falls due or its clock runs, races that are called off or removed, and crossings that are named, discarded, swapped and taken back. The two have to accept the same steps, and give the same starts, places, winners and expected times.

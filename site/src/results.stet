@@ -9,7 +9,7 @@ import ../../src/results { Finisher, Results, Unnamed }
 import ../../src/sheets { Sheet }
 import ./boats { CraftLabel }
 import ./finish_chart { FinishChart }
-import ./names { PaddlerLink }
+import ./names { PaddlerLink, paddler_column }
 import ./words
 
 pub view RaceResults(sheet: Sheet, my_id: Text) {
@@ -82,7 +82,7 @@ fn unnamed_row(crossing: Unnamed) -> Row {
 
 view ResultsTable(results: Results, my_id: Text) {
   live columns = [
-    data_table.column("paddler", "Paddler"),
+    paddler_column(),
     data_table.column("place", "Place", cell_class: "card-top"),
     data_table.column("finish", "Crossed the line"),
     data_table.column("seconds", "Time on the water"),

@@ -7,7 +7,7 @@ import ../../src/account { Me }
 import ../../src/handicap { Basis }
 import ../../src/sheets { Line, Sheet }
 import ./boats { CraftLabel }
-import ./names { PaddlerLink }
+import ./names { PaddlerLink, paddler_column }
 import ./starter_tools { WithdrawButton }
 
 data Row {
@@ -79,7 +79,7 @@ pub view StartTable(sheet: Sheet, me: Me) {
 
 fn make_columns(can_withdraw: Bool) -> List<data_table.Column> {
   var columns: List<data_table.Column> = [
-    data_table.column("paddler", "Paddler"),
+    paddler_column(),
     data_table.column("leaves_at", "Leaves at", cell_class: "card-top"),
     data_table.column("craft", "Craft", width: 215, cell_class: "wide-only"),
     data_table.column("expected", "Expected time"),

@@ -21,9 +21,9 @@
 .tick span { position: absolute; bottom: calc(100% + .4rem); translate: -50%; font-size: .8125rem; white-space: nowrap; color: var(--muted-foreground) }
 .tick.line { border-left: 2px dashed var(--foreground); translate: -1px }
 .tick.line span { font-weight: 700; color: var(--foreground) }
-.lane { position: relative; display: grid; grid-template-columns: var(--names) 1fr var(--notes); align-items: center; height: 2.5rem; margin: 0; border-bottom: 1px solid color-mix(in oklab, var(--ripple) 55%, transparent) }
-.lane .name { overflow: hidden; text-overflow: ellipsis; white-space: nowrap }
-.lane .name b { display: inline-block; min-width: 1.5em; color: var(--muted-foreground) }
+.lane { position: relative; display: grid; grid-template-columns: var(--names) 1fr var(--notes); align-items: center; min-height: 2.5rem; margin: 0; border-bottom: 1px solid color-mix(in oklab, var(--ripple) 55%, transparent) }
+.lane .name { display: flex; line-height: 1.2; overflow-wrap: anywhere }
+.lane .name b { flex: none; min-width: 1.75em; color: var(--muted-foreground) }
 .lane .note { text-align: end; font-size: .875rem; white-space: nowrap; color: var(--muted-foreground) }
 .lane.mine :is(.name, .note) { font-weight: 700; color: var(--foreground) }
 .track { position: relative; height: 100%; margin-left: var(--stern) }
@@ -31,7 +31,7 @@
 .bow { position: absolute; bottom: .3rem; display: flex; translate: -100% }
 @media (max-width: 40rem) {
   .water { --names: 0rem; --notes: .75rem; --stern: 2.5rem; padding-inline: .75rem }
-  .lane { grid-template: 1.5rem 1.9rem / 1fr auto; height: auto }
+  .lane { grid-template: minmax(1.5rem, auto) 1.9rem / 1fr auto }
   .lane .track { grid-area: 2 / 1 / 3 / 3; margin-right: var(--notes) }
   .lane :is(.name, .note) { justify-self: start; max-width: 100%; padding-inline: .2rem; font-size: .8125rem; background: var(--water); border-radius: 4px }
   .pack { display: none }

@@ -15,7 +15,7 @@ dialog input[role=combobox] { width: 100% }
 .recent .to-come { border-style: dashed; color: var(--muted-foreground) }
 .standing form { margin-top: auto }
 
-.paddler { color: inherit; font-weight: 600; text-decoration: none }
+.paddler { color: inherit; font-weight: 600; text-decoration: none; overflow-wrap: anywhere }
 a.paddler:hover { text-decoration: underline }
 .paddler.unnamed { font-style: italic; font-weight: 400; color: var(--muted-foreground) }
 .you { margin-inline-start: .5rem }
