@@ -28,7 +28,7 @@ Residents see a waiting crossing as "Not yet named". It holds its place, and the
 ## What the desk can't do
 
 - **A boat can't be tapped while the list moves,** since that finger may only be stopping it. A tap counts half a second after the list comes to rest, and Boat across counts meanwhile.
-- **A jump in the phone's clock while it sleeps can't be told from the sleep,** and nor can one while the desk is out of view. The race clock is then wrong until it next reaches the server, which it tries at once. If it was ahead when a boat or Boat across was touched, it stays ahead to keep the boats in order, so reload the desk once it's online. The same wait for the server follows a sleep that the browser doesn't report, as some laptops' don't. While the desk is in view, a jump changes nothing.
+- **A jump in the phone's clock while it sleeps can't be told from the sleep,** and nor can one while the desk is out of view. The race clock is then wrong until it next reaches the server, which it tries at once. If it was ahead when a boat or Boat across was touched, it stays ahead to keep the boats in order, so reload the desk once it's online. While the desk is in view, a jump changes nothing. So after a sleep that the browser doesn't report, as on some laptops, the race clock is behind until it reaches the server.
 - **Opening the desk, or returning to it, needs a connection.** So in an outage, stay on it, and don't reload. A phone's tabs are put away while a race is on the clock, so that a near miss of Boat across can't take you off it.
 
 ## Starting it
@@ -76,7 +76,7 @@ Open http://127.0.0.1:8081 and sign in with those. The admin can run races, and 
 
 **Proved for single requests:**
 
-- An invitation changes no race, time or estimate, and leaves every paddler with the same name, whatever its case or the spaces around it. That a refused one names the address's owner, sends no mail and leaves their link working is only tested.
+- An invitation changes no race, time or estimate, and renames nobody, apart from the case of their name, the spaces around it or how an accent was typed. That a refused one names the address's owner, sends no mail and leaves their link working is only tested.
 - Publishing saves the starts that the starter was looking at.
 - The craft of a sign-up or of a neighbor's added boat is saved as it was sent, and so is an estimate that's approved. Adding a guest, suggesting an estimate, and the estimate that comes with an added boat are only tested.
 - A typed or tapped finish, or the starter's mark that a boat withdrew or didn't finish, is saved as it was sent, and changes no other boat's. A tap never replaces a finish or a mark, and withdrawing or coming back never changes a result.

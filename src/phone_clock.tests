@@ -119,6 +119,7 @@ test "a fast phone that puts its clock right while it's offline saves the right 
 }
 
 test "a phone that has slept offline wakes with the right reading" {
+  set_time_limit(3m)
   play_apart(() => {
     trial = Trial(5m - 1s, 0s)
     trial.desk.set_network(:offline)
