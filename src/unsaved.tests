@@ -1,0 +1,103 @@
+// A tap and a press that both failed to get through. They're kept alike, but not settled alike.
+import test_tabs { BrowserTab, css }
+import server/scenarios { wait }
+import ./account { id_of }
+import ./crossings { finishers, record_crossing, waiting }
+import ./entries
+import ./finishes { enter_finish }
+import ./main { play }
+import ./publishing { Fleet, publish_list }
+import ./race_clock { sprint, started, wait_until }
+import ./races { scheduled }
+import ./sheets
+import ./taps { desk_at_the_finish }
+
+with scenarios, test_tabs
+
+const tap_row = "You tapped Bo at 0:25.0."
+const press_row = "A boat crossed at 0:26.0."
+
+// Which of the two the desk lists.
+fn listed(desk: BrowserTab) -> List<Text> {
+  [tap_row, press_row].filter(it => desk.screen().contains(it)).map(it => Text(it))
+}
+
+// The desk is still offline when this returns it.
+fn desk_with_both_unsaved(fleet: Fleet) -> BrowserTab {
+  desk = desk_at_the_finish(fleet)
+  desk.set_network(:offline)
+  desk.click("Finish Bo")
+  wait(1s)
+  desk.click("Boat across")
+  wait(45s)
+  expect listed(desk) == [tap_row, press_row]
+  desk
+}
+
+test "typing in the same readings settles an unsaved tap, but not an unsaved press" {
+  play(() => {
+    fleet = sprint()
+    desk = desk_with_both_unsaved(fleet)
+    enter_finish(fleet.starter, fleet.race, "Bo", "0:25.0")
+    _ = record_crossing(fleet.starter, fleet.race, "0:26.0")
+    desk.set_network(:ok)
+    wait(20s)
+    expect listed(desk) == [press_row] and waiting(fleet) == ["0:26.0"]
+    desk.click("Save these presses")
+    expect waiting(fleet) == ["0:26.0", "0:26.0"] and listed(desk).is_empty()
+  })
+}
+
+test "a tap and a press from before a reset aren't saved, and stay on their own race's desk" {
+  set_time_limit(2m)
+  play(() => {
+    fleet = sprint()
+    Fleet { race, starter, bo, .. } = copy fleet
+    other_race = scheduled(starter)
+    bo.send(Server.entries.sign_up(other_race, :rowboat, none))
+    publish_list(starter, other_race)
+    desk = desk_with_both_unsaved(fleet)
+    first_zero = starter.send(Server.sheets.one(race)).clock_zero else never
+    starter.send(Server.race_clock.reset(race, first_zero))
+    zero = started(starter, race)
+    desk.set_network(:ok)
+    wait_until(zero + 2s)
+    expect desk.is_enabled("Finish Bo")
+
+    desk.click("Save these taps")
+    wait(1s)
+    desk.click("Save these presses")
+    expect finishers(fleet).is_empty() and waiting(fleet).is_empty()
+    expect desk.texts(css(".unsaved-taps li small"))
+      == List.filled(2, Text("The clock has been reset meanwhile."))
+
+    desk.visit("/races/{other_race}/desk")
+    expect desk.is_visible("Start the clock") and desk.count(css(".unsaved-taps")) == 0
+    desk.visit("/races/{race}/desk")
+    expect listed(desk) == [tap_row, press_row]
+  })
+}
+
+// Phones hold text of this form, under these keys, so neither may change.
+test "a tap and a press that an earlier release kept are listed, and can be saved" {
+  play(() => {
+    fleet = sprint()
+    zero = started(fleet.starter, fleet.race)
+    wait_until(zero + 71s)
+    phone = fleet.starter.open_tab("/account")
+    run: Text = `"race_id":"` + fleet.race + `","zero":"` + "{zero}" + `"`
+    tap: Text = run + `,"paddler_id":"` + id_of(fleet.bo) + `","tenths":250`
+    press: Text = `"id":"a80f5f16-1fd5-46f6-9efc-51389a01e1fd",` + run + `,"tenths":260`
+    phone.store(:unsent, "taps", `{"all":[{` + tap + `}]}`)
+    phone.store(:unsent, "presses", `{"all":[{` + press + `}]}`)
+    phone.close()
+
+    desk = fleet.starter.open_tab("/races/{fleet.race}/desk")
+    expect listed(desk) == [tap_row, press_row]
+    desk.click("Save these taps")
+    wait(1s)
+    desk.click("Save these presses")
+    expect finishers(fleet) == ["1 Bo 0:25.0 0:25"] and waiting(fleet) == ["0:26.0"]
+    expect listed(desk).is_empty()
+  })
+}
