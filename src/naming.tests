@@ -58,6 +58,25 @@ test "a crossing is only offered to boats with no outcome that left a second ear
   })
 }
 
+test "while a crossing is named, the boats keep their places, and one that's freed goes last" {
+  play(() => {
+    fleet = bunch()
+    enter_finish(fleet.starter, fleet.race, "Bo", "24:50")
+    desk = desk_with(fleet, ["6:00"])
+    desk.click("Name the crossing at 6:00.0")
+    words = css(".choice :is(strong, small)")
+    expect desk.texts(words) == ["Cy", "Give it 6:00.0", "Ann", "Off at 7:00"]
+
+    mark_boat(fleet.starter, fleet.race, "Bo", none)
+    mark_boat(fleet.starter, fleet.race, "Cy", :did_not_finish)
+    enter_finish(fleet.starter, fleet.race, "Ann", "24:52")
+    wait(2s)
+    expect desk.texts(words)
+      == ["Cy", "Didn't finish", "Ann", "In at 24:52.0", "Bo", "Give it 6:00.0"]
+    expect offered(desk) == ["Bo"]
+  })
+}
+
 test "the desk says that a stray crossing is left, and asks before it's discarded" {
   play(() => {
     fleet = bunch()

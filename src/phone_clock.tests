@@ -52,6 +52,8 @@ fn pass_on(from: net.Conn, to: net.Conn) {
 
 fn jump_by(time: Duration) { main_host().move_clock(time) }
 
+fn server_time() -> Moment { host("club").run_function(() => Clock.now()) }
+
 data Trial { fleet: Fleet, zero: Moment, desk: BrowserTab }
 
 // Opens the desk at this reading, on a phone whose clock is ahead by `error`.
@@ -64,7 +66,7 @@ fn Trial.new(reading: Duration, error: Duration) -> Trial {
 }
 
 // What the race clock reads by the server's.
-fn Trial.reading(self) -> Duration { host("club").run_function(() => Clock.now()) - @zero }
+fn Trial.reading(self) -> Duration { server_time() - @zero }
 
 // Waits for the middle of that tenth of a second.
 fn Trial.wait_until(self, reading: Duration) { wait(reading + 50ms - @reading()) }
@@ -164,6 +166,20 @@ test "a resident can withdraw until the race is due, however their phone's clock
     expect tab.is_visible("Withdraw")
     wait(2s)
     expect not tab.is_visible("Withdraw")
+  })
+}
+
+test "a resident whose phone is an hour out can withdraw, and sees the right race clock" {
+  error = each(1h, -1h)
+  play_apart(() => {
+    Pair { race, due, starter, ann, .. } = published_pair()
+    move_clock(due - 30m - Clock.now())
+    jump_by(error)
+    tab = ann.open_tab("/races/{race}")
+    wait(1s)
+    expect tab.is_visible("Withdraw")
+    wait(started(starter, race) + 5_500ms - server_time())
+    expect tab.texts(css(".reading")) == ["0:05"]
   })
 }
 

@@ -52,6 +52,28 @@ test "the button comes with the clock, opens at 0:01, and a crossing stops a res
   })
 }
 
+test "after ten hours the clock runs out, and a finish can only be typed" {
+  play(() => {
+    fleet = sprint()
+    zero = started(fleet.starter, fleet.race)
+    move_clock(zero + 10h - 3s - Clock.now())
+    desk = fleet.starter.open_tab("/races/{fleet.race}/desk")
+    wait_until(zero + 10h - 950ms)
+    desk.click(across)
+    expect waiting(fleet) == ["9:59:59.0"]
+
+    wait_until(zero + 10h + 1s)
+    expect desk.is_visible("The clock has run out. Any finish that's missing can be typed in.")
+    expect desk.is_disabled(across)
+    desk.tap("Finish Bo")
+    wait(1s)
+    expect finishers(fleet).is_empty() and desk.count(css(".unsaved-taps")) == 0
+    desk.type("Bo's finish", "0:41")
+    desk.click("Save Bo's finish")
+    expect finishers(fleet) == ["1 Bo 0:41.0 0:41"]
+  })
+}
+
 test "two presses in one tenth are two crossings, and a finger, a mouse and a key each count once" {
   play(() => {
     fleet = sprint()

@@ -7,7 +7,8 @@ import ./entries
 import ./estimates { course_time }
 import ./finishes { enter_finish, three_races }
 import ./main { play }
-import ./publishing { published_fleet }
+import ./publishing { Pair, published_fleet, published_pair }
+import ./race_clock { wait_until }
 import ./sheets
 
 with scenarios
@@ -136,6 +137,22 @@ test "past races show their winners, and one that was never finished says so" wi
     expect tab.texts(css(".result")) == ["Bo", "Ann", "Finishes still to be entered"]
     expect tab.texts(css(".boats")) == ["2", "2", "3"]
     expect tab.texts(css(".spread")) == ["1:30.0", "12.5 s", "–"]
+  })
+}
+
+test "a race that's never run leads the calendar for twelve hours, and is then past"
+    with test_tabs {
+  play(() => {
+    Pair { due, ann, .. } = published_pair()
+    wait_until(due + 12h - 1m)
+    before = ann.open_tab("/")
+    expect before.texts(css(".harbor h2")) == ["Spring Pursuit"]
+      and not before.is_visible("Past races")
+
+    wait_until(due + 12h + 1m)
+    after = ann.open_tab("/")
+    expect after.is_visible("No race is coming up yet") and after.is_visible("Past races")
+    expect after.texts(css(".past :is(.row-link, .result)")) == ["Spring Pursuit", "No results"]
   })
 }
 

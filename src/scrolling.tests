@@ -72,6 +72,33 @@ test "a swipe over a boat isn't a finish, but a small slip is, and a press count
   })
 }
 
+test "a slide counts on Boat across but not on a boat, and a mouse or a key counts after a scroll" {
+  play(() => {
+    fleet = twelve_boats()
+    zero = started(fleet.starter, fleet.race)
+    move_clock(zero + 19m + 55s - Clock.now())
+    desk = desk_on_a_phone(fleet)
+    wait_until(zero + 20m + 50ms)
+    for button in ["Boat across", "Finish Cy"] {
+      desk.finger_down(button, 20.0, 20.0)
+      desk.finger_move(button, 80.0, 20.0)
+      desk.finger_up()
+      wait(1s)
+      expect waiting(fleet) == ["20:00.0"] and finishers(fleet).is_empty()
+    }
+
+    wait_until(zero + 20m + 4_950ms)
+    desk.scroll_by(css("html"), 0.0, 20.0)
+    wait_until(zero + 20m + 5_050ms)
+    desk.click("Finish Ann")
+    wait_until(zero + 20m + 6_950ms)
+    desk.scroll_by(css("html"), 0.0, 20.0)
+    wait_until(zero + 20m + 7_050ms)
+    desk.press_in("Finish Bo", "enter")
+    expect finishers(fleet) == ["2 Ann 20:05.0 20:05", "3 Bo 20:07.0 20:07"]
+  })
+}
+
 // ## Any touch
 
 // `rest` is how long the page has been still when the finger lands. It then goes by way of `stops`,
