@@ -7,6 +7,7 @@ import ./account { UserName, signed_in }
 import ./crossings { bunch, discard_crossing, finishers, give_crossing, waiting }
 import ./finishes { enter_finish }
 import ./main { play }
+import ./phone { desk_on_a_phone }
 import ./publishing { Fleet, publish_list }
 import ./race_clock { sprint, started, wait_until }
 import ./races { scheduled }
@@ -102,6 +103,25 @@ test "each finger on the button is timed as it lands, and one that scrolls doesn
     desk.cancel_touch()
     wait(1s)
     expect seconds_waiting(fleet) == ["0:25", "0:26"]
+  })
+}
+
+test "a finger that lands just before 0:01 is no press, but times a boat as it lifts" {
+  button = each(across, "Finish Bo")
+  play(() => {
+    fleet = sprint()
+    zero = started(fleet.starter, fleet.race)
+    desk = desk_on_a_phone(fleet)
+    wait_until(zero + 850ms)
+
+    // A test can't aim at a disabled button by its name.
+    (spot, page) = (desk.bounding_box(button), desk.bounding_box(css("body")))
+    desk.finger_down(css("body"), spot.x - page.x + 20.0, spot.y - page.y + 20.0)
+    wait(300ms)
+    desk.finger_up()
+    wait(1s)
+    expect waiting(fleet).is_empty()
+    expect finishers(fleet).join("") == if button == across { "" } else { "1 Bo 0:01.1 0:01" }
   })
 }
 
