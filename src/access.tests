@@ -4,20 +4,22 @@ import server/scenarios { TestClient, anonymous }
 import server/two_worlds
 import ../share/craft { Craft }
 import ../share/timing { FinishTime }
-import ./account { id_of, joined, signed_in }
-import ./crossings { press_id, record_crossing, swap_finishes, unname_finish }
+import ./crossings
 import ./entries
-import ./estimates { approve_time, course_time }
-import ./finishes { enter_finish, mark_boat }
+import ./finishes
 import ./main { play }
 import ./paddlers
-import ./people { invited }
-import ./publishing { publish_list }
-import ./race_clock { started }
-import ./races { scheduled }
+import ./people
+import ./publishing
+import ./race_clock
 import ./sheets
 import ./state { Outcome }
 import ./walk_ups
+import ./helpers/steps {
+  approve_time, course_time, enter_finish, mark_boat, press_id, publish_list, record_crossing,
+  scheduled, started, swap_finishes, unname_finish,
+}
+import ./helpers/users { invited, joined, signed_in }
 
 // This fails if a user can see or change what's another's, or use what's only for staff. It finds
 // each export by itself, and what's meant for every resident is listed here.

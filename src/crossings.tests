@@ -1,87 +1,25 @@
 import tasks
 import server/scenarios { TestClient, anonymous, kill, start }
-import ../share/timing { Seconds, clock, clock_in_tenths }
-import ./account { id_of, signed_in }
-import ./entries { entrant, starts }
-import ./finishes { enter_finish, line_of, mark_boat }
+import ../share/timing { Seconds, clock }
+import ./entries
+import ./finishes
 import ./main { play }
-import ./people { invited }
-import ./progress { Stage }
-import ./publishing { Fleet, publish_list }
-import ./race_clock { started }
-import ./races { call_off_race, scheduled }
-import ./sheets
 import ./paddlers
+import ./progress { Stage }
+import ./race_clock
+import ./races
+import ./sheets
+import ./helpers/fleets { Fleet, bunch, named_bunch }
+import ./helpers/readouts { finishers, line_of, starts, waiting }
+import ./helpers/steps {
+  call_off_race, discard_crossing, enter_finish, give_crossing, mark_boat, press_at, press_id,
+  publish_list, reading, record_crossing, scheduled, started, swap_finishes, unname_finish,
+}
+import ./helpers/users { id_of, invited }
 
 with scenarios
 
-// Bo leaves at 0:00, Cy at 5:00 and Ann at 7:00, and all are expected at 25:00.
-pub fn bunch() -> Fleet {
-  starter = signed_in("admin")
-  race = scheduled(starter)
-  ann = entrant(starter, race, "Ann", "18:00")
-  bo = entrant(starter, race, "Bo", "25:00")
-  cy = entrant(starter, race, "Cy", "20:00")
-  publish_list(starter, race)
-  Fleet { race, starter, ann, bo, cy }
-}
-
-fn reading(time: Str) -> FinishTime { FinishTime.read(time) else panic("not a reading") }
-
-pub fn press_id(number: u64) -> Uuid { Uuid { high: 0, low: number } }
-
-pub fn record_crossing(starter: TestClient, race_id: Str, time: Str) -> Text {
-  starter.send(Server.crossings.enter(race_id, reading(time)))
-}
-
 fn stage(fleet: Fleet) -> Stage { fleet.ann.send(Server.sheets.one(fleet.race)).stage }
-
-// The readings that wait, earliest first.
-pub fn waiting(fleet: Fleet) -> List<Text> {
-  results = fleet.starter.send(Server.sheets.one(fleet.race)).results
-  results.unnamed.map(it => clock_in_tenths(it.finish))
-}
-
-// Each finisher's place, name, finish and time, as in "1 Ann 24:40.0 17:40".
-pub fn finishers(fleet: Fleet) -> List<Text> {
-  results = fleet.starter.send(Server.sheets.one(fleet.race)).results
-  results.finishers.map(
-    it => "{it.place} {it.paddler} {clock_in_tenths(it.finish)} {clock(it.seconds)}"
-  )
-}
-
-fn waiting_id(fleet: Fleet, time: Str) -> Text {
-  unnamed = fleet.starter.send(Server.sheets.one(fleet.race)).results.unnamed
-  copy (unnamed.first_where(it => it.finish == reading(time).tenths) else panic("none waits")).id
-}
-
-pub fn give_crossing(fleet: Fleet, time: Str, name: Str) {
-  paddler_id = line_of(fleet.starter, fleet.race, name).paddler_id
-  fleet.starter.send(Server.crossings.give(waiting_id(fleet, time), fleet.race, paddler_id))
-}
-
-pub fn discard_crossing(fleet: Fleet, time: Str) {
-  fleet.starter.send(Server.crossings.discard(waiting_id(fleet, time), fleet.race))
-}
-
-pub fn unname_finish(starter: TestClient, race_id: Str, name: Str) {
-  line = line_of(starter, race_id, name)
-  _ = starter.send(Server.crossings.take_name_off(race_id, line.paddler_id, Seen.of(line.outcome)))
-}
-
-pub fn swap_finishes(starter: TestClient, race_id: Str, first_name: Str, second_name: Str) {
-  (first, second) = (line_of(starter, race_id, first_name), line_of(starter, race_id, second_name))
-  seen = Seen.of((first.outcome, second.outcome))
-  starter.send(Server.finishes.swap(race_id, first.paddler_id, second.paddler_id, seen))
-}
-
-// Starts the clock, and saves a press at each of these readings.
-pub fn press_at(fleet: Fleet, times: [Str]) {
-  zero = started(fleet.starter, fleet.race)
-  for i, time in times {
-    fleet.starter.send(Server.crossings.press(press_id(u64(i)), fleet.race, zero, reading(time)))
-  }
-}
 
 fn times_of(paddler: TestClient) -> List<Seconds> {
   paddler.send(Server.paddlers.my_standings()).flat_map(it => it.recent)
@@ -275,17 +213,6 @@ test "of two starters who use the same crossing or boat at once, one succeeds an
 }
 
 // ## Putting it right
-
-// Ann has won at 24:40.0, with Bo at 24:40.6 and Cy at 24:43.2.
-pub fn named_bunch() -> Fleet {
-  fleet = bunch()
-  press_at(fleet, ["24:40.0", "24:40.6", "24:43.2"])
-  for (time, name) in [("24:40.6", "Bo"), ("24:40.0", "Ann"), ("24:43.2", "Cy")] {
-    give_crossing(fleet, time, name)
-  }
-
-  fleet
-}
 
 fn wins(fleet: Fleet) -> List<Text> {
   fleet.ann.send(Server.paddlers.everyone()).filter(it => it.wins > 0).map(it => copy it.name)

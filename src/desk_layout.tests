@@ -5,13 +5,12 @@ import random
 import test_tabs { BoundingBox, BrowserTab, css }
 import server/scenarios { TestClient, move_clock, wait }
 import ../share/timing { CourseTime, Seconds }
-import ./account { UserName, signed_in }
-import ./finishes { line_of }
+import ./account { UserName }
 import ./main { play }
-import ./publishing { publish_list }
-import ./race_clock { started }
-import ./races { scheduled }
 import ./walk_ups
+import ./helpers/readouts { line_of }
+import ./helpers/steps { publish_list, scheduled, started }
+import ./helpers/users { signed_in }
 
 with scenarios, test_tabs
 

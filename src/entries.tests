@@ -1,31 +1,11 @@
 import test_tabs { css }
-import server/scenarios { TestClient, becomes_true, wait }
-import ./account { id_of, joined, signed_in }
-import ./estimates { approve_time, course_time }
+import server/scenarios { becomes_true, wait }
 import ./main { play }
-import ./races { call_off_race, scheduled }
-import ./sheets
+import ./helpers/readouts { starts }
+import ./helpers/steps { approve_time, call_off_race, course_time, entrant, scheduled }
+import ./helpers/users { id_of, joined, signed_in }
 
 with scenarios
-
-// A new resident who has signed up, with an estimate that's approved.
-pub fn entrant(
-  starter: TestClient,
-  race_id: Str,
-  name: Str,
-  time: Str,
-  craft: Craft = :kayak,
-) -> TestClient {
-  resident = joined(name)
-  approve_time(starter, id_of(resident), time, craft)
-  resident.send(Server.entries.sign_up(race_id, craft, none))
-  resident
-}
-
-// Each boat's name and start, as in "Ann 420".
-pub fn starts(reader: TestClient, race_id: Str) -> List<Text> {
-  reader.send(Server.sheets.one(race_id)).lines.map(it => "{it.paddler} {it.leaves_at}")
-}
 
 test "a newcomer signs up with a guess, and gets a start once it's approved" with test_tabs {
   play(() => {

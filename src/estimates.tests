@@ -1,21 +1,12 @@
 import test_tabs { css }
-import server/scenarios { TestClient, becomes_true, wait }
-import ./account { id_of, joined, signed_in }
+import server/scenarios { becomes_true }
 import ./main { play }
 import ./paddlers
+import ./helpers/readouts { estimate }
+import ./helpers/steps { approve_time, course_time }
+import ./helpers/users { id_of, joined, signed_in }
 
 with scenarios
-
-pub fn course_time(text: Str) -> CourseTime { CourseTime.read(text) else panic("not a time") }
-
-pub fn estimate(reader: TestClient, paddler_id: Str, craft: Craft = :kayak) -> Estimate {
-  copy reader.send(Server.paddlers.profile(paddler_id)).standings[Int(craft)].estimate
-}
-
-pub fn approve_time(starter: TestClient, paddler_id: Str, time: Str, craft: Craft = :kayak) {
-  seen = Seen.of(estimate(starter, paddler_id, craft))
-  starter.send(Server.estimates.approve(seen, course_time(time)))
-}
 
 test "a resident can't approve or decline an estimate, even their own" {
   play(() => {

@@ -1,51 +1,19 @@
 import tasks
 import test_tabs { css }
-import server/scenarios { TestClient, becomes_true, wait }
-import ./account { id_of, signed_in }
-import ./entries { entrant, starts }
-import ./estimates { approve_time, course_time }
+import server/scenarios { wait }
+import ./entries
+import ./estimates
 import ./main { play }
-import ./publishing { Fleet, publish_list, published_fleet }
-import ./races { call_off_race, details, scheduled }
-import ./sheets { Line }
+import ./races
+import ./helpers/fleets { Fleet, published_fleet, rematch, three_races }
+import ./helpers/readouts { line_of, starts }
+import ./helpers/steps {
+  approve_time, call_off_race, course_time, details, enter_finish, entrant, mark_boat, publish_list,
+  scheduled,
+}
+import ./helpers/users { id_of, signed_in }
 
 with scenarios
-
-pub fn line_of(reader: TestClient, race_id: Str, name: Str) -> Line {
-  lines = reader.send(Server.sheets.one(race_id)).lines
-  lines.first_where(it => it.paddler == name) else panic("not on the list")
-}
-
-pub fn enter_finish(starter: TestClient, race_id: Str, name: Str, time: Str) {
-  line = line_of(starter, race_id, name)
-  change =
-    Edit.of(line.outcome?.finish().map(tenths => FinishTime { tenths }), FinishTime.read(time))
-  _ = starter.send(Server.finishes.enter(race_id, line.paddler_id, change))
-}
-
-pub fn mark_boat(starter: TestClient, race_id: Str, name: Str, outcome: Outcome?) {
-  line = line_of(starter, race_id, name)
-  starter.send(Server.finishes.mark(race_id, line.paddler_id, Seen.of(line.outcome), outcome))
-}
-
-// A published race on this day of March, between Ann's kayak and Bo's rowboat.
-fn rematch(fleet: Fleet, day: Int) -> Text {
-  race = scheduled(fleet.starter, "March {day}", day)
-  fleet.ann.send(Server.entries.sign_up(race, :kayak, none))
-  fleet.bo.send(Server.entries.sign_up(race, :rowboat, none))
-  publish_list(fleet.starter, race)
-  race
-}
-
-// Ann leaves at 7:00 in the races of March 6, 7 and 8, and takes 20:00, 17:00 and 17:30.
-pub fn three_races(fleet: Fleet) -> List<Text> {
-  ids: List<Text> = [copy fleet.race, rematch(fleet, 7), rematch(fleet, 8)]
-  for i, finish in ["27:00", "24:00", "24:30"] {
-    enter_finish(fleet.starter, ids[i], "Ann", finish)
-  }
-
-  ids
-}
 
 test "an estimate stands for two races, and then the middle of three times takes over" {
   play(() => {

@@ -2,19 +2,16 @@
 import random
 import server/scenarios { TestClient }
 import ../share/timing { clock, clock_in_tenths }
-import ./account { id_of, joined, signed_in }
-import ./estimates { approve_time }
-import ./finishes { enter_finish }
-import ./main { play }
-import ./publishing { publish_list }
-import ./races { scheduled }
 import ./entries
+import ./main { play }
 import ./sheets
+import ./helpers/steps { approve_time, enter_finish, publish_list, scheduled }
+import ./helpers/users { id_of, joined, signed_in }
 
 // `times` are the model's record, oldest first.
-pub data Regular { name: Text, client: TestClient, craft: Craft, guess: Int, times: List<Int> = [] }
+data Regular { name: Text, client: TestClient, craft: Craft, guess: Int, times: List<Int> = [] }
 
-pub fn regulars(starter: TestClient) -> List<Regular> {
+fn regulars(starter: TestClient) -> List<Regular> {
   people: [(Str, Craft, Int)] = [
     ("Marisol", :kayak, 1_050),
     ("Theo", :rowboat, 1_470),
@@ -37,7 +34,7 @@ fn Regular.expected(self) -> Int {
 }
 
 // One of the regulars misses the race, and the rest come within 40 seconds of their guess.
-pub fn run_race(
+fn run_race(
   starter: TestClient,
   edit fleet: List<Regular>,
   name: Str,

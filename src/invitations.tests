@@ -3,18 +3,16 @@ import calls { Edit }
 import tasks
 import test_tabs
 import server/scenarios { TestClient, anonymous, checkpoint, wait }
-import ./account { UserName, id_of, mailed_code, signed_in }
-import ./estimates { course_time }
-import ./finishes { enter_finish }
+import ./account { UserName }
 import ./main { play }
 import ./paddlers
-import ./people { invited }
-import ./publishing { publish_list }
-import ./races { scheduled }
+import ./people
 import ./reset
 import ./roles { Role }
 import ./sheets
 import ./walk_ups
+import ./helpers/steps { course_time, enter_finish, publish_list, scheduled }
+import ./helpers/users { id_at, id_of, invited, mailed_code, signed_in }
 
 with scenarios
 
@@ -26,10 +24,6 @@ fn refusal(holder: Str) -> Text {
 
 fn invite(staff: TestClient, name: UserName, address: Str, role: Role = :resident) {
   staff.send(Server.people.invite(name, address, role))
-}
-
-fn id_at(staff: TestClient, address: Str) -> Text? {
-  copy staff.send(Server.people.list()).first_where(it => it.email == address)?.id
 }
 
 fn rename(staff: TestClient, id: Str, name: UserName) {
@@ -50,8 +44,7 @@ test "inviting Tom at Ann's address is refused, and she keeps her win and her li
   play(() => {
     ((starter, _), admin, first_mail) = (invited("sam", :starter), signed_in("admin"), checkpoint())
     invite(starter, "Ann Lee", lees)
-    (code, ann_id) =
-      (mailed_code("lees", first_mail), id_at(starter, lees) else panic("not listed"))
+    (code, ann_id) = (mailed_code("lees", first_mail), id_at(starter, lees))
     race = give_a_win(starter, ann_id)
     (everyone, profile) =
       (admin.send(Server.people.list()), admin.send(Server.paddlers.profile(ann_id)))
@@ -78,11 +71,11 @@ test "once Ann's invitation is deleted, Tom can have her address, but nothing el
   play(() => {
     starter = signed_in("admin")
     invite(starter, "Ann Lee", lees)
-    ann_id = id_at(starter, lees) else panic("not listed")
+    ann_id = id_at(starter, lees)
     race = give_a_win(starter, ann_id)
     starter.send(Server.people.withdraw(ann_id))
     invite(starter, "Tom Lee", lees)
-    tom = starter.send(Server.paddlers.profile(id_at(starter, lees) else panic("not listed")))
+    tom = starter.send(Server.paddlers.profile(id_at(starter, lees)))
     expect tom.outings.is_empty() and tom.standings.all(it => it.expected is none)
     expect starter.send(Server.sheets.one(race)).results.winners == ["Ann Lee"]
   })
@@ -96,7 +89,7 @@ test "an invitation is sent again only under the name that its paddler has now" 
     invite(starter, "ANN LEE", lees)
     expect mailed_code("lees", second_mail) != first_code
 
-    ann_id = id_at(starter, lees) else panic("not listed")
+    ann_id = id_at(starter, lees)
     rename(starter, ann_id, "Anne Lee")
     expect invite(starter, "Ann Lee", lees) fails e and e.message == refusal("Anne Lee")
     third_mail = checkpoint()
@@ -112,7 +105,7 @@ test "the form says whose address it is, even if a starter couldn't invite them 
   play(() => {
     ((starter, _), admin) = (invited("sam", :starter), signed_in("admin"))
     invite(admin, "Ann Lee", lees, role)
-    admin.send(Server.people.set_disabled(id_at(admin, lees) else panic("not listed"), is_disabled))
+    admin.send(Server.people.set_disabled(id_at(admin, lees), is_disabled))
     tab = starter.open_tab("/people")
     tab.type("Their name", "Tom Lee")
     tab.type("Their email", lees)

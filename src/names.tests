@@ -3,19 +3,19 @@ import calls { Edit }
 import tasks
 import test_tabs { open_tab }
 import server/scenarios { TestClient, anonymous, checkpoint, start }
-import ./account { UserName, id_of, joined, mailed_code, signed_in }
+import ../share/joining { anyone_may_join }
+import ../share/timing { FinishTime }
+import ./account { UserName }
 import ./entries
-import ./estimates { approve_time, course_time }
 import ./finishes
 import ./main { play }
 import ./paddlers
 import ./people
-import ./publishing { Pair, publish_list, published_pair }
-import ./races { scheduled }
 import ./sheets
 import ./walk_ups
-import ../share/joining { anyone_may_join }
-import ../share/timing { FinishTime }
+import ./helpers/fleets { Pair, published_pair }
+import ./helpers/steps { approve_time, course_time, publish_list, scheduled }
+import ./helpers/users { id_of, mailed_code, signed_in }
 
 with scenarios
 

@@ -1,12 +1,10 @@
 // Naming crossings on the starter's desk, and putting a wrong name right.
 import test_tabs { BrowserTab, css }
 import server/scenarios { becomes_true, wait }
-import ./crossings {
-  bunch, discard_crossing, finishers, give_crossing, named_bunch, record_crossing, waiting,
-}
-import ./finishes { enter_finish, mark_boat }
 import ./main { play }
-import ./publishing { Fleet }
+import ./helpers/fleets { Fleet, bunch, named_bunch }
+import ./helpers/readouts { finishers, waiting }
+import ./helpers/steps { discard_crossing, enter_finish, give_crossing, mark_boat, record_crossing }
 
 with scenarios, test_tabs
 

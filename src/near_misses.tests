@@ -2,15 +2,13 @@
 // desk.
 import test_tabs { BrowserTab, css }
 import server/scenarios { becomes_true, move_clock, wait }
-import ./crossings { finishers, waiting }
 import ./main { play }
-import ./phone { desk_on_a_phone, twelve_boats }
-import ./publishing { Fleet }
-import ./race_clock { started }
+import ./helpers/fleets { Fleet, twelve_boats }
+import ./helpers/readouts { finishers, waiting }
+import ./helpers/screens { across, desk_on_a_phone }
+import ./helpers/steps { started }
 
 with scenarios, test_tabs
-
-const across = "Boat across"
 
 fn running_desk() -> (Fleet, BrowserTab) {
   fleet = twelve_boats()

@@ -1,12 +1,12 @@
 import calls { Edit }
 import test_tabs { css }
 import server/scenarios { becomes_true }
-import ./account { id_of }
-import ./entries { starts }
-import ./estimates { approve_time }
-import ./finishes { enter_finish, three_races }
+import ./account
 import ./main { play }
-import ./publishing { published_fleet }
+import ./helpers/fleets { published_fleet, three_races }
+import ./helpers/readouts { starts }
+import ./helpers/steps { approve_time, enter_finish }
+import ./helpers/users { id_of }
 
 with scenarios, test_tabs
 

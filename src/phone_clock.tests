@@ -1,58 +1,16 @@
 // A phone corrects its own clock when it likes, and that mustn't change a reading on the desk.
-import net
 import random
-import tasks
 import test_tabs { BrowserTab, css }
-import server/scenarios
-import server/scenarios { becomes_true, host, main_host, move_clock, wait }
+import server/scenarios { becomes_true, move_clock, wait }
 import ../share/timing { clock }
-import ./crossings { finishers, waiting }
-import ./main
-import ./main { scene_settings }
-import ./phone { desk_on_a_phone, dozen, sleep_for, twelve_boats }
-import ./publishing { Fleet, Pair, published_pair }
-import ./race_clock { started }
 import ./sheets
+import ./helpers/clocks { jump_by, play_apart, server_time, sleep_for }
+import ./helpers/fleets { Fleet, Pair, dozen, published_pair, twelve_boats }
+import ./helpers/readouts { finishers, waiting }
+import ./helpers/screens { desk_on_a_phone }
+import ./helpers/steps { reading, started }
 
 with scenarios, test_tabs
-
-// ## A phone with a clock of its own
-
-// A tab has the main host's clock, and only calls that host. So here that's the phone, and it
-// relays each call to a server on another.
-fn play_apart(scene: fn()) {
-  scenarios.run(main.main, autostart: false, other_programs: _ => relay(), () => {
-    address = "HOST=0.0.0.0 HOSTS=club PORT=8090 STET_BEHIND_PROXY=none"
-    settings = scene_settings().join(" ").replace("127.0.0.1", "server")
-    host("club").start_service("{address} DATA=data {settings}")
-    main_host().start_service("", program: "relay")
-    wait(1s)
-    scene()
-  })
-}
-
-fn relay() -> u8 {
-  listener = net.listen("127.0.0.1", 8090) catch _ { return 1 }
-  tasks.workers(
-    () => listener.next_client(),
-    phone => {
-      server = net.connect("club", 8090) catch _ { return }
-      _ = tasks.race(() => pass_on(phone, server), () => pass_on(server, phone))
-    },
-  )
-
-  0
-}
-
-fn pass_on(from: net.Conn, to: net.Conn) {
-  _ = {
-    while from.next() is some(bytes) { to.add(bytes) }
-  } catch _ {}
-}
-
-fn jump_by(time: Duration) { main_host().move_clock(time) }
-
-fn server_time() -> Moment { host("club").run_function(() => Clock.now()) }
 
 data Trial { fleet: Fleet, zero: Moment, desk: BrowserTab }
 

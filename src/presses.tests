@@ -3,20 +3,19 @@ import test_server { NetworkMode, every_time }
 import test_tabs { BoundingBox, BrowserTab, css }
 import server/scenarios { becomes_true, move_clock, wait }
 import ../share/timing { CourseTime }
-import ./account { UserName, signed_in }
-import ./crossings { bunch, discard_crossing, finishers, give_crossing, waiting }
-import ./finishes { enter_finish }
+import ./account { UserName }
 import ./main { play }
-import ./phone { desk_on_a_phone }
-import ./publishing { Fleet, publish_list }
-import ./race_clock { sprint, started, wait_until }
-import ./races { scheduled }
-import ./taps { Exit, desk_at_the_finish, leave_and_return }
 import ./walk_ups
+import ./helpers/clocks { wait_until }
+import ./helpers/fleets { Fleet, bunch, sprint }
+import ./helpers/readouts { finishers, waiting }
+import ./helpers/screens { Exit, across, desk_at_the_finish, desk_on_a_phone, leave_and_return }
+import ./helpers/steps {
+  discard_crossing, enter_finish, give_crossing, publish_list, scheduled, started,
+}
+import ./helpers/users { signed_in }
 
 with scenarios, test_tabs
-
-const across = "Boat across"
 
 // The readings that wait, without their tenths, since a finger takes time to land.
 fn seconds_waiting(fleet: Fleet) -> List<Text> { waiting(fleet).map(it => Text(it.cut('.').0)) }

@@ -1,48 +1,19 @@
 import tasks
-import test_tabs { BrowserTab, css }
-import server/scenarios { TestClient, becomes_true, kill, start, wait }
-import ./account { id_of, joined, signed_in }
-import ./entries { entrant, starts }
-import ./estimates { approve_time, course_time }
+import test_tabs { css }
+import server/scenarios { becomes_true, kill, start, wait }
+import ./entries
 import ./main { play }
-import ./races { call_off_race, scheduled }
+import ./races
+import ./sheets
+import ./helpers/fleets { Fleet, published_fleet, signed_up_fleet }
+import ./helpers/readouts { starts }
+import ./helpers/screens { progress_shown }
+import ./helpers/steps {
+  approve_time, call_off_race, course_time, entrant, publish_list, scheduled,
+}
+import ./helpers/users { id_of, joined, signed_in }
 
 with scenarios
-
-pub fn publish_list(starter: TestClient, race_id: Str) {
-  lines = starter.send(Server.sheets.one(race_id)).lines
-  starter.send(Server.publishing.publish(race_id, Seen.of(lines)))
-}
-
-// Bo's rowboat leaves at 0:00, Cy at 3:30 and Ann at 7:00, and all are expected at 25:00.
-pub data Fleet { race: Text, starter: TestClient, ann: TestClient, bo: TestClient, cy: TestClient }
-
-pub fn signed_up_fleet() -> Fleet {
-  starter = signed_in("admin")
-  race = scheduled(starter)
-  ann = entrant(starter, race, "Ann", "18:00")
-  bo = entrant(starter, race, "Bo", "25:00", :rowboat)
-  cy = entrant(starter, race, "Cy", "21:30")
-  Fleet { race, starter, ann, bo, cy }
-}
-
-pub fn published_fleet() -> Fleet {
-  fleet = signed_up_fleet()
-  publish_list(fleet.starter, fleet.race)
-  fleet
-}
-
-// This race is due at 10:00, an hour into the scene. Bo leaves at 0:00 and Ann at 7:00, and both
-// are expected at 25:00.
-pub data Pair { race: Text, due: Moment, starter: TestClient, ann: TestClient, bo: TestClient }
-
-pub fn published_pair() -> Pair {
-  starter = signed_in("admin")
-  race = scheduled(starter, day: 1)
-  (ann, bo) = (entrant(starter, race, "Ann", "18:00"), entrant(starter, race, "Bo", "25:00"))
-  publish_list(starter, race)
-  Pair { due: starter.send(Server.sheets.one(race)).details.starts_at, race, starter, ann, bo }
-}
 
 test "the starter publishes the list once, even if the reply is lost" with test_tabs {
   play(() => {
@@ -143,15 +114,6 @@ test "if a sign-up and the publishing come at once, just one of them goes throug
       expect is_published != is_signed_up
       expect starts(di, race).join(", ") == if is_published { "Bo 0" } else { "Di 0, Bo 300" }
     })
-  })
-}
-
-// How far along the course each boat is drawn, in whole percent.
-pub fn progress_shown(tab: BrowserTab) -> List<Int> {
-  List.filled_by(tab.count(css(".chase .lane")), i => {
-    style = tab.attribute(css(".chase .lane:nth-child({i + 1}) .bow"), "style") else ""
-    style.replace("left: ", "").replace("%;", "").to_float()?.round().to_int()
-      else panic("no position")
   })
 }
 

@@ -1,38 +1,18 @@
 import test_tabs { BrowserTab, css }
 import server/scenarios
-import server/scenarios { TestClient, kill, wait }
-import ./account { id_of, signed_in }
-import ./entries { entrant }
-import ./finishes { line_of }
+import server/scenarios { kill, wait }
+import ./entries
 import ./main { play }
-import ./publishing { Fleet, progress_shown, publish_list }
-import ./races { call_off_race, scheduled }
+import ./races
 import ./sheets
+import ./helpers/clocks { wait_until }
+import ./helpers/fleets { Fleet, sprint }
+import ./helpers/readouts { line_of, zero_of }
+import ./helpers/screens { progress_shown }
+import ./helpers/steps { call_off_race, scheduled, started }
+import ./helpers/users { id_of }
 
 with scenarios
-
-// A short race, since a page ticks all through one. Bo leaves at 0:00, and Ann and Cy at 0:20.
-pub fn sprint() -> Fleet {
-  starter = signed_in("admin")
-  race = scheduled(starter)
-  ann = entrant(starter, race, "Ann", "0:20")
-  bo = entrant(starter, race, "Bo", "0:40", :rowboat)
-  cy = entrant(starter, race, "Cy", "0:20")
-  publish_list(starter, race)
-  Fleet { race, starter, ann, bo, cy }
-}
-
-// Starts the clock, and returns the moment at which it will read zero.
-pub fn started(starter: TestClient, race_id: Str) -> Moment {
-  starter.send(Server.race_clock.start(race_id))
-  zero_of(starter, race_id)
-}
-
-fn zero_of(reader: TestClient, race_id: Str) -> Moment {
-  reader.send(Server.sheets.one(race_id)).clock_zero else panic("the clock isn't running")
-}
-
-pub fn wait_until(moment: Moment) { wait(moment - Clock.now()) }
 
 fn face(tab: BrowserTab) -> List<Text> { tab.texts(css(".reading, .next-up > *")) }
 

@@ -1,40 +1,14 @@
-import calls { CallError }
 import test_tabs { css, open_tab }
-import time
-import server/scenarios { TestClient, anonymous, kill, start, wait }
-import ./account { id_of, join_by_form, joined, signed_in }
+import server/scenarios { anonymous, kill, start, wait }
 import ./entries
-import ./estimates { course_time }
-import ./finishes { enter_finish, three_races }
 import ./main { play }
-import ./publishing { Pair, published_fleet, published_pair }
-import ./race_clock { wait_until }
 import ./sheets
+import ./helpers/clocks { wait_until }
+import ./helpers/fleets { Pair, published_fleet, published_pair, three_races }
+import ./helpers/steps { call_off_race, course_time, details, enter_finish, scheduled }
+import ./helpers/users { id_of, join_by_form, joined, signed_in }
 
 with scenarios
-
-// A scene starts on March 1, 2027. This race is at 10:00 on a later day of that month.
-pub fn details(name: Str, day: Int) -> Details {
-  starts_at = time.parse("2027-03-{day.zero_pad(2)}T10:00:00Z") else panic("no such day")
-  Details { name, starts_at, notes: "" }
-}
-
-pub fn scheduled(starter: TestClient, name: Str = "Spring Pursuit", day: Int = 6) -> Text {
-  starter.send(Server.races.schedule(details(name, day)))
-}
-
-pub fn call_off_race(starter: TestClient, id: Str) {
-  zero = starter.send(Server.sheets.one(id)).clock_zero
-  starter.send(Server.races.call_off(id, Seen.of(zero)))
-}
-
-pub fn removal_seen(starter: TestClient, id: Str) -> Seen<Removal> {
-  Seen.of(starter.send(Server.races.removal(id)))
-}
-
-pub fn remove_race(starter: TestClient, id: Str) {
-  starter.send(Server.races.remove(id, removal_seen(starter, id)))
-}
 
 test "a race is scheduled once, even if the call is sent again after a crash" {
   play(() => {

@@ -1,21 +1,23 @@
 // Taking a mistaken race off the calendar.
-import calls { CallError, Edit, Seen }
+import calls { Edit, Seen }
 import tasks
 import test_tabs { BrowserTab, css }
 import server/scenarios { TestClient, anonymous, becomes_true, kill, start, wait }
-import ./account { id_of, joined, signed_in }
-import ./crossings { record_crossing }
-import ./entries { entrant, starts }
-import ./estimates { approve_time, course_time }
-import ./finishes { enter_finish }
+import ./entries
+import ./estimates
 import ./main { play }
 import ./paddlers
-import ./publishing { publish_list, published_fleet, signed_up_fleet }
-import ./race_clock { started }
-import ./people { invited }
-import ./races { call_off_race, details, removal_seen, remove_race, scheduled }
+import ./publishing
+import ./races
 import ./sheets
 import ./walk_ups
+import ./helpers/fleets { published_fleet, signed_up_fleet }
+import ./helpers/readouts { starts }
+import ./helpers/steps {
+  approve_time, call_off_race, course_time, details, enter_finish, entrant, publish_list,
+  record_crossing, removal_seen, remove_race, scheduled, started,
+}
+import ./helpers/users { id_of, invited, joined, signed_in }
 
 with scenarios
 

@@ -1,9 +1,9 @@
 import test_tabs { css }
 import server/scenarios { becomes_true }
-import ./crossings { bunch, record_crossing }
-import ./finishes { enter_finish, mark_boat }
 import ./main { play }
-import ./publishing { Fleet, published_fleet }
+import ./sheets
+import ./helpers/fleets { Fleet, bunch, published_fleet }
+import ./helpers/steps { enter_finish, mark_boat, record_crossing }
 
 with scenarios, test_tabs
 

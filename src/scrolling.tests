@@ -3,11 +3,12 @@
 import random
 import test_tabs { BrowserTab, css }
 import server/scenarios { move_clock, wait }
-import ./crossings { finishers, record_crossing, waiting }
-import ./finishes { line_of, mark_boat }
 import ./main { play }
-import ./phone { desk_on_a_phone, sleep_for, twelve_boats }
-import ./race_clock { started, wait_until }
+import ./helpers/clocks { sleep_for, wait_until }
+import ./helpers/fleets { twelve_boats }
+import ./helpers/readouts { finishers, line_of, waiting }
+import ./helpers/screens { desk_on_a_phone }
+import ./helpers/steps { mark_boat, record_crossing, started }
 
 with scenarios, test_tabs
 

@@ -6,21 +6,23 @@ import time
 import server/scenarios { TestClient, kill, start }
 import ../share/craft { Craft }
 import ../share/timing { CourseTime, FinishTime, Seconds, Tenths }
-import ./account { id_of, joined, signed_in }
 import ./club_model { Club, Step, due_on, middle }
 import ./crossings
 import ./entries
-import ./estimates { estimate }
+import ./estimates
 import ./finishes
 import ./handicap { Basis }
 import ./main { play }
 import ./paddlers
-import ./publishing { publish_list }
-import ./race_clock { wait_until }
-import ./races { Removal, call_off_race }
+import ./race_clock
+import ./races { Removal }
 import ./sheets
 import ./state { Details, Outcome }
 import ./walk_ups
+import ./helpers/clocks { wait_until }
+import ./helpers/readouts { estimate }
+import ./helpers/steps { call_off_race, publish_list }
+import ./helpers/users { id_of, joined, signed_in }
 
 const names: [Str] = ["Ann", "Bo", "Cy", "Di"]
 

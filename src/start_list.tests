@@ -1,6 +1,4 @@
-pub fn kayak(paddler_id: Str, expected: Seconds) -> Boat {
-  Boat { paddler_id, craft: :kayak, basis: :estimate(expected) }
-}
+import ./helpers/fleets { kayak }
 
 fn offsets(boats: [Boat]) -> List<Int> {
   list = stagger(boats) else return []

@@ -4,13 +4,11 @@ import calls { Edit }
 import random
 import test_tabs { BoundingBox, BrowserTab, css }
 import server/scenarios { TestClient }
-import ./account { UserName, id_of, signed_in }
-import ./estimates { course_time }
-import ./finishes { enter_finish, mark_boat }
+import ./account { UserName }
 import ./main { play }
-import ./publishing { publish_list }
-import ./races { scheduled }
 import ./walk_ups
+import ./helpers/steps { course_time, enter_finish, mark_boat, publish_list, scheduled }
+import ./helpers/users { id_of, signed_in }
 
 with scenarios, test_tabs
 

@@ -2,7 +2,7 @@
 // would notice if a rule were weakened or removed.
 
 import ./start_list
-import ./start_list { kayak }
+import ./helpers/fleets { kayak }
 
 // Each edit is made at the epoch.
 fn race_in(delay: Duration) -> Race {

@@ -4,25 +4,18 @@ import calls { Edit }
 import test_server { NetworkMode, every_time }
 import test_tabs { BoundingBox, BrowserTab, css }
 import server/scenarios { TestClient, becomes_true, move_clock, wait }
-import ./account { UserName, id_of }
-import ./estimates { course_time }
-import ./finishes { enter_finish, line_of, mark_boat }
+import ./account { UserName }
 import ./main { play }
-import ./publishing { Fleet }
-import ./race_clock { sprint, started, wait_until }
 import ./sheets
 import ./walk_ups
+import ./helpers/clocks { wait_until }
+import ./helpers/fleets { Fleet, sprint }
+import ./helpers/readouts { line_of }
+import ./helpers/screens { Exit, desk_at_the_finish, leave_and_return }
+import ./helpers/steps { course_time, enter_finish, mark_boat, started }
+import ./helpers/users { id_of }
 
 with scenarios, test_tabs
-
-// The desk of a sprint whose clock reads 0:25, so that all three boats are on the water.
-pub fn desk_at_the_finish(fleet: Fleet) -> BrowserTab {
-  zero = started(fleet.starter, fleet.race)
-  wait_until(zero + 23s)
-  desk = fleet.starter.open_tab("/races/{fleet.race}/desk")
-  wait_until(zero + 25_050ms)
-  desk
-}
 
 // Each saved finish with its place, as in "1 Bo".
 fn places(fleet: Fleet) -> List<Text> {
@@ -187,24 +180,6 @@ test "a tap that wasn't saved is still on the desk after a reload" {
     desk.set_network(:ok)
     expect becomes_true(20s, () => desk.screen().contains("You tapped Bo at 0:25.0."))
   })
-}
-
-pub type Exit = stay | reload | close | look_elsewhere
-
-// The network is back by the time that this returns the desk.
-pub fn leave_and_return(fleet: Fleet, desk: BrowserTab, exit: Exit) -> BrowserTab {
-  if exit is :reload { desk.reload() }
-  if exit is :close { desk.close() }
-  if exit is :look_elsewhere { desk.visit("/account") }
-  if exit is :stay | :reload {
-    desk.set_network(:ok)
-    return desk
-  }
-
-  tab = fleet.starter.open_tab("/account")
-  tab.set_network(:ok)
-  tab.visit("/races/{fleet.race}/desk")
-  tab
 }
 
 test "whatever is lost and wherever the starter goes, a tap is either saved or on the desk" {

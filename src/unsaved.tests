@@ -1,16 +1,16 @@
 // A tap and a press that both failed to get through. They're kept alike, but not settled alike.
 import test_tabs { BrowserTab, css }
 import server/scenarios { wait }
-import ./account { id_of }
-import ./crossings { finishers, record_crossing, waiting }
 import ./entries
-import ./finishes { enter_finish }
 import ./main { play }
-import ./publishing { Fleet, publish_list }
-import ./race_clock { sprint, started, wait_until }
-import ./races { scheduled }
+import ./race_clock
 import ./sheets
-import ./taps { desk_at_the_finish }
+import ./helpers/clocks { wait_until }
+import ./helpers/fleets { Fleet, sprint }
+import ./helpers/readouts { finishers, waiting }
+import ./helpers/screens { desk_at_the_finish }
+import ./helpers/steps { enter_finish, publish_list, record_crossing, scheduled, started }
+import ./helpers/users { id_of }
 
 with scenarios, test_tabs
 

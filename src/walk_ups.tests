@@ -1,15 +1,15 @@
 import test_tabs { css }
 import server/scenarios { wait }
-import ./account { id_of, joined }
-import ./entries { starts }
-import ./estimates { approve_time, course_time, estimate }
-import ./finishes { enter_finish }
+import ./entries
 import ./main { play }
 import ./paddlers
 import ./people
-import ./publishing { Fleet, Pair, published_fleet, published_pair, signed_up_fleet }
-import ./race_clock { started, wait_until }
 import ./sheets
+import ./helpers/clocks { wait_until }
+import ./helpers/fleets { Fleet, Pair, published_fleet, published_pair, signed_up_fleet }
+import ./helpers/readouts { estimate, starts }
+import ./helpers/steps { approve_time, course_time, enter_finish, started }
+import ./helpers/users { id_of, joined }
 
 with scenarios
 

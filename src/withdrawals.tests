@@ -3,17 +3,16 @@
 import calls { Edit }
 import test_tabs { BrowserTab, css }
 import server/scenarios { TestClient, move_clock, wait }
-import ./account { id_of }
 import ./entries
-import ./estimates { course_time }
-import ./finishes { enter_finish }
 import ./main { play }
-import ./publishing { Pair, published_pair }
-import ./race_clock { started, wait_until }
-import ./races { scheduled }
+import ./races
 import ./sheets
 import ./state { Details }
 import ./walk_ups
+import ./helpers/clocks { wait_until }
+import ./helpers/fleets { Pair, published_pair }
+import ./helpers/steps { course_time, enter_finish, scheduled, started }
+import ./helpers/users { id_of }
 
 with scenarios, test_tabs
 
