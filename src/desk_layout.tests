@@ -1,6 +1,4 @@
-// What the starter can read on the desk. A page's text is all there even when it's cut off, so
-// these go by where it's drawn.
-import calls { Edit }
+// What the starter can read on the desk.
 import random
 import test_tabs { BoundingBox, BrowserTab, css }
 import server/scenarios { TestClient, move_clock, wait }
@@ -8,9 +6,10 @@ import ../share/timing { CourseTime, Seconds }
 import ./account { UserName }
 import ./main { play }
 import ./walk_ups
+import ./helpers/layout { any_name, holds_its_contents }
 import ./helpers/readouts { line_of }
 import ./helpers/steps { publish_list, scheduled, started }
-import ./helpers/users { signed_in }
+import ./helpers/users { rename, signed_in }
 
 with scenarios, test_tabs
 
@@ -39,24 +38,19 @@ fn Desk.skip_to(self, seconds: Int) {
 
 fn Desk.spots(self) -> List<BoundingBox> { @tab.bounding_boxes(css(".tap")) }
 
-// Whether all that's in the element is drawn inside it.
-fn Desk.shows_whole(self, selector: Str) -> Bool {
-  frame = @tab.bounding_box(css(selector))
-  not @tab.overflows_horizontally(css(selector))
-    and @tab.bounding_boxes(css("{selector}, {selector} *"))
-      .all(it => it.y >= frame.y - 0.5 and it.y + it.height <= frame.y + frame.height + 0.5)
-}
-
 fn Desk.shows_name(self, name: Str) -> Bool {
   button: Text = "[aria-label='Finish {name}']"
   @tab.texts(css("{button} strong")) == [Text(name)]
-    and @shows_whole(button)
-    and @shows_whole("{button} strong")
+    and holds_its_contents(@tab, button)
+    and holds_its_contents(@tab, "{button} strong")
 }
 
 // The two lines beside the clock.
 fn Desk.calls(self) -> List<Text> {
-  for selector in [".clock-face", ".next-up h2", ".next-up p"] { expect @shows_whole(selector) }
+  for selector in [".clock-face", ".next-up h2", ".next-up p"] {
+    expect holds_its_contents(@tab, selector)
+  }
+
   @tab.texts(css(".next-up > *"))
 }
 
@@ -109,7 +103,7 @@ test "on a phone, six boats that share a start are called whole, and marked wher
 
     id = line_of(desk.starter, desk.race, six[0]).paddler_id
     long_name = UserName("Carmencita".repeat(10))
-    _ = desk.starter.send(Server.account.rename(id, Edit.of(UserName(six[0]), long_name)))
+    rename(desk.starter, id, long_name)
     wait(1s)
     expect desk.tab.texts(css(".tap strong")).has(long_name) and desk.spots() == spots
     expect boats_in(desk.calls()[0], six) == 6
@@ -140,15 +134,6 @@ test "the clock names more boats when it has more room, and a long name crowds n
 // Each boat has an initial of its own, so no name is part of another.
 const initials = "ABCDEFGHIJKLMNOPQRSTUVXYZ"
 
-// Most are a first and a last name of up to ten letters, often the widest ones.
-fn any_name(edit rng: random.Rng, boat: Int) -> Text {
-  initial = initials[boat..boat + 1]
-  letter = ["W", "m", "e", "i"][rng.below(4)]
-  if rng.below(6) == 0 { return "{initial}{letter.repeat(99)}" }
-  (first, last) = (min(rng.below(14), 9), min(rng.below(14), 9))
-  "{initial}{letter.repeat(first)} {initial}{letter.repeat(last)}"
-}
-
 data Wave { leaves_at: Int, names: List<Text> }
 
 // The second wave is called before the first's call is over, and the last leaves after an hour.
@@ -156,7 +141,10 @@ fn any_waves(edit rng: random.Rng) -> List<Wave> {
   var waves = List<Wave>()
   for i, leaves_at in [0, 2, 3_900] {
     var names = List<Text>()
-    for boat in 0..=rng.below(8) { names.push(any_name(edit rng, 8 * i + boat)) }
+    for boat in 8 * i..=8 * i + rng.below(8) {
+      names.push(any_name(edit rng, initials[boat..boat + 1], max_letters: 10, bias: 4))
+    }
+
     waves.push(Wave { leaves_at, names })
   }
 

@@ -1,5 +1,4 @@
 // A household may share an address, but an invitation to it is one person's, with all their races.
-import calls { Edit }
 import tasks
 import test_tabs
 import server/scenarios { TestClient, anonymous, checkpoint, wait }
@@ -12,7 +11,7 @@ import ./roles { Role }
 import ./sheets
 import ./walk_ups
 import ./helpers/steps { course_time, enter_finish, publish_list, scheduled }
-import ./helpers/users { id_at, id_of, invited, mailed_code, signed_in }
+import ./helpers/users { id_at, id_of, invite, invited, mailed_code, rename, signed_in }
 
 with scenarios
 
@@ -20,15 +19,6 @@ const lees = "lees@example.com"
 
 fn refusal(holder: Str) -> Text {
   "That address was already invited, for {holder}. Each paddler needs an address of their own."
-}
-
-fn invite(staff: TestClient, name: UserName, address: Str, role: Role = :resident) {
-  staff.send(Server.people.invite(name, address, role))
-}
-
-fn rename(staff: TestClient, id: Str, name: UserName) {
-  was = staff.send(Server.paddlers.profile(id)).name
-  _ = staff.send(Server.account.rename(id, Edit.of(was, name)))
 }
 
 // Gives them an estimate of 20:00 and a race to win in 19:30, and returns that race.

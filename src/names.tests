@@ -15,7 +15,7 @@ import ./sheets
 import ./walk_ups
 import ./helpers/fleets { Pair, published_pair }
 import ./helpers/steps { approve_time, course_time, publish_list, scheduled }
-import ./helpers/users { id_of, mailed_code, signed_in }
+import ./helpers/users { id_of, invite, mailed_code, rename, signed_in }
 
 with scenarios
 
@@ -28,15 +28,6 @@ fn neighbors() -> Pair {
   pair
 }
 
-fn rename(sender: TestClient, id: Str, name: UserName) {
-  was = sender.send(Server.paddlers.profile(id)).name
-  _ = sender.send(Server.account.rename(id, Edit.of(was, name)))
-}
-
-fn invite(starter: TestClient, name: UserName, address: Str) {
-  starter.send(Server.people.invite(name, "{address}@example.com", :resident))
-}
-
 fn all_names(reader: TestClient) -> List<Text> {
   reader.send(Server.paddlers.everyone()).map(it => copy it.name).sorted()
 }
@@ -47,10 +38,11 @@ test "nobody is renamed or invited under another paddler's name" {
     expect rename(bo, id_of(bo), " ANN ") fails e and e.message == refusal
     expect rename(starter, id_of(bo), "cy") fails e and e.message == refusal
     since = checkpoint()
-    expect invite(starter, "Ann", "another") fails e and e.message == refusal
+    expect invite(starter, "Ann", "another@example.com") fails e and e.message == refusal
     rename(ann, id_of(ann), "ANN")
-    for _ in 0..2 { invite(starter, "Eve", "eve") }
-    expect invite(starter, "Bo", "eve") fails e and e.message.contains("invited, for Eve.")
+    for _ in 0..2 { invite(starter, "Eve", "eve@example.com") }
+    expect invite(starter, "Bo", "eve@example.com") fails e
+      and e.message.contains("invited, for Eve.")
     expect all_names(ann) == ["ANN", "Admin", "Bo", "Cy", "Eve"]
 
     _ = mailed_code("eve", since)

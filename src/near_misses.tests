@@ -5,7 +5,7 @@ import server/scenarios { becomes_true, move_clock, wait }
 import ./main { play }
 import ./helpers/fleets { Fleet, twelve_boats }
 import ./helpers/readouts { finishers, waiting }
-import ./helpers/screens { across, desk_on_a_phone }
+import ./helpers/screens { across, desk_on_a_phone, finger_down_at }
 import ./helpers/steps { started }
 
 with scenarios, test_tabs
@@ -16,10 +16,8 @@ fn running_desk() -> (Fleet, BrowserTab) {
   (fleet, desk_on_a_phone(fleet))
 }
 
-// Touches whatever is at this point of the window.
 fn touch_at(desk: BrowserTab, x: F64, y: F64) {
-  page = desk.bounding_box(css("body"))
-  desk.finger_down(css("body"), x - page.x, y - page.y)
+  finger_down_at(desk, x, y)
   desk.finger_up()
 }
 

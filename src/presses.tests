@@ -9,7 +9,9 @@ import ./walk_ups
 import ./helpers/clocks { wait_until }
 import ./helpers/fleets { Fleet, bunch, sprint }
 import ./helpers/readouts { finishers, waiting }
-import ./helpers/screens { Exit, across, desk_at_the_finish, desk_on_a_phone, leave_and_return }
+import ./helpers/screens {
+  Exit, across, desk_at_the_finish, desk_on_a_phone, finger_down_at, leave_and_return,
+}
 import ./helpers/steps {
   discard_crossing, enter_finish, give_crossing, publish_list, scheduled, started,
 }
@@ -112,10 +114,8 @@ test "a finger that lands just before 0:01 is no press, but times a boat as it l
     zero = started(fleet.starter, fleet.race)
     desk = desk_on_a_phone(fleet)
     wait_until(zero + 850ms)
-
-    // A test can't aim at a disabled button by its name.
-    (spot, page) = (desk.bounding_box(button), desk.bounding_box(css("body")))
-    desk.finger_down(css("body"), spot.x - page.x + 20.0, spot.y - page.y + 20.0)
+    spot = desk.bounding_box(button)
+    finger_down_at(desk, spot.x + 20.0, spot.y + 20.0)
     wait(300ms)
     desk.finger_up()
     wait(1s)

@@ -1,14 +1,13 @@
-// What can be read on the start list. A cell's text is all there even when it's cut off, so these
-// go by where it's drawn.
-import calls { Edit }
+// What can be read on the start list.
 import random
-import test_tabs { BoundingBox, BrowserTab, css }
+import test_tabs { BrowserTab, css }
 import server/scenarios { TestClient }
 import ./account { UserName }
 import ./main { play }
 import ./walk_ups
+import ./helpers/layout { any_name, fits_its_cells, is_inside }
 import ./helpers/steps { course_time, enter_finish, mark_boat, publish_list, scheduled }
-import ./helpers/users { id_of, signed_in }
+import ./helpers/users { id_of, rename, signed_in }
 
 with scenarios, test_tabs
 
@@ -19,23 +18,6 @@ fn race_of(starter: TestClient, names: [Text]) -> Text {
   }
 
   race
-}
-
-fn is_inside(part: BoundingBox, frame: BoundingBox) -> Bool {
-  part.x >= frame.x - 0.5
-    and part.x + part.width <= frame.x + frame.width + 0.5
-    and part.y >= frame.y - 0.5
-    and part.y + part.height <= frame.y + frame.height + 0.5
-}
-
-// Whether each `part` of the table is drawn inside its cell, and shows without scrolling sideways.
-fn shows_whole(tab: BrowserTab, table: Str, part: Str) -> Bool {
-  cell = css("{table} :is(td, th):has({part})")
-  (cells, frame) = (tab.bounding_boxes(cell), tab.bounding_box(css(table)))
-  tab.bounding_boxes(css("{table} {part}"))
-      .all(box => is_inside(box, frame) and cells.any(it => is_inside(box, it)))
-    and not tab.overflows_horizontally(cell)
-    and not tab.overflows_horizontally(css("main"))
 }
 
 test "the start list shows whose each start is, and who withdrew or didn't finish" {
@@ -62,21 +44,13 @@ test "the start list shows whose each start is, and who withdrew or didn't finis
       expect tab.texts(css(".start-list .outcome"))
         == ["Withdrawn", "Didn't finish", "Didn't finish"]
       for part in [".paddler", ".outcome", ".leaves-at"] {
-        expect shows_whole(tab, ".start-list", part)
+        expect fits_its_cells(tab, ".start-list", part)
       }
     }
   })
 }
 
 // ## Any names
-
-// Most are a first and a last name of up to twelve letters, often the widest ones.
-fn any_name(edit rng: random.Rng, boat: Int) -> Text {
-  (initial, letter) = ("WMOQGDHN"[boat..boat + 1], ["W", "m", "e", "i"][rng.below(4)])
-  if rng.below(6) == 0 { return "{initial}{letter.repeat(99)}" }
-  (first, last) = (min(rng.below(18), 11), min(rng.below(18), 11))
-  "{initial}{letter.repeat(first)} {initial}{letter.repeat(last)}"
-}
 
 fn charts_show_names(tab: BrowserTab) -> Bool {
   lanes = tab.bounding_boxes(css(".lane"))
@@ -87,19 +61,22 @@ fn charts_show_names(tab: BrowserTab) -> Bool {
 test "whoever races, and at any width, a race's screen cuts off no name, mark or start" {
   set_time_limit(3m)
   var rng = random.new(u64(each(0..6)))
-  names = List.filled_by(8, boat => any_name(edit rng, boat))
+  names = List.filled_by(
+    8,
+    boat => any_name(edit rng, "WMOQGDHN"[boat..boat + 1], max_letters: 12, bias: 6),
+  )
   widths = [320, 641, 769] + List.filled_by(3, _ => 320 + rng.below(1_601))
   play(() => {
     // The first is the reader's own boat, which has a mark of its own.
     starter = signed_in("admin")
-    _ = starter.send(Server.account.rename(id_of(starter), Edit.of("Admin", UserName(names[0]))))
+    rename(starter, id_of(starter), UserName(names[0]))
     race = race_of(starter, names[1..])
     starter.send(Server.walk_ups.add(race, id_of(starter), :paddleboard, course_time("10")))
     tab = starter.open_tab("/races/{race}")
     for width in widths {
       tab.resize(width, 800)
       for part in [".paddler", ".you", ".leaves-at"] {
-        expect shows_whole(tab, ".start-list", part)
+        expect fits_its_cells(tab, ".start-list", part)
       }
 
       expect charts_show_names(tab)
@@ -118,10 +95,10 @@ test "whoever races, and at any width, a race's screen cuts off no name, mark or
     for width in widths {
       tab.resize(width, 800)
       for part in [".paddler", ".you", ".outcome", ".leaves-at"] {
-        expect shows_whole(tab, ".start-list", part)
+        expect fits_its_cells(tab, ".start-list", part)
       }
 
-      for part in [".paddler", ".place"] { expect shows_whole(tab, ".results", part) }
+      for part in [".paddler", ".place"] { expect fits_its_cells(tab, ".results", part) }
       expect charts_show_names(tab)
     }
   })
@@ -140,6 +117,6 @@ test "every row of a long list can be scrolled to, though they differ in height"
       tab.scroll_by(css("html"), 0.0, 500.0)
     }
 
-    expect seen.size == 400 and shows_whole(tab, ".start-list", ".paddler")
+    expect seen.size == 400 and fits_its_cells(tab, ".start-list", ".paddler")
   })
 }

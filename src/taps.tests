@@ -1,10 +1,8 @@
 // Tapping boats across the line on the starter's desk. A finish can't be timed again, so each tap
 // has to count, and in the order that it was made.
-import calls { Edit }
 import test_server { NetworkMode, every_time }
 import test_tabs { BoundingBox, BrowserTab, css }
-import server/scenarios { TestClient, becomes_true, move_clock, wait }
-import ./account { UserName }
+import server/scenarios { becomes_true, move_clock, wait }
 import ./main { play }
 import ./sheets
 import ./walk_ups
@@ -13,7 +11,7 @@ import ./helpers/fleets { Fleet, sprint }
 import ./helpers/readouts { line_of }
 import ./helpers/screens { Exit, desk_at_the_finish, leave_and_return }
 import ./helpers/steps { course_time, enter_finish, mark_boat, started }
-import ./helpers/users { id_of }
+import ./helpers/users { id_of, rename }
 
 with scenarios, test_tabs
 
@@ -127,15 +125,11 @@ test "no change of the clock reorders two taps, or shortens the gap between them
 
 // ## Buttons that stay still
 
-fn rename(paddler: TestClient, was: UserName, name: UserName) {
-  _ = paddler.send(Server.account.rename(id_of(paddler), Edit.of(was, name)))
-}
-
 test "a paddler who changes their name doesn't swap buttons with a rival" {
   play(() => {
     fleet = sprint()
     desk = desk_at_the_finish(fleet)
-    rename(fleet.ann, "Ann", "Zoe")
+    rename(fleet.ann, id_of(fleet.ann), "Zoe")
     wait(1s)
     expect desk.texts(css(".tap strong")) == ["Bo", "Zoe", "Cy"]
   })
@@ -160,7 +154,7 @@ test "whatever happens during a race, each boat's button stays where it is on a 
     later_spots = spots(desk, ["Bo", "Ann", "Cy", "Gus"])
     starter.send(Server.walk_ups.add_guest(race, "Al", :kayak, course_time("0:40")))
     wait_until(zero + 25s)
-    rename(fleet.ann, "Ann", "Zoe")
+    rename(fleet.ann, id_of(fleet.ann), "Zoe")
     mark_boat(starter, race, "Bo", :withdrawn)
     enter_finish(starter, race, "Cy", "0:26")
     wait(1s)

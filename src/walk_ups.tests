@@ -9,7 +9,7 @@ import ./helpers/clocks { wait_until }
 import ./helpers/fleets { Fleet, Pair, published_fleet, published_pair, signed_up_fleet }
 import ./helpers/readouts { estimate, starts }
 import ./helpers/steps { approve_time, course_time, enter_finish, started }
-import ./helpers/users { id_of, joined }
+import ./helpers/users { id_at, id_of, invite, joined }
 
 with scenarios
 
@@ -128,8 +128,8 @@ test "a resident can't add a boat, which would approve their own estimate" {
 test "an invitee who has raced keeps their name when the invitation is withdrawn" {
   play(() => {
     Fleet { race, starter, .. } = published_fleet()
-    starter.send(Server.people.invite("Di", "di@example.com", :resident))
-    di = copy (starter.send(Server.people.list()).first_where(it => it.name == "Di") else never).id
+    invite(starter, "Di", "di@example.com")
+    di = id_at(starter, "di@example.com")
     starter.send(Server.walk_ups.add(race, di, :kayak, course_time("23")))
     starter.send(Server.people.withdraw(di))
     expect starts(starter, race).has("Di 120")

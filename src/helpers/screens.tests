@@ -25,6 +25,12 @@ pub fn desk_on_a_phone(fleet: Fleet) -> BrowserTab {
   desk
 }
 
+// Puts a finger on whatever is at this point of the window, even a disabled button.
+pub fn finger_down_at(tab: BrowserTab, x: F64, y: F64) {
+  page = tab.bounding_box(css("body"))
+  tab.finger_down(css("body"), x - page.x, y - page.y)
+}
+
 pub type Exit = stay | reload | close | look_elsewhere
 
 // The network is back by the time that this returns the desk.

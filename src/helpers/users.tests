@@ -1,10 +1,12 @@
 // The people in a scene, and their accounts.
+import calls { Edit }
 import test_tabs { BrowserTab }
 import server/scenarios {
   Checkpoint, Reply, TestClient, anonymous, as_user, becomes_true, checkpoint, last_as_reply,
 }
 import ../../share/joining { anyone_may_join }
-import ../account
+import ../account { UserName }
+import ../paddlers
 import ../people
 import ../reset
 import ../roles { Role }
@@ -37,12 +39,17 @@ pub fn signed_in(name: Str) -> TestClient {
   as_user(name).with_login(anonymous().post_call(signing_in))
 }
 
+pub fn invite(staff: TestClient, name: UserName, address: Str, role: Role = :resident) {
+  staff.send(Server.people.invite(name, address, role))
+}
+
 // Returns someone whom the admin has invited, and their account's id.
 pub fn invited(name: Str, role: Role = :resident) -> (TestClient, Text) {
+  address: Text = "{name.lower_ascii()}@example.com"
   (admin, since) = (signed_in("admin"), checkpoint())
-  admin.send(Server.people.invite(name, "{name.lower_ascii()}@example.com", role))
+  invite(admin, name, address, role)
   anonymous().send(Server.reset.set_password(mailed_code(name, since), "a-password"))
-  (signed_in(name), id_at(admin, "{name.lower_ascii()}@example.com"))
+  (signed_in(name), id_at(admin, address))
 }
 
 pub fn id_of(client: TestClient) -> Text { client.send(Server.account.me()).id }
@@ -51,6 +58,11 @@ pub fn id_of(client: TestClient) -> Text { client.send(Server.account.me()).id }
 pub fn id_at(staff: TestClient, address: Str) -> Text {
   everyone = staff.send(Server.people.list())
   copy (everyone.first_where(it => it.email == address) else panic("not listed")).id
+}
+
+pub fn rename(sender: TestClient, id: Str, name: UserName) {
+  was = sender.send(Server.paddlers.profile(id)).name
+  _ = sender.send(Server.account.rename(id, Edit.of(was, name)))
 }
 
 pub fn join_by_form(tab: BrowserTab, name: Str) {
