@@ -19,7 +19,9 @@ import ./helpers/users { id_of, invited }
 
 with scenarios
 
-fn stage(fleet: Fleet) -> Stage { fleet.ann.send(Server.sheets.one(fleet.race)).stage }
+fn stage(reader: TestClient, race_id: Str) -> Stage {
+  reader.send(Server.sheets.one(race_id)).stage
+}
 
 fn times_of(paddler: TestClient) -> List<Seconds> {
   paddler.send(Server.paddlers.my_standings()).flat_map(it => it.recent)
@@ -82,35 +84,34 @@ test "a crossing that's saved late reopens a race that was over, and takes away 
       enter_finish(starter, race, name, time)
     }
 
-    expect stage(fleet) is :finished and ann.send(Server.races.list())[0].winners == ["Ann"]
+    expect stage(ann, race) is :finished and ann.send(Server.races.list())[0].winners == ["Ann"]
     starter.send(Server.crossings.press(press_id(1), race, zero, reading(each("24:39", "24:50"))))
-    expect stage(fleet) is :racing and ann.send(Server.races.list())[0].winners.is_empty()
+    expect stage(ann, race) is :racing and ann.send(Server.races.list())[0].winners.is_empty()
     expect ann.send(Server.paddlers.everyone()).all(it => it.wins == 0)
   })
 }
 
 test "a press that's sent again counts once, whatever has become of it" {
   play(() => {
-    fleet = bunch()
-    Fleet { race, starter, .. } = copy fleet
+    Fleet { race, starter, .. } = bunch()
     zero = started(starter, race)
     first = Server.crossings.press(press_id(1), race, zero, reading("24:40"))
     for _ in 0..2 { starter.send(first) }
-    expect waiting(fleet) == ["24:40.0"]
+    expect waiting(starter, race) == ["24:40.0"]
     other = Server.crossings.press(press_id(1), race, zero, reading("24:41"))
     expect starter.send(other) fails e and e.message == "That press was saved with another reading."
 
     if each(true, false) {
-      give_crossing(fleet, "24:40", "Ann")
+      give_crossing(starter, race, "24:40", "Ann")
     } else {
-      discard_crossing(fleet, "24:40")
+      discard_crossing(starter, race, "24:40")
       starter.send(Server.race_clock.reset(race, zero))
     }
 
     kill()
     start([])
     starter.send(first)
-    expect waiting(fleet).is_empty()
+    expect waiting(starter, race).is_empty()
   })
 }
 
@@ -118,40 +119,39 @@ test "a press that's sent again counts once, whatever has become of it" {
 
 test "a crossing is nobody's time until it's named, and then counts like any other finish" {
   play(() => {
-    fleet = bunch()
-    Fleet { race, ann, bo, cy, .. } = copy fleet
-    press_at(fleet, ["24:40.0", "24:40.6", "24:43.2"])
+    Fleet { race, starter, ann, bo, cy } = bunch()
+    press_at(starter, race, ["24:40.0", "24:40.6", "24:43.2"])
     expect [copy ann, copy bo, copy cy].all(it => times_of(it).is_empty())
 
-    give_crossing(fleet, "24:40.6", "Bo")
-    expect finishers(fleet) == ["2 Bo 24:40.6 24:41"] and times_of(bo) == [1_481]
-    expect waiting(fleet) == ["24:40.0", "24:43.2"]
+    give_crossing(starter, race, "24:40.6", "Bo")
+    expect finishers(starter, race) == ["2 Bo 24:40.6 24:41"] and times_of(bo) == [1_481]
+    expect waiting(starter, race) == ["24:40.0", "24:43.2"]
 
-    give_crossing(fleet, "24:40.0", "Ann")
-    give_crossing(fleet, "24:43.2", "Cy")
-    expect finishers(fleet) == ["1 Ann 24:40.0 17:40", "2 Bo 24:40.6 24:41", "3 Cy 24:43.2 19:43"]
+    give_crossing(starter, race, "24:40.0", "Ann")
+    give_crossing(starter, race, "24:43.2", "Cy")
+    expect finishers(starter, race)
+      == ["1 Ann 24:40.0 17:40", "2 Bo 24:40.6 24:41", "3 Cy 24:43.2 19:43"]
     results = ann.send(Server.sheets.one(race)).results
-    expect stage(fleet) is :finished and results.winners == ["Ann"] and results.margin == 6
+    expect stage(ann, race) is :finished and results.winners == ["Ann"] and results.margin == 6
   })
 }
 
 test "a stray crossing fits no boat that has an outcome, and holds up the win until it's discarded" {
   play(() => {
-    fleet = bunch()
-    Fleet { race, starter, ann, bo, .. } = copy fleet
+    Fleet { race, starter, ann, bo, .. } = bunch()
     zero = started(starter, race)
     stray = record_crossing(starter, race, "12:00")
     starter.send(Server.race_clock.tap(id_of(bo), race, zero, reading("24:50")))
     starter.send(Server.race_clock.tap(id_of(ann), race, zero, reading("24:52")))
     mark_boat(starter, race, "Cy", each(:did_not_finish, :withdrawn))
-    expect finishers(fleet) == ["2 Bo 24:50.0 24:50", "3 Ann 24:52.0 17:52"]
-    expect stage(fleet) is :racing and ann.send(Server.races.list())[0].winners.is_empty()
+    expect finishers(starter, race) == ["2 Bo 24:50.0 24:50", "3 Ann 24:52.0 17:52"]
+    expect stage(ann, race) is :racing and ann.send(Server.races.list())[0].winners.is_empty()
     for name in ["Ann", "Bo", "Cy"] {
-      expect give_crossing(fleet, "12:00", name) fails e
+      expect give_crossing(starter, race, "12:00", name) fails e
         and e.message == "That boat already has a result."
     }
 
-    discard_crossing(fleet, "12:00")
+    discard_crossing(starter, race, "12:00")
     expect ann.send(Server.races.list())[0].winners == ["Bo"]
     expect ann.send(Server.sheets.one(race)).results.margin == 20
     expect starter.send(Server.crossings.discard(stray, race)) fails e
@@ -161,10 +161,9 @@ test "a stray crossing fits no boat that has an outcome, and holds up the win un
 
 test "a crossing only goes to a boat in its own race that left at least a second earlier" {
   play(() => {
-    fleet = bunch()
-    Fleet { race, starter, bo, .. } = copy fleet
+    Fleet { race, starter, bo, .. } = bunch()
     id = record_crossing(starter, race, "7:00.9")
-    expect give_crossing(fleet, "7:00.9", "Ann") fails e
+    expect give_crossing(starter, race, "7:00.9", "Ann") fails e
       and e.message == "This boat left at 7:00, so its finish has to be later than that."
     expect starter.send(Server.crossings.give(id, race, id_of(starter))) fails e
       and e.message == "That boat isn't on the start list."
@@ -174,21 +173,20 @@ test "a crossing only goes to a boat in its own race that left at least a second
     expect starter.send(Server.crossings.give(id, other_race, id_of(bo))) fails e
       and e.message == "There's no such crossing."
 
-    give_crossing(fleet, "7:00.9", "Bo")
+    give_crossing(starter, race, "7:00.9", "Bo")
     _ = record_crossing(starter, race, "7:01.0")
-    give_crossing(fleet, "7:01.0", "Ann")
-    expect finishers(fleet) == ["1 Bo 7:00.9 7:01", "2 Ann 7:01.0 0:01"]
+    give_crossing(starter, race, "7:01.0", "Ann")
+    expect finishers(starter, race) == ["1 Bo 7:00.9 7:01", "2 Ann 7:01.0 0:01"]
   })
 }
 
 test "of two starters who use the same crossing or boat at once, one succeeds and one is told why" {
   play(() => {
-    fleet = bunch()
-    race = copy fleet.race
-    starters = [copy fleet.starter, invited("sam", :starter).0]
-    (rivals, cy_id) = ([id_of(fleet.ann), id_of(fleet.bo)], id_of(fleet.cy))
-    press_at(fleet, ["24:40.0", "24:40.0", "24:45.0"])
-    ids = fleet.ann.send(Server.sheets.one(race)).results.unnamed.map(it => copy it.id)
+    Fleet { race, starter, ann, bo, cy } = bunch()
+    starters = [copy starter, invited("sam", :starter).0]
+    (rivals, cy_id) = ([id_of(ann), id_of(bo)], id_of(cy))
+    press_at(starter, race, ["24:40.0", "24:40.0", "24:45.0"])
+    ids = ann.send(Server.sheets.one(race)).results.unnamed.map(it => copy it.id)
     simulate(only: [], () => {
       same_crossing = tasks.map_index(
         2,
@@ -197,8 +195,8 @@ test "of two starters who use the same crossing or boat at once, one succeeds an
       won = same_crossing.find_where(it => it.status() == 200) else panic("both were refused")
       name = ["Ann", "Bo"][won]
       expect same_crossing[1 - won].body.contains("That crossing was already given to {name}.")
-      expect finishers(fleet) == [Text(["1 Ann 24:40.0 17:40", "1 Bo 24:40.0 24:40"][won])]
-      expect waiting(fleet) == ["24:40.0", "24:45.0"]
+      expect finishers(starter, race) == [Text(["1 Ann 24:40.0 17:40", "1 Bo 24:40.0 24:40"][won])]
+      expect waiting(starter, race) == ["24:40.0", "24:45.0"]
 
       same_boat = tasks.map_index(
         2,
@@ -206,34 +204,34 @@ test "of two starters who use the same crossing or boat at once, one succeeds an
       )
       first = same_boat.find_where(it => it.status() == 200) else panic("both were refused")
       expect same_boat[1 - first].body.contains("That boat already has a result.")
-      expect line_of(fleet.cy, race, "Cy").outcome?.finish() == [14_800, 14_850][first]
-      expect waiting(fleet) == [Text(["24:45.0", "24:40.0"][first])]
+      expect line_of(cy, race, "Cy").outcome?.finish() == [14_800, 14_850][first]
+      expect waiting(starter, race) == [Text(["24:45.0", "24:40.0"][first])]
     })
   })
 }
 
 // ## Putting it right
 
-fn wins(fleet: Fleet) -> List<Text> {
-  fleet.ann.send(Server.paddlers.everyone()).filter(it => it.wins > 0).map(it => copy it.name)
+fn wins(reader: TestClient) -> List<Text> {
+  reader.send(Server.paddlers.everyone()).filter(it => it.wins > 0).map(it => copy it.name)
 }
 
 test "a swap changes the winner, taking a name off leaves none, and no published start moves" {
   play(() => {
-    fleet = named_bunch()
-    Fleet { race, starter, ann, bo, .. } = copy fleet
+    Fleet { race, starter, ann, bo, .. } = named_bunch()
     later = scheduled(starter, "Later", 7)
     for paddler in [copy ann, copy bo] { paddler.send(Server.entries.sign_up(later, :kayak, none)) }
     publish_list(starter, later)
 
     swap_finishes(starter, race, "Ann", "Bo")
-    expect finishers(fleet) == ["1 Bo 24:40.0 24:40", "2 Ann 24:40.6 17:41", "3 Cy 24:43.2 19:43"]
-    expect wins(fleet) == ["Bo"] and waiting(fleet).is_empty()
+    expect finishers(starter, race)
+      == ["1 Bo 24:40.0 24:40", "2 Ann 24:40.6 17:41", "3 Cy 24:43.2 19:43"]
+    expect wins(ann) == ["Bo"] and waiting(starter, race).is_empty()
 
     unname_finish(starter, race, "Bo")
-    expect finishers(fleet) == ["2 Ann 24:40.6 17:41", "3 Cy 24:43.2 19:43"]
-    expect waiting(fleet) == ["24:40.0"] and line_of(bo, race, "Bo").outcome is none
-    expect times_of(bo).is_empty() and wins(fleet).is_empty()
+    expect finishers(starter, race) == ["2 Ann 24:40.6 17:41", "3 Cy 24:43.2 19:43"]
+    expect waiting(starter, race) == ["24:40.0"] and line_of(bo, race, "Bo").outcome is none
+    expect times_of(bo).is_empty() and wins(ann).is_empty()
     expect ann.send(Server.paddlers.profile(id_of(ann))).outings.map(it => it.place) == [2]
     expect starts(ann, later) == ["Bo 0", "Ann 420"]
   })
@@ -241,32 +239,31 @@ test "a swap changes the winner, taking a name off leaves none, and no published
 
 test "the name comes off a finish however it was entered, but removing one makes no crossing" {
   play(() => {
-    fleet = bunch()
-    Fleet { race, starter, ann, .. } = copy fleet
-    press_at(fleet, ["24:42"])
+    Fleet { race, starter, ann, .. } = bunch()
+    press_at(starter, race, ["24:42"])
     zero = ann.send(Server.sheets.one(race)).clock_zero else never
     starter.send(Server.race_clock.tap(id_of(ann), race, zero, reading("24:40")))
     enter_finish(starter, race, "Bo", "24:41")
-    give_crossing(fleet, "24:42", "Cy")
+    give_crossing(starter, race, "24:42", "Cy")
     enter_finish(starter, race, "Cy", "24:43")
-    expect waiting(fleet).is_empty()
+    expect waiting(starter, race).is_empty()
     for name in ["Ann", "Bo", "Cy"] { unname_finish(starter, race, name) }
-    expect waiting(fleet) == ["24:40.0", "24:41.0", "24:43.0"] and finishers(fleet).is_empty()
+    expect waiting(starter, race) == ["24:40.0", "24:41.0", "24:43.0"]
+      and finishers(starter, race).is_empty()
 
-    give_crossing(fleet, "24:40", "Cy")
+    give_crossing(starter, race, "24:40", "Cy")
     mark_boat(starter, race, "Cy", :did_not_finish)
     expect unname_finish(starter, race, "Cy") fails e and e.message == "That boat has no finish."
-    expect waiting(fleet) == ["24:41.0", "24:43.0"]
+    expect waiting(starter, race) == ["24:41.0", "24:43.0"]
   })
 }
 
 test "a swap that would finish a boat within a second of its start changes neither" {
   play(() => {
-    fleet = bunch()
-    Fleet { race, starter, .. } = copy fleet
-    press_at(fleet, ["7:00.9", "7:01.0"])
-    give_crossing(fleet, "7:00.9", "Bo")
-    give_crossing(fleet, "7:01.0", "Ann")
+    Fleet { race, starter, .. } = bunch()
+    press_at(starter, race, ["7:00.9", "7:01.0"])
+    give_crossing(starter, race, "7:00.9", "Bo")
+    give_crossing(starter, race, "7:01.0", "Ann")
     for (first, second, reason) in [
       ("Ann", "Bo", "Ann left at 7:00, so can't have finished at 7:00.9."),
       ("Bo", "Ann", "Ann left at 7:00, so can't have finished at 7:00.9."),
@@ -274,15 +271,14 @@ test "a swap that would finish a boat within a second of its start changes neith
       ("Bo", "Bo", "Choose another boat to swap with."),
     ] {
       expect swap_finishes(starter, race, first, second) fails e and e.message == reason
-      expect finishers(fleet) == ["1 Bo 7:00.9 7:01", "2 Ann 7:01.0 0:01"]
+      expect finishers(starter, race) == ["1 Bo 7:00.9 7:01", "2 Ann 7:01.0 0:01"]
     }
   })
 }
 
 test "of several starters who put the same finish right at once, just one changes anything" {
   play(() => {
-    fleet = named_bunch()
-    Fleet { race, starter, ann, bo, .. } = copy fleet
+    Fleet { race, starter, ann, bo, .. } = named_bunch()
     (ann_id, bo_id) = (id_of(ann), id_of(bo))
     seen: (Outcome?, Outcome?) = (:finished(14_800), :finished(14_806))
     simulate(only: [], () => {
@@ -294,9 +290,11 @@ test "of several starters who put the same finish right at once, just one change
 
       expect replies.count(it => it.status() == 200) == 1
       if replies[..2].any(it => it.status() == 200) {
-        expect waiting(fleet).is_empty() and finishers(fleet)[0] == "1 Bo 24:40.0 24:40"
+        expect waiting(starter, race).is_empty()
+          and finishers(starter, race)[0] == "1 Bo 24:40.0 24:40"
       } else {
-        expect waiting(fleet) == ["24:40.6"] and finishers(fleet)[0] == "1 Ann 24:40.0 17:40"
+        expect waiting(starter, race) == ["24:40.6"]
+          and finishers(starter, race)[0] == "1 Ann 24:40.0 17:40"
       }
     })
   })
@@ -304,8 +302,7 @@ test "of several starters who put the same finish right at once, just one change
 
 test "a resident can't record, name or put right anything, and a visitor sees none of it" {
   play(() => {
-    fleet = bunch()
-    Fleet { race, starter, ann, .. } = copy fleet
+    Fleet { race, starter, ann, .. } = bunch()
     id = record_crossing(starter, race, "24:40")
     enter_finish(starter, race, "Bo", "24:41")
     enter_finish(starter, race, "Cy", "24:42")
@@ -319,7 +316,7 @@ test "a resident can't record, name or put right anything, and a visitor sees no
     expect unname_finish(ann, race, "Bo") fails e and e.kind is :forbidden
     expect swap_finishes(ann, race, "Bo", "Cy") fails e and e.kind is :forbidden
     expect anonymous().send(Server.sheets.one(race)) fails e and e.kind is :signed_out
-    expect waiting(fleet) == ["24:40.0"]
-    expect finishers(fleet) == ["2 Bo 24:41.0 24:41", "3 Cy 24:42.0 19:42"]
+    expect waiting(starter, race) == ["24:40.0"]
+    expect finishers(starter, race) == ["2 Bo 24:41.0 24:41", "3 Cy 24:42.0 19:42"]
   })
 }

@@ -1,19 +1,19 @@
 // The starter watches the water while pressing "Boat across", so a near miss mustn't leave the
 // desk.
 import test_tabs { BrowserTab, css }
-import server/scenarios { becomes_true, move_clock, wait }
+import server/scenarios { TestClient, becomes_true, move_clock, wait }
 import ./main { play }
-import ./helpers/fleets { Fleet, twelve_boats }
+import ./helpers/fleets { twelve_boats }
 import ./helpers/readouts { finishers, waiting }
 import ./helpers/screens { across, desk_on_a_phone, finger_down_at }
 import ./helpers/steps { started }
 
 with scenarios, test_tabs
 
-fn running_desk() -> (Fleet, BrowserTab) {
-  fleet = twelve_boats()
-  move_clock(started(fleet.starter, fleet.race) + 20m - Clock.now())
-  (fleet, desk_on_a_phone(fleet))
+fn running_desk() -> (TestClient, Text, BrowserTab) {
+  (starter, race) = twelve_boats()
+  move_clock(started(starter, race) + 20m - Clock.now())
+  (copy starter, copy race, desk_on_a_phone(starter, race))
 }
 
 fn touch_at(desk: BrowserTab, x: F64, y: F64) {
@@ -27,7 +27,7 @@ test "touches just under the button leave the desk open, and the next press coun
   set_time_limit(3m)
   situation = each(Situation.all)
   play(() => {
-    (fleet, desk) = running_desk()
+    (starter, race, desk) = running_desk()
     desk.tap(across)
     if situation is :offline { desk.set_network(:offline) }
     if situation is :naming { desk.tap("Name them") }
@@ -38,15 +38,15 @@ test "touches just under the button leave the desk open, and the next press coun
       for x in [20.0, width / 2.0, width - 20.0] {
         touch_at(desk, x, button.y + button.height + under)
         wait(600ms)
-        expect desk.address() == "/races/{fleet.race}/desk"
+        expect desk.address() == "/races/{race}/desk"
         desk.tap(across)
       }
     }
 
     desk.set_network(:ok)
-    expect becomes_true(20s, () => waiting(fleet).size == 10)
+    expect becomes_true(20s, () => waiting(starter, race).size == 10)
     desk.click("Back to the race")
-    expect desk.address() == "/races/{fleet.race}" and desk.is_visible("Paddlers")
+    expect desk.address() == "/races/{race}" and desk.is_visible("Paddlers")
   })
 }
 
@@ -55,7 +55,7 @@ test "in any window, no touch below or beside the button leaves the desk or fini
   (width, height) =
     each((320, 568), (390, 664), (667, 331), (768, 1_024), (769, 331), (844, 390), (1_280, 800))
   play(() => {
-    (fleet, desk) = running_desk()
+    (starter, race, desk) = running_desk()
     desk.resize(width, height)
     for scroll in [0.0, 150.0] {
       desk.scroll_by(css("html"), 0.0, scroll)
@@ -65,13 +65,13 @@ test "in any window, no touch below or beside the button leaves the desk or fini
       while y > button.y {
         for column in 0..5 {
           touch_at(desk, 1.0 + F64(column * (width - 2)) / 4.0, y)
-          expect desk.address() == "/races/{fleet.race}/desk"
+          expect desk.address() == "/races/{race}/desk"
         }
 
         y -= 20.0
       }
     }
 
-    expect finishers(fleet).is_empty()
+    expect finishers(starter, race).is_empty()
   })
 }

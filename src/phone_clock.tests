@@ -1,26 +1,26 @@
 // A phone corrects its own clock when it likes, and that mustn't change a reading on the desk.
 import random
 import test_tabs { BrowserTab, css }
-import server/scenarios { becomes_true, move_clock, wait }
+import server/scenarios { TestClient, becomes_true, move_clock, wait }
 import ../share/timing { clock }
 import ./sheets
 import ./helpers/clocks { jump_by, play_apart, server_time, sleep_for }
-import ./helpers/fleets { Fleet, Pair, dozen, published_pair, twelve_boats }
+import ./helpers/fleets { Pair, dozen, published_pair, twelve_boats }
 import ./helpers/readouts { finishers, waiting }
 import ./helpers/screens { desk_on_a_phone }
 import ./helpers/steps { reading, started }
 
 with scenarios, test_tabs
 
-data Trial { fleet: Fleet, zero: Moment, desk: BrowserTab }
+data Trial { starter: TestClient, race: Text, zero: Moment, desk: BrowserTab }
 
 // Opens the desk at this reading, on a phone whose clock is ahead by `error`.
 fn Trial.new(reading: Duration, error: Duration) -> Trial {
-  fleet = twelve_boats()
-  zero = started(fleet.starter, fleet.race)
+  (starter, race) = twelve_boats()
+  zero = started(starter, race)
   move_clock(zero + reading - Clock.now())
   jump_by(error)
-  Trial { fleet, zero, desk: desk_on_a_phone(fleet) }
+  Trial { starter, race, zero, desk: desk_on_a_phone(starter, race) }
 }
 
 // What the race clock reads by the server's.
@@ -38,7 +38,7 @@ test "a slow phone that puts its clock right between two taps changes no reading
   error = each(60s, 3s)
   play_apart(() => {
     trial = Trial(19m + 48s, -error)
-    Trial { fleet, desk, .. } = copy trial
+    Trial { starter, race, desk, .. } = copy trial
     trial.wait_until(19m + 50s)
     desk.tap("Finish Ann")
     jump_by(error)
@@ -58,8 +58,8 @@ test "a slow phone that puts its clock right between two taps changes no reading
     desk.reload()
     trial.wait_until(20m + 40s)
     desk.click("Finish Di")
-    expect waiting(fleet) == ["19:53.0"]
-    expect finishers(fleet)
+    expect waiting(starter, race) == ["19:53.0"]
+    expect finishers(starter, race)
       == ["1 Ann 19:50.0 19:50", "2 Bo 19:52.0 19:52", "4 Cy 20:35.0 20:35", "5 Di 20:40.0 20:40"]
   })
 }
@@ -73,8 +73,8 @@ test "a fast phone that puts its clock right while it's offline saves the right 
     trial.wait_until(19m + 50s)
     trial.desk.tap("Finish Ann")
     trial.desk.set_network(:ok)
-    expect becomes_true(10s, () => not finishers(trial.fleet).is_empty())
-    expect finishers(trial.fleet) == ["1 Ann 19:50.0 19:50"]
+    expect becomes_true(10s, () => not finishers(trial.starter, trial.race).is_empty())
+    expect finishers(trial.starter, trial.race) == ["1 Ann 19:50.0 19:50"]
   })
 }
 
@@ -107,7 +107,7 @@ test "once it has the server's time, the desk is right after a sleep that it cou
     if not is_unnoticed { trial.desk.show() }
     trial.wait_until(19m + 2s)
     trial.desk.tap("Finish Ann")
-    expect finishers(trial.fleet) == ["1 Ann 19:02.0 19:02"]
+    expect finishers(trial.starter, trial.race) == ["1 Ann 19:02.0 19:02"]
   })
 }
 
@@ -187,7 +187,7 @@ test "whatever the phone's clock and connection do, each reading is the server's
   rounds = List.filled_by(6, _ => List.filled_by(1 + rng.below(3), _ => any_event(edit rng)))
   play_apart(() => {
     trial = Trial(1m, error)
-    Trial { fleet, desk, .. } = copy trial
+    Trial { starter, race, desk, .. } = copy trial
     var taps = List<Int>(), presses = List<Int>()
     for boat, events in rounds {
       for event in events { trial.undergo(event) }
@@ -208,7 +208,7 @@ test "whatever the phone's clock and connection do, each reading is the server's
       if desk.is_visible(button) { desk.click(button) }
     }
 
-    results = fleet.starter.send(Server.sheets.one(fleet.race)).results
+    results = starter.send(Server.sheets.one(race)).results
     expect results.finishers.map(it => Int(it.finish)) == taps
     expect results.unnamed.map(it => Int(it.finish)) == presses
   })

@@ -1,7 +1,7 @@
 // "Boat across" on the starter's desk. Each press has to count once, at the reading that it had.
 import test_server { NetworkMode, every_time }
 import test_tabs { BoundingBox, BrowserTab, css }
-import server/scenarios { becomes_true, move_clock, wait }
+import server/scenarios { TestClient, becomes_true, move_clock, wait }
 import ../share/timing { CourseTime }
 import ./account { UserName }
 import ./main { play }
@@ -20,7 +20,9 @@ import ./helpers/users { signed_in }
 with scenarios, test_tabs
 
 // The readings that wait, without their tenths, since a finger takes time to land.
-fn seconds_waiting(fleet: Fleet) -> List<Text> { waiting(fleet).map(it => Text(it.cut('.').0)) }
+fn seconds_waiting(reader: TestClient, race_id: Str) -> List<Text> {
+  waiting(reader, race_id).map(it => Text(it.cut('.').0))
+}
 
 test "three presses are three crossings, which a resident sees with no names" {
   play(() => {
@@ -42,59 +44,59 @@ test "three presses are three crossings, which a resident sees with no names" {
 
 test "the button comes with the clock, opens at 0:01, and a crossing stops a reset" {
   play(() => {
-    fleet = sprint()
-    desk = fleet.starter.open_tab("/races/{fleet.race}/desk")
+    Fleet { race, starter, .. } = sprint()
+    desk = starter.open_tab("/races/{race}/desk")
     expect not desk.is_visible(across)
-    zero = started(fleet.starter, fleet.race)
+    zero = started(starter, race)
     wait_until(zero + 850ms)
     expect desk.is_disabled(across) and desk.is_enabled("Reset the clock")
     wait_until(zero + 1_250ms)
     desk.click(across)
-    expect waiting(fleet) == ["0:01.2"] and desk.is_disabled("Reset the clock")
+    expect waiting(starter, race) == ["0:01.2"] and desk.is_disabled("Reset the clock")
   })
 }
 
 test "after ten hours the clock runs out, and a finish can only be typed" {
   play(() => {
-    fleet = sprint()
-    zero = started(fleet.starter, fleet.race)
+    Fleet { race, starter, .. } = sprint()
+    zero = started(starter, race)
     move_clock(zero + 10h - 3s - Clock.now())
-    desk = fleet.starter.open_tab("/races/{fleet.race}/desk")
+    desk = starter.open_tab("/races/{race}/desk")
     wait_until(zero + 10h - 950ms)
     desk.click(across)
-    expect waiting(fleet) == ["9:59:59.0"]
+    expect waiting(starter, race) == ["9:59:59.0"]
 
     wait_until(zero + 10h + 1s)
     expect desk.is_visible("The clock has run out. Any finish that's missing can be typed in.")
     expect desk.is_disabled(across)
     desk.tap("Finish Bo")
     wait(1s)
-    expect finishers(fleet).is_empty() and desk.count(css(".unsaved-taps")) == 0
+    expect finishers(starter, race).is_empty() and desk.count(css(".unsaved-taps")) == 0
     desk.type("Bo's finish", "0:41")
     desk.click("Save Bo's finish")
-    expect finishers(fleet) == ["1 Bo 0:41.0 0:41"]
+    expect finishers(starter, race) == ["1 Bo 0:41.0 0:41"]
   })
 }
 
 test "two presses in one tenth are two crossings, and a finger, a mouse and a key each count once" {
   play(() => {
-    fleet = sprint()
-    desk = desk_at_the_finish(fleet)
+    Fleet { race, starter, .. } = sprint()
+    desk = desk_at_the_finish(starter, race)
     desk.double_click(across)
-    expect waiting(fleet) == ["0:25.0", "0:25.0"]
+    expect waiting(starter, race) == ["0:25.0", "0:25.0"]
     desk.tap(across)
     desk.tap(across)
     desk.press_in(across, "enter")
     desk.click(across)
     wait(1s)
-    expect waiting(fleet).size == 6
+    expect waiting(starter, race).size == 6
   })
 }
 
 test "each finger on the button is timed as it lands, and one that scrolls doesn't count" {
   play(() => {
-    fleet = sprint()
-    desk = desk_at_the_finish(fleet)
+    Fleet { race, starter, .. } = sprint()
+    desk = desk_at_the_finish(starter, race)
     desk.finger_down(across, 20.0, 20.0, 1)
     wait(1s)
     desk.finger_down(across, 90.0, 20.0, 2)
@@ -103,50 +105,52 @@ test "each finger on the button is timed as it lands, and one that scrolls doesn
     desk.finger_down(across, 20.0, 20.0, 1)
     desk.cancel_touch()
     wait(1s)
-    expect seconds_waiting(fleet) == ["0:25", "0:26"]
+    expect seconds_waiting(starter, race) == ["0:25", "0:26"]
   })
 }
 
 test "a finger that lands just before 0:01 is no press, but times a boat as it lifts" {
   button = each(across, "Finish Bo")
   play(() => {
-    fleet = sprint()
-    zero = started(fleet.starter, fleet.race)
-    desk = desk_on_a_phone(fleet)
+    Fleet { race, starter, .. } = sprint()
+    zero = started(starter, race)
+    desk = desk_on_a_phone(starter, race)
     wait_until(zero + 850ms)
     spot = desk.bounding_box(button)
     finger_down_at(desk, spot.x + 20.0, spot.y + 20.0)
     wait(300ms)
     desk.finger_up()
     wait(1s)
-    expect waiting(fleet).is_empty()
-    expect finishers(fleet).join("") == if button == across { "" } else { "1 Bo 0:01.1 0:01" }
+    expect waiting(starter, race).is_empty()
+    expect finishers(starter, race).join("")
+      == if button == across { "" } else { "1 Bo 0:01.1 0:01" }
   })
 }
 
 test "presses and the boats' own taps all count, however quickly they follow each other" {
   is_by_finger = each(true, false)
   play(() => {
-    fleet = sprint()
-    desk = desk_at_the_finish(fleet)
+    Fleet { race, starter, .. } = sprint()
+    desk = desk_at_the_finish(starter, race)
     for button in ["Finish Bo", across, "Finish Ann", across, across] {
       if is_by_finger { desk.tap(button) } else { desk.click(button) }
     }
 
     wait(1s)
-    expect finishers(fleet).size == 2 and waiting(fleet).size == 3
+    expect finishers(starter, race).size == 2 and waiting(starter, race).size == 3
   })
 }
 
 test "a press comes after an earlier tap, though the phone's clock is put back between them" {
   play(() => {
-    fleet = sprint()
-    desk = desk_at_the_finish(fleet)
+    Fleet { race, starter, .. } = sprint()
+    desk = desk_at_the_finish(starter, race)
     desk.click("Finish Bo")
     move_clock(-3s)
     wait(1s)
     desk.click(across)
-    expect finishers(fleet) == ["1 Bo 0:25.0 0:25"] and seconds_waiting(fleet) == ["0:26"]
+    expect finishers(starter, race) == ["1 Bo 0:25.0 0:25"]
+      and seconds_waiting(starter, race) == ["0:26"]
   })
 }
 
@@ -156,8 +160,8 @@ test "saving what's unsaved doesn't bring back a press that was named or discard
   set_time_limit(2m)
   (is_named, patience) = (each(true, false), each(0s, 45s))
   play(() => {
-    fleet = sprint()
-    desk = desk_at_the_finish(fleet)
+    Fleet { race, starter, .. } = sprint()
+    desk = desk_at_the_finish(starter, race)
     desk.set_network(:lost_reply(every_time))
     desk.click(across)
     desk.set_network(:offline)
@@ -167,14 +171,19 @@ test "saving what's unsaved doesn't bring back a press that was named or discard
     }
 
     wait(patience)
-    if is_named { give_crossing(fleet, "0:25", "Ann") } else { discard_crossing(fleet, "0:25") }
+    if is_named {
+      give_crossing(starter, race, "0:25", "Ann")
+    } else {
+      discard_crossing(starter, race, "0:25")
+    }
+
     desk.reload()
     desk.set_network(:ok)
     expect becomes_true(20s, () => desk.is_visible("2 presses aren't saved"))
-    expect waiting(fleet).is_empty()
+    expect waiting(starter, race).is_empty()
     desk.click("2 not saved. See what to do")
     desk.click("Save these presses")
-    expect becomes_true(2s, () => seconds_waiting(fleet) == ["0:26", "0:27"])
+    expect becomes_true(2s, () => seconds_waiting(starter, race) == ["0:26", "0:27"])
     expect desk.count(css(".unsaved-taps")) == 0
   })
 }
@@ -184,36 +193,36 @@ test "whatever is lost and wherever the starter goes, a press is either saved or
   outage: NetworkMode = each(:offline, :lost_reply(every_time))
   exit = each(Exit.all)
   play(() => {
-    fleet = sprint()
-    first_desk = desk_at_the_finish(fleet)
+    Fleet { race, starter, .. } = sprint()
+    first_desk = desk_at_the_finish(starter, race)
     first_desk.set_network(outage)
     first_desk.click(across)
     wait(3s)
-    desk = leave_and_return(fleet, first_desk, exit)
+    desk = leave_and_return(starter, race, first_desk, exit)
     wait(15s)
-    expect desk.screen().contains("A boat crossed at 0:25.0.") == waiting(fleet).is_empty()
-    if waiting(fleet).is_empty() { desk.click("Save these presses") }
-    expect waiting(fleet) == ["0:25.0"]
+    expect desk.screen().contains("A boat crossed at 0:25.0.") == waiting(starter, race).is_empty()
+    if waiting(starter, race).is_empty() { desk.click("Save these presses") }
+    expect waiting(starter, race) == ["0:25.0"]
   })
 }
 
 test "an unsaved press is still there when the race is over, to discard or to reopen it" {
   play(() => {
-    fleet = sprint()
-    desk = desk_at_the_finish(fleet)
+    Fleet { race, starter, .. } = sprint()
+    desk = desk_at_the_finish(starter, race)
     desk.set_network(:offline)
     desk.click(across)
     wait(1s)
     desk.click(across)
     wait(40s)
-    for name in ["Ann", "Bo", "Cy"] { enter_finish(fleet.starter, fleet.race, name, "0:30") }
+    for name in ["Ann", "Bo", "Cy"] { enter_finish(starter, race, name, "0:30") }
     desk.set_network(:ok)
     desk.reload()
     expect desk.is_visible("See the results") and not desk.is_visible(across)
     desk.click("Discard the press at 0:26.0")
     desk.click("Discard it")
     desk.click("Save these presses")
-    expect waiting(fleet) == ["0:25.0"] and desk.is_visible("1 crossing to name or discard")
+    expect waiting(starter, race) == ["0:25.0"] and desk.is_visible("1 crossing to name or discard")
   })
 }
 
@@ -222,7 +231,7 @@ test "an unsaved press is still there when the race is over, to discard or to re
 fn boat_name(number: Int) -> Text { "Boat {number.zero_pad(2)}" }
 
 // All thirty leave at zero, and the clock reads 0:02.
-fn thirty_boats() -> (Fleet, BrowserTab) {
+fn thirty_boats() -> (TestClient, Text, BrowserTab) {
   starter = signed_in("admin")
   race = scheduled(starter)
   for number in 0..30 {
@@ -235,7 +244,7 @@ fn thirty_boats() -> (Fleet, BrowserTab) {
   desk = starter.open_tab("/races/{race}/desk")
   desk.resize(390, 844)
   wait(300ms)
-  (Fleet { race, ann: starter, bo: starter, cy: starter, starter }, desk)
+  (starter, race, desk)
 }
 
 fn shows_across_whole(desk: BrowserTab, width: F64, height: F64) -> Bool {
@@ -265,21 +274,21 @@ fn scroll_and_tap(desk: BrowserTab, boat: Str) {
 test "among thirty boats the button stays in one place, and each boat's own can be tapped" {
   set_time_limit(3m)
   play(() => {
-    (fleet, desk) = thirty_boats()
+    (starter, race, desk) = thirty_boats()
     spot = desk.bounding_box(across)
     for number in 0..30 {
       expect shows_across_whole(desk, 390.0, 844.0) and desk.bounding_box(across) == spot
       scroll_and_tap(desk, "Finish {boat_name(number)}")
     }
 
-    expect finishers(fleet).size == 30 and waiting(fleet).is_empty()
+    expect finishers(starter, race).size == 30 and waiting(starter, race).is_empty()
   })
 }
 
 test "ten presses move no button, and ten taps name them in order, with a press in between" {
   set_time_limit(3m)
   play(() => {
-    (fleet, desk) = thirty_boats()
+    (starter, race, desk) = thirty_boats()
     (spot, timing_spots) = (desk.bounding_box(across), buttons(desk))
     for _ in 0..10 {
       desk.tap(across)
@@ -287,7 +296,7 @@ test "ten presses move no button, and ten taps name them in order, with a press 
       expect buttons(desk) == timing_spots
     }
 
-    readings = waiting(fleet)
+    readings = waiting(starter, race)
     desk.tap("Name them")
     expect not desk.is_visible("Finish {boat_name(0)}")
     order = [29, 0, 17, 3, 28, 11, 4, 22, 1, 9].map(it => boat_name(it))
@@ -302,8 +311,11 @@ test "ten presses move no button, and ten taps name them in order, with a press 
       scroll_and_tap(desk, "Give {readings[i]} to {name}")
     }
 
-    expect finishers(fleet).size == 10 and waiting(fleet).size == 1
-    for i, line in finishers(fleet) { expect line.starts_with("{i + 1} {order[i]} {readings[i]} ") }
+    expect finishers(starter, race).size == 10 and waiting(starter, race).size == 1
+    for i, line in finishers(starter, race) {
+      expect line.starts_with("{i + 1} {order[i]} {readings[i]} ")
+    }
+
     desk.tap("Back to the clock")
     expect buttons(desk).has(spot) and desk.is_enabled("Finish {boat_name(2)}")
   })
@@ -313,8 +325,8 @@ test "in an outage, presses move no button, and no message covers the button" {
   set_time_limit(3m)
   (width, height) = each((390, 844), (320, 568), (660, 844), (1_200, 800))
   play(() => {
-    fleet = sprint()
-    desk = desk_at_the_finish(fleet)
+    Fleet { race, starter, .. } = sprint()
+    desk = desk_at_the_finish(starter, race)
     desk.resize(width, height)
     desk.click(across)
     spots = buttons(desk)

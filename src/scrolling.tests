@@ -22,16 +22,16 @@ fn glide(desk: BrowserTab) {
 
 test "a finger that stops the boats from gliding gives none a finish, and the real taps count" {
   play(() => {
-    fleet = twelve_boats()
-    zero = started(fleet.starter, fleet.race)
+    (starter, race) = twelve_boats()
+    zero = started(starter, race)
     move_clock(zero + 5m - Clock.now())
-    desk = desk_on_a_phone(fleet)
+    desk = desk_on_a_phone(starter, race)
     glide(desk)
     desk.finger_down("Finish Ed", 20.0, 20.0)
     wait(100ms)
     desk.finger_up()
     wait(1s)
-    expect finishers(fleet).is_empty() and desk.count(css(".unsaved-taps")) == 0
+    expect finishers(starter, race).is_empty() and desk.count(css(".unsaved-taps")) == 0
 
     sleep_for(desk, 14m + 50s)
     wait_until(zero + 20m - 450ms)
@@ -40,23 +40,23 @@ test "a finger that stops the boats from gliding gives none a finish, and the re
     desk.tap("Finish Ann")
     wait_until(zero + 20m + 3_550ms)
     desk.tap("Finish Ed")
-    expect finishers(fleet) == ["1 Ann 20:00.0 20:00", "2 Ed 20:03.5 20:04"]
+    expect finishers(starter, race) == ["1 Ann 20:00.0 20:00", "2 Ed 20:03.5 20:04"]
   })
 }
 
 test "a swipe over a boat isn't a finish, but a small slip is, and a press counts in a glide" {
   play(() => {
-    fleet = twelve_boats()
-    zero = started(fleet.starter, fleet.race)
+    (starter, race) = twelve_boats()
+    zero = started(starter, race)
     move_clock(zero + 19m + 55s - Clock.now())
-    desk = desk_on_a_phone(fleet)
+    desk = desk_on_a_phone(starter, race)
     swipes: List<List<F64>> = [[260.0], [80.0, 20.0]]
     for stops in swipes {
       desk.finger_down("Finish Cy", 20.0, 20.0)
       for x in stops { desk.finger_move("Finish Cy", x, 20.0) }
       desk.finger_up()
       wait(1s)
-      expect finishers(fleet).is_empty()
+      expect finishers(starter, race).is_empty()
     }
 
     wait_until(zero + 20m + 1_050ms)
@@ -64,28 +64,28 @@ test "a swipe over a boat isn't a finish, but a small slip is, and a press count
     desk.finger_move("Finish Cy", 25.0, 20.0)
     wait(400ms)
     desk.finger_up()
-    expect finishers(fleet) == ["1 Cy 20:01.0 20:01"]
+    expect finishers(starter, race) == ["1 Cy 20:01.0 20:01"]
 
     wait_until(zero + 20m + 4_950ms)
     glide(desk)
     desk.tap("Boat across")
-    expect waiting(fleet) == ["20:05.0"]
+    expect waiting(starter, race) == ["20:05.0"]
   })
 }
 
 test "a slide counts on Boat across but not on a boat, and a mouse or a key counts after a scroll" {
   play(() => {
-    fleet = twelve_boats()
-    zero = started(fleet.starter, fleet.race)
+    (starter, race) = twelve_boats()
+    zero = started(starter, race)
     move_clock(zero + 19m + 55s - Clock.now())
-    desk = desk_on_a_phone(fleet)
+    desk = desk_on_a_phone(starter, race)
     wait_until(zero + 20m + 50ms)
     for button in ["Boat across", "Finish Cy"] {
       desk.finger_down(button, 20.0, 20.0)
       desk.finger_move(button, 80.0, 20.0)
       desk.finger_up()
       wait(1s)
-      expect waiting(fleet) == ["20:00.0"] and finishers(fleet).is_empty()
+      expect waiting(starter, race) == ["20:00.0"] and finishers(starter, race).is_empty()
     }
 
     wait_until(zero + 20m + 4_950ms)
@@ -96,7 +96,7 @@ test "a slide counts on Boat across but not on a boat, and a mouse or a key coun
     desk.scroll_by(css("html"), 0.0, 20.0)
     wait_until(zero + 20m + 7_050ms)
     desk.press_in("Finish Bo", "enter")
-    expect finishers(fleet) == ["2 Ann 20:05.0 20:05", "3 Bo 20:07.0 20:07"]
+    expect finishers(starter, race) == ["2 Ann 20:05.0 20:05", "3 Bo 20:07.0 20:07"]
   })
 }
 
@@ -143,20 +143,20 @@ test "a boat is timed or named by just those touches that land on a still page, 
   var rng = random.new(u64(seed))
   touches = List.filled_by(12, _ => any_touch(edit rng))
   play(() => {
-    fleet = twelve_boats()
-    zero = started(fleet.starter, fleet.race)
+    (starter, race) = twelve_boats()
+    zero = started(starter, race)
     move_clock(zero + 20m - Clock.now())
-    desk = desk_on_a_phone(fleet)
+    desk = desk_on_a_phone(starter, race)
     for touch in touches {
-      if is_naming and waiting(fleet).is_empty() {
-        _ = record_crossing(fleet.starter, fleet.race, "19:00")
+      if is_naming and waiting(starter, race).is_empty() {
+        _ = record_crossing(starter, race, "19:00")
         desk.click("Name the crossing at 19:00.0")
       }
 
       landed_at = touch.make(desk, if is_naming { "Give 19:00.0 to Ed" } else { "Finish Ed" })
-      finish = line_of(fleet.starter, fleet.race, "Ed").outcome?.finish()
+      finish = line_of(starter, race, "Ed").outcome?.finish()
       if not touch.is_a_tap() {
-        expect finishers(fleet).is_empty() and desk.count(css(".unsaved-taps")) == 0
+        expect finishers(starter, race).is_empty() and desk.count(css(".unsaved-taps")) == 0
       } else if not is_naming {
         expect finish == (landed_at - zero).ms() / 100
       } else if touch.stops.all(((x, _)) => x.abs() <= 8.0) {
@@ -165,7 +165,7 @@ test "a boat is timed or named by just those touches that land on a still page, 
       }
 
       if finish is not none {
-        mark_boat(fleet.starter, fleet.race, "Ed", none)
+        mark_boat(starter, race, "Ed", none)
         wait(1s)
       }
     }

@@ -2,7 +2,7 @@
 // has to count, and in the order that it was made.
 import test_server { NetworkMode, every_time }
 import test_tabs { BoundingBox, BrowserTab, css }
-import server/scenarios { becomes_true, move_clock, wait }
+import server/scenarios { TestClient, becomes_true, move_clock, wait }
 import ./main { play }
 import ./sheets
 import ./walk_ups
@@ -16,14 +16,14 @@ import ./helpers/users { id_of, rename }
 with scenarios, test_tabs
 
 // Each saved finish with its place, as in "1 Bo".
-fn places(fleet: Fleet) -> List<Text> {
-  results = fleet.starter.send(Server.sheets.one(fleet.race)).results
+fn places(reader: TestClient, race_id: Str) -> List<Text> {
+  results = reader.send(Server.sheets.one(race_id)).results
   results.finishers.map(it => "{it.place} {it.paddler}")
 }
 
 // Each saved finish without its tenths, as in "Bo 25", earliest first.
-fn whole_seconds(fleet: Fleet) -> List<Text> {
-  results = fleet.starter.send(Server.sheets.one(fleet.race)).results
+fn whole_seconds(reader: TestClient, race_id: Str) -> List<Text> {
+  results = reader.send(Server.sheets.one(race_id)).results
   results.finishers.map(it => "{it.paddler} {it.finish / 10}")
 }
 
@@ -35,8 +35,8 @@ fn touch(desk: BrowserTab, name: Str, finger: Int) {
 
 test "two boats that are tapped with two thumbs both get their finish" {
   play(() => {
-    fleet = sprint()
-    desk = desk_at_the_finish(fleet)
+    Fleet { race, starter, .. } = sprint()
+    desk = desk_at_the_finish(starter, race)
     touch(desk, "Cy", 1)
     wait(200ms)
     touch(desk, "Bo", 2)
@@ -44,7 +44,7 @@ test "two boats that are tapped with two thumbs both get their finish" {
     desk.finger_up(2)
     wait(1s)
     desk.tap("Finish Ann")
-    expect places(fleet) == ["1 Cy", "2 Bo", "3 Ann"]
+    expect places(starter, race) == ["1 Cy", "2 Bo", "3 Ann"]
   })
 }
 
@@ -69,25 +69,25 @@ test "however the phone is held, each boat is timed as its button is touched" {
   set_time_limit(3m)
   grip = each(Grip.all)
   play(() => {
-    fleet = sprint()
-    desk = desk_at_the_finish(fleet)
+    Fleet { race, starter, .. } = sprint()
+    desk = desk_at_the_finish(starter, race)
     press_cy_then_bo(desk, grip)
     wait(1s)
-    expect whole_seconds(fleet) == ["Cy 25", "Bo 26"]
+    expect whole_seconds(starter, race) == ["Cy 25", "Bo 26"]
   })
 }
 
 test "a touch that the browser takes for scrolling isn't a finish" {
   play(() => {
-    fleet = sprint()
-    desk = desk_at_the_finish(fleet)
+    Fleet { race, starter, .. } = sprint()
+    desk = desk_at_the_finish(starter, race)
     touch(desk, "Bo", 1)
     desk.cancel_touch()
     wait(1s)
-    expect places(fleet).is_empty()
+    expect places(starter, race).is_empty()
 
     desk.tap("Finish Bo")
-    expect whole_seconds(fleet) == ["Bo 26"]
+    expect whole_seconds(starter, race) == ["Bo 26"]
   })
 }
 
@@ -95,13 +95,13 @@ test "a touch that the browser takes for scrolling isn't a finish" {
 
 test "the boat that's tapped first wins, though the phone's clock is put back before the next" {
   play(() => {
-    fleet = sprint()
-    desk = desk_at_the_finish(fleet)
+    Fleet { race, starter, .. } = sprint()
+    desk = desk_at_the_finish(starter, race)
     desk.click("Finish Bo")
     move_clock(-3s)
     wait(1s)
     desk.click("Finish Cy")
-    expect places(fleet) == ["1 Bo", "2 Cy"]
+    expect places(starter, race) == ["1 Bo", "2 Cy"]
   })
 }
 
@@ -110,14 +110,14 @@ test "no change of the clock reorders two taps, or shortens the gap between them
   set_time_limit(3m)
   (change, gap) = (each(-1h, -3s, -500ms, 0s, 3s), each(1s, 21s))
   play(() => {
-    fleet = sprint()
-    desk = desk_at_the_finish(fleet)
+    Fleet { race, starter, .. } = sprint()
+    desk = desk_at_the_finish(starter, race)
     first_tap = Clock.monotonic()
     desk.click("Finish Bo")
     move_clock(change)
     wait(gap - (Clock.monotonic() - first_tap))
     desk.click("Finish Cy")
-    results = fleet.starter.send(Server.sheets.one(fleet.race)).results
+    results = starter.send(Server.sheets.one(race)).results
     expect results.winners == ["Bo"]
     expect results.margin == (gap + max(change, 0s)).ms() / 100
   })
@@ -127,9 +127,9 @@ test "no change of the clock reorders two taps, or shortens the gap between them
 
 test "a paddler who changes their name doesn't swap buttons with a rival" {
   play(() => {
-    fleet = sprint()
-    desk = desk_at_the_finish(fleet)
-    rename(fleet.ann, id_of(fleet.ann), "Zoe")
+    Fleet { race, starter, ann, .. } = sprint()
+    desk = desk_at_the_finish(starter, race)
+    rename(ann, id_of(ann), "Zoe")
     wait(1s)
     expect desk.texts(css(".tap strong")) == ["Bo", "Zoe", "Cy"]
   })
@@ -166,7 +166,8 @@ test "whatever happens during a race, each boat's button stays where it is on a 
 
 test "a tap that wasn't saved is still on the desk after a reload" {
   play(() => {
-    desk = desk_at_the_finish(sprint())
+    Fleet { race, starter, .. } = sprint()
+    desk = desk_at_the_finish(starter, race)
     desk.set_network(:offline)
     desk.click("Finish Bo")
     wait(3s)
@@ -181,14 +182,14 @@ test "whatever is lost and wherever the starter goes, a tap is either saved or o
   outage: NetworkMode = each(:offline, :lost_request(every_time), :lost_reply(every_time))
   (patience, exit) = (each(3s, 45s), each(Exit.all))
   play(() => {
-    fleet = sprint()
-    first_desk = desk_at_the_finish(fleet)
+    Fleet { race, starter, .. } = sprint()
+    first_desk = desk_at_the_finish(starter, race)
     first_desk.set_network(outage)
     first_desk.click("Finish Bo")
     wait(patience)
-    desk = leave_and_return(fleet, first_desk, exit)
+    desk = leave_and_return(starter, race, first_desk, exit)
     wait(15s)
-    is_saved = line_of(fleet.starter, fleet.race, "Bo").outcome == :finished(250)
+    is_saved = line_of(starter, race, "Bo").outcome == :finished(250)
     expect desk.screen().contains("You tapped Bo at 0:25.0.") != is_saved
 
     // Tapping again would give the boat a later finish than it had.
@@ -198,8 +199,8 @@ test "whatever is lost and wherever the starter goes, a tap is either saved or o
 
 test "in a long outage on a phone, no message covers a boat that's still to be tapped" {
   play(() => {
-    fleet = sprint()
-    desk = desk_at_the_finish(fleet)
+    Fleet { race, starter, .. } = sprint()
+    desk = desk_at_the_finish(starter, race)
     desk.resize(390, 600)
     desk.set_network(:offline)
     for name in ["Bo", "Ann"] { desk.click("Finish {name}") }
@@ -212,8 +213,8 @@ test "in a long outage on a phone, no message covers a boat that's still to be t
 
 test "after an outage the starter saves the taps at their own times, and discards a slip" {
   play(() => {
-    fleet = sprint()
-    desk = desk_at_the_finish(fleet)
+    Fleet { race, starter, .. } = sprint()
+    desk = desk_at_the_finish(starter, race)
     desk.set_network(:offline)
     for name in ["Cy", "Ann", "Bo"] {
       desk.click("Finish {name}")
@@ -226,22 +227,23 @@ test "after an outage the starter saves the taps at their own times, and discard
     desk.click("Discard Ann's tap")
     desk.click("Discard it")
     desk.click("Save these taps")
-    expect becomes_true(2s, () => whole_seconds(fleet) == ["Cy 25", "Bo 27"])
+    expect becomes_true(2s, () => whole_seconds(starter, race) == ["Cy 25", "Bo 27"])
     expect desk.count(css(".unsaved-taps")) == 0 and desk.is_enabled("Finish Ann")
   })
 }
 
 test "a tap that another starter's finish got ahead of is shown, and replaces nothing" {
   play(() => {
-    fleet = sprint()
-    desk = desk_at_the_finish(fleet)
+    Fleet { race, starter, .. } = sprint()
+    desk = desk_at_the_finish(starter, race)
     desk.set_network(:offline)
     desk.click("Finish Bo")
-    enter_finish(fleet.starter, fleet.race, "Bo", "0:24")
+    enter_finish(starter, race, "Bo", "0:24")
     desk.set_network(:ok)
     expect becomes_true(10s, () => desk.is_visible("That boat already has a result."))
     desk.click("Save these taps")
-    expect desk.screen().contains("You tapped Bo at 0:25.0.") and whole_seconds(fleet) == ["Bo 24"]
+    expect desk.screen().contains("You tapped Bo at 0:25.0.")
+      and whole_seconds(starter, race) == ["Bo 24"]
     desk.click("Discard Bo's tap")
     expect desk.count(css(".unsaved-taps")) == 0
   })
@@ -249,13 +251,13 @@ test "a tap that another starter's finish got ahead of is shown, and replaces no
 
 test "a tap that was saved with no reply doesn't come back when its finish is corrected" {
   play(() => {
-    fleet = sprint()
-    desk = desk_at_the_finish(fleet)
+    Fleet { race, starter, .. } = sprint()
+    desk = desk_at_the_finish(starter, race)
     desk.set_network(:lost_reply(1))
     desk.click("Finish Bo")
     desk.reload()
     wait(1s)
-    mark_boat(fleet.starter, fleet.race, "Bo", none)
+    mark_boat(starter, race, "Bo", none)
     expect becomes_true(2s, () => desk.is_enabled("Finish Bo"))
     expect desk.count(css(".unsaved-taps")) == 0
   })
@@ -263,8 +265,8 @@ test "a tap that was saved with no reply doesn't come back when its finish is co
 
 test "a phone whose storage is full still shows a tap that wasn't saved, and can save it" {
   play(() => {
-    fleet = sprint()
-    desk = desk_at_the_finish(fleet)
+    Fleet { race, starter, .. } = sprint()
+    desk = desk_at_the_finish(starter, race)
     desk.set_storage_full(true)
     desk.set_network(:offline)
     desk.press_in("Finish Bo", "enter")
@@ -272,6 +274,6 @@ test "a phone whose storage is full still shows a tap that wasn't saved, and can
     expect desk.screen().contains("You tapped Bo at 0:25.0.")
     desk.set_network(:ok)
     desk.click("Save these taps")
-    expect becomes_true(2s, () => whole_seconds(fleet) == ["Bo 25"])
+    expect becomes_true(2s, () => whole_seconds(starter, race) == ["Bo 25"])
   })
 }

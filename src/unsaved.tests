@@ -1,6 +1,6 @@
 // A tap and a press that both failed to get through. They're kept alike, but not settled alike.
 import test_tabs { BrowserTab, css }
-import server/scenarios { wait }
+import server/scenarios { TestClient, wait }
 import ./entries
 import ./main { play }
 import ./race_clock
@@ -23,8 +23,8 @@ fn listed(desk: BrowserTab) -> List<Text> {
 }
 
 // The desk is still offline when this returns it.
-fn desk_with_both_unsaved(fleet: Fleet) -> BrowserTab {
-  desk = desk_at_the_finish(fleet)
+fn desk_with_both_unsaved(starter: TestClient, race_id: Str) -> BrowserTab {
+  desk = desk_at_the_finish(starter, race_id)
   desk.set_network(:offline)
   desk.click("Finish Bo")
   wait(1s)
@@ -36,27 +36,26 @@ fn desk_with_both_unsaved(fleet: Fleet) -> BrowserTab {
 
 test "typing in the same readings settles an unsaved tap, but not an unsaved press" {
   play(() => {
-    fleet = sprint()
-    desk = desk_with_both_unsaved(fleet)
-    enter_finish(fleet.starter, fleet.race, "Bo", "0:25.0")
-    _ = record_crossing(fleet.starter, fleet.race, "0:26.0")
+    Fleet { race, starter, .. } = sprint()
+    desk = desk_with_both_unsaved(starter, race)
+    enter_finish(starter, race, "Bo", "0:25.0")
+    _ = record_crossing(starter, race, "0:26.0")
     desk.set_network(:ok)
     wait(20s)
-    expect listed(desk) == [press_row] and waiting(fleet) == ["0:26.0"]
+    expect listed(desk) == [press_row] and waiting(starter, race) == ["0:26.0"]
     desk.click("Save these presses")
-    expect waiting(fleet) == ["0:26.0", "0:26.0"] and listed(desk).is_empty()
+    expect waiting(starter, race) == ["0:26.0", "0:26.0"] and listed(desk).is_empty()
   })
 }
 
 test "a tap and a press from before a reset aren't saved, and stay on their own race's desk" {
   set_time_limit(2m)
   play(() => {
-    fleet = sprint()
-    Fleet { race, starter, bo, .. } = copy fleet
+    Fleet { race, starter, bo, .. } = sprint()
     other_race = scheduled(starter)
     bo.send(Server.entries.sign_up(other_race, :rowboat, none))
     publish_list(starter, other_race)
-    desk = desk_with_both_unsaved(fleet)
+    desk = desk_with_both_unsaved(starter, race)
     first_zero = starter.send(Server.sheets.one(race)).clock_zero else never
     starter.send(Server.race_clock.reset(race, first_zero))
     zero = started(starter, race)
@@ -67,7 +66,7 @@ test "a tap and a press from before a reset aren't saved, and stay on their own 
     desk.click("Save these taps")
     wait(1s)
     desk.click("Save these presses")
-    expect finishers(fleet).is_empty() and waiting(fleet).is_empty()
+    expect finishers(starter, race).is_empty() and waiting(starter, race).is_empty()
     expect desk.texts(css(".unsaved-taps li small"))
       == List.filled(2, Text("The clock has been reset meanwhile."))
 
@@ -81,23 +80,23 @@ test "a tap and a press from before a reset aren't saved, and stay on their own 
 // Phones hold text of this form, under these keys, so neither may change.
 test "a tap and a press that an earlier release kept are listed, and can be saved" {
   play(() => {
-    fleet = sprint()
-    zero = started(fleet.starter, fleet.race)
+    Fleet { race, starter, bo, .. } = sprint()
+    zero = started(starter, race)
     wait_until(zero + 71s)
-    phone = fleet.starter.open_tab("/account")
-    run: Text = `"race_id":"` + fleet.race + `","zero":"` + "{zero}" + `"`
-    tap: Text = run + `,"paddler_id":"` + id_of(fleet.bo) + `","tenths":250`
+    phone = starter.open_tab("/account")
+    run: Text = `"race_id":"` + race + `","zero":"` + "{zero}" + `"`
+    tap: Text = run + `,"paddler_id":"` + id_of(bo) + `","tenths":250`
     press: Text = `"id":"a80f5f16-1fd5-46f6-9efc-51389a01e1fd",` + run + `,"tenths":260`
     phone.store(:unsent, "taps", `{"all":[{` + tap + `}]}`)
     phone.store(:unsent, "presses", `{"all":[{` + press + `}]}`)
     phone.close()
 
-    desk = fleet.starter.open_tab("/races/{fleet.race}/desk")
+    desk = starter.open_tab("/races/{race}/desk")
     expect listed(desk) == [tap_row, press_row]
     desk.click("Save these taps")
     wait(1s)
     desk.click("Save these presses")
-    expect finishers(fleet) == ["1 Bo 0:25.0 0:25"] and waiting(fleet) == ["0:26.0"]
+    expect finishers(starter, race) == ["1 Bo 0:25.0 0:25"] and waiting(starter, race) == ["0:26.0"]
     expect listed(desk).is_empty()
   })
 }

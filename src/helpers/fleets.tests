@@ -56,9 +56,9 @@ pub fn bunch() -> Fleet {
 // Ann has won at 24:40.0, with Bo at 24:40.6 and Cy at 24:43.2.
 pub fn named_bunch() -> Fleet {
   fleet = bunch()
-  press_at(fleet, ["24:40.0", "24:40.6", "24:43.2"])
+  press_at(fleet.starter, fleet.race, ["24:40.0", "24:40.6", "24:43.2"])
   for (time, name) in [("24:40.6", "Bo"), ("24:40.0", "Ann"), ("24:43.2", "Cy")] {
-    give_crossing(fleet, time, name)
+    give_crossing(fleet.starter, fleet.race, time, name)
   }
 
   fleet
@@ -102,7 +102,7 @@ pub const dozen: List<Text> = [
 ]
 
 // Each is expected in 20:00, so all leave at 0:00.
-pub fn twelve_boats() -> Fleet {
+pub fn twelve_boats() -> (TestClient, Text) {
   starter = signed_in("admin")
   race = scheduled(starter)
   for name in dozen {
@@ -110,7 +110,7 @@ pub fn twelve_boats() -> Fleet {
   }
 
   publish_list(starter, race)
-  Fleet { race, starter, ann: starter, bo: starter, cy: starter }
+  (starter, race)
 }
 
 // ## With no server

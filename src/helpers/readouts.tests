@@ -5,7 +5,6 @@ import ../../share/timing { clock, clock_in_tenths }
 import ../estimates { Estimate }
 import ../paddlers
 import ../sheets { Line }
-import ./fleets { Fleet }
 
 pub fn estimate(reader: TestClient, paddler_id: Str, craft: Craft = :kayak) -> Estimate {
   copy reader.send(Server.paddlers.profile(paddler_id)).standings[Int(craft)].estimate
@@ -26,14 +25,14 @@ pub fn zero_of(reader: TestClient, race_id: Str) -> Moment {
 }
 
 // The readings that wait, earliest first.
-pub fn waiting(fleet: Fleet) -> List<Text> {
-  results = fleet.starter.send(Server.sheets.one(fleet.race)).results
+pub fn waiting(reader: TestClient, race_id: Str) -> List<Text> {
+  results = reader.send(Server.sheets.one(race_id)).results
   results.unnamed.map(it => clock_in_tenths(it.finish))
 }
 
 // Each finisher's place, name, finish and time, as in "1 Ann 24:40.0 17:40".
-pub fn finishers(fleet: Fleet) -> List<Text> {
-  results = fleet.starter.send(Server.sheets.one(fleet.race)).results
+pub fn finishers(reader: TestClient, race_id: Str) -> List<Text> {
+  results = reader.send(Server.sheets.one(race_id)).results
   results.finishers.map(
     it => "{it.place} {it.paddler} {clock_in_tenths(it.finish)} {clock(it.seconds)}"
   )

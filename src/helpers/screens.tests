@@ -1,27 +1,27 @@
 // Opening the starter's desk, and reading what a screen draws.
 import test_tabs { BrowserTab, css, open_blank_tab }
+import server/scenarios { TestClient }
 import ./clocks { wait_until }
-import ./fleets { Fleet }
 import ./steps { started }
 
 pub const across = "Boat across"
 
 // The desk of a sprint whose clock reads 0:25, so that all three boats are on the water.
-pub fn desk_at_the_finish(fleet: Fleet) -> BrowserTab {
-  zero = started(fleet.starter, fleet.race)
+pub fn desk_at_the_finish(starter: TestClient, race_id: Str) -> BrowserTab {
+  zero = started(starter, race_id)
   wait_until(zero + 23s)
-  desk = fleet.starter.open_tab("/races/{fleet.race}/desk")
+  desk = starter.open_tab("/races/{race_id}/desk")
   wait_until(zero + 25_050ms)
   desk
 }
 
 // The desk, on a touch screen of 390 by 664 pixels.
-pub fn desk_on_a_phone(fleet: Fleet) -> BrowserTab {
-  fleet.starter.open_tab("/account", browser: "phone").close()
+pub fn desk_on_a_phone(starter: TestClient, race_id: Str) -> BrowserTab {
+  starter.open_tab("/account", browser: "phone").close()
   desk = open_blank_tab(browser: "phone")
   desk.add_touch_screen()
   desk.resize(390, 664)
-  desk.visit("/races/{fleet.race}/desk")
+  desk.visit("/races/{race_id}/desk")
   desk
 }
 
@@ -34,7 +34,12 @@ pub fn finger_down_at(tab: BrowserTab, x: F64, y: F64) {
 pub type Exit = stay | reload | close | look_elsewhere
 
 // The network is back by the time that this returns the desk.
-pub fn leave_and_return(fleet: Fleet, desk: BrowserTab, exit: Exit) -> BrowserTab {
+pub fn leave_and_return(
+  starter: TestClient,
+  race_id: Str,
+  desk: BrowserTab,
+  exit: Exit,
+) -> BrowserTab {
   if exit is :reload { desk.reload() }
   if exit is :close { desk.close() }
   if exit is :look_elsewhere { desk.visit("/account") }
@@ -43,9 +48,9 @@ pub fn leave_and_return(fleet: Fleet, desk: BrowserTab, exit: Exit) -> BrowserTa
     return desk
   }
 
-  tab = fleet.starter.open_tab("/account")
+  tab = starter.open_tab("/account")
   tab.set_network(:ok)
-  tab.visit("/races/{fleet.race}/desk")
+  tab.visit("/races/{race_id}/desk")
   tab
 }
 

@@ -14,7 +14,6 @@ import ../race_clock
 import ../races { Removal }
 import ../sheets
 import ../state { Details, Outcome }
-import ./fleets { Fleet }
 import ./readouts { estimate, line_of, zero_of }
 import ./users { id_of, joined }
 
@@ -108,25 +107,25 @@ pub fn record_crossing(starter: TestClient, race_id: Str, time: Str) -> Text {
 }
 
 // Starts the clock, and saves a press at each of these readings.
-pub fn press_at(fleet: Fleet, times: [Str]) {
-  zero = started(fleet.starter, fleet.race)
+pub fn press_at(starter: TestClient, race_id: Str, times: [Str]) {
+  zero = started(starter, race_id)
   for i, time in times {
-    fleet.starter.send(Server.crossings.press(press_id(u64(i)), fleet.race, zero, reading(time)))
+    starter.send(Server.crossings.press(press_id(u64(i)), race_id, zero, reading(time)))
   }
 }
 
-fn waiting_id(fleet: Fleet, time: Str) -> Text {
-  unnamed = fleet.starter.send(Server.sheets.one(fleet.race)).results.unnamed
+fn waiting_id(starter: TestClient, race_id: Str, time: Str) -> Text {
+  unnamed = starter.send(Server.sheets.one(race_id)).results.unnamed
   copy (unnamed.first_where(it => it.finish == reading(time).tenths) else panic("none waits")).id
 }
 
-pub fn give_crossing(fleet: Fleet, time: Str, name: Str) {
-  paddler_id = line_of(fleet.starter, fleet.race, name).paddler_id
-  fleet.starter.send(Server.crossings.give(waiting_id(fleet, time), fleet.race, paddler_id))
+pub fn give_crossing(starter: TestClient, race_id: Str, time: Str, name: Str) {
+  paddler_id = line_of(starter, race_id, name).paddler_id
+  starter.send(Server.crossings.give(waiting_id(starter, race_id, time), race_id, paddler_id))
 }
 
-pub fn discard_crossing(fleet: Fleet, time: Str) {
-  fleet.starter.send(Server.crossings.discard(waiting_id(fleet, time), fleet.race))
+pub fn discard_crossing(starter: TestClient, race_id: Str, time: Str) {
+  starter.send(Server.crossings.discard(waiting_id(starter, race_id, time), race_id))
 }
 
 pub fn unname_finish(starter: TestClient, race_id: Str, name: Str) {
