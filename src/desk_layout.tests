@@ -2,29 +2,21 @@
 import random
 import test_tabs { BoundingBox, BrowserTab, css }
 import server/scenarios { TestClient, move_clock, wait }
-import ../share/timing { CourseTime, Seconds }
 import ./account { UserName }
 import ./main { play }
-import ./walk_ups
+import ./helpers/fleets { published_guests }
 import ./helpers/layout { any_name, holds_its_contents }
 import ./helpers/readouts { line_of }
-import ./helpers/steps { publish_list, scheduled, started }
-import ./helpers/users { rename, signed_in }
+import ./helpers/steps { started }
+import ./helpers/users { rename }
 
 with scenarios, test_tabs
 
 data Desk { starter: TestClient, race: Text, zero: Moment, tab: BrowserTab }
 
 // Each boat is a name and the seconds that it's expected in. The clock is counting down.
-fn open_desk(boats: [(Text, Int)], width: Int) -> Desk {
-  starter = signed_in("admin")
-  race = scheduled(starter)
-  for (name, seconds) in boats {
-    time = CourseTime { seconds: Seconds(seconds) }
-    starter.send(Server.walk_ups.add_guest(race, UserName(name), :kayak, time))
-  }
-
-  publish_list(starter, race)
+fn Desk.new(boats: [(Text, Int)], width: Int) -> Desk {
+  (starter, race) = published_guests(boats)
   zero = started(starter, race)
   tab = starter.open_tab("/races/{race}/desk")
   tab.resize(width, 844)
@@ -74,7 +66,7 @@ const six: List<Text> = [
 ]
 
 fn crowded_desk(width: Int) -> Desk {
-  open_desk([(Text("Bo Lindqvist"), 21 * 60)] + six.map(it => (copy it, 20 * 60)), width)
+  Desk([(Text("Bo Lindqvist"), 21 * 60)] + six.map(it => (copy it, 20 * 60)), width)
 }
 
 test "on a phone, each of seven names shows whole on its button" {
@@ -115,7 +107,7 @@ test "on a phone, six boats that share a start are called whole, and marked wher
 
 test "the clock names more boats when it has more room, and a long name crowds none out" {
   play(() => {
-    desk = open_desk((six + ["Aa".repeat(50)]).map(it => (copy it, 20 * 60)), 390)
+    desk = Desk((six + ["Aa".repeat(50)]).map(it => (copy it, 20 * 60)), 390)
     var named = List<Int>()
     for width in [390, 1_200, 390] {
       desk.tab.resize(width, 844)
@@ -159,7 +151,7 @@ test "whoever races, the desk shows their names, every call and countdown, and w
   (waves, width) = (any_waves(edit rng), [390, 390, 390, 320, 660, 1_200][rng.below(6)])
   play(() => {
     boats = waves.flat_map(wave => wave.names.map(it => (copy it, 4_000 - wave.leaves_at)))
-    desk = open_desk(boats, width)
+    desk = Desk(boats, width)
     spots = desk.spots()
     for (name, _) in boats { expect name.size > 21 or desk.shows_name(name) }
     expect not desk.tab.overflows_horizontally(css("html"))

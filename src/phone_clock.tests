@@ -8,7 +8,7 @@ import ./helpers/clocks { jump_by, play_apart, server_time, sleep_for }
 import ./helpers/fleets { Pair, dozen, published_pair, twelve_boats }
 import ./helpers/readouts { finishers, waiting }
 import ./helpers/screens { desk_on_a_phone }
-import ./helpers/steps { reading, started }
+import ./helpers/steps { started }
 
 with scenarios, test_tabs
 

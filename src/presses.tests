@@ -2,20 +2,14 @@
 import test_server { NetworkMode, every_time }
 import test_tabs { BoundingBox, BrowserTab, css }
 import server/scenarios { TestClient, becomes_true, move_clock, wait }
-import ../share/timing { CourseTime }
-import ./account { UserName }
 import ./main { play }
-import ./walk_ups
 import ./helpers/clocks { wait_until }
-import ./helpers/fleets { Fleet, bunch, sprint }
+import ./helpers/fleets { Fleet, bunch, published_guests, sprint }
 import ./helpers/readouts { finishers, waiting }
 import ./helpers/screens {
   Exit, across, desk_at_the_finish, desk_on_a_phone, finger_down_at, leave_and_return,
 }
-import ./helpers/steps {
-  discard_crossing, enter_finish, give_crossing, publish_list, scheduled, started,
-}
-import ./helpers/users { signed_in }
+import ./helpers/steps { discard_crossing, enter_finish, give_crossing, started }
 
 with scenarios, test_tabs
 
@@ -231,15 +225,8 @@ test "an unsaved press is still there when the race is over, to discard or to re
 fn boat_name(number: Int) -> Text { "Boat {number.zero_pad(2)}" }
 
 // All thirty leave at zero, and the clock reads 0:02.
-fn thirty_boats() -> (TestClient, Text, BrowserTab) {
-  starter = signed_in("admin")
-  race = scheduled(starter)
-  for number in 0..30 {
-    time = CourseTime { seconds: 60 }
-    starter.send(Server.walk_ups.add_guest(race, UserName(boat_name(number)), :kayak, time))
-  }
-
-  publish_list(starter, race)
+fn desk_of_thirty() -> (TestClient, Text, BrowserTab) {
+  (starter, race) = published_guests(List.filled_by(30, number => (boat_name(number), 60)))
   wait_until(started(starter, race) + 2s)
   desk = starter.open_tab("/races/{race}/desk")
   desk.resize(390, 844)
@@ -274,7 +261,7 @@ fn scroll_and_tap(desk: BrowserTab, boat: Str) {
 test "among thirty boats the button stays in one place, and each boat's own can be tapped" {
   set_time_limit(3m)
   play(() => {
-    (starter, race, desk) = thirty_boats()
+    (starter, race, desk) = desk_of_thirty()
     spot = desk.bounding_box(across)
     for number in 0..30 {
       expect shows_across_whole(desk, 390.0, 844.0) and desk.bounding_box(across) == spot
@@ -288,7 +275,7 @@ test "among thirty boats the button stays in one place, and each boat's own can 
 test "ten presses move no button, and ten taps name them in order, with a press in between" {
   set_time_limit(3m)
   play(() => {
-    (starter, race, desk) = thirty_boats()
+    (starter, race, desk) = desk_of_thirty()
     (spot, timing_spots) = (desk.bounding_box(across), buttons(desk))
     for _ in 0..10 {
       desk.tap(across)

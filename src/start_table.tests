@@ -1,23 +1,20 @@
 // What can be read on the start list.
 import random
 import test_tabs { BrowserTab, css }
-import server/scenarios { TestClient }
+import server/scenarios
 import ./account { UserName }
 import ./main { play }
 import ./walk_ups
+import ./helpers/fleets { race_of_guests }
 import ./helpers/layout { any_name, fits_its_cells, is_inside }
-import ./helpers/steps { course_time, enter_finish, mark_boat, publish_list, scheduled }
+import ./helpers/steps { course_time, enter_finish, mark_boat, publish_list }
 import ./helpers/users { id_of, rename, signed_in }
 
 with scenarios, test_tabs
 
-fn race_of(starter: TestClient, names: [Text]) -> Text {
-  race = scheduled(starter)
-  for i, name in names {
-    starter.send(Server.walk_ups.add_guest(race, UserName(name), :kayak, course_time("{480 - i}")))
-  }
-
-  race
+// Each is expected a minute sooner than the one before, so they're listed in this order.
+fn slowest_first(names: [Text]) -> List<(Text, Int)> {
+  List.filled_by(names.size, i => (copy names[i], 60 * (480 - i)))
 }
 
 test "the start list shows whose each start is, and who withdrew or didn't finish" {
@@ -30,7 +27,7 @@ test "the start list shows whose each start is, and who withdrew or didn't finis
       "Bo Li",
       copy long_name,
     ]
-    race = race_of(starter, names)
+    race = race_of_guests(starter, slowest_first(names))
     publish_list(starter, race)
     for name in ["Margaret Olsen", long_name[..]] {
       mark_boat(starter, race, name, :did_not_finish)
@@ -70,7 +67,7 @@ test "whoever races, and at any width, a race's screen cuts off no name, mark or
     // The first is the reader's own boat, which has a mark of its own.
     starter = signed_in("admin")
     rename(starter, id_of(starter), UserName(names[0]))
-    race = race_of(starter, names[1..])
+    race = race_of_guests(starter, slowest_first(names[1..]))
     starter.send(Server.walk_ups.add(race, id_of(starter), :paddleboard, course_time("10")))
     tab = starter.open_tab("/races/{race}")
     for width in widths {
@@ -110,7 +107,7 @@ test "every row of a long list can be scrolled to, though they differ in height"
   play(() => {
     starter = signed_in("admin")
     names = List.filled_by(400, boat => Text("Boat {boat} {"Long ".repeat(boat % 3 * 8)}Name"))
-    tab = starter.open_tab("/races/{race_of(starter, names)}")
+    tab = starter.open_tab("/races/{race_of_guests(starter, slowest_first(names))}")
     var seen = Set<Text>()
     for _ in 0..130 {
       for name in tab.texts(css(".start-list .paddler")) { seen.add(name) }

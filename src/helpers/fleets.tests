@@ -1,56 +1,47 @@
 // Races for a test to start from.
 import server/scenarios { TestClient }
-import ../../share/timing { Seconds }
+import ../../share/craft { Craft }
+import ../../share/timing { CourseTime, Seconds }
 import ../account { UserName }
 import ../entries
 import ../sheets
 import ../start_list { Boat }
 import ../walk_ups
-import ./steps {
-  course_time, enter_finish, entrant, give_crossing, press_at, publish_list, scheduled,
-}
+import ./steps { enter_finish, entrant, give_crossing, press_at, publish_list, scheduled }
 import ./users { signed_in }
 
 // ## Residents
 
-// Bo's rowboat leaves at 0:00, Cy at 3:30 and Ann at 7:00, and all are expected at 25:00.
 pub data Fleet { race: Text, starter: TestClient, ann: TestClient, bo: TestClient, cy: TestClient }
 
-pub fn signed_up_fleet() -> Fleet {
+// Three residents who have signed up, with these estimates approved. Ann and Cy are in kayaks.
+fn Fleet.new(ann_time: Str, bo_time: Str, cy_time: Str, bo_craft: Craft) -> Fleet {
   starter = signed_in("admin")
   race = scheduled(starter)
-  ann = entrant(starter, race, "Ann", "18:00")
-  bo = entrant(starter, race, "Bo", "25:00", :rowboat)
-  cy = entrant(starter, race, "Cy", "21:30")
+  ann = entrant(starter, race, "Ann", ann_time)
+  bo = entrant(starter, race, "Bo", bo_time, bo_craft)
+  cy = entrant(starter, race, "Cy", cy_time)
   Fleet { race, starter, ann, bo, cy }
 }
 
-pub fn published_fleet() -> Fleet {
-  fleet = signed_up_fleet()
-  publish_list(fleet.starter, fleet.race)
-  fleet
+fn Fleet.published(take self) -> Fleet {
+  publish_list(@starter, @race)
+  self
 }
+
+// Bo's rowboat leaves at 0:00, Cy at 3:30 and Ann at 7:00, and all are expected at 25:00.
+pub fn signed_up_fleet() -> Fleet { Fleet("18:00", "25:00", "21:30", bo_craft: :rowboat) }
+
+pub fn published_fleet() -> Fleet { signed_up_fleet().published() }
 
 // A short race, since a page ticks all through one. Bo leaves at 0:00, and Ann and Cy at 0:20.
 pub fn sprint() -> Fleet {
-  starter = signed_in("admin")
-  race = scheduled(starter)
-  ann = entrant(starter, race, "Ann", "0:20")
-  bo = entrant(starter, race, "Bo", "0:40", :rowboat)
-  cy = entrant(starter, race, "Cy", "0:20")
-  publish_list(starter, race)
-  Fleet { race, starter, ann, bo, cy }
+  Fleet("0:20", "0:40", "0:20", bo_craft: :rowboat).published()
 }
 
 // Bo leaves at 0:00, Cy at 5:00 and Ann at 7:00, and all are expected at 25:00.
 pub fn bunch() -> Fleet {
-  starter = signed_in("admin")
-  race = scheduled(starter)
-  ann = entrant(starter, race, "Ann", "18:00")
-  bo = entrant(starter, race, "Bo", "25:00")
-  cy = entrant(starter, race, "Cy", "20:00")
-  publish_list(starter, race)
-  Fleet { race, starter, ann, bo, cy }
+  Fleet("18:00", "25:00", "20:00", bo_craft: :kayak).published()
 }
 
 // Ann has won at 24:40.0, with Bo at 24:40.6 and Cy at 24:43.2.
@@ -97,20 +88,32 @@ pub fn published_pair() -> Pair {
 
 // ## Guests
 
+// An unpublished race of guests in kayaks. Each is a name and the seconds that they're expected in.
+pub fn race_of_guests(starter: TestClient, guests: [(Text, Int)]) -> Text {
+  race = scheduled(starter)
+  for (name, seconds) in guests {
+    time = CourseTime { seconds: Seconds(seconds) }
+    starter.send(Server.walk_ups.add_guest(race, UserName(name), :kayak, time))
+  }
+
+  race
+}
+
+// Returns the starter and the race.
+pub fn published_guests(guests: [(Text, Int)]) -> (TestClient, Text) {
+  starter = signed_in("admin")
+  race = race_of_guests(starter, guests)
+  publish_list(starter, race)
+  (starter, race)
+}
+
 pub const dozen: List<Text> = [
   "Ann", "Bo", "Cy", "Di", "Ed", "Flo", "Gus", "Hal", "Ivy", "Jo", "Kit", "Lu",
 ]
 
-// Each is expected in 20:00, so all leave at 0:00.
+// More than fit on a phone. Each is expected in 20:00, so all leave at 0:00.
 pub fn twelve_boats() -> (TestClient, Text) {
-  starter = signed_in("admin")
-  race = scheduled(starter)
-  for name in dozen {
-    starter.send(Server.walk_ups.add_guest(race, UserName(name), :kayak, course_time("20:00")))
-  }
-
-  publish_list(starter, race)
-  (starter, race)
+  published_guests(dozen.map(it => (copy it, 20 * 60)))
 }
 
 // ## With no server
