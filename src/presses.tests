@@ -5,18 +5,13 @@ import server/scenarios { TestClient, becomes_true, move_clock, wait }
 import ./main { play }
 import ./helpers/clocks { wait_until }
 import ./helpers/fleets { Fleet, bunch, published_guests, sprint }
-import ./helpers/readouts { finishers, waiting }
+import ./helpers/readouts { finishers, seconds_waiting, waiting }
 import ./helpers/screens {
   Exit, across, desk_at_the_finish, desk_on_a_phone, finger_down_at, leave_and_return,
 }
 import ./helpers/steps { discard_crossing, enter_finish, give_crossing, started }
 
 with scenarios, test_tabs
-
-// The readings that wait, without their tenths, since a finger takes time to land.
-fn seconds_waiting(reader: TestClient, race_id: Str) -> List<Text> {
-  waiting(reader, race_id).map(it => Text(it.cut('.').0))
-}
 
 test "three presses are three crossings, which a resident sees with no names" {
   play(() => {
@@ -132,19 +127,6 @@ test "presses and the boats' own taps all count, however quickly they follow eac
 
     wait(1s)
     expect finishers(starter, race).size == 2 and waiting(starter, race).size == 3
-  })
-}
-
-test "a press comes after an earlier tap, though the phone's clock is put back between them" {
-  play(() => {
-    Fleet { race, starter, .. } = sprint()
-    desk = desk_at_the_finish(starter, race)
-    desk.click("Finish Bo")
-    move_clock(-3s)
-    wait(1s)
-    desk.click(across)
-    expect finishers(starter, race) == ["1 Bo 0:25.0 0:25"]
-      and seconds_waiting(starter, race) == ["0:26"]
   })
 }
 

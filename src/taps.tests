@@ -2,24 +2,18 @@
 // has to count, and in the order that it was made.
 import test_server { NetworkMode, every_time }
 import test_tabs { BoundingBox, BrowserTab, css }
-import server/scenarios { TestClient, becomes_true, move_clock, wait }
+import server/scenarios { TestClient, becomes_true, wait }
 import ./main { play }
 import ./sheets
 import ./walk_ups
 import ./helpers/clocks { wait_until }
 import ./helpers/fleets { Fleet, sprint }
-import ./helpers/readouts { line_of }
+import ./helpers/readouts { line_of, places }
 import ./helpers/screens { Exit, desk_at_the_finish, leave_and_return }
 import ./helpers/steps { course_time, enter_finish, mark_boat, started }
 import ./helpers/users { id_of, rename }
 
 with scenarios, test_tabs
-
-// Each saved finish with its place, as in "1 Bo".
-fn places(reader: TestClient, race_id: Str) -> List<Text> {
-  results = reader.send(Server.sheets.one(race_id)).results
-  results.finishers.map(it => "{it.place} {it.paddler}")
-}
 
 // Each saved finish without its tenths, as in "Bo 25", earliest first.
 fn whole_seconds(reader: TestClient, race_id: Str) -> List<Text> {
@@ -88,38 +82,6 @@ test "a touch that the browser takes for scrolling isn't a finish" {
 
     desk.tap("Finish Bo")
     expect whole_seconds(starter, race) == ["Bo 26"]
-  })
-}
-
-// ## The phone's clock
-
-test "the boat that's tapped first wins, though the phone's clock is put back before the next" {
-  play(() => {
-    Fleet { race, starter, .. } = sprint()
-    desk = desk_at_the_finish(starter, race)
-    desk.click("Finish Bo")
-    move_clock(-3s)
-    wait(1s)
-    desk.click("Finish Cy")
-    expect places(starter, race) == ["1 Bo", "2 Cy"]
-  })
-}
-
-// The longer gap takes in a correction from the server.
-test "no change of the clock reorders two taps, or shortens the gap between them" {
-  set_time_limit(3m)
-  (change, gap) = (each(-1h, -3s, -500ms, 0s, 3s), each(1s, 21s))
-  play(() => {
-    Fleet { race, starter, .. } = sprint()
-    desk = desk_at_the_finish(starter, race)
-    first_tap = Clock.monotonic()
-    desk.click("Finish Bo")
-    move_clock(change)
-    wait(gap - (Clock.monotonic() - first_tap))
-    desk.click("Finish Cy")
-    results = starter.send(Server.sheets.one(race)).results
-    expect results.winners == ["Bo"]
-    expect results.margin == (gap + max(change, 0s)).ms() / 100
   })
 }
 

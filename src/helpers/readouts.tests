@@ -37,3 +37,14 @@ pub fn finishers(reader: TestClient, race_id: Str) -> List<Text> {
     it => "{it.place} {it.paddler} {clock_in_tenths(it.finish)} {clock(it.seconds)}"
   )
 }
+
+// Each saved finish with its place, as in "1 Bo".
+pub fn places(reader: TestClient, race_id: Str) -> List<Text> {
+  results = reader.send(Server.sheets.one(race_id)).results
+  results.finishers.map(it => "{it.place} {it.paddler}")
+}
+
+// The readings that wait, without their tenths, since a finger takes time to land.
+pub fn seconds_waiting(reader: TestClient, race_id: Str) -> List<Text> {
+  waiting(reader, race_id).map(it => Text(it.cut('.').0))
+}
