@@ -60,7 +60,7 @@ test "after ten hours the clock runs out, and a finish can only be typed" {
     expect desk.is_disabled(across)
     desk.tap("Finish Bo")
     wait(1s)
-    expect finishers(starter, race).is_empty() and desk.count(css(".unsaved-taps")) == 0
+    expect finishers(starter, race).is_empty() and desk.count(css(".unsaved")) == 0
     desk.type("Bo's finish", "0:41")
     desk.click("Save Bo's finish")
     expect finishers(starter, race) == ["1 Bo 0:41.0 0:41"]
@@ -160,7 +160,7 @@ test "saving what's unsaved doesn't bring back a press that was named or discard
     desk.click("2 not saved. See what to do")
     desk.click("Save these presses")
     expect becomes_true(2s, () => seconds_waiting(starter, race) == ["0:26", "0:27"])
-    expect desk.count(css(".unsaved-taps")) == 0
+    expect desk.count(css(".unsaved")) == 0
   })
 }
 
@@ -230,7 +230,7 @@ fn shows_across_whole(desk: BrowserTab, width: F64, height: F64) -> Bool {
 
 // It leaves out the waiting crossings, which are what a press adds.
 fn buttons(desk: BrowserTab) -> List<BoundingBox> {
-  desk.bounding_boxes(css("button:not(.waiting *, #notices *, .unsaved-taps *)"))
+  desk.bounding_boxes(css("button:not(.waiting *, #notices *, .unsaved *)"))
 }
 
 // A boat can't be tapped while the page moves.
@@ -306,6 +306,6 @@ test "in an outage, presses move no button, and no message covers the button" {
       expect shows_across_whole(desk, F64(width), F64(height)) and buttons(desk) == spots
     }
 
-    expect desk.count(css("#notices > *")) > 0 and desk.count(css(".unsaved-taps")) == 1
+    expect desk.count(css("#notices > *")) > 0 and desk.count(css(".unsaved")) == 1
   })
 }

@@ -91,7 +91,7 @@ test "a tap that can't be saved keeps its reading on the screen" with test_tabs 
     desk.set_network(:offline)
     desk.click("Finish Bo")
     wait(45s)
-    expect desk.has_text(css(".unsaved-taps"), "You tapped Bo at 0:05.0.")
+    expect desk.has_text(css(".unsaved"), "You tapped Bo at 0:05.0.")
   })
 }
 

@@ -31,7 +31,7 @@ test "a finger that stops the boats from gliding gives none a finish, and the re
     wait(100ms)
     desk.finger_up()
     wait(1s)
-    expect finishers(starter, race).is_empty() and desk.count(css(".unsaved-taps")) == 0
+    expect finishers(starter, race).is_empty() and desk.count(css(".unsaved")) == 0
 
     sleep_for(desk, 14m + 50s)
     wait_until(zero + 20m - 450ms)
@@ -156,7 +156,7 @@ test "a boat is timed or named by just those touches that land on a still page, 
       landed_at = touch.make(desk, if is_naming { "Give 19:00.0 to Ed" } else { "Finish Ed" })
       finish = line_of(starter, race, "Ed").outcome?.finish()
       if not touch.is_a_tap() {
-        expect finishers(starter, race).is_empty() and desk.count(css(".unsaved-taps")) == 0
+        expect finishers(starter, race).is_empty() and desk.count(css(".unsaved")) == 0
       } else if not is_naming {
         expect finish == (landed_at - zero).ms() / 100
       } else if touch.stops.all(((x, _)) => x.abs() <= 8.0) {

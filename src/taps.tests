@@ -169,7 +169,7 @@ test "in a long outage on a phone, no message covers a boat that's still to be t
     wait(40s)
     button = desk.bounding_box("Finish Cy")
     expect desk.screen().contains("You tapped Ann") and desk.is_enabled("Finish Cy")
-    expect not desk.bounding_boxes(css(".toast, .unsaved-taps")).any(it => it.overlaps(button))
+    expect not desk.bounding_boxes(css(".toast, .unsaved")).any(it => it.overlaps(button))
   })
 }
 
@@ -190,7 +190,7 @@ test "after an outage the starter saves the taps at their own times, and discard
     desk.click("Discard it")
     desk.click("Save these taps")
     expect becomes_true(2s, () => whole_seconds(starter, race) == ["Cy 25", "Bo 27"])
-    expect desk.count(css(".unsaved-taps")) == 0 and desk.is_enabled("Finish Ann")
+    expect desk.count(css(".unsaved")) == 0 and desk.is_enabled("Finish Ann")
   })
 }
 
@@ -207,7 +207,7 @@ test "a tap that another starter's finish got ahead of is shown, and replaces no
     expect desk.screen().contains("You tapped Bo at 0:25.0.")
       and whole_seconds(starter, race) == ["Bo 24"]
     desk.click("Discard Bo's tap")
-    expect desk.count(css(".unsaved-taps")) == 0
+    expect desk.count(css(".unsaved")) == 0
   })
 }
 
@@ -221,7 +221,7 @@ test "a tap that was saved with no reply doesn't come back when its finish is co
     wait(1s)
     mark_boat(starter, race, "Bo", none)
     expect becomes_true(2s, () => desk.is_enabled("Finish Bo"))
-    expect desk.count(css(".unsaved-taps")) == 0
+    expect desk.count(css(".unsaved")) == 0
   })
 }
 

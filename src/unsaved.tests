@@ -67,11 +67,11 @@ test "a tap and a press from before a reset aren't saved, and stay on their own 
     wait(1s)
     desk.click("Save these presses")
     expect finishers(starter, race).is_empty() and waiting(starter, race).is_empty()
-    expect desk.texts(css(".unsaved-taps li small"))
+    expect desk.texts(css(".unsaved li small"))
       == List.filled(2, Text("The clock has been reset meanwhile."))
 
     desk.visit("/races/{other_race}/desk")
-    expect desk.is_visible("Start the clock") and desk.count(css(".unsaved-taps")) == 0
+    expect desk.is_visible("Start the clock") and desk.count(css(".unsaved")) == 0
     desk.visit("/races/{race}/desk")
     expect listed(desk) == [tap_row, press_row]
   })

@@ -2,12 +2,12 @@
 import ../../share/timing { Tenths, clock_in_tenths }
 import ../../src/sheets { Sheet }
 import ./stopwatch { stopwatch }
-import ./unsaved_presses { record, unsaved_presses }
+import ./unsaved { is_on_its_way, record_press, unsaved_presses }
 
 pub view AcrossBar(sheet: Sheet, zero: Moment, watch: stopwatch, is_naming: Bool, on.naming: Bool) {
   live waiting = sheet.results.unnamed
   live unsaved = unsaved_presses(sheet.id)
-  live stuck = @unsaved.count(it => not it.is_on_its_way())
+  live stuck = @unsaved.count(it => not is_on_its_way(:press(it)))
 
   <div class="across">
     <p role="status">
@@ -21,7 +21,7 @@ pub view AcrossBar(sheet: Sheet, zero: Moment, watch: stopwatch, is_naming: Bool
         "Time each bow now, and name it later"
       }
     </p>
-    <AcrossButton watch={watch} on.cross={record(sheet.id, zero, value)}/>
+    <AcrossButton watch={watch} on.cross={record_press(sheet.id, zero, value)}/>
     <button disabled={@waiting.is_empty() and not is_naming} on.click={on.naming(not is_naming)}>
       if is_naming { "Back to the clock" } else { "Name them" }
     </button>

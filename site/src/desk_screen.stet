@@ -6,8 +6,7 @@ import ./finish_row { FinishRow }
 import ./layout { Shell }
 import ./swap_dialog { SwapDialog }
 import ./timing_panel { StartPanel, TimingPanel }
-import ./unsaved_presses { UnsavedPresses }
-import ./unsaved_taps { UnsavedTaps }
+import ./unsaved_cards { UnsavedPresses, UnsavedTaps }
 
 view DeskScreen(id: Text) at "/races/{id}/desk" in Shell {
   live me = await Server.account.me()
@@ -51,7 +50,7 @@ view Desk(sheet: Sheet) {
   if @running_from is some(zero) {
     <TimingPanel sheet={sheet} zero={zero} is_naming={@is_naming} on.naming={set_naming(value)}/>
   } else {
-    <UnsavedPresses race_id={sheet.id}/>
+    <UnsavedPresses sheet={sheet}/>
   }
   <UnsavedTaps sheet={sheet}/>
   <CrossingsPanel sheet={sheet} is_naming={@is_naming} on.naming={set_naming(value)}/>
@@ -86,5 +85,5 @@ view Desk(sheet: Sheet) {
   }
 
   // While a press can add to these, they come last, where they move no button.
-  if @running_from is not none { <UnsavedPresses race_id={sheet.id}/> }
+  if @running_from is not none { <UnsavedPresses sheet={sheet}/> }
 }

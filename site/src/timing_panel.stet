@@ -9,7 +9,7 @@ import ./boats { Boat }
 import ./clock_face { ClockFace, Turn }
 import ./stopwatch { stopwatch }
 import ./touches { touches }
-import ./unsaved_taps { Tap, record, unsaved_tap }
+import ./unsaved { Tap, is_on_its_way, record_tap, unsaved_tap }
 
 pub view StartPanel(race_id: Text) {
   <div class="headline">
@@ -115,7 +115,7 @@ view TapButton(
   // A lone finger also sends a click, which finds the button closed.
   fn tap_at(reading: Tenths?) {
     if @is_open and reading is some(tenths) {
-      record(Tap { race_id, zero, paddler_id: line.paddler_id, tenths })
+      record_tap(Tap { race_id, zero, paddler_id: line.paddler_id, tenths })
     }
   }
 
@@ -145,7 +145,7 @@ view TapButton(
         some(:did_not_finish) => "Didn't finish"
         some(:withdrawn) => "Withdrawn"
         none => if @unsaved is some(tap) {
-          "{if tap.is_on_its_way() { "Saving" } else { "Unsaved" }} {clock_in_tenths(tap.tenths)}"
+          "{if is_on_its_way(:tap(tap)) { "Saving" } else { "Unsaved" }} {clock_in_tenths(tap.tenths)}"
         } else if @is_called {
           "Go!"
         } else if @is_next {

@@ -43,7 +43,7 @@
 .tap.called { border-color: #2b1f00; background: #ffcf5c; color: #2b1f00 }
 .tap:is(.next, .called) small { font-weight: 700; color: inherit }
 
-.unsaved-taps li small { white-space: normal }
+.unsaved li small { white-space: normal }
 
 /* The list is one row however many wait, so that a new crossing moves nothing under it. */
 .crossings-head { display: flex; flex-wrap: wrap; align-items: center; gap: .25rem .5rem; font-variant-numeric: tabular-nums }
