@@ -10,6 +10,9 @@ pub type Seconds = Int where 1 <= it <= max_seconds
 // to finish together, so it takes tenths of a second to tell them apart.
 pub type Tenths = Int where 0 <= it <= 10 * max_seconds
 
+// The first reading at which a boat can finish, which is a second after its start.
+pub fn earliest_finish(leaves_at: Int) -> Int { 10 * (leaves_at + 1) }
+
 // These two are what a form's field reads.
 pub data CourseTime { seconds: Seconds }
 pub data FinishTime { tenths: Tenths }

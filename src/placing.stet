@@ -1,5 +1,5 @@
 // What a finish is worth: a place in this race, and a time for later ones.
-import ../share/timing { Seconds, Tenths }
+import ../share/timing { Seconds, Tenths, earliest_finish }
 import ./start_list { Offset }
 
 // Only the order across the line counts. Boats in a dead heat share a place.
@@ -20,8 +20,8 @@ pub fn time_on_water(leaves_at: Offset, finish: Tenths) -> Seconds? {
   claim (result is none) == (finish < 10 * (leaves_at + 1))
   claim if result is some(seconds) { -5 <= finish - 10 * (leaves_at + seconds) < 5 }
 
-  elapsed = finish - 10 * leaves_at
-  if elapsed < 10 { none } else { (elapsed + 5) / 10 }
+  if finish < earliest_finish(leaves_at) { return none }
+  (finish - 10 * leaves_at + 5) / 10
 }
 
 expect [150, 120, 120, 121].map(it => place(it, [150, 120, 120, 121])) == [4, 1, 1, 3]

@@ -1,27 +1,20 @@
 // The boats that a crossing can be given to.
-import ../../share/timing { clock, clock_in_tenths }
+import ../../share/timing { clock, clock_in_tenths, earliest_finish }
 import ../../src/crossings
 import ../../src/results { Unnamed }
 import ../../src/sheets { Line }
+import ./boat_order { boat_order }
 import ./touches { touches }
 
 // Boats that were accounted for when the naming began are left out. The others keep their places
 // when they can't be chosen, so that a second tap on one spot can't name a neighbor.
 pub view NameButtons(lines: List<Line>, crossing: Unnamed?, on.choose: (Unnamed, Line)) {
-  live open = lines.filter(it => it.outcome is none).map(it => copy it.paddler_id)
+  live order = boat_order(lines, lines.filter(it => it.outcome is none).map(it => copy it.paddler_id))
   live fingers = touches()
-  var drawn = @open
-
-  task add_open_boats {
-    restart on @open
-
-    @drawn += @open.filter(id => not @drawn.has(id))
-  }
 
   <div class="taps" role="group" aria-label="Tap the boat that crossed">
-    for id in @drawn {
-      line = lines.first_where(it => it.paddler_id == id) else panic("a start is never removed")
-      is_saving = Server.crossings.give.pending.any(it => it.args.paddler_id == id)
+    for line in @order.boats {
+      is_saving = Server.crossings.give.pending.any(it => it.args.paddler_id == line.paddler_id)
       if crossing is some(shown) and can_take(line, shown) and not is_saving {
         <button
           class="plain tap choice"
@@ -46,9 +39,9 @@ pub view NameButtons(lines: List<Line>, crossing: Unnamed?, on.choose: (Unnamed,
       }
     }
   </div>
-  if @drawn.is_empty() { <p class="empty">"Every boat is accounted for already."</p> }
+  if @order.boats.is_empty() { <p class="empty">"Every boat is accounted for already."</p> }
 }
 
 fn can_take(line: Line, crossing: Unnamed) -> Bool {
-  line.outcome is none and crossing.finish >= 10 * (line.leaves_at + 1)
+  line.outcome is none and crossing.finish >= earliest_finish(line.leaves_at)
 }

@@ -1,10 +1,11 @@
 // The starter's clock, with a button to tap as each boat crosses the line.
 import icons { Icon }
 import widgets/dialog
-import ../../share/timing { Tenths, clock, clock_in_tenths }
+import ../../share/timing { Tenths, clock, clock_in_tenths, earliest_finish }
 import ../../src/race_clock
 import ../../src/sheets { Line, Sheet }
 import ./across_bar { AcrossBar }
+import ./boat_order { boat_order }
 import ./boats { Boat }
 import ./clock_face { ClockFace, Turn }
 import ./stopwatch { stopwatch }
@@ -66,23 +67,13 @@ view ResetButton(sheet: Sheet, zero: Moment) {
   }
 }
 
-// No button may move under the starter's thumb. So the boats stay in the order that they were first
-// drawn in, though a new name or a late entry reorders the list.
 view TapButtons(race_id: Text, lines: List<Line>, zero: Moment, watch: stopwatch) {
-  live listed = lines.map(it => copy it.paddler_id)
+  live order = boat_order(lines, lines.map(it => copy it.paddler_id))
   live turn = watch.tenths.map(it => Turn(lines, it.floor_div(10))) else Turn {}
   live fingers = touches()
-  var drawn = @listed
-
-  task add_late_entries {
-    restart on @listed
-
-    @drawn += @listed.filter(id => not @drawn.has(id))
-  }
 
   <div class="taps" role="group" aria-label="Tap each boat as it finishes">
-    for id in @drawn {
-      line = lines.first_where(it => it.paddler_id == id) else panic("a start is never removed")
+    for line in @order.boats {
       <TapButton
         race_id={race_id}
         line={line}
@@ -106,7 +97,7 @@ view TapButton(
   fingers: touches,
 ) {
   live unsaved = unsaved_tap(race_id, zero, line.paddler_id)
-  live has_left = (watch.tenths else 0) >= 10 * (line.leaves_at + 1)
+  live has_left = (watch.tenths else 0) >= earliest_finish(line.leaves_at)
   live is_open = @has_left and line.outcome is none and @unsaved is none
   live is_called = line.outcome is none and turn.called == line.leaves_at
   live is_next = line.outcome is none and turn.next == line.leaves_at
