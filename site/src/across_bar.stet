@@ -2,6 +2,7 @@
 import ../../share/timing { Tenths, clock_in_tenths }
 import ../../src/sheets { Sheet }
 import ./stopwatch { stopwatch }
+import ./timing_button { TimingButton }
 import ./unsaved { is_on_its_way, record_press, unsaved_presses }
 
 pub view AcrossBar(sheet: Sheet, zero: Moment, watch: stopwatch, is_naming: Bool, on.naming: Bool) {
@@ -28,28 +29,19 @@ pub view AcrossBar(sheet: Sheet, zero: Moment, watch: stopwatch, is_naming: Bool
   </div>
 }
 
-// As on a boat's own button, a finger is timed as it lands, and counts when it lifts. Here several
-// may be on the one button.
+// A stray crossing can be discarded, so even a finger that's scrolling counts. One that lands
+// before 0:01 doesn't, since no boat can have crossed by then.
 view AcrossButton(watch: stopwatch, on.cross: Tenths) {
   live is_open = watch.tenths is some(tenths) and Tenths.of(tenths) is not none and tenths >= 10
-  var fingers = Map<Int, Tenths>()
-  var is_by_finger = false
 
-  <button
+  <TimingButton
     class="sunny"
-    disabled={not @is_open}
-    on.pointerdown={
-      @is_by_finger = event.touch
-      if event.touch and @is_open and watch.read() is some(tenths) { @fingers[event.id] = tenths }
-    }
-    on.pointercancel={_ = @fingers.swap_remove(event.id)}
-    on.pointerup={if @fingers.swap_remove(event.id) is some(tenths) { on.cross(tenths) }}
-    on.click={
-      // A lone finger also sends a click. One from a key or a screen reader has no count.
-      is_counted = @is_by_finger and event.click_count > 0
-      if not is_counted and watch.read() is some(tenths) { on.cross(tenths) }
-    }
+    watch={watch}
+    is_open={@is_open}
+    guard={none}
+    takes_early_finger={false}
+    on.time={on.cross(value)}
   >
     "Boat across"
-  </button>
+  </TimingButton>
 }

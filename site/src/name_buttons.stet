@@ -4,13 +4,14 @@ import ../../src/crossings
 import ../../src/results { Unnamed }
 import ../../src/sheets { Line }
 import ./boat_order { boat_order }
-import ./touches { touches }
+import ./scroll_guard { scroll_guard }
 
 // Boats that were accounted for when the naming began are left out. The others keep their places
 // when they can't be chosen, so that a second tap on one spot can't name a neighbor.
 pub view NameButtons(lines: List<Line>, crossing: Unnamed?, on.choose: (Unnamed, Line)) {
-  live order = boat_order(lines, lines.filter(it => it.outcome is none).map(it => copy it.paddler_id))
-  live fingers = touches()
+  live order =
+    boat_order(lines, lines.filter(it => it.outcome is none).map(it => copy it.paddler_id))
+  live guard = scroll_guard()
 
   <div class="taps" role="group" aria-label="Tap the boat that crossed">
     for line in @order.boats {
@@ -19,7 +20,7 @@ pub view NameButtons(lines: List<Line>, crossing: Unnamed?, on.choose: (Unnamed,
         <button
           class="plain tap choice"
           aria-label="Give {clock_in_tenths(shown.finish)} to {line.paddler}"
-          on.click={if not @fingers.is_from_scrolling(event) { on.choose((shown, line)) }}
+          on.click={if not @guard.is_from_scrolling(event) { on.choose((shown, line)) }}
         >
           <strong><span>{line.paddler}</span></strong>
           <small>"Give it {clock_in_tenths(shown.finish)}"</small>

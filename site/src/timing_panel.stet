@@ -8,8 +8,9 @@ import ./across_bar { AcrossBar }
 import ./boat_order { boat_order }
 import ./boats { Boat }
 import ./clock_face { ClockFace, Turn }
+import ./scroll_guard { scroll_guard }
 import ./stopwatch { stopwatch }
-import ./touches { touches }
+import ./timing_button { TimingButton }
 import ./unsaved { Tap, is_on_its_way, record_tap, unsaved_tap }
 
 pub view StartPanel(race_id: Text) {
@@ -70,7 +71,7 @@ view ResetButton(sheet: Sheet, zero: Moment) {
 view TapButtons(race_id: Text, lines: List<Line>, zero: Moment, watch: stopwatch) {
   live order = boat_order(lines, lines.map(it => copy it.paddler_id))
   live turn = watch.tenths.map(it => Turn(lines, it.floor_div(10))) else Turn {}
-  live fingers = touches()
+  live guard = scroll_guard()
 
   <div class="taps" role="group" aria-label="Tap each boat as it finishes">
     for line in @order.boats {
@@ -80,53 +81,45 @@ view TapButtons(race_id: Text, lines: List<Line>, zero: Moment, watch: stopwatch
         zero={zero}
         watch={watch}
         turn={@turn}
-        fingers={@fingers}
+        guard={@guard}
       />
     }
   </div>
 }
 
-// Boats finish together, and a browser sends no click while two fingers are down. So a finger is
-// timed as it lands, and counts when it lifts, unless it was scrolling.
+// Scrolling must never give a boat a finish. This button can also open late in a race, as when a
+// wrong finish is removed, so a finger that's a moment early counts.
 view TapButton(
   race_id: Text,
   line: Line,
   zero: Moment,
   watch: stopwatch,
   turn: Turn,
-  fingers: touches,
+  guard: scroll_guard,
 ) {
   live unsaved = unsaved_tap(race_id, zero, line.paddler_id)
   live has_left = (watch.tenths else 0) >= earliest_finish(line.leaves_at)
   live is_open = @has_left and line.outcome is none and @unsaved is none
   live is_called = line.outcome is none and turn.called == line.leaves_at
   live is_next = line.outcome is none and turn.next == line.leaves_at
-  var touched_at = Map<Int, Tenths>()
 
-  // A lone finger also sends a click, which finds the button closed.
-  fn tap_at(reading: Tenths?) {
-    if @is_open and reading is some(tenths) {
+  // The boat may have been given an outcome while a finger was down.
+  fn tap_at(tenths: Tenths) {
+    if @is_open {
       record_tap(Tap { race_id, zero, paddler_id: line.paddler_id, tenths })
     }
   }
 
-  <button
+  <TimingButton
     class="plain tap {line.craft.name}"
     class.called={@is_called}
     class.next={@is_next}
     aria-label="Finish {line.paddler}"
-    disabled={not @is_open}
-    on.pointerdown={
-      if event.touch and @is_open and watch.read() is some(tenths) {
-        @touched_at[event.id] = tenths
-      }
-    }
-    on.pointercancel={_ = @touched_at.swap_remove(event.id)}
-    on.pointerup={
-      reading = @touched_at.swap_remove(event.id)
-      if fingers.is_tap(event) { tap_at(reading) }
-    }
-    on.click={if not fingers.is_from_scrolling(event) { tap_at(watch.read()) }}
+    watch={watch}
+    is_open={@is_open}
+    guard={guard}
+    takes_early_finger={true}
+    on.time={tap_at(value)}
   >
     <strong><span>{line.paddler}</span></strong>
     <Boat craft={line.craft}/>
@@ -148,5 +141,5 @@ view TapButton(
         }
       }
     </small>
-  </button>
+  </TimingButton>
 }

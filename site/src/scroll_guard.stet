@@ -10,7 +10,7 @@ const max_slip = 30.0
 
 data Finger { x: F64, y: F64, is_scrolling: Bool }
 
-pub helper touches() {
+pub helper scroll_guard() {
   var scrolled_at: MonotonicTime? = none
 
   // They're kept until the next touch begins, since a click comes after its finger has lifted.
