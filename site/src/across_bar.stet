@@ -1,11 +1,17 @@
 // "Boat across", which stays at the foot of the window for as long as a race is on the clock.
 import ../../share/timing { Tenths, clock_in_tenths }
 import ../../src/sheets { Sheet }
-import ./stopwatch { stopwatch }
+import ./server_clock { race_timer }
 import ./timing_button { TimingButton }
 import ./unsaved { is_on_its_way, record_press, unsaved_presses }
 
-pub view AcrossBar(sheet: Sheet, zero: Moment, watch: stopwatch, is_naming: Bool, on.naming: Bool) {
+pub view AcrossBar(
+  sheet: Sheet,
+  zero: Moment,
+  timer: race_timer,
+  is_naming: Bool,
+  on.naming: Bool,
+) {
   live waiting = sheet.results.unnamed
   live unsaved = unsaved_presses(sheet.id)
   live stuck = @unsaved.count(it => not is_on_its_way(:press(it)))
@@ -22,7 +28,7 @@ pub view AcrossBar(sheet: Sheet, zero: Moment, watch: stopwatch, is_naming: Bool
         "Time each bow now, and name it later"
       }
     </p>
-    <AcrossButton watch={watch} on.cross={record_press(sheet.id, zero, value)}/>
+    <AcrossButton timer={timer} on.cross={record_press(sheet.id, zero, value)}/>
     <button disabled={@waiting.is_empty() and not is_naming} on.click={on.naming(not is_naming)}>
       if is_naming { "Back to the clock" } else { "Name them" }
     </button>
@@ -31,12 +37,12 @@ pub view AcrossBar(sheet: Sheet, zero: Moment, watch: stopwatch, is_naming: Bool
 
 // A stray crossing can be discarded, so even a finger that's scrolling counts. One that lands
 // before 0:01 doesn't, since no boat can have crossed by then.
-view AcrossButton(watch: stopwatch, on.cross: Tenths) {
-  live is_open = watch.tenths is some(tenths) and Tenths.of(tenths) is not none and tenths >= 10
+view AcrossButton(timer: race_timer, on.cross: Tenths) {
+  live is_open = timer.tenths is some(tenths) and Tenths.of(tenths) is not none and tenths >= 10
 
   <TimingButton
     class="sunny"
-    watch={watch}
+    timer={timer}
     is_open={@is_open}
     guard={none}
     takes_early_finger={false}

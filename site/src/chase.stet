@@ -3,7 +3,7 @@ import ../../share/timing { clock, clock_in_tenths }
 import ../../src/sheets { Line }
 import ./boats { Boat }
 import ./clock_face { ClockFace }
-import ./stopwatch { stopwatch }
+import ./server_clock { race_timer }
 
 // Before the race, a slider plays it through. It begins as the last boat leaves, which shows
 // everyone's head start.
@@ -27,10 +27,10 @@ pub view ChasePreview(lines: List<Line>, finish_at: Int, my_id: Text) {
 }
 
 pub view LiveChase(lines: List<Line>, zero: Moment, my_id: Text) {
-  live watch = stopwatch(zero)
+  live timer = race_timer(zero)
 
-  <ClockFace lines={lines} tenths={@watch.tenths}/>
-  <Chase lines={lines} tenths={@watch.tenths else 0} my_id={my_id}>
+  <ClockFace lines={lines} tenths={@timer.tenths}/>
+  <Chase lines={lines} tenths={@timer.tenths else 0} my_id={my_id}>
     "Each boat is drawn where its expected pace would put it."
   </Chase>
 }

@@ -7,7 +7,7 @@ import ../../src/paddlers { Standing }
 import ../../src/sheets { Line, Sheet }
 import ./boats { Boat }
 import ./estimate_forms { TimeInput }
-import ./stopwatch { deadline }
+import ./server_clock { deadline }
 
 // Until the list is published.
 pub view MyEntry(sheet: Sheet, me: Me, standings: List<Standing>, is_open: Bool) {

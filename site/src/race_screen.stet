@@ -17,6 +17,9 @@ view RaceScreen(id: Text) at "/races/{id}" in Shell {
   live me = await Server.account.me()
   live standings = await Server.paddlers.my_standings()
   live sheet = await Server.sheets.one(id)
+
+  // A known limit, which README.md gives: this is the phone's own time, and it's never updated. The
+  // server still decides whether a sign-up is in time.
   var opened_at = Clock.now()
   live is_due = @sheet.details.starts_at <= @opened_at
   live my_line = @sheet.lines.first_where(it => it.paddler_id == @me.id)

@@ -16,6 +16,9 @@ view RacesScreen() at "/" in Shell {
   live me = await Server.account.me()
   live all = await Server.races.list()
   live requests = await Server.estimates.waiting()
+
+  // A known limit, which README.md gives: this is the phone's own time, and it's never updated. It
+  // only decides which races are shown as open or past.
   var opened_at = Clock.now()
   live shown = Calendar(@all, @opened_at)
   var is_scheduling = false

@@ -4,12 +4,12 @@
 // timed as it lands, and counts when it lifts. A mouse or a key is timed by its click.
 import ../../share/timing { Tenths }
 import ./scroll_guard { scroll_guard }
-import ./stopwatch { stopwatch }
+import ./server_clock { race_timer }
 
 // With a `guard`, a finger that's scrolling doesn't count. With `takes_early_finger`, one
 // that lands before the button opens is timed by its click, and otherwise it's ignored.
 pub view TimingButton(
-  watch: stopwatch,
+  timer: race_timer,
   is_open: Bool,
   guard: scroll_guard?,
   takes_early_finger: Bool,
@@ -22,7 +22,7 @@ pub view TimingButton(
 
   fn land(event: PointerEvent) {
     @is_by_finger = event.touch and (is_open or not takes_early_finger)
-    if event.touch and is_open and watch.read() is some(tenths) { @landed_at[event.id] = tenths }
+    if event.touch and is_open and timer.read() is some(tenths) { @landed_at[event.id] = tenths }
   }
 
   fn lift(event: PointerEvent) {
@@ -34,7 +34,7 @@ pub view TimingButton(
     // A lone finger also sends a click. One from a key or a screen reader has no count.
     if @is_by_finger and event.click_count > 0 { return }
     if guard?.is_from_scrolling(event) == true { return }
-    if watch.read() is some(tenths) { on.time(tenths) }
+    if timer.read() is some(tenths) { on.time(tenths) }
   }
 
   <button

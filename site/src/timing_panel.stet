@@ -9,7 +9,7 @@ import ./boat_order { boat_order }
 import ./boats { Boat }
 import ./clock_face { ClockFace, Turn }
 import ./scroll_guard { scroll_guard }
-import ./stopwatch { stopwatch }
+import ./server_clock { race_timer }
 import ./timing_button { TimingButton }
 import ./unsaved { Tap, is_on_its_way, record_tap, unsaved_tap }
 
@@ -28,17 +28,17 @@ pub view StartPanel(race_id: Text) {
 }
 
 pub view TimingPanel(sheet: Sheet, zero: Moment, is_naming: Bool, on.naming: Bool) {
-  live watch = stopwatch(zero)
+  live timer = race_timer(zero)
 
   <div class="stack timing" hidden={is_naming}>
-    <ClockFace lines={sheet.lines} tenths={@watch.tenths}/>
-    <TapButtons race_id={sheet.id} lines={sheet.lines} zero={zero} watch={@watch}/>
+    <ClockFace lines={sheet.lines} tenths={@timer.tenths}/>
+    <TapButtons race_id={sheet.id} lines={sheet.lines} zero={zero} timer={@timer}/>
     <ResetButton sheet={sheet} zero={zero}/>
   </div>
   <AcrossBar
     sheet={sheet}
     zero={zero}
-    watch={@watch}
+    timer={@timer}
     is_naming={is_naming}
     on.naming={on.naming(value)}
   />
@@ -68,9 +68,9 @@ view ResetButton(sheet: Sheet, zero: Moment) {
   }
 }
 
-view TapButtons(race_id: Text, lines: List<Line>, zero: Moment, watch: stopwatch) {
+view TapButtons(race_id: Text, lines: List<Line>, zero: Moment, timer: race_timer) {
   live order = boat_order(lines, lines.map(it => copy it.paddler_id))
-  live turn = watch.tenths.map(it => Turn(lines, it.floor_div(10))) else Turn {}
+  live turn = timer.tenths.map(it => Turn(lines, it.floor_div(10))) else Turn {}
   live guard = scroll_guard()
 
   <div class="taps" role="group" aria-label="Tap each boat as it finishes">
@@ -79,7 +79,7 @@ view TapButtons(race_id: Text, lines: List<Line>, zero: Moment, watch: stopwatch
         race_id={race_id}
         line={line}
         zero={zero}
-        watch={watch}
+        timer={timer}
         turn={@turn}
         guard={@guard}
       />
@@ -93,12 +93,12 @@ view TapButton(
   race_id: Text,
   line: Line,
   zero: Moment,
-  watch: stopwatch,
+  timer: race_timer,
   turn: Turn,
   guard: scroll_guard,
 ) {
   live unsaved = unsaved_tap(race_id, zero, line.paddler_id)
-  live has_left = (watch.tenths else 0) >= earliest_finish(line.leaves_at)
+  live has_left = (timer.tenths else 0) >= earliest_finish(line.leaves_at)
   live is_open = @has_left and line.outcome is none and @unsaved is none
   live is_called = line.outcome is none and turn.called == line.leaves_at
   live is_next = line.outcome is none and turn.next == line.leaves_at
@@ -115,7 +115,7 @@ view TapButton(
     class.called={@is_called}
     class.next={@is_next}
     aria-label="Finish {line.paddler}"
-    watch={watch}
+    timer={timer}
     is_open={@is_open}
     guard={guard}
     takes_early_finger={true}
