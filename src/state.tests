@@ -1,7 +1,7 @@
 // These tests break each rule in `State.rules` on purpose. The mutations never do, so nothing else
 // would notice if a rule were weakened or removed.
 
-import ./start_list
+import ./start_list { Boat }
 import ./helpers/fleets { kayak }
 
 // Each edit is made at the epoch.
