@@ -66,12 +66,29 @@ pub fn check_races(before: State, after: State, edit tx: Tx) {
 // ## Calling a race off
 
 pub fn check_calling_off(before: State, after: State, edit tx: Tx) {
-  State { races, outcomes, .. } = after
+  State { races, outcomes, crossings, .. } = after
+
+  results_stand = races.all_changes(before.races, (id, was, now) => {
+    (some(old_race), some(race)) = (was, now) else return true
+    not (race.is_called_off and not old_race.is_called_off and progress.has_results(before, id))
+  })
+
+  kept_results = tx.keeps_rule("a race that has results isn't called off", results_stand)
+  proved require kept_results
 
   race_is_on =
     outcomes.all_changes(before.outcomes, (key, _, _) => races.get(key.0)?.is_called_off == false)
   kept_race_is_on = tx.keeps_rule("nothing is recorded for a race that's called off", race_is_on)
   proved require kept_race_is_on
+
+  crossed_while_on = crossings.all_changes(before.crossings, (key, was, now) => {
+    (none, some(_)) = (was, now) else return true
+    races.get(key.0)?.is_called_off == false
+  })
+
+  kept_crossed_while_on =
+    tx.keeps_rule("no crossing is added to a race that's called off", crossed_while_on)
+  proved require kept_crossed_while_on
 }
 
 // ## The race clock
@@ -79,7 +96,7 @@ pub fn check_calling_off(before: State, after: State, edit tx: Tx) {
 pub fn check_clock(before: State, after: State, edit tx: Tx) {
   State { races, start_lists, .. } = after
 
-  // So the starts that are published together are all ahead of it too.
+  // So the starts that are published together are all ahead of it, as a late entry's has to be.
   clock_counts_down = races.all_changes(before.races, (id, was, now) => {
     zero = now?.clock_zero else return true
     was?.clock_zero == zero or (before.start_lists.has(id) and tx.now < zero)
@@ -91,18 +108,13 @@ pub fn check_clock(before: State, after: State, edit tx: Tx) {
   )
   proved require kept_countdown
 
-  results_stand = races.all_changes(before.races, (id, was, now) => {
+  clock_stands = races.all_changes(before.races, (id, was, now) => {
     (some(old_race), some(race)) = (was, now) else return true
-    is_stopped =
-      (race.is_called_off and not old_race.is_called_off) or race.clock_zero != old_race.clock_zero
-    not (is_stopped and progress.has_results(before, id))
+    not (race.clock_zero != old_race.clock_zero and progress.has_results(before, id))
   })
 
-  kept_results = tx.keeps_rule(
-    "a race that has results isn't called off, and its clock isn't changed",
-    results_stand,
-  )
-  proved require kept_results
+  kept_clock = tx.keeps_rule("a race that has results keeps its clock", clock_stands)
+  proved require kept_clock
 
   late_starts_are_ahead = start_lists.all_changes(before.start_lists, (race_id, was, now) => {
     (some(old_list), some(list)) = (was, now) else return true
@@ -278,7 +290,7 @@ pub fn check_finishes(before: State, after: State, edit tx: Tx) {
 // ## Crossings
 
 pub fn check_crossings(before: State, after: State, edit tx: Tx) {
-  State { races, start_lists, outcomes, crossings, .. } = after
+  State { start_lists, outcomes, crossings, .. } = after
   is_starter = roles.is_starter(tx.role)
 
   same_crossings = crossings.all_changes(before.crossings, (_, _, _) => false)
@@ -290,14 +302,11 @@ pub fn check_crossings(before: State, after: State, edit tx: Tx) {
 
   crossings_fit = crossings.all_changes(before.crossings, (key, was, now) => {
     (none, some(crossing)) = (was, now) else return true
-    crossing.fate is :waiting
-      and crossing.tenths >= 10
-      and start_lists.has(key.0)
-      and races.get(key.0)?.is_called_off == false
+    crossing.fate is :waiting and crossing.tenths >= 10 and start_lists.has(key.0)
   })
 
   kept_crossings_fit = tx.keeps_rule(
-    "a new crossing waits, at 0:01 or later, in a published race that's on",
+    "a new crossing waits, at 0:01 or later, in a published race",
     crossings_fit,
   )
   proved require kept_crossings_fit

@@ -185,6 +185,11 @@ test "nothing is recorded for a race that's called off" {
   expect not is_allowed("sam", db => db.outcomes.put(("stormy", "ann"), outcome))
 }
 
+test "no crossing is added to a race that's called off" {
+  expect broken_rule("sam", db => db.crossings.put(("stormy", "new"), crossing(:waiting)))
+    == "no crossing is added to a race that's called off"
+}
+
 test "a resident only suggests their own estimates" {
   expect is_allowed("ann", db => db.suggestions.put(("ann", "kayak"), 900))
   expect is_only_for_starter(db => db.suggestions.put(("bo", "kayak"), 900))
@@ -353,16 +358,15 @@ test "only the starter can record or discard a crossing" {
   expect is_only_for_starter(db => db.crossings.put(("bunched", "waiting"), crossing(:discarded)))
 }
 
-test "a new crossing waits, at 0:01 or later, in a published race that's on" {
+test "a new crossing waits, at 0:01 or later, in a published race" {
   expect is_allowed("sam", db => db.crossings.put(("published", "new"), crossing(:waiting, 10)))
   (race_id, wrong) = each(
     ("published", crossing(:waiting, 9)),
     ("published", crossing(:discarded)),
     ("open", crossing(:waiting)),
-    ("stormy", crossing(:waiting)),
   )
   expect broken_rule("sam", db => db.crossings.put((race_id, "new"), wrong))
-    == "a new crossing waits, at 0:01 or later, in a published race that's on"
+    == "a new crossing waits, at 0:01 or later, in a published race"
 }
 
 test "a saved crossing is never lost, changed or used twice" {
