@@ -1,117 +1,126 @@
 # Dock to Dock Pursuit
 
-A web app for a floating home community's paddling race. Slower boats leave first, timed so that everyone should reach the finish together, and first across the line wins.
+This web app runs a floating home community's paddling race. Slower boats leave first, timed so that everyone should reach the finish together, and first across the line wins.
 
-Residents sign up in a kayak, on a paddleboard or in a rowboat. Each is expected to take the middle of their last three times in that craft, or else an estimate that the starter has approved. The starter publishes the start list, and then taps each boat across the line on the race clock, or types in the finishes from a stopwatch. A chart shows how close it was. NOTES.md has the rules.
+Residents sign up in a kayak, on a paddleboard or in a rowboat. Each is expected to take the middle of their last three times in that craft, or else an estimate that the starter has approved. The *starter*, who runs the race, publishes the start list and enters the finishes. A chart then shows how close it was. SPEC.md is the owner's brief, and NOTES.md has the other rules.
 
-A resident can't withdraw from a published list once the race is due or has begun, so nobody can dodge a fast time after crossing the line. **A stopwatch race that's run early isn't covered,** since until it's due or a result is typed, the app can't tell that it has begun.
+## Running a first race
 
-## Calling a race off, or removing it
+You need Stet, and Node 22.15 or later. This command starts the server with an admin, who can run races. A published race can never be removed, so it keeps this trial's data in a folder that you can throw away.
 
-Both are in the race's **⋯** menu.
+    DATA=tmp/trial ADMIN_EMAIL=you@example.com ADMIN_PASSWORD=a-long-password stet run --watch
 
-- **Call off the race** when a real race won't be run. It stays on the calendar as "Called off", so that people know not to come, and it can be put back on with the same boats.
-- **Remove from the calendar** a race that shouldn't be there, such as a twin or a trial. There's no undo, and its link then says that it was removed. Those who had signed up aren't moved to another race or sent a message, but guests and estimates stay.
+1. Open http://127.0.0.1:8081, and sign in with that address and password.
+2. Press **Schedule a race**. Name it First Pursuit, choose any time tomorrow, and press **Open sign-ups**.
+3. Press **Add a boat** and then **New guest**. Enter Ann's name, craft and estimate from the table below, and press **Add this boat**. Do the same for Bo and Cy. The start list now gives each the start that's in the table, so that all three are expected at the line at 25:00.
+4. Press **Publish start list**, and then **Publish**. Those starts are now fixed.
+5. Press **Starter's desk**. Type each boat's finish from the table, and press the **Save** beside it. A finish is the time since the first boat left, so don't take off the boat's own start.
+6. Press **See the results**.
 
-**A race can't be removed once its start list is published,** since published starts never disappear and everyone's times rest on them. So don't publish a trial that you mean to remove.
+| Guest | Craft | Estimate | Start | Finish |
+|-|-|-|-|-|
+| Ann | Kayak | 18:00 | 7:00 | 25:04 |
+| Bo | Rowboat | 25:00 | 0:00 | 25:20 |
+| Cy | Paddleboard | 21:30 | 3:30 | 24:52.5 |
 
-## Taking a close finish
+**Cy wins,** 11.5 seconds ahead of Ann, though Ann went round faster. Under "How close was it?", the chart shows Cy 7.5 seconds early, Ann 4 seconds late and Bo 20 seconds late.
 
-Catch the times first, and name the boats afterwards.
+For a real race, leave out `DATA`. Residents join with a code that's mailed to them, which `stet run` prints. They sign themselves up and suggest a first estimate, which the starter approves. The admin can make other people starters under Accounts.
 
-1. Press **Boat across**, at the foot of the starter's desk, as each bow crosses. Each press saves a *crossing*: a reading of the race clock with no name yet. Have someone note the order of the boats. With a stopwatch, type each reading under Crossings instead.
+## On race day
+
+You can time a race with a stopwatch, and type in the finishes as above. Or press **Start the clock** on the desk. The race clock counts down ten seconds and calls each boat, and you tap each boat's button as it finishes.
+
+**In a close finish,** catch the times first, and name the boats afterwards.
+
+1. Press **Boat across**, at the foot of the desk, as each bow crosses. Each press saves a *crossing*, which is a reading of the race clock with no name yet. Have someone note the order of the boats. With a stopwatch, type each reading under Crossings instead.
 2. Press **Name them**, or any reading under Crossings. The desk puts away the buttons that time a boat, and asks who crossed at that reading. Tap the boat, and it asks about the next. Boat across still works meanwhile, and a second starter can do the naming on their own phone.
 3. To be rid of a stray press, choose its reading and press the bin. If a name is wrong, open that boat's **⋯** menu in the list of finishes. **Take the name off** makes its reading wait again, and **Swap with another boat** exchanges two finishes.
 
 Residents see a waiting crossing as "Not yet named". It holds its place, and the race has no winner until every one is named or discarded. If the desk says that a press isn't saved, it's still on that phone. Save it before you name the others, so that their order is right. Saving one twice does no harm.
 
-## What the desk can't do
+**If a race won't be run,** choose **Call off the race** in its **⋯** menu. It stays on the calendar as "Called off", and can be put back on with the same boats. If it shouldn't be there at all, choose **Remove from the calendar**. That can't be undone, and the race's link then says that it was removed. Those who had signed up aren't moved to another race or sent a message, but guests and estimates stay.
 
-- **A boat can't be tapped while the list moves,** since that finger may only be stopping it. A tap counts half a second after the list comes to rest, and Boat across counts meanwhile.
-- **A jump in the phone's clock while it sleeps can't be told from the sleep,** and nor can one while the desk is out of view. The race clock is then wrong until it next reaches the server, which it tries at once. If it was ahead when a boat or Boat across was touched, it stays ahead to keep the boats in order, so reload the desk once it's online. While the desk is in view, a jump changes nothing. So after a sleep that the browser doesn't report, as on some laptops, the race clock is behind until it reaches the server.
-- **Opening the desk, or returning to it, needs a connection.** So in an outage, stay on it, and don't reload. A phone's tabs are put away while a race is on the clock, so that a near miss of Boat across can't take you off it.
+## Limits
 
-## Starting it
+**Before a race**
 
-    ADMIN_EMAIL=you@example.com ADMIN_PASSWORD=a-long-password stet run --watch
+- A race can't be removed once its start list is published, since everyone's times rest on its starts. So don't publish a trial among your real races.
+- Publishing doesn't mention a new suggestion that waits beside an approved estimate, and uses the approved one. Nor does it mention a paddler who has been disabled, who still gets a start.
+- A mistyped invitation can't be moved to the right address once its paddler has an approved estimate. Deleting it leaves their name in use, and their times can't follow them to a new one.
+- Names that only look alike, as with an extra space in the middle, count as different.
+- The calendar and a race's screen go by the phone's own clock, as it was when they were opened, to show whether sign-ups are open and which races are past. So a wrong clock can hide the sign-up form, and a screen that's left open can offer a sign-up that the server refuses.
 
-Open http://127.0.0.1:8081 and sign in with those. The admin can run races, and can make other people starters under Accounts. Residents join with a code that's mailed to them, which `stet run` prints. It starts with no settings too, but then nobody can schedule a race. It needs Node 22.15 or later, and the tests need Chromium.
+**With a stopwatch**
 
-    stet prove --thorough
-    stet test --thorough --scripts
-    stet build && slow/calendar_cost.py  # needs Python, and isn't in the gate
+- If the race is run early, a resident can withdraw after crossing the line to dodge a fast time. The app can't tell that the race has begun until it's due or a result is typed.
+- A late entry can be given a start that has already gone by, so the starter has to check that.
 
-## What's proved, and what's tested
+**At the desk**
 
-**Proved for every request that changes something,** including any that's added later (src/state.stet). These are checked on every save as well.
+- Opening the desk, or returning to it, needs a connection. So in an outage, stay on it, and don't reload.
+- Crossings can't be named on a phone that's held sideways, which has no room for the boats.
+- A boat can't be tapped while the list moves, since that finger may only be stopping it. A tap counts half a second after the list comes to rest, and Boat across counts meanwhile.
+- A jump in the phone's clock while it sleeps, or while the desk is out of view, can't be told from a sleep. The race clock is then wrong until it next reaches the server, which it tries at once. If it was ahead when a boat or Boat across was touched, it stays ahead to keep the boats in order, so reload the desk once it's online.
+- After a sleep that the browser doesn't report, as on some laptops, the race clock is behind until it reaches the server.
+- Two phones' race clocks, or one's before and after a reload, may differ by the time that a call to the server takes. So have one phone time a close finish.
+- The desk has been tried in Chromium and a simulated browser, but not on real phones. Stet's pages are experimental, and `stet doc KNOWN.pages` lists their known bugs.
 
-- Only a starter can approve an estimate, change a race, publish a start, or enter, correct or remove a finish. An approval names the starter who gave it.
-- A resident changes nobody's name, sign-up, suggested estimate or withdrawal but their own. Not even a starter changes the craft of someone else's sign-up, though they can withdraw it and add another.
-- Nobody is given a name that another paddler has, whatever its case or the spaces around it. The one exception is an admin who has no name yet and sets their own, which is how the settings add one. Two who already share a name may keep it. Names that only look alike, as with an extra space in the middle, count as different.
-- A resident can't sign up once a race is due. Nobody changes the sign-ups once the list is published, though a starter can still add a late entry to the list.
-- A resident can't withdraw from a published list, or come back to it, once the race is due or has begun. It has begun if its clock is started, a boat has a result or a crossing waits.
-- A list is published with one start for each person who signed up, in the craft of their sign-up, and with no others. Nobody has two starts in a race, even by a late entry.
-- Each start, whether published or added late, comes from that paddler's last three times in that craft if they have three, and otherwise from the estimate that's approved for them in that craft.
-- A published start is never changed or removed.
-- A late entry never gets a start that the app's race clock has reached. With a stopwatch, it's for the starter to check that. The clock is only started once the list is published, and from before zero.
+## What's proved
+
+**No request can break these rules,** even one that's added later. They're also checked on every save (src/rules.stet and src/state.stet).
+
+- Only a starter can change or remove a race, approve an estimate, publish a start, or record or change a finish or a crossing. A resident changes nobody else's name, sign-up, suggestion or withdrawal.
+- Nobody is given a name that another paddler has, apart from a new admin who sets their own, as the settings' admin does.
+- A resident can't sign up once a race is due. Nor can they withdraw from a published list, or come back to it, once the race is due or has begun.
+- A list is published with one start for each person who signed up, in the craft of their sign-up. Each start comes from that paddler's last three times in that craft, or else from their approved estimate.
+- A published start never changes or disappears, and a late entry never gets one that the race clock has reached.
 - A finish belongs to a boat on the start list, and is at least a second after its start.
-- Only a starter can record, name or discard a crossing. A new one waits, at 0:01 or later, in a published race that isn't called off.
-- A saved crossing is never removed, and its reading never changes. It's named or discarded at most once. When it's named, a boat that had no outcome gets exactly that reading as its finish. An outcome is a finish, or a mark that the boat withdrew or didn't finish.
-- Only a starter can remove a race from the calendar, and no race is both published and removed. A removed one never comes back or changes, and nor do its sign-ups.
-- A race that has results, or a waiting crossing, isn't called off and keeps its clock, and no boat's outcome changes in one that's called off.
+- A saved crossing is never lost, changed or used twice. Naming it gives exactly its reading to a boat that had no result.
+- A race that has a result or a waiting crossing isn't called off, and keeps its clock. A published race is never removed, and a removed one never changes.
 
-**Proved for the times and starts** (src/history.stet, src/handicap.stet and src/start_list.stet):
+**These answers are right for every input** (src/history.stet, src/handicap.stet, src/start_list.stet, src/sheets.stet, src/results.stet and src/races.stet).
 
-- The three times are the paddler's own saved finishes in that craft, less their starts, to the nearest second. They're the latest three by the races' dates.
-- The expected time is the middle one. One odd time can't pull it outside the other two.
-- In every start list the slowest boat leaves at zero, all the expected finishes coincide, and a faster boat never leaves ahead of a slower one.
+- An expected time is the middle of the paddler's latest three times in that craft. In every start list the slowest boat leaves at zero, and all the expected finishes coincide.
+- A published race's screen is sent the saved starts and the waiting crossings, with each finisher's right place and time. Its winners are the boats with the earliest finish, and it has none while a crossing waits.
+- The calendar lists each race that wasn't removed once. It names the same winners, once the race is over.
 
-**Proved for what's sent to a screen** (src/sheets.stet, src/results.stet and src/races.stet):
+**These requests save what the starter sent or saw.**
 
-- Once a list is published, the race's screen is sent just the saved starts, in starting order, each with its paddler's name, craft and outcome. The list before that is only tested.
-- It's sent each waiting crossing once, earliest first, with its reading and place. While one waits it's sent no winners, and nobody who finished behind one is first.
-- Otherwise the winners that it's sent are just the boats with the earliest saved finish. It's told that the race is over just when it has begun, every boat is accounted for and no crossing waits. Each finisher's place, time on the water and distance from the expected finish are right, and a place counts earlier crossings too. The winning margin and the two spreads are only tested.
-- A removed race's screen is sent nothing. What it says instead is only tested.
-- The calendar lists every race once, apart from those that were removed, with the reader's saved start. It names no winners until a race is over, and then the same ones as the race's screen. The name, date and count of boats that it gives are only tested.
+- Publishing saves the starts that they were looking at. An estimate that they approve, a finish and a crossing are each saved as they were sent.
+- A tap never replaces a result, and a press that's sent again changes no crossing.
+- A swap, or taking a name off, only goes through on the finishes that they saw. A race is only called off with the clock that they saw, and only removed with the name, date, time and boats that they confirmed.
+- An invitation changes no race, time or estimate, and renames nobody, though it may retype their name, as in another case.
 
-**Proved for single requests:**
+The proofs begin at what the server is sent, so none says that a finish is when the boat really crossed. They trust Stet's libraries for storage, for who is calling, for the time and for which names are alike. They don't rule out a panic. Rows from an earlier release are only checked against their types, and for a finish that doesn't follow its start or a paddler with two starts.
 
-- An invitation changes no race, time or estimate, and renames nobody, apart from the case of their name, the spaces around it or how an accent was typed. That a refused one names the address's owner, sends no mail and leaves their link working is only tested.
-- Publishing saves the starts that the starter was looking at.
-- The craft of a sign-up or of a neighbor's added boat is saved as it was sent, and so is an estimate that's approved. Adding a guest, suggesting an estimate, and the estimate that comes with an added boat are only tested.
-- A typed or tapped finish, or the starter's mark that a boat withdrew or didn't finish, is saved as it was sent, and changes no other boat's. A tap never replaces a finish or a mark, and withdrawing or coming back never changes a result.
-- A race is only called off with the clock that the starter saw.
-- A race is only removed with the name, date, time and boats that the starter confirmed. That changes no other race, and no sign-up, name, estimate or finish. Removing it again changes nothing.
-- A pressed or typed crossing is saved at the reading that was sent, and a press that's sent again changes no crossing. Naming or discarding one touches no other crossing, and no other boat.
-- Taking a name off leaves that boat with no finish, and one new crossing at that reading. A swap exchanges just those two finishes. Both only go through on the finishes that the starter saw. That correcting or removing a finish makes no crossing is only tested.
+## What's only tested
 
-**Where the proofs stop.** They begin at what the server is sent. So it's only tested that the page sends what the starter was shown, that each press gets an id of its own, and that a time such as 24:31.5 is read and written correctly. A tap or a press is timed by the starter's phone, so nothing proves that a saved finish is when the boat really crossed.
+The tests use the real page and server as several people, with stale screens, simultaneous calls, lost replies and restarts. Nothing but the tests shows these things.
 
-The proofs also take the word of Stet's libraries for how rows are stored, for who is calling and in what role, for the time, and for which names are alike. They cover calls that return, so they don't rule out a panic. The rules would also hold of a server that refused every change, so that fair requests are accepted is only tested. Rows that an earlier release saved are checked at start-up against their types, and for two of the rules: a finish follows its start, and nobody has two starts.
-
-**Only tested:** who may read what, what the race clock shows, a paddler's own screen and count of wins, accounts, and all that the page draws.
-
-- The scenes are tests that use the real page and server as several people, with stale screens, simultaneous calls, lost replies and restarts.
-- src/taps.tests tries the desk with several fingers, a clock that steps back, and outages with a reload or a closed tab. That's in Chromium and a simulated browser, and the clock hasn't been tried on real phones. Two phones' clocks, or one's before and after a reload, may differ by the time that a call to the server takes, so have one phone tap a close finish.
-- src/presses.tests does the same for Boat across, and checks among thirty boats on a phone that it stays in view and moves no button. src/near_misses.tests touches all round it, in windows of several sizes. src/naming.tests names crossings while another starter does, and on a slow connection.
-- src/phone_clock.tests gives the phone a clock of its own, and checks each reading against the server's through random jumps, sleeps and outages.
-- src/scrolling.tests makes random touches on a moving or a still page, and checks that only the taps time or name a boat. test/flick.mjs stops real glides in Chromium.
-- src/desk_layout.tests draws random fleets in Chromium, from 320 to 1,200 pixels wide, and checks that names, calls and countdowns aren't cut off and that no button moves. src/start_table.tests checks the names and marks on a race's screen, up to 1,920 pixels.
-- A resident's screen goes by the server's clock to tell that it's too late to withdraw. But whether it offers a sign-up goes by the phone's clock when the screen was opened, which can be wrong (bug 2 in REVIEWS.md).
-- src/names.tests checks that someone who is joining can't tell that a name is in use without the right code.
-- src/season.tests plays random seasons against a plain model, with changes of craft, corrections, moved dates, withdrawals and late entries as a race falls due or its clock runs, races that are called off or removed, and crossings that are named, discarded, swapped and taken back. The two have to accept the same steps, and give the same starts, places, winners and expected times.
-- src/access.tests tries every route as someone who is signed out, as a resident and as a starter. It also changes the email address of a paddler who has a race at each stage, and checks that no reply to a resident or a visitor differs. Besides that, package.stet lets only the code for accounts look up a member's record.
+- The server accepts fair requests. src/season.tests plays random seasons on it and on a plain model, and the two have to agree.
+- A visitor sees nothing, and a resident sees no email address. src/access.tests tries every route in each role.
+- The start list is right before it's published, and so are the margin, the spreads, the counts of boats and wins, and a paddler's own screen.
+- Accounts work, a guest, a suggestion or an added boat's estimate is saved as it was typed, and a time such as 24:31.5 is read and written correctly.
+- The page shows what the server said, in windows from 320 to 1,920 pixels wide, and sends what the starter was shown.
+- The desk times each tap and press correctly, and loses none, through several fingers, scrolling, clock jumps, sleeps and outages.
 
 ## Finding your way
 
-- src/ is the server. Start with state.stet for the data and its rules, and access.stet for who may do what. sheets.stet puts together all that a race's screen shows.
-- site/ is the page, which starts in site/src/app.stet. share/ has what both sides use.
-- Every resident may see all the race data, so no table is private. Only starters see email addresses.
+These commands run the proofs and the tests, which need Chromium. The last needs Python, and isn't in the gate.
+
+    stet prove --thorough
+    stet test --thorough --scripts
+    stet build && slow/calendar_cost.py
+
+- src/ is the server. Start with state.stet for the data, rules.stet for its rules, and access.stet for who may do what. sheets.stet puts together all that a race's screen shows.
+- site/ is the page, which starts in site/src/app.stet, and share/ has what both sides use.
+- The tests are in src/, and share the helpers in src/helpers/. AGENTS.md has advice on making a change.
+- Every resident may see all the race data, so no table is private. package.stet lets only the code for accounts look up an email address.
 - The tables are extra/data_table's, apart from the starter's finish sheet. Each of its rows is a form that has to stay in starting order and handle a clash with another starter, so it uses neither that nor its grid. widgets/tabs is left out of "Add a boat", where two buttons do, and out of the desk, where one button switches between timing and naming and the timing buttons have to keep their state while they're put away. The waiting crossings are a row of buttons, and not a table, since a table that grew would move the buttons under it. There's no part for charts, so those are our own.
 - After changing a saved type, run `stet accept` and commit saved/.
 
 ## Putting it online
-Stet's pages are experimental, and `stet doc KNOWN.pages` lists their known bugs.
 
 **Anyone who can reach the site and confirm an email address may join,** and then sees every race and paddler. To require an invitation, set `anyone_may_join` to false in share/joining.stet before you build it. A starter then invites each resident under Accounts, where they can also disable an account.
 
