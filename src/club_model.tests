@@ -1,5 +1,5 @@
-// A plain model of the races, written from SPEC.md and NOTES.md. It calls none of the server's
-// code, so that one slip can't be in both. Races and paddlers go by their number.
+// A plain model of the races, written from SPEC.md, README.md and NOTES.md. It calls none of the
+// server's code, so that one slip can't be in both. Races and paddlers go by their number.
 import ../share/craft { Craft }
 import ../share/timing { Tenths }
 import ./state { Outcome }
