@@ -13,7 +13,7 @@ fn desk_with(starter: TestClient, race_id: Str, times: [Str]) -> BrowserTab {
   starter.open_tab("/races/{race_id}/desk")
 }
 
-fn listed(desk: BrowserTab) -> List<Text> { desk.texts(css(".waiting button")) }
+fn readings_shown(desk: BrowserTab) -> List<Text> { desk.texts(css(".waiting button")) }
 
 fn offered(desk: BrowserTab) -> List<Text> { desk.texts(css("button.choice strong")) }
 
@@ -29,7 +29,7 @@ test "the starter types three crossings, and names them in any order" {
       desk.click("Add this crossing")
     }
 
-    expect listed(desk) == ["24:40.0", "24:40.6", "24:43.2"]
+    expect readings_shown(desk) == ["24:40.0", "24:40.6", "24:43.2"]
     desk.click("Name the crossing at 24:40.6")
     expect desk.is_visible("Who crossed at 24:40.6?") and not desk.is_visible("Bo's finish")
     desk.click("Give 24:40.6 to Bo")
@@ -106,7 +106,7 @@ test "nothing that another starter does changes which crossing a tap would name"
     desk = desk_with(starter, race, ["24:40", "24:45"])
     desk.click("Name the crossing at 24:40.0")
     _ = record_crossing(starter, race, "24:30")
-    expect becomes_true(2s, () => listed(desk).size == 3)
+    expect becomes_true(2s, () => readings_shown(desk).size == 3)
     expect desk.is_visible("Who crossed at 24:40.0?")
 
     if each(true, false) {
@@ -202,7 +202,7 @@ test "after the race, the starter swaps two finishes and then takes the name off
     wait(1s)
     desk.click("More for Bo")
     desk.click("Take the name off")
-    expect listed(desk) == ["24:40.0"] and desk.value("Bo's finish") == ""
+    expect readings_shown(desk) == ["24:40.0"] and desk.value("Bo's finish") == ""
     expect desk.texts(css(".verdict .badge")) == ["3rd", "2nd"]
   })
 }

@@ -28,7 +28,7 @@ const look_again =
 
 const is_published = "This race can't be removed, because its start list is published. Its starts and any results have to stay."
 
-fn listed(reader: TestClient) -> List<Text> {
+fn calendar_ids(reader: TestClient) -> List<Text> {
   reader.send(Server.races.list()).map(it => copy it.id)
 }
 
@@ -42,7 +42,7 @@ test "a removed race takes no changes, and removing it again does nothing" {
     seen = removal_seen(starter, race)
     starter.send(Server.races.remove(race, seen))
     (calendar, everyone) = (ann.send(Server.races.list()), ann.send(Server.paddlers.everyone()))
-    expect listed(ann) == [copy other] and starts(ann, other).is_empty()
+    expect calendar_ids(ann) == [copy other] and starts(ann, other).is_empty()
 
     expect bo.send(Server.entries.sign_up(race, :kayak, none)) fails e and e.message == was_removed
     expect ann.send(Server.entries.withdraw(race, id_of(ann))) fails e and e.message == was_removed
@@ -78,7 +78,7 @@ test "a resident or a visitor can't remove a race, and one that never was isn't 
     expect anonymous().send(Server.races.remove(race, seen)) fails e and e.kind is :signed_out
     expect starter.send(Server.races.remove("typo", seen)) fails e
       and e.message == "There's no such race."
-    expect listed(ann) == [race]
+    expect calendar_ids(ann) == [race]
   })
 }
 
@@ -106,7 +106,7 @@ test "nothing is removed if the name, the date or the boats have changed" {
     expect starter.send(Server.races.remove(race, seen)) fails e and e.message == look_again
     expect ann.send(Server.sheets.one(race)) == sheet
     remove_race(starter, race)
-    expect listed(ann).is_empty()
+    expect calendar_ids(ann).is_empty()
   })
 }
 
@@ -123,7 +123,7 @@ test "new notes and an approved estimate don't hold up a removal" {
     })))
 
     starter.send(Server.races.remove(race, seen))
-    expect listed(ann).is_empty()
+    expect calendar_ids(ann).is_empty()
   })
 }
 
@@ -147,7 +147,8 @@ test "a published race stays, even if the question was asked before it was publi
     sheet = fleet.ann.send(Server.sheets.one(race))
     expect removal_seen(starter, race) fails e and e.message == is_published
     expect starter.send(Server.races.remove(race, seen)) fails e and e.message == is_published
-    expect listed(fleet.ann) == [copy race] and fleet.ann.send(Server.sheets.one(race)) == sheet
+    expect calendar_ids(fleet.ann) == [copy race]
+      and fleet.ann.send(Server.sheets.one(race)) == sheet
   })
 }
 
@@ -167,7 +168,7 @@ test "of a removal, a sign-up and the publishing that come at once, just one goe
       })
 
       expect replies.count(it => it.status() == 200) == 1
-      expect listed(di).is_empty() == (replies[0].status() == 200)
+      expect calendar_ids(di).is_empty() == (replies[0].status() == 200)
     })
   })
 }
@@ -207,7 +208,7 @@ test "the starter removes the empty one of two twins, and an open calendar drops
     kill()
     start([])
     home.reload()
-    expect calendar_of(home) == ["Spring Pursuit", "You're in"] and listed(ann) == [first]
+    expect calendar_of(home) == ["Spring Pursuit", "You're in"] and calendar_ids(ann) == [first]
   })
 }
 
@@ -255,7 +256,7 @@ test "a past race that was called off is removed, and can't be put back on" with
     stale.set_network(:ok)
     expect becomes_true(30s, () => stale.texts(css("h1")) == [was_removed])
     wait(30s)
-    expect listed(signed_in("Sam")).is_empty()
+    expect calendar_ids(signed_in("Sam")).is_empty()
   })
 }
 
@@ -280,7 +281,7 @@ test "a sign-up while the question is open stops the removal, and the next one c
     ask_to_remove(tab)
     expect asks(tab, "has 1 boat.")
     tab.click("Remove it")
-    expect tab.address() == "/" and listed(ann).is_empty() and not tab.is_visible(look_again)
+    expect tab.address() == "/" and calendar_ids(ann).is_empty() and not tab.is_visible(look_again)
   })
 }
 
@@ -312,7 +313,7 @@ test "a race with a slip in its year can be removed" with test_tabs {
     tab = starter.open_tab("/races/{starter.send(Server.races.schedule(slip))}")
     ask_to_remove(tab)
     tab.click("Remove it")
-    expect tab.address() == "/" and listed(starter).is_empty()
+    expect tab.address() == "/" and calendar_ids(starter).is_empty()
   })
 }
 

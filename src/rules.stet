@@ -305,10 +305,8 @@ pub fn check_crossings(before: State, after: State, edit tx: Tx) {
     crossing.fate is :waiting and crossing.tenths >= 10 and start_lists.has(key.0)
   })
 
-  kept_crossings_fit = tx.keeps_rule(
-    "a new crossing waits, at 0:01 or later, in a published race",
-    crossings_fit,
-  )
+  kept_crossings_fit =
+    tx.keeps_rule("a new crossing waits, at 0:01 or later, in a published race", crossings_fit)
   proved require kept_crossings_fit
 
   crossings_stay = crossings.all_changes(before.crossings, (_, was, now) => {

@@ -382,14 +382,14 @@ test "a saved crossing is never lost, changed or used twice" {
   }
 }
 
-fn give_crossing(edit db: State, paddler_id: Str, finish: Tenths?) {
+fn put_named_crossing(edit db: State, paddler_id: Str, finish: Tenths?) {
   db.crossings.put(("bunched", "waiting"), crossing(:given_to(paddler_id)))
   if finish is some(tenths) { db.outcomes.put(("bunched", paddler_id), :finished(tenths)) }
 }
 
 test "a named crossing becomes the finish of a boat that had no outcome, at exactly its reading" {
-  expect is_only_for_starter(db => give_crossing(edit db, "ann", 12_000))
+  expect is_only_for_starter(db => put_named_crossing(edit db, "ann", 12_000))
   (paddler_id, finish): (Str, Tenths?) = each(("ann", none), ("ann", 12_001), ("bo", 12_000))
-  expect broken_rule("sam", db => give_crossing(edit db, paddler_id, finish))
+  expect broken_rule("sam", db => put_named_crossing(edit db, paddler_id, finish))
     == "a named crossing becomes the finish of a boat that had no outcome, at exactly its reading"
 }

@@ -6,8 +6,8 @@ import ../../share/timing { Tenths }
 import ./scroll_guard { scroll_guard }
 import ./server_clock { race_timer }
 
-// With a `guard`, a finger that's scrolling doesn't count. With `takes_early_finger`, one
-// that lands before the button opens is timed by its click, and otherwise it's ignored.
+// With a `guard`, a finger that's scrolling doesn't count. With `takes_early_finger`, one that
+// lands before the button opens is timed by its click, and otherwise it's ignored.
 pub view TimingButton(
   timer: race_timer,
   is_open: Bool,
